@@ -1,0 +1,119 @@
+// Text that's being edited, with its caret, its selection and its undo history. It's a list of code
+// points and not of graphemes, so the caret stops on each one, however invisible it is.
+
+// The characters from `start` up to, but not including, `end`.
+pub data Span { start: Size, end: Size } where start <= end
+
+pub fn Span.size(self) -> Size { @end - @start }
+
+pub fn Span.is_empty(self) -> Bool { @start == @end }
+
+// One step of the history: putting `chars` in place of `span` reverses an edit.
+data Reversal { span: Span, chars: List<Char> }
+
+pub type Document {
+  pub readonly chars: List<Char>,
+  pub readonly caret: Size = 0,
+  anchor: Size = 0,  // The selection is between this and the caret.
+  undos: List<Reversal> = [],
+  redos: List<Reversal> = [],
+  is_typing: Bool = false,  // Whether the next typed character joins the last undo step.
+}
+  claim @caret <= @chars.size and @anchor <= @chars.size
+
+pub fn Document.new(text: Str) -> Document { Document { chars: text.char_list() } }
+
+pub fn Document.text(self) -> Text { Text.from_chars(@chars) }
+
+pub fn Document.selection(self) -> Span {
+  Span { start: min(@caret, @anchor), end: max(@caret, @anchor) }
+}
+
+// Moves the caret. If `selects` is true, the selection grows or shrinks with it.
+pub fn Document.move_to(edit self, at: Size, selects: Bool = false) {
+  require at <= @chars.size
+  claim @chars == old @chars and @caret == at
+
+  @caret = at
+  if not selects { @anchor = at }
+  @is_typing = false
+}
+
+// Selects `span`, and leaves the caret on its first character.
+pub fn Document.select(edit self, span: Span) {
+  require span.end <= @chars.size
+  claim @chars == old @chars and @selection() == span
+
+  @move_to(span.end)
+  @move_to(span.start, selects: true)
+}
+
+pub fn Document.step_left(edit self, selects: Bool = false) {
+  claim @chars == old @chars and @caret == max(old @caret - 1, 0)
+
+  @move_to(max(@caret - 1, 0), selects)
+}
+
+pub fn Document.step_right(edit self, selects: Bool = false) {
+  claim @chars == old @chars and @caret == min(old @caret + 1, @chars.size)
+
+  @move_to(min(@caret + 1, @chars.size), selects)
+}
+
+// Puts `chars` in place of `span`, and returns the step that reverses that.
+fn Document.splice(edit self, span: Span, chars: [Char]) -> Reversal {
+  require span.end <= @chars.size
+
+  removed = copy @chars[span.start..span.end]
+  end = span.start + chars.size
+  @chars.replace_range(span.start, span.end, copy chars)
+  (@caret, @anchor, @is_typing) = (end, end, false)
+  Reversal { span: Span { start: span.start, end }, chars: removed }
+}
+
+// Puts `chars` in place of the selection, as one undo step.
+pub fn Document.replace_selection(edit self, chars: [Char]) {
+  spec span = old @selection()
+  claim @chars == (old @chars)[..span.start] + chars + (old @chars)[span.end..]
+
+  if chars.is_empty() and @selection().is_empty() { return }
+  reversal = @splice(@selection(), chars)
+  @undos.push(reversal)
+  @redos.clear()
+}
+
+// Like `replace_selection`, but a word that's typed is undone as a whole.
+pub fn Document.type_char(edit self, char: Char) {
+  if @is_typing and @undos.pop() is some(word) {
+    typed = @splice(@selection(), [char])
+    @undos.push(Reversal { ..word, span: Span { start: word.span.start, end: typed.span.end } })
+  } else {
+    @replace_selection([char])
+  }
+
+  @is_typing = not char.is_space()
+}
+
+// Deletes the selection, or else the one character before the caret.
+pub fn Document.delete_backward(edit self) {
+  if @selection().is_empty() { @step_left(selects: true) }
+  @replace_selection([])
+}
+
+// Deletes the selection, or else the one character at the caret.
+pub fn Document.delete_forward(edit self) {
+  if @selection().is_empty() { @step_right(selects: true) }
+  @replace_selection([])
+}
+
+pub fn Document.undo(edit self) {
+  step = @undos.pop() else return
+  reversal = @splice(step.span, step.chars)
+  @redos.push(reversal)
+}
+
+pub fn Document.redo(edit self) {
+  step = @redos.pop() else return
+  reversal = @splice(step.span, step.chars)
+  @undos.push(reversal)
+}
