@@ -1,0 +1,92 @@
+// Where each character of a text goes on the screen, and what's drawn for it.
+import unicode
+import ./document { Span }
+import ./hidden
+
+pub fn is_mark(char: Char) -> Bool {
+  unicode.category(char) is :nonspacing_mark | :spacing_mark | :enclosing_mark
+}
+
+type Shape =
+  | itself
+  | badge
+  | lone_mark      // An accent, which is drawn on a dotted circle so that it can't pass for é.
+  | attached_mark  // A vowel sign or the like, which shares the cell of its letter.
+  | line_end
+  | trailing_space
+
+fn shape(chars: [Char], at: Size) -> Shape {
+  require at < chars.size
+
+  char = chars[at]
+  if hidden.is_hidden(char) { return :badge }
+  if char == '\n' { return :line_end }
+  if char == ' ' and chars.get(at + 1) is some('\n') | none { return :trailing_space }
+  if char is ' '..='~' or unicode.char_width(char) > 0 { return :itself }
+  if not is_mark(char) { return :badge }
+
+  script = unicode.script(char)
+  follows_own_script = chars.get(at - 1) is some(before)
+    and unicode.script(before) == script
+    and not hidden.is_hidden(before)
+  if script != :inherited and follows_own_script { :attached_mark } else { :lone_mark }
+}
+
+// Returns what's drawn for the character at `at`.
+pub fn glyph(chars: [Char], at: Size) -> Text {
+  require at < chars.size
+
+  char = chars[at]
+  match shape(chars, at) {
+    :itself | :attached_mark => "{char}"
+    :badge => hidden.badge(char)
+    :lone_mark => "◌{char}"
+    :line_end => ""
+    :trailing_space => "·"
+  }
+}
+
+// Returns how many columns `glyph` takes.
+pub fn width(chars: [Char], at: Size) -> Int {
+  require at < chars.size
+
+  match shape(chars, at) {
+    :itself => unicode.char_width(chars[at])
+    :badge => hidden.badge(chars[at]).char_count()
+    :lone_mark | :trailing_space => 1
+    :attached_mark | :line_end => 0
+  }
+}
+
+// Returns the columns that the characters in `span` take.
+pub fn span_width(chars: [Char], span: Span) -> Int {
+  var total = 0
+  for at in span.start..span.end { total += width(chars, at) }
+  total
+}
+
+// Splits the text into rows of at most `columns`, after a space where it can. A row includes the
+// line feed that ends it. There's always a last row, for the caret at the end of the text.
+pub fn wrap(chars: [Char], columns: Int) -> List<Span> {
+  var rows = List<Span>(), start = 0, used = 0, word_start = 0, word_width = 0
+  for at, char in chars {
+    needed = width(chars, at)
+    if needed > 0 and used + needed > columns and at > start {
+      moves_word = word_start > start and word_width + needed <= columns
+      if not moves_word { (word_start, word_width) = (at, 0) }
+      rows.push(Span { start, end: word_start })
+      (start, used) = (word_start, word_width)
+    }
+
+    used += needed
+    word_width += needed
+    if char is ' ' | '\n' { (word_start, word_width) = (at + 1, 0) }
+    if char == '\n' {
+      rows.push(Span { start, end: at + 1 })
+      (start, used) = (at + 1, 0)
+    }
+  }
+
+  rows.push(Span { start, end: chars.size })
+  rows
+}
