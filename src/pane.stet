@@ -1,0 +1,144 @@
+// A document in a box on the screen: its rows, how far it's scrolled, and what editing keys do.
+import ./document { Document, Span }
+import ./layout
+
+pub type Motion =
+  | left
+  | right
+  | word_left
+  | word_right
+  | up
+  | down
+  | page_up
+  | page_down
+  | row_start
+  | row_end
+  | text_start
+  | text_end
+
+pub type Edit = type_char(Char) | insert(List<Char>) | backspace | delete | undo | redo
+
+pub type Pane {
+  pub readonly document: Document,
+  pub readonly rows: List<Span>,
+  pub readonly top_row: Int = 0,
+  columns: Int = default_columns,
+  height: Int = 1,
+  goal_column: Int? = none,  // Where Up and Down aim, so that a short row doesn't lose the column.
+}
+
+// The width until the pane is first drawn.
+const default_columns = 80
+
+pub fn Pane.new(text: Str) -> Pane {
+  document = Document.new(text)
+  Pane { rows: layout.wrap(document.chars, default_columns), document }
+}
+
+// Wraps the text for a box of this size, and scrolls to the caret.
+pub fn Pane.fit(edit self, columns: Size, height: Size) {
+  claim @document == old @document
+
+  // One column is kept free for a caret at the end of a full row.
+  if columns - 1 != @columns {
+    @columns = columns - 1
+    @rows = layout.wrap(@document.chars, @columns)
+  }
+
+  @height = max(height, 1)
+  row = @caret_row()
+  @top_row = min(@top_row, max(@rows.size - @height, 0)).clamp(row - @height + 1, row)
+}
+
+pub fn Pane.caret_row(self) -> Int {
+  @rows.partition_point(row => row.start <= @document.caret) - 1
+}
+
+pub fn Pane.caret_column(self) -> Int {
+  layout.span_width(@document.chars, Span {
+    start: @rows[@caret_row()].start,
+    end: @document.caret,
+  })
+}
+
+// Returns the last place where the caret is drawn on this row.
+fn Pane.last_stop(self, row: Int) -> Size {
+  if row == @rows.size - 1 { @rows[row].end } else { @rows[row].end - 1 }
+}
+
+// Returns the caret stop at `column` of `row`, or an end of the text if there's no such row.
+fn Pane.stop_at(self, row: Int, column: Int) -> Size {
+  if row < 0 { return 0 }
+  if row >= @rows.size { return @document.chars.size }
+
+  var used = 0
+  for at in @rows[row].start..@last_stop(row) {
+    used += layout.width(@document.chars, at)
+    if used > column { return at }
+  }
+
+  @last_stop(row)
+}
+
+fn previous_word(chars: [Char], from: Size) -> Size {
+  letter = chars[..from].find_last_where(char => not char.is_space()) else return 0
+  space = chars[..letter].find_last_where(char => char.is_space()) else return 0
+  space + 1
+}
+
+fn next_word(chars: [Char], from: Size) -> Size {
+  var at = from
+  while at < chars.size and not chars[at].is_space() { at += 1 }
+  while at < chars.size and chars[at].is_space() { at += 1 }
+  at
+}
+
+pub fn Pane.move(edit self, motion: Motion, selects: Bool) {
+  claim @document.chars == old @document.chars
+  claim if motion is :right {
+    @document.caret == min(old @document.caret + 1, @document.chars.size)
+  }
+
+  claim if motion is :left { @document.caret == max(old @document.caret - 1, 0) }
+
+  row = @caret_row()
+  column = @goal_column else @caret_column()
+  @goal_column = if motion is :up | :down | :page_up | :page_down { column } else { none }
+  target = match motion {
+    :left => return @document.step_left(selects)
+    :right => return @document.step_right(selects)
+    :word_left => previous_word(@document.chars, @document.caret)
+    :word_right => next_word(@document.chars, @document.caret)
+    :up => @stop_at(row - 1, column)
+    :down => @stop_at(row + 1, column)
+    :page_up => @stop_at(row - @height, column)
+    :page_down => @stop_at(row + @height, column)
+    :row_start => @rows[row].start
+    :row_end => @last_stop(row)
+    :text_start => 0
+    :text_end => @document.chars.size
+  }
+
+  @document.move_to(target, selects)
+}
+
+pub fn Pane.select(edit self, span: Span) {
+  claim @document.chars == old @document.chars
+
+  @document.select(span)
+  @goal_column = none
+}
+
+pub fn Pane.change(edit self, change: Edit) {
+  match change {
+    :type_char(char) => @document.type_char(char)
+    :insert(chars) => @document.replace_selection(chars)
+    :backspace => @document.delete_backward()
+    :delete => @document.delete_forward()
+    :undo => @document.undo()
+    :redo => @document.redo()
+  }
+
+  @rows = layout.wrap(@document.chars, @columns)
+  @goal_column = none
+}
