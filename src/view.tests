@@ -1,11 +1,62 @@
 // A Session runs the view with no terminal.
 
-// Returns the text on the screen after these keys are typed.
-fn screen_after(keys: Str) -> Text {
-  var app = App.new(), session = ui.Session.new((40, 10))
-  session.send_keys(keys)
-  frame = session.render((edit provider) => with ui.View = edit provider { show(edit app) })
-  frame.text()
+const right = "\x1b[C"
+const shift_right = "\x1b[1;2C"
+const shift_tab = "\x1b[Z"
+const delete = "\x1b[3~"
+const select_all = "\x01"
+const undo = "\x1a"
+const redo = "\x19"
+
+fn paste(text: Str) -> Text { "\x1b[200~{text}\x1b[201~" }
+
+// The program on a screen of its own.
+type Desk { app: App, session: ui.Session }
+
+fn Desk.new(message: Str = "", account: Str = "") -> Desk {
+  Desk { app: App.new(message, account), session: ui.Session.new((100, 30)) }
 }
 
-test "what's typed is shown" { expect screen_after("hello").contains("hello") }
+// Types these keys, and returns the screen.
+fn Desk.press(edit self, typed: Str) -> ignorable Frame {
+  @session.send_keys(typed)
+  edit app = @app
+  @session.render((edit provider) => with ui.View = edit provider { show(edit app) })
+}
+
+fn Desk.text(self, field: Field) -> Text { @app.pane(field).document.text() }
+
+test "pasted text is kept as it came, and its hidden characters are shown" {
+  var desk = Desk.new()
+  screen = desk.press(paste("pay\u{200b}pal\u{202e}\x1b[2J\rnext\r\n\tlast")).text()
+  expect desk.text(:message) == "pay\u{200b}pal\u{202e}\x1b[2J\nnext\r\n\tlast"
+  expect screen.contains("pay‹ZWSP›pal‹RLO›‹ESC›[2J") and screen.contains("‹TAB›last")
+}
+
+test "hidden characters survive a terminal that sends a paste as keys" {
+  var desk = Desk.new()
+  desk.press("a\u{200b}\u{feff}\u{a0}\u{202e}b")
+  expect desk.text(:message) == "a\u{200b}\u{feff}\u{a0}\u{202e}b"
+}
+
+test "the caret stops on each invisible character" {
+  var desk = Desk.new("a\u{200b}\u{200b}b")
+  for column in [2, 8, 14, 15] { expect desk.press(right).cursor == (column, 1) }
+}
+
+test "an invisible character can be selected, deleted and brought back" {
+  var desk = Desk.new("a\u{200b}b")
+  expect ui.highlighted_text(desk.press(right + shift_right)).contains("‹ZWSP›")
+  desk.press(delete)
+  expect desk.text(:message) == "ab"
+  desk.press(undo)
+  expect desk.text(:message) == "a\u{200b}b"
+  desk.press(redo)
+  expect desk.text(:message) == "ab"
+}
+
+test "Tab goes round the fields" {
+  var desk = Desk.new()
+  desk.press("m\ta\tr\t{shift_tab}{select_all}R")
+  expect Field.all.map(field => desk.text(field)) == ["m", "a", "R"]
+}
