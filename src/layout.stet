@@ -1,11 +1,8 @@
 // Where each character of a text goes on the screen, and what's drawn for it.
 import unicode
+import ./alphabets
 import ./document { Span }
 import ./hidden
-
-pub fn is_mark(char: Char) -> Bool {
-  unicode.category(char) is :nonspacing_mark | :spacing_mark | :enclosing_mark
-}
 
 type Shape =
   | itself
@@ -23,7 +20,7 @@ fn shape(chars: [Char], at: Size) -> Shape {
   if char == '\n' { return :line_end }
   if char == ' ' and chars.get(at + 1) is some('\n') | none { return :trailing_space }
   if char is ' '..='~' or unicode.char_width(char) > 0 { return :itself }
-  if not is_mark(char) { return :badge }
+  if not alphabets.is_mark(char) { return :badge }
 
   script = unicode.script(char)
   follows_own_script = chars.get(at - 1) is some(before)

@@ -1,0 +1,67 @@
+// Splits a text into words, and into names, which are words with signs between them.
+import unicode { Script }
+import ./alphabets
+import ./document { Span }
+import ./hidden
+import ./lookalikes
+
+// Whether this is, or passes for, a sign that joins the words of a domain, an address or a name.
+pub fn is_connector(char: Char) -> Bool {
+  if lookalikes.is_ascii(char) { return char is '.' | '-' | '_' | '@' | '+' | '\'' }
+  lookalikes.plain(char).char_list() is [plain] and plain is '.' | '-' | '_' | '@' | '+' | '\''
+}
+
+fn is_in_word(chars: [Char], at: Size, follows_word: Bool) -> Bool {
+  char = chars[at]
+  if char is ' '..='~' { return char is 'a'..='z' | 'A'..='Z' | '0'..='9' }
+
+  // An invisible character sticks to a word even at its edge, unless it's the tail of an emoji.
+  if hidden.kind(char) is some(kind) {
+    return kind is :invisible | :unprintable
+      and (follows_word or not alphabets.is_expected(chars, at))
+  }
+
+  is_spelling = unicode.is_letter(char)
+    or alphabets.is_mark(char)
+    or unicode.category(char) is :decimal_number | :letter_number
+  is_spelling and not is_connector(char)
+}
+
+fn is_word_break(before: Script, after: Script) -> Bool {
+  before != after and (alphabets.is_unspaced(before) or alphabets.is_unspaced(after))
+}
+
+// Returns each run of letters, digits and accents, with the invisible characters that touch it.
+pub fn words(chars: [Char]) -> List<Span> {
+  var found = List<Span>(), start = 0, last_alphabet: Script? = none
+  for at, char in chars {
+    if not is_in_word(chars, at, follows_word: start < at) {
+      if start < at { found.push(Span { start, end: at }) }
+      (start, last_alphabet) = (at + 1, none)
+    } else if unicode.is_letter(char) and alphabets.alphabet(char) is some(script) {
+      if last_alphabet is some(before) and is_word_break(before, script) {
+        found.push(Span { start, end: at })
+        start = at
+      }
+
+      last_alphabet = script
+    }
+  }
+
+  if start < chars.size { found.push(Span { start, end: chars.size }) }
+  found
+}
+
+// Returns the words, with those that have one connector between them joined, as in "ann@shop.com".
+pub fn names(chars: [Char]) -> List<Span> {
+  var found = List<Span>()
+  for word in words(chars) {
+    if found.last() is some(name) and name.end + 1 == word.start and is_connector(chars[name.end]) {
+      found[found.size - 1] = Span { start: name.start, end: word.end }
+    } else {
+      found.push(word)
+    }
+  }
+
+  found
+}
