@@ -1,6 +1,7 @@
 // A document in a box on the screen: its rows, how far it's scrolled, and what editing keys do.
 import ./document { Document, Span }
 import ./layout
+import ./oddities { Oddity }
 
 pub type Motion =
   | left
@@ -20,6 +21,7 @@ pub type Edit = type_char(Char) | insert(List<Char>) | backspace | delete | undo
 
 pub type Pane {
   pub readonly document: Document,
+  pub readonly oddities: List<Oddity?>,  // One for each character.
   pub readonly rows: List<Span>,
   pub readonly top_row: Int = 0,
   columns: Int = default_columns,
@@ -32,7 +34,8 @@ const default_columns = 80
 
 pub fn Pane.new(text: Str) -> Pane {
   document = Document.new(text)
-  Pane { rows: layout.wrap(document.chars, default_columns), document }
+  rows = layout.wrap(document.chars, default_columns)
+  Pane { oddities: oddities.find(document.chars), rows, document }
 }
 
 // Wraps the text for a box of this size, and scrolls to the caret.
@@ -139,6 +142,7 @@ pub fn Pane.change(edit self, change: Edit) {
     :redo => @document.redo()
   }
 
+  @oddities = oddities.find(@document.chars)
   @rows = layout.wrap(@document.chars, @columns)
   @goal_column = none
 }

@@ -10,6 +10,10 @@ import ./layout
 const muted = Style { dim: true }
 const focused_border = Style { color: :cyan, bold: true }
 
+// Each has an attribute beside its color, so that it stands out under NO_COLOR too.
+const hidden_style = Style { color: :magenta, bold: true }
+const stray_style = Style { color: :red, bold: true, underline: true }
+
 // The Account box grows with its text up to this height, and then scrolls.
 const max_account_rows = 3
 
@@ -34,6 +38,15 @@ fn editor(edit app: App, field: Field, height: ui.Length) {
   })
 }
 
+fn style_at(app: App, field: Field, at: Size) -> Style {
+  pane = app.pane(field)
+  match pane.oddities[at] {
+    some(:hidden(_)) => hidden_style
+    some(:stray(_) | :imitation) => stray_style
+    none => if hidden.is_hidden(pane.document.chars[at]) { muted } else { Style {} }
+  }
+}
+
 fn draw_text(edit frame: Frame, app: App, field: Field) {
   pane = app.pane(field)
   chars = pane.document.chars
@@ -51,8 +64,7 @@ fn draw_text(edit frame: Frame, app: App, field: Field) {
       }
 
       is_selected = app.focus == field and selection.start <= at < selection.end
-      color: tui.Color = if hidden.is_hidden(chars[at]) { :magenta } else { :usual }
-      frame.put(x, y, cell, Style { color, reverse: is_selected })
+      frame.put(x, y, cell, Style { ..style_at(app, field, at), reverse: is_selected })
       x += layout.width(chars, at)
       at = end
     }

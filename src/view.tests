@@ -60,3 +60,14 @@ test "Tab goes round the fields" {
   desk.press("m\ta\tr\t{shift_tab}{select_all}R")
   expect Field.all.map(field => desk.text(field)) == ["m", "a", "R"]
 }
+
+fn text_in(frame: Frame, style: Style) -> List<Text> {
+  frame.runs().flat_map(row => row.filter(run => run.style == style).map(run => run.text))
+}
+
+test "stray letters and hidden characters stand out, and foreign words don't" {
+  var desk = Desk.new()
+  frame = desk.press("привет p\u{430}y\u{200b}pal می\u{200c}خواهم")
+  expect text_in(frame, stray_style) == ["\u{430}"]
+  expect text_in(frame, hidden_style) == ["‹ZWSP›"]
+}

@@ -1,0 +1,107 @@
+// Finds the characters that are out of place in a text, without comparing it with any other.
+import unicode { Script }
+import ./alphabets { alphabet }
+import ./hidden
+import ./lookalikes
+import ./words
+
+pub type Oddity =
+  | hidden(hidden.Kind)
+  | stray(Script)  // It's from another alphabet than the rest of its word, which is in this one.
+  | imitation      // It's a styled letter or a lookalike sign, among ordinary ones.
+
+// Returns what cleaning would put in place of `char`, or none if nothing looks like it.
+pub fn Oddity.replacement(self, char: Char) -> Text? {
+  match self {
+    :hidden(kind) => kind.plain
+    :stray(script) => lookalikes.in_alphabet(char, script)
+    :imitation => lookalikes.plain(char)
+  }
+}
+
+fn passes_for_latin(char: Char) -> Bool {
+  alphabet(char) is none | some(:latin) or lookalikes.in_alphabet(char, :latin) is not none
+}
+
+// Returns the alphabet that a mixed word is taken to be in. A word that reads as Latin is taken as
+// Latin however few of its letters are, since that's how a forged name is made.
+fn main_alphabet(word: [Char]) -> Script {
+  var counts = Map<Script, Int>()
+  for char in word {
+    if alphabet(char) is some(script) { counts.increment(script) }
+  }
+
+  if counts.has(:latin) and word.all(passes_for_latin) { return :latin }
+
+  entries = counts.entry_list()
+  commonest = entries.max_by(entry => entry.value) else panic("a mixed word has letters")
+  commonest.key
+}
+
+spec fn mixes_alphabets(word: [Char]) -> Bool {
+  any i in 0..word.size {
+    any j in 0..word.size {
+      alphabet(word[i]) is some(one) and alphabet(word[j]) is some(other) and one != other
+    }
+  }
+}
+
+fn is_mixed(word: [Char]) -> Bool {
+  claim result == mixes_alphabets(word)
+
+  first = word.find_where(char => alphabet(char) is not none) else return false
+  word.any(char => alphabet(char) is not none and alphabet(char) != alphabet(word[first]))
+}
+
+// Returns, for each character of a word, whether it's from the wrong alphabet.
+fn strays(word: [Char]) -> List<Oddity?> {
+  claim result.size == word.size
+
+  // A word in one alphabet has no strays, whichever alphabet that is, and a mixed word has some.
+  claim result.any(oddity => oddity is not none) == mixes_alphabets(word)
+
+  if not is_mixed(word) { return List.filled(word.size, none) }
+
+  main = main_alphabet(word)
+  word.map(char => if alphabet(char) is some(own) and own != main {
+    Oddity.stray(main)
+  } else {
+    none
+  })
+}
+
+fn is_ordinary(char: Char) -> Bool { char is 'a'..='z' | 'A'..='Z' | '0'..='9' }
+
+// Whether this passes for a sign such as - or /, inside a name. A curly apostrophe is left alone,
+// since phones put one in every "don't".
+fn is_imitation_sign(chars: [Char], at: Size) -> Bool {
+  if at == 0 or at + 1 == chars.size or lookalikes.is_ascii(chars[at]) { return false }
+
+  is_ordinary(chars[at - 1])
+    and is_ordinary(chars[at + 1])
+    and lookalikes.plain(chars[at]).char_list() is [plain]
+    and plain is '.' | '-' | '_' | '@' | '+' | '/' | ':'
+}
+
+// Returns what's odd about each character of the text.
+pub fn find(chars: [Char]) -> List<Oddity?> {
+  var found: List<Oddity?> = List.filled(chars.size, none)
+  for span in words.words(chars) {
+    word = chars[span.start..span.end]
+    has_ordinary = word.any(is_ordinary)
+    for offset, stray in strays(word) {
+      is_imitation = stray is none and has_ordinary and lookalikes.is_styled(word[offset])
+      found[span.start + offset] = if is_imitation { :imitation } else { stray }
+    }
+  }
+
+  for at, char in chars {
+    if hidden.kind(char) is some(kind) {
+      if not alphabets.is_expected(chars, at) { found[at] = :hidden(kind) }
+    } else if is_imitation_sign(chars, at) {
+      found[at] = :imitation
+    }
+  }
+
+  found
+}

@@ -1,0 +1,57 @@
+// Returns the text with each odd character in brackets, as its replacement or else as ?.
+fn marked(text: Str) -> Text {
+  chars = text.char_list()
+  var output = ""
+  for at, oddity in find(chars) {
+    output.add(
+      if oddity is some(odd) { "[{odd.replacement(chars[at]) else "?"}]" } else { "{chars[at]}" }
+    )
+  }
+
+  output
+}
+
+test "a letter from another alphabet stands out" {
+  expect marked("p\u{430}ypal.com") == "p[a]ypal.com"
+  expect marked("g\u{3bf}\u{43e}gle") == "g[o][o]gle"
+  expect marked("\u{440}\u{430}\u{443}\u{440}\u{430}l") == "[p][a][y][p][a]l"
+  expect marked("приве\u{74}") == "приве[?]"
+  expect marked("спасиб\u{6f}") == "спасиб[\u{43e}]"
+  expect marked("pay\u{436}al") == "pay[?]al"
+}
+
+test "so do hidden characters, styled letters and imitation signs" {
+  expect marked("pay\u{200b}pal\u{a0}x\u{2028}") == "pay[]pal[ ]x[\n]"
+  expect marked("o\u{fb03}ce \u{ff50}ay \u{212a}ate") == "o[ffi]ce [p]ay [K]ate"
+  expect marked("my\u{2013}shop\u{2024}com") == "my[-]shop[.]com"
+}
+
+test "foreign words aren't flagged" {
+  text = each(
+    "Здравствуйте, мой сайт пример.com не работает, а IT-отдел молчит",
+    "Καλημέρα, ο λογαριασμός μου",
+    "kırmızı Straße Łódź Việt café cafe\u{301}",
+    "私はiPhoneを３月に買った。コーヒー",
+    "iPhone을 샀어요 大韓민국",
+    "שלום مرحبا می\u{200c}خواهم ١٥ नमस्ते สวัสดีGoogle",
+    "don\u{2019}t \u{2013} really\u{2014}no ❤\u{fe0f}",
+  )
+  expect marked(text) == text
+}
+
+test "no letter of any alphabet is flagged among its own kind" {
+  var last = Map<Script, Char>()
+  for number in 0..0x20000 {
+    char = Char.of(u32(number)) else continue
+    if not unicode.is_letter(char) or hidden.is_hidden(char) or lookalikes.is_styled(char) {
+      continue
+    }
+
+    script = unicode.script(char)
+    if last.get(script) is some(before) {
+      expect find([before, char, before]) == [none, none, none]
+    }
+
+    last[script] = char
+  }
+}
