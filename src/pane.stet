@@ -1,6 +1,7 @@
 // A document in a box on the screen: its rows, how far it's scrolled, and what editing keys do.
 import ./document { Document, Span }
 import ./layout
+import ./lines { Lines }
 import ./oddities { Oddity }
 
 pub type Motion =
@@ -22,6 +23,7 @@ pub type Edit = type_char(Char) | insert(List<Char>) | backspace | delete | undo
 pub type Pane {
   pub readonly document: Document,
   pub readonly oddities: List<Oddity?>,  // One for each character.
+  pub readonly lines: Lines,
   pub readonly rows: List<Span>,
   pub readonly top_row: Int = 0,
   columns: Int = default_columns,
@@ -35,7 +37,7 @@ const default_columns = 80
 pub fn Pane.new(text: Str) -> Pane {
   document = Document.new(text)
   rows = layout.wrap(document.chars, default_columns)
-  Pane { oddities: oddities.find(document.chars), rows, document }
+  Pane { oddities: oddities.find(document.chars), lines: Lines.new(document.chars), rows, document }
 }
 
 // Wraps the text for a box of this size, and scrolls to the caret.
@@ -143,6 +145,7 @@ pub fn Pane.change(edit self, change: Edit) {
   }
 
   @oddities = oddities.find(@document.chars)
+  @lines = Lines.new(@document.chars)
   @rows = layout.wrap(@document.chars, @columns)
   @goal_column = none
 }

@@ -6,6 +6,7 @@ import ./field { Field }
 import ./hidden
 import ./keys
 import ./layout
+import ./naming
 
 const muted = Style { dim: true }
 const focused_border = Style { color: :cyan, bold: true }
@@ -22,10 +23,20 @@ pub fn show(edit app: App) {
   editor(edit app, :message, :fill)
   editor(edit app, :account, :fixed(min(app.pane(:account).rows.size, max_account_rows) + 2))
   editor(edit app, :reply, :fill)
+  ui.label(caret_status(app))
 
   ui.intercept_keys(event => keys.handle(edit app, event))
   if ui.is_pressed(:char('q'), mods: :ctrl, help: "quit") { ui.quit() }
   ui.key_help()
+}
+
+// Says where the caret is, and what's under it.
+fn caret_status(app: App) -> Text {
+  pane = app.pane(app.focus)
+  position = pane.lines.position(pane.document.caret)
+  place = "Line {position.line}, column {position.column}"
+  char = pane.document.chars.get(pane.document.caret) else return "{place}: end of the text"
+  "{place}: {hidden.code(char)} {naming.describe(char)}"
 }
 
 fn editor(edit app: App, field: Field, height: ui.Length) {

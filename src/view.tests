@@ -71,3 +71,10 @@ test "stray letters and hidden characters stand out, and foreign words don't" {
   expect text_in(frame, stray_style) == ["\u{430}"]
   expect text_in(frame, hidden_style) == ["‹ZWSP›"]
 }
+
+test "the status line names the character under the caret" {
+  var desk = Desk.new("\np\u{200b}\u{430}")
+  expect desk.press(right + right).text().contains("Line 2, column 2: U+200B zero width space")
+  expect desk.press(right).text().contains("Line 2, column 3: U+0430 Cyrillic small letter a")
+  expect desk.press(right).text().contains("Line 2, column 4: end of the text")
+}
