@@ -1,0 +1,92 @@
+// Lines up two spellings that look alike, and finds exactly where they differ.
+import ./document { Span }
+import ./lookalikes
+
+// One spelling has the characters in `own` where the other has those in `other`. One of the two is
+// empty for an invisible character, and they differ in size for "rn" and "m".
+pub data Difference { own: Span, other: Span }
+
+fn shape_count(char: Char) -> Size {
+  var shapes = List<Char>()
+  lookalikes.push_shapes(edit shapes, char)
+  shapes.size
+}
+
+// Returns the shortest stretches from these two places that have as many shapes as each other.
+fn difference_at(own: [Char], other: [Char], own_start: Size, other_start: Size) -> Difference {
+  require own_start <= own.size and other_start <= other.size
+  require own_start < own.size or other_start < other.size
+  claim result.own.start == own_start and result.own.end <= own.size
+  claim result.other.start == other_start and result.other.end <= other.size
+  claim result.own.end > own_start or result.other.end > other_start
+
+  var own_end = own_start, other_end = other_start, lead = 0
+  while own_end < own.size or other_end < other.size {
+    other_goes_first = other_end < other.size
+      and (own_end == own.size or lead > 0 or shape_count(other[other_end]) == 0)
+    if other_goes_first {
+      lead -= shape_count(other[other_end])
+      other_end += 1
+    } else {
+      lead += shape_count(own[own_end])
+      own_end += 1
+    }
+
+    if lead == 0 { break }
+  }
+
+  Difference {
+    own: Span { start: own_start, end: own_end },
+    other: Span { start: other_start, end: other_end },
+  }
+}
+
+// Whether the differences are in order, and all that's before, between and after them is the same
+// in both spellings, as far as `own_end` and `other_end`.
+spec fn is_complete(
+  own: [Char],
+  other: [Char],
+  found: [Difference],
+  own_end: Int,
+  other_end: Int,
+) -> Bool {
+  if not (0 <= own_end <= own.size and 0 <= other_end <= other.size) { return false }
+  last = found.last() else return own[..own_end] == other[..other_end]
+  last.own.end <= own_end
+    and last.other.end <= other_end
+    and own[last.own.end..own_end] == other[last.other.end..other_end]
+    and is_complete(own, other, found[..found.size - 1], last.own.start, last.other.start)
+}
+
+spec fn is_real(own: [Char], other: [Char], difference: Difference) -> Bool {
+  difference.own.end <= own.size
+    and difference.other.end <= other.size
+    and own[difference.own.start..difference.own.end]
+      != other[difference.other.start..difference.other.end]
+}
+
+pub fn between(own: [Char], other: [Char]) -> List<Difference> {
+  // No differing character is left out, and no difference is made up.
+  claim is_complete(own, other, result, own.size, other.size)
+  claim every difference in result { is_real(own, other, difference) }
+
+  // Two spellings that don't match always have something to explain.
+  claim if own != other { result.size > 0 }
+
+  var found = List<Difference>(), own_at = 0, other_at = 0
+  while own_at < own.size or other_at < other.size {
+    invariant is_complete(own, other, found, own_at, other_at)
+    invariant every difference in found { is_real(own, other, difference) }
+
+    if own.get(own_at) == other.get(other_at) {
+      own_at += 1
+      other_at += 1
+    } else {
+      difference = difference_at(own, other, own_at, other_at)
+      found.push(difference)
+      (own_at, other_at) = (difference.own.end, difference.other.end)
+    }
+  }
+
+  found
+}

@@ -1,0 +1,36 @@
+// Returns each difference as its offset in `own`, and what each side has there.
+fn listed(own: Str, other: Str) -> List<(Int, Text, Text)> {
+  (a, b) = (own.char_list(), other.char_list())
+  between(a, b).map(
+    found => (
+      found.own.start,
+      Text.from_chars(a[found.own.start..found.own.end]),
+      Text.from_chars(b[found.other.start..found.other.end]),
+    )
+  )
+}
+
+expect listed("same", "same").is_empty()
+expect listed("p\u{430}yp\u{430}l", "paypal") == [(1, "\u{430}", "a"), (4, "\u{430}", "a")]
+expect listed("\u{feff}ab\u{200b}", "ab") == [(0, "\u{feff}", ""), (3, "\u{200b}", "")]
+expect listed("\u{430}b", "\u{ad}ab") == [(0, "", "\u{ad}"), (0, "\u{430}", "a")]
+expect listed("rnai1", "mail") == [(0, "rn", "m"), (4, "1", "l")]
+expect listed("cafe\u{301}s", "caf\u{e9}s") == [(3, "e\u{301}", "\u{e9}")]
+expect listed("o\u{fb03}ce", "office") == [(1, "\u{fb03}", "ffi")]
+
+// Each row has ways of writing one thing.
+const spellings: [[Str; 3]; 5] = [
+  ["a", "\u{430}", "\u{ff41}"],
+  ["m", "rn", "r\u{200b}n"],
+  ["\u{e9}", "e\u{301}", "\u{435}\u{301}"],
+  ["", "\u{200b}", "\u{ad}"],
+  ["fi", "\u{fb01}", "f\u{456}"],
+]
+
+test "the two sides of each difference look alike" (choices: List<(u8, u8, u8)>) {
+  own = choices.map(((row, first, _)) => spellings[row % 5][first % 3]).join("")
+  other = choices.map(((row, _, second)) => spellings[row % 5][second % 3]).join("")
+  for (_, a, b) in listed(own, other) {
+    expect lookalikes.appearance(a.char_list()) == lookalikes.appearance(b.char_list())
+  }
+}
