@@ -21,7 +21,7 @@ const max_account_rows = 3
 // This runs again after every key, so it changes the text only inside a handler.
 pub fn show(edit app: App) {
   editor(edit app, :message, :fill)
-  editor(edit app, :account, :fixed(min(app.pane(:account).rows.size, max_account_rows) + 2))
+  editor(edit app, :account, :fixed(min(app.texts.pane(:account).rows.size, max_account_rows) + 2))
   editor(edit app, :reply, :fill)
   ui.label(caret_status(app))
 
@@ -32,7 +32,7 @@ pub fn show(edit app: App) {
 
 // Says where the caret is, and what's under it.
 fn caret_status(app: App) -> Text {
-  pane = app.pane(app.focus)
+  pane = app.texts.pane(app.focus)
   position = pane.lines.position(pane.document.caret)
   place = "Line {position.line}, column {position.column}"
   char = pane.document.chars.get(pane.document.caret) else return "{place}: end of the text"
@@ -50,7 +50,7 @@ fn editor(edit app: App, field: Field, height: ui.Length) {
 }
 
 fn style_at(app: App, field: Field, at: Size) -> Style {
-  pane = app.pane(field)
+  pane = app.texts.pane(field)
   match pane.oddities[at] {
     some(:hidden(_)) => hidden_style
     some(:stray(_) | :imitation) => stray_style
@@ -59,7 +59,7 @@ fn style_at(app: App, field: Field, at: Size) -> Style {
 }
 
 fn draw_text(edit frame: Frame, app: App, field: Field) {
-  pane = app.pane(field)
+  pane = app.texts.pane(field)
   chars = pane.document.chars
   selection = pane.document.selection()
   if chars.is_empty() { frame.put(0, 0, field.placeholder, muted) }

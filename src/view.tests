@@ -1,4 +1,5 @@
 // A Session runs the view with no terminal.
+import ./texts { Texts }
 
 const right = "\x1b[C"
 const shift_right = "\x1b[1;2C"
@@ -14,7 +15,7 @@ fn paste(text: Str) -> Text { "\x1b[200~{text}\x1b[201~" }
 type Desk { app: App, session: ui.Session }
 
 fn Desk.new(message: Str = "", account: Str = "") -> Desk {
-  Desk { app: App.new(message, account), session: ui.Session.new((100, 30)) }
+  Desk { app: App.new(Texts.new(message, account)), session: ui.Session.new((100, 30)) }
 }
 
 // Types these keys, and returns the screen.
@@ -24,7 +25,7 @@ fn Desk.press(edit self, typed: Str) -> ignorable Frame {
   @session.render((edit provider) => with ui.View = edit provider { show(edit app) })
 }
 
-fn Desk.text(self, field: Field) -> Text { @app.pane(field).document.text() }
+fn Desk.text(self, field: Field) -> Text { @app.texts.pane(field).document.text() }
 
 test "pasted text is kept as it came, and its hidden characters are shown" {
   var desk = Desk.new()

@@ -1,0 +1,46 @@
+// The three texts together, and places in them.
+import ./document { Span }
+import ./field { Field }
+import ./lines { Position }
+import ./oddities { Oddity }
+import ./pane { Pane }
+
+pub data Texts { message: Pane, account: Pane, reply: Pane }
+
+pub data Place { field: Field, span: Span }
+
+pub fn Texts.new(message: Str = "", account: Str = "", reply: Str = "") -> Texts {
+  Texts { message: Pane.new(message), account: Pane.new(account), reply: Pane.new(reply) }
+}
+
+pub fn Texts.pane(self, field: Field) -> edit Pane {
+  match field {
+    :message => @message
+    :account => @account
+    :reply => @reply
+  }
+}
+
+pub fn Texts.chars(self, place: Place) -> [Char] {
+  @pane(place.field).document.chars[place.span.start..place.span.end]
+}
+
+pub fn Texts.oddities(self, place: Place) -> [Oddity?] {
+  @pane(place.field).oddities[place.span.start..place.span.end]
+}
+
+pub fn Texts.has_oddity(self, place: Place) -> Bool {
+  @oddities(place).any(oddity => oddity is not none)
+}
+
+// Returns the position of the character that's `offset` into the place.
+pub fn Texts.position(self, place: Place, offset: Size = 0) -> Position {
+  @pane(place.field).lines.position(place.span.start + offset)
+}
+
+// Whether the message, the account and the reply read exactly the same in both.
+pub spec fn same_texts(a: Texts, b: Texts) -> Bool {
+  a.message.document.chars == b.message.document.chars
+    and a.account.document.chars == b.account.document.chars
+    and a.reply.document.chars == b.reply.document.chars
+}
