@@ -1,12 +1,19 @@
 // The program's state and rules. This module knows nothing about keys or colors.
 import ./document { Span }
 import ./field { Field }
+import ./findings { Finding, Report }
 import ./pane { Edit, Motion }
 import ./texts { Texts, same_texts }
 
-pub type App { pub readonly texts: Texts, pub readonly focus: Field = :message }
+pub type App {
+  pub readonly texts: Texts,
+  pub readonly focus: Field = :message,
+  pub readonly report: Report,
+  pub readonly current: Size = 0,  // The position of the finding that the agent is looking at.
+  pub notice: Text = "",           // What the last key did, if that isn't plain to see.
+}
 
-pub fn App.new(take texts: Texts) -> App { App { texts } }
+pub fn App.new(take texts: Texts) -> App { App { report: findings.inspect(texts), texts } }
 
 pub fn App.fit(edit self, field: Field, columns: Size, height: Size) {
   claim same_texts(@texts, old @texts)
@@ -24,6 +31,7 @@ pub fn App.move(edit self, motion: Motion, selects: Bool) {
   claim same_texts(@texts, old @texts)
 
   @texts.pane(@focus).move(motion, selects)
+  @follow_caret()
 }
 
 pub fn App.select_all(edit self) {
@@ -33,4 +41,42 @@ pub fn App.select_all(edit self) {
   focused.select(Span { start: 0, end: focused.document.chars.size })
 }
 
-pub fn App.change(edit self, change: Edit) { @texts.pane(@focus).change(change) }
+pub fn App.change(edit self, change: Edit) {
+  @texts.pane(@focus).change(change)
+  if @focus != :reply {
+    @report = findings.inspect(@texts)
+    @current = 0
+    @follow_caret()
+  }
+}
+
+// Makes the finding at the caret the current one, if there is one.
+fn App.follow_caret(edit self) {
+  caret = @texts.pane(@focus).document.caret
+  at_caret = @report.findings.find_where(finding => {
+    finding.place.field == @focus and finding.place.span.start <= caret <= finding.place.span.end
+  })
+
+  if at_caret is some(found) { @current = found }
+}
+
+pub fn App.current_finding(self) -> Finding? { @report.findings.get(@current) }
+
+// Selects the text of the current finding. If that's selected already, this first goes `steps`
+// further in the list.
+pub fn App.visit_finding(edit self, steps: Int) {
+  claim same_texts(@texts, old @texts)
+
+  finding = @current_finding() else {
+    @notice = "There are no findings."
+    return
+  }
+
+  if @texts.pane(finding.place.field).document.selection() == finding.place.span {
+    @current = (@current + steps).floor_mod(@report.findings.size)
+  }
+
+  place = @report.findings[@current].place
+  @focus = place.field
+  @texts.pane(place.field).select(place.span)
+}

@@ -1,33 +1,55 @@
 // What the screen shows, and what each command key does.
 import extra/term_ui as ui
-import extra/tui { Frame, Style }
+import extra/tui { Run, Style }
 import ./app { App }
+import ./document { Span }
+import ./drawing { muted }
 import ./field { Field }
 import ./hidden
 import ./keys
-import ./layout
 import ./naming
+import ./texts { Place }
 
-const muted = Style { dim: true }
 const focused_border = Style { color: :cyan, bold: true }
-
-// Each has an attribute beside its color, so that it stands out under NO_COLOR too.
-const hidden_style = Style { color: :magenta, bold: true }
-const stray_style = Style { color: :red, bold: true, underline: true }
 
 // The Account box grows with its text up to this height, and then scrolls.
 const max_account_rows = 3
 
+// No screen is wide enough to show more of a finding on its one row.
+const max_listed_chars = 500
+
 // This runs again after every key, so it changes the text only inside a handler.
 pub fn show(edit app: App) {
-  editor(edit app, :message, :fill)
-  editor(edit app, :account, :fixed(min(app.texts.pane(:account).rows.size, max_account_rows) + 2))
-  editor(edit app, :reply, :fill)
-  ui.label(caret_status(app))
+  ui.intercept_keys(event => {
+    app.notice.clear()
+    keys.handle(edit app, event)
+  })
 
-  ui.intercept_keys(event => keys.handle(edit app, event))
-  if ui.is_pressed(:char('q'), mods: :ctrl, help: "quit") { ui.quit() }
+  ui.row(height: :fill, () => {
+    ui.column(width: :weighted(5), () => {
+      account_rows = min(app.texts.account.rows.size, max_account_rows)
+      editor(edit app, :message, :fill)
+      editor(edit app, :account, :fixed(account_rows + 2))
+      editor(edit app, :reply, :fill)
+    })
+
+    ui.column(width: :weighted(4), () => findings_panel(app))
+  })
+
+  if app.notice.is_empty() {
+    ui.label(caret_status(app))
+  } else {
+    ui.label(app.notice, style: Style { bold: true })
+  }
+
+  commands(edit app)
   ui.key_help()
+}
+
+fn commands(edit app: App) {
+  if ui.is_pressed(:char('n'), mods: :ctrl, help: "next") { app.visit_finding(1) }
+  if ui.is_pressed(:char('p'), mods: :ctrl) { app.visit_finding(-1) }
+  if ui.is_pressed(:char('q'), mods: :ctrl, help: "quit") { ui.quit() }
 }
 
 // Says where the caret is, and what's under it.
@@ -44,44 +66,50 @@ fn editor(edit app: App, field: Field, height: ui.Length) {
   ui.panel(field.title, height: height, border_style: border, () => {
     ui.with_size((columns, rows) => {
       app.fit(field, columns, rows)
-      ui.canvas((edit frame) => draw_text(edit frame, app, field))
+      ui.canvas((edit frame) => drawing.draw_pane(edit frame, app, field))
     })
   })
 }
 
-fn style_at(app: App, field: Field, at: Size) -> Style {
-  pane = app.texts.pane(field)
-  match pane.oddities[at] {
-    some(:hidden(_)) => hidden_style
-    some(:stray(_) | :imitation) => stray_style
-    none => if hidden.is_hidden(pane.document.chars[at]) { muted } else { Style {} }
-  }
+fn findings_panel(app: App) {
+  count = app.report.findings.size
+  title: Text = if count == 0 { "Findings" } else { "Finding {app.current + 1} of {count}" }
+  ui.panel(title, height: :weighted(2), () => {
+    if count == 0 {
+      return ui.text("No hidden marks, mixed alphabets or lookalike words.", style: muted)
+    }
+
+    ui.scroll_list("findings", count, takes_focus: false, at => finding_rows(app, at))
+    if ui.has_changed("current", title) { ui.scroll_to("findings", max(app.current - 1, 0)) }
+  })
 }
 
-fn draw_text(edit frame: Frame, app: App, field: Field) {
-  pane = app.texts.pane(field)
-  chars = pane.document.chars
-  selection = pane.document.selection()
-  if chars.is_empty() { frame.put(0, 0, field.placeholder, muted) }
-
-  for y, row in pane.rows[pane.top_row..].first_items(frame.rows) {
-    var x = 0, at = row.start
-    while at < row.end {
-      // A mark that takes no room has to be drawn together with its letter.
-      var cell = layout.glyph(chars, at), end = at + 1
-      while end < row.end and layout.width(chars, end) == 0 {
-        cell.add(layout.glyph(chars, end))
-        end += 1
-      }
-
-      is_selected = app.focus == field and selection.start <= at < selection.end
-      frame.put(x, y, cell, Style { ..style_at(app, field, at), reverse: is_selected })
-      x += layout.width(chars, at)
-      at = end
+// Draws a finding, below a heading if it's the first of its group.
+fn finding_rows(app: App, at: Size) {
+  finding = app.report.findings[at]
+  if at == 0 or app.report.findings[at - 1].twin != finding.twin {
+    if finding.twin is some(twin) {
+      place_row(app, "Looks like ", twin)
+    } else {
+      ui.label("Has odd characters")
     }
   }
 
-  if app.focus == field {
-    frame.cursor = (pane.caret_column(), pane.caret_row() - pane.top_row)
+  place_row(app, if at == app.current { "> " } else { "  " }, finding.place)
+}
+
+fn place_row(app: App, prefix: Str, place: Place) {
+  position = app.texts.position(place)
+  location: Text = if place.field is :account {
+    "account"
+  } else {
+    "{position.line}:{position.column}"
   }
+
+  span = Span { ..place.span, end: min(place.span.end, place.span.start + max_listed_chars) }
+
+  var row: List<Run> = [Run { text: prefix }]
+  row.append(drawing.runs(app, Place { ..place, span }))
+  row.push(Run { text: " {location}", style: muted })
+  ui.styled_text(row, wraps: false)
 }

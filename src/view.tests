@@ -1,4 +1,5 @@
 // A Session runs the view with no terminal.
+import extra/tui { Frame }
 import ./texts { Texts }
 
 const right = "\x1b[C"
@@ -6,6 +7,8 @@ const shift_right = "\x1b[1;2C"
 const shift_tab = "\x1b[Z"
 const delete = "\x1b[3~"
 const select_all = "\x01"
+const next = "\x0e"
+const previous = "\x10"
 const undo = "\x1a"
 const redo = "\x19"
 
@@ -62,15 +65,18 @@ test "Tab goes round the fields" {
   expect Field.all.map(field => desk.text(field)) == ["m", "a", "R"]
 }
 
+// Returns what's in this style on the message's first row.
 fn text_in(frame: Frame, style: Style) -> List<Text> {
-  frame.runs().flat_map(row => row.filter(run => run.style == style).map(run => run.text))
+  row = copy frame.runs()[1][1..]
+  border = row.find_where(run => run.text.contains("│")) else panic("the message has a border")
+  row[..border].filter(run => run.style == style).map(run => run.text)
 }
 
 test "stray letters and hidden characters stand out, and foreign words don't" {
   var desk = Desk.new()
   frame = desk.press("привет p\u{430}y\u{200b}pal می\u{200c}خواهم")
-  expect text_in(frame, stray_style) == ["\u{430}"]
-  expect text_in(frame, hidden_style) == ["‹ZWSP›"]
+  expect text_in(frame, drawing.stray_style) == ["\u{430}"]
+  expect text_in(frame, drawing.hidden_style) == ["‹ZWSP›"]
 }
 
 test "the status line names the character under the caret" {
@@ -78,4 +84,34 @@ test "the status line names the character under the caret" {
   expect desk.press(right + right).text().contains("Line 2, column 2: U+200B zero width space")
   expect desk.press(right).text().contains("Line 2, column 3: U+0430 Cyrillic small letter a")
   expect desk.press(right).text().contains("Line 2, column 4: end of the text")
+}
+
+test "lookalikes are listed under the name that they pass for" {
+  var desk = Desk.new("p\u{430}ypal.com or\npaypa1.com\u{a0}")
+  screen = desk.press("\tpaypal.com").text()
+  rows = screen.lines().filter_map(line => line.split_text("││").get(1)?.trim_suffix("│").trim())
+  expect rows[..3] == ["Looks like paypal.com account", "> p\u{430}ypal.com 1:1", "paypa1.com 2:1"]
+  expect rows[3..5] == ["Has odd characters", "‹NBSP› 2:11"]
+}
+
+test "letters that differ from a twin's are marked, even in a word of one alphabet" {
+  var desk = Desk.new("paypa1", "paypal")
+  expect text_in(desk.press(""), drawing.differing_style) == ["1"]
+}
+
+test "Ctrl-N and Ctrl-P select each finding in turn" {
+  var desk = Desk.new("ok sh\u{43e}p and c\u{430}rt")
+  expect ui.highlighted_text(desk.press(next)).trim() == "sh\u{43e}p"
+  expect ui.highlighted_text(desk.press(next)).trim() == "c\u{430}rt"
+  expect ui.highlighted_text(desk.press(next + previous)).trim() == "c\u{430}rt"
+}
+
+test "the finding at the caret is the current one" {
+  var desk = Desk.new("sh\u{43e}p c\u{430}rt")
+  expect desk.press(right.repeat(6)).text().contains("Finding 2 of 2")
+}
+
+test "a long list scrolls to the current finding" {
+  var desk = Desk.new("sh\u{43e}p\n".repeat(60))
+  expect desk.press(next.repeat(50)).text().contains("> sh\u{43e}p 50:1")
 }
