@@ -1,5 +1,6 @@
 // The program's state and rules. This module knows nothing about keys or colors.
 import ./document { Span }
+import ./explanation
 import ./field { Field }
 import ./findings { Finding, Report }
 import ./pane { Edit, Motion }
@@ -79,4 +80,35 @@ pub fn App.visit_finding(edit self, steps: Int) {
   place = @report.findings[@current].place
   @focus = place.field
   @texts.pane(place.field).select(place.span)
+}
+
+// Returns the explanation that's on offer for the reply.
+pub fn App.explanation(self) -> Text? { explanation.explain(@texts, try @current_finding()) }
+
+// Whether `after` is `before` with something put in at `at`, and nothing taken out.
+spec fn only_adds(before: [Char], after: [Char], at: Int) -> Bool {
+  0 <= at <= before.size <= after.size
+    and after[..at] == before[..at]
+    and after[after.size - (before.size - at)..] == before[at..]
+}
+
+// Adds the explanation at the reply's caret, on lines of its own.
+pub fn App.insert_explanation(edit self) {
+  spec before = old @texts
+  claim @texts.message == before.message and @texts.account == before.account
+  claim only_adds(
+    before.reply.document.chars, @texts.reply.document.chars, before.reply.document.caret,
+  )
+
+  text = @explanation() else {
+    @notice = "There's nothing to explain."
+    return
+  }
+
+  reply = @texts.reply.document
+  starts_line = reply.chars.get(reply.caret - 1) is none | some('\n')
+  lines = if starts_line { text } else { "\n{text}" }
+  @texts.reply.add(lines.char_list())
+  @focus = :reply
+  @notice = "The explanation is in the reply."
 }

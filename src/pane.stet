@@ -134,6 +134,15 @@ pub fn Pane.select(edit self, span: Span) {
   @goal_column = none
 }
 
+// Adds `chars` at the caret. Whatever was selected stays in the text.
+pub fn Pane.add(edit self, chars: [Char]) {
+  spec before = old @document
+  claim @document.chars == before.chars[..before.caret] + chars + before.chars[before.caret..]
+
+  @document.move_to(@document.caret)
+  @change(:insert(copy chars))
+}
+
 pub fn Pane.change(edit self, change: Edit) {
   match change {
     :type_char(char) => @document.type_char(char)

@@ -15,8 +15,9 @@ const focused_border = Style { color: :cyan, bold: true }
 // The Account box grows with its text up to this height, and then scrolls.
 const max_account_rows = 3
 
-// No screen is wide enough to show more of a finding on its one row.
+// No screen has room for more of a finding, or of its explanation.
 const max_listed_chars = 500
+const max_preview_bytes = 20_000
 
 // This runs again after every key, so it changes the text only inside a handler.
 pub fn show(edit app: App) {
@@ -33,7 +34,10 @@ pub fn show(edit app: App) {
       editor(edit app, :reply, :fill)
     })
 
-    ui.column(width: :weighted(4), () => findings_panel(app))
+    ui.column(width: :weighted(4), () => {
+      findings_panel(app)
+      explanation_panel(app)
+    })
   })
 
   if app.notice.is_empty() {
@@ -49,6 +53,7 @@ pub fn show(edit app: App) {
 fn commands(edit app: App) {
   if ui.is_pressed(:char('n'), mods: :ctrl, help: "next") { app.visit_finding(1) }
   if ui.is_pressed(:char('p'), mods: :ctrl) { app.visit_finding(-1) }
+  if ui.is_pressed(:char('e'), mods: :ctrl, help: "explain") { app.insert_explanation() }
   if ui.is_pressed(:char('q'), mods: :ctrl, help: "quit") { ui.quit() }
 }
 
@@ -112,4 +117,10 @@ fn place_row(app: App, prefix: Str, place: Place) {
   row.append(drawing.runs(app, Place { ..place, span }))
   row.push(Run { text: " {location}", style: muted })
   ui.styled_text(row, wraps: false)
+}
+
+fn explanation_panel(app: App) {
+  ui.panel("Explanation", height: :weighted(3), () => {
+    if app.explanation() is some(text) { ui.text(text.first_bytes(max_preview_bytes).trim_end()) }
+  })
 }

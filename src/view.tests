@@ -9,6 +9,7 @@ const delete = "\x1b[3~"
 const select_all = "\x01"
 const next = "\x0e"
 const previous = "\x10"
+const explain = "\x05"
 const undo = "\x1a"
 const redo = "\x19"
 
@@ -114,4 +115,27 @@ test "the finding at the caret is the current one" {
 test "a long list scrolls to the current finding" {
   var desk = Desk.new("sh\u{43e}p\n".repeat(60))
   expect desk.press(next.repeat(50)).text().contains("> sh\u{43e}p 50:1")
+}
+
+test "Ctrl-E adds the explanation to the reply, and one undo takes it out" {
+  var desk = Desk.new("sh\u{43e}p.com", "shop.com")
+  expect desk.press("{shift_tab}Hello!").text().contains("U+043E")
+  desk.press("{explain}Regards")
+  reply = desk.text(:reply)
+  expect reply.starts_with("Hello!\n\"sh\u{43e}p.com\" in your message (line 1, column 1) looks")
+  expect reply.ends_with("character 3 is U+006F, Latin small letter o.\nRegards")
+  desk.press(undo + undo)
+  expect desk.text(:reply) == "Hello!" and desk.text(:message) == "sh\u{43e}p.com"
+}
+
+test "an explanation doesn't replace what's selected in the reply" {
+  var desk = Desk.new("a\u{200b}b")
+  desk.press("{shift_tab}Hello!{select_all}{explain}")
+  expect desk.text(:reply).contains("Hello!") and desk.text(:reply).contains("U+200B")
+}
+
+test "it says so if there's nothing to explain" {
+  var desk = Desk.new("fine")
+  expect desk.press(explain).text().contains("There's nothing to explain.")
+  expect not desk.press(right).text().contains("nothing to explain")
 }
