@@ -1,0 +1,118 @@
+// Proposes changes to a selection, and makes those that the agent has chosen.
+import ./differences
+import ./document { Span }
+import ./findings { Report }
+import ./hidden
+import ./lookalikes
+import ./texts { Place, Texts }
+
+pub data Change { span: Span, replacement: List<Char>, is_chosen: Bool }
+
+// Returns the changes that would spell `place` as its twin is spelled. One that might alter a real
+// word, such as "modern" beside "modem", is offered but starts unchosen.
+fn toward_twin(texts: Texts, place: Place, twin: Place) -> List<Change> {
+  if texts.has_oddity(twin) { return [] }
+
+  differences.between(texts.chars(place), texts.chars(twin)).filter_map(difference => {
+    replacement = copy texts.chars(twin)[difference.other.start..difference.other.end]
+    if replacement.any(hidden.is_hidden) { return none }
+
+    start = place.span.start + difference.own.start
+    replaced = Place { ..place, span: Span { start, end: start + difference.own.size() } }
+    is_chosen = texts.has_oddity(replaced)
+      or (twin.field is :account and not texts.chars(replaced).all(lookalikes.is_ascii))
+    Change { span: replaced.span, replacement, is_chosen }
+  })
+}
+
+// Returns every change that would help, in order. Where two start together, the one toward a twin
+// is first, since it's the one that makes the names match.
+fn candidates(texts: Texts, report: Report, selection: Place) -> List<Change> {
+  var found = List<Change>()
+  for finding in report.findings {
+    if finding.place.field == selection.field and finding.twin is some(twin) {
+      found.append(toward_twin(texts, finding.place, twin))
+    }
+  }
+
+  for offset, oddity in texts.oddities(selection) {
+    replacement = oddity?.replacement(texts.chars(selection)[offset]) else continue
+    start = selection.span.start + offset
+    span = Span { start, end: start + 1 }
+    found.push(Change { span, replacement: replacement.char_list(), is_chosen: true })
+  }
+
+  found.sorted_by(change => change.span.start)
+}
+
+// Whether the changes are inside `selection`, in order, and don't overlap.
+spec fn all_fit(changes: [Change], selection: Span) -> Bool {
+  every at, change in changes {
+    selection.start <= change.span.start
+      and change.span.end <= selection.end
+      and (at == 0 or changes[at - 1].span.end <= change.span.start)
+  }
+}
+
+// The changes that are on offer for one selection, and which of them the agent has chosen.
+pub type Proposal { pub readonly selection: Place, pub readonly changes: List<Change> }
+  claim all_fit(@changes, @selection.span)
+
+pub fn propose(texts: Texts, report: Report, selection: Place) -> Proposal {
+  claim result.selection == selection
+
+  var changes = List<Change>()
+  for change in candidates(texts, report, selection) {
+    invariant all_fit(changes, selection.span)
+
+    free_from = changes.last()?.span.end else selection.span.start
+    if free_from <= change.span.start and change.span.end <= selection.span.end {
+      changes.push(change)
+    }
+  }
+
+  Proposal { selection, changes }
+}
+
+pub fn Proposal.chosen(self) -> List<Change> { @changes.filter(change => change.is_chosen) }
+
+pub fn Proposal.toggle(edit self, at: Size) { @changes[at].is_chosen = not @changes[at].is_chosen }
+
+pub fn Proposal.choose_all(edit self, is_chosen: Bool) {
+  @changes = @changes.map(change => Change { ..change, is_chosen })
+}
+
+// The text from `start` to `end`, with each chosen change made and all the rest as it was.
+spec fn changed(chars: [Char], changes: [Change], start: Int, end: Int) -> [Char] {
+  if not (0 <= start <= end <= chars.size) { return [] }
+  last = changes.last() else return chars[start..end]
+  earlier = changes[..changes.size - 1]
+  if not last.is_chosen { return changed(chars, earlier, start, end) }
+  if last.span.end > end { return [] }
+  changed(chars, earlier, start, last.span.start) + last.replacement + chars[last.span.end..end]
+}
+
+// Returns what the selection becomes. `chars` is the whole of its text.
+pub fn Proposal.apply(self, chars: [Char]) -> List<Char> {
+  require @selection.span.end <= chars.size
+  claim result == changed(chars, @changes, @selection.span.start, @selection.span.end)
+  claim if @changes.all(change => not change.is_chosen) {
+    result == chars[@selection.span.start..@selection.span.end]
+  }
+
+  var cleaned = List<Char>(), done = @selection.span.start
+  for at, change in @changes {
+    invariant @selection.span.start <= done <= chars.size
+    invariant every end in done..=chars.size {
+      changed(chars, @changes[..at], @selection.span.start, end) == cleaned + chars[done..end]
+    }
+
+    if not change.is_chosen { continue }
+    cleaned.extend(chars[done..change.span.start])
+    cleaned.extend(change.replacement)
+    done = change.span.end
+  }
+
+  cleaned.extend(chars[done..@selection.span.end])
+  cleaned
+}

@@ -1,0 +1,59 @@
+// Returns the message after the proposed changes to `span`, or to all of it.
+fn cleaned(message: Str, account: Str = "", span: Span? = none, chooses_all: Bool = false) -> Text {
+  texts = Texts.new(message, account)
+  chars = message.char_list()
+  selection = span else Span { start: 0, end: chars.size }
+  var proposal = propose(texts, findings.inspect(texts), Place { field: :message, span: selection })
+  if chooses_all { proposal.choose_all(true) }
+
+  Text.from_chars(chars[..selection.start] + proposal.apply(chars) + chars[selection.end..])
+}
+
+test "odd characters are removed or replaced" {
+  expect cleaned("p\u{430}y\u{200b}pal\u{2024}com\u{a0}o\u{fb03}ce") == "paypal.com office"
+  expect cleaned("спасибo") == "спасиб\u{43e}"
+}
+
+test "a name is made to match the account's" {
+  expect cleaned("\u{430}\u{440}\u{440}\u{4cf}\u{435}.com", "apple.com") == "apple.com"
+  expect cleaned("paypa\u{406}.com", "paypal.com") == "paypal.com"
+  expect cleaned("cafe\u{301} O\u{2019}Neil", "caf\u{e9}\nO'Neil") == "caf\u{e9} O'Neil"
+}
+
+test "a change that might spoil a real word has to be chosen" {
+  expect cleaned("modern", "modem") == "modern"
+  expect cleaned("modern", "modem", chooses_all: true) == "modem"
+  expect cleaned("cop \u{441}\u{43e}\u{440}") == "cop \u{441}\u{43e}\u{440}"
+  expect cleaned("cop \u{441}\u{43e}\u{440}", chooses_all: true) == "cop cop"
+}
+
+test "a fault on the account isn't copied into the message" {
+  expect cleaned("shop.com", "sh\u{43e}p.com\u{200b}", chooses_all: true) == "shop.com"
+}
+
+test "foreign words, emoji and letters with no lookalike are left alone" {
+  text = "привет می\u{200c}خواهم 👩\u{200d}💻 pay\u{436}al"
+  expect cleaned(text, chooses_all: true) == text
+}
+
+test "only the selection is cleaned" {
+  expect cleaned("p\u{430}yp\u{430}l", "paypal", Span { start: 3, end: 6 }) == "p\u{430}ypal"
+  expect cleaned("rnail", "mail", Span { start: 1, end: 5 }, chooses_all: true) == "rnail"
+}
+
+const disguises = [
+  ("a", "\u{430}"),
+  ("a", "a"),
+  ("m", "r\u{200b}n"),
+  ("l", "1"),
+  ("l", "\u{406}"),
+  ("x.y", "x\u{2024}y"),
+  ("x y", "x\u{a0}y"),
+  ("o", "\u{feff}\u{3bf}\u{ad}"),
+]
+
+test "any disguise of the account's name can be cleaned off" (choices: List<u8>) {
+  name = choices.map(choice => disguises[choice % disguises.size].0).join("")
+  disguised = choices.map(choice => disguises[choice % disguises.size].1).join("")
+  expect cleaned("It's {disguised}!", name, chooses_all: true) == "It's {name}!"
+}
