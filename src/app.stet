@@ -1,17 +1,24 @@
 // The program's state and rules. This module knows nothing about keys or colors.
+import ./cleaning { Proposal }
 import ./document { Span }
 import ./explanation
 import ./field { Field }
 import ./findings { Finding, Report }
 import ./pane { Edit, Motion }
-import ./texts { Texts, same_texts }
+import ./texts { Place, Texts, same_texts }
 
 pub type App {
   pub readonly texts: Texts,
   pub readonly focus: Field = :message,
   pub readonly report: Report,
   pub readonly current: Size = 0,  // The position of the finding that the agent is looking at.
-  pub notice: Text = "",           // What the last key did, if that isn't plain to see.
+  pub readonly proposal: Proposal? = none,  // The cleaning that's waiting for her answer.
+  pub highlighted: Size = 0,  // The position of the proposal's change that she's looking at.
+
+  // Cleaning makes findings go away, so their explanation is kept until she turns to something
+  // else.
+  pub readonly cleaned: Text? = none,
+  pub notice: Text = "",  // What the last key did, if that isn't plain to see.
 }
 
 pub fn App.new(take texts: Texts) -> App { App { report: findings.inspect(texts), texts } }
@@ -46,7 +53,7 @@ pub fn App.change(edit self, change: Edit) {
   @texts.pane(@focus).change(change)
   if @focus != :reply {
     @report = findings.inspect(@texts)
-    @current = 0
+    (@current, @cleaned) = (0, none)
     @follow_caret()
   }
 }
@@ -58,7 +65,7 @@ fn App.follow_caret(edit self) {
     finding.place.field == @focus and finding.place.span.start <= caret <= finding.place.span.end
   })
 
-  if at_caret is some(found) { @current = found }
+  if at_caret is some(found) { (@current, @cleaned) = (found, none) }
 }
 
 pub fn App.current_finding(self) -> Finding? { @report.findings.get(@current) }
@@ -78,12 +85,15 @@ pub fn App.visit_finding(edit self, steps: Int) {
   }
 
   place = @report.findings[@current].place
-  @focus = place.field
+  (@focus, @cleaned) = (place.field, none)
   @texts.pane(place.field).select(place.span)
 }
 
 // Returns the explanation that's on offer for the reply.
-pub fn App.explanation(self) -> Text? { explanation.explain(@texts, try @current_finding()) }
+pub fn App.explanation(self) -> Text? {
+  if @cleaned is not none { return @cleaned }
+  explanation.explain(@texts, try @current_finding())
+}
 
 // Whether `after` is `before` with something put in at `at`, and nothing taken out.
 spec fn only_adds(before: [Char], after: [Char], at: Int) -> Bool {
@@ -111,4 +121,98 @@ pub fn App.insert_explanation(edit self) {
   @texts.reply.add(lines.char_list())
   @focus = :reply
   @notice = "The explanation is in the reply."
+}
+
+// Offers to clean the selection. With nothing selected, this selects the current finding.
+pub fn App.propose_cleaning(edit self) {
+  claim same_texts(@texts, old @texts)
+
+  if @texts.pane(@focus).document.selection().is_empty() {
+    finding = @current_finding() else {
+      @notice = "Select the text to clean first."
+      return
+    }
+
+    @focus = finding.place.field
+    @texts.pane(@focus).select(finding.place.span)
+  }
+
+  selection = Place { field: @focus, span: @texts.pane(@focus).document.selection() }
+  proposal = cleaning.propose(@texts, @report, selection)
+  if proposal.changes.is_empty() {
+    @notice = "Nothing in the selection can be cleaned automatically."
+  } else {
+    (@proposal, @highlighted) = (proposal, 0)
+  }
+}
+
+pub fn App.toggle_change(edit self) {
+  claim same_texts(@texts, old @texts)
+
+  if edit @proposal is some(proposal) { proposal.toggle(@highlighted) }
+}
+
+pub fn App.choose_all_changes(edit self, is_chosen: Bool) {
+  claim same_texts(@texts, old @texts)
+
+  if edit @proposal is some(proposal) { proposal.choose_all(is_chosen) }
+}
+
+pub fn App.cancel_cleaning(edit self) {
+  claim same_texts(@texts, old @texts)
+
+  @proposal = none
+}
+
+// Returns the explanations of the findings that the chosen changes touch.
+fn App.explain_chosen(self, proposal: Proposal) -> Text? {
+  chosen = proposal.chosen()
+  touched = @report.findings.filter(finding => {
+    span = finding.place.span
+    first = chosen.get(chosen.partition_point(change => change.span.end <= span.start))
+    finding.place.field == proposal.selection.field
+      and first is some(change)
+      and change.span.start < span.end
+  })
+
+  if touched.is_empty() { return none }
+
+  touched.map(finding => explanation.explain(@texts, finding)).join("\n")
+}
+
+// Whether the proposal's selection is all that differs, and holds what its chosen changes give.
+spec fn is_carried_out(proposal: Proposal, before: Texts, after: Texts) -> Bool {
+  Place { field, span } = proposal.selection
+  chars = before.pane(field).document.chars
+  span.end <= chars.size
+    and after.pane(field).document.chars
+      == chars[..span.start]
+        + cleaning.changed(chars, proposal.changes, span.start, span.end)
+        + chars[span.end..]
+    and every other: Field {
+      other == field or after.pane(other).document.chars == before.pane(other).document.chars
+    }
+}
+
+// Makes the changes that the agent has chosen, as one undo step.
+pub fn App.confirm_cleaning(edit self) {
+  claim if old @proposal is some(asked) and asked.changes.any(change => change.is_chosen) {
+    is_carried_out(asked, old @texts, @texts)
+  } else {
+    same_texts(@texts, old @texts)
+  }
+
+  proposal = @proposal.take() else return
+  count = proposal.changes.count(change => change.is_chosen)
+  if count == 0 {
+    @notice = "Nothing was ticked, so nothing has changed."
+    return
+  }
+
+  cleaned = @explain_chosen(proposal)
+  @focus = proposal.selection.field
+  @texts.pane(@focus).select(proposal.selection.span)
+  @change(:insert(proposal.apply(@texts.pane(@focus).document.chars)))
+  @cleaned = cleaned
+  @notice = "Made {count.with_noun("change", "changes")}. Ctrl-Z undoes that."
 }

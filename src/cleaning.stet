@@ -83,7 +83,7 @@ pub fn Proposal.choose_all(edit self, is_chosen: Bool) {
 }
 
 // The text from `start` to `end`, with each chosen change made and all the rest as it was.
-spec fn changed(chars: [Char], changes: [Change], start: Int, end: Int) -> [Char] {
+pub spec fn changed(chars: [Char], changes: [Change], start: Int, end: Int) -> [Char] {
   if not (0 <= start <= end <= chars.size) { return [] }
   last = changes.last() else return chars[start..end]
   earlier = changes[..changes.size - 1]

@@ -2,6 +2,7 @@
 import extra/term_ui as ui
 import extra/tui { Run, Style }
 import ./app { App }
+import ./cleaning_dialog
 import ./document { Span }
 import ./drawing { muted }
 import ./field { Field }
@@ -23,7 +24,7 @@ const max_preview_bytes = 20_000
 pub fn show(edit app: App) {
   ui.intercept_keys(event => {
     app.notice.clear()
-    keys.handle(edit app, event)
+    app.proposal is none and keys.handle(edit app, event)
   })
 
   ui.row(height: :fill, () => {
@@ -48,11 +49,13 @@ pub fn show(edit app: App) {
 
   commands(edit app)
   ui.key_help()
+  cleaning_dialog.show(edit app)
 }
 
 fn commands(edit app: App) {
   if ui.is_pressed(:char('n'), mods: :ctrl, help: "next") { app.visit_finding(1) }
   if ui.is_pressed(:char('p'), mods: :ctrl) { app.visit_finding(-1) }
+  if ui.is_pressed(:char('k'), mods: :ctrl, help: "clean") { app.propose_cleaning() }
   if ui.is_pressed(:char('e'), mods: :ctrl, help: "explain") { app.insert_explanation() }
   if ui.is_pressed(:char('q'), mods: :ctrl, help: "quit") { ui.quit() }
 }
@@ -120,7 +123,8 @@ fn place_row(app: App, prefix: Str, place: Place) {
 }
 
 fn explanation_panel(app: App) {
-  ui.panel("Explanation", height: :weighted(3), () => {
+  title = if app.cleaned is none { "Explanation" } else { "Explanation of what was cleaned" }
+  ui.panel(title, height: :weighted(3), () => {
     if app.explanation() is some(text) { ui.text(text.first_bytes(max_preview_bytes).trim_end()) }
   })
 }

@@ -10,6 +10,9 @@ const select_all = "\x01"
 const next = "\x0e"
 const previous = "\x10"
 const explain = "\x05"
+const clean = "\x0b"
+const down = "\x1b[B"
+const escape = "\x1b"
 const undo = "\x1a"
 const redo = "\x19"
 
@@ -138,4 +141,45 @@ test "it says so if there's nothing to explain" {
   var desk = Desk.new("fine")
   expect desk.press(explain).text().contains("There's nothing to explain.")
   expect not desk.press(right).text().contains("nothing to explain")
+}
+
+test "cleaning asks first, and Escape changes nothing" {
+  message = "p\u{430}y\u{200b}pal"
+  var desk = Desk.new(message)
+  screen = desk.press(select_all + clean).text()
+  expect screen.contains("[x] 1:2 U+0430 Cyrillic small letter a → U+0061 Latin small letter a")
+  expect screen.contains("[x] 1:4 remove U+200B zero width space")
+  desk.press("xyz{delete}{paste("more")}{escape}")
+  expect desk.text(:message) == message and desk.app.proposal is none
+}
+
+test "only the ticked changes are made, and one undo takes them back" {
+  message = "p\u{430}y\u{200b}p\u{430}l"
+  var desk = Desk.new(message)
+  desk.press("{select_all}{clean}{down} \r")
+  expect desk.text(:message) == "pay\u{200b}pal"
+  desk.press(undo)
+  expect desk.text(:message) == message
+  desk.press("{select_all}{clean}n\r")
+  expect desk.text(:message) == message
+}
+
+test "with nothing selected, only the current finding is offered" {
+  var desk = Desk.new("sh\u{43e}p c\u{430}rt")
+  desk.press("{clean}\r")
+  expect desk.text(:message) == "shop c\u{430}rt"
+}
+
+test "what was cleaned can still be explained, with the positions that it had" {
+  var desk = Desk.new("\u{200b}sh\u{43e}p.com, c\u{430}rt", "shop.com")
+  desk.press("{next}{clean}\r{shift_tab}Hello!{explain}")
+  expect desk.text(:message) == "shop.com, c\u{430}rt"
+  expect desk.text(:reply).contains("character 4 (line 1, column 4) is U+043E")
+  expect not desk.text(:reply).contains("U+0430")
+}
+
+test "it says so if there's nothing to clean" {
+  var desk = Desk.new("привет")
+  expect desk.press(clean).text().contains("Select the text to clean first.")
+  expect desk.press(select_all + clean).text().contains("Nothing in the selection can be cleaned")
 }

@@ -1,0 +1,49 @@
+// The dialog in which the agent chooses what cleaning will change.
+import extra/term_ui as ui
+import ./app { App }
+import ./cleaning { Change }
+import ./hidden
+import ./naming
+import ./texts { Place }
+
+// More changes than this scroll.
+const max_rows = 12
+
+fn summary(chars: [Char]) -> Text {
+  if chars is [char] { return "{hidden.code(char)} {naming.describe(char)}" }
+  chars.map(hidden.code).join(" ")
+}
+
+fn change_row(app: App, selection: Place, change: Change) -> Text {
+  place = Place { ..selection, span: change.span }
+  position = app.texts.position(place)
+  before = summary(app.texts.chars(place))
+  action: Text = if change.replacement.is_empty() {
+    "remove {before}"
+  } else {
+    "{before} → {summary(change.replacement)}"
+  }
+
+  "[{if change.is_chosen { "x" } else { " " }}] {position.line}:{position.column} {action}"
+}
+
+pub fn show(edit app: App) {
+  count = app.proposal?.changes.size else return
+  ui.dialog("clean", "Clean the selection?", width: :percent(96), () => {
+    height: ui.Length = :fixed(min(count, max_rows))
+    app.highlighted = ui.list("changes", count, app.highlighted, height: height, at => {
+      if app.proposal is some(proposal) {
+        ui.label(change_row(app, proposal.selection, proposal.changes[at]))
+      }
+    })
+
+    ui.separator()
+
+    if ui.is_pressed(:char(' '), help: "tick") { app.toggle_change() }
+    if ui.is_pressed(:char('a'), help: "all") { app.choose_all_changes(true) }
+    if ui.is_pressed(:char('n'), help: "none") { app.choose_all_changes(false) }
+    if ui.is_pressed(:enter, help: "make the ticked changes") { app.confirm_cleaning() }
+    if ui.is_pressed(:escape, help: "cancel") { app.cancel_cleaning() }
+    ui.key_help()
+  })
+}
