@@ -1,4 +1,4 @@
-// inspect
+// inspect [MESSAGE] [--account NAME]... [--reply FILE]
 //
 // An editor for support replies, which exposes hidden marks and lookalike letters.
 import cli
@@ -7,36 +7,121 @@ import screen_io { ScreenIo }
 import terminal
 import extra/term_ui as ui
 import ./app { App }
+import ./hidden
 import ./texts { Texts }
 import ./view
 
-// Shows why two names that look the same don't match.
-data Options is cli.Cli {}
+// Shows why two names that look the same don't match, and helps to write the reply.
+data Options {
+  message: cli.File?,   // the customer's message, which is never changed
+  account: List<Text>,  // a name that's on the customer's account
+  reply: cli.File?,     // keep the reply in FILE, instead of printing it at the end
+}
+
+Options is cli.Cli {
+  message as "MESSAGE", account as "-a --account NAME", reply as "-r --reply FILE"
+}
 
 // How long the program has to finish after a signal such as SIGTERM.
 const time_to_stop = 5s
 
+type Failure { message: LogLine }
+
+// `saved` is what the reply's file holds.
+type State { app: App, saved: Text }
+
+// This doesn't drop a byte order mark or mend bad bytes, since either may be the very fault.
+fn read_exactly(path: Path) -> Text {
+  io.read(path).into_text() else fail io.error(path, :not_utf8)
+}
+
+fn read_draft(path: Path) -> Text {
+  read_exactly(path) catch io.Error { reason: :missing, .. } { "" }
+}
+
+fn load(options: Options) -> State {
+  if options.message is some(source)
+      and options.reply is some(draft)
+      and io.is_same_file(source.path(), draft.path()) {
+    fail Failure { message: "the reply would overwrite the message, so give it another file" }
+  }
+
+  message = if options.message is some(file) { read_exactly(file.path()) } else { "" }
+  saved = if options.reply is some(file) { read_draft(file.path()) } else { "" }
+  var texts = Texts.new(message, options.account.join("\n"), saved)
+  texts.reply.move(:text_end, selects: false)
+  State { app: App.new(texts), saved }
+}
+
+fn save_reply(edit state: State, path: Path) {
+  reply = state.app.texts.reply.document.text()
+  io.save(path, reply)
+  state.saved = reply
+}
+
+// The keys that reach outside the program.
+fn outside_commands(edit state: State, reply_file: Path?) {
+  if ui.is_pressed(:char('s'), mods: :ctrl) {
+    path = reply_file else {
+      state.app.notice = "There's no --reply file, so the reply will be printed when you quit."
+      return
+    }
+
+    state.app.notice = "Saved the reply."
+    save_reply(edit state, path) catch e { state.app.notice = "Not saved: {e}" }
+  }
+}
+
 // Takes over the terminal, runs the view until it ends, and then puts the terminal back.
-fn run_on_screen(edit app: App) -> ui.Ending {
+fn run_on_screen(edit state: State, reply_file: Path?) -> ui.Ending {
+  options = ui.Options { uses_mouse: false }
   (ending, received) = terminal.full_screen(time_to_stop, screen => with ScreenIo = screen.io() {
-    ui.run(edit app, (edit draft, edit provider) => with ui.View = edit provider {
-      view.show(edit draft)
+    ui.run(edit state, options, (edit draft, edit provider) => with ui.View = edit provider {
+      view.show(edit draft.app)
+      outside_commands(edit draft, reply_file)
     })
-  })
+  }) catch e {
+    fail Failure { message: "can't use the terminal: {e}" }
+  }
 
   // If a signal stopped the program, it exits by that signal once main has returned.
   if received is some(signal) { Signals.exit_with_signal(signal) }
   ending
 }
 
-fn main() -> u8 {
-  _ = cli.read<Options>("inspect") catch e { return cli.report(e) }
-  var app = App.new(Texts.new())
-  ending = run_on_screen(edit app) catch e {
-    return io.report(1, "inspect: can't use the terminal: {e}")
+// A reply may have a customer's control characters in it, which mustn't reach the terminal.
+fn print_reply(reply: Str) {
+  var safe = ""
+  for char in reply.trim_suffix("\n").chars {
+    is_safe = char is '\n' | '\t' or not char.is_unsafe_to_print()
+    if is_safe { safe.push_char(char) } else { safe.add("[{hidden.code(char)}]") }
   }
 
-  // Save the user's work however it ended, but act on what they chose only after a quit.
+  Console.print(safe)
+}
+
+// Saves the reply if it has changed, or prints it if it has no file or can't be saved.
+fn keep_reply(edit state: State, reply_file: Path?) {
+  reply = state.app.texts.reply.document.text()
+  if reply == state.saved { return }
+
+  path = reply_file else return print_reply(reply)
+  save_reply(edit state, path) catch e {
+    print_reply(reply)
+    fail Failure { message: "can't save the reply, so it's printed above: {e}" }
+  }
+}
+
+fn run(options: Options) -> ui.Ending {
+  var state = load(options) catch io.Error(e) { fail Failure { message: "{e}" } }
+  ending = run_on_screen(edit state, options.reply?.path())
+  keep_reply(edit state, options.reply?.path())
+  ending
+}
+
+fn main() -> u8 {
+  options = cli.read<Options>("inspect") catch e { return cli.report(e) }
+  ending = run(options) catch failure { return io.report(1, "inspect: {failure.message}") }
   match ending {
     :quit => 0
     :interrupted => 130  // as a shell reports Ctrl-C

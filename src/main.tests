@@ -1,38 +1,89 @@
 // These tests run the real main on a fake terminal. Time is simulated, so waiting takes no time.
 import sockets { FakeSignals }
-import system { FakeEnv, FakeLog, FakeStdin, FakeStdout }
+import system { FakeDisk, FakeEnv, FakeLog, FakeStdin, FakeStdout }
 import unix { FakeTerminal }
 
 with Env = FakeEnv.new(),
+  Fs, Disk, FileInfo, FileControl = FakeDisk.new(),
   Log = FakeLog.new(),
   Signals = FakeSignals.new(),
   Stdin = FakeStdin { input: [], stays_open: true },
   Stdout, Console = FakeStdout.new(),
   Terminal = FakeTerminal.new()
 
-test "Ctrl-Q quits, and the terminal is put back" {
-  // If the key were lost, the program would rightly keep running.
-  run_as_written()
-  Stdin.after(1s, "+")
-  Stdin.after(2s, "\x11")
-  expect main() == 0 and Terminal.mode is :normal
-  expect Stdout.out.contains("Message")
+const to_reply = "\x1b[Z"
+const save = "\x13"
+const quit = "\x11"
+
+// Runs the program with these arguments, and types the keys a second later.
+fn run_with(arguments: Str, keys: Str) -> u8 {
+  run_as_written()  // If the keys were lost, the program would rightly keep running.
+  Env.arguments = arguments.words().map(word => "{word}")
+  Stdin.after(1s, keys)
+  main()
 }
 
-test "Ctrl-C isn't a success" {
-  run_as_written()
-  Stdin.after(1s, "\x03")
-  expect main() == 130
+fn was_logged(words: Str) -> Bool { Log.lines.any(line => line.contains(words)) }
+
+test "Ctrl-Q quits, puts the terminal back and prints the reply" {
+  expect run_with("", "{to_reply}Hello{quit}") == 0 and Terminal.mode is :normal
+  expect Stdout.out.ends_with("Hello\n")
 }
 
-test "the terminal is put back after SIGTERM" {
-  run_as_written()  // If the signal were lost, the program would rightly keep running.
-  Signals.after(1s, :term)
-  _ = main()
-  expect Terminal.mode is :normal and Signals.exit_signal == :term
+test "a message is cleaned and explained, and only the reply's file is written" {
+  message = "\u{feff}sh\u{43e}p.com"
+  io.save("message.txt", message)
+  expect run_with("message.txt -a shop.com -r reply.txt", "\x0b\r\x05{quit}") == 0
+  expect read_exactly("message.txt") == message
+  expect read_exactly("reply.txt").contains("character 1 (line 1, column 1) is U+FEFF")
 }
+
+test "a draft is carried on exactly as it was" {
+  io.save("reply.txt", "\u{feff}Dear\u{a0}Ann,\r\n")
+  expect run_with("-r reply.txt", "{to_reply}Hello{quit}") == 0
+  expect read_exactly("reply.txt") == "\u{feff}Dear\u{a0}Ann,\r\nHello"
+}
+
+test "Ctrl-S saves, and what's typed later is saved at the end" {
+  Stdin.after(1s, "{to_reply}one{save}")
+  Stdin.after(2s, " two{quit}")
+  expect run_with("-r reply.txt", "") == 0 and Stdout.out.contains("Saved the reply.")
+  expect read_exactly("reply.txt") == "one two"
+}
+
+test "the reply is saved and the terminal is put back after a signal" {
+  signal = each(unix.SignalKind.term, :hup)
+  Signals.after(2s, signal)
+  _ = run_with("-r reply.txt", "{to_reply}Hello")
+  expect Terminal.mode is :normal and Signals.exit_signal == signal
+  expect read_exactly("reply.txt") == "Hello"
+}
+
+test "a reply that can't be saved is printed" {
+  Fs.free_bytes = 0
+  Stdin.after(1s, "{to_reply}Hello{save}")
+  Stdin.after(2s, quit)
+  expect run_with("-r reply.txt", "") == 1 and was_logged("can't save the reply")
+  expect Stdout.out.contains("Not saved") and Stdout.out.ends_with("Hello\n")
+}
+
+test "a pasted escape sequence never reaches the terminal" {
+  expect run_with("", "{to_reply}\x1b[200~\x1b]0;owned\x07\u{202e}\x1b[201~{quit}") == 0
+  expect Stdout.out.ends_with("[U+001B]]0;owned[U+0007][U+202E]\n")
+  expect not Stdout.out.contains("\x1b]0;owned")
+}
+
+test "it refuses a message that's missing, isn't UTF-8 or would be overwritten" {
+  io.save("bad.txt", [0x61, 0xff])
+  io.save("good.txt", "hello")
+  expect run_with("gone.txt", "") == 1 and was_logged("no such file")
+  expect run_with("bad.txt", "") == 1 and was_logged("UTF-8")
+  expect run_with("good.txt -r good.txt", "") == 1 and was_logged("would overwrite")
+}
+
+test "Ctrl-C isn't a success" { expect run_with("", "\x03") == 130 }
 
 test "it says so if there's no terminal" {
   Terminal.attached = false
-  expect main() == 1 and Log.lines.any(line => line.contains("can't use the terminal"))
+  expect main() == 1 and was_logged("can't use the terminal")
 }
