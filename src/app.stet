@@ -49,6 +49,17 @@ pub fn App.select_all(edit self) {
   focused.select(Span { start: 0, end: focused.document.chars.size })
 }
 
+// Returns the selection, or the whole of the focused text if nothing is selected.
+pub fn App.text_to_copy(self) -> Text {
+  focused = @texts.pane(@focus).document
+  span = focused.selection()
+  if span.is_empty() {
+    focused.text()
+  } else {
+    Text.from_chars(focused.chars[span.start..span.end])
+  }
+}
+
 pub fn App.change(edit self, change: Edit) {
   @texts.pane(@focus).change(change)
   if @focus != :reply {

@@ -44,6 +44,7 @@ pub fn show(edit app: App) {
     if ui.is_pressed(:char('n'), help: "none") { app.choose_all_changes(false) }
     if ui.is_pressed(:enter, help: "make the ticked changes") { app.confirm_cleaning() }
     if ui.is_pressed(:escape, help: "cancel") { app.cancel_cleaning() }
+    if ui.is_pressed(:char('c'), mods: :ctrl) { app.cancel_cleaning() }
     ui.key_help()
   })
 }

@@ -6,6 +6,7 @@ import io
 import screen_io { ScreenIo }
 import terminal
 import extra/term_ui as ui
+import extra/tui
 import ./app { App }
 import ./hidden
 import ./texts { Texts }
@@ -59,8 +60,21 @@ fn save_reply(edit state: State, path: Path) {
   state.saved = reply
 }
 
+// The terminal doesn't say whether it took the text, so the notice doesn't promise that.
+fn copy_out(edit app: App) {
+  text = app.text_to_copy()
+  if text.is_empty() {
+    app.notice = "There's nothing to copy here. Ctrl-Q quits."
+  } else {
+    ScreenIo.write(tui.copy_to_clipboard(text))
+    app.notice =
+      "Sent {text.char_count().with_noun("character", "characters")} to the terminal's clipboard."
+  }
+}
+
 // The keys that reach outside the program.
 fn outside_commands(edit state: State, reply_file: Path?) {
+  if ui.is_pressed(:char('c'), mods: :ctrl) { copy_out(edit state.app) }
   if ui.is_pressed(:char('s'), mods: :ctrl) {
     path = reply_file else {
       state.app.notice = "There's no --reply file, so the reply will be printed when you quit."
@@ -124,6 +138,6 @@ fn main() -> u8 {
   ending = run(options) catch failure { return io.report(1, "inspect: {failure.message}") }
   match ending {
     :quit => 0
-    :interrupted => 130  // as a shell reports Ctrl-C
+    :interrupted => 130  // The input ended before she quit.
   }
 }

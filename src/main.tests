@@ -81,7 +81,17 @@ test "it refuses a message that's missing, isn't UTF-8 or would be overwritten" 
   expect run_with("good.txt -r good.txt", "") == 1 and was_logged("would overwrite")
 }
 
-test "Ctrl-C isn't a success" { expect run_with("", "\x03") == 130 }
+test "Ctrl-C copies the selection or else the whole text, exactly" {
+  shift_left = "\x1b[1;2D"
+  expect run_with("", "a\u{200b}b\x03{shift_left}\x03{quit}") == 0
+  expect Stdout.out.contains(tui.copy_to_clipboard("a\u{200b}b"))
+  expect Stdout.out.contains(tui.copy_to_clipboard("b"))
+}
+
+test "the end of the input isn't a success" {
+  Stdin.stays_open = false
+  expect main() == 130
+}
 
 test "it says so if there's no terminal" {
   Terminal.attached = false
