@@ -18,6 +18,7 @@ pub type App {
   // Cleaning makes findings go away, so their explanation is kept until she turns to something
   // else.
   pub readonly cleaned: Text? = none,
+  pub shows_help: Bool = false,
   pub notice: Text = "",  // What the last key did, if that isn't plain to see.
 }
 

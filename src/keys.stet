@@ -52,8 +52,6 @@ pub fn handle(edit app: App, event: Event) -> Bool {
   :key(key, mods) = event else return false
   if motion(key, mods.has_ctrl) is some(wanted) {
     app.move(wanted, mods.has_shift)
-  } else if key is :tab {
-    app.set_focus(app.focus.step(if mods.has_shift { -1 } else { 1 }))
   } else if key is :char('a') and mods is :ctrl {
     app.select_all()
   } else {

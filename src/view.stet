@@ -6,6 +6,7 @@ import ./cleaning_dialog
 import ./document { Span }
 import ./drawing { muted }
 import ./field { Field }
+import ./help
 import ./hidden
 import ./keys
 import ./naming
@@ -24,7 +25,7 @@ const max_preview_bytes = 20_000
 pub fn show(edit app: App) {
   ui.intercept_keys(event => {
     app.notice.clear()
-    app.proposal is none and keys.handle(edit app, event)
+    app.proposal is none and not app.shows_help and keys.handle(edit app, event)
   })
 
   ui.row(height: :fill, () => {
@@ -50,9 +51,13 @@ pub fn show(edit app: App) {
   commands(edit app)
   ui.key_help()
   cleaning_dialog.show(edit app)
+  if app.shows_help and help.show() { app.shows_help = false }
 }
 
 fn commands(edit app: App) {
+  if ui.is_pressed(:function(1), help: "help") { app.shows_help = true }
+  if ui.is_pressed(:tab, help: "box") { app.set_focus(app.focus.step(1)) }
+  if ui.is_pressed(:tab, mods: :shift) { app.set_focus(app.focus.step(-1)) }
   if ui.is_pressed(:char('n'), mods: :ctrl, help: "next") { app.visit_finding(1) }
   if ui.is_pressed(:char('p'), mods: :ctrl) { app.visit_finding(-1) }
   if ui.is_pressed(:char('k'), mods: :ctrl, help: "clean") { app.propose_cleaning() }

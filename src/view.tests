@@ -183,3 +183,10 @@ test "it says so if there's nothing to clean" {
   expect desk.press(clean).text().contains("Select the text to clean first.")
   expect desk.press(select_all + clean).text().contains("Nothing in the selection can be cleaned")
 }
+
+test "F1 shows the help, and keys don't reach the text behind it" {
+  var desk = Desk.new("hello")
+  expect desk.press("\x1bOPxyz").text().contains("undo and redo")
+  expect not desk.press(escape).text().contains("undo and redo")
+  expect desk.text(:message) == "hello"
+}
