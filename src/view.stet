@@ -123,7 +123,7 @@ fn place_row(app: App, prefix: Str, place: Place) {
 
   var row: List<Run> = [Run { text: prefix }]
   row.append(drawing.runs(app, Place { ..place, span }))
-  row.push(Run { text: " {location}", style: muted })
+  row.push(Run { text: " ({location})", style: muted })
   ui.styled_text(row, wraps: false)
 }
 

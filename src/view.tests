@@ -94,8 +94,9 @@ test "lookalikes are listed under the name that they pass for" {
   var desk = Desk.new("p\u{430}ypal.com or\npaypa1.com\u{a0}")
   screen = desk.press("\tpaypal.com").text()
   rows = screen.lines().filter_map(line => line.split_text("││").get(1)?.trim_suffix("│").trim())
-  expect rows[..3] == ["Looks like paypal.com account", "> p\u{430}ypal.com 1:1", "paypa1.com 2:1"]
-  expect rows[3..5] == ["Has odd characters", "‹NBSP› 2:11"]
+  expect rows[..3]
+    == ["Looks like paypal.com (account)", "> p\u{430}ypal.com (1:1)", "paypa1.com (2:1)"]
+  expect rows[3..5] == ["Has odd characters", "‹NBSP› (2:11)"]
 }
 
 test "letters that differ from a twin's are marked, even in a word of one alphabet" {
@@ -117,7 +118,7 @@ test "the finding at the caret is the current one" {
 
 test "a long list scrolls to the current finding" {
   var desk = Desk.new("sh\u{43e}p\n".repeat(60))
-  expect desk.press(next.repeat(50)).text().contains("> sh\u{43e}p 50:1")
+  expect desk.press(next.repeat(50)).text().contains("> sh\u{43e}p (50:1)")
 }
 
 test "Ctrl-E adds the explanation to the reply, and one undo takes it out" {
