@@ -27,9 +27,13 @@ test "the rows hold every character once, and fit" (text: Text, columns: u8) {
   var next = 0
   for row in wrap(chars, columns) {
     expect row.start == next
-    expect span_width(chars, row) <= max(columns, 9)  // A badge is never split.
+
+    // A character that's wider than the row, as a badge may be, gets a row to itself.
+    expect span_width(chars, row) <= columns or span_width(chars, row) == width(chars, row.start)
     next = row.end
   }
 
   expect next == chars.size
 }
+
+expect drawn("\u{10ffff}a", 0) == ["‹U+10FFFF›", "a"]
