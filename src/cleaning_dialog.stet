@@ -29,7 +29,7 @@ fn change_row(app: App, selection: Place, change: Change) -> Text {
 
 pub fn show(edit app: App) {
   count = app.proposal?.changes.size else return
-  ui.dialog("clean", "Clean the selection?", width: :percent(96), () => {
+  ui.dialog("clean", "Clean the selection? (Escape cancels)", width: :percent(96), () => {
     height: ui.Length = :fixed(min(count, max_rows))
     app.highlighted = ui.list("changes", count, app.highlighted, height: height, at => {
       if app.proposal is some(proposal) {
@@ -43,8 +43,6 @@ pub fn show(edit app: App) {
     if ui.is_pressed(:char('a'), help: "all") { app.choose_all_changes(true) }
     if ui.is_pressed(:char('n'), help: "none") { app.choose_all_changes(false) }
     if ui.is_pressed(:enter, help: "make the ticked changes") { app.confirm_cleaning() }
-    if ui.is_pressed(:escape, help: "cancel") { app.cancel_cleaning() }
-    if ui.is_pressed(:char('c'), mods: :ctrl) { app.cancel_cleaning() }
     ui.key_help()
   })
 }

@@ -31,23 +31,10 @@ fn entry(term: Str, style: Style, meaning: Str) {
   ui.styled_text([Run { text: term, style }, Run { text: padding + meaning }], wraps: false)
 }
 
-// Returns true when the agent closes the dialog.
-pub fn show() -> Bool {
-  var is_closed = false
-  ui.dialog("help", "Help", width: :fixed(72), () => {
+pub fn show() {
+  ui.dialog("help", "Help (Escape closes it)", width: :fixed(72), () => {
     for (key, action) in keys { entry(key, Style { bold: true }, action) }
     ui.separator()
     for (sample, style, meaning) in legend { entry(sample, style, meaning) }
-    ui.separator()
-
-    if ui.is_pressed(:escape, help: "close")
-        or ui.is_pressed(:function(1))
-        or ui.is_pressed(:char('c'), mods: :ctrl) {
-      is_closed = true
-    }
-
-    ui.key_help()
   })
-
-  is_closed
 }

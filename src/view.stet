@@ -1,6 +1,6 @@
 // What the screen shows, and what each command key does.
 import extra/term_ui as ui
-import extra/tui { Run, Style }
+import extra/tui { Event, Run, Style }
 import ./app { App }
 import ./cleaning_dialog
 import ./document { Span }
@@ -25,7 +25,8 @@ const max_preview_bytes = 20_000
 pub fn show(edit app: App) {
   ui.intercept_keys(event => {
     app.notice.clear()
-    app.proposal is none and not app.shows_help and keys.handle(edit app, event)
+    has_dialog = app.proposal is not none or app.shows_help
+    if has_dialog { dismiss_dialog(edit app, event) } else { keys.handle(edit app, event) }
   })
 
   ui.row(height: :fill, () => {
@@ -51,7 +52,17 @@ pub fn show(edit app: App) {
   commands(edit app)
   ui.key_help()
   cleaning_dialog.show(edit app)
-  if app.shows_help and help.show() { app.shows_help = false }
+  if app.shows_help { help.show() }
+}
+
+// Ctrl-C and Ctrl-Z close a dialog too. If nothing took them, they would end or suspend the
+// program.
+fn dismiss_dialog(edit app: App, event: Event) -> Bool {
+  if event is not :key(:escape | :function(1), _) | :key(:char('c' | 'z'), :ctrl) { return false }
+
+  app.cancel_cleaning()
+  app.shows_help = false
+  true
 }
 
 fn commands(edit app: App) {

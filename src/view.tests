@@ -191,3 +191,73 @@ test "F1 shows the help, and keys don't reach the text behind it" {
   expect not desk.press(escape).text().contains("undo and redo")
   expect desk.text(:message) == "hello"
 }
+
+const pieces = [
+  "a",
+  "\u{430}",
+  "m",
+  "rn",
+  "\u{200b}",
+  "\u{301}",
+  "\u{94d}",
+  "क",
+  "語",
+  ".",
+  " ",
+  "\u{a0}",
+  "\n",
+]
+
+const looking_keys = [
+  right,
+  shift_right,
+  down,
+  "\x1b[A",
+  "\x1b[1;5D",
+  "\x1b[F",
+  "\x1b[6~",
+  "\t",
+  select_all,
+  next,
+  previous,
+  clean,
+  escape,
+  "\x1bOP",
+]
+
+const changing_keys = ["a", " ", "\u{200b}", "\r", "\x7f", delete, explain, undo, redo]
+
+fn sample(choices: [u8]) -> Text { choices.map(choice => pieces[choice % pieces.size]).join("") }
+
+test "looking around, and opening the cleaning dialog, changes no text" (
+  message: List<u8>,
+  presses: List<u8>,
+) {
+  var desk = Desk.new(sample(message), "am.a")
+  for press in presses.first_items(40) { desk.press(looking_keys[press % looking_keys.size]) }
+  expect Field.all.map(field => desk.text(field)) == [sample(message), "am.a", ""]
+}
+
+test "whatever is pressed, on a screen of any size, undo brings the texts back" (
+  message: List<u8>,
+  presses: List<u8>,
+  size: (u8, u8),
+) {
+  var desk = Desk.new(sample(message), "am.a")
+  desk.session.resize((size.0 % 100, size.1 % 30))
+  all_keys = looking_keys[..] + changing_keys[..]
+  pressed = presses.first_items(40)
+  for press in pressed { desk.press(all_keys[press % all_keys.size]) }
+
+  desk.press(escape)
+  desk.press("{undo.repeat(pressed.size)}\t".repeat(3))
+  expect Field.all.map(field => desk.text(field)) == [sample(message), "am.a", ""]
+}
+
+test "Ctrl-C and Ctrl-Z close a dialog, and the program carries on" {
+  var desk = Desk.new("a\u{200b}")
+  desk.press(each("\x1bOP", clean))
+  desk.press(each("\x03", undo))
+  desk.press("{select_all}b")
+  expect desk.text(:message) == "b" and not desk.session.has_quit()
+}
