@@ -6,6 +6,9 @@
 - Is a wholly foreign word that looks like another word flagged? Here it is, since the reason is the
   likeness and not the alphabet. Cyrillic "сор" is listed only if Latin "cop" is there too.
 - How does the reply leave the program? Here it's saved to a file, copied, or printed at the end.
+- Do positions refer to the message as it arrived, or as it's been edited? Here they refer to the
+  Message box as it stands, or as it stood just before the cleaning that's being explained. So
+  removing an earlier character on a line shifts later columns, but not positions within a word.
 
 ## Rules that must always hold
 1. Nothing is cleaned or replaced unless I choose it, and cleaning touches only what I selected.
@@ -16,3 +19,33 @@
 5. An explanation gives the exact position and code of each character that differs.
 6. I can undo any change, and quitting doesn't lose my reply.
 7. A customer's text can't control my terminal, or slip a hidden character into an explanation.
+
+## Other rules
+- Positions count code points from 1, hidden ones included. Only a line feed starts a new line.
+- A paste's lone carriage returns become line feeds, since that's how terminals send them. Nothing
+  else in a paste or a file is altered, and a file that isn't UTF-8 is refused.
+- A word ends at a space or a sign, so "пример.com" isn't mixed. It also ends where Chinese,
+  Japanese, Korean, Thai, Lao, Khmer, Myanmar or Tibetan meets another alphabet, as in "iPhoneを".
+- The scripts of Chinese, Japanese and Korean count as one alphabet.
+- A mixed word that could be read as Latin is taken as Latin. Any other is taken to be in its
+  commonest alphabet.
+- A hidden character that's ordinary writing is shown dimly, and isn't flagged by itself. Examples
+  are a joiner in Persian or in an emoji, an indenting tab, and the CR of CR LF.
+- A styled letter, such as ｐ or ﬁ, is flagged in a word that has ordinary letters or digits, and a
+  lookalike dash, dot or slash is flagged between two of them. A curly apostrophe isn't flagged.
+- An accent that's a character of its own is drawn on a dotted circle, and a space at the end of a
+  line as a dot.
+- Capital and small letters don't look alike. But 1, I and l do, as do 0 and O, rn and m, vv and w.
+- Single letters are grouped only with one on the account.
+- A group is compared with its spelling on the account, or else with its plainest spelling.
+- The reply's odd characters stand out and can be cleaned, but they aren't findings.
+- With nothing selected, Ctrl-K selects the current finding.
+- Cleaning offers to spell a word as its lookalike is spelled, unless that one has an odd character.
+  Such a change starts unticked, unless it replaces an odd character, or replaces one outside ASCII
+  to match the account.
+- Cleaning never adds a hidden character, and leaves a stray letter that looks like no other.
+- The explanation of a cleaning stays on offer until the agent goes to a finding, edits the message
+  or the account, or cleans again.
+- An existing reply file is opened as a draft. It can't be the message's file.
+- A reply that's printed has its control characters spelled out as codes. One that's saved or copied
+  is exact.
