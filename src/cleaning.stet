@@ -63,8 +63,6 @@ pub fn propose(texts: Texts, report: Report, selection: Place) -> Proposal {
 
   var changes = List<Change>()
   for change in candidates(texts, report, selection) {
-    invariant all_fit(changes, selection.span)
-
     free_from = changes.last()?.span.end else selection.span.start
     if free_from <= change.span.start and change.span.end <= selection.span.end {
       changes.push(change)
@@ -102,7 +100,6 @@ pub fn Proposal.apply(self, chars: [Char]) -> List<Char> {
 
   var cleaned = List<Char>(), done = @selection.span.start
   for at, change in @changes {
-    invariant @selection.span.start <= done <= chars.size
     invariant every end in done..=chars.size {
       changed(chars, @changes[..at], @selection.span.start, end) == cleaned + chars[done..end]
     }

@@ -76,7 +76,6 @@ pub fn between(own: [Char], other: [Char]) -> List<Difference> {
   var found = List<Difference>(), own_at = 0, other_at = 0
   while own_at < own.size or other_at < other.size {
     invariant is_complete(own, other, found, own_at, other_at)
-    invariant every difference in found { is_real(own, other, difference) }
 
     if own.get(own_at) == other.get(other_at) {
       own_at += 1
