@@ -30,6 +30,9 @@ pub type Pane {
   height: Int = 1,
   goal_column: Int? = none,  // Where Up and Down aim, so that a short row doesn't lose the column.
 }
+  // No edit leaves the positions or the oddities out of date.
+  claim @lines.chars == @document.chars
+  claim @oddities == oddities.find(@document.chars)
 
 // The width until the pane is first drawn.
 const default_columns = 80

@@ -35,6 +35,12 @@ pub fn Texts.has_oddity(self, place: Place) -> Bool {
 
 // Returns the position of the character that's `offset` into the place.
 pub fn Texts.position(self, place: Place, offset: Size = 0) -> Position {
+  spec chars = @pane(place.field).document.chars
+  spec at = place.span.start + offset
+  claim if at <= chars.size {
+    result.line == lines.line_of(chars, at) and result.column == lines.column_of(chars, at)
+  }
+
   @pane(place.field).lines.position(place.span.start + offset)
 }
 
