@@ -103,6 +103,10 @@ pub fn App.visit_finding(edit self, steps: Int) {
 
 // Returns the explanation that's on offer for the reply.
 pub fn App.explanation(self) -> Text? {
+  claim if @cleaned is none and @current_finding() is some(finding) {
+    result == explanation.explain(@texts, finding)
+  }
+
   if @cleaned is not none { return @cleaned }
   explanation.explain(@texts, try @current_finding())
 }
@@ -121,6 +125,14 @@ pub fn App.insert_explanation(edit self) {
   claim only_adds(
     before.reply.document.chars, @texts.reply.document.chars, before.reply.document.caret,
   )
+
+  // What's added is the explanation that was on offer, after a line feed at most.
+  claim if (old self).explanation() is some(text) {
+    caret = before.reply.document.caret
+    (head, tail) = (before.reply.document.chars[..caret], before.reply.document.chars[caret..])
+    @texts.reply.document.chars == head + text.char_list() + tail
+      or @texts.reply.document.chars == head + ['\n'] + text.char_list() + tail
+  }
 
   text = @explanation() else {
     @notice = "There's nothing to explain."

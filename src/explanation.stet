@@ -1,12 +1,41 @@
 // Puts a finding into plain words for the customer.
 import ./differences
 import ./document { Span }
+import ./field { Field }
 import ./findings { Finding }
 import ./hidden
 import ./lines { Position }
 import ./naming
 import ./oddities { Oddity }
 import ./texts { Place, Texts }
+
+spec fn location(texts: Texts, field: Field, at: Int) -> [u8] {
+  if field is :account { return "" }
+  chars = texts.pane(field).document.chars
+  " (line "
+    + signed_decimal(lines.line_of(chars, at))
+    + ", column "
+    + signed_decimal(lines.column_of(chars, at))
+    + ")"
+}
+
+// What has to follow the word "character" for the one that's `offset` into a place: its number
+// there, its line and column unless it's on the account, and its code.
+spec fn citation(texts: Texts, place: Place, offset: Int) -> [u8] {
+  opaque
+  at = place.span.start + offset
+  char = texts.pane(place.field).document.chars.get(at) else return ""
+  " "
+    + signed_decimal(offset + 1)
+    + location(texts, place.field, at)
+    + " is "
+    + hidden.code(char)
+    + ","
+}
+
+spec fn cites(text: [u8], texts: Texts, place: Place, offsets: Span) -> Bool {
+  every offset in offsets.start..offsets.end { text.contains(citation(texts, place, offset)) }
+}
 
 // Returns the characters with each hidden one spelled out, so that the reply doesn't pass it on.
 fn spelled_out(chars: [Char]) -> Text {
@@ -19,6 +48,10 @@ fn capitalized(phrase: Str) -> Text { phrase[..1].upper_ascii() + phrase[1..] }
 
 // The customer never sees the Account box, so its lines and columns would mean nothing to her.
 fn located(texts: Texts, place: Place, offset: Size) -> Text {
+  claim if place.span.start + offset <= texts.pane(place.field).document.chars.size {
+    result == location(texts, place.field, place.span.start + offset)
+  }
+
   if place.field is :account { return "" }
   Position { line, column } = texts.position(place, offset)
   " (line {line}, column {column})"
@@ -29,23 +62,33 @@ fn quotation(texts: Texts, place: Place) -> Text {
 }
 
 fn identity(char: Char) -> Text {
+  claim result.starts_with(hidden.code(char) + ",")
+
   remark = if hidden.kind(char) is some(kind) { ", {kind.remark}" } else { "" }
   "{hidden.code(char)}, {naming.describe(char)}{remark}"
 }
 
 // Returns a clause such as "character 2 (line 1, column 7) is U+0430, Cyrillic small letter a".
 fn character_at(texts: Texts, place: Place, offset: Size) -> Text {
+  claim result.starts_with("character" + citation(texts, place, offset))
+
   "character {offset + 1}{located(texts, place, offset)} is {identity(texts.chars(place)[offset])}"
 }
 
 // Returns a sentence about what one of two spellings has at `offsets`.
 fn side(texts: Texts, label: Str, place: Place, offsets: Span) -> Text {
+  claim cites(result, texts, place, offsets)
+
   if offsets.is_empty() { return "{label}, nothing is there." }
   clauses = List.filled_by(offsets.size(), step => character_at(texts, place, offsets.start + step))
   "{label}, {clauses.join(", and ")}."
 }
 
 fn likeness(texts: Texts, place: Place, twin: Place) -> Text {
+  claim every difference in differences.between(texts.chars(place), texts.chars(twin)) {
+    cites(result, texts, place, difference.own) and cites(result, texts, twin, difference.other)
+  }
+
   (own_label, twin_label): (Text, Text) = if place.field == twin.field {
     ("In the first", "In the second")
   } else {
@@ -75,11 +118,21 @@ fn why_odd(oddity: Oddity, char: Char) -> Text {
 }
 
 fn oddness(texts: Texts, place: Place) -> Text {
+  claim every offset, oddity in texts.oddities(place) {
+    if oddity is not none { result.contains(citation(texts, place, offset)) }
+  }
+
   var text = "{quotation(texts, place)} isn't quite what it seems:\n"
   for offset, oddity in texts.oddities(place) {
+    invariant every done in 0..offset {
+      if texts.oddities(place)[done] is not none { text.contains(citation(texts, place, done)) }
+    }
+
     odd = oddity else continue
-    clause = character_at(texts, place, offset)
-    text.add("- {capitalized(clause)}{why_odd(odd, texts.chars(place)[offset])}\n")
+    clause = capitalized(character_at(texts, place, offset))
+    prove appears_at(clause, citation(texts, place, offset), "Character".size)
+    prove clause.contains(citation(texts, place, offset))
+    text.add("- {clause}{why_odd(odd, texts.chars(place)[offset])}\n")
   }
 
   text
@@ -87,6 +140,22 @@ fn oddness(texts: Texts, place: Place) -> Text {
 
 // Returns an opening line, and then a line for each difference or odd character.
 pub fn explain(texts: Texts, finding: Finding) -> Text {
+  spec place = finding.place
+
+  // Each character that differs is cited, in both spellings.
+  claim if finding.twin is some(twin) {
+    every difference in differences.between(texts.chars(place), texts.chars(twin)) {
+      cites(result, texts, place, difference.own) and cites(result, texts, twin, difference.other)
+    }
+  }
+
+  // With no twin, each odd character is.
+  claim if finding.twin is none {
+    every offset, oddity in texts.oddities(place) {
+      if oddity is not none { result.contains(citation(texts, place, offset)) }
+    }
+  }
+
   match finding.twin {
     some(twin) => likeness(texts, finding.place, twin)
     none => oddness(texts, finding.place)

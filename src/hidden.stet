@@ -89,3 +89,12 @@ expect kind('\u{200b}') == :invisible and kind('\u{3164}') == :invisible
 expect kind('\u{a0}') == :blank and kind('\u{2028}') == :line_break
 expect "a \nя語\u{301}😀".chars.all(char => not is_hidden(char))
 expect badge('\u{200b}') == "‹ZWSP›" and badge('\u{7}') == "‹U+0007›"
+
+test "every character's code reads back, and is written as Unicode writes it" {
+  for number in 0..=0x10ffff {
+    char = Char.of(u32(number)) else continue
+    digits = code(char).strip_prefix("U+") else panic("{code(char)} has no prefix")
+    expect digits.parse_digits(16) == u64(number) and digits == digits.upper_ascii()
+    expect digits.size == 4 or (digits.size > 4 and not digits.starts_with("0"))
+  }
+}
