@@ -12,6 +12,16 @@ fn shape_count(char: Char) -> Size {
   shapes.size
 }
 
+// This keeps a comparison of two long runs of invisible characters from being quadratic.
+const max_lookahead = 8
+
+// Whether `char` is invisible, and `rest` doesn't have it too among the invisible characters that
+// it starts with.
+fn is_unmatched_invisible(char: Char, rest: [Char]) -> Bool {
+  if shape_count(char) > 0 { return false }
+  rest.first_items(max_lookahead).first_where(each => each == char or shape_count(each) > 0) != char
+}
+
 // Returns the shortest stretches from these two places that have as many shapes as each other.
 fn difference_at(own: [Char], other: [Char], own_start: Size, other_start: Size) -> Difference {
   require own_start <= own.size and other_start <= other.size
@@ -23,7 +33,9 @@ fn difference_at(own: [Char], other: [Char], own_start: Size, other_start: Size)
   var own_end = own_start, other_end = other_start, lead = 0
   while own_end < own.size or other_end < other.size {
     other_goes_first = other_end < other.size
-      and (own_end == own.size or lead > 0 or shape_count(other[other_end]) == 0)
+      and (own_end == own.size
+        or lead > 0
+        or (lead == 0 and is_unmatched_invisible(other[other_end], own[own_end..])))
     if other_goes_first {
       lead -= shape_count(other[other_end])
       other_end += 1

@@ -18,6 +18,13 @@ expect listed("rnai1", "mail") == [(0, "rn", "m"), (4, "1", "l")]
 expect listed("cafe\u{301}s", "caf\u{e9}s") == [(3, "e\u{301}", "\u{e9}")]
 expect listed("o\u{fb03}ce", "office") == [(1, "\u{fb03}", "ffi")]
 
+test "an invisible character that both spellings have isn't a difference" {
+  expect listed("rn\u{200b}x", "m\u{200b}x") == [(0, "rn", "m")]
+  expect listed("m\u{200b}x", "rn\u{200b}x") == [(0, "m", "rn")]
+  expect listed("می\u{200f}\u{200c}خواهم", "می\u{200c}خواهم") == [(2, "\u{200f}", "")]
+  expect listed("می\u{200c}خواهم", "می\u{200f}\u{200c}خواهم") == [(2, "", "\u{200f}")]
+}
+
 // Each row has ways of writing one thing.
 const spellings: [[Str; 3]; 5] = [
   ["a", "\u{430}", "\u{ff41}"],

@@ -44,31 +44,221 @@ const pieces = [
 
 fn sample(choices: [u8]) -> Text { choices.map(choice => pieces[choice % pieces.size]).join("") }
 
-// Reads each "(line L, column C) is U+X" out of an explanation, as the customer would.
-fn cited(explanation: Str) -> List<(Int, Int, Int)> {
-  explanation.split_text("(line ").filter_map(part => {
-    (line, some(rest)) = part.cut_text(", column ") else return none
-    (column, some(tail)) = rest.cut_text(") is U+") else return none
-    (try line.to_int(), try column.to_int(), Int(try tail.cut(',').0.parse_digits(16)))
-  })
+// What an explanation says of one character. `position` is its line and column, if those are given.
+data Citation { number: Int, position: (Int, Int)?, code: Int }
+
+// One of the names that an explanation quotes, and all that it goes on to say about that name.
+data Quoted { name: List<Char>, field: Field, position: (Int, Int)?, cited: List<Citation> = [] }
+
+fn read_code(text: Str) -> Int? { Int(try text.parse_digits(16)) }
+
+fn read_position(text: Str) -> (Int, Int)? {
+  (line, some(rest)) = (try text.strip_prefix(" (line ")).cut_text(", column ") else return none
+  (try line.to_int(), try rest.cut(')').0.to_int())
 }
 
-test "every position holds the code that's given, and every odd character is cited" (
-  choices: List<u8>,
-  account: List<u8>,
-) {
-  message = sample(choices)
-  rows = message.split('\n').map(line => line.char_list())
-  explanation = explained(message, sample(account)).join("\n")
-  citations = cited(explanation)
-  for (line, column, code) in citations { expect Int(rows[line - 1][column - 1]) == code }
-  for line, row in rows {
-    for column, oddity in oddities.find(row) {
-      if oddity is not none {
-        expect citations.has((line + 1, column + 1, Int(row[column])))
-      }
+// Reads `ab[U+200B]" in your message (line 1, column 2)`, which follows an opening quote.
+fn read_quotation(text: Str) -> Quoted? {
+  (written, some(rest)) = text.cut('"') else return none
+  var name = List<Char>()
+  for at, part in written.split_text("[U+").list() {
+    if at == 0 {
+      name.append(part.char_list())
+    } else {
+      (digits, some(tail)) = part.cut(']') else return none
+      name.push(try Char.of(u32(try read_code(digits))))
+      name.append(tail.char_list())
     }
   }
 
-  expect explanation.chars.all(char => not hidden.is_hidden(char))
+  if rest.strip_prefix(" on your account") is some(tail) {
+    return Quoted { name, field: :account, position: read_position(tail) }
+  }
+
+  Quoted {
+    name,
+    field: :message,
+    position: read_position(try rest.strip_prefix(" in your message")),
+  }
+}
+
+// Reads each "character N (line L, column C) is U+X" in a sentence.
+fn read_citations(sentence: Str) -> List<Citation> {
+  sentence.split_text("haracter ").filter_map(part => {
+    (head, some(tail)) = part.cut_text(" is U+") else return none
+    digits = head.cut(' ').0
+    number = try digits.to_int()
+    Citation {
+      number,
+      position: read_position(head[digits.size..]),
+      code: try read_code(tail.cut(',').0),
+    }
+  })
+}
+
+// Reads an explanation as the customer would, with nothing but its words to go on.
+fn read_back(explanation: Str) -> List<Quoted> {
+  rows = explanation.lines()
+  var names = rows[0][1..].split_text(" looks like \"")
+    .map(part => read_quotation(part) else panic("can't read {rows[0]}"))
+  if names.size == 1 {
+    for row in rows[1..] { names[0].cited.append(read_citations(row)) }
+    return names
+  }
+
+  (first, second) = match (names[0].field, names[1].field) {
+    (:message, :account) => ("- In your message, ", " On your account, ")
+    (:account, :message) => ("- On your account, ", " In your message, ")
+    else => ("- In the first, ", " In the second, ")
+  }
+
+  for row in rows[1..] {
+    (own, some(other)) = row.cut_text(second) else panic("{row} doesn't have two sides")
+    if not own.starts_with(first) { panic("{row} begins with the wrong side") }
+    names[0].cited.append(read_citations(own))
+    names[1].cited.append(read_citations(other))
+  }
+
+  names
+}
+
+// Whether the name is where it's said to be, and has each code at the position given for that.
+fn Quoted.is_true(self, message: Str, account: Str) -> Bool {
+  if not @cited.all(cited => @name.get(cited.number - 1).map(char => Int(char)) == cited.code) {
+    return false
+  }
+
+  if @field is :account {
+    return account.contains(Text.from_chars(@name))
+      and @position is none
+      and @cited.all(cited => cited.position is none)
+  }
+
+  (line, column) = @position else return false
+  row = message.split('\n').list()[line - 1].char_list()
+  row[column - 1..].first_items(@name.size) == @name
+    and @cited.all(cited => cited.position == (line, column + cited.number - 1))
+}
+
+fn Quoted.numbers(self) -> List<Int> { @cited.map(cited => cited.number) }
+
+// Returns the name without the characters that are cited.
+fn Quoted.uncited(self) -> List<Char> {
+  var rest = List<Char>()
+  for at, char in @name {
+    if not @numbers().has(at + 1) { rest.push(char) }
+  }
+
+  rest
+}
+
+fn explanations(message: Str, account: Str) -> List<Text> {
+  texts = Texts.new(message, account)
+  findings.inspect(texts).findings.map(finding => explain(texts, finding))
+}
+
+test "all that's said is true, and every differing or odd character is cited" (
+  choices: List<u8>,
+  account_choices: List<u8>,
+) {
+  (message, account) = (sample(choices), sample(account_choices))
+  var positions = List<(Int, Int)?>(), account_codes = List<Int>()
+  for explanation in explanations(message, account) {
+    expect explanation.chars.all(char => not hidden.is_hidden(char))
+
+    names = read_back(explanation)
+    if names is [own, other] { expect own.uncited() == other.uncited() }
+    for quoted in names {
+      expect quoted.is_true(message, account)
+      positions.append(quoted.cited.map(cited => cited.position))
+      if quoted.field is :account { account_codes.append(quoted.cited.map(cited => cited.code)) }
+    }
+  }
+
+  for line, row in message.split('\n').list() {
+    for column, oddity in oddities.find(row.char_list()) {
+      if oddity is not none { expect positions.has((line + 1, column + 1)) }
+    }
+  }
+
+  for at, oddity in oddities.find(account.char_list()) {
+    if oddity is not none { expect account_codes.has(Int(account.char_list()[at])) }
+  }
+}
+
+// Each row has ways of writing one thing, which have no character in common.
+const letters: [[Str; 3]; 8] = [
+  ["a", "\u{430}", "\u{1d41a}"],
+  ["o", "\u{43e}", "\u{3bf}"],
+  ["l", "1", "I"],
+  ["O", "0", "\u{41e}"],
+  ["m", "rn", "\u{ff4d}"],
+  ["w", "vv", "\u{51d}"],
+  ["\u{eb}", "e\u{308}", "\u{451}"],
+  ["fi", "\u{fb01}", "\u{ff46}\u{456}"],
+]
+
+// What may come after a letter: nothing or a hidden character, and then nothing or a sign.
+const gaps: [Str; 3] = ["", "\u{200b}", "\u{e0041}"]
+
+const signs: [[Str; 3]; 3] = [
+  ["", "", ""],
+  [".", "\u{2024}", "\u{ff0e}"],
+  ["-", "\u{2010}", "\u{2013}"],
+]
+
+type Way = Int where 0 <= it < 3
+
+// One letter of a name and what follows it, and the way that each of two spellings writes those.
+data Step { letter: u8, sign: Way, ways: [(Way, Way); 3] }
+type Steps = List<Step> where it.size <= 12
+
+// A name, and the numbers of the characters in which it differs from the other one.
+data Spelling { text: Text = "x", differing: List<Int> = [] }
+
+fn Spelling.add(edit self, part: Str, differs: Bool) {
+  for char in part.chars {
+    @text.push_char(char)
+    if differs { @differing.push(@text.char_count()) }
+  }
+}
+
+fn spell_twice(steps: Steps) -> (Spelling, Spelling) {
+  var one = Spelling {}, other = Spelling {}
+  for step in steps {
+    for at, row in [letters[step.letter % letters.size], gaps, signs[step.sign]] {
+      (a, b) = (row[step.ways[at].0], row[step.ways[at].1])
+      one.add(a, a != b)
+      other.add(b, a != b)
+    }
+  }
+
+  one.add("x", false)
+  other.add("x", false)
+  (one, other)
+}
+
+test "just the characters that differ are cited, wherever the two spellings are" (steps: Steps) {
+  (one, other) = spell_twice(steps)
+  if one.text == other.text { return }
+
+  (message, account): (Text, Text) = each(
+    ("Hi 😀\r\n\n語 {one.text}!", "Ann Lee\n{other.text}"),
+    ("{one.text}\nor {other.text}", ""),
+    ("", "{one.text}\n{other.text}"),
+  )
+
+  // The whole names come first. Their words, and odd characters that both have, may follow.
+  names = read_back(explanations(message, account)[0])
+  expect names.all(quoted => quoted.is_true(message, account))
+
+  cited = names.map(quoted => (Text.from_chars(quoted.name), quoted.numbers()))
+  expect cited.sorted() == [(one.text, one.differing), (other.text, other.differing)].sorted()
+}
+
+test "each letter of a wholly Cyrillic name is cited, though none of them is odd" {
+  (message, account) = ("It's \u{430}\u{440}\u{440}\u{4cf}\u{435}.com", "apple.com")
+  names = read_back(explanations(message, account)[0])
+  expect names.all(quoted => quoted.is_true(message, account))
+  expect names.map(quoted => quoted.numbers()) == [[1, 2, 3, 4, 5], [1, 2, 3, 4, 5]]
 }
