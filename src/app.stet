@@ -149,7 +149,17 @@ pub fn App.insert_explanation(edit self) {
 
 // Offers to clean the selection. With nothing selected, this selects the current finding.
 pub fn App.propose_cleaning(edit self) {
+  spec selected = (old @texts).pane(old @focus).document.selection()
   claim same_texts(@texts, old @texts)
+
+  // What's offered is for what's selected on the screen, and her own selection is never altered.
+  claim if old @proposal is none and @proposal is some(offer) {
+    offer.selection == Place { field: @focus, span: @texts.pane(@focus).document.selection() }
+  }
+
+  claim if not selected.is_empty() {
+    @focus == old @focus and @texts.pane(@focus).document.selection() == selected
+  }
 
   if @texts.pane(@focus).document.selection().is_empty() {
     finding = @current_finding() else {
@@ -171,19 +181,27 @@ pub fn App.propose_cleaning(edit self) {
 }
 
 pub fn App.toggle_change(edit self) {
-  claim same_texts(@texts, old @texts)
+  claim same_texts(@texts, old @texts) and @highlighted == old @highlighted
+  claim if old @proposal is some(before) {
+    @proposal is some(after) and cleaning.is_toggled(before, after, @highlighted)
+  }
 
   if edit @proposal is some(proposal) { proposal.toggle(@highlighted) }
 }
 
 pub fn App.choose_all_changes(edit self, is_chosen: Bool) {
   claim same_texts(@texts, old @texts)
+  claim if old @proposal is some(before) {
+    @proposal is some(after)
+      and cleaning.same_offer(before, after)
+      and every change in after.changes { change.is_chosen == is_chosen }
+  }
 
   if edit @proposal is some(proposal) { proposal.choose_all(is_chosen) }
 }
 
 pub fn App.cancel_cleaning(edit self) {
-  claim same_texts(@texts, old @texts)
+  claim same_texts(@texts, old @texts) and @proposal is none
 
   @proposal = none
 }
@@ -224,6 +242,13 @@ pub fn App.confirm_cleaning(edit self) {
     is_carried_out(asked, old @texts, @texts)
   } else {
     same_texts(@texts, old @texts)
+  }
+
+  claim every field: Field {
+    cleaning.adds_no_hidden(
+      (old @texts).pane(field).document.chars,
+      @texts.pane(field).document.chars,
+    )
   }
 
   proposal = @proposal.take() else return

@@ -13,10 +13,8 @@ pub data Change { span: Span, replacement: List<Char>, is_chosen: Bool }
 fn toward_twin(texts: Texts, place: Place, twin: Place) -> List<Change> {
   if texts.has_oddity(twin) { return [] }
 
-  differences.between(texts.chars(place), texts.chars(twin)).filter_map(difference => {
+  differences.between(texts.chars(place), texts.chars(twin)).map(difference => {
     replacement = copy texts.chars(twin)[difference.other.start..difference.other.end]
-    if replacement.any(hidden.is_hidden) { return none }
-
     start = place.span.start + difference.own.start
     replaced = Place { ..place, span: Span { start, end: start + difference.own.size() } }
     is_chosen = texts.has_oddity(replaced)
@@ -57,12 +55,15 @@ spec fn all_fit(changes: [Change], selection: Span) -> Bool {
 // The changes that are on offer for one selection, and which of them the agent has chosen.
 pub type Proposal { pub readonly selection: Place, pub readonly changes: List<Change> }
   claim all_fit(@changes, @selection.span)
+  claim every change in @changes { not change.replacement.any(hidden.is_hidden) }
 
 pub fn propose(texts: Texts, report: Report, selection: Place) -> Proposal {
   claim result.selection == selection
 
   var changes = List<Change>()
   for change in candidates(texts, report, selection) {
+    if change.replacement.any(hidden.is_hidden) { continue }
+
     free_from = changes.last()?.span.end else selection.span.start
     if free_from <= change.span.start and change.span.end <= selection.span.end {
       changes.push(change)
@@ -74,9 +75,31 @@ pub fn propose(texts: Texts, report: Report, selection: Place) -> Proposal {
 
 pub fn Proposal.chosen(self) -> List<Change> { @changes.filter(change => change.is_chosen) }
 
-pub fn Proposal.toggle(edit self, at: Size) { @changes[at].is_chosen = not @changes[at].is_chosen }
+// Whether two proposals offer the same changes, whichever of those are ticked.
+pub spec fn same_offer(a: Proposal, b: Proposal) -> Bool {
+  a.selection == b.selection
+    and a.changes.size == b.changes.size
+    and every at, change in a.changes {
+      change.span == b.changes[at].span and change.replacement == b.changes[at].replacement
+    }
+}
+
+// Whether the tick at `at` has flipped, and nothing else is different.
+pub spec fn is_toggled(before: Proposal, after: Proposal, at: Int) -> Bool {
+  same_offer(before, after) and every each, change in after.changes {
+    (change.is_chosen != before.changes[each].is_chosen) == (each == at)
+  }
+}
+
+pub fn Proposal.toggle(edit self, at: Size) {
+  claim is_toggled(old self, self, at)
+
+  @changes[at].is_chosen = not @changes[at].is_chosen
+}
 
 pub fn Proposal.choose_all(edit self, is_chosen: Bool) {
+  claim same_offer(old self, self) and every change in @changes { change.is_chosen == is_chosen }
+
   @changes = @changes.map(change => Change { ..change, is_chosen })
 }
 
@@ -90,10 +113,18 @@ pub spec fn changed(chars: [Char], changes: [Change], start: Int, end: Int) -> [
   changed(chars, earlier, start, last.span.start) + last.replacement + chars[last.span.end..end]
 }
 
+// Whether no hidden character occurs more often than it did.
+pub spec fn adds_no_hidden(before: [Char], after: [Char]) -> Bool {
+  every char: Char {
+    if hidden.is_hidden(char) { after.count_of(char) <= before.count_of(char) }
+  }
+}
+
 // Returns what the selection becomes. `chars` is the whole of its text.
 pub fn Proposal.apply(self, chars: [Char]) -> List<Char> {
   require @selection.span.end <= chars.size
   claim result == changed(chars, @changes, @selection.span.start, @selection.span.end)
+  claim adds_no_hidden(chars[@selection.span.start..@selection.span.end], result)
   claim if @changes.all(change => not change.is_chosen) {
     result == chars[@selection.span.start..@selection.span.end]
   }
@@ -103,6 +134,8 @@ pub fn Proposal.apply(self, chars: [Char]) -> List<Char> {
     invariant every end in done..=chars.size {
       changed(chars, @changes[..at], @selection.span.start, end) == cleaned + chars[done..end]
     }
+
+    invariant adds_no_hidden(chars[@selection.span.start..done], cleaned)
 
     if not change.is_chosen { continue }
     cleaned.extend(chars[done..change.span.start])

@@ -165,6 +165,30 @@ test "only the ticked changes are made, and one undo takes them back" {
   expect desk.text(:message) == message
 }
 
+test "the marks in the dialog follow the keys, and Enter does as they say" (presses: List<u8>) {
+  var desk = Desk.new("p\u{430}y\u{200b}p\u{430}l"), ticks = [true, true, true], highlighted = 0
+  var screen = desk.press(select_all + clean).text()
+  for press in presses.first_items(12) {
+    key = [down, "\x1b[A", " ", " ", "a", "n"][press % 6]
+    screen = desk.press(key).text()
+    match press % 6 {
+      0 => highlighted = min(highlighted + 1, 2)
+      1 => highlighted = max(highlighted - 1, 0)
+      2 | 3 => ticks[highlighted] = not ticks[highlighted]
+      else => ticks = [key == "a"; 3]
+    }
+  }
+
+  var expected = ""
+  for at, (odd, plain) in [("p\u{430}", "pa"), ("y\u{200b}", "y"), ("p\u{430}", "pa")] {
+    expect screen.contains("[{if ticks[at] { "x" } else { " " }}] 1:{2 * at + 2} ")
+    expected.add(if ticks[at] { plain } else { odd })
+  }
+
+  desk.press("\r")
+  expect desk.text(:message) == "{expected}l"
+}
+
 test "with nothing selected, only the current finding is offered" {
   var desk = Desk.new("sh\u{43e}p c\u{430}rt")
   desk.press("{clean}\r")
