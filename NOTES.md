@@ -44,6 +44,8 @@
   Such a change starts unticked, unless it replaces an odd character, or replaces one outside ASCII
   to match the account.
 - Cleaning never adds a hidden character, and leaves a stray letter that looks like no other.
+- Cleaning leaves a character in which a name already agrees with the account's, unless the
+  account's has an odd character.
 - The explanation of a cleaning stays on offer until the agent goes to a finding, edits the message
   or the account, or cleans again.
 - An existing reply file is opened as a draft. It can't be the message's file.

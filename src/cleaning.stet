@@ -1,7 +1,7 @@
 // Proposes changes to a selection, and makes those that the agent has chosen.
 import ./differences
 import ./document { Span }
-import ./findings { Report }
+import ./findings { Finding, Report }
 import ./hidden
 import ./lookalikes
 import ./texts { Place, Texts }
@@ -11,8 +11,6 @@ pub data Change { span: Span, replacement: List<Char>, is_chosen: Bool }
 // Returns the changes that would spell `place` as its twin is spelled. One that might alter a real
 // word, such as "modern" beside "modem", is offered but starts unchosen.
 fn toward_twin(texts: Texts, place: Place, twin: Place) -> List<Change> {
-  if texts.has_oddity(twin) { return [] }
-
   differences.between(texts.chars(place), texts.chars(twin)).map(difference => {
     replacement = copy texts.chars(twin)[difference.other.start..difference.other.end]
     start = place.span.start + difference.own.start
@@ -26,16 +24,26 @@ fn toward_twin(texts: Texts, place: Place, twin: Place) -> List<Change> {
 // Returns every change that would help, in order. Where two start together, the one toward a twin
 // is first, since it's the one that makes the names match.
 fn candidates(texts: Texts, report: Report, selection: Place) -> List<Change> {
-  var found = List<Change>()
-  for finding in report.findings {
-    if finding.place.field == selection.field and finding.twin is some(twin) {
-      found.append(toward_twin(texts, finding.place, twin))
+  // A character that's as the account has it is right, even if a wrong one makes it look odd.
+  var found = List<Change>(), as_on_account = Set<Int>()
+  for Finding { place, twin } in report.findings {
+    if place.field != selection.field { continue }
+    model = twin else continue
+    if texts.has_oddity(model) { continue }
+
+    found.append(toward_twin(texts, place, model))
+    if model.field is :account {
+      for at in place.span.start..place.span.end {
+        if not report.differs_at((place.field, at)) { as_on_account.add(at) }
+      }
     }
   }
 
   for offset, oddity in texts.oddities(selection) {
     replacement = oddity?.replacement(texts.chars(selection)[offset]) else continue
     start = selection.span.start + offset
+    if as_on_account.has(start) { continue }
+
     span = Span { start, end: start + 1 }
     found.push(Change { span, replacement: replacement.char_list(), is_chosen: true })
   }

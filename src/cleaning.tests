@@ -20,6 +20,17 @@ test "a name is made to match the account's" {
   expect cleaned("cafe\u{301} O\u{2019}Neil", "caf\u{e9}\nO'Neil") == "caf\u{e9} O'Neil"
 }
 
+test "what already agrees with the account isn't cleaned away" {
+  vera = "\u{412}\u{435}\u{440}"
+  expect cleaned("{vera}a", "{vera}\u{430}") == "{vera}a"
+  expect cleaned("{vera}a", "{vera}\u{430}", chooses_all: true) == "{vera}\u{430}"
+  expect cleaned("می\u{200f}\u{200c}خواهم", "می\u{200c}خواهم") == "می\u{200c}خواهم"
+}
+
+test "a hidden character isn't copied from the account, even where it belongs" {
+  expect cleaned("میخواهم", "می\u{200c}خواهم", chooses_all: true) == "میخواهم"
+}
+
 test "a change that might spoil a real word has to be chosen" {
   expect cleaned("modern", "modem") == "modern"
   expect cleaned("modern", "modem", chooses_all: true) == "modem"
@@ -55,5 +66,21 @@ const disguises = [
 test "any disguise of the account's name can be cleaned off" (choices: List<u8>) {
   name = choices.map(choice => disguises[choice % disguises.size].0).join("")
   disguised = choices.map(choice => disguises[choice % disguises.size].1).join("")
+  expect cleaned("It's {disguised}!", name, chooses_all: true) == "It's {name}!"
+}
+
+const cyrillic_disguises = [
+  ("\u{430}", "\u{430}"),
+  ("\u{430}", "a"),
+  ("\u{43e}", "\u{3bf}"),
+  ("\u{440}", "\u{440}\u{200b}"),
+  ("\u{451}", "\u{eb}"),
+  ("\u{436}", "\u{436}"),
+  ("\u{441} \u{435}", "\u{441}\u{a0}e"),
+]
+
+test "so can any disguise of a Cyrillic name" (choices: List<u8>) {
+  pairs = choices.map(choice => cyrillic_disguises[choice % cyrillic_disguises.size])
+  (name, disguised) = (pairs.map(pair => pair.0).join(""), pairs.map(pair => pair.1).join(""))
   expect cleaned("It's {disguised}!", name, chooses_all: true) == "It's {name}!"
 }
