@@ -1,6 +1,7 @@
 // Finds the characters that are out of place in a text, without comparing it with any other.
 import unicode { Script }
 import ./alphabets { alphabet }
+import ./document { Span }
 import ./hidden
 import ./lookalikes
 import ./words
@@ -38,7 +39,7 @@ fn main_alphabet(word: [Char]) -> Script {
   commonest.key
 }
 
-spec fn mixes_alphabets(word: [Char]) -> Bool {
+pub spec fn mixes_alphabets(word: [Char]) -> Bool {
   any i in 0..word.size {
     any j in 0..word.size {
       alphabet(word[i]) is some(one) and alphabet(word[j]) is some(other) and one != other
@@ -59,6 +60,7 @@ fn strays(word: [Char]) -> List<Oddity?> {
 
   // A word in one alphabet has no strays, whichever alphabet that is, and a mixed word has some.
   claim result.any(oddity => oddity is not none) == mixes_alphabets(word)
+  claim every oddity in result { oddity is none | some(:stray(_)) }
 
   if not is_mixed(word) { return List.filled(word.size, none) }
 
@@ -83,19 +85,99 @@ fn is_imitation_sign(chars: [Char], at: Size) -> Bool {
     and plain is '.' | '-' | '_' | '@' | '+' | '/' | ':'
 }
 
+// Whether the character at `at` is in one of these words, and that word mixes alphabets.
+spec fn is_in_mixed_word(chars: [Char], spans: [Span], at: Int) -> Bool {
+  any span in spans {
+    span.start <= at < span.end <= chars.size and mixes_alphabets(chars[span.start..span.end])
+  }
+}
+
+// Whether it's a styled letter in a word that has one of a to z, A to Z or 0 to 9.
+spec fn is_styled_among_ordinary(chars: [Char], spans: [Span], at: Int) -> Bool {
+  any span in spans {
+    span.start <= at < span.end <= chars.size
+      and lookalikes.is_styled(chars[at])
+      and chars[span.start..span.end].any(is_ordinary)
+  }
+}
+
+// Whether it passes for a sign, and is between two of those.
+spec fn is_sign_among_ordinary(chars: [Char], at: Int) -> Bool {
+  0 < at < chars.size - 1
+    and is_ordinary(chars[at - 1])
+    and is_ordinary(chars[at + 1])
+    and not lookalikes.is_ascii(chars[at])
+    and lookalikes.plain(chars[at]).char_list() is ['.' | '-' | '_' | '@' | '+' | '/' | ':']
+}
+
+// Whether there's a reason for what's flagged at `at`. Being foreign isn't one of them.
+pub spec fn has_reason(chars: [Char], spans: [Span], at: Int, oddity: Oddity?) -> Bool {
+  match oddity {
+    none => true
+    some(:hidden(_)) => chars.get(at) is some(char) and hidden.is_hidden(char)
+    some(:stray(_)) => is_in_mixed_word(chars, spans, at)
+    some(:imitation) =>
+      is_styled_among_ordinary(chars, spans, at) or is_sign_among_ordinary(chars, at)
+  }
+}
+
+// Whether the word at `span` has something flagged, if it mixes alphabets.
+pub spec fn is_flagged_if_mixed(chars: [Char], found: [Oddity?], span: Span) -> Bool {
+  span.end <= chars.size
+    and span.end <= found.size
+    and if mixes_alphabets(chars[span.start..span.end]) {
+      any at in span.start..span.end { found[at] is not none }
+    } else {
+      true
+    }
+}
+
 // Returns what's odd about each character of the text.
 pub fn find(chars: [Char]) -> List<Oddity?> {
+  claim result.size == chars.size
+  claim every at, oddity in result { has_reason(chars, words.words(chars), at, oddity) }
+  claim every span in words.words(chars) { is_flagged_if_mixed(chars, result, span) }
+  claim every at, char in chars {
+    if hidden.is_hidden(char) and not alphabets.is_expected(chars, at) {
+      result[at] is some(:hidden(_))
+    }
+  }
+
   var found: List<Oddity?> = List.filled(chars.size, none)
-  for span in words.words(chars) {
+  spans = words.words(chars)
+  for done, span in spans {
+    invariant every at, oddity in found { has_reason(chars, spans, at, oddity) }
+    invariant every earlier in spans[..done] { is_flagged_if_mixed(chars, found, earlier) }
+
     word = chars[span.start..span.end]
     has_ordinary = word.any(is_ordinary)
-    for offset, stray in strays(word) {
+    flags = strays(word)
+    spec before = found
+    for offset, stray in flags {
+      invariant every at, oddity in found { has_reason(chars, spans, at, oddity) }
+      invariant every at in 0..span.start { found[at] == before[at] }
+      invariant every at in 0..offset {
+        if flags[at] is not none { found[span.start + at] is not none }
+      }
+
       is_imitation = stray is none and has_ordinary and lookalikes.is_styled(word[offset])
       found[span.start + offset] = if is_imitation { :imitation } else { stray }
     }
   }
 
+  spec of_words = found
   for at, char in chars {
+    invariant every each, oddity in found { has_reason(chars, spans, each, oddity) }
+    invariant every each, oddity in of_words {
+      if oddity is not none { found[each] is not none }
+    }
+
+    invariant every each in 0..at {
+      if hidden.is_hidden(chars[each]) and not alphabets.is_expected(chars, each) {
+        found[each] is some(:hidden(_))
+      }
+    }
+
     if hidden.kind(char) is some(kind) {
       if not alphabets.is_expected(chars, at) { found[at] = :hidden(kind) }
     } else if is_imitation_sign(chars, at) {

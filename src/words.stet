@@ -31,10 +31,21 @@ fn is_word_break(before: Script, after: Script) -> Bool {
   before != after and (alphabets.is_unspaced(before) or alphabets.is_unspaced(after))
 }
 
+// Whether the spans are in order, don't overlap and end by `end`.
+pub spec fn are_apart(spans: [Span], end: Int) -> Bool {
+  every j, span in spans {
+    span.end <= end and every i in 0..j { spans[i].end <= span.start }
+  }
+}
+
 // Returns each run of letters, digits and accents, with the invisible characters that touch it.
 pub fn words(chars: [Char]) -> List<Span> {
+  claim are_apart(result, chars.size)
+
   var found = List<Span>(), start = 0, last_alphabet: Script? = none
   for at, char in chars {
+    invariant start <= at and are_apart(found, start)
+
     if not is_in_word(chars, at, follows_word: start < at) {
       if start < at { found.push(Span { start, end: at }) }
       (start, last_alphabet) = (at + 1, none)
