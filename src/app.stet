@@ -21,6 +21,10 @@ pub type App {
   pub shows_help: Bool = false,
   pub notice: Text = "",  // What the last key did, if that isn't plain to see.
 }
+  // The findings are true of the texts as they stand.
+  claim findings.all_have_reasons(@texts, @report.findings)
+  claim findings.lists_oddities(@texts, @report.findings, :message)
+  claim findings.lists_oddities(@texts, @report.findings, :account)
 
 pub fn App.new(take texts: Texts) -> App { App { report: findings.inspect(texts), texts } }
 

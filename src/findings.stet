@@ -21,9 +21,55 @@ pub type Report {
   contrasting: Set<Spot> = Set(),  // What the twin has there.
   covered: Set<Spot> = Set(),      // All the characters of the findings that have a twin.
 }
+  claim every spot in @differing { is_listed(@findings, spot.0, spot.1) }
 
 // The reply isn't inspected, since explanations quote the very words that were found.
 const inspected: [Field; 2] = [:account, :message]
+
+spec fn is_inside(texts: Texts, place: Place) -> Bool {
+  place.field != :reply and place.span.end <= texts.pane(place.field).document.chars.size
+}
+
+spec fn is_within(span: Span, at: Int) -> Bool { span.start <= at < span.end }
+
+pub spec fn is_listed(findings: [Finding], field: Field, at: Int) -> Bool {
+  any finding in findings {
+    finding.place.field == field and is_within(finding.place.span, at)
+  }
+}
+
+// Whether each odd character of this field is part of a finding.
+pub spec fn lists_oddities(texts: Texts, findings: [Finding], field: Field) -> Bool {
+  every at, oddity in texts.pane(field).oddities {
+    if oddity is not none { is_listed(findings, field, at) }
+  }
+}
+
+// Whether the finding has an odd character, or else looks like its twin and isn't spelled like it.
+spec fn has_reason(texts: Texts, finding: Finding) -> Bool {
+  place = finding.place
+  if not is_inside(texts, place) { return false }
+
+  twin = finding.twin
+    else return any at in place.span.start..place.span.end { is_odd(texts, place.field, at) }
+
+  is_inside(texts, twin)
+    and texts.chars(place) != texts.chars(twin)
+    and lookalikes.appearance(texts.chars(place)) == lookalikes.appearance(texts.chars(twin))
+}
+
+spec fn is_odd(texts: Texts, field: Field, at: Int) -> Bool {
+  texts.pane(field).oddities.get(at) is some(some(_))
+}
+
+spec fn has_oddity(texts: Texts, field: Field, span: Span) -> Bool {
+  span.end <= texts.pane(field).document.chars.size
+    and any at in span.start..span.end { is_odd(texts, field, at) }
+}
+
+pub spec fn all_have_reasons(texts: Texts, findings: [Finding]) -> Bool {
+  every finding in findings { has_reason(texts, finding) }
+}
 
 // Whether this character is part of the difference between two spellings that look alike.
 pub fn Report.differs_at(self, spot: Spot) -> Bool {
@@ -40,14 +86,37 @@ fn Report.covers(self, place: Place) -> Bool {
 
 // Adds the characters that are at `offsets` within a place.
 fn add_spots(edit spots: Set<Spot>, place: Place, offsets: Span) {
+  claim every spot in spots {
+    (old spots).has(spot)
+      or (spot.0 == place.field and is_within(offsets, spot.1 - place.span.start))
+  }
+
   for offset in offsets.start..offsets.end { spots.add((place.field, place.span.start + offset)) }
+}
+
+spec fn all_look_like(texts: Texts, group: [Place], appearance: [u8]) -> Bool {
+  every place in group {
+    is_inside(texts, place) and lookalikes.appearance(texts.chars(place)) == appearance
+  }
+}
+
+spec fn is_group(texts: Texts, group: [Place]) -> Bool {
+  group.size > 0
+    and is_inside(texts, group[0])
+    and all_look_like(texts, group, lookalikes.appearance(texts.chars(group[0])))
 }
 
 // Returns the places that `split` finds, in lists that each have one appearance.
 fn by_appearance(texts: Texts, split: fn([Char]) -> List<Span>) -> List<List<Place>> {
+  claim every group in result { is_group(texts, group) }
+
   var groups = Map<Text, List<Place>>()
   for field in inspected {
+    invariant every key, group in groups { group.size > 0 and all_look_like(texts, group, key) }
+
     for span in split(texts.pane(field).document.chars) {
+      invariant every key, group in groups { group.size > 0 and all_look_like(texts, group, key) }
+
       place = Place { field, span }
       appearance = lookalikes.appearance(texts.chars(place))
       if not appearance.is_empty() { groups.get_or_insert(appearance, []).push(place) }
@@ -60,6 +129,8 @@ fn by_appearance(texts: Texts, split: fn([Char]) -> List<Span>) -> List<List<Pla
 // Returns the place that the rest of a group is compared with. That's the spelling on the account
 // if there is one, and otherwise the plainest.
 fn Report.choose_twin(self, texts: Texts, group: [Place]) -> Place {
+  claim group.has(result)
+
   twin = group.min_by(
     place => (
       place.field != :account,
@@ -72,6 +143,9 @@ fn Report.choose_twin(self, texts: Texts, group: [Place]) -> Place {
 }
 
 fn Report.add_group(edit self, texts: Texts, group: [Place]) {
+  proved require is_group(texts, group)
+  claim if all_have_reasons(texts, old @findings) { all_have_reasons(texts, @findings) }
+
   if group.all(place => texts.chars(place) == texts.chars(group[0])) { return }
 
   twin = @choose_twin(texts, group)
@@ -92,10 +166,22 @@ fn Report.add_group(edit self, texts: Texts, group: [Place]) {
 // Adds a finding for each name that has an odd character that no twin accounts for, and for each
 // run of such characters between names.
 fn Report.add_oddities(edit self, texts: Texts, field: Field) {
+  proved require field != :reply
+  claim (old @findings).is_prefix_of(@findings) and lists_oddities(texts, @findings, field)
+  claim if all_have_reasons(texts, old @findings) { all_have_reasons(texts, @findings) }
+
   pane = texts.pane(field)
   names = words.names(pane.document.chars)
   var spans = List<Span>(), run_end: Size? = none
   for at, oddity in pane.oddities {
+    invariant every span in spans { has_oddity(texts, field, span) }
+    invariant if run_end is some(end) { end < at or (end == at and spans.last()?.end == at) }
+    invariant every done in 0..at {
+      if is_odd(texts, field, done) and not @differing.has((field, done)) {
+        any span in spans { is_within(span, done) }
+      }
+    }
+
     if oddity is none or @differing.has((field, at)) { continue }
 
     if names.get(names.partition_point(name => name.end <= at)) is some(name) and name.start <= at {
@@ -107,12 +193,23 @@ fn Report.add_oddities(edit self, texts: Texts, field: Field) {
     }
   }
 
-  for span in spans {
+  for done, span in spans {
+    invariant (old @findings).is_prefix_of(@findings)
+      and @findings.size == (old @findings).size + done
+    invariant every each in 0..done {
+      @findings[(old @findings).size + each]
+        == Finding { place: Place { field, span: spans[each] }, twin: none }
+    }
+
     @findings.push(Finding { place: Place { field, span }, twin: none })
   }
 }
 
 pub fn inspect(texts: Texts) -> Report {
+  claim all_have_reasons(texts, result.findings)
+  claim lists_oddities(texts, result.findings, :message)
+  claim lists_oddities(texts, result.findings, :account)
+
   var report = Report {}
 
   // Longer stretches go first, so that "shop.com" is reported in place of its word "shop".

@@ -102,7 +102,7 @@ spec fn is_styled_among_ordinary(chars: [Char], spans: [Span], at: Int) -> Bool 
 }
 
 // Whether it passes for a sign, and is between two of those.
-spec fn is_sign_among_ordinary(chars: [Char], at: Int) -> Bool {
+pub spec fn is_sign_among_ordinary(chars: [Char], at: Int) -> Bool {
   0 < at < chars.size - 1
     and is_ordinary(chars[at - 1])
     and is_ordinary(chars[at + 1])

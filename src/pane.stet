@@ -32,6 +32,7 @@ pub type Pane {
 }
   // No edit leaves the positions or the oddities out of date.
   claim @lines.chars == @document.chars
+  claim @oddities.size == @document.chars.size
   claim @oddities == oddities.find(@document.chars)
 
 // The width until the pane is first drawn.

@@ -65,6 +65,8 @@ pub fn words(chars: [Char]) -> List<Span> {
 
 // Returns the words, with those that have one connector between them joined, as in "ann@shop.com".
 pub fn names(chars: [Char]) -> List<Span> {
+  claim every name in result { name.end <= chars.size }
+
   var found = List<Span>()
   for word in words(chars) {
     if found.last() is some(name) and name.end + 1 == word.start and is_connector(chars[name.end]) {
