@@ -38,6 +38,7 @@
 - Capital and small letters don't look alike. But 1, I and l do, as do 0 and O, rn and m, vv and w.
 - Single letters are grouped only with one on the account.
 - A group is compared with its spelling on the account, or else with its plainest spelling.
+- A word isn't listed by itself if a longer finding already shows it to differ from that one's twin.
 - The reply's odd characters stand out and can be cleaned, but they aren't findings.
 - With nothing selected, Ctrl-K selects the current finding.
 - Cleaning offers to spell a word as its lookalike is spelled, unless that one has an odd character.

@@ -19,6 +19,7 @@ pub type Report {
   pub readonly findings: List<Finding> = [],
   differing: Set<Spot> = Set(),    // Where a finding differs from its twin.
   contrasting: Set<Spot> = Set(),  // What the twin has there.
+  gaps: Set<Spot> = Set(),         // Where a finding lacks what its twin has.
   covered: Set<Spot> = Set(),      // All the characters of the findings that have a twin.
 }
   claim every spot in @differing { is_listed(@findings, spot.0, spot.1) }
@@ -82,6 +83,17 @@ fn Report.covers(self, place: Place) -> Bool {
   }
 
   true
+}
+
+// Whether a finding around this place already sets it against another spelling.
+fn Report.accounts_for(self, place: Place) -> Bool {
+  if not @covers(place) { return false }
+
+  for at in place.span.start..place.span.end {
+    if @differing.has((place.field, at)) or @gaps.has((place.field, at)) { return true }
+  }
+
+  @gaps.has((place.field, place.span.end))
 }
 
 // Adds the characters that are at `offsets` within a place.
@@ -152,13 +164,18 @@ fn Report.add_group(edit self, texts: Texts, group: [Place]) {
   for place in group {
     // Otherwise most messages would have a group for "I" and "1".
     is_lone_letter = place.span.size() == 1 and twin.span.size() == 1 and twin.field != :account
-    if is_lone_letter or texts.chars(place) == texts.chars(twin) or @covers(place) { continue }
+    if is_lone_letter or texts.chars(place) == texts.chars(twin) or @accounts_for(place) {
+      continue
+    }
 
     @findings.push(Finding { place, twin })
     add_spots(edit @covered, place, Span { start: 0, end: place.span.size() })
     for difference in differences.between(texts.chars(place), texts.chars(twin)) {
       add_spots(edit @differing, place, difference.own)
       add_spots(edit @contrasting, twin, difference.other)
+      if difference.own.is_empty() {
+        @gaps.add((place.field, place.span.start + difference.own.start))
+      }
     }
   }
 }

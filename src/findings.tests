@@ -33,6 +33,11 @@ test "the fault may be on the account" {
     == ["shop.com ~ shop.com\u{200b}", "shop.com\u{200b}"]
 }
 
+test "a word is compared with the account's, even inside a finding that's about something else" {
+  findings = found("ha\u{a0}ha ha\u{a0}ha", "h\u{430}-h\u{430}")
+  expect findings.has("ha\u{a0}ha ~ ha ha") and findings.count(each => each == "ha ~ h\u{430}") == 4
+}
+
 test "odd characters are listed without any twin" {
   expect found("p\u{430}y.com\u{a0}\u{a0}x \u{200b}")
     == ["p\u{430}y.com", "\u{a0}\u{a0}", "\u{200b}"]
@@ -89,4 +94,151 @@ test "no pair of lookalike words and no odd character is missed" (
 
 fn holds(place: Place, field: Field, at: Size) -> Bool {
   place.field == field and place.span.start <= at < place.span.end
+}
+
+// The tests below take nothing from the code that they check. Each row here has what a reader sees,
+// and ways of writing it. A word is whatever was put together as one.
+const shapes: [(Str, [Str; 4]); 16] = [
+  ("a", ["a", "\u{430}", "\u{3b1}", "\u{1d41a}"]),
+  ("c", ["c", "\u{441}", "\u{1d04}", "\u{217d}"]),
+  ("h", ["h", "\u{4bb}", "\u{570}", "\u{210e}"]),
+  ("l", ["l", "1", "I", "\u{5d5}"]),
+  ("n", ["n", "n\u{200b}", "\u{578}", "\u{ff4e}"]),
+  ("o", ["o", "\u{3bf}", "\u{665}", "\u{feff}o"]),
+  ("r", ["r", "r\u{ad}", "\u{ff52}", "r\u{e0041}"]),
+  ("rn", ["m", "rn", "\u{ff4d}", "r\u{2060}n"]),
+  ("v", ["v", "\u{3bd}", "\u{475}", "\u{202e}v"]),
+  ("vv", ["w", "vv", "\u{51d}", "\u{1d21}"]),
+  ("A", ["A", "\u{410}", "\u{391}", "\u{13aa}"]),
+  ("O", ["O", "0", "\u{41e}", "\u{ff10}"]),
+  ("ë", ["\u{eb}", "e\u{308}", "\u{451}", "\u{435}\u{308}"]),
+  ("ệ", ["\u{1ec7}", "\u{ea}\u{323}", "\u{1eb9}\u{302}", "e\u{302}\u{323}"]),
+  ("fi", ["fi", "\u{fb01}", "f\u{456}", "f\u{131}"]),
+  ("П", ["\u{41f}", "\u{3a0}", "\u{41f}\u{3164}", "\u{1d6b7}"]),
+]
+
+// What may come between two words, and how that looks.
+const separators: [(Str, Str); 9] = [
+  (" ", " "),
+  (" ", "\u{a0}"),
+  (".", "."),
+  (".", "\u{2024}"),
+  ("-", "-"),
+  ("-", "\u{2013}"),
+  ("/", "/"),
+  (", ", ", "),
+  ("\n", "\n"),
+]
+
+// A text draws on three words, so that it often has one of them in two spellings.
+type Vocabulary = [[u8; 2]; 3]
+data Token { word: u8, ways: [u8; 2], separator: u8 }
+type Tokens = List<Token> where it.size <= 10
+
+// A word or a separator, where it is, and how it looks.
+data Part { place: Place, spelling: Text, look: Text, is_word: Bool }
+
+fn lay_out(field: Field, vocabulary: Vocabulary, tokens: Tokens) -> List<Part> {
+  var parts = List<Part>()
+  for token in tokens {
+    var word_look = "", word = ""
+    for at, row in vocabulary[token.word % 3] {
+      word_look.add(shapes[row % shapes.size].0)
+      word.add(shapes[row % shapes.size].1[token.ways[at] % 4])
+    }
+
+    (sign_look, sign) = separators[token.separator % separators.size]
+    for (look, spelling, is_word) in [(word_look[..], word[..], true), (sign_look, sign, false)] {
+      start = parts.last()?.place.span.end else 0
+      span = Span { start, end: start + spelling.char_count() }
+      parts.push(Part { place: Place { field, span }, spelling, look, is_word })
+    }
+  }
+
+  parts
+}
+
+fn parts_in(parts: [Part], place: Place) -> List<Part> {
+  parts.filter(part => holds(place, part.place.field, part.place.span.start))
+}
+
+test "two spellings of a word are always told apart, and only lookalikes are grouped" (
+  vocabulary: Vocabulary,
+  message: Tokens,
+  account: Tokens,
+) {
+  (in_message, on_account) =
+    (lay_out(:message, vocabulary, message), lay_out(:account, vocabulary, account))
+  texts = Texts.new(
+    in_message.map(part => part.spelling).join(""),
+    on_account.map(part => part.spelling).join(""),
+  )
+
+  // The spellings that a finding sets against a different one.
+  parts = in_message + on_account
+  var contrasted = Set<Text>()
+  for finding in inspect(texts).findings {
+    twin = finding.twin else continue
+    (own, other) = (parts_in(parts, finding.place), parts_in(parts, twin))
+    expect own.map(part => part.spelling).join("") == Text.from_chars(texts.chars(finding.place))
+    expect own.map(part => part.look) == other.map(part => part.look)
+    for at, part in own {
+      if part.spelling != other[at].spelling { contrasted.add(part.spelling) }
+    }
+  }
+
+  all_words = parts.filter(part => part.is_word)
+  for one in all_words {
+    for other in all_words {
+      if one.look != other.look or one.spelling == other.spelling { continue }
+      expect contrasted.has(one.spelling) or contrasted.has(other.spelling)
+    }
+  }
+}
+
+test "a name of several words is set against the account's, however it's disguised" (
+  vocabulary: Vocabulary,
+  pairs: List<(Token, [u8; 2], Bool)>,
+) {
+  // The first six separators are pairs that look alike.
+  var name = List<Token>(), disguised = List<Token>()
+  for (token, ways, swaps_sign) in pairs.first_items(4) {
+    separator = token.separator % 6
+    name.push(Token { ..token, separator })
+    disguised.push(Token {
+      ..token,
+      ways,
+      separator: if swaps_sign { separator ^ 1 } else { separator },
+    })
+  }
+
+  [own, other] = [disguised, name].map(tokens => {
+    parts = lay_out(:message, vocabulary, Tokens.of(tokens) else panic("there are at most four"))
+    parts.first_items(max(parts.size - 1, 0)).map(part => part.spelling).join("")
+  }) else panic("there are two")
+
+  if own == other { return }
+
+  expect found("It's ({own})!", other).has("{own} ~ {other}")
+}
+
+const bundled: [u8] = embed "lookalikes.txt"
+
+test "each lookalike in the bundled table is found in a message" {
+  var count = 0
+  for line in bundled.utf8_lossy().lines() {
+    [digits, target, ..] = line.words().list() else continue
+    number = digits.parse_digits(16) else continue
+    char = Char.of(u32(number)) else panic("{digits} isn't a character")
+    (own, other): (Text, Text) = if "-.'@/:".contains(target) {
+      ("ab{char}cd", "ab{target}cd")
+    } else {
+      ("{char}{char}", "{target}{target}")
+    }
+
+    expect found("It's {own}!", other).has("{own} ~ {other}")
+    count += 1
+  }
+
+  expect count >= 154
 }
