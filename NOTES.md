@@ -34,7 +34,8 @@
 - A styled letter, such as ｐ or ﬁ, is flagged in a word that has ordinary letters or digits, and a
   lookalike dash, dot or slash is flagged between two of them. A curly apostrophe isn't flagged.
 - An accent that's a character of its own is drawn on a dotted circle, and a space at the end of a
-  line as a dot.
+  line as a dot. A mark of its letter's own script shares that letter's cell, unless it's a repeat,
+  comes after four others or has no shape.
 - Capital and small letters don't look alike. But 1, I and l do, as do 0 and O, rn and m, vv and w.
 - Single letters are grouped only with one on the account.
 - A group is compared with its spelling on the account, or else with its plainest spelling.

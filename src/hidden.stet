@@ -13,7 +13,7 @@ pub table Kind | plain: Str | remark: Str {
 pub fn kind(char: Char) -> Kind? {
   match char {
     ' '..='~' | '\n' => return none
-    '\t' | '\u{2800}' => return :blank
+    '\t' | '\u{2800}' | '\u{13441}' | '\u{13442}' | '\u{1d159}' => return :blank
     '\r' | '\u{b}' | '\u{c}' | '\u{85}' => return :line_break
     else => {}
   }

@@ -12,6 +12,31 @@ type Shape =
   | line_end
   | trailing_space
 
+// A terminal keeps only a few marks in one cell, and drops the rest.
+const max_attached_marks = 4
+
+// Whether the mark at `at` would be seen if it shared a cell with what's before it. That has to be
+// a character of its own script. A mark that the cell already has would be drawn over itself.
+fn can_attach(chars: [Char], at: Size) -> Bool {
+  mark = chars[at]
+  script = unicode.script(mark)
+
+  // These three are joiners and a filler, which have no shape of their own.
+  if script is :inherited | :common or mark is '\u{2d7f}' | '\u{1107f}' | '\u{16fe4}' {
+    return false
+  }
+
+  for before in reverse chars[..at].last_items(max_attached_marks) {
+    if before == mark or unicode.script(before) != script or hidden.is_hidden(before) {
+      return false
+    }
+
+    if unicode.char_width(before) > 0 { return true }
+  }
+
+  false
+}
+
 fn shape(chars: [Char], at: Size) -> Shape {
   require at < chars.size
 
@@ -21,17 +46,13 @@ fn shape(chars: [Char], at: Size) -> Shape {
   if char == ' ' and chars.get(at + 1) is some('\n') | none { return :trailing_space }
   if char is ' '..='~' or unicode.char_width(char) > 0 { return :itself }
   if not alphabets.is_mark(char) { return :badge }
-
-  script = unicode.script(char)
-  follows_own_script = chars.get(at - 1) is some(before)
-    and unicode.script(before) == script
-    and not hidden.is_hidden(before)
-  if script != :inherited and follows_own_script { :attached_mark } else { :lone_mark }
+  if can_attach(chars, at) { :attached_mark } else { :lone_mark }
 }
 
 // Returns what's drawn for the character at `at`.
 pub fn glyph(chars: [Char], at: Size) -> Text {
   require at < chars.size
+  claim if hidden.is_hidden(chars[at]) { result == hidden.badge(chars[at]) }
 
   char = chars[at]
   match shape(chars, at) {
@@ -46,6 +67,10 @@ pub fn glyph(chars: [Char], at: Size) -> Text {
 // Returns how many columns `glyph` takes.
 pub fn width(chars: [Char], at: Size) -> Int {
   require at < chars.size
+
+  // Wherever it stands, a hidden character takes room, and only a line feed or a mark takes none.
+  claim if hidden.is_hidden(chars[at]) { result > 0 }
+  claim result > 0 or chars[at] == '\n' or (at > 0 and alphabets.is_mark(chars[at]))
 
   match shape(chars, at) {
     :itself => unicode.char_width(chars[at])

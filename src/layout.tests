@@ -1,3 +1,5 @@
+import extra/tui
+
 fn drawn(text: Str, columns: Int = 40) -> List<Text> {
   chars = text.char_list()
   wrap(chars, columns)
@@ -19,6 +21,50 @@ test "every code point takes room on the screen after a letter, and is safe to p
     chars = ['a', char]
     expect width(chars, 1) > 0
     expect glyph(chars, 1).chars.all(each => not each.is_unsafe_to_print())
+  }
+}
+
+// Returns a letter of each script that has one.
+fn letters() -> Map<unicode.Script, Char> {
+  var found = Map<unicode.Script, Char>()
+  for number in reverse 0..=0x10ffff {
+    char = Char.of(u32(number)) else continue
+    if unicode.is_letter(char) and unicode.char_width(char) > 0 and not hidden.is_hidden(char) {
+      found[unicode.script(char)] = char
+    }
+  }
+
+  found
+}
+
+// Whether the character at `at` takes room, and a frame shows all that's drawn for it. A mark may
+// take none if `may_attach` is true, and then has to be kept with the character before it.
+fn is_shown(chars: [Char], at: Size, may_attach: Bool) -> Bool {
+  text = glyph(chars, at)
+  if text.chars.any(each => each.is_unsafe_to_print() or hidden.is_hidden(each)) { return false }
+
+  is_attached = width(chars, at) == 0
+  if is_attached and not (may_attach and alphabets.is_mark(chars[at])) { return false }
+
+  cell = if is_attached { glyph(chars, at - 1) + text } else { text }
+  var frame = tui.Frame.new((12, 1))
+  frame.put_row(0, 0, [tui.Run { text: cell + "|" }])
+  frame.text().starts_with(cell + "|")
+    and (is_attached or tui.display_width(text) == width(chars, at))
+}
+
+test "every code point is shown at the start of a line, after a space and in its own script" {
+  set_time_limit(120s)
+  letter_of = letters()
+  for number in 0..=0x10ffff {
+    char = Char.of(u32(number)) else continue
+
+    // A claim covers the hidden ones wherever they stand, and most of those are unassigned.
+    if char is '\n' | ' ' or unicode.category(char) is :unassigned | :private_use { continue }
+
+    letter = letter_of.get(unicode.script(char)) else 'a'
+    chars = [char, '\n', char, ' ', char, letter, char, char]
+    for at in [0, 2, 4, 6, 7] { expect is_shown(chars, at, may_attach: at == 6) }
   }
 }
 
