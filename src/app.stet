@@ -26,6 +26,13 @@ pub type App {
   claim findings.lists_oddities(@texts, @report.findings, :message)
   claim findings.lists_oddities(@texts, @report.findings, :account)
 
+  // Nothing changes a text without keeping the way back.
+  claim every method {
+    every field: Field {
+      @texts.pane(field).document.as_opened() == (old @texts).pane(field).document.as_opened()
+    }
+  }
+
 pub fn App.new(take texts: Texts) -> App { App { report: findings.inspect(texts), texts } }
 
 pub fn App.fit(edit self, field: Field, columns: Size, height: Size) {
@@ -253,6 +260,11 @@ pub fn App.confirm_cleaning(edit self) {
       (old @texts).pane(field).document.chars,
       @texts.pane(field).document.chars,
     )
+  }
+
+  claim every field: Field {
+    (before, after) = ((old @texts).pane(field).document, @texts.pane(field).document)
+    after.chars == before.chars or after.undone() == before.chars
   }
 
   proposal = @proposal.take() else return

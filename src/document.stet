@@ -11,6 +11,20 @@ pub fn Span.is_empty(self) -> Bool { @start == @end }
 // One step of the history: putting `chars` in place of `span` reverses an edit.
 data Reversal { span: Span, chars: List<Char> }
 
+// The text after one step of the history.
+spec fn after_step(chars: [Char], step: Reversal) -> [Char] {
+  if step.span.end > chars.size { return [] }
+  chars[..step.span.start] + step.chars + chars[step.span.end..]
+}
+
+// The text after all of them, starting with the last.
+spec fn rewound(chars: [Char], steps: [Reversal]) -> [Char] {
+  decreases steps.size
+
+  last = steps.last() else return chars
+  rewound(after_step(chars, last), steps[..steps.size - 1])
+}
+
 pub type Document {
   pub readonly chars: List<Char>,
   pub readonly caret: Size = 0,
@@ -20,8 +34,25 @@ pub type Document {
   is_typing: Bool = false,  // Whether the next typed character joins the last undo step.
 }
   claim @caret <= @chars.size and @anchor <= @chars.size
+  claim if @is_typing { @anchor == @caret and @undos.last()?.span.end == @caret }
 
-pub fn Document.new(text: Str) -> Document { Document { chars: text.char_list() } }
+  // Whatever is done, undoing all of it gives the text back as it was opened.
+  claim every method except [splice] { @as_opened() == (old self).as_opened() }
+
+// The text once everything has been undone.
+pub spec fn Document.as_opened(self) -> [Char] { rewound(@chars, @undos) }
+
+// The text after one undo.
+pub spec fn Document.undone(self) -> [Char] {
+  step = @undos.last() else return @chars
+  after_step(@chars, step)
+}
+
+pub fn Document.new(text: Str) -> Document {
+  claim result.chars == text.char_list() and result.as_opened() == result.chars
+
+  Document { chars: text.char_list() }
+}
 
 pub fn Document.text(self) -> Text { Text.from_chars(@chars) }
 
@@ -75,6 +106,7 @@ fn Document.splice(edit self, span: Span, chars: [Char]) -> Reversal {
 pub fn Document.replace_selection(edit self, chars: [Char]) {
   spec span = old @selection()
   claim @chars == (old @chars)[..span.start] + chars + (old @chars)[span.end..]
+  claim if @chars != old @chars { @undone() == old @chars }
 
   if chars.is_empty() and @selection().is_empty() { return }
   reversal = @splice(@selection(), chars)
@@ -84,8 +116,9 @@ pub fn Document.replace_selection(edit self, chars: [Char]) {
 
 // Like `replace_selection`, but a word that's typed is undone as a whole.
 pub fn Document.type_char(edit self, char: Char) {
-  if @is_typing and @undos.pop() is some(word) {
+  if @is_typing {
     typed = @splice(@selection(), [char])
+    word = @undos.pop() else panic("what's being typed has an undo step")
     @undos.push(Reversal { ..word, span: Span { start: word.span.start, end: typed.span.end } })
   } else {
     @replace_selection([char])
@@ -96,17 +129,24 @@ pub fn Document.type_char(edit self, char: Char) {
 
 // Deletes the selection, or else the one character before the caret.
 pub fn Document.delete_backward(edit self) {
+  claim if @chars != old @chars { @undone() == old @chars }
+
   if @selection().is_empty() { @step_left(selects: true) }
   @replace_selection([])
 }
 
 // Deletes the selection, or else the one character at the caret.
 pub fn Document.delete_forward(edit self) {
+  claim if @chars != old @chars { @undone() == old @chars }
+
   if @selection().is_empty() { @step_right(selects: true) }
   @replace_selection([])
 }
 
 pub fn Document.undo(edit self) {
+  claim @chars == (old self).undone() and @undos.size == max((old @undos).size - 1, 0)
+
+  @is_typing = false
   step = @undos.pop() else return
   reversal = @splice(step.span, step.chars)
   @redos.push(reversal)

@@ -34,6 +34,7 @@ pub type Pane {
   claim @lines.chars == @document.chars
   claim @oddities.size == @document.chars.size
   claim @oddities == oddities.find(@document.chars)
+  claim every method { @document.as_opened() == (old @document).as_opened() }
 
 // The width until the pane is first drawn.
 const default_columns = 80
