@@ -55,6 +55,14 @@ fn load(options: Options) -> State {
 }
 
 fn save_reply(edit state: State, path: Path) {
+  // `saved` changes only once the file has the very same text.
+  claim if succeeds {
+    state.saved == (old state).app.texts.reply.document.text()
+      and any io.save(to, bytes, _) returned _ { to == path and bytes == state.saved }
+  }
+
+  claim if fails { state.saved == old state.saved }
+
   reply = state.app.texts.reply.document.text()
   io.save(path, reply)
   state.saved = reply
@@ -105,6 +113,11 @@ fn run_on_screen(edit state: State, reply_file: Path?) -> ui.Ending {
 
 // A reply may have a customer's control characters in it, which mustn't reach the terminal.
 fn print_reply(reply: Str) {
+  claim Console.print called
+  claim before Console.print(line) {
+    every char in line.chars { char is '\n' | '\t' or not char.is_unsafe_to_print() }
+  }
+
   var safe = ""
   for char in reply.trim_suffix("\n").chars {
     is_safe = char is '\n' | '\t' or not char.is_unsafe_to_print()
@@ -116,6 +129,10 @@ fn print_reply(reply: Str) {
 
 // Saves the reply if it has changed, or prints it if it has no file or can't be saved.
 fn keep_reply(edit state: State, reply_file: Path?) {
+  spec written = (old state).app.texts.reply.document.text()
+  claim state.saved == written or any print_reply(text) returned _ { text == written }
+  claim state.saved == old state.saved or save_reply returned _
+
   reply = state.app.texts.reply.document.text()
   if reply == state.saved { return }
 
@@ -127,8 +144,16 @@ fn keep_reply(edit state: State, reply_file: Path?) {
 }
 
 fn run(options: Options) -> ui.Ending {
+  // However the editing ends, the reply is kept.
+  claim after run_on_screen(_, _) returned _ { keep_reply called }
+  claim after run_on_screen(_, _) failed _ { keep_reply called }
+
   var state = load(options) catch io.Error(e) { fail Failure { message: "{e}" } }
-  ending = run_on_screen(edit state, options.reply?.path())
+  ending = run_on_screen(edit state, options.reply?.path()) catch failure {
+    keep_reply(edit state, options.reply?.path())
+    fail failure
+  }
+
   keep_reply(edit state, options.reply?.path())
   ending
 }

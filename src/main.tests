@@ -59,6 +59,26 @@ test "the reply is saved and the terminal is put back after a signal" {
   expect read_exactly("reply.txt") == "Hello"
 }
 
+test "the reply is saved when the input ends" {
+  run_as_written()
+  Env.arguments = ["-r", "reply.txt"]
+  (Stdin.input, Stdin.stays_open) = (copy "{to_reply}Hello".bytes, false)
+  expect main() == 130 and read_exactly("reply.txt") == "Hello"
+}
+
+test "the reply is saved even if the terminal can't be put back" {
+  Terminal.set_input_mode.answer_next(:done(:normal))
+  Terminal.set_input_mode.answer_next(:failed(:other))
+  _ = run_with("-r reply.txt", "{to_reply}Hello{quit}")
+  expect read_exactly("reply.txt") == "Hello"
+}
+
+test "a draft that's been deleted is saved as empty" {
+  io.save("reply.txt", "Hello")
+  expect run_with("-r reply.txt", "{to_reply}\x01\x7f{quit}") == 0
+  expect read_exactly("reply.txt") == ""
+}
+
 test "a reply that can't be saved is printed" {
   Fs.free_bytes = 0
   Stdin.after(1s, "{to_reply}Hello{save}")
@@ -71,6 +91,13 @@ test "a pasted escape sequence never reaches the terminal" {
   expect run_with("", "{to_reply}\x1b[200~\x1b]0;owned\x07\u{202e}\x1b[201~{quit}") == 0
   expect Stdout.out.ends_with("[U+001B]]0;owned[U+0007][U+202E]\n")
   expect not Stdout.out.contains("\x1b]0;owned")
+}
+
+test "nor does one in the message, on the account or in the explanation" {
+  io.save("message.txt", "sh\x1b]0;owned\x07op \u{9b}31m \u{202e}sh\u{43e}p")
+  expect run_with("message.txt -a shop\x1b]0;owned\x07", "\x0e\x05\x0e\x05\x0b\r{quit}") == 0
+  expect Stdout.out.contains("U+001B")
+  expect ["\x1b]0;owned", "\x07", "\u{9b}", "\u{202e}"].all(bad => not Stdout.out.contains(bad))
 }
 
 test "it refuses a message that's missing, isn't UTF-8 or would be overwritten" {
