@@ -18,6 +18,9 @@ test "some hidden characters are ordinary writing" {
     "👩🏽\u{200d}💻 ❤\u{fe0f}\u{200d}🔥 1\u{fe0f}\u{20e3}",
     "go 🏴\u{e0067}\u{e0062}\u{e0077}\u{e006c}\u{e0073}\u{e007f}",
     "山田\u{3000}太郎",
+    "葛\u{e0100}城",
+    "ᠭ\u{180b}ᠠ",
+    "\u{600}١٢",
     "one\r\n\t\ttwo",
   )
   expect unexpected_count(text) == 0
@@ -30,6 +33,9 @@ test "the same characters are out of place elsewhere" {
     "خواهم\u{200c}",
     "a\u{fe0f}",
     "Ann\u{3000}Lee",
+    "a\u{e0100}",
+    "a\u{180b}",
+    "\u{600}12",
     "a\rb",
     "a\r",
     "a\tb",

@@ -28,6 +28,25 @@ test "a foreign word is listed only if it passes for another word that's there" 
   expect found("{apple}.com привет", "apple.com") == ["{apple}.com ~ apple.com"]
 }
 
+test "foreign words aren't listed, on the account or in the message" {
+  text = each(
+    "Здравствуйте, мой сайт пример.com не работает, а IT-отдел молчит",
+    "Καλημέρα, ο λογαριασμός μου",
+    "私はiPhoneを３月に買った。iPhone을 샀어요",
+    "שלום مرحبا می\u{200c}خواهم नमस्ते สวัสดีGoogle",
+  )
+  expect found(text, text).is_empty()
+}
+
+test "a single letter is grouped only with one on the account" {
+  expect found("a \u{430}").is_empty() and found("\u{430}", "a") == ["\u{430} ~ a"]
+}
+
+test "a group is compared with the account's spelling, or else with the one in ASCII" {
+  expect found("\u{441}\u{43e}\u{440} cop") == ["\u{441}\u{43e}\u{440} ~ cop"]
+  expect found("cop", "\u{441}\u{43e}\u{440}") == ["cop ~ \u{441}\u{43e}\u{440}"]
+}
+
 test "the fault may be on the account" {
   expect found("shop.com", "shop.com\u{200b}")
     == ["shop.com ~ shop.com\u{200b}", "shop.com\u{200b}"]

@@ -55,3 +55,36 @@ test "no letter of any alphabet is flagged among its own kind" {
     last[script] = char
   }
 }
+
+// The claims take the words and the alphabets as the code finds them, so this checks those.
+test "every letter of another alphabet is flagged inside a Latin word, and no Latin one is" {
+  unspaced: [Script; 10] = [
+    :han,
+    :hiragana,
+    :katakana,
+    :hangul,
+    :bopomofo,
+    :thai,
+    :lao,
+    :khmer,
+    :myanmar,
+    :tibetan,
+  ]
+  for number in 0..=0x10ffff {
+    char = Char.of(u32(number)) else continue
+    if not unicode.is_letter(char) or hidden.is_hidden(char) or lookalikes.is_styled(char) {
+      continue
+    }
+
+    script = unicode.script(char)
+    if script is :common { continue }
+
+    is_stray = script != :latin and not unspaced.has(script)
+    expected: Oddity? = if is_stray { :stray(:latin) } else { none }
+    expect find(['a', 'b', char, 'f']) == [none, none, expected, none]
+  }
+}
+
+test "a hidden character doesn't hide that a word is mixed" {
+  expect marked("pay\u{200b}\u{440}\u{430}\u{4cf}") == "pay[][p][a][l]"
+}

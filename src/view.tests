@@ -63,6 +63,26 @@ test "an invisible character can be selected, deleted and brought back" {
   expect desk.text(:message) == "ab"
 }
 
+test "each key moves the caret as the help says" {
+  var desk = Desk.new("one two\nthree four\nfive")
+  (key, caret) = each(
+    ("\x1b[D", 9),
+    (right, 11),
+    ("\x1b[A", 2),
+    (down, 21),
+    ("\x1b[1;5D", 8),
+    ("\x1b[1;5C", 14),
+    ("\x1b[H", 8),
+    ("\x1b[F", 18),
+    ("\x1b[1;5H", 0),
+    ("\x1b[1;5F", 23),
+    ("\x1b[5~", 0),
+    ("\x1b[6~", 23),
+  )
+  desk.press(right.repeat(10) + key)
+  expect desk.app.texts.message.document.caret == caret
+}
+
 test "Tab goes round the fields" {
   var desk = Desk.new()
   desk.press("m\ta\tr\t{shift_tab}{select_all}R")
@@ -154,6 +174,17 @@ test "cleaning asks first, and Escape changes nothing" {
   expect desk.text(:message) == message and desk.app.proposal is none
 }
 
+test "no key in the dialog but Enter changes a text, or the selection that's on offer" {
+  var desk = Desk.new("ok p\u{430}y")
+  desk.press(clean)
+  offered = desk.app.proposal?.selection
+  desk.press(
+    each(explain, next, select_all, redo, "\t", "\x7f", delete, "x", paste("x\r"), shift_right)
+  )
+  expect Field.all.map(field => desk.text(field)) == ["ok p\u{430}y", "", ""]
+  expect desk.app.proposal?.selection == offered and offered is not none
+}
+
 test "only the ticked changes are made, and one undo takes them back" {
   message = "p\u{430}y\u{200b}p\u{430}l"
   var desk = Desk.new(message)
@@ -201,6 +232,38 @@ test "what was cleaned can still be explained, with the positions that it had" {
   expect desk.text(:message) == "shop.com, c\u{430}rt"
   expect desk.text(:reply).contains("character 4 (line 1, column 4) is U+043E")
   expect not desk.text(:reply).contains("U+0430")
+}
+
+test "the explanation of a cleaning is on offer until she turns to something else" {
+  var desk = Desk.new("sh\u{43e}p c\u{430}rt")
+  desk.press("{clean}\r")
+  desk.press(each(next, right, "!{undo}", "\tx", "{select_all}{clean}\r") + explain)
+  expect desk.text(:reply).contains("U+0430") and not desk.text(:reply).contains("U+043E")
+}
+
+test "each character that's cleaned is explained, where it stood before" (choices: List<u8>) {
+  message = sample(choices.first_items(40))
+  var desk = Desk.new(message, "am.a")
+  desk.press("{select_all}{clean}")
+  changes = copy desk.app.proposal?.changes else return
+  desk.press("a\r{explain}")
+
+  chars = message.char_list()
+  for change in changes {
+    for at in change.span.start..change.span.end {
+      line = 1 + chars[..at].count(char => char == '\n')
+      column = at - (chars[..at].find_last_where(char => char == '\n') else -1)
+      code = Int(chars[at]).hex(4).upper_ascii()
+      expect desk.text(:reply).contains("(line {line}, column {column}) is U+{code},")
+    }
+  }
+}
+
+test "the reply's odd characters can be cleaned, but aren't findings" {
+  var desk = Desk.new()
+  expect desk.press("{shift_tab}sh\u{43e}p\u{200b}").text().contains("No hidden marks")
+  desk.press("{select_all}{clean}\r")
+  expect desk.text(:reply) == "shop"
 }
 
 test "it says so if there's nothing to clean" {
