@@ -124,14 +124,9 @@ fn oddness(texts: Texts, place: Place) -> Text {
 
   var text = "{quotation(texts, place)} isn't quite what it seems:\n"
   for offset, oddity in texts.oddities(place) {
-    invariant every done in 0..offset {
-      if texts.oddities(place)[done] is not none { text.contains(citation(texts, place, done)) }
-    }
-
     odd = oddity else continue
     clause = capitalized(character_at(texts, place, offset))
     prove appears_at(clause, citation(texts, place, offset), "Character".size)
-    prove clause.contains(citation(texts, place, offset))
     text.add("- {clause}{why_odd(odd, texts.chars(place)[offset])}\n")
   }
 

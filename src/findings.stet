@@ -127,8 +127,6 @@ fn by_appearance(texts: Texts, split: fn([Char]) -> List<Span>) -> List<List<Pla
     invariant every key, group in groups { group.size > 0 and all_look_like(texts, group, key) }
 
     for span in split(texts.pane(field).document.chars) {
-      invariant every key, group in groups { group.size > 0 and all_look_like(texts, group, key) }
-
       place = Place { field, span }
       appearance = lookalikes.appearance(texts.chars(place))
       if not appearance.is_empty() { groups.get_or_insert(appearance, []).push(place) }

@@ -40,6 +40,4 @@ pub proof fn a_mixed_word_is_listed(app: App, field: Field, word: Span) {
   require oddities.mixes_alphabets(chars[word.start..word.end])
 
   claim any at in word.start..word.end { findings.is_listed(app.report.findings, field, at) }
-
-  prove oddities.is_flagged_if_mixed(chars, app.texts.pane(field).oddities, word)
 }

@@ -146,7 +146,6 @@ pub fn find(chars: [Char]) -> List<Oddity?> {
   var found: List<Oddity?> = List.filled(chars.size, none)
   spans = words.words(chars)
   for done, span in spans {
-    invariant every at, oddity in found { has_reason(chars, spans, at, oddity) }
     invariant every earlier in spans[..done] { is_flagged_if_mixed(chars, found, earlier) }
 
     word = chars[span.start..span.end]
@@ -165,18 +164,8 @@ pub fn find(chars: [Char]) -> List<Oddity?> {
     }
   }
 
-  spec of_words = found
   for at, char in chars {
     invariant every each, oddity in found { has_reason(chars, spans, each, oddity) }
-    invariant every each, oddity in of_words {
-      if oddity is not none { found[each] is not none }
-    }
-
-    invariant every each in 0..at {
-      if hidden.is_hidden(chars[each]) and not alphabets.is_expected(chars, each) {
-        found[each] is some(:hidden(_))
-      }
-    }
 
     if hidden.kind(char) is some(kind) {
       if not alphabets.is_expected(chars, at) { found[at] = :hidden(kind) }
