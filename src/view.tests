@@ -234,6 +234,18 @@ test "what was cleaned can still be explained, with the positions that it had" {
   expect not desk.text(:reply).contains("U+0430")
 }
 
+test "a finding next to what was cleaned isn't explained with it" {
+  var desk = Desk.new("\u{a0}sh\u{43e}\u{a0}")
+  desk.press("{right}{shift_right.repeat(3)}{clean}\r{explain}")
+  expect desk.text(:reply).contains("U+043E") and not desk.text(:reply).contains("U+00A0")
+}
+
+test "positions follow the message as it's edited" {
+  var desk = Desk.new("sh\u{43e}p")
+  desk.press("Hi\rmy {explain}")
+  expect desk.text(:reply).contains("Character 3 (line 2, column 6) is U+043E")
+}
+
 test "the explanation of a cleaning is on offer until she turns to something else" {
   var desk = Desk.new("sh\u{43e}p c\u{430}rt")
   desk.press("{clean}\r")
