@@ -41,22 +41,58 @@ file is never changed. The reply is saved when the program ends, or printed if i
 The lookalikes are in src/lookalikes.txt. They're the common ones, and not all that Unicode knows.
 
 ## What's proved
-- Moving, selecting, going to a finding, and opening, ticking or canceling a cleaning change no text.
-- A confirmed cleaning makes exactly the ticked changes, all inside the selection that it was
-  offered for, and changes nothing else in any box. Which changes are offered is only tested.
-- Adding an explanation takes nothing out of the reply, and leaves the message and account alone.
-- Left and Right move the caret by exactly one code point, so it stops on every invisible one.
-- A word has a character flagged as from another alphabet if, and only if, it mixes alphabets.
-  Where words end, which alphabet a character is in, and showing the flag are only tested.
-- Comparing two spellings finds every place where they differ, and each stretch that it reports
-  does differ. Putting that into words, with its positions and codes, is only tested.
+The proofs are about calls that return. They take three things as the code finds them: where a word
+ends, which alphabet a character is in, and which characters are hidden or look alike. Those are
+only tested, and so is which key calls what.
 
-## What's only tested
-- Every code point is visible on the screen after a letter, and is safe to print.
-- Lookalike words are grouped, and no odd character is left out of the findings.
-- Each position in an explanation holds the code that's given for it, and an explanation has no
-  hidden character in it.
-- Each key does its job, any edit can be undone, and the reply survives a signal or a full disk.
-- The built program does the whole job on a message of a megabyte.
+**Explanations**
+- Comparing two spellings finds every place where they differ, and each stretch that it reports
+  does differ.
+- A finding's explanation gives each character of those stretches, in both spellings, with its
+  number in the name and its code, and in the message with its line and column. With no other
+  spelling, it gives those for each odd character. Lines and columns are what counting gives in the
+  text as it stands.
+- Adding an explanation puts in the one that's on offer, takes nothing out of the reply, and leaves
+  the message and account alone.
+- Only tested: that the stretches hold nothing that's the same in both, that the rest of the wording
+  is true and has no hidden character, how a code is written, and the explanation of a cleaning.
+
+**Findings**
+- A character is flagged only if it's hidden, is in a word that mixes alphabets, is a styled letter
+  in a word with ordinary letters or digits, or imitates a sign between two of those.
+- Every finding has a flagged character, or looks like a spelling that differs from it. So no word
+  is listed merely for being foreign.
+- Every word that mixes alphabets has a flagged character, and every flagged character of the
+  message and the account is in a finding. All of this holds after every edit.
+- Only tested: that no pair of lookalikes is missed, which hidden characters count as ordinary
+  writing, and the colors.
+
+**Cleaning**
+- Moving, selecting, going to a finding, and opening, ticking or canceling a cleaning change no text.
+- A cleaning is offered for what's selected. Ticking flips the highlighted change and no other, and
+  neither that nor ticking all or none alters what's offered.
+- A confirmed cleaning makes exactly the ticked changes, all inside the selection that it was
+  offered for, and changes nothing else in any box. No hidden character occurs more often after it.
+- Only tested: which changes are offered, and which of them start ticked.
+
+**The screen**
+- Left and Right move the caret by exactly one code point, so it stops on every invisible one.
+- A hidden character is laid out as a badge that takes room, wherever it stands. Only a line feed
+  or a mark takes none.
+- Only tested: what's drawn. Every code point is tried after "a". Every assigned one, except those
+  for private use, is also tried at the start of a line, after a space, after a letter of its own
+  script and after itself. A mark that shares its letter's cell is only as visible as the font
+  makes it.
+
+**Undo and the reply**
+- One undo takes back a cleaning, a paste or a deletion, and undoing everything gives each text as
+  it was opened.
+- When the editing ends, by Ctrl-Q, a signal or a failure, a reply that has changed is saved
+  exactly, or else passed on to be printed. What's printed has no control character but tabs and
+  line feeds.
+- Only tested: redo, that what's printed is the whole reply, that a signal leaves time to save, and
+  that a customer's text can't control the terminal from the screen.
+
+The built program is also tested doing the whole job on a message of a megabyte.
 
 Indexes that aren't proved are checked as the program runs. If one failed, that key would be undone.
