@@ -149,6 +149,11 @@ pub fn Pane.add(edit self, chars: [Char]) {
 }
 
 pub fn Pane.change(edit self, change: Edit) {
+  claim if change is :undo { @document.chars == (old @document).undone() }
+  claim if change is :insert(_) | :backspace | :delete and @document.chars != old @document.chars {
+    @document.undone() == old @document.chars
+  }
+
   match change {
     :type_char(char) => @document.type_char(char)
     :insert(chars) => @document.replace_selection(chars)
