@@ -17,6 +17,17 @@ test "a name of several words is compared as a whole" {
   expect found("I am Ann\u{a0}Lee", "Ann Lee") == ["Ann\u{a0}Lee ~ Ann Lee"]
 }
 
+test "a sign at either end of the account's name is compared too" {
+  expect found("It's \u{ff20}ann", "@ann") == ["\u{ff20}ann ~ @ann"]
+  expect found("It's \u{ff20}\u{430}nn", "@ann") == ["\u{ff20}\u{430}nn ~ @ann"]
+  expect found("Call \u{ff0b}15550100", "+15550100") == ["\u{ff0b}15550100 ~ +15550100"]
+  expect found("サ\u{2212}バ\u{2212}", "サーバー") == ["サ\u{2212}バ\u{2212} ~ サーバー"]
+}
+
+test "the account's name is found in a sentence that has no spaces" {
+  expect found("私の名前は山\u{30ed}太郎です", "山口太郎") == ["山\u{30ed}太郎 ~ 山口太郎"]
+}
+
 test "spellings within the message are grouped under the plainest" {
   expect found("sh\u{43e}p, shop and shop\u{200b}") == ["sh\u{43e}p ~ shop", "shop\u{200b} ~ shop"]
   expect found("sh\u{43e}p.com or shop.org") == ["sh\u{43e}p ~ shop"]
