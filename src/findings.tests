@@ -252,6 +252,43 @@ test "a name of several words is set against the account's, however it's disguis
   expect found("It's ({own})!", other).has("{own} ~ {other}")
 }
 
+// What a name may have at any place, even at its ends, and something that passes for that.
+const name_parts: [(Str, Str); 12] = [
+  ("a", "\u{430}"),
+  ("m", "rn"),
+  ("\u{e9}", "e\u{301}"),
+  ("1", "l"),
+  ("口", "\u{30ed}"),
+  ("김", "\u{1100}\u{1175}\u{11b7}"),
+  ("\u{30fc}", "\u{2212}"),
+  ("@", "\u{ff20}"),
+  (".", "\u{2024}"),
+  ("(", "\u{ff08}"),
+  ("& +", "&\u{a0}+"),
+  ("", "\u{200b}"),
+]
+
+// Each has a row of `name_parts`, and whether the message disguises it.
+type NameParts = List<(u8, Bool)> where it.size <= 4
+
+test "a line of the account is compared from end to end, whatever it has and wherever it stands" (
+  head: NameParts,
+  tail: NameParts,
+) {
+  var name = "", disguised = ""
+  for (row, is_disguised) in head + [(0, false)] + tail {
+    (plain, disguise) = name_parts[row % name_parts.size]
+    name.add(plain)
+    disguised.add(if is_disguised { disguise } else { plain })
+  }
+
+  if name == disguised { return }
+
+  (before, after) =
+    each(("", ""), ("It's \"", "\", thanks"), ("名前は", "です"), ("❤\u{fe0f}", "\r\n"))
+  expect found(before + disguised + after, "Bo Li\n {name} \r\n").has("{disguised} ~ {name}")
+}
+
 const bundled: [u8] = embed "lookalikes.txt"
 
 test "each lookalike in the bundled table is found in a message" {
