@@ -37,6 +37,8 @@
   line as a dot. A mark of its letter's own script shares that letter's cell, unless it's a repeat,
   comes after four others or has no shape.
 - Capital and small letters don't look alike. But 1, I and l do, as do 0 and O, rn and m, vv and w.
+- A line of the account is looked for both with the signs at its ends, as in "@ann", and without
+  them. It may begin or end inside a word only where the alphabet has no spaces, as in Japanese.
 - Single letters are grouped only with one on the account.
 - A group is compared with its spelling on the account, or else with its plainest spelling.
 - A word isn't listed by itself if a longer finding already shows it to differ from that one's twin.

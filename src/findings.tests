@@ -64,8 +64,9 @@ test "the fault may be on the account" {
 }
 
 test "a word is compared with the account's, even inside a finding that's about something else" {
-  findings = found("ha\u{a0}ha ha\u{a0}ha", "h\u{430}-h\u{430}")
-  expect findings.has("ha\u{a0}ha ~ ha ha") and findings.count(each => each == "ha ~ h\u{430}") == 4
+  findings = found("ha\u{2024}ha ha.ha", "h\u{430}-h\u{430}")
+  expect findings.has("ha\u{2024}ha ~ ha.ha")
+    and findings.count(each => each == "ha ~ h\u{430}") == 4
 }
 
 test "odd characters are listed without any twin" {
@@ -165,7 +166,7 @@ type Vocabulary = [[u8; 2]; 3]
 data Token { word: u8, ways: [u8; 2], separator: u8 }
 type Tokens = List<Token> where it.size <= 10
 
-// A word or a separator, where it is, and how it looks.
+// A word or one character of a separator, where it is, and how it looks.
 data Part { place: Place, spelling: Text, look: Text, is_word: Bool }
 
 fn lay_out(field: Field, vocabulary: Vocabulary, tokens: Tokens) -> List<Part> {
@@ -178,7 +179,12 @@ fn lay_out(field: Field, vocabulary: Vocabulary, tokens: Tokens) -> List<Part> {
     }
 
     (sign_look, sign) = separators[token.separator % separators.size]
-    for (look, spelling, is_word) in [(word_look[..], word[..], true), (sign_look, sign, false)] {
+    var written: List<(Text, Text, Bool)> = [(word_look, word, true)]
+    for at, char in sign.char_list() {
+      written.push(("{sign_look.char_list()[at]}", "{char}", false))
+    }
+
+    for (look, spelling, is_word) in written {
       start = parts.last()?.place.span.end else 0
       span = Span { start, end: start + spelling.char_count() }
       parts.push(Part { place: Place { field, span }, spelling, look, is_word })

@@ -1,59 +1,141 @@
-// Finds the account's names of several words, such as "Ann Lee" or "shop.com", inside a longer
-// text.
+// Finds what looks like a name on the account, such as "Ann Lee", "shop.com" or "@ann", inside a
+// longer text.
+import unicode
+import ./alphabets
 import ./document { Span }
-import ./lookalikes
+import ./hidden
+import ./lookalikes { appearance }
 import ./words
 
-fn is_same_line(chars: [Char], before: Span, after: Span) -> Bool {
-  not chars[before.end..after.start].has('\n')
+fn is_invisible(char: Char) -> Bool { hidden.kind(char) == :invisible }
+
+fn is_unspaced(char: Char) -> Bool {
+  alphabets.alphabet(char) is some(script) and alphabets.is_unspaced(script)
 }
 
-fn word_key(chars: [Char], word: Span) -> Text {
-  lookalikes.appearance(chars[word.start..word.end])
+// Whether a name can't end between these two.
+fn are_joined(before: Char, after: Char) -> Bool {
+  if not (words.is_spelling(before) and words.is_spelling(after)) { return false }
+
+  // The vowel or the last consonant of a Korean syllable may be a character with no width.
+  alphabets.is_mark(after)
+    or unicode.char_width(after) == 0
+    or not (is_unspaced(before) or is_unspaced(after))
 }
 
-// The account's lines as a tree, with a step for the appearance of each word. Node 0 is the root.
-pub type Phrases { steps: Map<(Int, Text), Int>, ends: Set<Int> }
-
-pub fn Phrases.new(account: [Char]) -> Phrases {
-  var phrases = Phrases { steps: Map(), ends: Set() }, node = 0
-  spans = words.words(account)
-  for at, word in spans {
-    next_free = phrases.steps.size + 1
-    node = phrases.steps.get_or_insert((node, word_key(account, word)), next_free)
-    if not (spans.get(at + 1) is some(next) and is_same_line(account, word, next)) {
-      phrases.ends.add(node)
-      node = 0
-    }
-  }
-
-  phrases
-}
-
-// Returns each run of two or more words on one line that look like the words of an account line.
-pub fn Phrases.find(self, chars: [Char]) -> List<Span> {
-  if @ends.is_empty() { return [] }
-
+// Returns what names are made of: each word, sign and space, and each letter of an alphabet that
+// has no spaces. Only invisible characters lie between them.
+fn pieces(chars: [Char]) -> List<Span> {
   var found = List<Span>()
-  spans = words.words(chars)
-  keys = spans.map(word => word_key(chars, word))
-  for first in 0..spans.size {
-    var node = 0
-    for last in first..spans.size {
-      if last > first and not is_same_line(chars, spans[last - 1], spans[last]) { break }
-      node = @steps.get((node, keys[last])) else break
-      if last > first and @ends.has(node) {
-        found.push(Span { start: spans[first].start, end: spans[last].end })
-      }
+  for at, char in chars {
+    if is_invisible(char) { continue }
+
+    if found.last() is some(last) and are_joined(chars[last.end - 1], char) {
+      found[found.size - 1] = Span { start: last.start, end: at + 1 }
+    } else {
+      found.push(Span { start: at, end: at + 1 })
     }
   }
 
   found
 }
 
+fn is_in_spaced_word(chars: [Char], at: Int) -> Bool {
+  chars.get(at) is some(char) and words.is_spelling(char) and not is_unspaced(char)
+}
+
+// Adds the invisible characters that touch the span, unless they belong to an emoji or a word
+// that's next to it.
+fn widened(chars: [Char], span: Span) -> Span {
+  var start = span.start, end = span.end
+  while start > 0
+      and is_invisible(chars[start - 1])
+      and not alphabets.is_expected(chars, start - 1) {
+    start -= 1
+  }
+
+  while end < chars.size and is_invisible(chars[end]) { end += 1 }
+
+  Span {
+    start: if is_in_spaced_word(chars, start - 1) { span.start } else { start },
+    end: if is_in_spaced_word(chars, end) { span.end } else { end },
+  }
+}
+
+// The account's names as a tree, with a step for each byte of their appearance. Node 0 is the root.
+pub type Phrases { steps: Map<(Int, u8), Int>, ends: Set<Int> }
+
+fn Phrases.add(edit self, name: [Char]) {
+  var node = 0
+  for byte in appearance(name).trim().bytes {
+    next_free = @steps.size + 1
+    node = @steps.get_or_insert((node, byte), next_free)
+  }
+
+  @ends.add(node)
+}
+
+// Each line that has a word is a name, both with the signs at its ends and without them.
+pub fn Phrases.new(account: [Char]) -> Phrases {
+  var phrases = Phrases { steps: Map(), ends: Set() }
+  for line in account.split_where(char => char == '\n') {
+    first = line.find_where(words.is_spelling) else continue
+    last = line.find_last_where(words.is_spelling) else panic("the line has a word")
+    phrases.add(line)
+    phrases.add(line[first..last + 1])
+  }
+
+  phrases
+}
+
+fn Phrases.follow(self, from: Int, key: Str) -> Int? {
+  var node = from
+  for byte in key.bytes { node = try @steps.get((node, byte)) }
+  node
+}
+
+// Returns each stretch of a line that looks like a name, and comes before any that's inside it.
+pub fn Phrases.find(self, chars: [Char]) -> List<Span> {
+  if @ends.is_empty() { return [] }
+
+  var found = List<Span>()
+  spans = pieces(chars)
+  keys = spans.map(piece => appearance(chars[piece.start..piece.end]))
+  for first in reverse 0..spans.size {
+    var node = 0
+    for last in first..spans.size {
+      if chars[spans[last].start] == '\n' { break }
+      node = @follow(node, keys[last]) else break
+      if @ends.has(node) {
+        found.push(widened(chars, Span { start: spans[first].start, end: spans[last].end }))
+      }
+    }
+  }
+
+  found.reversed()
+}
+
+fn found_in(text: Str, account: Str) -> List<Text> {
+  chars = text.char_list()
+  Phrases.new(account.char_list())
+    .find(chars)
+    .map(span => Text.from_chars(chars[span.start..span.end]))
+}
+
 test "an account's name is found in a sentence or a link, but not across lines" {
-  phrases = Phrases.new("Ann Lee\nshop.com".char_list())
-  chars = "I'm Ann\u{a0}L\u{435}e of https://www.sh\u{43e}p.com/a, not Ann\nLee or Ann".char_list()
-  found = phrases.find(chars).map(span => Text.from_chars(chars[span.start..span.end]))
-  expect found == ["Ann\u{a0}L\u{435}e", "sh\u{43e}p.com"]
+  text = "I'm Ann\u{a0}L\u{435}e of https://www.sh\u{43e}p.com/a, not Ann\nLee or Ann"
+  expect found_in(text, "Ann Lee\nshop.com") == ["Ann\u{a0}L\u{435}e", "sh\u{43e}p.com"]
+}
+
+test "a name is found without the signs at its ends too, but not in part of a word or a syllable" {
+  expect found_in("Acme Inc. or Acme Inc", "Acme Inc.") == ["Acme Inc.", "Acme Inc", "Acme Inc"]
+  expect found_in(
+    "work\u{200b}shop shops shop\u{301} - กิ \u{1100}\u{1175}\u{11b7}",
+    "shop\n-\nก\n기",
+  ).is_empty()
+}
+
+test "an invisible character beside a name's sign is left to the word that it touches" {
+  expect found_in("x\u{200b}-a-\u{200b}x \u{200b}-a-\u{200b}", "-a-")
+    == ["-a-", "a", "\u{200b}-a-\u{200b}", "a"]
 }

@@ -11,20 +11,22 @@ pub fn is_connector(char: Char) -> Bool {
   lookalikes.plain(char).char_list() is [plain] and plain is '.' | '-' | '_' | '@' | '+' | '\''
 }
 
-fn is_in_word(chars: [Char], at: Size, follows_word: Bool) -> Bool {
-  char = chars[at]
+// Whether this is a letter, a digit or an accent, or has no standard appearance and so may be one.
+pub fn is_spelling(char: Char) -> Bool {
   if char is ' '..='~' { return char is 'a'..='z' | 'A'..='Z' | '0'..='9' }
+  if hidden.kind(char) is some(kind) { return kind is :unprintable }
 
-  // An invisible character sticks to a word even at its edge, unless it's the tail of an emoji.
-  if hidden.kind(char) is some(kind) {
-    return kind is :invisible | :unprintable
-      and (follows_word or not alphabets.is_expected(chars, at))
-  }
-
-  is_spelling = unicode.is_letter(char)
+  is_written = unicode.is_letter(char)
     or alphabets.is_mark(char)
     or unicode.category(char) is :decimal_number | :letter_number
-  is_spelling and not is_connector(char)
+  is_written and not is_connector(char)
+}
+
+fn is_in_word(chars: [Char], at: Size, follows_word: Bool) -> Bool {
+  if hidden.kind(chars[at]) != :invisible { return is_spelling(chars[at]) }
+
+  // An invisible character sticks to a word even at its edge, unless it's the tail of an emoji.
+  follows_word or not alphabets.is_expected(chars, at)
 }
 
 fn is_word_break(before: Script, after: Script) -> Bool {
