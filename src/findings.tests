@@ -28,6 +28,13 @@ test "the account's name is found in a sentence that has no spaces" {
   expect found("私の名前は山\u{30ed}太郎です", "山口太郎") == ["山\u{30ed}太郎 ~ 山口太郎"]
 }
 
+test "a Myanmar letter that passes for o doesn't split a Latin word" {
+  google: Text = "g\u{101d}\u{101d}gle.com"
+  expect found("{google} or google.com") == ["{google} ~ google.com"]
+  expect found(google) == [google]
+  expect found("iPhoneဝယ် iPhoneဝဝလေး ဘဝiPhone").is_empty()
+}
+
 test "spellings within the message are grouped under the plainest" {
   expect found("sh\u{43e}p, shop and shop\u{200b}") == ["sh\u{43e}p ~ shop", "shop\u{200b} ~ shop"]
   expect found("sh\u{43e}p.com or shop.org") == ["sh\u{43e}p ~ shop"]
