@@ -1,3 +1,5 @@
+import unicode
+
 // Returns each finding as its text, followed by its twin's if it has one.
 fn found(message: Str, account: Str = "") -> List<Text> {
   texts = Texts.new(message, account)
@@ -321,4 +323,23 @@ test "each lookalike in the bundled table is found in a message" {
   }
 
   expect count >= 154
+}
+
+test "whatever passes for a Latin letter is noticed at any place in a Latin word" {
+  var count = 0
+  for number in 0x80..0x20000 {
+    char = Char.of(u32(number)) else continue
+    target = lookalikes.plain(char)
+    if target.char_list() is not ['a'..='z' | 'A'..='Z'] { continue }
+
+    for (before, after) in [("", "fg"), ("f", "g"), ("fg", "")] {
+      (own, other): (Text, Text) = ("{before}{char}{after}", "{before}{target}{after}")
+      expect found("{own} or {other}") == ["{own} ~ {other}"]
+      if unicode.script(char) != :latin { expect found(own) == [own] }
+    }
+
+    count += 1
+  }
+
+  expect count > 800
 }
