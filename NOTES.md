@@ -25,7 +25,8 @@
 - A paste's lone carriage returns become line feeds, since that's how terminals send them. Nothing
   else in a paste or a file is altered, and a file that isn't UTF-8 is refused.
 - A word ends at a space or a sign, so "пример.com" isn't mixed. It also ends where Chinese,
-  Japanese, Korean, Thai, Lao, Khmer, Myanmar or Tibetan meets another alphabet, as in "iPhoneを".
+  Japanese, Korean, Thai, Lao, Khmer, Myanmar or Tibetan meets another alphabet, as in "iPhoneを",
+  but not at a letter of theirs that's only standing in for a Latin one, as in "gဝဝgle".
 - The scripts of Chinese, Japanese and Korean count as one alphabet.
 - A mixed word that could be read as Latin is taken as Latin. Any other is taken to be in its
   commonest alphabet.

@@ -30,6 +30,10 @@ fn parse_table(text: Str) -> Map<Char, Entry> {
 
 pub fn is_ascii(char: Char) -> Bool { Int(char) < 0x80 }
 
+pub fn is_listed_as_ascii(char: Char) -> Bool {
+  entries.get(char) is some(entry) and is_ascii(entry.passes_for)
+}
+
 // Returns the name of a character that's in the table.
 pub fn name(char: Char) -> Text? { entries.get(char)?.name }
 

@@ -79,7 +79,8 @@ test "every letter of another alphabet is flagged inside a Latin word, and no La
     script = unicode.script(char)
     if script is :common { continue }
 
-    is_stray = script != :latin and not unspaced.has(script)
+    // Myanmar wa passes for o.
+    is_stray = char == '\u{101d}' or (script != :latin and not unspaced.has(script))
     expected: Oddity? = if is_stray { :stray(:latin) } else { none }
     expect find(['a', 'b', char, 'f']) == [none, none, expected, none]
   }

@@ -33,6 +33,19 @@ fn is_word_break(before: Script, after: Script) -> Bool {
   before != after and (alphabets.is_unspaced(before) or alphabets.is_unspaced(after))
 }
 
+// Whether this letter of an unspaced alphabet is only standing in for a Latin one, as Myanmar ဝ may
+// for o. It isn't if it begins a word of its own alphabet.
+fn is_stand_in(chars: [Char], at: Size, script: Script) -> Bool {
+  if not (alphabets.is_unspaced(script) and lookalikes.is_listed_as_ascii(chars[at])) {
+    return false
+  }
+
+  if at > 0 and chars[at - 1] == chars[at] { return true }
+
+  next = chars[at..].first_where(char => char != chars[at]) else return true
+  alphabets.alphabet(next) != script
+}
+
 // Whether the spans are in order, don't overlap and end by `end`.
 pub spec fn are_apart(spans: [Span], end: Int) -> Bool {
   every j, span in spans {
@@ -51,7 +64,9 @@ pub fn words(chars: [Char]) -> List<Span> {
     if not is_in_word(chars, at, follows_word: start < at) {
       if start < at { found.push(Span { start, end: at }) }
       (start, last_alphabet) = (at + 1, none)
-    } else if unicode.is_letter(char) and alphabets.alphabet(char) is some(script) {
+    } else if unicode.is_letter(char)
+        and alphabets.alphabet(char) is some(script)
+        and not is_stand_in(chars, at, script) {
       if last_alphabet is some(before) and is_word_break(before, script) {
         found.push(Span { start, end: at })
         start = at
