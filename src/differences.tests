@@ -25,6 +25,12 @@ test "an invisible character that both spellings have isn't a difference" {
   expect listed("می\u{200c}خواهم", "می\u{200f}\u{200c}خواهم") == [(2, "", "\u{200f}")]
 }
 
+test "nor is it one after a long run of others" {
+  padded: Text = "می{"\u{200b}".repeat(8)}\u{200c}خواهم"
+  sides = listed(padded, "می\u{200c}خواهم").map(((_, own, other)) => own + other)
+  expect sides.join("") == "\u{200b}".repeat(8)
+}
+
 // Each row has ways of writing one thing.
 const spellings: [[Str; 3]; 5] = [
   ["a", "\u{430}", "\u{ff41}"],
