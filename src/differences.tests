@@ -47,3 +47,40 @@ test "the two sides of each difference look alike" (choices: List<(u8, u8, u8)>)
     expect lookalikes.appearance(a.char_list()) == lookalikes.appearance(b.char_list())
   }
 }
+
+const invisibles = ["\u{200b}", "\u{200c}", "\u{ad}"]
+
+// A row of `invisibles`, how often it's repeated, and which of two spellings have it.
+type Owner = both | first | second
+type Stretches = List<(u8, u8, Owner)> where it.size <= 8
+
+// Returns how many characters are cited on each side.
+fn cited_counts(own: Str, other: Str) -> (Int, Int) {
+  found = between(own.char_list(), other.char_list())
+  (found.sum(each => each.own.size()), found.sum(each => each.other.size()))
+}
+
+test "of any run of invisible characters, only those that were added are cited" (
+  stretches: Stretches,
+) {
+  // The additions are of kinds that the other spelling lacks, or else are all in one spelling.
+  are_distinct = each(true, false)
+  var first = "a", second = "\u{430}", first_count = 1, second_count = 1
+  for (row, repeats, owner) in stretches {
+    (invisible, count) = (invisibles[row % 3], Int(repeats % 20))
+    if owner is :both {
+      first.add(invisible.repeat(count))
+      second.add(invisible.repeat(count))
+    } else if owner is :second and are_distinct {
+      second.add("\u{feff}".repeat(count))
+      second_count += count
+    } else {
+      first.add((if are_distinct { "\u{2060}" } else { invisible }).repeat(count))
+      first_count += count
+    }
+  }
+
+  end = each("", "b")
+  expect cited_counts(first + end, second + end) == (first_count, second_count)
+  expect cited_counts(second + end, first + end) == (second_count, first_count)
+}
