@@ -12,18 +12,54 @@ fn shape_count(char: Char) -> Size {
   shapes.size
 }
 
-// This keeps a comparison of two long runs of invisible characters from being quadratic.
-const max_lookahead = 8
+// A spelling's runs of invisible characters, indexed so that comparing long ones isn't quadratic.
+type Runs {
+  ends: List<Int>,              // For each position, where the next visible character is.
+  last: Map<(Int, Char), Int>,  // For the end of a run and a character in it, its last position.
+}
 
-// Whether `char` is invisible, and `rest` doesn't have it too among the invisible characters that
-// it starts with.
-fn is_unmatched_invisible(char: Char, rest: [Char]) -> Bool {
-  if shape_count(char) > 0 { return false }
-  rest.first_items(max_lookahead).first_where(each => each == char or shape_count(each) > 0) != char
+fn Runs.new(chars: [Char]) -> Runs {
+  var runs = Runs { ends: List.filled(chars.size, 0), last: Map() }, end = chars.size
+  for at, char in reverse chars {
+    if shape_count(char) > 0 { end = at } else { _ = runs.last.get_or_insert((end, char), at) }
+    runs.ends[at] = end
+  }
+
+  runs
+}
+
+// Returns how many invisible characters there are in a row from `at`.
+fn Runs.size_from(self, at: Size) -> Int { @ends[at] - at }
+
+fn Runs.has_from(self, at: Size, char: Char) -> Bool {
+  @last.get((@ends[at], char)) is some(found) and found >= at
+}
+
+// Whether `other` has an invisible character at `other_at` that `own` has no match for. If each has
+// a match further on, the extra character is in the longer run.
+fn other_has_extra(
+  own: [Char],
+  other: [Char],
+  runs: (Runs, Runs),
+  own_at: Size,
+  other_at: Size,
+) -> Bool {
+  (own_runs, other_runs) = runs
+  if other_runs.size_from(other_at) == 0 { return false }
+  if not own_runs.has_from(own_at, other[other_at]) { return true }
+
+  other_runs.has_from(other_at, own[own_at])
+    and other_runs.size_from(other_at) > own_runs.size_from(own_at)
 }
 
 // Returns the shortest stretches from these two places that have as many shapes as each other.
-fn difference_at(own: [Char], other: [Char], own_start: Size, other_start: Size) -> Difference {
+fn difference_at(
+  own: [Char],
+  other: [Char],
+  runs: (Runs, Runs),
+  own_start: Size,
+  other_start: Size,
+) -> Difference {
   require own_start <= own.size and other_start <= other.size
   require own_start < own.size or other_start < other.size
   claim result.own.start == own_start and result.own.end <= own.size
@@ -35,7 +71,7 @@ fn difference_at(own: [Char], other: [Char], own_start: Size, other_start: Size)
     other_goes_first = other_end < other.size
       and (own_end == own.size
         or lead > 0
-        or (lead == 0 and is_unmatched_invisible(other[other_end], own[own_end..])))
+        or (lead == 0 and other_has_extra(own, other, runs, own_end, other_end)))
     if other_goes_first {
       lead -= shape_count(other[other_end])
       other_end += 1
@@ -85,6 +121,7 @@ pub fn between(own: [Char], other: [Char]) -> List<Difference> {
   // Two spellings that don't match always have something to explain.
   claim if own != other { result.size > 0 }
 
+  runs = (Runs.new(own), Runs.new(other))
   var found = List<Difference>(), own_at = 0, other_at = 0
   while own_at < own.size or other_at < other.size {
     invariant is_complete(own, other, found, own_at, other_at)
@@ -93,7 +130,7 @@ pub fn between(own: [Char], other: [Char]) -> List<Difference> {
       own_at += 1
       other_at += 1
     } else {
-      difference = difference_at(own, other, own_at, other_at)
+      difference = difference_at(own, other, runs, own_at, other_at)
       found.push(difference)
       (own_at, other_at) = (difference.own.end, difference.other.end)
     }
