@@ -22,9 +22,14 @@ test "a name is made to match the account's" {
 
 test "what already agrees with the account isn't cleaned away" {
   vera = "\u{412}\u{435}\u{440}"
-  expect cleaned("{vera}a", "{vera}\u{430}") == "{vera}a"
+  expect cleaned("{vera}a", "{vera}\u{430}") == "{vera}\u{430}"
   expect cleaned("{vera}a", "{vera}\u{430}", chooses_all: true) == "{vera}\u{430}"
   expect cleaned("می\u{200f}\u{200c}خواهم", "می\u{200c}خواهم") == "می\u{200c}خواهم"
+}
+
+test "nor is what agrees with a plain spelling in the message" {
+  expect cleaned("Верa Вер\u{430}") == "Верa Вер\u{430}"
+  expect cleaned("Верa Вер\u{430}", chooses_all: true) == "Вер\u{430} Вер\u{430}"
 }
 
 test "a hidden character isn't copied from the account, even where it belongs" {

@@ -67,6 +67,10 @@ test "a group is compared with the account's spelling, or else with the one in A
   expect found("cop", "\u{441}\u{43e}\u{440}") == ["cop ~ \u{441}\u{43e}\u{440}"]
 }
 
+test "letters that are as the account has them aren't listed as odd" {
+  expect found("Верa", "Вер\u{430}") == ["Верa ~ Вер\u{430}"]
+}
+
 test "the fault may be on the account" {
   expect found("shop.com", "shop.com\u{200b}")
     == ["shop.com ~ shop.com\u{200b}", "shop.com\u{200b}"]

@@ -124,6 +124,13 @@ test "letters that differ from a twin's are marked, even in a word of one alphab
   expect text_in(desk.press(""), drawing.differing_style) == ["1"]
 }
 
+test "only the wrong letter is marked, even if it makes the right ones look odd" {
+  var desk = Desk.new("Верa", "Вер\u{430}")
+  frame = desk.press("")
+  expect text_in(frame, drawing.differing_style) == ["a"]
+  expect text_in(frame, drawing.stray_style).is_empty()
+}
+
 test "Ctrl-N and Ctrl-P select each finding in turn" {
   var desk = Desk.new("ok sh\u{43e}p and c\u{430}rt")
   expect ui.highlighted_text(desk.press(next)).trim() == "sh\u{43e}p"
