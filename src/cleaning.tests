@@ -89,3 +89,14 @@ test "so can any disguise of a Cyrillic name" (choices: List<u8>) {
   (name, disguised) = (pairs.map(pair => pair.0).join(""), pairs.map(pair => pair.1).join(""))
   expect cleaned("It's {disguised}!", name, chooses_all: true) == "It's {name}!"
 }
+
+test "cleaning takes a Cyrillic word toward its plain spelling, wherever that is" (
+  choices: List<u8>,
+) {
+  // The last disguise has a space, and only the account can make two words one name.
+  pairs = choices.map(choice => cyrillic_disguises[choice % (cyrillic_disguises.size - 1)])
+  name = "\u{441}" + pairs.map(pair => pair.0).join("")
+  disguised = "\u{441}" + pairs.map(pair => pair.1).join("")
+  expect cleaned(disguised, name) == name
+  expect cleaned("{disguised} {name}", chooses_all: true) == "{name} {name}"
+}

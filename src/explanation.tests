@@ -262,3 +262,28 @@ test "each letter of a wholly Cyrillic name is cited, though none of them is odd
   expect names.all(quoted => quoted.is_true(message, account))
   expect names.map(quoted => quoted.numbers()) == [[1, 2, 3, 4, 5], [1, 2, 3, 4, 5]]
 }
+
+// Each row has a Latin, a Cyrillic and a Greek letter that look alike.
+const triplets: [[Str; 3]; 3] = [
+  ["o", "\u{43e}", "\u{3bf}"],
+  ["p", "\u{440}", "\u{3c1}"],
+  ["B", "\u{412}", "\u{392}"],
+]
+
+// Each has a row of `triplets`, and the alphabet in which the customer wrote it.
+type Written = List<(Way, Way)> where it.size <= 6
+
+test "no explanation blames a letter that's as the account has it" (
+  alphabet: Way,
+  written: Written,
+) {
+  var message = "", account = "", wrong = Set<Int>()
+  for at, (row, way) in written {
+    message.add(triplets[row][way])
+    account.add(triplets[row][alphabet])
+    if way != alphabet { wrong.add(at + 1) }
+  }
+
+  names = explanations(message, account).flat_map(read_back)
+  expect Set.of(names.flat_map(quoted => quoted.numbers())) == wrong
+}
