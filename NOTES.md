@@ -47,10 +47,11 @@
 - With nothing selected, Ctrl-K selects the current finding.
 - Cleaning offers to spell a word as its lookalike is spelled, unless that one has an odd character.
   Such a change starts unticked, unless it replaces an odd character, or replaces one outside ASCII
-  to match the account.
+  to match the account, or gives a name that has an odd character one of the account's outside ASCII.
 - Cleaning never adds a hidden character, and leaves a stray letter that looks like no other.
-- Cleaning leaves a character in which a name already agrees with the account's, unless the
-  account's has an odd character.
+- Cleaning leaves a character in which a name already agrees with its lookalike, unless that one has
+  an odd character. If the lookalike is on the account, such a character isn't colored or explained
+  as odd either.
 - The explanation of a cleaning stays on offer until the agent goes to a finding, edits the message
   or the account, or cleans again.
 - An existing reply file is opened as a draft. It can't be the message's file.

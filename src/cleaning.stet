@@ -11,12 +11,14 @@ pub data Change { span: Span, replacement: List<Char>, is_chosen: Bool }
 // Returns the changes that would spell `place` as its twin is spelled. One that might alter a real
 // word, such as "modern" beside "modem", is offered but starts unchosen.
 fn toward_twin(texts: Texts, place: Place, twin: Place) -> List<Change> {
+  is_odd = texts.has_oddity(place)
   differences.between(texts.chars(place), texts.chars(twin)).map(difference => {
     replacement = copy texts.chars(twin)[difference.other.start..difference.other.end]
     start = place.span.start + difference.own.start
     replaced = Place { ..place, span: Span { start, end: start + difference.own.size() } }
-    is_chosen = texts.has_oddity(replaced)
-      or (twin.field is :account and not texts.chars(replaced).all(lookalikes.is_ascii))
+    is_unlikely = not texts.chars(replaced).all(lookalikes.is_ascii)
+      or (is_odd and not replacement.all(lookalikes.is_ascii))
+    is_chosen = texts.has_oddity(replaced) or (twin.field is :account and is_unlikely)
     Change { span: replaced.span, replacement, is_chosen }
   })
 }
@@ -24,25 +26,23 @@ fn toward_twin(texts: Texts, place: Place, twin: Place) -> List<Change> {
 // Returns every change that would help, in order. Where two start together, the one toward a twin
 // is first, since it's the one that makes the names match.
 fn candidates(texts: Texts, report: Report, selection: Place) -> List<Change> {
-  // A character that's as the account has it is right, even if a wrong one makes it look odd.
-  var found = List<Change>(), as_on_account = Set<Int>()
+  // A character that's as a plain twin has it is right, even if a wrong one makes it look odd.
+  var found = List<Change>(), agreeing = Set<Int>()
   for Finding { place, twin } in report.findings {
     if place.field != selection.field { continue }
     model = twin else continue
     if texts.has_oddity(model) { continue }
 
     found.append(toward_twin(texts, place, model))
-    if model.field is :account {
-      for at in place.span.start..place.span.end {
-        if not report.differs_at((place.field, at)) { as_on_account.add(at) }
-      }
+    for at in place.span.start..place.span.end {
+      if not report.differs_at((place.field, at)) { agreeing.add(at) }
     }
   }
 
   for offset, oddity in texts.oddities(selection) {
     replacement = oddity?.replacement(texts.chars(selection)[offset]) else continue
     start = selection.span.start + offset
-    if as_on_account.has(start) { continue }
+    if agreeing.has(start) { continue }
 
     span = Span { start, end: start + 1 }
     found.push(Change { span, replacement: replacement.char_list(), is_chosen: true })

@@ -16,7 +16,8 @@ pub const differing_style = Style { color: :yellow, underline: true }
 
 fn style_at(app: App, field: Field, at: Size) -> Style {
   pane = app.texts.pane(field)
-  match pane.oddities[at] {
+  oddity = if app.report.clears((field, at)) { none } else { pane.oddities[at] }
+  match oddity {
     some(:hidden(_)) => hidden_style
     some(:stray(_) | :imitation) => stray_style
     none if app.report.differs_at((field, at)) => differing_style

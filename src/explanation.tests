@@ -167,7 +167,21 @@ test "all that's said is true, and every differing or odd character is cited" (
     expect explanation.chars.all(char => not hidden.is_hidden(char))
 
     names = read_back(explanation)
-    if names is [own, other] { expect own.uncited() == other.uncited() }
+    if names is [own, other] {
+      expect own.uncited() == other.uncited()
+
+      // What's as a plain name on the account has it is right, however odd it looks.
+      if other.field is :account and oddities.find(other.name).all(oddity => oddity is none) {
+        for at, char in own.name {
+          if own.position is some((line, column)) {
+            positions.push((line, column + at))
+          } else {
+            account_codes.push(Int(char))
+          }
+        }
+      }
+    }
+
     for quoted in names {
       expect quoted.is_true(message, account)
       positions.append(quoted.cited.map(cited => cited.position))

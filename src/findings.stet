@@ -21,8 +21,10 @@ pub type Report {
   contrasting: Set<Spot> = Set(),  // What the twin has there.
   gaps: Set<Spot> = Set(),         // Where a finding lacks what its twin has.
   covered: Set<Spot> = Set(),      // All the characters of the findings that have a twin.
+  settled: Set<Spot> = Set(),      // The same, if the twin is on the account and has nothing odd.
 }
   claim every spot in @differing { is_listed(@findings, spot.0, spot.1) }
+  claim every spot in @settled { is_listed(@findings, spot.0, spot.1) }
 
 // The reply isn't inspected, since explanations quote the very words that were found.
 const inspected: [Field; 2] = [:account, :message]
@@ -76,6 +78,12 @@ pub spec fn all_have_reasons(texts: Texts, findings: [Finding]) -> Bool {
 pub fn Report.differs_at(self, spot: Spot) -> Bool {
   @differing.has(spot) or @contrasting.has(spot)
 }
+
+// Whether this character is as the account has it, so that only a wrong one can make it look odd.
+pub fn Report.clears(self, spot: Spot) -> Bool { @settled.has(spot) and not @differing.has(spot) }
+
+// Whether a finding with a twin says all that there is to say of this character.
+fn Report.explains(self, spot: Spot) -> Bool { @differing.has(spot) or @settled.has(spot) }
 
 fn Report.covers(self, place: Place) -> Bool {
   for at in place.span.start..place.span.end {
@@ -167,7 +175,12 @@ fn Report.add_group(edit self, texts: Texts, group: [Place]) {
     }
 
     @findings.push(Finding { place, twin })
-    add_spots(edit @covered, place, Span { start: 0, end: place.span.size() })
+    whole = Span { start: 0, end: place.span.size() }
+    add_spots(edit @covered, place, whole)
+    if twin.field is :account and not texts.has_oddity(twin) {
+      add_spots(edit @settled, place, whole)
+    }
+
     for difference in differences.between(texts.chars(place), texts.chars(twin)) {
       add_spots(edit @differing, place, difference.own)
       add_spots(edit @contrasting, twin, difference.other)
@@ -192,12 +205,12 @@ fn Report.add_oddities(edit self, texts: Texts, field: Field) {
     invariant every span in spans { has_oddity(texts, field, span) }
     invariant if run_end is some(end) { end < at or (end == at and spans.last()?.end == at) }
     invariant every done in 0..at {
-      if is_odd(texts, field, done) and not @differing.has((field, done)) {
+      if is_odd(texts, field, done) and not @explains((field, done)) {
         any span in spans { is_within(span, done) }
       }
     }
 
-    if oddity is none or @differing.has((field, at)) { continue }
+    if oddity is none or @explains((field, at)) { continue }
 
     if names.get(names.partition_point(name => name.end <= at)) is some(name) and name.start <= at {
       if spans.last() != name { spans.push(name) }
