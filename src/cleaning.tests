@@ -32,6 +32,13 @@ test "nor is what agrees with a plain spelling in the message" {
   expect cleaned("Верa Вер\u{430}", chooses_all: true) == "Вер\u{430} Вер\u{430}"
 }
 
+test "a name that's on the account isn't cleaned into another one that's there" {
+  name = "\u{441}\u{43e}\u{440}.ru"
+  expect cleaned(name, "cop.ru\n{name}") == name
+  expect cleaned(name, "cop.com\n{name}") == name
+  expect cleaned("modern.com", "modem.com\nmodern.com", chooses_all: true) == "modern.com"
+}
+
 test "a hidden character isn't copied from the account, even where it belongs" {
   expect cleaned("میخواهم", "می\u{200c}خواهم", chooses_all: true) == "میخواهم"
 }
