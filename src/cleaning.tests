@@ -107,3 +107,33 @@ test "cleaning takes a Cyrillic word toward its plain spelling, wherever that is
   expect cleaned(disguised, name) == name
   expect cleaned("{disguised} {name}", chooses_all: true) == "{name} {name}"
 }
+
+// Each row has ways of writing one word, none of which has an odd character.
+const plain_words: [[Str; 3]; 3] = [
+  ["cop", "\u{441}\u{43e}\u{440}", "\u{1d04}op"],
+  ["mail", "rnail", "mai1"],
+  ["\u{eb}o", "e\u{308}o", "\u{451}\u{43e}"],
+]
+
+// Each has two words, and the way that each is written.
+type Names = List<[u8; 4]> where it.size <= 4
+
+fn spelled(name: [u8; 4]) -> Text {
+  "{plain_words[name[0] % 3][name[1] % 3]}.{plain_words[name[2] % 3][name[3] % 3]}"
+}
+
+test "a name that matches the account still does after cleaning, whatever else is there" (
+  name: [u8; 4],
+  on_account: Names,
+  in_message: Names,
+) {
+  right = spelled(name)
+  account = (on_account + [name]).map(spelled).join("\n")
+  message = (in_message + [name]).map(each => "www.{spelled(each)}").join(" ")
+  expect cleaned(message, account, chooses_all: true).ends_with("www.{right}")
+
+  // A fault in its dot is all that's mended, unless another name on the account looks the same.
+  look = lookalikes.appearance(right.char_list())
+  if on_account.any(each => lookalikes.appearance(spelled(each).char_list()) == look) { return }
+  expect cleaned(right.replace(".", "\u{2024}"), account, chooses_all: true) == right
+}
