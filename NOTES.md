@@ -52,6 +52,8 @@
 - Cleaning leaves a character in which a name already agrees with its lookalike, unless that one has
   an odd character. If the lookalike is on the account, such a character isn't colored or explained
   as odd either.
+- Cleaning leaves a name that's just as the account has it, unless it has an odd character. It's
+  still listed if it looks like another name there.
 - The explanation of a cleaning stays on offer until the agent goes to a finding, edits the message
   or the account, or cleans again.
 - An existing reply file is opened as a draft. It can't be the message's file.

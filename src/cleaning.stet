@@ -4,6 +4,7 @@ import ./document { Span }
 import ./findings { Finding, Report }
 import ./hidden
 import ./lookalikes
+import ./phrases { Phrases }
 import ./texts { Place, Texts }
 
 pub data Change { span: Span, replacement: List<Char>, is_chosen: Bool }
@@ -23,20 +24,49 @@ fn toward_twin(texts: Texts, place: Place, twin: Place) -> List<Change> {
   })
 }
 
+fn positions(span: Span) -> List<Int> { List.filled_by(span.size(), step => span.start + step) }
+
+// Returns the positions in the message of each name that's spelled just as a plain one on the
+// account.
+fn in_matching_names(texts: Texts) -> Set<Int> {
+  (account, message) = (texts.account.document.chars, texts.message.document.chars)
+  phrases = Phrases.new(account)
+  var on_account = Set<Text>(), found = Set<Int>()
+  for span in phrases.find(account) {
+    if not texts.has_oddity(Place { field: :account, span }) {
+      on_account.add(Text.from_chars(account[span.start..span.end]))
+    }
+  }
+
+  for span in phrases.find(message) {
+    if on_account.has(Text.from_chars(message[span.start..span.end])) {
+      found.extend(positions(span))
+    }
+  }
+
+  found
+}
+
 // Returns every change that would help, in order. Where two start together, the one toward a twin
 // is first, since it's the one that makes the names match.
 fn candidates(texts: Texts, report: Report, selection: Place) -> List<Change> {
+  // Once a name on the account has decided a character, no other likeness may change it. Whole
+  // names come first among the findings.
+  var decided = if selection.field is :message { in_matching_names(texts) } else { Set<Int>() }
+
   // A character that's as a plain twin has it is right, even if a wrong one makes it look odd.
-  var found = List<Change>(), agreeing = Set<Int>()
+  var found = List<Change>(), agreeing = copy decided
   for Finding { place, twin } in report.findings {
     if place.field != selection.field { continue }
     model = twin else continue
     if texts.has_oddity(model) { continue }
 
-    found.append(toward_twin(texts, place, model))
-    for at in place.span.start..place.span.end {
-      if not report.differs_at((place.field, at)) { agreeing.add(at) }
+    for change in toward_twin(texts, place, model) {
+      if not positions(change.span).any(at => decided.has(at)) { found.push(change) }
     }
+
+    agreeing.extend(positions(place.span).filter(at => not report.differs_at((place.field, at))))
+    if model.field is :account { decided.extend(positions(place.span)) }
   }
 
   for offset, oddity in texts.oddities(selection) {
