@@ -71,6 +71,11 @@ test "letters that are as the account has them aren't listed as odd" {
   expect found("Верa", "Вер\u{430}") == ["Верa ~ Вер\u{430}"]
 }
 
+test "if every spelling is odd, the group is compared with the least odd" {
+  padded: Text = "ab{"\u{200b}".repeat(50)}"
+  expect found("{padded} ab\u{200b} ab\u{200b}").count(each => each.contains(padded)) == 1
+}
+
 test "the fault may be on the account" {
   expect found("shop.com", "shop.com\u{200b}")
     == ["shop.com ~ shop.com\u{200b}", "shop.com\u{200b}"]
