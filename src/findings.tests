@@ -352,3 +352,21 @@ test "whatever passes for a Latin letter is noticed at any place in a Latin word
 
   expect count > 800
 }
+
+// Each has a spelling, which hidden character follows it and how often, and the end of its name.
+type Padded = List<[u8; 4]> where it.size <= 20
+
+// Otherwise the work and the explanations grow with the square of the message.
+test "however a message pads its words, none is compared with a much longer one" (padded: Padded) {
+  var message = ""
+  for choice in padded {
+    message.add(["ab", "\u{430}b", "\u{251}b"][choice[0] % 3])
+    message.add(["\u{1}", "\u{200b}"][choice[1] % 2].repeat(choice[2]))
+    message.add([" ", ".cd ", ".\u{441}d "][choice[3] % 3])
+  }
+
+  // A spelling with two stray letters is as odd as one with two hidden characters.
+  for finding in inspect(Texts.new(message)).findings {
+    if finding.twin is some(twin) { expect twin.span.size() <= finding.place.span.size() + 2 }
+  }
+}
