@@ -41,7 +41,8 @@
 - A line of the account is looked for both with the signs at its ends, as in "@ann", and without
   them. It may begin or end inside a word only where the alphabet has no spaces, as in Japanese.
 - Single letters are grouped only with one on the account.
-- A group is compared with its spelling on the account, or else with its plainest spelling.
+- A group is compared with its spelling on the account, or else with the one that has the fewest
+  odd characters.
 - A word isn't listed by itself if a longer finding already shows it to differ from that one's twin.
 - The reply's odd characters stand out and can be cleaned, but they aren't findings.
 - With nothing selected, Ctrl-K selects the current finding.

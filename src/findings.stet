@@ -153,7 +153,7 @@ fn Report.choose_twin(self, texts: Texts, group: [Place]) -> Place {
     place => (
       place.field != :account,
       @covers(place),
-      texts.has_oddity(place),
+      texts.oddities(place).count(oddity => oddity is not none),
       not texts.chars(place).all(lookalikes.is_ascii),
     )
   )

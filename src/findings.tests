@@ -73,7 +73,8 @@ test "letters that are as the account has them aren't listed as odd" {
 
 test "if every spelling is odd, the group is compared with the least odd" {
   padded: Text = "ab{"\u{200b}".repeat(50)}"
-  expect found("{padded} ab\u{200b} ab\u{200b}").count(each => each.contains(padded)) == 1
+  short = "ab\u{200b}"
+  expect found("{padded} {short} {short}") == ["{padded} ~ {short}", padded, short, short]
 }
 
 test "the fault may be on the account" {
