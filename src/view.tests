@@ -124,6 +124,12 @@ test "letters that differ from a twin's are marked, even in a word of one alphab
   expect text_in(desk.press(""), drawing.differing_style) == ["1"]
 }
 
+test "a mark that shares its letter's cell is marked and selected there" {
+  var desk = Desk.new("ก\u{e48}\u{e38}", "ก\u{e38}\u{e48}")
+  expect text_in(desk.press(""), drawing.differing_style) == ["ก\u{e48}\u{e38}"]
+  expect ui.highlighted_text(desk.press(right + shift_right)).contains("ก\u{e48}\u{e38}")
+}
+
 test "only the wrong letter is marked, even if it makes the right ones look odd" {
   var desk = Desk.new("Верa", "Вер\u{430}")
   frame = desk.press("")
