@@ -36,7 +36,7 @@
   lookalike dash, dot or slash is flagged between two of them. A curly apostrophe isn't flagged.
 - An accent that's a character of its own is drawn on a dotted circle, and a space at the end of a
   line as a dot. A mark of its letter's own script shares that letter's cell, unless it's a repeat,
-  comes after four others or has no shape.
+  comes after four others or has no shape. The cell is colored or selected if any of it is.
 - Capital and small letters don't look alike. But 1, I and l do, as do 0 and O, rn and m, vv and w.
 - A line of the account is looked for both with the signs at its ends, as in "@ann", and without
   them. It may begin or end inside a word only where the alphabet has no spaces, as in Japanese.

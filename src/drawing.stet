@@ -31,16 +31,20 @@ pub fn runs(app: App, place: Place, selection: Span = Span { start: 0, end: 0 })
   var drawn = List<Run>()
   for at in place.span.start..place.span.end {
     text = layout.glyph(chars, at)
+    style = style_at(app, place.field, at)
+    is_selected = selection.start <= at < selection.end
 
-    // A mark that takes no room has to be drawn together with its letter.
-    if layout.width(chars, at) == 0 and not drawn.is_empty() {
-      drawn[drawn.size - 1].text.add(text)
-    } else {
-      is_selected = selection.start <= at < selection.end
-      drawn.push(Run {
-        text,
-        style: Style { ..style_at(app, place.field, at), reverse: is_selected },
-      })
+    // A mark that takes no room has to be drawn together with its letter, in one style for both.
+    if layout.width(chars, at) > 0 or drawn.is_empty() {
+      drawn.push(Run { text, style: Style { ..style, reverse: is_selected } })
+    } else if not text.is_empty() {
+      edit cell = drawn[drawn.size - 1]
+      cell.text.add(text)
+      is_plain = Style { ..cell.style, reverse: false } == Style {}
+      cell.style = Style {
+        ..(if is_plain { style } else { cell.style }),
+        reverse: cell.style.reverse or is_selected,
+      }
     }
   }
 
