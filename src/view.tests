@@ -149,6 +149,12 @@ test "the finding at the caret is the current one" {
   expect desk.press(right.repeat(6)).text().contains("Finding 2 of 2")
 }
 
+test "a finding under the caret comes before one that ends there" {
+  var desk = Desk.new("sh\u{43e}p\u{a0}x")
+  desk.press("{right.repeat(4)}{clean}\r")
+  expect desk.text(:message) == "sh\u{43e}p x"
+}
+
 test "a long list scrolls to the current finding" {
   var desk = Desk.new("sh\u{43e}p\n".repeat(60))
   expect desk.press(next.repeat(50)).text().contains("> sh\u{43e}p (50:1)")
