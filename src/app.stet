@@ -47,8 +47,18 @@ pub fn App.set_focus(edit self, field: Field) {
   @focus = field
 }
 
+// Whether the current finding has the character at the caret, if any finding does.
+spec fn App.follows_caret(self) -> Bool {
+  caret = @texts.pane(@focus).document.caret
+  not findings.is_listed(@report.findings, @focus, caret)
+    or (@report.findings.get(@current) is some(finding)
+      and finding.place.field == @focus
+      and finding.place.span.start <= caret < finding.place.span.end)
+}
+
 pub fn App.move(edit self, motion: Motion, selects: Bool) {
   claim same_texts(@texts, old @texts)
+  claim @follows_caret()
 
   @texts.pane(@focus).move(motion, selects)
   @follow_caret()
