@@ -91,14 +91,17 @@ pub fn App.change(edit self, change: Edit) {
   }
 }
 
-// Makes the finding at the caret the current one, if there is one.
+// Makes the finding under the caret the current one, or else one that ends there.
 fn App.follow_caret(edit self) {
   caret = @texts.pane(@focus).document.caret
-  at_caret = @report.findings.find_where(finding => {
-    finding.place.field == @focus and finding.place.span.start <= caret <= finding.place.span.end
+  under = @report.findings.find_where(finding => {
+    finding.place.field == @focus and finding.place.span.start <= caret < finding.place.span.end
   })
 
-  if at_caret is some(found) { (@current, @cleaned) = (found, none) }
+  before = @report.findings.find_where(
+    finding => finding.place.field == @focus and finding.place.span.end == caret
+  )
+  if (under else before) is some(found) { (@current, @cleaned) = (found, none) }
 }
 
 pub fn App.current_finding(self) -> Finding? { @report.findings.get(@current) }
