@@ -272,6 +272,13 @@ test "the explanation of a cleaning is on offer until she turns to something els
   expect desk.text(:reply).contains("U+0430") and not desk.text(:reply).contains("U+043E")
 }
 
+test "a key that changes nothing leaves it on offer" {
+  var desk = Desk.new("sh\u{43e}p")
+  desk.press("{clean}\r")
+  desk.press(each(redo, delete, "\t\x7f") + explain)
+  expect desk.text(:reply).contains("U+043E")
+}
+
 test "each character that's cleaned is explained, where it stood before" (choices: List<u8>) {
   message = sample(choices.first_items(40))
   var desk = Desk.new(message, "am.a")
