@@ -83,6 +83,13 @@ pub fn App.text_to_copy(self) -> Text {
 }
 
 pub fn App.change(edit self, change: Edit) {
+  // The explanation of a cleaning is withdrawn just when the message or the account changes.
+  claim if @focus is :reply or same_texts(@texts, old @texts) {
+    @cleaned == old @cleaned
+  } else {
+    @cleaned is none
+  }
+
   @texts.pane(@focus).change(change)
   if @focus != :reply {
     @report = findings.inspect(@texts)
