@@ -90,9 +90,12 @@ pub fn App.change(edit self, change: Edit) {
     @cleaned is none
   }
 
+  before = copy @texts.pane(@focus).document.chars
   @texts.pane(@focus).change(change)
-  if @focus != :reply {
-    @report = findings.inspect(@texts)
+  if @focus is :reply { return }
+
+  @report = findings.inspect(@texts)
+  if @texts.pane(@focus).document.chars != before {
     (@current, @cleaned) = (0, none)
     @follow_caret()
   }
