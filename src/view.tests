@@ -193,6 +193,18 @@ test "cleaning asks first, and Escape changes nothing" {
   expect desk.text(:message) == message and desk.app.proposal is none
 }
 
+// Returns the dialog's first row for this message, on a screen of 80 columns.
+fn first_change(message: Str, account: Str = "") -> Text {
+  var desk = Desk.new(message, account)
+  desk.session.resize((80, 24))
+  screen = desk.press(clean).text()
+  screen.lines().first_where(row => row.contains("[x]")) else panic("nothing is ticked in {screen}")
+}
+
+test "a long name doesn't push the replacement out of the dialog" {
+  expect first_change("My domain is ma\u{456}l").contains("U+0069")
+}
+
 test "no key in the dialog but Enter changes a text, or the selection that's on offer" {
   var desk = Desk.new("ok p\u{430}y")
   desk.press(clean)
