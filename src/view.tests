@@ -205,6 +205,18 @@ test "a long name doesn't push the replacement out of the dialog" {
   expect first_change("My domain is ma\u{456}l").contains("U+0069")
 }
 
+const bundled: [u8] = embed "lookalikes.txt"
+
+test "both codes of a change fit in the dialog, for each lookalike in the table" {
+  for line in bundled.utf8_lossy().lines() {
+    [digits, target, ..] = line.words().list() else continue
+    number = digits.parse_digits(16) else continue
+    char = Char.of(u32(number)) else panic("{digits} isn't a character")
+    row = first_change("{"\n".repeat(100)}My name is x{char}x", "x{target}x")
+    expect row.contains("U+{digits}") and row.contains(hidden.code(target.char_list()[0]))
+  }
+}
+
 test "no key in the dialog but Enter changes a text, or the selection that's on offer" {
   var desk = Desk.new("ok p\u{430}y")
   desk.press(clean)
