@@ -9,19 +9,19 @@ import ./texts { Place }
 // More changes than this scroll.
 const max_rows = 12
 
-fn summary(chars: [Char]) -> Text {
-  if chars is [char] { return "{hidden.code(char)} {naming.describe(char)}" }
-  chars.map(hidden.code).join(" ")
-}
+fn codes(chars: [Char]) -> Text { chars.map(hidden.code).join(" ") }
 
+fn names(chars: [Char]) -> Text { chars.map(naming.describe).join(" + ") }
+
+// The codes come first, since a narrow screen cuts off the end of the row.
 fn change_row(app: App, selection: Place, change: Change) -> Text {
   place = Place { ..selection, span: change.span }
   position = app.texts.position(place)
-  before = summary(app.texts.chars(place))
-  action: Text = if change.replacement.is_empty() {
-    "remove {before}"
+  (before, after) = (app.texts.chars(place), change.replacement[..])
+  action: Text = if after.is_empty() {
+    "remove {codes(before)} {names(before)}"
   } else {
-    "{before} → {summary(change.replacement)}"
+    "{codes(before)} → {codes(after)}: {names(before)} → {names(after)}"
   }
 
   "[{if change.is_chosen { "x" } else { " " }}] {position.line}:{position.column} {action}"

@@ -187,7 +187,7 @@ test "cleaning asks first, and Escape changes nothing" {
   message = "p\u{430}y\u{200b}pal"
   var desk = Desk.new(message)
   screen = desk.press(select_all + clean).text()
-  expect screen.contains("[x] 1:2 U+0430 Cyrillic small letter a → U+0061 Latin small letter a")
+  expect screen.contains("[x] 1:2 U+0430 → U+0061: Cyrillic small letter a → Latin small letter a")
   expect screen.contains("[x] 1:4 remove U+200B zero width space")
   desk.press("xyz{delete}{paste("more")}{escape}")
   expect desk.text(:message) == message and desk.app.proposal is none
@@ -212,7 +212,8 @@ test "both codes of a change fit in the dialog, for each lookalike in the table"
     [digits, target, ..] = line.words().list() else continue
     number = digits.parse_digits(16) else continue
     char = Char.of(u32(number)) else panic("{digits} isn't a character")
-    row = first_change("{"\n".repeat(100)}My name is x{char}x", "x{target}x")
+    edge = if target.is_ascii() { "x" } else { target }
+    row = first_change("{"\n".repeat(100)}My name is {edge}{char}{edge}", edge + target + edge)
     expect row.contains("U+{digits}") and row.contains(hidden.code(target.char_list()[0]))
   }
 }
