@@ -108,6 +108,11 @@ test "it refuses a message that's missing, isn't UTF-8 or would be overwritten" 
   expect run_with("good.txt -r good.txt", "") == 1 and was_logged("would overwrite")
 }
 
+test "it refuses a name on the account that isn't UTF-8" {
+  name = system.decode_file_name(concat(["caf", [0xe9], ".com"]))
+  expect run_with("-a {name}", quit) == 1 and was_logged("UTF-8")
+}
+
 test "Ctrl-C copies the selection or else the whole text, exactly" {
   shift_left = "\x1b[1;2D"
   expect run_with("", "a\u{200b}b\x03{shift_left}\x03{quit}") == 0
