@@ -23,7 +23,7 @@
 ## Other rules
 - Positions count code points from 1, hidden ones included. Only a line feed starts a new line.
 - A paste's lone carriage returns become line feeds, since that's how terminals send them. Nothing
-  else in a paste or a file is altered, and a file that isn't UTF-8 is refused.
+  else in a paste or a file is altered, and a file or an account name that isn't UTF-8 is refused.
 - A word ends at a space or a sign, so "пример.com" isn't mixed. It also ends where Chinese,
   Japanese, Korean, Thai, Lao, Khmer, Myanmar or Tibetan meets another alphabet, as in "iPhoneを",
   but not at a letter of theirs that's only standing in for a Latin one, as in "gဝဝgle".

@@ -4,6 +4,7 @@
 import cli
 import io
 import screen_io { ScreenIo }
+import system
 import terminal
 import extra/term_ui as ui
 import extra/tui
@@ -49,7 +50,10 @@ fn load(options: Options) -> State {
 
   message = if options.message is some(file) { read_exactly(file.path()) } else { "" }
   saved = if options.reply is some(file) { read_draft(file.path()) } else { "" }
-  var texts = Texts.new(message, options.account.join("\n"), saved)
+  account = system.raw_name_bytes(options.account.join("\n")).into_text()
+    else fail Failure { message: "a name on the account isn't UTF-8" }
+
+  var texts = Texts.new(message, account, saved)
   texts.reply.move(:text_end, selects: false)
   State { app: App.new(texts), saved }
 }
