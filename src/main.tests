@@ -113,6 +113,10 @@ test "it refuses a name on the account that isn't UTF-8" {
   expect run_with("-a {name}", quit) == 1 and was_logged("UTF-8")
 }
 
+test "it refuses a device as the reply's file" {
+  expect run_with("-r /dev/null", "{to_reply}Hello{quit}") == 1 and was_logged("ordinary file")
+}
+
 test "Ctrl-C copies the selection or else the whole text, exactly" {
   shift_left = "\x1b[1;2D"
   expect run_with("", "a\u{200b}b\x03{shift_left}\x03{quit}") == 0
