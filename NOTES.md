@@ -57,6 +57,6 @@
   still listed if it looks like another name there.
 - The explanation of a cleaning stays on offer until the agent goes to a finding, edits the message
   or the account, or cleans again.
-- An existing reply file is opened as a draft. It can't be the message's file.
+- An existing reply file is opened as a draft. It can't be the message's file, a pipe or a device.
 - A reply that's printed has its control characters spelled out as codes. One that's saved or copied
   is exact.

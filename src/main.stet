@@ -37,7 +37,14 @@ fn read_exactly(path: Path) -> Text {
   io.read(path).into_text() else fail io.error(path, :not_utf8)
 }
 
+// Reading a pipe or a device may never end, and saving to one wouldn't keep the reply.
 fn read_draft(path: Path) -> Text {
+  if io.stat(path) is some(stat) and stat.kind != :file {
+    fail Failure {
+      message: "--reply has to name an ordinary file. Without it, the reply is printed",
+    }
+  }
+
   read_exactly(path) catch io.Error { reason: :missing, .. } { "" }
 }
 
