@@ -1,6 +1,6 @@
 // The program's state and rules. This module knows nothing about keys or colors.
 import ./cleaning { Proposal }
-import ./document { Span }
+import ./document { Document, Span }
 import ./explanation
 import ./field { Field }
 import ./findings { Finding, Report }
@@ -57,8 +57,16 @@ spec fn App.follows_caret(self) -> Bool {
 }
 
 pub fn App.move(edit self, motion: Motion, selects: Bool) {
-  claim same_texts(@texts, old @texts)
+  spec before = (old @texts).pane(old @focus).document
+  claim same_texts(@texts, old @texts) and @focus == old @focus
   claim @follows_caret()
+  claim if motion is :left {
+    @texts.pane(@focus).document.caret == max(before.caret - 1, 0)
+  }
+
+  claim if motion is :right {
+    @texts.pane(@focus).document.caret == min(before.caret + 1, before.chars.size)
+  }
 
   @texts.pane(@focus).move(motion, selects)
   @follow_caret()
@@ -82,7 +90,29 @@ pub fn App.text_to_copy(self) -> Text {
   }
 }
 
+// Whether `after` is `before` with just `chars` in place of its selection.
+spec fn has_put(before: Document, after: Document, chars: [Char]) -> Bool {
+  span = before.selection()
+  after.chars == before.chars[..span.start] + chars + before.chars[span.end..]
+}
+
 pub fn App.change(edit self, change: Edit) {
+  spec edited = (old @texts).pane(old @focus).document
+
+  // What's typed or pasted goes in as it came, and no other box is touched.
+  claim if change is :type_char(char) { has_put(edited, @texts.pane(@focus).document, [char]) }
+  claim if change is :insert(chars) { has_put(edited, @texts.pane(@focus).document, chars) }
+  claim @focus == old @focus and every other: Field {
+    other == @focus or @texts.pane(other).document.chars == (old @texts).pane(other).document.chars
+  }
+
+  // One undo takes back a paste or a deletion.
+  claim if change is :undo { @texts.pane(@focus).document.chars == edited.undone() }
+  claim if change is :insert(_) | :backspace | :delete {
+    after = @texts.pane(@focus).document
+    after.chars == edited.chars or after.undone() == edited.chars
+  }
+
   // The explanation of a cleaning is withdrawn just when the message or the account changes.
   claim if @focus is :reply or same_texts(@texts, old @texts) {
     @cleaned == old @cleaned
