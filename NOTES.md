@@ -9,6 +9,17 @@
 - Do positions refer to the message as it arrived, or as it's been edited? Here they refer to the
   Message box as it stands, or as it stood just before the cleaning that's being explained. So
   removing an earlier character on a line shifts later columns, but not positions within a word.
+- Should a word be compared with a mere part of a name on the account? Here it is, so with
+  "a.smith@pay.co" on file the Russian words "а" and "со" are listed, and cleaning them starts
+  ticked. They could start unticked, or not be listed.
+- Should a name that's exactly on the account be listed for looking like another one there? Here it
+  is, though cleaning leaves it. Its explanation doesn't say that it matches.
+- Is an ordinary space before or after a name a difference? Here it isn't, so "shop.com " on the
+  account gives no finding, and only shows a dot.
+- Should a lookalike sign be flagged beside another odd character, as in "shoр․com" with a Cyrillic
+  р? Here that takes a lookalike to compare with, or cleaning the other character first.
+- Should Enter do nothing just after Ctrl-K finds nothing to clean? Here no dialog opens, so it
+  replaces the selection with a new line, as at any other time.
 
 ## Rules that must always hold
 1. Nothing is cleaned or replaced unless I choose it, and cleaning touches only what I selected.
@@ -22,8 +33,9 @@
 
 ## Other rules
 - Positions count code points from 1, hidden ones included. Only a line feed starts a new line.
-- A paste's lone carriage returns become line feeds, since that's how terminals send them. Nothing
-  else in a paste or a file is altered, and a file or an account name that isn't UTF-8 is refused.
+- A paste's lone carriage returns become line feeds, since that's how terminals send them, and its
+  bytes that aren't UTF-8 become U+FFFD. Nothing else in a paste or a file is altered, and a file or
+  an --account name that isn't UTF-8 is refused.
 - A word ends at a space or a sign, so "пример.com" isn't mixed. It also ends where Chinese,
   Japanese, Korean, Thai, Lao, Khmer, Myanmar or Tibetan meets another alphabet, as in "iPhoneを",
   but not at a letter of theirs that's only standing in for a Latin one, as in "gဝဝgle".
@@ -46,9 +58,10 @@
 - A word isn't listed by itself if a longer finding already shows it to differ from that one's twin.
 - The reply's odd characters stand out and can be cleaned, but they aren't findings.
 - With nothing selected, Ctrl-K selects the current finding.
+- While a dialog is open, Ctrl-Q and Ctrl-S do nothing.
 - Cleaning offers to spell a word as its lookalike is spelled, unless that one has an odd character.
-  Such a change starts unticked, unless it replaces an odd character, or replaces one outside ASCII
-  to match the account, or gives a name that has an odd character one of the account's outside ASCII.
+  Such a change starts unticked, unless it replaces an odd character. One that's made to match the
+  account also starts ticked if it replaces a character outside ASCII, or puts one in an odd name.
 - Cleaning never adds a hidden character, and leaves a stray letter that looks like no other.
 - Cleaning leaves a character in which a name already agrees with its lookalike, unless that one has
   an odd character. If the lookalike is on the account, such a character isn't colored or explained

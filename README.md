@@ -64,16 +64,22 @@ only tested, and so is which key calls what.
   is listed merely for being foreign.
 - Every word that mixes alphabets has a flagged character, and every flagged character of the
   message and the account is in a finding. All of this holds after every edit.
-- Only tested: that no pair of lookalikes is missed, which hidden characters count as ordinary
-  writing, and the colors.
+- After a move, if the character at the caret is in a finding, the current finding has it.
+- Only tested: that no pair of lookalikes is missed, which spelling a finding is compared with, that
+  every flagged character gets explained unless it's as the account has it, which hidden characters
+  count as ordinary writing, and the colors.
 
 **Cleaning**
 - Moving, selecting, going to a finding, and opening, ticking or canceling a cleaning change no text.
-- A cleaning is offered for what's selected. Ticking flips the highlighted change and no other, and
-  neither that nor ticking all or none alters what's offered.
+- Typing or pasting puts just the characters that it's given in place of the selection, and no edit
+  touches another box.
+- Any cleaning that's offered is for what's selected. Ticking flips the highlighted change and no
+  other, and neither that nor ticking all or none alters what's offered.
 - A confirmed cleaning makes exactly the ticked changes, all inside the selection that it was
   offered for, and changes nothing else in any box. No hidden character occurs more often after it.
-- Only tested: which changes are offered, and which of them start ticked.
+- An edit withdraws the explanation of a cleaning just when it changes the message or the account.
+- Only tested: which changes are offered, which of them start ticked, and that a paste is passed on
+  as it came, apart from its line ends.
 
 **The screen**
 - Left and Right move the caret by exactly one code point, so it stops on every invisible one.
@@ -90,8 +96,9 @@ only tested, and so is which key calls what.
 - When the editing ends, by Ctrl-Q, a signal or a failure, a reply that has changed is saved
   exactly, or else passed on to be printed. What's printed has no control character but tabs and
   line feeds.
-- Only tested: redo, that what's printed is the whole reply, that a signal leaves time to save, and
-  that a customer's text can't control the terminal from the screen.
+- Only tested: redo, that only opening or saving makes a reply count as unchanged, that what's
+  printed is the whole reply, that a signal leaves time to save, and that a customer's text can't
+  control the terminal from the screen.
 
 The built program is also tested doing the whole job on a message of a megabyte.
 
