@@ -44,6 +44,13 @@ test "a draft is carried on exactly as it was" {
   expect read_exactly("reply.txt") == "\u{feff}Dear\u{a0}Ann,\r\nHello"
 }
 
+test "Ctrl-K and Enter leave a reply that has nothing to clean" {
+  io.save("message.txt", "Hello")
+  io.save("reply.txt", "Dear Ann, thanks.")
+  expect run_with("message.txt -r reply.txt", "{to_reply}\x01\x0bx\r{quit}") == 0
+  expect read_exactly("reply.txt") == "Dear Ann, thanks."
+}
+
 test "Ctrl-S saves, and what's typed later is saved at the end" {
   Stdin.after(1s, "{to_reply}one{save}")
   Stdin.after(2s, " two{quit}")

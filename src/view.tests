@@ -335,6 +335,15 @@ test "it says so if there's nothing to clean" {
   expect desk.press(select_all + clean).text().contains("Nothing in the selection can be cleaned")
 }
 
+test "Enter or Escape closes that dialog, and only the next Enter adds a line" {
+  var desk = Desk.new("Hello")
+  desk.press(clean)
+  expect not desk.press(each("\r", escape)).text().contains("Select the text to clean first.")
+  expect desk.text(:message) == "Hello"
+  desk.press("\r")
+  expect desk.text(:message) == "\nHello"
+}
+
 test "F1 shows the help, and keys don't reach the text behind it" {
   var desk = Desk.new("hello")
   expect desk.press("\x1bOPxyz").text().contains("undo and redo")
