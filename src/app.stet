@@ -35,6 +35,9 @@ pub type App {
 
 pub fn App.new(take texts: Texts) -> App { App { report: findings.inspect(texts), texts } }
 
+// While a dialog is open, no key reaches the texts.
+pub fn App.has_dialog(self) -> Bool { @proposal is not none or @shows_help }
+
 pub fn App.fit(edit self, field: Field, columns: Size, height: Size) {
   claim same_texts(@texts, old @texts)
 
@@ -215,6 +218,9 @@ pub fn App.insert_explanation(edit self) {
 pub fn App.propose_cleaning(edit self) {
   spec selected = (old @texts).pane(old @focus).document.selection()
   claim same_texts(@texts, old @texts)
+
+  // She presses Enter next without looking, so there has to be a dialog to take it.
+  claim @has_dialog()
 
   // What's offered is for what's selected on the screen, and her own selection is never altered.
   claim if old @proposal is none and @proposal is some(offer) {

@@ -25,8 +25,7 @@ const max_preview_bytes = 20_000
 pub fn show(edit app: App) {
   ui.intercept_keys(event => {
     app.notice.clear()
-    has_dialog = app.proposal is not none or app.shows_help
-    if has_dialog { dismiss_dialog(edit app, event) } else { keys.handle(edit app, event) }
+    if app.has_dialog() { dismiss_dialog(edit app, event) } else { keys.handle(edit app, event) }
   })
 
   ui.row(height: :fill, () => {

@@ -397,6 +397,29 @@ test "looking around, and opening the cleaning dialog, changes no text" (
   expect Field.all.map(field => desk.text(field)) == [sample(message), "am.a", ""]
 }
 
+test "whatever went before, Ctrl-K and Enter change just the ticked characters" (
+  message: List<u8>,
+  presses: List<u8>,
+  size: (u8, u8),
+) {
+  var desk = Desk.new(sample(message), "am.a")
+  desk.session.resize((size.0 % 100, size.1 % 30))
+  all_keys = looking_keys[..] + changing_keys[..]
+  for press in presses.first_items(20) { desk.press(all_keys[press % all_keys.size]) }
+
+  var expected = Field.all.map(field => desk.text(field).char_list())
+  desk.press(clean)
+  if desk.app.proposal is some(offer) {
+    edit chars = expected[Int(offer.selection.field)]
+    for change in reverse offer.chosen() {
+      chars.replace_range(change.span.start, change.span.end, change.replacement)
+    }
+  }
+
+  desk.press("\r")
+  expect Field.all.map(field => desk.text(field).char_list()) == expected
+}
+
 test "whatever is pressed, on a screen of any size, undo brings the texts back" (
   message: List<u8>,
   presses: List<u8>,
