@@ -18,8 +18,6 @@
   account gives no finding, and only shows a dot.
 - Should a lookalike sign be flagged beside another odd character, as in "shoр․com" with a Cyrillic
   р? Here that takes a lookalike to compare with, or cleaning the other character first.
-- Should Enter do nothing just after Ctrl-K finds nothing to clean? Here no dialog opens, so it
-  replaces the selection with a new line, as at any other time.
 
 ## Rules that must always hold
 1. Nothing is cleaned or replaced unless I choose it, and cleaning touches only what I selected.
@@ -30,6 +28,7 @@
 5. An explanation gives the exact position and code of each character that differs.
 6. I can undo any change, and quitting doesn't lose my reply.
 7. A customer's text can't control my terminal, or slip a hidden character into an explanation.
+8. Ctrl-K and then Enter never changes anything but the ticked characters.
 
 ## Other rules
 - Positions count code points from 1, hidden ones included. Only a line feed starts a new line.
@@ -58,6 +57,8 @@
 - A word isn't listed by itself if a longer finding already shows it to differ from that one's twin.
 - The reply's odd characters stand out and can be cleaned, but they aren't findings.
 - With nothing selected, Ctrl-K selects the current finding.
+- If Ctrl-K has nothing to offer, a dialog says so. Enter closes it, as do the keys that close any
+  dialog: Escape, F1, Ctrl-C and Ctrl-Z.
 - While a dialog is open, Ctrl-Q and Ctrl-S do nothing.
 - Cleaning offers to spell a word as its lookalike is spelled, unless that one has an odd character.
   Such a change starts unticked, unless it replaces an odd character. One that's made to match the

@@ -73,13 +73,14 @@ only tested, and so is which key calls what.
 - Moving, selecting, going to a finding, and opening, ticking or canceling a cleaning change no text.
 - Typing or pasting puts just the characters that it's given in place of the selection, and no edit
   touches another box.
+- Asking to clean always opens a dialog, even if there's nothing to offer.
 - Any cleaning that's offered is for what's selected. Ticking flips the highlighted change and no
   other, and neither that nor ticking all or none alters what's offered.
 - A confirmed cleaning makes exactly the ticked changes, all inside the selection that it was
   offered for, and changes nothing else in any box. No hidden character occurs more often after it.
 - An edit withdraws the explanation of a cleaning just when it changes the message or the account.
-- Only tested: which changes are offered, which of them start ticked, and that a paste is passed on
-  as it came, apart from its line ends.
+- Only tested: which changes are offered, which of them start ticked, that a dialog keeps keys from
+  the texts, and that a paste is passed on as it came, apart from its line ends.
 
 **The screen**
 - Left and Right move the caret by exactly one code point, so it stops on every invisible one.

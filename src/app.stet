@@ -14,6 +14,7 @@ pub type App {
   pub readonly current: Size = 0,  // The position of the finding that the agent is looking at.
   pub readonly proposal: Proposal? = none,  // The cleaning that's waiting for her answer.
   pub highlighted: Size = 0,  // The position of the proposal's change that she's looking at.
+  pub readonly refusal: Text? = none,  // Why there's nothing to clean, until she has read that.
 
   // Cleaning makes findings go away, so their explanation is kept until she turns to something
   // else.
@@ -36,7 +37,7 @@ pub type App {
 pub fn App.new(take texts: Texts) -> App { App { report: findings.inspect(texts), texts } }
 
 // While a dialog is open, no key reaches the texts.
-pub fn App.has_dialog(self) -> Bool { @proposal is not none or @shows_help }
+pub fn App.has_dialog(self) -> Bool { @proposal is not none or @refusal is not none or @shows_help }
 
 pub fn App.fit(edit self, field: Field, columns: Size, height: Size) {
   claim same_texts(@texts, old @texts)
@@ -233,7 +234,7 @@ pub fn App.propose_cleaning(edit self) {
 
   if @texts.pane(@focus).document.selection().is_empty() {
     finding = @current_finding() else {
-      @notice = "Select the text to clean first."
+      @refusal = "Select the text to clean first."
       return
     }
 
@@ -244,7 +245,7 @@ pub fn App.propose_cleaning(edit self) {
   selection = Place { field: @focus, span: @texts.pane(@focus).document.selection() }
   proposal = cleaning.propose(@texts, @report, selection)
   if proposal.changes.is_empty() {
-    @notice = "Nothing in the selection can be cleaned automatically."
+    @refusal = "Nothing in the selection can be cleaned automatically."
   } else {
     (@proposal, @highlighted) = (proposal, 0)
   }
@@ -271,9 +272,9 @@ pub fn App.choose_all_changes(edit self, is_chosen: Bool) {
 }
 
 pub fn App.cancel_cleaning(edit self) {
-  claim same_texts(@texts, old @texts) and @proposal is none
+  claim same_texts(@texts, old @texts) and @proposal is none and @refusal is none
 
-  @proposal = none
+  (@proposal, @refusal) = (none, none)
 }
 
 // Returns the explanations of the findings that the chosen changes touch.

@@ -27,7 +27,16 @@ fn change_row(app: App, selection: Place, change: Change) -> Text {
   "[{if change.is_chosen { "x" } else { " " }}] {position.line}:{position.column} {action}"
 }
 
+fn show_refusal(edit app: App, reason: Str) {
+  ui.dialog("refusal", "Nothing to clean (Enter or Escape closes this)", width: :fixed(60), () => {
+    ui.text(reason)
+    if ui.is_pressed(:enter) { app.cancel_cleaning() }
+  })
+}
+
 pub fn show(edit app: App) {
+  if app.refusal is some(reason) { return show_refusal(edit app, reason) }
+
   count = app.proposal?.changes.size else return
   ui.dialog("clean", "Clean the selection? (Escape cancels)", width: :percent(96), () => {
     height: ui.Length = :fixed(min(count, max_rows))

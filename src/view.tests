@@ -332,6 +332,7 @@ test "the reply's odd characters can be cleaned, but aren't findings" {
 test "it says so if there's nothing to clean" {
   var desk = Desk.new("привет")
   expect desk.press(clean).text().contains("Select the text to clean first.")
+  desk.press("\r")
   expect desk.press(select_all + clean).text().contains("Nothing in the selection can be cleaned")
 }
 
@@ -342,6 +343,17 @@ test "Enter or Escape closes that dialog, and only the next Enter adds a line" {
   expect desk.text(:message) == "Hello"
   desk.press("\r")
   expect desk.text(:message) == "\nHello"
+}
+
+test "no key changes a text while that dialog is open" {
+  var desk = Desk.new("ok p\u{430}y")
+  desk.press("{shift_tab}Hello{select_all}{clean}")
+  keys =
+    each("x", " ", "\x7f", delete, "\n", paste("x\r"), explain, redo, clean, next, "\t", "\x11")
+  expect desk.press(keys).text().contains("Nothing to clean") and not desk.session.has_quit()
+  desk.press("\r")
+  expect Field.all.map(field => desk.text(field)) == ["ok p\u{430}y", "", "Hello"]
+  expect desk.app.focus == :reply and not desk.app.has_dialog()
 }
 
 test "F1 shows the help, and keys don't reach the text behind it" {
