@@ -1,5 +1,6 @@
 // A Session runs the view with no terminal.
 import extra/tui { Frame }
+import ./explanation
 import ./texts { Texts }
 
 const right = "\x1b[C"
@@ -288,6 +289,46 @@ test "positions follow the message as it's edited" {
   var desk = Desk.new("sh\u{43e}p")
   desk.press("Hi\rmy {explain}")
   expect desk.text(:reply).contains("Character 3 (line 2, column 6) is U+043E")
+}
+
+test "a second name is placed where the customer has it, though the first has been cleaned" {
+  var desk = Desk.new("Both sh\u{200b}\u{200b}op.com and p\u{430}y.net fail", "shop.com\npay.net")
+  expect desk.press("{clean}\r{explain}").text().contains("> p\u{430}y.net (1:21)")
+  expect desk.press(next).text().contains("Line 1, column 21: U+0070")
+  expect desk.press(clean).text().contains("[x] 1:22 U+0430")
+  desk.press("\r{explain}")
+  for cited in [
+    "character 3 (line 1, column 8) is U+200B",
+    "character 4 (line 1, column 9) is U+200B",
+    "\"p\u{430}y.net\" in your message (line 1, column 21)",
+    "character 2 (line 1, column 22) is U+0430",
+  ] {
+    expect desk.text(:reply).contains(cited)
+  }
+}
+
+fn Desk.cites(self, citation: Str) -> Bool {
+  @app.report.findings.any(finding => explanation.explain(@app.texts, finding).contains(citation))
+}
+
+test "a line break that cleaning adds isn't counted until the message is edited" {
+  var desk = Desk.new("one\u{2028}two p\u{430}y.net", "pay.net")
+  desk.press("{right.repeat(3)}{shift_right}{clean}\r")
+  expect desk.text(:message) == "one\ntwo p\u{430}y.net"
+  expect desk.cites("(line 1, column 10) is U+0430")
+  desk.press("\x1b[1;5F{each("!", "!!")}")
+  expect desk.cites("(line 2, column 6) is U+0430")
+  desk.press(undo)
+  expect desk.cites("(line 1, column 10) is U+0430")
+  desk.press(redo)
+  expect desk.cites("(line 2, column 6) is U+0430")
+}
+
+test "a name that's partly cleaned is quoted and numbered as it stands" {
+  var desk = Desk.new("\u{200b}sh\u{200b}\u{43e}p")
+  desk.press("{shift_right.repeat(4)}{clean}\r")
+  expect desk.cites("\"sh\u{43e}p\" in your message (line 1, column 2)")
+  expect desk.cites("Character 3 (line 1, column 5) is U+043E")
 }
 
 test "the explanation of a cleaning is on offer until she turns to something else" {
