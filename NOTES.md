@@ -6,9 +6,6 @@
 - Is a wholly foreign word that looks like another word flagged? Here it is, since the reason is the
   likeness and not the alphabet. Cyrillic "сор" is listed only if Latin "cop" is there too.
 - How does the reply leave the program? Here it's saved to a file, copied, or printed at the end.
-- Do positions refer to the message as it arrived, or as it's been edited? Here they refer to the
-  Message box as it stands, or as it stood just before the cleaning that's being explained. So
-  removing an earlier character on a line shifts later columns, but not positions within a word.
 - Should a word be compared with a mere part of a name on the account? Here it is, so with
   "a.smith@pay.co" on file the Russian words "а" and "со" are listed, and cleaning them starts
   ticked. They could start unticked, or not be listed.
@@ -29,9 +26,15 @@
 6. I can undo any change, and quitting doesn't lose my reply.
 7. A customer's text can't control my terminal, or slip a hidden character into an explanation.
 8. Ctrl-K and then Enter never changes anything but the ticked characters.
+9. However much I've cleaned, and in whatever order, each line and column that I send for one of the
+   customer's characters is where it stands in her message.
 
 ## Other rules
 - Positions count code points from 1, hidden ones included. Only a line feed starts a new line.
+- A character that cleaning puts in has the position of the one it replaced, or else of the next. So
+  both letters of a cleaned ﬁ have its position, and an m has that of the r in "rn".
+- An edit that leaves the message as it was, such as pasting a word over itself, keeps its counting.
+- The account and the reply are always counted as they stand, even after a cleaning.
 - A paste's lone carriage returns become line feeds, since that's how terminals send them, and its
   bytes that aren't UTF-8 become U+FFFD. Nothing else in a paste or a file is altered, and a file or
   an --account name that isn't UTF-8 is refused.

@@ -38,6 +38,11 @@ file is never changed. The reply is saved when the program ends, or printed if i
 | Ctrl-S, Ctrl-Q | Save the reply, and quit |
 | F1 | Show the keys, and what the colors mean |
 
+Lines and columns are those of the customer's message, and cleaning never changes them, even if it
+adds a line break. A name is still quoted as it stands, and its characters are numbered as quoted.
+**Any other edit that changes the message makes it a new one, counted as it then stands,** so its
+positions may no longer be the customer's. Undo and redo bring back the counting with the text.
+
 The lookalikes are in src/lookalikes.txt. They're the common ones, and not all that Unicode knows.
 
 ## What's proved

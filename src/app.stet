@@ -337,7 +337,10 @@ pub fn App.confirm_cleaning(edit self) {
   cleaned = @explain_chosen(proposal)
   @focus = proposal.selection.field
   @texts.pane(@focus).select(proposal.selection.span)
-  @change(:insert(proposal.apply(@texts.pane(@focus).document.chars)))
+  chars = proposal.apply(@texts.pane(@focus).document.chars)
+
+  // Only the message has a copy, the customer's, that its positions have to agree with.
+  @change(if @focus is :message { :clean(chars, proposal.shifts()) } else { :insert(chars) })
   @cleaned = cleaned
   @notice = "Made {count.with_noun("change", "changes")}. Ctrl-Z undoes that."
 }

@@ -1,4 +1,5 @@
 // Proposes changes to a selection, and makes those that the agent has chosen.
+import ./counting { Shift }
 import ./differences
 import ./document { Span }
 import ./findings { Finding, Report }
@@ -183,4 +184,22 @@ pub fn Proposal.apply(self, chars: [Char]) -> List<Char> {
 
   cleaned.extend(chars[done..@selection.span.end])
   cleaned
+}
+
+// Returns where each chosen change is in the text, before the cleaning and after it.
+pub fn Proposal.shifts(self) -> List<Shift> {
+  var shifts = List<Shift>(), growth = 0
+  for change in @changes {
+    if not change.is_chosen { continue }
+
+    start = change.span.start + growth
+    shifts.push(Shift {
+      before: change.span,
+      after: Span { start, end: start + change.replacement.size },
+    })
+
+    growth += change.replacement.size - change.span.size()
+  }
+
+  shifts
 }

@@ -1,5 +1,6 @@
 // Text that's being edited, with its caret, its selection and its undo history. It's a list of code
 // points and not of graphemes, so the caret stops on each one, however invisible it is.
+import ./counting { Counting, Shift }
 
 // The characters from `start` up to, but not including, `end`.
 pub data Span { start: Size, end: Size } where start <= end
@@ -8,8 +9,9 @@ pub fn Span.size(self) -> Size { @end - @start }
 
 pub fn Span.is_empty(self) -> Bool { @start == @end }
 
-// One step of the history: putting `chars` in place of `span` reverses an edit.
-data Reversal { span: Span, chars: List<Char> }
+// One step of the history: putting `chars` in place of `span` reverses an edit. `counting` goes
+// with the text that this gives.
+data Reversal { span: Span, chars: List<Char>, counting: Counting? }
 
 // The text after one step of the history.
 spec fn after_step(chars: [Char], step: Reversal) -> [Char] {
@@ -27,6 +29,7 @@ spec fn rewound(chars: [Char], steps: [Reversal]) -> [Char] {
 
 pub type Document {
   pub readonly chars: List<Char>,
+  pub readonly counting: Counting? = none,  // With none, the text is counted as it stands.
   pub readonly caret: Size = 0,
   anchor: Size = 0,  // The selection is between this and the caret.
   undos: List<Reversal> = [],
@@ -92,14 +95,18 @@ pub fn Document.step_right(edit self, selects: Bool = false) {
 }
 
 // Puts `chars` in place of `span`, and returns the step that reverses that.
-fn Document.splice(edit self, span: Span, chars: [Char]) -> Reversal {
+fn Document.splice(edit self, span: Span, chars: [Char], take counting: Counting?) -> Reversal {
   require span.end <= @chars.size
 
   removed = copy @chars[span.start..span.end]
   end = span.start + chars.size
   @chars.replace_range(span.start, span.end, copy chars)
   (@caret, @anchor, @is_typing) = (end, end, false)
-  Reversal { span: Span { start: span.start, end }, chars: removed }
+  Reversal {
+    span: Span { start: span.start, end },
+    chars: removed,
+    counting: replace(edit @counting, counting),
+  }
 }
 
 // Puts `chars` in place of the selection, as one undo step.
@@ -108,8 +115,20 @@ pub fn Document.replace_selection(edit self, chars: [Char]) {
   claim @chars == (old @chars)[..span.start] + chars + (old @chars)[span.end..]
   claim if @chars != old @chars { @undone() == old @chars }
 
-  if chars.is_empty() and @selection().is_empty() { return }
-  reversal = @splice(@selection(), chars)
+  selection = @selection()
+  if chars.is_empty() and selection.is_empty() { return }
+
+  is_same = chars == @chars[selection.start..selection.end]
+  reversal = @splice(selection, chars, if is_same { @counting } else { none })
+  @undos.push(reversal)
+  @redos.clear()
+}
+
+// Like `replace_selection`, but every character keeps its position. `shifts` says what has moved.
+pub fn Document.clean_selection(edit self, chars: [Char], shifts: [Shift]) {
+  var counting = @counting else Counting.new(@chars)
+  counting.add_cleaning(copy shifts)
+  reversal = @splice(@selection(), chars, counting)
   @undos.push(reversal)
   @redos.clear()
 }
@@ -117,7 +136,7 @@ pub fn Document.replace_selection(edit self, chars: [Char]) {
 // Like `replace_selection`, but a word that's typed is undone as a whole.
 pub fn Document.type_char(edit self, char: Char) {
   if @is_typing {
-    typed = @splice(@selection(), [char])
+    typed = @splice(@selection(), [char], none)
     word = @undos.pop() else panic("what's being typed has an undo step")
     @undos.push(Reversal { ..word, span: Span { start: word.span.start, end: typed.span.end } })
   } else {
@@ -148,12 +167,12 @@ pub fn Document.undo(edit self) {
 
   @is_typing = false
   step = @undos.pop() else return
-  reversal = @splice(step.span, step.chars)
+  reversal = @splice(step.span, step.chars, step.counting)
   @redos.push(reversal)
 }
 
 pub fn Document.redo(edit self) {
   step = @redos.pop() else return
-  reversal = @splice(step.span, step.chars)
+  reversal = @splice(step.span, step.chars, step.counting)
   @undos.push(reversal)
 }

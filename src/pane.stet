@@ -1,7 +1,8 @@
 // A document in a box on the screen: its rows, how far it's scrolled, and what editing keys do.
+import ./counting { Shift }
 import ./document { Document, Span }
 import ./layout
-import ./lines { Lines }
+import ./lines { Lines, Position }
 import ./oddities { Oddity }
 
 pub type Motion =
@@ -18,12 +19,19 @@ pub type Motion =
   | text_start
   | text_end
 
-pub type Edit = type_char(Char) | insert(List<Char>) | backspace | delete | undo | redo
+pub type Edit =
+  | type_char(Char)
+  | insert(List<Char>)
+  | clean(List<Char>, List<Shift>)
+  | backspace
+  | delete
+  | undo
+  | redo
 
 pub type Pane {
   pub readonly document: Document,
   pub readonly oddities: List<Oddity?>,  // One for each character.
-  pub readonly lines: Lines,
+  lines: Lines,
   pub readonly rows: List<Span>,
   pub readonly top_row: Int = 0,
   columns: Int = default_columns,
@@ -58,6 +66,11 @@ pub fn Pane.fit(edit self, columns: Size, height: Size) {
   @height = max(height, 1)
   row = @caret_row()
   @top_row = min(@top_row, max(@rows.size - @height, 0)).clamp(row - @height + 1, row)
+}
+
+// Returns the line and column that are given for the character at `at`.
+pub fn Pane.position(self, at: Size) -> Position {
+  if @document.counting is some(counting) { counting.position(at) } else { @lines.position(at) }
 }
 
 pub fn Pane.caret_row(self) -> Int {
@@ -157,6 +170,7 @@ pub fn Pane.change(edit self, change: Edit) {
   match change {
     :type_char(char) => @document.type_char(char)
     :insert(chars) => @document.replace_selection(chars)
+    :clean(chars, shifts) => @document.clean_selection(chars, shifts)
     :backspace => @document.delete_backward()
     :delete => @document.delete_forward()
     :undo => @document.undo()

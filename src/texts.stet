@@ -41,7 +41,7 @@ pub fn Texts.position(self, place: Place, offset: Size = 0) -> Position {
     result.line == lines.line_of(chars, at) and result.column == lines.column_of(chars, at)
   }
 
-  @pane(place.field).lines.position(place.span.start + offset)
+  @pane(place.field).position(place.span.start + offset)
 }
 
 // Whether the message, the account and the reply read exactly the same in both.

@@ -78,7 +78,7 @@ fn commands(edit app: App) {
 // Says where the caret is, and what's under it.
 fn caret_status(app: App) -> Text {
   pane = app.texts.pane(app.focus)
-  position = pane.lines.position(pane.document.caret)
+  position = pane.position(pane.document.caret)
   place = "Line {position.line}, column {position.column}"
   char = pane.document.chars.get(pane.document.caret) else return "{place}: end of the text"
   "{place}: {hidden.code(char)} {naming.describe(char)}"
