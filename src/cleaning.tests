@@ -50,6 +50,20 @@ test "a change that might spoil a real word has to be chosen" {
   expect cleaned("cop \u{441}\u{43e}\u{440}", chooses_all: true) == "cop cop"
 }
 
+test "ordinary Russian isn't cleaned for looking like a part of the account's name" {
+  greeting = "Здравствуйте, а что со счётом? Мой адрес"
+  expect cleaned("{greeting} a.smith@p\u{430}y.co", "a.smith@pay.co", chooses_all: true)
+    == "{greeting} a.smith@pay.co"
+}
+
+test "a longer word is matched to a part of a name only if that's chosen" {
+  apple = "\u{430}\u{440}\u{440}\u{4cf}\u{435}"
+  expect cleaned("I wrote {apple} there", "apple.com") == "I wrote {apple} there"
+  expect cleaned("I wrote {apple} there", "apple.com", chooses_all: true) == "I wrote apple there"
+  expect cleaned("I wrote {apple}.com there", "apple.com") == "I wrote apple.com there"
+  expect cleaned("I wrote {apple} there", "apple.com\napple") == "I wrote apple there"
+}
+
 test "a fault on the account isn't copied into the message" {
   expect cleaned("shop.com", "sh\u{43e}p.com\u{200b}", chooses_all: true) == "shop.com"
 }

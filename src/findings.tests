@@ -62,6 +62,22 @@ test "a single letter is grouped only with one on the account" {
   expect found("a \u{430}").is_empty() and found("\u{430}", "a") == ["\u{430} ~ a"]
 }
 
+test "a short foreign word isn't listed for looking like a part of a name" {
+  address = "a.smith@p\u{430}y.co"
+  expect found("Здравствуйте, а что со счётом? Мой адрес {address}", "a.smith@pay.co")
+    == ["{address} ~ a.smith@pay.co"]
+  expect found("что со счётом? pay.co").is_empty()
+  expect found("что со счётом Acme co?", "Acme co").is_empty()
+}
+
+test "whole names are compared, however short" {
+  short = "\u{441}\u{43e}"
+  expect found("{short} or co", each("", "co", "pay.co", "Acme co", "Acme {short}")).size == 1
+  expect found("pay.{short} or pay.co") == ["pay.{short} ~ pay.co"]
+  expect found("pay.{short} or co", each("", "shop.co")) == ["{short} ~ co"]
+  expect found(short, each("co", "@co", "pay.co\nco")) == ["{short} ~ co"]
+}
+
 test "a group is compared with the account's spelling, or else with the one in ASCII" {
   expect found("\u{441}\u{43e}\u{440} cop") == ["\u{441}\u{43e}\u{440} ~ cop"]
   expect found("cop", "\u{441}\u{43e}\u{440}") == ["cop ~ \u{441}\u{43e}\u{440}"]
