@@ -151,3 +151,52 @@ test "a name that matches the account still does after cleaning, whatever else i
   if on_account.any(each => lookalikes.appearance(spelled(each).char_list()) == look) { return }
   expect cleaned(right.replace(".", "\u{2024}"), account, chooses_all: true) == right
 }
+
+// Each row has a Russian word, how many letters it has, and a Latin word that looks the same.
+const russian_words: [(Str, Int, Str); 7] = [
+  ("\u{430}", 1, "a"),
+  ("\u{443}", 1, "y"),
+  ("\u{441}\u{43e}", 2, "co"),
+  ("\u{41e}\u{445}", 2, "0x"),
+  ("\u{435}\u{435}\u{308}", 2, "e\u{eb}"),
+  ("\u{441}\u{43e}\u{440}", 3, "cop"),
+  ("\u{440}\u{43e}\u{441}\u{430}", 4, "poca"),
+]
+
+type RussianWord = Int where 0 <= it < 7
+type Sentence = List<RussianWord> where it.size <= 6
+
+// Each has two words, and the sign between them.
+type LongNames = List<(RussianWord, u8, RussianWord)> where it.size <= 3
+
+test "a Russian word is changed only for a whole name, or if it's long and she chooses that" (
+  sentence: Sentence,
+  long_names: LongNames,
+  whole_names: Sentence,
+) {
+  // Only the account can make two words with a space between them one name.
+  (is_on_account, is_in_message) = each((true, false), (false, true), (true, true))
+  signs = (if is_on_account { ".@-_ /" } else { ".@-_" }).char_list()
+  names = long_names.map(((first, sign, last)) => {
+    "{russian_words[first].2}{signs[sign % signs.size]}{russian_words[last].2}"
+  })
+
+  on_account = whole_names.map(word => "{russian_words[word].2}")
+  account = (if is_on_account { names + on_account } else { on_account }).join("\n")
+  tail = if is_in_message { names.join(", ") } else { "" }
+
+  var message = "", as_ticked = "", with_all = "", listed = 0
+  for word in sentence {
+    (russian, letters, latin) = russian_words[word]
+    is_part = long_names.any(name => name.0 == word or name.2 == word)
+    is_listed = whole_names.has(word) or (is_part and letters > 2)
+    message.add("{russian}, ")
+    as_ticked.add("{if whole_names.has(word) { latin } else { russian }}, ")
+    with_all.add("{if is_listed { latin } else { russian }}, ")
+    if is_listed { listed += 1 }
+  }
+
+  expect findings.inspect(Texts.new(message + tail, account)).findings.size == listed
+  expect cleaned(message + tail, account) == as_ticked + tail
+  expect cleaned(message + tail, account, chooses_all: true) == with_all + tail
+}
