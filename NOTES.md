@@ -6,9 +6,6 @@
 - Is a wholly foreign word that looks like another word flagged? Here it is, since the reason is the
   likeness and not the alphabet. Cyrillic "сор" is listed only if Latin "cop" is there too.
 - How does the reply leave the program? Here it's saved to a file, copied, or printed at the end.
-- Should a word be compared with a mere part of a name on the account? Here it is, so with
-  "a.smith@pay.co" on file the Russian words "а" and "со" are listed, and cleaning them starts
-  ticked. They could start unticked, or not be listed.
 - Should a name that's exactly on the account be listed for looking like another one there? Here it
   is, though cleaning leaves it. Its explanation doesn't say that it matches.
 - Is an ordinary space before or after a name a difference? Here it isn't, so "shop.com " on the
@@ -21,7 +18,8 @@
 2. Every invisible character is shown, and the caret stops on it.
 3. A word that's wholly in one alphabet isn't flagged merely for being foreign, and a word that
    mixes alphabets always is.
-4. Words that look alike but differ underneath are shown together.
+4. Words that look alike but differ underneath are shown together, unless one is a short word and
+   the other is a mere part of a name.
 5. An explanation gives the exact position and code of each character that differs.
 6. I can undo any change, and quitting doesn't lose my reply.
 7. A customer's text can't control my terminal, or slip a hidden character into an explanation.
@@ -55,6 +53,13 @@
 - A line of the account is looked for both with the signs at its ends, as in "@ann", and without
   them. It may begin or end inside a word only where the alphabet has no spaces, as in Japanese.
 - Single letters are grouped only with one on the account.
+- A word is a mere part of a name if a dot or the like joins it to another word, or if it's one of
+  several on a line of the account, or in what looks like such a line in the message. A sign at an
+  end doesn't make a name longer, so "co" is the whole of "@co".
+- A plain word is in one alphabet and has no odd character. A short word is a plain one of one or
+  two letters, where a digit counts as a letter and an accent doesn't.
+- A short word isn't listed or cleaned for looking like a mere part of a name. It still is for
+  looking like a whole one, so "pay.со or co" has a finding, and "pay.co or со" has none.
 - A group is compared with its spelling on the account, or else with the one that has the fewest
   odd characters.
 - A word isn't listed by itself if a longer finding already shows it to differ from that one's twin.
@@ -65,7 +70,8 @@
 - While a dialog is open, Ctrl-Q and Ctrl-S do nothing.
 - Cleaning offers to spell a word as its lookalike is spelled, unless that one has an odd character.
   Such a change starts unticked, unless it replaces an odd character. One that's made to match the
-  account also starts ticked if it replaces a character outside ASCII, or puts one in an odd name.
+  account also starts ticked if it replaces a character outside ASCII, or puts one in an odd name,
+  but not if it only matches a plain word to a part of a name.
 - Cleaning never adds a hidden character, and leaves a stray letter that looks like no other.
 - Cleaning leaves a character in which a name already agrees with its lookalike, unless that one has
   an odd character. If the lookalike is on the account, such a character isn't colored or explained

@@ -12,7 +12,7 @@ pub data Change { span: Span, replacement: List<Char>, is_chosen: Bool }
 
 // Returns the changes that would spell `place` as its twin is spelled. One that might alter a real
 // word, such as "modern" beside "modem", is offered but starts unchosen.
-fn toward_twin(texts: Texts, place: Place, twin: Place) -> List<Change> {
+fn toward_twin(texts: Texts, place: Place, twin: Place, may_be_chance: Bool) -> List<Change> {
   is_odd = texts.has_oddity(place)
   differences.between(texts.chars(place), texts.chars(twin)).map(difference => {
     replacement = copy texts.chars(twin)[difference.other.start..difference.other.end]
@@ -20,7 +20,8 @@ fn toward_twin(texts: Texts, place: Place, twin: Place) -> List<Change> {
     replaced = Place { ..place, span: Span { start, end: start + difference.own.size() } }
     is_unlikely = not texts.chars(replaced).all(lookalikes.is_ascii)
       or (is_odd and not replacement.all(lookalikes.is_ascii))
-    is_chosen = texts.has_oddity(replaced) or (twin.field is :account and is_unlikely)
+    is_chosen =
+      texts.has_oddity(replaced) or (twin.field is :account and is_unlikely and not may_be_chance)
     Change { span: replaced.span, replacement, is_chosen }
   })
 }
@@ -57,12 +58,12 @@ fn candidates(texts: Texts, report: Report, selection: Place) -> List<Change> {
 
   // A character that's as a plain twin has it is right, even if a wrong one makes it look odd.
   var found = List<Change>(), agreeing = copy decided
-  for Finding { place, twin } in report.findings {
+  for Finding { place, twin, may_be_chance } in report.findings {
     if place.field != selection.field { continue }
     model = twin else continue
     if texts.has_oddity(model) { continue }
 
-    for change in toward_twin(texts, place, model) {
+    for change in toward_twin(texts, place, model, may_be_chance) {
       if not positions(change.span).any(at => decided.has(at)) { found.push(change) }
     }
 

@@ -4,13 +4,19 @@ import ./differences
 import ./document { Span }
 import ./field { Field }
 import ./lookalikes
+import ./parts { Parts }
 import ./phrases { Phrases }
 import ./texts { Place, Texts }
+import ./twins { Twins }
 import ./words
 
 // `twin` is a differently spelled place that this one looks like. The findings that share a twin
 // are a group. A finding without one has odd characters that no likeness accounts for.
-pub data Finding { place: Place, twin: Place? }
+pub data Finding {
+  place: Place,
+  twin: Place?,
+  may_be_chance: Bool = false,  // Whether it's a plain word that only looks like a part of a name.
+}
 
 // One character of one text.
 pub type Spot = (Field, Size)
@@ -149,32 +155,33 @@ fn by_appearance(texts: Texts, split: fn([Char]) -> List<Span>) -> List<List<Pla
 fn Report.choose_twin(self, texts: Texts, group: [Place]) -> Place {
   claim group.has(result)
 
-  twin = group.min_by(
-    place => (
-      place.field != :account,
-      @covers(place),
-      texts.oddities(place).count(oddity => oddity is not none),
-      not texts.chars(place).all(lookalikes.is_ascii),
-    )
-  )
+  twin =
+    group.min_by(place => (place.field != :account, @covers(place), twins.plainness(texts, place)))
   twin else panic("a group has a place")
 }
 
-fn Report.add_group(edit self, texts: Texts, group: [Place]) {
+fn Report.add_group(edit self, texts: Texts, parts: Parts, group: [Place]) {
   proved require is_group(texts, group)
   claim if all_have_reasons(texts, old @findings) { all_have_reasons(texts, @findings) }
 
   if group.all(place => texts.chars(place) == texts.chars(group[0])) { return }
 
-  twin = @choose_twin(texts, group)
+  choices = Twins.new(texts, parts, group, @choose_twin(texts, group))
   for place in group {
+    twin = choices.choose(texts, parts, place) else continue
+
     // Otherwise most messages would have a group for "I" and "1".
     is_lone_letter = place.span.size() == 1 and twin.span.size() == 1 and twin.field != :account
     if is_lone_letter or texts.chars(place) == texts.chars(twin) or @accounts_for(place) {
       continue
     }
 
-    @findings.push(Finding { place, twin })
+    @findings.push(Finding {
+      place,
+      twin,
+      may_be_chance: choices.may_be_chance(texts, place, twin),
+    })
+
     whole = Span { start: 0, end: place.span.size() }
     add_spots(edit @covered, place, whole)
     if twin.field is :account and not texts.has_oddity(twin) {
@@ -238,13 +245,14 @@ pub fn inspect(texts: Texts) -> Report {
   claim lists_oddities(texts, result.findings, :message)
   claim lists_oddities(texts, result.findings, :account)
 
-  var report = Report {}
-
   // Longer stretches go first, so that "shop.com" is reported in place of its word "shop".
   phrases = Phrases.new(texts.account.document.chars)
-  for group in by_appearance(texts, chars => phrases.find(chars)) { report.add_group(texts, group) }
-  for group in by_appearance(texts, words.names) { report.add_group(texts, group) }
-  for group in by_appearance(texts, words.words) { report.add_group(texts, group) }
+  names = by_appearance(texts, chars => phrases.find(chars)) + by_appearance(texts, words.names)
+
+  var report = Report {}, parts = Parts.new(texts)
+  for group in names { parts.add_names(texts, group) }
+  for group in names { report.add_group(texts, parts, group) }
+  for group in by_appearance(texts, words.words) { report.add_group(texts, parts, group) }
 
   for field in inspected { report.add_oddities(texts, field) }
   report

@@ -22,6 +22,11 @@ pub fn is_spelling(char: Char) -> Bool {
   is_written and not is_connector(char)
 }
 
+// Returns how many letters and digits a word has. An accent goes with its letter.
+pub fn letter_count(word: [Char]) -> Size {
+  word.count(char => is_spelling(char) and not alphabets.is_mark(char))
+}
+
 fn is_in_word(chars: [Char], at: Size, follows_word: Bool) -> Bool {
   if hidden.kind(chars[at]) != :invisible { return is_spelling(chars[at]) }
 

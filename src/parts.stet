@@ -1,0 +1,34 @@
+// Tells a whole name from a mere part of a longer one, such as the "co" of "pay.co" or "Acme co".
+import ./document { Span }
+import ./field { Field }
+import ./texts { Place, Texts }
+import ./words
+
+// For each character of each text, whether it carries on a name that began before it.
+pub type Parts { carries_on: List<List<Bool>> }
+
+// Returns the place from its first letter or digit to its last, since a sign at an end doesn't make
+// a name longer.
+fn spelled_span(texts: Texts, place: Place) -> Span? {
+  first = try texts.chars(place).find_where(words.is_spelling)
+  last = try texts.chars(place).find_last_where(words.is_spelling)
+  Span { start: place.span.start + first, end: place.span.start + last + 1 }
+}
+
+pub fn Parts.new(texts: Texts) -> Parts {
+  sizes = Field.all.map(field => texts.pane(field).document.chars.size)
+  Parts { carries_on: sizes.map(size => List.filled(size + 1, false)) }
+}
+
+pub fn Parts.add_names(edit self, texts: Texts, names: [Place]) {
+  for name in names {
+    span = spelled_span(texts, name) else continue
+    for at in span.start + 1..span.end { @carries_on[Int(name.field)][at] = true }
+  }
+}
+
+pub fn Parts.has(self, texts: Texts, place: Place) -> Bool {
+  span = spelled_span(texts, place) else return false
+  carries_on = @carries_on[Int(place.field)]
+  carries_on[span.start] or carries_on[span.end]
+}
