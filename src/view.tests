@@ -363,6 +363,31 @@ test "each character that's cleaned is explained, where it stood before" (choice
   }
 }
 
+test "a space at an end of a name on the account is explained, and cleaned from there" {
+  (space, code) = each((" ", "0020"), ("\u{a0}", "00A0"), ("\t", "0009"), ("\u{3000}", "3000"))
+  (account, number): (Text, Int) = each(("shop.com{space}", 9), ("{space}shop.com", 1))
+  var desk = Desk.new("My domain is shop.com", account)
+  desk.press(explain)
+  expect desk.text(:reply).contains("On your account, character {number} is U+{code},")
+  expect desk.text(:reply).contains("In your message, nothing is there.")
+
+  desk.press("\t{select_all}{clean}\r")
+  expect desk.text(:message) == "My domain is shop.com"
+  desk.press("\t{select_all}{clean}\r")
+  expect desk.text(:account) == "shop.com" and desk.app.report.findings.is_empty()
+}
+
+test "one explanation has both a stray letter in the message and a space on the account" {
+  var desk = Desk.new("sh\u{43e}p.com", "shop.com ")
+  desk.press("{select_all}{clean}\r{explain}")
+  expect desk.text(:message) == "shop.com"
+  expect desk.text(:reply).lines() == [
+    "\"sh\u{43e}p.com\" in your message (line 1, column 1) looks like \"shop.com \" on your account, but they differ:",
+    "- In your message, character 3 (line 1, column 3) is U+043E, Cyrillic small letter o. On your account, character 3 is U+006F, Latin small letter o.",
+    "- In your message, nothing is there. On your account, character 9 is U+0020, space.",
+  ]
+}
+
 test "the reply's odd characters can be cleaned, but aren't findings" {
   var desk = Desk.new()
   expect desk.press("{shift_tab}sh\u{43e}p\u{200b}").text().contains("No hidden marks")
