@@ -1,3 +1,5 @@
+import ./field { Field }
+
 // Returns the message after the proposed changes to `span`, or to all of it.
 fn cleaned(message: Str, account: Str = "", span: Span? = none, chooses_all: Bool = false) -> Text {
   texts = Texts.new(message, account)
@@ -199,4 +201,43 @@ test "a Russian word is changed only for a whole name, or if it's long and she c
   expect findings.inspect(Texts.new(message + tail, account)).findings.size == listed
   expect cleaned(message + tail, account) == as_ticked + tail
   expect cleaned(message + tail, account, chooses_all: true) == with_all + tail
+}
+
+const spaces = [" ", "\t", "\u{a0}", "\u{2009}", "\u{3000}"]
+const name_parts = ["a", "\u{430}", "\u{412}", "B", "m", "rn", "語", "@", "a\u{200b}", "a.a", "a a"]
+
+type Few = List<u8> where it.size <= 3
+
+// A line of the account. With no parts, it's left out.
+data Line { before: Few, parts: Few, after: Few, has_cr: Bool }
+type Lines = List<Line> where it.size <= 3
+
+fn pick(choices: [u8], from: [Str]) -> Text {
+  choices.map(choice => from[choice % from.size]).join("")
+}
+
+fn offer(message: Str, account: Str, field: Field) -> Proposal {
+  texts = Texts.new(message, account)
+  span = Span { start: 0, end: texts.pane(field).document.chars.size }
+  propose(texts, findings.inspect(texts), Place { field, span })
+}
+
+test "spaces round the account's names are cleaned off, and change nothing else that's offered" (
+  lines: Lines,
+  in_message: Lines,
+) {
+  var padded = "\t \n", bare = "\t \n"
+  for line in lines {
+    if line.parts.is_empty() { continue }
+    (name, end) = (pick(line.parts, name_parts), if line.has_cr { "\r\n" } else { "\n" })
+    padded.add(pick(line.before, spaces) + name + pick(line.after, spaces) + end)
+    bare.add(name + end)
+  }
+
+  message = (in_message + lines)
+    .map(line => pick(line.parts, name_parts) + pick(line.after, spaces))
+    .join(", ")
+  expect offer(message, padded, :message).changes == offer(message, bare, :message).changes
+  expect offer(message, padded, :account).apply(padded.char_list())
+    == offer(message, bare, :account).apply(bare.char_list())
 }

@@ -270,6 +270,34 @@ test "just the characters that differ are cited, wherever the two spellings are"
   expect cited.sorted() == [(one.text, one.differing), (other.text, other.differing)].sorted()
 }
 
+const edges = [" ", "\t", "\u{a0}", "\u{3000}", " \u{2060} "]
+
+type Edge = List<u8> where it.size <= 3
+
+test "whatever is round a name on the account is cited with the rest, against the message's" (
+  steps: Steps,
+  before: Edge,
+  after: Edge,
+) {
+  (one, other) = spell_twice(steps)
+  [head, tail] = [before, after].map(edge => edge.map(at => edges[at % edges.size]).join(""))
+    else panic("there are two")
+  if head.is_empty() and tail.is_empty() { return }
+
+  var padded = Spelling { text: "" }
+  padded.add(head, true)
+  for at, char in other.text.char_list() { padded.add("{char}", other.differing.has(at + 1)) }
+  padded.add(tail, true)
+
+  (message, account): (Text, Text) =
+    ("It's {one.text} , see", "Ann Lee\n{padded.text}{each("", "\r\n")}")
+  names = read_back(explanations(message, account)[0])
+  expect names.all(quoted => quoted.is_true(message, account))
+
+  cited = names.map(quoted => (Text.from_chars(quoted.name), quoted.numbers()))
+  expect cited.sorted() == [(one.text, one.differing), (padded.text, padded.differing)].sorted()
+}
+
 test "each letter of a wholly Cyrillic name is cited, though none of them is odd" {
   (message, account) = ("It's \u{430}\u{440}\u{440}\u{4cf}\u{435}.com", "apple.com")
   names = read_back(explanations(message, account)[0])
