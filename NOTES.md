@@ -8,8 +8,6 @@
 - How does the reply leave the program? Here it's saved to a file, copied, or printed at the end.
 - Should a name that's exactly on the account be listed for looking like another one there? Here it
   is, though cleaning leaves it. Its explanation doesn't say that it matches.
-- Is an ordinary space before or after a name a difference? Here it isn't, so "shop.com " on the
-  account gives no finding, and only shows a dot.
 - Should a lookalike sign be flagged beside another odd character, as in "shoр․com" with a Cyrillic
   р? Here that takes a lookalike to compare with, or cleaning the other character first.
 
@@ -43,7 +41,8 @@
 - A mixed word that could be read as Latin is taken as Latin. Any other is taken to be in its
   commonest alphabet.
 - A hidden character that's ordinary writing is shown dimly, and isn't flagged by itself. Examples
-  are a joiner in Persian or in an emoji, an indenting tab, and the CR of CR LF.
+  are a joiner in Persian or in an emoji, the CR of CR LF, and an indenting tab, unless it
+  indents a name on the account.
 - A styled letter, such as ｐ or ﬁ, is flagged in a word that has ordinary letters or digits, and a
   lookalike dash, dot or slash is flagged between two of them. A curly apostrophe isn't flagged.
 - An accent that's a character of its own is drawn on a dotted circle, and a space at the end of a
@@ -52,6 +51,13 @@
 - Capital and small letters don't look alike. But 1, I and l do, as do 0 and O, rn and m, vv and w.
 - A line of the account is looked for both with the signs at its ends, as in "@ann", and without
   them. It may begin or end inside a word only where the alphabet has no spaces, as in Japanese.
+- A tab or any kind of space at either end of a name on the account is odd, and part of that name,
+  even with an invisible character beyond it. An ordinary one is drawn as a dot. A line on which
+  nothing can be seen has no name, and a hidden line break such as CR ends a name too.
+- Such a name has a finding of its own, against its lookalike in the message if there is one. A
+  lookalike that differs in other ways too is listed as well.
+- Cleaning the account offers to remove those spaces, ticked. They make no difference to what's
+  offered for the message, and the account is never changed to match the message.
 - Single letters are grouped only with one on the account.
 - A word is a mere part of a name if a dot or the like joins it to another word, or if it's one of
   several on a line of the account, or in what looks like such a line in the message. A sign at an

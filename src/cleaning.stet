@@ -2,7 +2,7 @@
 import ./counting { Shift }
 import ./differences
 import ./document { Span }
-import ./findings { Finding, Report }
+import ./findings { Report }
 import ./hidden
 import ./lookalikes
 import ./phrases { Phrases }
@@ -58,12 +58,20 @@ fn candidates(texts: Texts, report: Report, selection: Place) -> List<Change> {
 
   // A character that's as a plain twin has it is right, even if a wrong one makes it look odd.
   var found = List<Change>(), agreeing = copy decided
-  for Finding { place, twin, may_be_chance } in report.findings {
-    if place.field != selection.field { continue }
-    model = twin else continue
+  for finding in report.findings {
+    twin = finding.twin else continue
+
+    // The account is never changed to match the message.
+    if finding.place.field != selection.field
+        or (twin.field is :message and selection.field is :account) {
+      continue
+    }
+
+    // A space at an end of the account's name isn't copied, and doesn't make the rest of it odd.
+    (place, model) = (texts.unpadded(finding.place), texts.unpadded(twin))
     if texts.has_oddity(model) { continue }
 
-    for change in toward_twin(texts, place, model, may_be_chance) {
+    for change in toward_twin(texts, place, model, finding.may_be_chance) {
       if not positions(change.span).any(at => decided.has(at)) { found.push(change) }
     }
 

@@ -1,6 +1,7 @@
 // Lines up two spellings that look alike, and finds exactly where they differ.
 import ./document { Span }
 import ./lookalikes
+import ./padding
 
 // One spelling has the characters in `own` where the other has those in `other`. One of the two is
 // empty for an invisible character, and they differ in size for "rn" and "m".
@@ -13,15 +14,24 @@ fn shape_count(char: Char) -> Size {
 }
 
 // A spelling's runs of invisible characters, indexed so that comparing long ones isn't quadratic.
+// A space at either end of the spelling counts as invisible.
 type Runs {
+  shapes: List<Size>,           // For each position, how many shapes a reader sees there.
   ends: List<Int>,              // For each position, where the next visible character is.
   last: Map<(Int, Char), Int>,  // For the end of a run and a character in it, its last position.
 }
 
 fn Runs.new(chars: [Char]) -> Runs {
-  var runs = Runs { ends: List.filled(chars.size, 0), last: Map() }, end = chars.size
+  core = padding.core(chars)
+  shapes = List.filled_by(chars.size, at => if core.start <= at < core.end {
+    shape_count(chars[at])
+  } else {
+    0
+  })
+
+  var runs = Runs { shapes, ends: List.filled(chars.size, 0), last: Map() }, end = chars.size
   for at, char in reverse chars {
-    if shape_count(char) > 0 { end = at } else { _ = runs.last.get_or_insert((end, char), at) }
+    if runs.shapes[at] > 0 { end = at } else { _ = runs.last.get_or_insert((end, char), at) }
     runs.ends[at] = end
   }
 
@@ -73,10 +83,10 @@ fn difference_at(
         or lead > 0
         or (lead == 0 and other_has_extra(own, other, runs, own_end, other_end)))
     if other_goes_first {
-      lead -= shape_count(other[other_end])
+      lead -= runs.1.shapes[other_end]
       other_end += 1
     } else {
-      lead += shape_count(own[own_end])
+      lead += runs.0.shapes[own_end]
       own_end += 1
     }
 

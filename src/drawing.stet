@@ -18,7 +18,7 @@ fn style_at(app: App, field: Field, at: Size) -> Style {
   pane = app.texts.pane(field)
   oddity = if app.report.clears((field, at)) { none } else { pane.oddities[at] }
   match oddity {
-    some(:hidden(_)) => hidden_style
+    some(:hidden(_) | :padding) => hidden_style
     some(:stray(_) | :imitation) => stray_style
     none if app.report.differs_at((field, at)) => differing_style
     none => if hidden.is_hidden(pane.document.chars[at]) { muted } else { Style {} }
@@ -27,10 +27,12 @@ fn style_at(app: App, field: Field, at: Size) -> Style {
 
 // Returns a run for each character of a place, with those in `selection` in reverse video.
 pub fn runs(app: App, place: Place, selection: Span = Span { start: 0, end: 0 }) -> List<Run> {
-  chars = app.texts.pane(place.field).document.chars
+  pane = app.texts.pane(place.field)
+  chars = pane.document.chars
   var drawn = List<Run>()
   for at in place.span.start..place.span.end {
-    text = layout.glyph(chars, at)
+    is_padding = chars[at] == ' ' and pane.oddities[at] == :padding
+    text = if is_padding { layout.space_dot } else { layout.glyph(chars, at) }
     style = style_at(app, place.field, at)
     is_selected = selection.start <= at < selection.end
 

@@ -106,6 +106,7 @@ fn likeness(texts: Texts, place: Place, twin: Place) -> Text {
 
 fn why_odd(oddity: Oddity, char: Char) -> Text {
   if oddity is :hidden(_) { return "." }
+  if oddity is :padding { return ", at an end of the name." }
 
   company = if oddity is :stray(script) {
     ", among {naming.script_name(script)} letters."

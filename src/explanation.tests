@@ -291,11 +291,26 @@ test "whatever is round a name on the account is cited with the rest, against th
 
   (message, account): (Text, Text) =
     ("It's {one.text} , see", "Ann Lee\n{padded.text}{each("", "\r\n")}")
-  names = read_back(explanations(message, account)[0])
+  names = explanations(message, account)
+      .map(read_back)
+      .first_where(quoted => Text.from_chars(quoted[0].name) == padded.text)
+    else panic("it isn't listed")
   expect names.all(quoted => quoted.is_true(message, account))
 
   cited = names.map(quoted => (Text.from_chars(quoted.name), quoted.numbers()))
-  expect cited.sorted() == [(one.text, one.differing), (padded.text, padded.differing)].sorted()
+  expect cited == [(padded.text, padded.differing), (one.text, one.differing)]
+}
+
+test "a padded name is explained with no lookalike too" {
+  expect explained("Hello", "\tshop.com \r\n \n") == [
+    "\"[U+0009]shop.com \" on your account isn't quite what it seems:",
+    "- Character 1 is U+0009, tab, which looks like an ordinary space, at an end of the name.",
+    "- Character 10 is U+0020, space, at an end of the name.",
+  ]
+}
+
+test "a hidden character in the message is explained, though the account has it beyond a space" {
+  expect explained("\u{202e}a", "\u{202e} a").any(row => row.contains("column 1) is U+202E"))
 }
 
 test "each letter of a wholly Cyrillic name is cited, though none of them is odd" {

@@ -4,6 +4,7 @@ import ./differences
 import ./document { Span }
 import ./field { Field }
 import ./lookalikes
+import ./padding
 import ./parts { Parts }
 import ./phrases { Phrases }
 import ./texts { Place, Texts }
@@ -28,9 +29,11 @@ pub type Report {
   gaps: Set<Spot> = Set(),         // Where a finding lacks what its twin has.
   covered: Set<Spot> = Set(),      // All the characters of the findings that have a twin.
   settled: Set<Spot> = Set(),      // The same, if the twin is on the account and has nothing odd.
+  unmatched: Set<Spot> = Set(),    // Where a padded name differs from its lookalike in the message.
 }
   claim every spot in @differing { is_listed(@findings, spot.0, spot.1) }
   claim every spot in @settled { is_listed(@findings, spot.0, spot.1) }
+  claim every spot in @unmatched { is_listed(@findings, spot.0, spot.1) }
 
 // The reply isn't inspected, since explanations quote the very words that were found.
 const inspected: [Field; 2] = [:account, :message]
@@ -89,7 +92,9 @@ pub fn Report.differs_at(self, spot: Spot) -> Bool {
 pub fn Report.clears(self, spot: Spot) -> Bool { @settled.has(spot) and not @differing.has(spot) }
 
 // Whether a finding with a twin says all that there is to say of this character.
-fn Report.explains(self, spot: Spot) -> Bool { @differing.has(spot) or @settled.has(spot) }
+fn Report.explains(self, spot: Spot) -> Bool {
+  @differing.has(spot) or @settled.has(spot) or @unmatched.has(spot)
+}
 
 fn Report.covers(self, place: Place) -> Bool {
   for at in place.span.start..place.span.end {
@@ -160,6 +165,17 @@ fn Report.choose_twin(self, texts: Texts, group: [Place]) -> Place {
   twin else panic("a group has a place")
 }
 
+// Returns how a place is shown in a finding, which for a name on the account is with the spaces at
+// its ends. An invisible character among those could be lined up with one in the other spelling,
+// which would then go unexplained. So such a name is shown whole only in a finding of its own.
+fn as_shown(texts: Texts, place: Place) -> Place {
+  line = texts.padded(place)
+  if line == place { return place }
+
+  spaces = texts.chars(line).count(padding.is_space) - texts.chars(place).count(padding.is_space)
+  if line.span.size() == place.span.size() + spaces { line } else { place }
+}
+
 fn Report.add_group(edit self, texts: Texts, parts: Parts, group: [Place]) {
   proved require is_group(texts, group)
   claim if all_have_reasons(texts, old @findings) { all_have_reasons(texts, @findings) }
@@ -177,8 +193,8 @@ fn Report.add_group(edit self, texts: Texts, parts: Parts, group: [Place]) {
     }
 
     @findings.push(Finding {
-      place,
-      twin,
+      place: as_shown(texts, place),
+      twin: as_shown(texts, twin),
       may_be_chance: choices.may_be_chance(texts, place, twin),
     })
 
@@ -198,6 +214,39 @@ fn Report.add_group(edit self, texts: Texts, parts: Parts, group: [Place]) {
   }
 }
 
+// Sets each of a group's names that has a space at an end against its lookalike in the message.
+fn Report.add_padded_names(edit self, texts: Texts, parts: Parts, group: [Place]) {
+  proved require is_group(texts, group)
+  claim if all_have_reasons(texts, old @findings) { all_have_reasons(texts, @findings) }
+
+  for core in group {
+    place = texts.padded(core)
+    if place == core { continue }
+
+    in_message = group.filter(other => other.field is :message)
+    twin = in_message.min_by(
+      other => (
+        texts.chars(other) != texts.chars(core),
+        parts.has(texts, other),
+        twins.plainness(texts, other),
+      )
+    ) else return
+
+    @findings.push(Finding { place, twin })
+    for difference in differences.between(texts.chars(place), texts.chars(twin)) {
+      add_spots(edit @unmatched, place, difference.own)
+    }
+  }
+}
+
+// Returns the one of these spans, which are in order, that has the character at `at`.
+fn span_at(spans: [Span], at: Size) -> Span? {
+  claim if result is some(span) { spans.has(span) and is_within(span, at) }
+
+  span = try spans.get(spans.partition_point(span => span.end <= at))
+  if span.start <= at { span } else { none }
+}
+
 // Adds a finding for each name that has an odd character that no twin accounts for, and for each
 // run of such characters between names.
 fn Report.add_oddities(edit self, texts: Texts, field: Field) {
@@ -207,6 +256,7 @@ fn Report.add_oddities(edit self, texts: Texts, field: Field) {
 
   pane = texts.pane(field)
   names = words.names(pane.document.chars)
+  padded = if pane.holds_names { padding.padded_names(pane.document.chars) } else { List<Span>() }
   var spans = List<Span>(), run_end: Size? = none
   for at, oddity in pane.oddities {
     invariant every span in spans { has_oddity(texts, field, span) }
@@ -219,7 +269,7 @@ fn Report.add_oddities(edit self, texts: Texts, field: Field) {
 
     if oddity is none or @explains((field, at)) { continue }
 
-    if names.get(names.partition_point(name => name.end <= at)) is some(name) and name.start <= at {
+    if (span_at(padded, at) else span_at(names, at)) is some(name) {
       if spans.last() != name { spans.push(name) }
     } else {
       start = if run_end == at and spans.pop() is some(run) { run.start } else { at }
@@ -245,12 +295,20 @@ pub fn inspect(texts: Texts) -> Report {
   claim lists_oddities(texts, result.findings, :message)
   claim lists_oddities(texts, result.findings, :account)
 
-  // Longer stretches go first, so that "shop.com" is reported in place of its word "shop".
   phrases = Phrases.new(texts.account.document.chars)
-  names = by_appearance(texts, chars => phrases.find(chars)) + by_appearance(texts, words.names)
+  on_account = by_appearance(texts, chars => phrases.find(chars))
+  names = by_appearance(texts, words.names)
 
   var report = Report {}, parts = Parts.new(texts)
+  for group in on_account { parts.add_names(texts, group) }
   for group in names { parts.add_names(texts, group) }
+
+  // Longer stretches go first, so that "shop.com" is reported in place of its word "shop".
+  for group in on_account {
+    report.add_group(texts, parts, group)
+    report.add_padded_names(texts, parts, group)
+  }
+
   for group in names { report.add_group(texts, parts, group) }
   for group in by_appearance(texts, words.words) { report.add_group(texts, parts, group) }
 

@@ -103,6 +103,17 @@ test "the fault may be on the account" {
     == ["shop.com ~ shop.com\u{200b}", "shop.com\u{200b}"]
 }
 
+test "a name with a space at an end is set against the message's, whatever else is on file" {
+  expect found("It's shop.com ", "shop.com ") == ["shop.com  ~ shop.com"]
+  expect found("sh\u{43e}p, shop", " shop") == ["sh\u{43e}p ~  shop", " shop ~ shop"]
+  expect found("modern", "modem\nmodern ").has("modern  ~ modern")
+  expect found("Ann", "Ann Lee\t") == ["Ann Lee\t"]
+}
+
+test "blank lines, CR LF and spaces round a name in the message aren't listed" {
+  expect found("\t shop.com \r\n", "\r\n\t \nshop.com\r\nAnn Lee\r\n  ").is_empty()
+}
+
 test "a word is compared with the account's, even inside a finding that's about something else" {
   findings = found("hat\u{2024}hat hat.hat", "h\u{430}t-h\u{430}t")
   expect findings.has("hat\u{2024}hat ~ hat.hat")
@@ -162,8 +173,13 @@ test "no pair of lookalike words and no odd character is missed" (
   findings = inspect(texts).findings
   for finding in findings {
     twin = finding.twin else continue
-    (own, other) = (texts.chars(finding.place), texts.chars(twin))
-    expect own != other and lookalikes.appearance(own) == lookalikes.appearance(other)
+    expect texts.chars(finding.place) != texts.chars(twin)
+    [own, other] = [finding.place, twin].map(place => {
+      look = lookalikes.appearance(texts.chars(place))
+      if place.field is :account { copy look.trim() } else { look }
+    }) else panic("there are two")
+
+    expect own == other
   }
 
   var all_words = List<Place>()
@@ -270,6 +286,13 @@ fn parts_in(parts: [Part], place: Place) -> List<Part> {
   parts.filter(part => holds(place, part.place.field, part.place.span.start))
 }
 
+// The same, without a space at the end of the account.
+fn seen_in(parts: [Part], place: Place) -> List<Part> {
+  last = parts.last() else return []
+  parts_in(parts, place)
+    .filter(part => not (part == last and place.field is :account and part.look == " "))
+}
+
 test "two spellings of a word are always told apart, and only lookalikes are grouped" (
   vocabulary: Vocabulary,
   message: Tokens,
@@ -287,8 +310,10 @@ test "two spellings of a word are always told apart, and only lookalikes are gro
   var contrasted = Set<Text>()
   for finding in inspect(texts).findings {
     twin = finding.twin else continue
-    (own, other) = (parts_in(parts, finding.place), parts_in(parts, twin))
-    expect own.map(part => part.spelling).join("") == Text.from_chars(texts.chars(finding.place))
+    spelled = parts_in(parts, finding.place).map(part => part.spelling).join("")
+    expect spelled == Text.from_chars(texts.chars(finding.place))
+
+    (own, other) = (seen_in(parts, finding.place), seen_in(parts, twin))
     expect own.map(part => part.look) == other.map(part => part.look)
     for at, part in own {
       if part.spelling != other[at].spelling { contrasted.add(part.spelling) }
@@ -365,7 +390,8 @@ test "a line of the account is compared from end to end, whatever it has and whe
 
   (before, after) =
     each(("", ""), ("It's \"", "\", thanks"), ("名前は", "です"), ("❤\u{fe0f}", "\r\n"))
-  expect found(before + disguised + after, "Bo Li\n {name} \r\n").has("{disguised} ~ {name}")
+  line: Text = each(name, " {name} ")
+  expect found(before + disguised + after, "Bo Li\n{line}\r\n").has("{disguised} ~ {line}")
 }
 
 const bundled: [u8] = embed "lookalikes.txt"

@@ -12,6 +12,9 @@ type Shape =
   | line_end
   | trailing_space
 
+// What's drawn for a space that would otherwise go unnoticed.
+pub const space_dot = "·"
+
 // A terminal keeps only a few marks in one cell, and drops the rest.
 const max_attached_marks = 4
 
@@ -60,7 +63,7 @@ pub fn glyph(chars: [Char], at: Size) -> Text {
     :badge => hidden.badge(char)
     :lone_mark => "◌{char}"
     :line_end => ""
-    :trailing_space => "·"
+    :trailing_space => space_dot
   }
 }
 

@@ -4,12 +4,14 @@ import ./alphabets { alphabet }
 import ./document { Span }
 import ./hidden
 import ./lookalikes
+import ./padding
 import ./words
 
 pub type Oddity =
   | hidden(hidden.Kind)
   | stray(Script)  // It's from another alphabet than the rest of its word, which is in this one.
   | imitation      // It's a styled letter or a lookalike sign, among ordinary ones.
+  | padding        // It's a space at an end of a name on the account.
 
 // Returns what cleaning would put in place of `char`, or none if nothing looks like it.
 pub fn Oddity.replacement(self, char: Char) -> Text? {
@@ -17,6 +19,7 @@ pub fn Oddity.replacement(self, char: Char) -> Text? {
     :hidden(kind) => kind.plain
     :stray(script) => lookalikes.in_alphabet(char, script)
     :imitation => lookalikes.plain(char)
+    :padding => ""
   }
 }
 
@@ -116,6 +119,7 @@ pub spec fn has_reason(chars: [Char], spans: [Span], at: Int, oddity: Oddity?) -
     none => true
     some(:hidden(_)) => chars.get(at) is some(char) and hidden.is_hidden(char)
     some(:stray(_)) => is_in_mixed_word(chars, spans, at)
+    some(:padding) => false
     some(:imitation) =>
       is_styled_among_ordinary(chars, spans, at) or is_sign_among_ordinary(chars, at)
   }
@@ -171,6 +175,20 @@ pub fn find(chars: [Char]) -> List<Oddity?> {
       if not alphabets.is_expected(chars, at) { found[at] = :hidden(kind) }
     } else if is_imitation_sign(chars, at) {
       found[at] = :imitation
+    }
+  }
+
+  found
+}
+
+// Like `find`, for a text that has a name on each line.
+pub fn find_in_names(chars: [Char]) -> List<Oddity?> {
+  var found = find(chars)
+  for name in padding.padded_names(chars) {
+    core = padding.core(chars[name.start..name.end])
+    for at in name.start..name.end {
+      is_outside = not (core.start <= at - name.start < core.end)
+      if is_outside and padding.is_space(chars[at]) { found[at] = :padding }
     }
   }
 

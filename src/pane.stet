@@ -30,6 +30,7 @@ pub type Edit =
 
 pub type Pane {
   pub readonly document: Document,
+  pub readonly holds_names: Bool,        // Whether each line is a name, as on the account.
   pub readonly oddities: List<Oddity?>,  // One for each character.
   lines: Lines,
   pub readonly rows: List<Span>,
@@ -41,16 +42,26 @@ pub type Pane {
   // No edit leaves the positions or the oddities out of date.
   claim @lines.chars == @document.chars
   claim @oddities.size == @document.chars.size
-  claim @oddities == oddities.find(@document.chars)
+  claim @oddities == find_oddities(@document.chars, @holds_names)
   claim every method { @document.as_opened() == (old @document).as_opened() }
 
 // The width until the pane is first drawn.
 const default_columns = 80
 
-pub fn Pane.new(text: Str) -> Pane {
+fn find_oddities(chars: [Char], holds_names: Bool) -> List<Oddity?> {
+  if holds_names { oddities.find_in_names(chars) } else { oddities.find(chars) }
+}
+
+pub fn Pane.new(text: Str, holds_names: Bool = false) -> Pane {
   document = Document.new(text)
   rows = layout.wrap(document.chars, default_columns)
-  Pane { oddities: oddities.find(document.chars), lines: Lines.new(document.chars), rows, document }
+  Pane {
+    holds_names,
+    oddities: find_oddities(document.chars, holds_names),
+    lines: Lines.new(document.chars),
+    rows,
+    document,
+  }
 }
 
 // Wraps the text for a box of this size, and scrolls to the caret.
@@ -177,7 +188,7 @@ pub fn Pane.change(edit self, change: Edit) {
     :redo => @document.redo()
   }
 
-  @oddities = oddities.find(@document.chars)
+  @oddities = find_oddities(@document.chars, @holds_names)
   @lines = Lines.new(@document.chars)
   @rows = layout.wrap(@document.chars, @columns)
   @goal_column = none

@@ -3,6 +3,7 @@ import ./document { Span }
 import ./field { Field }
 import ./lines { Position }
 import ./oddities { Oddity }
+import ./padding
 import ./pane { Pane }
 
 pub data Texts { message: Pane, account: Pane, reply: Pane }
@@ -10,7 +11,11 @@ pub data Texts { message: Pane, account: Pane, reply: Pane }
 pub data Place { field: Field, span: Span }
 
 pub fn Texts.new(message: Str = "", account: Str = "", reply: Str = "") -> Texts {
-  Texts { message: Pane.new(message), account: Pane.new(account), reply: Pane.new(reply) }
+  Texts {
+    message: Pane.new(message),
+    account: Pane.new(account, holds_names: true),
+    reply: Pane.new(reply),
+  }
 }
 
 pub fn Texts.pane(self, field: Field) -> edit Pane {
@@ -31,6 +36,21 @@ pub fn Texts.oddities(self, place: Place) -> [Oddity?] {
 
 pub fn Texts.has_oddity(self, place: Place) -> Bool {
   @oddities(place).any(oddity => oddity is not none)
+}
+
+// Returns a name without the spaces at its ends.
+pub fn Texts.unpadded(self, place: Place) -> Place {
+  (core, start) = (padding.core(@chars(place)), place.span.start)
+  Place { ..place, span: Span { start: start + core.start, end: start + core.end } }
+}
+
+// Returns a name on the account with the spaces at its ends, and any other place as it is.
+pub fn Texts.padded(self, place: Place) -> Place {
+  if place.field != :account { return place }
+
+  span = padding.line_around(@account.document.chars, place.span) else return place
+  line = Place { ..place, span }
+  if @unpadded(line) == place { line } else { place }
 }
 
 // Returns the position of the character that's `offset` into the place.

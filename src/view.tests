@@ -377,6 +377,14 @@ test "a space at an end of a name on the account is explained, and cleaned from 
   expect desk.text(:account) == "shop.com" and desk.app.report.findings.is_empty()
 }
 
+test "spaces at the ends of the account's name are drawn as dots, and stand out" {
+  var desk = Desk.new("", "  Ann Lee  ")
+  frame = desk.press("")
+  expect frame.text().contains("│··Ann Lee··") and frame.text().contains("> ··Ann Lee·· (account)")
+  expect frame.runs()
+    .any(row => row.any(run => run.text == "··" and run.style == drawing.hidden_style))
+}
+
 test "one explanation has both a stray letter in the message and a space on the account" {
   var desk = Desk.new("sh\u{43e}p.com", "shop.com ")
   desk.press("{select_all}{clean}\r{explain}")
