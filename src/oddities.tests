@@ -26,6 +26,17 @@ test "so do hidden characters, styled letters and imitation signs" {
   expect marked("my\u{2013}shop\u{2024}com") == "my[-]shop[.]com"
 }
 
+test "an imitation sign stands out beside other odd characters too" {
+  expect marked("sho\u{440}\u{2024}com") == "sho[p][.]com"
+  expect marked("shop\u{200b}\u{2024}\u{200b}\u{ad}\u{441}om") == "shop[][.][][][c]om"
+  expect marked("sho\u{ff50}\u{2215}\u{fb01}t") == "sho[p][/][fi]t"
+}
+
+test "but not beside a letter that would still be foreign" {
+  expect marked("кто\u{2010}то со\u{2010}со") == "кто\u{2010}то со\u{2010}со"
+  expect marked("кто\u{200b}\u{2010}a sh\u{436}\u{2024}com") == "кто[]\u{2010}a sh[?]\u{2024}com"
+}
+
 test "foreign words aren't flagged" {
   text = each(
     "Здравствуйте, мой сайт пример.com не работает, а IT-отдел молчит",

@@ -396,6 +396,17 @@ test "one explanation has both a stray letter in the message and a space on the 
   ]
 }
 
+test "a fake dot beside another odd character is explained and cleaned with it" {
+  (message, cited) = each(
+    ("sho\u{440}\u{2024}com", ["column 4) is U+0440", "column 5) is U+2024"]),
+    ("shop\u{200b}\u{2024}com", ["column 5) is U+200B", "column 6) is U+2024"]),
+  )
+  var desk = Desk.new(message)
+  expect cited.all(citation => desk.cites(citation))
+  desk.press("{clean}\r")
+  expect desk.text(:message) == "shop.com"
+}
+
 test "the reply's odd characters can be cleaned, but aren't findings" {
   var desk = Desk.new()
   expect desk.press("{shift_tab}sh\u{43e}p\u{200b}").text().contains("No hidden marks")
