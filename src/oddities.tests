@@ -100,3 +100,46 @@ test "every letter of another alphabet is flagged inside a Latin word, and no La
 test "a hidden character doesn't hide that a word is mixed" {
   expect marked("pay\u{200b}\u{440}\u{430}\u{4cf}") == "pay[][p][a][l]"
 }
+
+const signs = "\u{2024}\u{2010}\u{2215}\u{ff20}".char_list()
+
+const others =
+  "aoo1ж\u{43e}\u{451}\u{3bf}\u{ff50}\u{fb01}\u{301}\u{200b}\u{200c}\u{e000}\u{a0} ".char_list()
+
+type Choices = List<u8> where it.size <= 12
+
+// Returns whether each of the signs in the text is flagged.
+fn flagged_signs(chars: [Char]) -> List<Bool> {
+  var flags = List<Bool>()
+  for at, oddity in find(chars) {
+    if signs.has(chars[at]) { flags.push(oddity is not none) }
+  }
+
+  flags
+}
+
+test "a sign is flagged just if it's between ordinary characters, or will be after cleaning" (
+  choices: Choices,
+) {
+  pieces = signs + others
+  chars = choices.map(choice => pieces[choice % pieces.size])
+  var cleaned = List<Char>(), is_between = List<Bool>()
+  for at, oddity in find(chars) {
+    char = chars[at]
+    if signs.has(char) {
+      cleaned.push(char)
+      is_between.push([at - 1, at + 1].all(side => chars.get(side) is some('a' | 'o' | '1')))
+    } else {
+      cleaned.append((oddity?.replacement(char) else "{char}").char_list())
+    }
+  }
+
+  var expected = List<Bool>()
+  for at, char in cleaned {
+    if not signs.has(char) { continue }
+    will_be = [at - 1, at + 1].all(side => cleaned.get(side) is some('a'..='z' | '1'))
+    expected.push(is_between[expected.size] or will_be)
+  }
+
+  expect flagged_signs(chars) == expected
+}
