@@ -1,15 +1,12 @@
 # Notes
 
 ## Open questions about the spec
-- Where does the name on the account come from? The spec names no customer database, so the agent
-  types or pastes it into an Account field.
-- Is a wholly foreign word that looks like another word flagged? Here it is, since the reason is the
-  likeness and not the alphabet. Cyrillic "сор" is listed only if Latin "cop" is there too.
-- How does the reply leave the program? Here it's saved to a file, copied, or printed at the end.
-- Should a name that's exactly on the account be listed for looking like another one there? Here it
-  is, though cleaning leaves it. Its explanation doesn't say that it matches.
-- Should a lookalike sign be flagged beside another odd character, as in "shoр․com" with a Cyrillic
-  р? Here that takes a lookalike to compare with, or cleaning the other character first.
+- Should a styled letter be flagged in a word whose only ordinary letters will come from cleaning, as
+  in "ｓｈоｐ" with a Cyrillic о? Here it's flagged only once the о is cleaned, and so is a fake dot
+  beside it. The ticket that mended this for signs didn't name styled letters.
+- Should an odd part of a name be set against a short foreign word? Here it is, since that word is
+  whole. So with nothing on file, "со pay.cо" compares the mixed "cо" with the Russian "со", and
+  cleaning offers the Russian spelling, unticked, and not the Latin one.
 
 ## Rules that must always hold
 1. Nothing is cleaned or replaced unless I choose it, and cleaning touches only what I selected.
@@ -26,6 +23,8 @@
    customer's characters is where it stands in her message.
 
 ## Other rules
+- A wholly foreign word is listed if it looks like a whole other word, since the reason is the
+  likeness and not the alphabet. Cyrillic "сор" is listed only if Latin "cop" is there too.
 - Positions count code points from 1, hidden ones included. Only a line feed starts a new line.
 - A character that cleaning puts in has the position of the one it replaced, or else of the next. So
   both letters of a cleaned ﬁ have its position, and an m has that of the r in "rn".
@@ -44,7 +43,8 @@
   are a joiner in Persian or in an emoji, the CR of CR LF, and an indenting tab, unless it
   indents a name on the account.
 - A styled letter, such as ｐ or ﬁ, is flagged in a word that has ordinary letters or digits, and a
-  lookalike dash, dot or slash is flagged between two of them. A curly apostrophe isn't flagged.
+  lookalike dash, dot or slash is flagged between two of them, or if it would be once the odd
+  characters beside it were cleaned. A curly apostrophe isn't flagged.
 - An accent that's a character of its own is drawn on a dotted circle, and a space at the end of a
   line as a dot. A mark of its letter's own script shares that letter's cell, unless it's a repeat,
   comes after four others or has no shape. The cell is colored or selected if any of it is.

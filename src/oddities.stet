@@ -77,15 +77,29 @@ fn strays(word: [Char]) -> List<Oddity?> {
 
 fn is_ordinary(char: Char) -> Bool { char is 'a'..='z' | 'A'..='Z' | '0'..='9' }
 
-// Whether this passes for a sign such as - or /, inside a name. A curly apostrophe is left alone,
-// since phones put one in every "don't".
-fn is_imitation_sign(chars: [Char], at: Size) -> Bool {
+// Whether the nearest character that cleaning leaves is ordinary, going from `at` by `step`.
+fn will_meet_ordinary(chars: [Char], found: [Oddity?], at: Size, step: Int) -> Bool {
+  var next = at + step
+  while found.get(next) is some(some(:hidden(kind))) and kind.plain.is_empty() { next += step }
+
+  char = chars.get(next) else return false
+  oddity = found[next] else return is_ordinary(char)
+  plain = (oddity.replacement(char) else return false).char_list()
+  (if step > 0 { plain.first() } else { plain.last() }) is some(nearest) and is_ordinary(nearest)
+}
+
+// Whether this passes for a sign such as - or /, inside a name, or will once the odd characters
+// beside it are cleaned. A curly apostrophe is left alone, since phones put one in every "don't".
+fn is_imitation_sign(chars: [Char], found: [Oddity?], at: Size) -> Bool {
   if at == 0 or at + 1 == chars.size or lookalikes.is_ascii(chars[at]) { return false }
 
-  is_ordinary(chars[at - 1])
-    and is_ordinary(chars[at + 1])
+  is_among_ordinary = is_ordinary(chars[at - 1]) and is_ordinary(chars[at + 1])
+  is_beside_oddity = found[at - 1] is not none or found[at + 1] is not none
+  (is_among_ordinary or is_beside_oddity)
     and lookalikes.plain(chars[at]).char_list() is [plain]
     and plain is '.' | '-' | '_' | '@' | '+' | '/' | ':'
+    and (is_among_ordinary
+      or (will_meet_ordinary(chars, found, at, -1) and will_meet_ordinary(chars, found, at, 1)))
 }
 
 // Whether the character at `at` is in one of these words, and that word mixes alphabets.
@@ -171,11 +185,16 @@ pub fn find(chars: [Char]) -> List<Oddity?> {
   for at, char in chars {
     invariant every each, oddity in found { has_reason(chars, spans, each, oddity) }
 
-    if hidden.kind(char) is some(kind) {
-      if not alphabets.is_expected(chars, at) { found[at] = :hidden(kind) }
-    } else if is_imitation_sign(chars, at) {
-      found[at] = :imitation
+    if hidden.kind(char) is some(kind) and not alphabets.is_expected(chars, at) {
+      found[at] = :hidden(kind)
     }
+  }
+
+  // Signs come last, since they depend on what's odd on both sides.
+  for at in 0..chars.size {
+    invariant every each, oddity in found { has_reason(chars, spans, each, oddity) }
+
+    if found[at] is none and is_imitation_sign(chars, found, at) { found[at] = :imitation }
   }
 
   found
