@@ -1,8 +1,8 @@
 # Notes
 
 ## Open questions about the spec
-- Should a styled letter be flagged in a word whose only ordinary letters will come from cleaning, as
-  in "ｓｈоｐ" with a Cyrillic о? Here it's flagged only once the о is cleaned, and so is a fake dot
+- Should a styled letter be flagged in a word whose only ordinary letters will come from cleaning,
+  as in "ｓｈоｐ" with a Cyrillic о? Here it's flagged only once the о is cleaned, and so is a fake dot
   beside it. The ticket that mended this for signs didn't name styled letters.
 - Should an odd part of a name be set against a short foreign word? Here it is, since that word is
   whole. So with nothing on file, "со pay.cо" compares the mixed "cо" with the Russian "со", and

@@ -55,27 +55,43 @@ only tested, and so is which key calls what.
   does differ.
 - A finding's explanation gives each character of those stretches, in both spellings, with its
   number in the name and its code, and in the message with its line and column. With no other
-  spelling, it gives those for each odd character. Lines and columns are what counting gives in the
-  text as it stands.
+  spelling, it gives those for each odd character. Lines and columns are counted as the next
+  part says.
 - Adding an explanation puts in the one that's on offer, takes nothing out of the reply, and leaves
   the message and account alone.
 - Only tested: that the stretches hold nothing that's the same in both, that the rest of the wording
   is true and has no hidden character, how a code is written, and the explanation of a cleaning.
 
+**Positions**
+- After typing, pasting or deleting has changed a text, its lines and columns are what counting
+  gives in it as it stands.
+- A confirmed cleaning of the message leaves each character that it doesn't replace with the line
+  and column that it had. Moving, explaining, editing another box and an edit that changes nothing
+  leave them all alone.
+- Undoing a cleaning, a paste or a deletion brings back the counting from before it.
+- Only tested: the position of a character that cleaning puts in, the counting after redo or after
+  undoing what was typed, and that the findings, the dialog and the status line show these
+  positions.
+
 **Findings**
 - A character is flagged only if it's hidden, is in a word that mixes alphabets, is a styled letter
-  in a word with ordinary letters or digits, or imitates a sign between two of those.
-- Every finding has a flagged character, or looks like a spelling that differs from it. So no word
-  is listed merely for being foreign.
+  in a word with ordinary letters or digits, is a space on the account, or imitates a sign. Such a
+  sign has on each side, past any hidden characters, an ordinary letter or digit, a letter of a
+  mixed word or one of those styled letters.
+- Every finding has a flagged character, or looks like a spelling that differs from it, where spaces
+  at the ends of the account's name needn't look alike. So no word is listed merely for being
+  foreign.
 - Every word that mixes alphabets has a flagged character, and every flagged character of the
   message and the account is in a finding. All of this holds after every edit.
 - After a move, if the character at the caret is in a finding, the current finding has it.
-- Only tested: that no pair of lookalikes is missed, which spelling a finding is compared with, that
-  every flagged character gets explained unless it's as the account has it, which hidden characters
-  count as ordinary writing, and the colors.
+- Only tested: that no pair of lookalikes is missed, that a short word isn't listed for looking like
+  a part of a name, which spelling a finding is compared with, just which signs and spaces are
+  flagged, that every flagged character gets explained unless it's as the account has it, which
+  hidden characters count as ordinary writing, and the colors.
 
 **Cleaning**
-- Moving, selecting, going to a finding, and opening, ticking or canceling a cleaning change no text.
+- Moving, selecting, going to a finding, and opening, ticking or canceling a cleaning change no
+  text.
 - Typing or pasting puts just the characters that it's given in place of the selection, and no edit
   touches another box.
 - Asking to clean always opens a dialog, even if there's nothing to offer.

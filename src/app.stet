@@ -1,5 +1,5 @@
 // The program's state and rules. This module knows nothing about keys or colors.
-import ./cleaning { Proposal }
+import ./cleaning { Change, Proposal }
 import ./document { Document, Span }
 import ./explanation
 import ./field { Field }
@@ -27,6 +27,9 @@ pub type App {
   claim findings.lists_oddities(@texts, @report.findings, :message)
   claim findings.lists_oddities(@texts, @report.findings, :account)
 
+  // A space beside a name in the message isn't odd.
+  claim not @texts.message.holds_names
+
   // Nothing changes a text without keeping the way back.
   claim every method {
     every field: Field {
@@ -34,7 +37,16 @@ pub type App {
     }
   }
 
-pub fn App.new(take texts: Texts) -> App { App { report: findings.inspect(texts), texts } }
+  // Only an edit or a cleaning has any bearing on the message's positions.
+  claim every method except [change, confirm_cleaning] {
+    @texts.message.document.counting == (old @texts).message.document.counting
+  }
+
+pub fn App.new(take texts: Texts) -> App {
+  require not texts.message.holds_names
+
+  App { report: findings.inspect(texts), texts }
+}
 
 // While a dialog is open, no key reaches the texts.
 pub fn App.has_dialog(self) -> Bool { @proposal is not none or @refusal is not none or @shows_help }
@@ -105,16 +117,36 @@ pub fn App.change(edit self, change: Edit) {
 
   // What's typed or pasted goes in as it came, and no other box is touched.
   claim if change is :type_char(char) { has_put(edited, @texts.pane(@focus).document, [char]) }
-  claim if change is :insert(chars) { has_put(edited, @texts.pane(@focus).document, chars) }
+  claim if change is :insert(chars) | :clean(chars, _) {
+    has_put(edited, @texts.pane(@focus).document, chars)
+  }
+
   claim @focus == old @focus and every other: Field {
     other == @focus or @texts.pane(other).document.chars == (old @texts).pane(other).document.chars
   }
 
-  // One undo takes back a paste or a deletion.
-  claim if change is :undo { @texts.pane(@focus).document.chars == edited.undone() }
-  claim if change is :insert(_) | :backspace | :delete {
+  // A text that she has changed by hand is counted as it stands, and any other as it was.
+  claim if change is :type_char(_) | :insert(_) | :backspace | :delete {
+    document.is_recounted(edited, @texts.pane(@focus).document)
+  }
+
+  claim if change is :clean(_, shifts) {
+    document.is_shifted(edited, @texts.pane(@focus).document, shifts)
+  }
+
+  claim @focus is :message
+    or @texts.message.document.counting == (old @texts).message.document.counting
+
+  // One undo takes back a paste or a deletion, and brings back the counting.
+  claim if change is :undo {
     after = @texts.pane(@focus).document
-    after.chars == edited.chars or after.undone() == edited.chars
+    after.chars == edited.undone() and after.counting == edited.undone_counting()
+  }
+
+  claim if change is :insert(_) | :clean(_, _) | :backspace | :delete {
+    after = @texts.pane(@focus).document
+    after.chars == edited.chars
+      or (after.undone() == edited.chars and after.undone_counting() == edited.counting)
   }
 
   // The explanation of a cleaning is withdrawn just when the message or the account changes.
@@ -307,12 +339,30 @@ spec fn is_carried_out(proposal: Proposal, before: Texts, after: Texts) -> Bool 
     }
 }
 
+// Whether each character that the changes leave has the line and column that it had.
+spec fn keeps_positions(changes: [Change], before: Document, after: Document) -> Bool {
+  after.as_sent() == before.as_sent() and every at in 0..=before.chars.size {
+    to = cleaning.moved(changes, at)
+    if cleaning.is_kept(changes, at) {
+      after.chars.get(to) == before.chars.get(at) and after.origin(to) == before.origin(at)
+    }
+  }
+}
+
 // Makes the changes that the agent has chosen, as one undo step.
 pub fn App.confirm_cleaning(edit self) {
   claim if old @proposal is some(asked) and asked.changes.any(change => change.is_chosen) {
     is_carried_out(asked, old @texts, @texts)
   } else {
     same_texts(@texts, old @texts)
+  }
+
+  claim if old @proposal is some(asked)
+      and asked.selection.field is :message
+      and asked.changes.any(change => change.is_chosen) {
+    keeps_positions(asked.changes, (old @texts).message.document, @texts.message.document)
+  } else {
+    @texts.message.document.counting == (old @texts).message.document.counting
   }
 
   claim every field: Field {
@@ -324,7 +374,8 @@ pub fn App.confirm_cleaning(edit self) {
 
   claim every field: Field {
     (before, after) = ((old @texts).pane(field).document, @texts.pane(field).document)
-    after.chars == before.chars or after.undone() == before.chars
+    after.chars == before.chars
+      or (after.undone() == before.chars and after.undone_counting() == before.counting)
   }
 
   proposal = @proposal.take() else return
@@ -340,7 +391,24 @@ pub fn App.confirm_cleaning(edit self) {
   chars = proposal.apply(@texts.pane(@focus).document.chars)
 
   // Only the message has a copy, the customer's, that its positions have to agree with.
-  @change(if @focus is :message { :clean(chars, proposal.shifts()) } else { :insert(chars) })
+  if @focus is :message {
+    spec before = @texts.message.document
+    spec span = proposal.selection.span
+    proof cleaning.kept_characters_are_moved(before.chars, proposal.changes, span.start, span.end)
+    @change(:clean(chars, proposal.shifts()))
+    spec after = @texts.message.document
+    prove every at in 0..=before.chars.size {
+      to = cleaning.moved(proposal.changes, at)
+      if cleaning.is_kept(proposal.changes, at) {
+        0 <= to <= after.chars.size and after.chars.get(to) == before.chars.get(at)
+      }
+    }
+
+    prove keeps_positions(proposal.changes, before, after)
+  } else {
+    @change(:insert(chars))
+  }
+
   @cleaned = cleaned
   @notice = "Made {count.with_noun("change", "changes")}. Ctrl-Z undoes that."
 }

@@ -1,5 +1,5 @@
 // Proposes changes to a selection, and makes those that the agent has chosen.
-import ./counting { Shift }
+import ./counting { Shift, Shifts }
 import ./differences
 import ./document { Span }
 import ./findings { Report }
@@ -195,10 +195,65 @@ pub fn Proposal.apply(self, chars: [Char]) -> List<Char> {
   cleaned
 }
 
+// Whether no chosen change replaces the character at `at`.
+pub spec fn is_kept(changes: [Change], at: Int) -> Bool {
+  every change in changes {
+    not (change.is_chosen and change.span.start <= at < change.span.end)
+  }
+}
+
+// Where such a character is once the chosen changes have been made.
+pub spec fn moved(changes: [Change], at: Int) -> Int {
+  last = changes.last() else return at
+  growth = last.replacement.size - (last.span.end - last.span.start)
+  moved(changes[..changes.size - 1], at)
+    + if last.is_chosen and last.span.end <= at { growth } else { 0 }
+}
+
+// `moved` does say where a character goes: the cleaned text has that very one there.
+pub proof fn kept_characters_are_moved(chars: [Char], changes: [Change], start: Size, end: Size) {
+  require start <= end <= chars.size and all_fit(changes, Span { start, end })
+
+  spec cleaned = changed(chars, changes, start, end)
+  claim every at: Int {
+    (at >= start or moved(changes, at) == at)
+      and (at < end or moved(changes, at) == start + cleaned.size + at - end)
+  }
+
+  claim every at in start..end {
+    if is_kept(changes, at) { cleaned.get(moved(changes, at) - start) == chars[at] }
+  }
+
+  if changes.last() is some(last) {
+    kept_characters_are_moved(
+      chars,
+      changes[..changes.size - 1],
+      start,
+      if last.is_chosen { last.span.start } else { end },
+    )
+  }
+}
+
 // Returns where each chosen change is in the text, before the cleaning and after it.
-pub fn Proposal.shifts(self) -> List<Shift> {
+pub fn Proposal.shifts(self) -> Shifts {
+  claim every at: Int {
+    if is_kept(@changes, at) { counting.source_of(result.list, moved(@changes, at)) == at }
+  }
+
   var shifts = List<Shift>(), growth = 0
-  for change in @changes {
+  for done, change in @changes {
+    spec end = if done == 0 { 0 } else { @changes[done - 1].span.end }
+
+    invariant counting.are_in_order(shifts)
+    invariant every shift in shifts { shift.after.start <= end + growth }
+    invariant every at: Int {
+      to = moved(@changes[..done], at)
+      if is_kept(@changes[..done], at) {
+        counting.source_of(shifts, to) == at
+          and if at >= end { to == at + growth } else { to < end + growth }
+      }
+    }
+
     if not change.is_chosen { continue }
 
     start = change.span.start + growth
@@ -210,5 +265,5 @@ pub fn Proposal.shifts(self) -> List<Shift> {
     growth += change.replacement.size - change.span.size()
   }
 
-  shifts
+  Shifts.new(shifts)
 }

@@ -5,31 +5,95 @@ import ./lines { Lines, Position }
 // One change of a cleaning: the characters at `before` became those at `after`.
 pub data Shift { before: Span, after: Span }
 
-// Returns where the character at `at` was before the change, which is the last one to start by it.
-// One that was put in takes the place of the one that it replaced, or else of the next.
-fn Shift.source(self, at: Size) -> Size {
-  if at >= @after.end { return @before.end + (at - @after.end) }
-  @before.start + min(at - @after.start, max(@before.size() - 1, 0))
+// Where the character at `at` was before a cleaning. One that was put in takes the place of the one
+// that it replaced, or else of the next.
+pub spec fn source_of(shifts: [Shift], at: Int) -> Int {
+  Shift { before, after } = shifts.last() else return at
+  if at >= after.end { return before.end + at - after.end }
+  if at >= after.start {
+    return max(before.start, min(before.start + at - after.start, before.end - 1))
+  }
+
+  source_of(shifts[..shifts.size - 1], at)
 }
 
-// Returns where the character at `at` was before a cleaning, whose changes are in order.
-fn source(shifts: [Shift], at: Size) -> Size {
-  shift = shifts.get(shifts.partition_point(shift => shift.after.start <= at) - 1) else return at
-  shift.source(at)
+pub spec fn are_in_order(shifts: [Shift]) -> Bool {
+  every j, shift in shifts {
+    every i in 0..j { shifts[i].after.start <= shift.after.start }
+  }
+}
+
+// Changes that start after a character don't move it.
+proof fn later_shifts_are_ignored(shifts: [Shift], count: Int, at: Int) {
+  require 0 <= count <= shifts.size
+  require every i in count..shifts.size { at < shifts[i].after.start }
+  claim source_of(shifts, at) == source_of(shifts[..count], at)
+
+  if count < shifts.size {
+    later_shifts_are_ignored(shifts[..shifts.size - 1], count, at)
+  }
+}
+
+// The changes of one cleaning.
+pub type Shifts { pub readonly list: List<Shift> }
+  claim are_in_order(@list)
+
+pub fn Shifts.new(take list: List<Shift>) -> Shifts {
+  proved require are_in_order(list)
+  claim result.list == list
+
+  Shifts { list }
+}
+
+fn Shifts.source(self, at: Size) -> Size {
+  claim result == source_of(@list, at)
+
+  count = @list.partition_point(shift => shift.after.start <= at)
+  proof later_shifts_are_ignored(@list, count, at)
+  Shift { before, after } = @list.get(count - 1) else return at
+  if at >= after.end { return before.end + (at - after.end) }
+  before.start + min(at - after.start, max(before.size() - 1, 0))
+}
+
+// Where the character at `at` was before all of these cleanings.
+spec fn origin_of(cleanings: [Frozen<Shifts>], at: Int) -> Int {
+  last = cleanings.last() else return at
+  origin_of(cleanings[..cleanings.size - 1], source_of(last.list, at))
 }
 
 // The message's lines before it was cleaned, and each cleaning since. The undo history has a copy
 // for each step, so the large parts are shared.
-pub type Counting { lines: Frozen<Lines>, cleanings: List<Frozen<List<Shift>>> = [] }
+pub type Counting { lines: Frozen<Lines>, cleanings: List<Frozen<Shifts>> = [] }
 
-pub fn Counting.new(chars: [Char]) -> Counting { Counting { lines: Frozen.of(Lines.new(chars)) } }
+// The text before any cleaning.
+pub spec fn Counting.as_sent(self) -> [Char] { @lines.chars }
 
-pub fn Counting.add_cleaning(edit self, take shifts: List<Shift>) {
+// Where the character at `at` stands in that text.
+pub spec fn Counting.origin(self, at: Int) -> Int { origin_of(@cleanings, at) }
+
+pub fn Counting.new(chars: [Char]) -> Counting {
+  claim result.as_sent() == chars and every at: Int { result.origin(at) == at }
+
+  Counting { lines: Frozen.of(Lines.new(chars)) }
+}
+
+pub fn Counting.add_cleaning(edit self, shifts: Shifts) {
+  claim @as_sent() == (old self).as_sent()
+  claim every at: Int { @origin(at) == (old self).origin(source_of(shifts.list, at)) }
+
   @cleanings.push(Frozen.of(shifts))
 }
 
 pub fn Counting.position(self, at: Size) -> Position {
+  claim result.line == lines.line_of(@as_sent(), @origin(at))
+  claim result.column == lines.column_of(@as_sent(), @origin(at))
+
   var origin = at
-  for shifts in reverse @cleanings { origin = source(shifts.value, origin) }
+  for left, shifts in reverse @cleanings {
+    invariant origin_of(@cleanings[..left], origin) == @origin(at)
+
+    origin = shifts.value.source(origin)
+  }
+
   @lines.value.position(origin)
 }

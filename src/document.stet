@@ -1,6 +1,6 @@
 // Text that's being edited, with its caret, its selection and its undo history. It's a list of code
 // points and not of graphemes, so the caret stops on each one, however invisible it is.
-import ./counting { Counting, Shift }
+import ./counting { Counting, Shifts }
 
 // The characters from `start` up to, but not including, `end`.
 pub data Span { start: Size, end: Size } where start <= end
@@ -49,6 +49,41 @@ pub spec fn Document.as_opened(self) -> [Char] { rewound(@chars, @undos) }
 pub spec fn Document.undone(self) -> [Char] {
   step = @undos.last() else return @chars
   after_step(@chars, step)
+}
+
+// The counting after one undo.
+pub spec fn Document.undone_counting(self) -> Counting? {
+  step = @undos.last() else return @counting
+  step.counting
+}
+
+// The text in which lines and columns are counted, which is this one before it was cleaned.
+pub spec fn Document.as_sent(self) -> [Char] {
+  counting = @counting else return @chars
+  counting.as_sent()
+}
+
+// Where the character at `at` stands in that text.
+pub spec fn Document.origin(self, at: Int) -> Int {
+  counting = @counting else return at
+  counting.origin(at)
+}
+
+// Whether an edit by hand has left the right counting. A text that has changed is counted as it
+// stands, and one that hasn't as it was.
+pub spec fn is_recounted(before: Document, after: Document) -> Bool {
+  if after.chars == before.chars {
+    after.counting == before.counting
+  } else {
+    after.counting is none
+  }
+}
+
+// Whether each character has the position of the one that it comes from, going by `shifts`.
+pub spec fn is_shifted(before: Document, after: Document, shifts: Shifts) -> Bool {
+  after.as_sent() == before.as_sent() and every at: Int {
+    after.origin(at) == before.origin(counting.source_of(shifts.list, at))
+  }
 }
 
 pub fn Document.new(text: Str) -> Document {
@@ -113,7 +148,11 @@ fn Document.splice(edit self, span: Span, chars: [Char], take counting: Counting
 pub fn Document.replace_selection(edit self, chars: [Char]) {
   spec span = old @selection()
   claim @chars == (old @chars)[..span.start] + chars + (old @chars)[span.end..]
-  claim if @chars != old @chars { @undone() == old @chars }
+  claim if @chars != old @chars {
+    @undone() == old @chars and @undone_counting() == old @counting
+  }
+
+  claim is_recounted(old self, self)
 
   selection = @selection()
   if chars.is_empty() and selection.is_empty() { return }
@@ -125,16 +164,23 @@ pub fn Document.replace_selection(edit self, chars: [Char]) {
 }
 
 // Like `replace_selection`, but every character keeps its position. `shifts` says what has moved.
-pub fn Document.clean_selection(edit self, chars: [Char], shifts: [Shift]) {
-  var counting = @counting else Counting.new(@chars)
-  counting.add_cleaning(copy shifts)
-  reversal = @splice(@selection(), chars, counting)
+pub fn Document.clean_selection(edit self, chars: [Char], shifts: Shifts) {
+  spec span = old @selection()
+  claim @chars == (old @chars)[..span.start] + chars + (old @chars)[span.end..]
+  claim @undone() == old @chars and @undone_counting() == old @counting
+  claim is_shifted(old self, self, shifts)
+
+  var kept = @counting else Counting.new(@chars)
+  kept.add_cleaning(shifts)
+  reversal = @splice(@selection(), chars, kept)
   @undos.push(reversal)
   @redos.clear()
 }
 
 // Like `replace_selection`, but a word that's typed is undone as a whole.
 pub fn Document.type_char(edit self, char: Char) {
+  claim is_recounted(old self, self)
+
   if @is_typing {
     typed = @splice(@selection(), [char], none)
     word = @undos.pop() else panic("what's being typed has an undo step")
@@ -148,7 +194,11 @@ pub fn Document.type_char(edit self, char: Char) {
 
 // Deletes the selection, or else the one character before the caret.
 pub fn Document.delete_backward(edit self) {
-  claim if @chars != old @chars { @undone() == old @chars }
+  claim if @chars != old @chars {
+    @undone() == old @chars and @undone_counting() == old @counting
+  }
+
+  claim is_recounted(old self, self)
 
   if @selection().is_empty() { @step_left(selects: true) }
   @replace_selection([])
@@ -156,7 +206,11 @@ pub fn Document.delete_backward(edit self) {
 
 // Deletes the selection, or else the one character at the caret.
 pub fn Document.delete_forward(edit self) {
-  claim if @chars != old @chars { @undone() == old @chars }
+  claim if @chars != old @chars {
+    @undone() == old @chars and @undone_counting() == old @counting
+  }
+
+  claim is_recounted(old self, self)
 
   if @selection().is_empty() { @step_right(selects: true) }
   @replace_selection([])

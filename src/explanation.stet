@@ -11,11 +11,11 @@ import ./texts { Place, Texts }
 
 spec fn location(texts: Texts, field: Field, at: Int) -> [u8] {
   if field is :account { return "" }
-  chars = texts.pane(field).document.chars
+  document = texts.pane(field).document
   " (line "
-    + signed_decimal(lines.line_of(chars, at))
+    + signed_decimal(lines.line_of(document.as_sent(), document.origin(at)))
     + ", column "
-    + signed_decimal(lines.column_of(chars, at))
+    + signed_decimal(lines.column_of(document.as_sent(), document.origin(at)))
     + ")"
 }
 

@@ -66,8 +66,44 @@ spec fn has_reason(texts: Texts, finding: Finding) -> Bool {
     else return any at in place.span.start..place.span.end { is_odd(texts, place.field, at) }
 
   is_inside(texts, twin)
-    and texts.chars(place) != texts.chars(twin)
-    and lookalikes.appearance(texts.chars(place)) == lookalikes.appearance(texts.chars(twin))
+    and are_lookalikes(texts.chars(place), place.field, texts.chars(twin), twin.field)
+}
+
+// A name on the account can be read with the spaces at its ends, or without them.
+spec fn reading(name: [Char], field: Field, is_trimmed: Bool) -> [Char] {
+  if not (is_trimmed and field is :account) { return name }
+  core = padding.core(name)
+  name[core.start..core.end]
+}
+
+spec fn are_lookalikes(one: [Char], one_field: Field, other: [Char], other_field: Field) -> Bool {
+  opaque
+  any trims_one: Bool {
+    any trims_other: Bool {
+      (a, b) = (reading(one, one_field, trims_one), reading(other, other_field, trims_other))
+      lookalikes.appearance(a) == lookalikes.appearance(b) and (one != other or a != b)
+    }
+  }
+}
+
+// Whether `shown` is `place`, with or without the spaces at its ends.
+spec fn shows(texts: Texts, shown: Place, place: Place) -> Bool {
+  is_inside(texts, shown)
+    and is_inside(texts, place)
+    and reading(texts.chars(shown), shown.field, shown != place) == texts.chars(place)
+}
+
+proof fn padding_keeps_likeness(
+  texts: Texts,
+  one: Place,
+  other: Place,
+  shown: Place,
+  shown_other: Place,
+) {
+  require shows(texts, shown, one) and shows(texts, shown_other, other)
+  require lookalikes.appearance(texts.chars(one)) == lookalikes.appearance(texts.chars(other))
+  require texts.chars(one) != texts.chars(other) or texts.chars(shown) != texts.chars(shown_other)
+  claim are_lookalikes(texts.chars(shown), shown.field, texts.chars(shown_other), shown_other.field)
 }
 
 spec fn is_odd(texts: Texts, field: Field, at: Int) -> Bool {
@@ -169,6 +205,11 @@ fn Report.choose_twin(self, texts: Texts, group: [Place]) -> Place {
 // its ends. An invisible character among those could be lined up with one in the other spelling,
 // which would then go unexplained. So such a name is shown whole only in a finding of its own.
 fn as_shown(texts: Texts, place: Place) -> Place {
+  claim if is_inside(texts, place) { shows(texts, result, place) }
+  claim result.field == place.field
+    and result.span.start <= place.span.start
+    and place.span.end <= result.span.end
+
   line = texts.padded(place)
   if line == place { return place }
 
@@ -192,11 +233,11 @@ fn Report.add_group(edit self, texts: Texts, parts: Parts, group: [Place]) {
       continue
     }
 
-    @findings.push(Finding {
-      place: as_shown(texts, place),
-      twin: as_shown(texts, twin),
-      may_be_chance: choices.may_be_chance(texts, place, twin),
-    })
+    (shown, shown_twin) = (as_shown(texts, place), as_shown(texts, twin))
+    may_be_chance = choices.may_be_chance(texts, place, twin)
+    proof padding_keeps_likeness(texts, place, twin, shown, shown_twin)
+    prove has_reason(texts, Finding { place: shown, twin: shown_twin, may_be_chance })
+    @findings.push(Finding { place: shown, twin: shown_twin, may_be_chance })
 
     whole = Span { start: 0, end: place.span.size() }
     add_spots(edit @covered, place, whole)
@@ -220,6 +261,8 @@ fn Report.add_padded_names(edit self, texts: Texts, parts: Parts, group: [Place]
   claim if all_have_reasons(texts, old @findings) { all_have_reasons(texts, @findings) }
 
   for core in group {
+    invariant if all_have_reasons(texts, old @findings) { all_have_reasons(texts, @findings) }
+
     place = texts.padded(core)
     if place == core { continue }
 
@@ -232,6 +275,8 @@ fn Report.add_padded_names(edit self, texts: Texts, parts: Parts, group: [Place]
       )
     ) else return
 
+    proof padding_keeps_likeness(texts, core, twin, place, twin)
+    prove has_reason(texts, Finding { place, twin })
     @findings.push(Finding { place, twin })
     for difference in differences.between(texts.chars(place), texts.chars(twin)) {
       add_spots(edit @unmatched, place, difference.own)

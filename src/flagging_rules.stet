@@ -9,27 +9,31 @@ import ./oddities
 import ./words
 
 // Whether this character could be flagged in a word that keeps to one alphabet.
-spec fn is_suspect(chars: [Char], at: Int) -> Bool {
+spec fn is_suspect(field: Field, chars: [Char], spans: [Span], at: Int) -> Bool {
   chars.get(at) is some(char)
     and (hidden.is_hidden(char)
+      or (char == ' ' and field is :account)
       or lookalikes.is_styled(char)
-      or oddities.is_sign_among_ordinary(chars, at))
+      or oddities.is_sign_among_ordinary(chars, spans, at))
 }
 
 // Words that each keep to one alphabet, whichever it is, are listed only for looking like another
-// spelling, or for a hidden character, a styled letter or an imitation sign.
+// spelling, or for a hidden character, a styled letter, an imitation sign or a space on the
+// account.
 pub proof fn being_foreign_is_no_reason(app: App, finding: Finding) {
   spec chars = app.texts.pane(finding.place.field).document.chars
   spec span = finding.place.span
+  spec spans = words.words(chars)
 
   require app.report.findings.has(finding)
-  require every word in words.words(chars) {
+  require every word in spans {
     if word.start < span.end and span.start < word.end {
       not oddities.mixes_alphabets(chars[word.start..word.end])
     }
   }
 
-  claim finding.twin is not none or any at in span.start..span.end { is_suspect(chars, at) }
+  claim finding.twin is not none
+    or any at in span.start..span.end { is_suspect(finding.place.field, chars, spans, at) }
 }
 
 // A word that mixes alphabets always has a character in the list.

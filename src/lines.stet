@@ -26,8 +26,12 @@ spec fn are_starts(starts: [Int], chars: [Char], end: Int) -> Bool {
 }
 
 // Where each line of a text starts, so that finding a position doesn't take a pass over the text.
-pub type Lines { starts: List<Int>, pub readonly chars: ProofOnly<List<Char>> }
-  claim are_starts(@starts, @chars, @chars.size)
+pub type Lines {
+  starts: List<Int>,
+  pub readonly size: Size,
+  pub readonly chars: ProofOnly<List<Char>>,
+}
+  claim @size == @chars.size and are_starts(@starts, @chars, @chars.size)
 
 pub fn Lines.new(chars: [Char]) -> Lines {
   claim result.chars == chars
@@ -39,13 +43,12 @@ pub fn Lines.new(chars: [Char]) -> Lines {
     if char == '\n' { starts.push(at + 1) }
   }
 
-  Lines { starts, chars: proof_only(chars) }
+  Lines { starts, size: chars.size, chars: proof_only(chars) }
 }
 
 pub fn Lines.position(self, at: Size) -> Position {
-  claim if at <= @chars.size {
-    result.line == line_of(@chars, at) and result.column == column_of(@chars, at)
-  }
+  require at <= @size
+  claim result.line == line_of(@chars, at) and result.column == column_of(@chars, at)
 
   line = @starts.partition_point(start => start <= at)
   Position { line, column: at - @starts[line - 1] + 1 }

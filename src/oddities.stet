@@ -79,8 +79,20 @@ fn is_ordinary(char: Char) -> Bool { char is 'a'..='z' | 'A'..='Z' | '0'..='9' }
 
 // Whether the nearest character that cleaning leaves is ordinary, going from `at` by `step`.
 fn will_meet_ordinary(chars: [Char], found: [Oddity?], at: Size, step: Int) -> Bool {
+  require at < chars.size and (step == 1 or step == -1)
+  claim if result and all_have_reasons(chars, words.words(chars), found) {
+    leads_to_ordinary(chars, words.words(chars), at, step)
+  }
+
   var next = at + step
-  while found.get(next) is some(some(:hidden(kind))) and kind.plain.is_empty() { next += step }
+  while found.get(next) is some(some(:hidden(kind))) and kind.plain.is_empty() {
+    invariant if step > 0 { at < next } else { next < at }
+    invariant every between in 0..chars.size {
+      if min(at, next) < between < max(at, next) { found.get(between) is some(some(:hidden(_))) }
+    }
+
+    next += step
+  }
 
   char = chars.get(next) else return false
   oddity = found[next] else return is_ordinary(char)
@@ -91,6 +103,10 @@ fn will_meet_ordinary(chars: [Char], found: [Oddity?], at: Size, step: Int) -> B
 // Whether this passes for a sign such as - or /, inside a name, or will once the odd characters
 // beside it are cleaned. A curly apostrophe is left alone, since phones put one in every "don't".
 fn is_imitation_sign(chars: [Char], found: [Oddity?], at: Size) -> Bool {
+  claim if result and all_have_reasons(chars, words.words(chars), found) {
+    is_sign_among_ordinary(chars, words.words(chars), at)
+  }
+
   if at == 0 or at + 1 == chars.size or lookalikes.is_ascii(chars[at]) { return false }
 
   is_among_ordinary = is_ordinary(chars[at - 1]) and is_ordinary(chars[at + 1])
@@ -118,11 +134,31 @@ spec fn is_styled_among_ordinary(chars: [Char], spans: [Span], at: Int) -> Bool 
   }
 }
 
+// Whether it's one of those, or is in a word where cleaning may make it one.
+spec fn may_be_ordinary(chars: [Char], spans: [Span], at: Int) -> Bool {
+  chars.get(at) is some(char)
+    and (is_ordinary(char)
+      or is_in_mixed_word(chars, spans, at)
+      or is_styled_among_ordinary(chars, spans, at))
+}
+
+// Whether there's such a character from `at` in the direction of `step`, past hidden ones at most.
+spec fn leads_to_ordinary(chars: [Char], spans: [Span], at: Int, step: Int) -> Bool {
+  opaque
+  any next in 0..chars.size {
+    (if step > 0 { at < next } else { next < at })
+      and may_be_ordinary(chars, spans, next)
+      and every between in 0..chars.size {
+        if min(at, next) < between < max(at, next) { hidden.is_hidden(chars[between]) }
+      }
+  }
+}
+
 // Whether it passes for a sign, and is between two of those.
-pub spec fn is_sign_among_ordinary(chars: [Char], at: Int) -> Bool {
+pub spec fn is_sign_among_ordinary(chars: [Char], spans: [Span], at: Int) -> Bool {
   0 < at < chars.size - 1
-    and is_ordinary(chars[at - 1])
-    and is_ordinary(chars[at + 1])
+    and leads_to_ordinary(chars, spans, at, -1)
+    and leads_to_ordinary(chars, spans, at, 1)
     and not lookalikes.is_ascii(chars[at])
     and lookalikes.plain(chars[at]).char_list() is ['.' | '-' | '_' | '@' | '+' | '/' | ':']
 }
@@ -135,8 +171,12 @@ pub spec fn has_reason(chars: [Char], spans: [Span], at: Int, oddity: Oddity?) -
     some(:stray(_)) => is_in_mixed_word(chars, spans, at)
     some(:padding) => false
     some(:imitation) =>
-      is_styled_among_ordinary(chars, spans, at) or is_sign_among_ordinary(chars, at)
+      is_styled_among_ordinary(chars, spans, at) or is_sign_among_ordinary(chars, spans, at)
   }
+}
+
+spec fn all_have_reasons(chars: [Char], spans: [Span], found: [Oddity?]) -> Bool {
+  every at, oddity in found { has_reason(chars, spans, at, oddity) }
 }
 
 // Whether the word at `span` has something flagged, if it mixes alphabets.
@@ -200,9 +240,20 @@ pub fn find(chars: [Char]) -> List<Oddity?> {
   found
 }
 
-// Like `find`, for a text that has a name on each line.
-pub fn find_in_names(chars: [Char]) -> List<Oddity?> {
+// Like `find`, but if each line of the text is a name, a space at an end of one is odd too.
+pub fn find_in(chars: [Char], holds_names: Bool) -> List<Oddity?> {
+  claim result.size == chars.size
+  claim every at, oddity in result {
+    has_reason(chars, words.words(chars), at, oddity)
+      or (holds_names and oddity == :padding and padding.is_space(chars[at]))
+  }
+
+  claim every span in words.words(chars) { is_flagged_if_mixed(chars, result, span) }
+  claim every at, oddity in find(chars) { oddity is none or result[at] is not none }
+
   var found = find(chars)
+  if not holds_names { return found }
+
   for name in padding.padded_names(chars) {
     core = padding.core(chars[name.start..name.end])
     for at in name.start..name.end {

@@ -1,5 +1,5 @@
 // A document in a box on the screen: its rows, how far it's scrolled, and what editing keys do.
-import ./counting { Shift }
+import ./counting { Shifts }
 import ./document { Document, Span }
 import ./layout
 import ./lines { Lines, Position }
@@ -22,7 +22,7 @@ pub type Motion =
 pub type Edit =
   | type_char(Char)
   | insert(List<Char>)
-  | clean(List<Char>, List<Shift>)
+  | clean(List<Char>, Shifts)
   | backspace
   | delete
   | undo
@@ -42,22 +42,18 @@ pub type Pane {
   // No edit leaves the positions or the oddities out of date.
   claim @lines.chars == @document.chars
   claim @oddities.size == @document.chars.size
-  claim @oddities == find_oddities(@document.chars, @holds_names)
+  claim @oddities == oddities.find_in(@document.chars, @holds_names)
   claim every method { @document.as_opened() == (old @document).as_opened() }
 
 // The width until the pane is first drawn.
 const default_columns = 80
-
-fn find_oddities(chars: [Char], holds_names: Bool) -> List<Oddity?> {
-  if holds_names { oddities.find_in_names(chars) } else { oddities.find(chars) }
-}
 
 pub fn Pane.new(text: Str, holds_names: Bool = false) -> Pane {
   document = Document.new(text)
   rows = layout.wrap(document.chars, default_columns)
   Pane {
     holds_names,
-    oddities: find_oddities(document.chars, holds_names),
+    oddities: oddities.find_in(document.chars, holds_names),
     lines: Lines.new(document.chars),
     rows,
     document,
@@ -81,6 +77,9 @@ pub fn Pane.fit(edit self, columns: Size, height: Size) {
 
 // Returns the line and column that are given for the character at `at`.
 pub fn Pane.position(self, at: Size) -> Position {
+  claim result.line == lines.line_of(@document.as_sent(), @document.origin(at))
+  claim result.column == lines.column_of(@document.as_sent(), @document.origin(at))
+
   if @document.counting is some(counting) { counting.position(at) } else { @lines.position(at) }
 }
 
@@ -173,10 +172,21 @@ pub fn Pane.add(edit self, chars: [Char]) {
 }
 
 pub fn Pane.change(edit self, change: Edit) {
-  claim if change is :undo { @document.chars == (old @document).undone() }
-  claim if change is :insert(_) | :backspace | :delete and @document.chars != old @document.chars {
-    @document.undone() == old @document.chars
+  spec before = old @document
+  claim if change is :undo {
+    @document.chars == before.undone() and @document.counting == before.undone_counting()
   }
+
+  claim if change is :insert(_) | :clean(_, _) | :backspace | :delete
+      and @document.chars != before.chars {
+    @document.undone() == before.chars and @document.undone_counting() == before.counting
+  }
+
+  claim if change is :type_char(_) | :insert(_) | :backspace | :delete {
+    document.is_recounted(before, @document)
+  }
+
+  claim if change is :clean(_, shifts) { document.is_shifted(before, @document, shifts) }
 
   match change {
     :type_char(char) => @document.type_char(char)
@@ -188,7 +198,7 @@ pub fn Pane.change(edit self, change: Edit) {
     :redo => @document.redo()
   }
 
-  @oddities = find_oddities(@document.chars, @holds_names)
+  @oddities = oddities.find_in(@document.chars, @holds_names)
   @lines = Lines.new(@document.chars)
   @rows = layout.wrap(@document.chars, @columns)
   @goal_column = none

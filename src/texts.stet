@@ -46,6 +46,14 @@ pub fn Texts.unpadded(self, place: Place) -> Place {
 
 // Returns a name on the account with the spaces at its ends, and any other place as it is.
 pub fn Texts.padded(self, place: Place) -> Place {
+  claim result == place
+    or (result.field is :account
+      and result.span.end <= @account.document.chars.size
+      and @unpadded(result) == place)
+  claim result.field == place.field
+    and result.span.start <= place.span.start
+    and place.span.end <= result.span.end
+
   if place.field != :account { return place }
 
   span = padding.line_around(@account.document.chars, place.span) else return place
@@ -55,11 +63,10 @@ pub fn Texts.padded(self, place: Place) -> Place {
 
 // Returns the position of the character that's `offset` into the place.
 pub fn Texts.position(self, place: Place, offset: Size = 0) -> Position {
-  spec chars = @pane(place.field).document.chars
-  spec at = place.span.start + offset
-  claim if at <= chars.size {
-    result.line == lines.line_of(chars, at) and result.column == lines.column_of(chars, at)
-  }
+  spec document = @pane(place.field).document
+  spec origin = document.origin(place.span.start + offset)
+  claim result.line == lines.line_of(document.as_sent(), origin)
+  claim result.column == lines.column_of(document.as_sent(), origin)
 
   @pane(place.field).position(place.span.start + offset)
 }
