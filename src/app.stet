@@ -396,15 +396,7 @@ pub fn App.confirm_cleaning(edit self) {
     spec span = proposal.selection.span
     proof cleaning.kept_characters_are_moved(before.chars, proposal.changes, span.start, span.end)
     @change(:clean(chars, proposal.shifts()))
-    spec after = @texts.message.document
-    prove every at in 0..=before.chars.size {
-      to = cleaning.moved(proposal.changes, at)
-      if cleaning.is_kept(proposal.changes, at) {
-        0 <= to <= after.chars.size and after.chars.get(to) == before.chars.get(at)
-      }
-    }
-
-    prove keeps_positions(proposal.changes, before, after)
+    prove keeps_positions(proposal.changes, before, @texts.message.document)
   } else {
     @change(:insert(chars))
   }

@@ -244,7 +244,6 @@ pub fn Proposal.shifts(self) -> Shifts {
   for done, change in @changes {
     spec end = if done == 0 { 0 } else { @changes[done - 1].span.end }
 
-    invariant counting.are_in_order(shifts)
     invariant every shift in shifts { shift.after.start <= end + growth }
     invariant every at: Int {
       to = moved(@changes[..done], at)

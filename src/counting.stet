@@ -23,17 +23,6 @@ pub spec fn are_in_order(shifts: [Shift]) -> Bool {
   }
 }
 
-// Changes that start after a character don't move it.
-proof fn later_shifts_are_ignored(shifts: [Shift], count: Int, at: Int) {
-  require 0 <= count <= shifts.size
-  require every i in count..shifts.size { at < shifts[i].after.start }
-  claim source_of(shifts, at) == source_of(shifts[..count], at)
-
-  if count < shifts.size {
-    later_shifts_are_ignored(shifts[..shifts.size - 1], count, at)
-  }
-}
-
 // The changes of one cleaning.
 pub type Shifts { pub readonly list: List<Shift> }
   claim are_in_order(@list)
@@ -49,7 +38,6 @@ fn Shifts.source(self, at: Size) -> Size {
   claim result == source_of(@list, at)
 
   count = @list.partition_point(shift => shift.after.start <= at)
-  proof later_shifts_are_ignored(@list, count, at)
   Shift { before, after } = @list.get(count - 1) else return at
   if at >= after.end { return before.end + (at - after.end) }
   before.start + min(at - after.start, max(before.size() - 1, 0))

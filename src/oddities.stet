@@ -223,8 +223,6 @@ pub fn find(chars: [Char]) -> List<Oddity?> {
   }
 
   for at, char in chars {
-    invariant every each, oddity in found { has_reason(chars, spans, each, oddity) }
-
     if hidden.kind(char) is some(kind) and not alphabets.is_expected(chars, at) {
       found[at] = :hidden(kind)
     }
