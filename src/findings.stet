@@ -192,7 +192,7 @@ fn by_appearance(texts: Texts, split: fn([Char]) -> List<Span>) -> List<List<Pla
 }
 
 // Returns the place that the rest of a group is compared with. That's the spelling on the account
-// if there is one, and otherwise the plainest, so a padded one isn't gone through again and again.
+// if there is one, and otherwise the plainest, so a bloated one isn't gone through again and again.
 fn Report.choose_twin(self, texts: Texts, group: [Place]) -> Place {
   claim group.has(result)
 
