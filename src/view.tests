@@ -396,6 +396,17 @@ test "one explanation has both a stray letter in the message and a space on the 
   ]
 }
 
+test "the dialog leaves short Russian words out, and doesn't tick a longer one" {
+  greeting = "Здравствуйте, а что со счётом? Мой адрес"
+  var desk = Desk.new("{greeting} a.smith@p\u{430}y.co", "a.smith@pay.co")
+  screen = desk.press(select_all + clean).text()
+  expect screen.contains("[x] 1:51 U+0430") and desk.app.proposal?.changes.size == 1
+
+  (ending, mark) = each(("", "[ ]"), (".com", "[x]"))
+  desk = Desk.new("I wrote \u{430}\u{440}\u{440}\u{4cf}\u{435}{ending} there", "apple.com")
+  expect desk.press(select_all + clean).text().count(mark) == 5
+}
+
 test "a fake dot beside another odd character is explained and cleaned with it" {
   (message, cited) = each(
     ("sho\u{440}\u{2024}com", ["column 4) is U+0440", "column 5) is U+2024"]),
