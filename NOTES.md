@@ -1,12 +1,13 @@
 # Notes
 
 ## Open questions about the spec
-- Should a styled letter be flagged in a word whose only ordinary letters will come from cleaning,
-  as in "ｓｈоｐ" with a Cyrillic о? Here it's flagged only once the о is cleaned, and so is a fake dot
-  beside it. The ticket that mended this for signs didn't name styled letters.
-- Should an odd part of a name be set against a short foreign word? Here it is, since that word is
-  whole. So with nothing on file, "со pay.cо" compares the mixed "cо" with the Russian "со", and
-  cleaning offers the Russian spelling, unticked, and not the Latin one.
+- Does "an odd part of a name is never set against a short word" cover a short word that's Latin, or
+  on the account? Here it does. So with "мой.ру" on file, the mixed "рy" of "твой.рy" is only odd,
+  and cleaning makes it Latin.
+- Does a sign that's the name's own join it to a further word? Here it does, so "bob@ann" is longer
+  than "@ann", unless that word's alphabet has no spaces, as with "サーバー" in "サーバーです".
+- Which kind of difference is a missing end sign, as in "ann" for "@ann"? The ticket lists none for
+  it. Here it's called a slip.
 
 ## Rules that must always hold
 1. Nothing is cleaned or replaced unless I choose it, and cleaning touches only what I selected.
@@ -21,6 +22,10 @@
 8. Ctrl-K and then Enter never changes anything but the ticked characters.
 9. However much I've cleaned, and in whatever order, each line and column that I send for one of the
    customer's characters is where it stands in her message.
+10. A name is called the same just when the customer sent it whole, and character for character as
+    it's on file, however much I've cleaned her message.
+11. A paragraph of the check gives the exact position and code of every character that differs.
+12. The check changes nothing but the reply, and only adds the ticked rows to that.
 
 ## Other rules
 - A wholly foreign word is listed if it looks like a whole other word, since the reason is the
@@ -45,6 +50,8 @@
 - A styled letter, such as ｐ or ﬁ, is flagged in a word that has ordinary letters or digits, and a
   lookalike dash, dot or slash is flagged between two of them, or if it would be once the odd
   characters beside it were cleaned. A curly apostrophe isn't flagged.
+- A styled letter whose word gets its only ordinary letters from cleaning, as in "ｓｈоｐ" with a
+  Cyrillic о, is flagged only after that cleaning, and so is a fake dot beside it.
 - An accent that's a character of its own is drawn on a dotted circle, and a space at the end of a
   line as a dot. A mark of its letter's own script shares that letter's cell, unless it's a repeat,
   comes after four others or has no shape. The cell is colored or selected if any of it is.
@@ -66,6 +73,8 @@
   two letters, where a digit counts as a letter and an accent doesn't.
 - A short word isn't listed or cleaned for looking like a mere part of a name. It still is for
   looking like a whole one, so "pay.со or co" has a finding, and "pay.co or со" has none.
+- An odd part of a name is never set against a short word. It's set against the best lookalike that
+  isn't short, or else it's just odd.
 - A group is compared with its spelling on the account, or else with the one that has the fewest
   odd characters.
 - A word isn't listed by itself if a longer finding already shows it to differ from that one's twin.
@@ -86,6 +95,21 @@
   still listed if it looks like another name there.
 - The explanation of a cleaning stays on offer until the agent goes to a finding, edits the message
   or the account, or cleans again.
+- The check lists each line of the account on which something can be seen, a repeated one once. It
+  judges the account as it stands, and the message as it was before any cleaning.
+- A spelling is on one line, and begins and ends where a name can. It takes in invisible characters
+  at its ends, but never a space, and a sign only if the name has it there. No single dot, hyphen,
+  underscore or @, or lookalike of one, joins it to a further word.
+- Where two spellings of a name overlap, the earlier verdict wins, then the longer, then the first.
+  If the winner is the same as another name, neither is listed.
+- A row is about the first place where its spelling occurs, and so is its paragraph.
+- Any paragraph but that for "same" opens with each kind of difference that's there, and no codes.
+  Only one for "looks alike" says that the two look alike. It ends by asking her to type the name by
+  hand, or by saying that ours needs correcting if it has an odd character.
+- A close spelling is explained without a slip if it can be, and then by the fewest characters. The
+  opening speaks of capitals only if a capital stands for a small letter or the reverse, so 0 for o
+  is just a lookalike. So is a special space for an ordinary one.
+- Enter closes the check, and goes to the reply if it added anything.
 - An existing reply file is opened as a draft. It can't be the message's file, a pipe or a device.
 - A reply that's printed has its control characters spelled out as codes. One that's saved or copied
   is exact.
