@@ -78,6 +78,22 @@ test "whole names are compared, however short" {
   expect found(short, each("co", "@co", "pay.co\nco")) == ["{short} ~ co"]
 }
 
+test "an odd part of a name is never set against a short word" {
+  odd = "pay.c\u{43e}"
+  word = each("\u{441}\u{43e}", "co", "shop.co")
+  expect found("{word} {odd}") == [odd] and found(odd, word) == [odd]
+}
+
+test "a short name is still compared in a sentence that has no spaces" {
+  expect found("私は山\u{200b}口です", "山口") == ["山\u{200b}口 ~ 山口"]
+  expect found("名前は1a&\u{a0}+です", "1a& +") == ["1a&\u{a0}+ ~ 1a& +"]
+  expect found("名前はa\u{430}ーです", "aaー") == ["a\u{430}ー ~ aaー"]
+}
+
+test "two odd parts are still set against each other beside a short word" {
+  expect found("co pay.c\u{43e} shop.\u{441}o").has("\u{441}o ~ c\u{43e}")
+}
+
 test "a part of a name doesn't hide that a short word and a whole one look alike" {
   expect found("rnm", "x.rnm\nmm") == ["rnm ~ mm"]
   expect found("avv", "\u{430}\u{51d} avv") == ["\u{430}\u{51d} ~ avv"]

@@ -22,12 +22,22 @@ fn is_short_word(texts: Texts, place: Place) -> Bool {
 }
 
 // `whole` is `best` unless that's a mere part, and then it's the whole name that can best stand in.
-pub data Twins { best: Place, whole: Place? }
+// In the same way, `long` is `best` unless that's a short word.
+pub data Twins { best: Place, whole: Place?, long: Place? }
+
+fn best_long(texts: Texts, group: [Place], best: Place) -> Place? {
+  if not is_short_word(texts, best) { return best }
+
+  longs = group.filter(place => not is_short_word(texts, place))
+  longs.min_by(place => (place.field != :account, plainness(texts, place)))
+}
 
 pub fn Twins.new(texts: Texts, parts: Parts, group: [Place], best: Place) -> Twins {
   claim result.best == best and (result.whole is not some(name) or name == best or group.has(name))
+  claim result.long is not some(word) or word == best or group.has(word)
 
-  if not parts.has(texts, best) { return Twins { best, whole: best } }
+  long = best_long(texts, group, best)
+  if not parts.has(texts, best) { return Twins { best, whole: best, long } }
 
   wholes = group.filter(place => not parts.has(texts, place))
   whole = wholes.min_by(
@@ -37,7 +47,7 @@ pub fn Twins.new(texts: Texts, parts: Parts, group: [Place], best: Place) -> Twi
       plainness(texts, place),
     )
   )
-  Twins { best, whole }
+  Twins { best, whole, long }
 }
 
 // Whether a short word that's a part of a name is listed for looking like this whole name.
@@ -56,7 +66,9 @@ fn Twins.lists_part(self, texts: Texts, part: Place, name: Place) -> Bool {
 
 // Returns what one place of the group is set against, if anything.
 pub fn Twins.choose(self, texts: Texts, parts: Parts, place: Place) -> Place? {
-  claim result is none or result == @best or result == @whole
+  claim result is none or result == @best or result == @whole or result == @long
+
+  if texts.has_oddity(place) and parts.has_word(texts, place) { return @long }
 
   is_short = is_short_word(texts, place)
   name = @whole else return if is_short { none } else { @best }

@@ -407,6 +407,13 @@ test "the dialog leaves short Russian words out, and doesn't tick a longer one" 
   expect desk.press(select_all + clean).text().count(mark) == 5
 }
 
+test "an odd part of a name is made Latin, though a Russian word looks like it" {
+  var desk = Desk.new("\u{441}\u{43e} pay.c\u{43e}")
+  expect desk.app.report.findings.size == 1 and desk.cites("(line 1, column 9) is U+043E")
+  desk.press("{select_all}{clean}\r")
+  expect desk.text(:message) == "\u{441}\u{43e} pay.co"
+}
+
 test "a fake dot beside another odd character is explained and cleaned with it" {
   (message, cited) = each(
     ("sho\u{440}\u{2024}com", ["column 4) is U+0440", "column 5) is U+2024"]),
