@@ -1,3 +1,5 @@
+import ./padding
+
 fn explained(message: Str, account: Str = "") -> List<Text> {
   texts = Texts.new(message, account)
   findings.inspect(texts).findings
@@ -170,8 +172,11 @@ test "all that's said is true, and every differing or odd character is cited" (
     if names is [own, other] {
       expect own.uncited() == other.uncited()
 
-      // What's as a plain name on the account has it is right, however odd it looks.
-      if other.field is :account and oddities.find(other.name).all(oddity => oddity is none) {
+      // What's as a plain name on the account has it is right, however odd it looks. A space at an
+      // end doesn't make the rest of that name odd.
+      core = padding.core(other.name)
+      unpadded = other.name[core.start..core.end]
+      if other.field is :account and oddities.find(unpadded).all(oddity => oddity is none) {
         for at, char in own.name {
           if own.position is some((line, column)) {
             positions.push((line, column + at))
@@ -307,6 +312,12 @@ test "a padded name is explained with no lookalike too" {
     "- Character 1 is U+0009, tab, which looks like an ordinary space, at an end of the name.",
     "- Character 10 is U+0020, space, at an end of the name.",
   ]
+}
+
+test "a letter that's as the account has it isn't blamed, though that name ends in a special space" {
+  rows = explained("\u{430}a", "\u{430}\u{430}\u{a0}")
+  expect rows.any(row => row.contains("column 2) is U+0061"))
+  expect not rows.any(row => row.contains("column 1) is"))
 }
 
 test "a hidden character in the message is explained, though the account has it beyond a space" {
