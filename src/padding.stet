@@ -23,14 +23,16 @@ pub fn core(name: [Char]) -> Span {
   }
 }
 
-// Returns each line of the account that has a name with a space at an end.
-pub fn padded_names(account: [Char]) -> List<Span> {
+pub fn is_padded(name: [Char]) -> Bool { core(name).size() < name.size }
+
+// Returns each line of the account on which something can be seen.
+pub fn names(account: [Char]) -> List<Span> {
   claim every name in result { name.end <= account.size }
 
   var found = List<Span>(), start = 0
   while start < account.size {
     size = account[start..].find_where(ends_line) else (account.size - start)
-    if core(account[start..start + size]).size() < size {
+    if not account[start..start + size].all(is_unseen) {
       found.push(Span { start, end: start + size })
     }
 
@@ -38,6 +40,13 @@ pub fn padded_names(account: [Char]) -> List<Span> {
   }
 
   found
+}
+
+// Returns each of those that has a space at an end.
+pub fn padded_names(account: [Char]) -> List<Span> {
+  claim every name in result { name.end <= account.size }
+
+  names(account).filter(name => is_padded(account[name.start..name.end]))
 }
 
 // Returns the line that `span` is on, if nothing else on that line can be seen.

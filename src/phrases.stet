@@ -7,9 +7,9 @@ import ./hidden
 import ./lookalikes { appearance }
 import ./words
 
-fn is_invisible(char: Char) -> Bool { hidden.kind(char) == :invisible }
+pub fn is_invisible(char: Char) -> Bool { hidden.kind(char) == :invisible }
 
-fn is_unspaced(char: Char) -> Bool {
+pub fn is_unspaced(char: Char) -> Bool {
   alphabets.alphabet(char) is some(script) and alphabets.is_unspaced(script)
 }
 
@@ -25,7 +25,7 @@ fn are_joined(before: Char, after: Char) -> Bool {
 
 // Returns what names are made of: each word, sign and space, and each letter of an alphabet that
 // has no spaces. Only invisible characters lie between them.
-fn pieces(chars: [Char]) -> List<Span> {
+pub fn pieces(chars: [Char]) -> List<Span> {
   var found = List<Span>()
   for at, char in chars {
     if is_invisible(char) { continue }
@@ -46,7 +46,7 @@ fn is_in_spaced_word(chars: [Char], at: Int) -> Bool {
 
 // Adds the invisible characters that touch the span, unless they belong to an emoji or a word
 // that's next to it.
-fn widened(chars: [Char], span: Span) -> Span {
+pub fn widened(chars: [Char], span: Span) -> Span {
   var start = span.start, end = span.end
   while start > 0
       and is_invisible(chars[start - 1])

@@ -1,0 +1,62 @@
+// Returns each spelling after its verdict.
+fn found(message: Str, name: Str) -> List<Text> {
+  chars = message.char_list()
+  Message.new(chars).find(name.char_list()).map(each => {
+    "{each.verdict.name} {Text.from_chars(chars[each.span.start..each.span.end])}"
+  })
+}
+
+test "a name is the same if nothing joins it to a further word" {
+  message = each(
+    "shop.com",
+    "https://shop.com/cart",
+    "(shop.com).",
+    "shop.com... or",
+    "shop.com's",
+    "a+shop.com",
+    "@shop.com",
+    "❤\u{fe0f}shop.com\r\n",
+    "名前はshop.comです",
+  )
+  expect found(message, "shop.com") == ["same shop.com"]
+}
+
+test "a name is the same with its own signs and invisible characters" {
+  name = each("@ann", "Acme Inc.", "---", "サーバー", "shop\u{200b}", "\u{600}\u{661}\u{662}")
+  expect found("It's {name}, see", name) == ["same {name}"]
+  expect found("私のサーバーです", "サーバー") == ["same サーバー"]
+}
+
+test "a spelling takes in the invisible characters at its ends" {
+  spelling = each("shop.com\u{200b}", "\u{feff}shop.com", "sh\u{43e}p\u{2024}corn")
+  expect found("{spelling} now", "shop.com") == ["alike {spelling}"]
+}
+
+test "a name with a space at an end is never the same" {
+  expect found(" shop.com is mine", each("shop.com ", " shop.com")) == ["alike shop.com"]
+}
+
+test "all that's joined to a name or its lookalike is one longer spelling" {
+  spelling = each(
+    "www.shop.com",
+    "ann.lee@shop.com",
+    "my-sh\u{43e}p.com",
+    "a_shop.com\u{2013}b.c",
+    "shop.com\u{200b}.\u{200b}au\u{200b}",
+    "shop.com.shop.com",
+    "例え.shop.com",
+  )
+  expect found("See {spelling}.", "shop.com") == ["longer {spelling}"]
+  expect found("bob@ann", "@ann") == ["longer bob@ann"]
+}
+
+test "a name isn't found inside a word, or across lines" {
+  expect found("workshop.com shop.company", "shop.com").is_empty()
+  expect found("Ann\nLee", "Ann Lee").is_empty()
+}
+
+test "of two that overlap, the earlier verdict wins, then the longer, then the first" {
+  expect found("\u{430} a a", "a a") == ["same a a"]
+  expect found("\u{430} a \u{430}\u{200b}", "a a") == ["alike a \u{430}\u{200b}"]
+  expect found("\u{430} a \u{430}", "a a") == ["alike \u{430} a"]
+}
