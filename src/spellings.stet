@@ -1,29 +1,49 @@
 // Finds the spellings of one of the account's names in the message, and gives each its verdict.
+import ./closeness { Pattern, Reader }
 import ./document { Span }
+import ./letters { Looks }
 import ./lookalikes
 import ./padding
 import ./pieces { Piece }
+import ./words
 
 // A spelling gets the first of these that fits.
 pub table Verdict | title: Str {
   same            | "same"
   alike           | "looks alike"
+  close           | "close"
   longer          | "longer"
 }
 
 // `inner` is the part that stands for the name, which is all of it unless it's longer.
 pub data Spelling { span: Span, inner: Span, verdict: Verdict }
 
-// What's worked out once for all the names. Piece n's appearance begins at `look_starts[n]`.
-pub type Message { chars: [Char], pieces: List<Piece>, looks: List<u8>, look_starts: List<Size> }
+// What's worked out once for all the names.
+pub type Message {
+  chars: [Char],
+  pieces: List<Piece>,
+  looks: List<u8> = [],             // The appearance of the whole message.
+  look_starts: List<Size> = [0],    // Where each piece begins in that.
+  alphabet: List<Looks> = [],       // Each different letter.
+  letters: List<Size> = [],         // The message's letters, as places in the alphabet.
+  letter_starts: List<Size> = [0],  // Where each piece begins in those.
+}
 
 pub fn Message.new(chars: [Char]) -> Message {
-  var message = Message { chars, pieces: pieces.split(chars), looks: [], look_starts: [0] }
+  var message = Message { chars, pieces: pieces.split(chars) }, places = Map<Char, Size>()
   for piece in message.pieces {
-    message.looks.extend(lookalikes.appearance(chars[piece.span.start..piece.span.end]))
+    written = chars[piece.span.start..piece.span.end]
+    message.looks.extend(lookalikes.appearance(written))
     message.look_starts.push(message.looks.size)
+    for letter in letters.split(written) {
+      next_free = places.size
+      message.letters.push(places.get_or_insert(written[letter.start], next_free))
+    }
+
+    message.letter_starts.push(message.letters.size)
   }
 
+  message.alphabet = places.map((letter, _) => letters.looks(letter))
   message
 }
 
@@ -39,23 +59,74 @@ fn Message.look_ends(self, first: Size, look: [u8]) -> Size? {
   first + try @look_starts[first + 1..].first_items(look.size).find(end)
 }
 
+fn unpadded(name: [Char]) -> [Char] {
+  core = padding.core(name)
+  name[core.start..core.end]
+}
+
 // Returns each spelling that is the name, looks like it, or joins more to either.
 fn Message.likenesses(self, name: [Char]) -> List<Spelling> {
-  core = padding.core(name)
-  look = lookalikes.appearance(name[core.start..core.end])
+  (look, is_padded) = (lookalikes.appearance(unpadded(name)), padding.is_padded(name))
   var found = List<Spelling>(), last_longer: Span? = none
   for first, piece in @pieces {
     last = @look_ends(first, look) else continue
     inner = @span(first, last)
     (before, after) = (piece.joined_before, @pieces[last].joined_after)
     if before == 0 and after == 0 {
-      is_same = @chars[inner.start..inner.end] == name and core.size() == name.size
+      is_same = @chars[inner.start..inner.end] == name and not is_padded
       found.push(Spelling { span: inner, inner, verdict: if is_same { :same } else { :alike } })
     } else {
       // One long spelling may have the name in it many times.
       span = @span(first - before, last + after)
       if last_longer != span { found.push(Spelling { span, inner, verdict: :longer }) }
       last_longer = span
+    }
+  }
+
+  found
+}
+
+// Returns the appearance of the signs before a name's first word, and of those after its last.
+fn end_signs(name: [Char]) -> (Text, Text) {
+  start = name.find_where(words.is_spelling) else name.size
+  end = name.find_last_where(words.is_spelling).map(last => last + 1) else 0
+  (lookalikes.appearance(name[..start]), lookalikes.appearance(name[end..]))
+}
+
+// Whether the name has any signs that are at the ends of this stretch. `signs` are the name's.
+fn Message.has_own_signs(self, first: Size, last: Size, signs: (Text, Text)) -> Bool {
+  stretch = @pieces[first..last + 1]
+  start = first + (stretch.find_where(piece => piece.kind.is_written) else stretch.size)
+  end = first + (stretch.find_last_where(piece => piece.kind.is_written).map(at => at + 1) else 0)
+  signs.0.bytes.ends_with(@looks[@look_starts[first]..@look_starts[start]])
+    and signs.1.bytes.starts_with(@looks[@look_starts[end]..@look_starts[last + 1]])
+}
+
+// Returns each spelling that's close to the name, or better. `name` has no spaces at its ends.
+fn Message.near_misses(self, name: [Char]) -> List<Spelling> {
+  signs = end_signs(name)
+  var reader = Reader.new(Pattern.new(name), @alphabet), found = List<Spelling>()
+  for first, piece in @pieces {
+    if not piece.kind.can_be_end or piece.joined_before > 0 { continue }
+
+    var state: Size = closeness.ready
+    for last in first..@pieces.size {
+      end = @pieces[last]
+      if end.kind is :line_end { break }
+
+      for letter in @letters[@letter_starts[last]..@letter_starts[last + 1]] {
+        state = reader.read(state, letter)
+        if state == closeness.lost { break }
+      }
+
+      if state == closeness.lost { break }
+      if reader.is_close(state)
+          and end.kind.can_be_end
+          and end.joined_after == 0
+          and @has_own_signs(first, last, signs) {
+        span = @span(first, last)
+        found.push(Spelling { span, inner: span, verdict: :close })
+      }
     }
   }
 
@@ -82,5 +153,5 @@ fn winners(candidates: [Spelling], size: Size) -> List<Spelling> {
 
 // Returns the spellings of a name, in order.
 pub fn Message.find(self, name: [Char]) -> List<Spelling> {
-  winners(@likenesses(name), @chars.size)
+  winners(@likenesses(name) + @near_misses(unpadded(name)), @chars.size)
 }

@@ -60,3 +60,56 @@ test "of two that overlap, the earlier verdict wins, then the longer, then the f
   expect found("\u{430} a \u{430}\u{200b}", "a a") == ["alike a \u{430}\u{200b}"]
   expect found("\u{430} a \u{430}", "a a") == ["alike \u{430} a"]
 }
+
+test "capitals, accents and one slip leave a spelling close" {
+  spelling = each(
+    "MY-SHOP.COM",
+    "my-sh0p.com",
+    "my-shöp.com",
+    "my-sho\u{308}p.com",
+    "my\u{2014}shop.com",
+    "my-shop\u{200a}.com",
+    "myshop.com",
+    "my-shop,com",
+    "My-shöp.co",
+    "ym-shop.com",
+    "RNy-shop.cmo",
+    "y-shop.com",
+    "my-shop.comm",
+  )
+  expect found("Try {spelling}.", "my-shop.com") == ["close {spelling}"]
+  expect found("my-sohp.co", "my-shop.com").is_empty()
+}
+
+test "a capital may be a lookalike too, and the accent may be on file" {
+  apple = "\u{410}\u{440}\u{440}\u{4cf}\u{435}.com"
+  expect found(apple, "apple.com") == ["close {apple}"]
+  expect found("cafe", "Café") == ["close cafe"]
+}
+
+test "only a name of six characters may have a slip" {
+  expect found("IBM ibn", "ibm") == ["close IBM"]
+  expect found("annei", each("annie", "annie ", "annie\u{200b}", "annie\u{301}")).is_empty()
+  expect found("@annei", "@annie") == ["close @annei"]
+}
+
+test "two letters aren't close just because a third is close to both" {
+  expect found("\u{3bd}an", each("van", "Nan")).size == 1 and found("van", "nan").is_empty()
+}
+
+test "a spelling may lack the name's end signs, and has no others" {
+  expect found("ann, #ann or @Ann", "@ann") == ["close ann", "close ann", "close @Ann"]
+  expect found("Acme Inc, see", "Acme Inc.") == ["close Acme Inc"]
+  expect found("(shop.co).", "shop.com") == ["close shop.co"]
+}
+
+test "a slip doesn't reach across lines, and what's joined to a close spelling isn't listed" {
+  expect found("shop\ncom www.Shop.com", "shop.com").is_empty()
+}
+
+test "every character has a look" {
+  for number in 0..0x20000 {
+    char = Char.of(u32(number)) else continue
+    if letters.split([char]).size == 1 { expect letters.looks(char).all(look => look.size > 0) }
+  }
+}
