@@ -1,8 +1,8 @@
 // Compares the App with a slow model, in which each character carries its own line and column.
 import ./lines { Position }
 
-// `positions` has one more than `chars`, for the end of the text.
-data Tagged { chars: List<Char>, positions: List<Position> }
+// `positions` has one more than `chars`, for the end of the text. `sent` is the text uncleaned.
+data Tagged { chars: List<Char>, positions: List<Position>, sent: List<Char> }
 
 fn Tagged.new(chars: [Char]) -> Tagged {
   var positions: List<Position> = [Position { line: 1, column: 1 }]
@@ -17,7 +17,7 @@ fn Tagged.new(chars: [Char]) -> Tagged {
     )
   }
 
-  Tagged { chars: copy chars, positions }
+  Tagged { chars: copy chars, positions, sent: copy chars }
 }
 
 // What's put in has the position of what it replaced, or else of the next character.
@@ -138,7 +138,7 @@ fn App.tagged(self) -> Tagged {
     span: Span { start: at, end: at },
   }))
 
-  Tagged { chars, positions }
+  Tagged { chars, positions, sent: @texts.pane(@focus).document.uncleaned().char_list() }
 }
 
 test "however the message is cleaned, edited and undone, each character keeps its position" (

@@ -49,9 +49,14 @@ spec fn origin_of(cleanings: [Frozen<Shifts>], at: Int) -> Int {
   origin_of(cleanings[..cleanings.size - 1], source_of(last.list, at))
 }
 
-// The message's lines before it was cleaned, and each cleaning since. The undo history has a copy
-// for each step, so the large parts are shared.
-pub type Counting { lines: Frozen<Lines>, cleanings: List<Frozen<Shifts>> = [] }
+// The message and its lines before it was cleaned, and each cleaning since. The undo history has a
+// copy for each step, so the large parts are shared.
+pub type Counting {
+  pub readonly chars: Frozen<List<Char>>,
+  lines: Frozen<Lines>,
+  cleanings: List<Frozen<Shifts>> = [],
+}
+  claim @chars.value == @lines.chars
 
 // The text before any cleaning.
 pub spec fn Counting.as_sent(self) -> [Char] { @lines.chars }
@@ -62,7 +67,7 @@ pub spec fn Counting.origin(self, at: Int) -> Int { origin_of(@cleanings, at) }
 pub fn Counting.new(chars: [Char]) -> Counting {
   claim result.as_sent() == chars and every at: Int { result.origin(at) == at }
 
-  Counting { lines: Frozen.of(Lines.new(chars)) }
+  Counting { chars: Frozen.of(copy chars), lines: Frozen.of(Lines.new(chars)) }
 }
 
 pub fn Counting.add_cleaning(edit self, shifts: Shifts) {

@@ -94,6 +94,13 @@ pub fn Document.new(text: Str) -> Document {
 
 pub fn Document.text(self) -> Text { Text.from_chars(@chars) }
 
+// Returns the text as it was before any cleaning since the last other edit.
+pub fn Document.uncleaned(self) -> Text {
+  claim result.char_list() == @as_sent()
+
+  if @counting is some(kept) { Text.from_chars(kept.chars.value) } else { @text() }
+}
+
 pub fn Document.selection(self) -> Span {
   Span { start: min(@caret, @anchor), end: max(@caret, @anchor) }
 }
