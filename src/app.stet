@@ -1,4 +1,5 @@
 // The program's state and rules. This module knows nothing about keys or colors.
+import ./check { Check }
 import ./cleaning { Change, Proposal }
 import ./document { Document, Span }
 import ./explanation
@@ -13,7 +14,8 @@ pub type App {
   pub readonly report: Report,
   pub readonly current: Size = 0,  // The position of the finding that the agent is looking at.
   pub readonly proposal: Proposal? = none,  // The cleaning that's waiting for her answer.
-  pub highlighted: Size = 0,  // The position of the proposal's change that she's looking at.
+  pub readonly check: Check? = none,  // The verdicts that she's reading.
+  pub highlighted: Size = 0,  // The position of the change or the verdict that she's looking at.
   pub readonly refusal: Text? = none,  // Why there's nothing to clean, until she has read that.
 
   // Cleaning makes findings go away, so their explanation is kept until she turns to something
@@ -49,7 +51,9 @@ pub fn App.new(take texts: Texts) -> App {
 }
 
 // While a dialog is open, no key reaches the texts.
-pub fn App.has_dialog(self) -> Bool { @proposal is not none or @refusal is not none or @shows_help }
+pub fn App.has_dialog(self) -> Bool {
+  @proposal is not none or @refusal is not none or @check is not none or @shows_help
+}
 
 pub fn App.fit(edit self, field: Field, columns: Size, height: Size) {
   claim same_texts(@texts, old @texts)
@@ -404,3 +408,15 @@ pub fn App.confirm_cleaning(edit self) {
   @cleaned = cleaned
   @notice = "Made {count.with_noun("change", "changes")}. Ctrl-Z undoes that."
 }
+
+pub fn App.open_check(edit self) { (@check, @highlighted) = (Check.new(@texts), 0) }
+
+pub fn App.toggle_row(edit self) {
+  if edit @check is some(open) { open.toggle(@highlighted) }
+}
+
+pub fn App.tick_all_rows(edit self, is_ticked: Bool) {
+  if edit @check is some(open) { open.tick_all(is_ticked) }
+}
+
+pub fn App.close_check(edit self) { @check = none }

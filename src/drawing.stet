@@ -5,7 +5,9 @@ import ./document { Span }
 import ./field { Field }
 import ./hidden
 import ./layout
-import ./texts { Place }
+import ./oddities { Oddity }
+import ./pane { Pane }
+import ./texts { Place, Texts }
 
 pub const muted = Style { dim: true }
 
@@ -14,26 +16,49 @@ pub const hidden_style = Style { color: :magenta, bold: true }
 pub const stray_style = Style { color: :red, bold: true, underline: true }
 pub const differing_style = Style { color: :yellow, underline: true }
 
-fn style_at(app: App, field: Field, at: Size) -> Style {
-  pane = app.texts.pane(field)
-  oddity = if app.report.clears((field, at)) { none } else { pane.oddities[at] }
+// No screen has room for more of a name in a list.
+const max_listed_chars = 500
+
+fn style_of(char: Char, oddity: Oddity?, differs: Bool) -> Style {
   match oddity {
     some(:hidden(_) | :padding) => hidden_style
     some(:stray(_) | :imitation) => stray_style
-    none if app.report.differs_at((field, at)) => differing_style
-    none => if hidden.is_hidden(pane.document.chars[at]) { muted } else { Style {} }
+    none if differs => differing_style
+    none => if hidden.is_hidden(char) { muted } else { Style {} }
   }
 }
 
+pub fn shortened(place: Place) -> Place {
+  end = min(place.span.end, place.span.start + max_listed_chars)
+  Place { ..place, span: Span { ..place.span, end } }
+}
+
+const no_selection = Span { start: 0, end: 0 }
+
 // Returns a run for each character of a place, with those in `selection` in reverse video.
-pub fn runs(app: App, place: Place, selection: Span = Span { start: 0, end: 0 }) -> List<Run> {
+pub fn runs(app: App, place: Place, selection: Span = no_selection) -> List<Run> {
   pane = app.texts.pane(place.field)
+  styled_runs(pane, place.span, selection, at => {
+    oddity = if app.report.clears((place.field, at)) { none } else { pane.oddities[at] }
+    style_of(pane.document.chars[at], oddity, app.report.differs_at((place.field, at)))
+  })
+}
+
+// Like `runs`, for a name in a list that isn't about the findings.
+pub fn listed(texts: Texts, place: Place) -> List<Run> {
+  pane = texts.pane(place.field)
+  styled_runs(pane, shortened(place).span, no_selection, at => {
+    style_of(pane.document.chars[at], pane.oddities[at], differs: false)
+  })
+}
+
+fn styled_runs(pane: Pane, span: Span, selection: Span, style_at: fn(Size) -> Style) -> List<Run> {
   chars = pane.document.chars
   var drawn = List<Run>()
-  for at in place.span.start..place.span.end {
+  for at in span.start..span.end {
     is_padding = chars[at] == ' ' and pane.oddities[at] == :padding
     text = if is_padding { layout.space_dot } else { layout.glyph(chars, at) }
-    style = style_at(app, place.field, at)
+    style = style_at(at)
     is_selected = selection.start <= at < selection.end
 
     // A mark that takes no room has to be drawn together with its letter, in one style for both.

@@ -2,8 +2,8 @@
 import extra/term_ui as ui
 import extra/tui { Event, Run, Style }
 import ./app { App }
+import ./check_dialog
 import ./cleaning_dialog
-import ./document { Span }
 import ./drawing { muted }
 import ./field { Field }
 import ./help
@@ -17,8 +17,7 @@ const focused_border = Style { color: :cyan, bold: true }
 // The Account box grows with its text up to this height, and then scrolls.
 const max_account_rows = 3
 
-// No screen has room for more of a finding, or of its explanation.
-const max_listed_chars = 500
+// No screen has room for more of an explanation.
 const max_preview_bytes = 20_000
 
 // This runs again after every key, so it changes the text only inside a handler.
@@ -51,6 +50,7 @@ pub fn show(edit app: App) {
   commands(edit app)
   ui.key_help()
   cleaning_dialog.show(edit app)
+  check_dialog.show(edit app)
   if app.shows_help { help.show() }
 }
 
@@ -60,6 +60,7 @@ fn dismiss_dialog(edit app: App, event: Event) -> Bool {
   if event is not :key(:escape | :function(1), _) | :key(:char('c' | 'z'), :ctrl) { return false }
 
   app.cancel_cleaning()
+  app.close_check()
   app.shows_help = false
   true
 }
@@ -72,6 +73,7 @@ fn commands(edit app: App) {
   if ui.is_pressed(:char('p'), mods: :ctrl) { app.visit_finding(-1) }
   if ui.is_pressed(:char('k'), mods: :ctrl, help: "clean") { app.propose_cleaning() }
   if ui.is_pressed(:char('e'), mods: :ctrl, help: "explain") { app.insert_explanation() }
+  if ui.is_pressed(:char('r'), mods: :ctrl, help: "check") { app.open_check() }
   if ui.is_pressed(:char('q'), mods: :ctrl, help: "quit") { ui.quit() }
 }
 
@@ -99,7 +101,10 @@ fn findings_panel(app: App) {
   title: Text = if count == 0 { "Findings" } else { "Finding {app.current + 1} of {count}" }
   ui.panel(title, height: :weighted(2), () => {
     if count == 0 {
-      return ui.text("No hidden marks, mixed alphabets or lookalike words.", style: muted)
+      return ui.text(
+        "No hidden marks, mixed alphabets or lookalike words. Ctrl-R checks every name on the account.",
+        style: muted,
+      )
     }
 
     ui.scroll_list("findings", count, takes_focus: false, at => finding_rows(app, at))
@@ -129,10 +134,8 @@ fn place_row(app: App, prefix: Str, place: Place) {
     "{position.line}:{position.column}"
   }
 
-  span = Span { ..place.span, end: min(place.span.end, place.span.start + max_listed_chars) }
-
   var row: List<Run> = [Run { text: prefix }]
-  row.append(drawing.runs(app, Place { ..place, span }))
+  row.append(drawing.runs(app, drawing.shortened(place)))
   row.push(Run { text: " ({location})", style: muted })
   ui.styled_text(row, wraps: false)
 }

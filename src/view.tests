@@ -12,6 +12,7 @@ const next = "\x0e"
 const previous = "\x10"
 const explain = "\x05"
 const clean = "\x0b"
+const check = "\x12"
 const down = "\x1b[B"
 const escape = "\x1b"
 const undo = "\x1a"
@@ -557,4 +558,78 @@ test "Ctrl-C and Ctrl-Z close a dialog, and the program carries on" {
   desk.press(each("\x03", undo))
   desk.press("{select_all}b")
   expect desk.text(:message) == "b" and not desk.session.has_quit()
+}
+
+// Returns the lines of the open dialog, with each run of spaces as one.
+fn dialog_lines(frame: Frame) -> List<Text> {
+  rows = frame.text().lines().map(line => "{line}")
+  top = rows.find_where(row => row.contains("The names on the account")) else panic("it isn't open")
+  rows[top + 1..]
+    .split_where(row => row.contains("──────────"))[0]
+    .map(row => row.char_list()[3..97].map(char => "{char}").join("").words().list().join(" "))
+}
+
+test "Ctrl-R gives a verdict on each name, though there's no finding" {
+  var desk = Desk.new("Try Example.com, exmaple.com or Example.com.", "example.com\npay.net")
+  expect desk.app.report.findings.is_empty()
+  expect dialog_lines(desk.press(check)) == [
+    "example.com",
+    "[x] close, at 1:5, twice Example.com",
+    "[x] close, at 1:18, once exmaple.com",
+    "pay.net",
+    "not in the message",
+  ]
+}
+
+const three_ways = "See https://shop.com/cart, www.shop.com and shop.com\u{200b} now"
+
+test "the check shows hidden characters, and its rows are ticked as changes are" {
+  var desk = Desk.new(three_ways, "shop.com")
+  expect dialog_lines(desk.press(check)) == [
+    "shop.com",
+    "[ ] same, at 1:13, once shop.com",
+    "[ ] longer, at 1:28, once www.shop.com",
+    "[x] looks alike, at 1:45, once shop.com‹ZWSP›",
+  ]
+
+  (keys, marks) = each(("{down} ", "-xx"), ("a", "xxx"), ("n", "---"), ("n ", "x--"))
+  rows = dialog_lines(desk.press(keys))[1..]
+  expect rows.map(row => if row.starts_with("[x]") { "x" } else { "-" }).join("") == marks
+}
+
+test "the check judges the message as she sent it, until it's edited" {
+  var desk = Desk.new("Use p\u{430}y.net", "pay.net")
+  alike: List<Text> = ["pay.net", "[x] looks alike, at 1:5, once p\u{430}y.net"]
+  expect dialog_lines(desk.press("{clean}\r{check}")) == alike
+  expect desk.text(:message) == "Use pay.net"
+  desk.press(escape)
+  expect dialog_lines(desk.press("\x1b[F!{check}"))[1] == "[ ] same, at 1:5, once pay.net"
+  desk.press(escape)
+  expect dialog_lines(desk.press(undo + check)) == alike
+}
+
+test "the check judges the account as it stands" {
+  var desk = Desk.new("shop.com is mine", "shop.com ")
+  expect dialog_lines(desk.press(check)) == ["shop.com·", "[x] looks alike, at 1:1, once shop.com"]
+  desk.press(escape)
+  expect dialog_lines(desk.press("\t{select_all}{clean}\r{check}"))
+    == ["shop.com", "[ ] same, at 1:1, once shop.com"]
+}
+
+test "with no names the check says so, and takes the keys" {
+  var desk = Desk.new("Hi")
+  screen = desk.press("{shift_tab}Hello{select_all}{check}").text()
+  expect screen.contains("There are no names on the account.")
+  desk.press("x\r")
+  expect Field.all.map(field => desk.text(field)) == ["Hi", "", "Hello"]
+  expect not desk.app.has_dialog()
+}
+
+test "the help, the line of keys and the empty list of findings show Ctrl-R" {
+  var desk = Desk.new()
+  desk.session.resize((80, 24))
+  rows = desk.press("").text().lines().map(line => "{line}")
+  expect rows[22].ends_with("ctrl+r check") and rows[23] == "ctrl+q quit"
+  expect rows[..8].any(row => row.contains("Ctrl-R"))
+  expect desk.press("\x1bOP").text().contains("check every name on the account, and answer")
 }

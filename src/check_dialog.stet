@@ -1,0 +1,68 @@
+// The dialog that gives a verdict on every name on the account.
+import extra/term_ui as ui
+import extra/tui { Run }
+import ./app { App }
+import ./check { Check }
+import ./drawing { muted }
+import ./texts { Place }
+
+// More lines than this scroll.
+const max_lines = 16
+
+table how_often(count: Size) -> Text {
+  1    => "once"
+  2    => "twice"
+  else => "{count} times"
+}
+
+fn begins_name(check: Check, at: Size) -> Bool {
+  at == 0 or check.rows.value[at - 1].name != check.rows.value[at].name
+}
+
+fn height(check: Check) -> ui.Length {
+  shown = min(check.ticks.size, max_lines)
+  names = List.filled_by(shown, at => begins_name(check, at)).count(begins => begins)
+  :fixed(min(shown + names, max_lines))
+}
+
+// Draws a row, below its name if it's the first. The spelling comes last, since a narrow screen
+// cuts off the end of the row.
+fn show_row(check: Check, at: Size) {
+  (texts, row) = (check.texts.value, check.rows.value[at])
+  if begins_name(check, at) {
+    ui.styled_text(drawing.listed(texts, Place { field: :account, span: row.name }), wraps: false)
+  }
+
+  spelling = row.spelling else return ui.label("      not in the message", style: muted)
+  place = Place { field: :message, span: spelling.span }
+  position = texts.position(place)
+  mark = if check.ticks[at] { "x" } else { " " }
+  facts: Text =
+    "{spelling.verdict.title}, at {position.line}:{position.column}, {how_often(row.count)}"
+  ui.styled_text(
+    [Run { text: "  [{mark}] {facts.pad_end(30)}  " }] + drawing.listed(texts, place),
+    wraps: false,
+  )
+}
+
+pub fn show(edit app: App) {
+  (count, rows_height) = app.check.map(check => (check.ticks.size, height(check))) else return
+  ui.dialog("check", "The names on the account (Escape closes this)", width: :percent(96), () => {
+    if count == 0 {
+      ui.text("There are no names on the account.")
+      if ui.is_pressed(:enter) { app.close_check() }
+      return
+    }
+
+    app.highlighted = ui.list("rows", count, app.highlighted, height: rows_height, at => {
+      if app.check is some(check) { show_row(check, at) }
+    })
+
+    ui.separator()
+
+    if ui.is_pressed(:char(' '), help: "tick") { app.toggle_row() }
+    if ui.is_pressed(:char('a'), help: "all") { app.tick_all_rows(true) }
+    if ui.is_pressed(:char('n'), help: "none") { app.tick_all_rows(false) }
+    ui.key_help()
+  })
+}
