@@ -1,4 +1,4 @@
-// Lines up two spellings that look alike, and finds exactly where they differ.
+// Lines up two spellings, and finds exactly where they differ.
 import ./document { Span }
 import ./lookalikes
 import ./padding
@@ -7,28 +7,31 @@ import ./padding
 // empty for an invisible character, and they differ in size for "rn" and "m".
 pub data Difference { own: Span, other: Span }
 
-fn shape_count(char: Char) -> Size {
+pub fn shape_count(char: Char) -> Size {
   var shapes = List<Char>()
   lookalikes.push_shapes(edit shapes, char)
   shapes.size
 }
 
+// Returns how many shapes a reader sees for each character. A space at either end has none.
+pub fn widths(chars: [Char]) -> List<Size> {
+  core = padding.core(chars)
+  List.filled_by(chars.size, at => if core.start <= at < core.end {
+    shape_count(chars[at])
+  } else {
+    0
+  })
+}
+
 // A spelling's runs of invisible characters, indexed so that comparing long ones isn't quadratic.
-// A space at either end of the spelling counts as invisible.
+// Any character that has no width counts as invisible.
 type Runs {
   shapes: List<Size>,           // For each position, how many shapes a reader sees there.
   ends: List<Int>,              // For each position, where the next visible character is.
   last: Map<(Int, Char), Int>,  // For the end of a run and a character in it, its last position.
 }
 
-fn Runs.new(chars: [Char]) -> Runs {
-  core = padding.core(chars)
-  shapes = List.filled_by(chars.size, at => if core.start <= at < core.end {
-    shape_count(chars[at])
-  } else {
-    0
-  })
-
+fn Runs.new(chars: [Char], take shapes: List<Size>) -> Runs {
   var runs = Runs { shapes, ends: List.filled(chars.size, 0), last: Map() }, end = chars.size
   for at, char in reverse chars {
     if runs.shapes[at] > 0 { end = at } else { _ = runs.last.get_or_insert((end, char), at) }
@@ -101,7 +104,7 @@ fn difference_at(
 
 // Whether the differences are in order, and all that's before, between and after them is the same
 // in both spellings, as far as `own_end` and `other_end`.
-spec fn is_complete(
+pub spec fn is_complete(
   own: [Char],
   other: [Char],
   found: [Difference],
@@ -116,14 +119,29 @@ spec fn is_complete(
     and is_complete(own, other, found[..found.size - 1], last.own.start, last.other.start)
 }
 
-spec fn is_real(own: [Char], other: [Char], difference: Difference) -> Bool {
+pub spec fn is_real(own: [Char], other: [Char], difference: Difference) -> Bool {
   difference.own.end <= own.size
     and difference.other.end <= other.size
     and own[difference.own.start..difference.own.end]
       != other[difference.other.start..difference.other.end]
 }
 
+// Compares two spellings that look alike.
 pub fn between(own: [Char], other: [Char]) -> List<Difference> {
+  claim is_complete(own, other, result, own.size, other.size)
+  claim every difference in result { is_real(own, other, difference) }
+  claim if own != other { result.size > 0 }
+
+  lined_up(own, other, widths(own), widths(other))
+}
+
+// Compares any two spellings, given a width for each character that makes them line up.
+pub fn lined_up(
+  own: [Char],
+  other: [Char],
+  take own_widths: List<Size>,
+  take other_widths: List<Size>,
+) -> List<Difference> {
   // No differing character is left out, and no difference is made up.
   claim is_complete(own, other, result, own.size, other.size)
   claim every difference in result { is_real(own, other, difference) }
@@ -131,17 +149,20 @@ pub fn between(own: [Char], other: [Char]) -> List<Difference> {
   // Two spellings that don't match always have something to explain.
   claim if own != other { result.size > 0 }
 
-  runs = (Runs.new(own), Runs.new(other))
+  runs = (Runs.new(own, own_widths), Runs.new(other, other_widths))
   var found = List<Difference>(), own_at = 0, other_at = 0
   while own_at < own.size or other_at < other.size {
     invariant is_complete(own, other, found, own_at, other_at)
 
-    if own.get(own_at) == other.get(other_at) {
+    if own.get(own_at) == other.get(other_at) and runs.0.shapes[own_at] == runs.1.shapes[other_at] {
       own_at += 1
       other_at += 1
     } else {
       difference = difference_at(own, other, runs, own_at, other_at)
-      found.push(difference)
+      if own[own_at..difference.own.end] != other[other_at..difference.other.end] {
+        found.push(difference)
+      }
+
       (own_at, other_at) = (difference.own.end, difference.other.end)
     }
   }

@@ -23,6 +23,11 @@ pub fn core(name: [Char]) -> Span {
   }
 }
 
+pub fn unpadded(name: [Char]) -> [Char] {
+  span = core(name)
+  name[span.start..span.end]
+}
+
 pub fn is_padded(name: [Char]) -> Bool { core(name).size() < name.size }
 
 // Returns each line of the account on which something can be seen.

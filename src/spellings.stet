@@ -59,14 +59,9 @@ fn Message.look_ends(self, first: Size, look: [u8]) -> Size? {
   first + try @look_starts[first + 1..].first_items(look.size).find(end)
 }
 
-fn unpadded(name: [Char]) -> [Char] {
-  core = padding.core(name)
-  name[core.start..core.end]
-}
-
 // Returns each spelling that is the name, looks like it, or joins more to either.
 fn Message.likenesses(self, name: [Char]) -> List<Spelling> {
-  (look, is_padded) = (lookalikes.appearance(unpadded(name)), padding.is_padded(name))
+  (look, is_padded) = (lookalikes.appearance(padding.unpadded(name)), padding.is_padded(name))
   var found = List<Spelling>(), last_longer: Span? = none
   for first, piece in @pieces {
     last = @look_ends(first, look) else continue
@@ -153,5 +148,5 @@ fn winners(candidates: [Spelling], size: Size) -> List<Spelling> {
 
 // Returns the spellings of a name, in order.
 pub fn Message.find(self, name: [Char]) -> List<Spelling> {
-  winners(@likenesses(name) + @near_misses(unpadded(name)), @chars.size)
+  winners(@likenesses(name) + @near_misses(padding.unpadded(name)), @chars.size)
 }
