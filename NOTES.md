@@ -110,6 +110,8 @@
   opening speaks of capitals only if a capital stands for a small letter or the reverse, so 0 for o
   is just a lookalike. So is a special space for an ordinary one.
 - Enter closes the check, and goes to the reply if it added anything.
+- While the check is open, Ctrl-K says to close it first, and the next Enter closes only that
+  message. That keeps rule 8.
 - An existing reply file is opened as a draft. It can't be the message's file, a pipe or a device.
 - A reply that's printed has its control characters spelled out as codes. One that's saved or copied
   is exact.

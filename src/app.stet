@@ -243,12 +243,16 @@ pub fn App.insert_explanation(edit self) {
     return
   }
 
+  @add_to_reply(text)
+  @notice = "The explanation is in the reply."
+}
+
+fn App.add_to_reply(edit self, text: Str) {
   reply = @texts.reply.document
   starts_line = reply.chars.get(reply.caret - 1) is none | some('\n')
   lines = if starts_line { text } else { "\n{text}" }
   @texts.reply.add(lines.char_list())
   @focus = :reply
-  @notice = "The explanation is in the reply."
 }
 
 // Offers to clean the selection. With nothing selected, this selects the current finding.
@@ -266,6 +270,12 @@ pub fn App.propose_cleaning(edit self) {
 
   claim if not selected.is_empty() {
     @focus == old @focus and @texts.pane(@focus).document.selection() == selected
+  }
+
+  // Otherwise that Enter would add the check's paragraphs.
+  if @check is not none {
+    @refusal = "Close the check first."
+    return
   }
 
   if @texts.pane(@focus).document.selection().is_empty() {
@@ -420,3 +430,15 @@ pub fn App.tick_all_rows(edit self, is_ticked: Bool) {
 }
 
 pub fn App.close_check(edit self) { @check = none }
+
+// Adds a paragraph for each ticked row at the reply's caret, as one undo step.
+pub fn App.answer_check(edit self) {
+  paragraphs = (@check.take() else return).paragraphs()
+  if paragraphs.is_empty() {
+    @notice = "Nothing was ticked, so nothing has changed."
+    return
+  }
+
+  @add_to_reply(paragraphs.join("\n"))
+  @notice = "Added {paragraphs.size.with_noun("paragraph", "paragraphs")} to the reply."
+}

@@ -1,8 +1,9 @@
 // The verdict on every name on the account, and which of its rows the agent has ticked.
+import ./answer
 import ./document { Span }
 import ./padding
 import ./spellings { Message, Spelling }
-import ./texts { Texts }
+import ./texts { Place, Texts }
 
 // One spelling of a name, where it first occurs, and how often. A name that isn't in the message
 // has one row, with no spelling.
@@ -54,4 +55,18 @@ pub fn Check.toggle(edit self, at: Size) {
 
 pub fn Check.tick_all(edit self, is_ticked: Bool) {
   @ticks = @rows.value.map(row => is_ticked and row.spelling is not none)
+}
+
+// Returns a paragraph for each ticked row, in order.
+pub fn Check.paragraphs(self) -> List<Text> {
+  var found = List<Text>()
+  for at, row in @rows.value {
+    if @ticks[at] and row.spelling is some(spelling) {
+      found.push(
+        answer.paragraph(@texts.value, Place { field: :account, span: row.name }, spelling)
+      )
+    }
+  }
+
+  found
 }

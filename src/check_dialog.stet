@@ -63,6 +63,8 @@ pub fn show(edit app: App) {
     if ui.is_pressed(:char(' '), help: "tick") { app.toggle_row() }
     if ui.is_pressed(:char('a'), help: "all") { app.tick_all_rows(true) }
     if ui.is_pressed(:char('n'), help: "none") { app.tick_all_rows(false) }
+    if ui.is_pressed(:enter, help: "add the ticked rows to the reply") { app.answer_check() }
+    if ui.is_pressed(:char('k'), mods: :ctrl) { app.propose_cleaning() }
     ui.key_help()
   })
 }

@@ -1,5 +1,5 @@
 // Puts a finding into plain words for the customer.
-import ./differences
+import ./differences { Difference }
 import ./document { Span }
 import ./field { Field }
 import ./findings { Finding }
@@ -33,12 +33,12 @@ spec fn citation(texts: Texts, place: Place, offset: Int) -> [u8] {
     + ","
 }
 
-spec fn cites(text: [u8], texts: Texts, place: Place, offsets: Span) -> Bool {
+pub spec fn cites(text: [u8], texts: Texts, place: Place, offsets: Span) -> Bool {
   every offset in offsets.start..offsets.end { text.contains(citation(texts, place, offset)) }
 }
 
 // Returns the characters with each hidden one spelled out, so that the reply doesn't pass it on.
-fn spelled_out(chars: [Char]) -> Text {
+pub fn spelled_out(chars: [Char]) -> Text {
   chars
     .map(char => if hidden.is_hidden(char) { "[{hidden.code(char)}]" } else { "{char}" })
     .join("")
@@ -57,7 +57,7 @@ fn located(texts: Texts, place: Place, offset: Size) -> Text {
   " (line {line}, column {column})"
 }
 
-fn quotation(texts: Texts, place: Place) -> Text {
+pub fn quotation(texts: Texts, place: Place) -> Text {
   "\"{spelled_out(texts.chars(place))}\" {place.field.whereabouts}{located(texts, place, 0)}"
 }
 
@@ -84,8 +84,9 @@ fn side(texts: Texts, label: Str, place: Place, offsets: Span) -> Text {
   "{label}, {clauses.join(", and ")}."
 }
 
-fn likeness(texts: Texts, place: Place, twin: Place) -> Text {
-  claim every difference in differences.between(texts.chars(place), texts.chars(twin)) {
+// Returns a line for each difference between two spellings.
+pub fn itemized(texts: Texts, place: Place, twin: Place, found: [Difference]) -> Text {
+  claim every difference in found {
     cites(result, texts, place, difference.own) and cites(result, texts, twin, difference.other)
   }
 
@@ -95,13 +96,22 @@ fn likeness(texts: Texts, place: Place, twin: Place) -> Text {
     (capitalized(place.field.whereabouts), capitalized(twin.field.whereabouts))
   }
 
-  var text = "{quotation(texts, place)} looks like {quotation(texts, twin)}, but they differ:\n"
-  for difference in differences.between(texts.chars(place), texts.chars(twin)) {
+  var text = ""
+  for difference in found {
     text.add("- {side(texts, own_label, place, difference.own)}")
     text.add(" {side(texts, twin_label, twin, difference.other)}\n")
   }
 
   text
+}
+
+fn likeness(texts: Texts, place: Place, twin: Place) -> Text {
+  claim every difference in differences.between(texts.chars(place), texts.chars(twin)) {
+    cites(result, texts, place, difference.own) and cites(result, texts, twin, difference.other)
+  }
+
+  "{quotation(texts, place)} looks like {quotation(texts, twin)}, but they differ:\n"
+    + itemized(texts, place, twin, differences.between(texts.chars(place), texts.chars(twin)))
 }
 
 fn why_odd(oddity: Oddity, char: Char) -> Text {

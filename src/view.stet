@@ -49,8 +49,8 @@ pub fn show(edit app: App) {
 
   commands(edit app)
   ui.key_help()
-  cleaning_dialog.show(edit app)
   check_dialog.show(edit app)
+  cleaning_dialog.show(edit app)
   if app.shows_help { help.show() }
 }
 

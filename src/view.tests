@@ -496,6 +496,7 @@ const looking_keys = [
   next,
   previous,
   clean,
+  check,
   escape,
   "\x1bOP",
 ]
@@ -554,7 +555,7 @@ test "whatever is pressed, on a screen of any size, undo brings the texts back" 
 
 test "Ctrl-C and Ctrl-Z close a dialog, and the program carries on" {
   var desk = Desk.new("a\u{200b}")
-  desk.press(each("\x1bOP", clean))
+  desk.press(each("\x1bOP", clean, check))
   desk.press(each("\x03", undo))
   desk.press("{select_all}b")
   expect desk.text(:message) == "b" and not desk.session.has_quit()
@@ -632,4 +633,108 @@ test "the help, the line of keys and the empty list of findings show Ctrl-R" {
   expect rows[22].ends_with("ctrl+r check") and rows[23] == "ctrl+q quit"
   expect rows[..8].any(row => row.contains("Ctrl-R"))
   expect desk.press("\x1bOP").text().contains("check every name on the account, and answer")
+}
+
+test "Enter adds a paragraph for each ticked row, and one undo takes them all out" {
+  var desk = Desk.new("Try Example.com, exmaple.com or Example.com.", "example.com\npay.net")
+  desk.press("{shift_tab}Hello!\t{check}\r")
+  expect desk.text(:reply).lines() == [
+    "Hello!",
+    "The name that you sent is close to the one on your account, and differs from it by capitals.",
+    `Here is "Example.com" in your message (line 1, column 5), against "example.com" on your account:`,
+    "- In your message, character 1 (line 1, column 5) is U+0045, Latin capital letter E. On your account, character 1 is U+0065, Latin small letter e.",
+    `Please type the name by hand, just as it is on your account: "example.com".`,
+    "",
+    "The name that you sent is close to the one on your account, and differs from it by a typing slip.",
+    `Here is "exmaple.com" in your message (line 1, column 18), against "example.com" on your account:`,
+    "- In your message, character 3 (line 1, column 20) is U+006D, Latin small letter m, and character 4 (line 1, column 21) is U+0061, Latin small letter a. On your account, character 3 is U+0061, Latin small letter a, and character 4 is U+006D, Latin small letter m.",
+    `Please type the name by hand, just as it is on your account: "example.com".`,
+  ]
+
+  desk.press(undo)
+  expect desk.text(:reply) == "Hello!"
+}
+
+test "a longer spelling is answered only if it's ticked, with each extra character" {
+  var desk = Desk.new(three_ways, "shop.com")
+  desk.press("{check}\r")
+  expect desk.text(:reply).starts_with(
+    "The name that you sent looks like the one on your account, and differs from it by an invisible character.\n"
+  )
+  expect desk.text(:reply).contains("column 53) is U+200B")
+    and desk.text(:reply).count(") is U+") == 1
+
+  desk.press("{undo}{check}n{down} \r")
+  for column in 28..=31 { expect desk.text(:reply).contains("column {column}) is U+") }
+  expect desk.text(:reply).count(" is U+") == 4 and not desk.text(:reply).contains("look")
+}
+
+test "a longer lookalike is answered with both kinds of difference" {
+  var desk = Desk.new("my-sh\u{43e}p.com", "shop.com")
+  expect dialog_lines(desk.press(check))
+    == ["shop.com", "[ ] longer, at 1:1, once my-sh\u{43e}p.com"]
+  desk.press(" \r")
+  expect desk.text(:reply).lines()[0].ends_with("by a lookalike character and extra text.")
+  for cited in ["1) is U+006D", "2) is U+0079", "3) is U+002D", "6) is U+043E"] {
+    expect desk.text(:reply).contains("(line 1, column {cited},")
+  }
+}
+
+test "a name that was cleaned is answered as she sent it, and Ctrl-E still explains the cleaning" {
+  var desk = Desk.new("Use p\u{430}y.net", "pay.net")
+  desk.press("{clean}\r{check}\r")
+  expect desk.text(:reply).contains("(line 1, column 6) is U+0430") and desk.app.cleaned is not none
+
+  desk.press("{undo}\t\x1b[F!{check} \r")
+  expect desk.text(:reply)
+    == "\"pay.net\" in your message (line 1, column 5) matches \"pay.net\" on your account.\n"
+}
+
+test "she isn't asked to type a name that has an odd character on file" {
+  (account, cited) = each(("shop.com ", "9 is U+0020"), ("sh\u{43e}p.com", "3 is U+043E"))
+  var desk = Desk.new("shop.com is mine", account)
+  desk.press("{check}\r")
+  expect desk.text(:reply).contains("On your account, character {cited},")
+  expect desk.text(:reply).ends_with("ours needs correcting.\n")
+  expect not desk.text(:reply).contains("type")
+}
+
+test "the check adds nothing if it's closed or nothing is ticked, and keeps keys from the texts" {
+  var desk = Desk.new("Shop.com", "shop.com")
+  desk.press("{shift_tab}Hello{select_all}{check}")
+  desk.press(each("x", "\x7f", paste("x\r"), explain, check, "\t", "\x11"))
+  desk.press(each(escape, "\x03", undo, "n\r", " \r"))
+  expect Field.all.map(field => desk.text(field)) == ["Shop.com", "shop.com", "Hello"]
+  expect not desk.app.has_dialog() and not desk.session.has_quit()
+}
+
+test "Ctrl-K and Enter add no paragraph, though the check is open" {
+  var desk = Desk.new("Sh\u{43e}p.com shop.c0m", "shop.com")
+  expect desk.press("{check}{down} {clean}").text().contains("Close the check first.")
+  desk.press("\r")
+  expect Field.all.map(field => desk.text(field)) == ["Sh\u{43e}p.com shop.c0m", "shop.com", ""]
+  desk.press(" \r")
+  expect desk.text(:reply).count("Please type") == 2
+}
+
+test "a paragraph doesn't replace what's selected in the reply" {
+  var desk = Desk.new("Shop.com", "shop.com")
+  desk.press("{shift_tab}Hello!{select_all}{check}\r")
+  expect desk.text(:reply).ends_with("\"shop.com\".\nHello!")
+}
+
+test "each of 200 names can be reached on a small screen, and the last one answered" {
+  set_time_limit(120s)
+  names: List<Text> = List.filled_by(200, at => "n{at + 200}x")
+  var desk = Desk.new("N399x", names.join("\n"))
+  desk.session.resize((80, 24))
+  var frame = desk.press("{check}n")
+  for name in names {
+    expect ui.highlighted_text(frame).contains(name)
+    frame = desk.press(down)
+  }
+
+  expect desk.press(" ").text().contains("[x] close, at 1:1, once")
+  desk.press("\r")
+  expect desk.text(:reply).ends_with("\"n399x\".\n") and desk.text(:reply).count("Please") == 1
 }

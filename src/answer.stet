@@ -1,0 +1,52 @@
+// Puts a verdict of the check into plain words for the customer.
+import ./comparison { Comparison, Kind }
+import ./document { Span }
+import ./explanation { quotation, spelled_out }
+import ./spellings { Spelling, Verdict }
+import ./texts { Place, Texts }
+
+table relation(verdict: Verdict) -> Str {
+  :same   => "matches"
+  :alike  => "looks like"
+  :close  => "is close to"
+  :longer => "is longer than"
+}
+
+// Returns a list such as "capitals, accents and a typing slip".
+fn listed(kinds: [Kind]) -> Text {
+  phrases = kinds.map(kind => kind.phrase)
+  last = phrases.last() else panic("two spellings differ in some way")
+  if phrases.size == 1 { last } else { "{phrases[..phrases.size - 1].join(", ")} and {last}" }
+}
+
+fn closing(texts: Texts, name: Place) -> Text {
+  if texts.has_oddity(name) {
+    "The name that we have on file has an odd character, so ours needs correcting.\n"
+  } else {
+    "Please type the name by hand, just as it is on your account: \"{spelled_out(texts.chars(name))}\".\n"
+  }
+}
+
+fn compared(texts: Texts, name: Place, spelling: Spelling) -> Comparison {
+  Spelling { span, inner, verdict } = spelling
+  likeness: Span? = if verdict is :close {
+    none
+  } else {
+    Span { start: inner.start - span.start, end: inner.end - span.start }
+  }
+
+  comparison.compare(texts.chars(Place { field: :message, span }), likeness, texts.chars(name))
+}
+
+// The opening quotes neither name, since a hidden character is quoted as its code.
+pub fn paragraph(texts: Texts, name: Place, spelling: Spelling) -> Text {
+  place = Place { field: :message, span: spelling.span }
+  (own, on_file) = (quotation(texts, place), quotation(texts, name))
+  if spelling.verdict is :same { return "{own} {relation(:same)} {on_file}.\n" }
+
+  Comparison { differences, kinds } = compared(texts, name, spelling)
+  "The name that you sent {relation(spelling.verdict)} the one on your account, and differs from it by {listed(kinds)}.\n"
+    + "Here is {own}, against {on_file}:\n"
+    + explanation.itemized(texts, place, name, differences)
+    + closing(texts, name)
+}
