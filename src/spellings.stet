@@ -97,8 +97,9 @@ fn Message.has_own_signs(self, first: Size, last: Size, signs: (Text, Text)) -> 
     and signs.1.bytes.starts_with(@looks[@look_starts[end]..@look_starts[last + 1]])
 }
 
-// Returns each spelling that's close to the name, or better. `name` has no spaces at its ends.
-fn Message.near_misses(self, name: [Char]) -> List<Spelling> {
+// Returns the spellings that are close to the name, which has no spaces at its ends. To save time,
+// it doesn't read what a better spelling has taken.
+fn Message.near_misses(self, name: [Char], is_taken: [Bool]) -> List<Spelling> {
   signs = end_signs(name)
   var reader = Reader.new(Pattern.new(name), @alphabet), found = List<Spelling>()
   for first, piece in @pieces {
@@ -107,7 +108,7 @@ fn Message.near_misses(self, name: [Char]) -> List<Spelling> {
     var state: Size = closeness.ready
     for last in first..@pieces.size {
       end = @pieces[last]
-      if end.kind is :line_end { break }
+      if end.kind is :line_end or is_taken[end.span.start] { break }
 
       for letter in @letters[@letter_starts[last]..@letter_starts[last + 1]] {
         state = reader.read(state, letter)
@@ -128,25 +129,28 @@ fn Message.near_misses(self, name: [Char]) -> List<Spelling> {
   found
 }
 
-// Returns those that win over any that they overlap. `candidates` are in order within each verdict.
-fn winners(candidates: [Spelling], size: Size) -> List<Spelling> {
-  var ranked = copy candidates, is_taken = List.filled(size, false)
-  ranked.sort_by_int(each => Int(each.verdict) * (size + 1) - each.span.size())
+// The spellings that have won over any that they overlap, and the characters that those cover.
+type Winners { found: List<Spelling> = [], is_taken: List<Bool> }
 
-  var found = List<Spelling>()
-  for spelling in ranked {
-    edit stretch = is_taken[spelling.span.start..spelling.span.end]
+// `candidates` are in order, and have one verdict, which comes after that of any added before.
+fn Winners.add(edit self, take candidates: List<Spelling>) {
+  candidates.sort_by_int(each => -each.span.size())
+  for spelling in candidates {
+    edit stretch = @is_taken[spelling.span.start..spelling.span.end]
     if stretch.has(true) { continue }
 
     stretch.fill(true)
-    found.push(spelling)
+    @found.push(spelling)
   }
-
-  found.sort_by_int(each => each.span.start)
-  found
 }
 
 // Returns the spellings of a name, in order.
 pub fn Message.find(self, name: [Char]) -> List<Spelling> {
-  winners(@likenesses(name) + @near_misses(padding.unpadded(name)), @chars.size)
+  var winners = Winners { is_taken: List.filled(@chars.size, false) }
+  likenesses = @likenesses(name)
+  winners.add(likenesses.filter(each => each.verdict is :same))
+  winners.add(likenesses.filter(each => each.verdict is :alike))
+  winners.add(@near_misses(padding.unpadded(name), winners.is_taken))
+  winners.add(likenesses.filter(each => each.verdict is :longer))
+  winners.found.sorted_by(each => each.span.start)
 }
