@@ -5,7 +5,8 @@ import ./words
 // A shorter name is too easily matched by chance to be allowed a slip.
 const min_letters_for_slip = 6
 
-pub type Slip = added | dropped | changed | swapped
+// A number is the place in the name of the letter that's dropped, or the first that's swapped.
+pub type Slip = added | changed | dropped(Size) | swapped(Size)
 
 // One way in which the letters that have been read may match the start of the name.
 pub data Progress {
@@ -47,13 +48,11 @@ pub fn Pattern.is_close(self, progress: Progress) -> Bool {
   @is_spelled(progress, dropped: Int(progress.may_slip))
 }
 
-// Adds each way in which the name goes on with these shapes.
-fn Pattern.follow(self, from: Progress, shapes: [Char], edit found: List<Progress>) {
-  if shapes.size <= from.ahead.size {
-    if from.ahead.starts_with(shapes) {
-      found.push(Progress { ..from, ahead: from.ahead[shapes.size..] })
-    }
-
+// Adds each way in which the name goes on with these shapes, which are the rest of one letter.
+fn Pattern.follow(self, step: Step, shapes: [Char], edit found: List<Step>) {
+  from = step.to
+  if from.ahead.starts_with(shapes) {
+    found.push(Step { ..step, to: Progress { ..from, ahead: from.ahead[shapes.size..] } })
     return
   }
 
@@ -64,35 +63,43 @@ fn Pattern.follow(self, from: Progress, shapes: [Char], edit found: List<Progres
     some(first) => if from.taken == first { (first + 1, first) } else { (first, none) }
   }
 
+  rest = shapes[from.ahead.size..]
   for ahead in @letters.get(next) else return {
     @follow(
-      Progress { ..from, taken: from.taken + 1, ahead, swapped },
-      shapes[from.ahead.size..],
+      Step { ..step, to: Progress { ..from, taken: from.taken + 1, ahead, swapped } },
+      rest,
+      edit found,
+    )
+  }
+
+  if from.may_slip {
+    slipped = Progress { taken: from.taken, may_slip: false }
+    @follow(
+      Step { to: Progress { ..slipped, taken: next + 1 }, slip: :dropped(next) },
+      rest,
+      edit found,
+    )
+    @follow(
+      Step { to: Progress { ..slipped, swapped: next }, slip: :swapped(next) },
+      rest,
       edit found,
     )
   }
 }
 
-// Returns each way of reading one more letter, those without a slip first.
+// Returns each way of reading one more letter.
 pub fn Pattern.steps(self, from: Progress, letter: Looks) -> List<Step> {
-  var found = @read(from, letter, none)
-  if not (from.may_slip and from.ahead.is_empty()) { return found }
+  var found = List<Step>()
+  for shapes in letter { @follow(Step { to: copy from }, shapes, edit found) }
+  if not from.may_slip { return found }
 
   slipped = Progress { ..from, may_slip: false }
   found.push(Step { to: slipped, slip: :added })
-  if from.taken == @letters.size { return found }
+  if from.ahead.is_empty() and from.taken < @letters.size {
+    found.push(Step { to: Progress { ..slipped, taken: from.taken + 1 }, slip: :changed })
+  }
 
-  skipped = Progress { ..slipped, taken: from.taken + 1 }
-  found.push(Step { to: skipped, slip: :changed })
-  found.append(@read(skipped, letter, :dropped))
-  found.append(@read(Progress { ..slipped, swapped: from.taken }, letter, :swapped))
   found
-}
-
-fn Pattern.read(self, from: Progress, letter: Looks, slip: Slip?) -> List<Step> {
-  var found = List<Progress>()
-  for shapes in letter { @follow(from, shapes, edit found) }
-  found.map(to => Step { to, slip })
 }
 
 // All the ways in which some letters may match, and the state that each kind of letter leads to.

@@ -99,7 +99,7 @@ fn best_reading(own: [List<Char>], name: [List<Char>], pattern: Pattern) -> List
     looks = letters.looks(letter[0])
     for from, before in layers[layers.size - 1] {
       for step in pattern.steps(from, looks) {
-        is_in_place = step.slip is none | some(:dropped) and from.swapped is none
+        is_in_place = step.slip is none | some(:dropped(_)) and from.swapped is none
         matches = before.matches + Int(is_in_place and name[step.to.taken - 1] == letter)
         if layer.get(step.to) is not some(known) or known.matches < matches {
           layer[step.to] = Link { from, to: step.to, slip: step.slip, matches }
@@ -132,29 +132,26 @@ fn close_lineup(own: [Char], name: [Char]) -> Lineup {
     Pattern.new(padding.unpadded(name)),
   )
 
-  // The letters before these two have been dealt with.
-  var own_at = 0, name_at = links[0].from.taken
+  // The letters that are still to be paired, which wait while an m is only half read.
+  var own_waiting = List<Span>(), name_waiting = List<Span>()
   var lineup = Lineup { own: List.filled(own.size, 0), name: List.filled(name.size, 0) }
-  for at, link in links {
-    match link.slip {
-      some(:added) => own_at += 1
-      some(:dropped) => name_at += 1
-      some(:changed) => {
-        lineup.own[own_letters[at].start] = 1
-        lineup.name[name_letters[name_at].start] = 1
-        (own_at, name_at) = (own_at + 1, name_at + 1)
+  for at, Link { from, to, slip, .. } in links {
+    if slip is some(:changed) {
+      (lineup.own[own_letters[at].start], lineup.name[name_letters[from.taken].start]) = (1, 1)
+    } else if slip != :added {
+      if slip is some(:swapped(first)) { name_letters.swap(first, first + 1) }
+      own_waiting.push(own_letters[at])
+      for taken in from.taken..to.taken {
+        if slip != :dropped(taken) { name_waiting.push(name_letters[taken]) }
       }
-      some(:swapped) => name_letters.swap(name_at, name_at + 1)
-      none => {}
-    }
 
-    if own_at <= at and link.to.ahead.is_empty() {
-      lineup.pair(own, own_letters[own_at..at + 1], name, name_letters[name_at..link.to.taken])
-      (own_at, name_at) = (at + 1, link.to.taken)
+      if to.ahead.is_empty() {
+        lineup.pair(own, replace(edit own_waiting, []), name, replace(edit name_waiting, []))
+      }
     }
   }
 
-  lacks_an_end = links[0].from.taken > 0 or name_at < name_letters.size
+  lacks_an_end = links[0].from.taken > 0 or links[links.size - 1].to.taken < name_letters.size
   if lacks_an_end or links.any(link => link.slip is not none) { lineup.kinds.add(:slip) }
   lineup
 }

@@ -38,5 +38,6 @@ test compared {
   "hop.com\u{200b}", "shop.com"       => "invisible slip: /s \u{200b}/"
   "abc\u{200c}xdef", "abc\u{200c}def" => "slip: x/"
   "abcx\u{200c}def", "abc\u{200c}def" => "slip: x/"
+  "modem", "moderxn"                  => "lookalike slip: m/rxn"
   "Ann", "@ann"                       => "capitals slip: /@ A/a"
 }

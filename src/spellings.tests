@@ -87,6 +87,11 @@ test "a capital may be a lookalike too, and the accent may be on file" {
   expect found("cafe", "Café") == ["close cafe"]
 }
 
+test "a slip may bring together, or part, two letters that pass for one" {
+  (spelling, name) = each(("marmi", "marrin"), ("modem", "moderxn"), ("exarxnple", "example"))
+  expect found(spelling, name) == ["close {spelling}"]
+}
+
 test "only a name of six characters may have a slip" {
   expect found("IBM ibn", "ibm") == ["close IBM"]
   expect found("annei", each("annie", "annie ", "annie\u{200b}", "annie\u{301}")).is_empty()
@@ -95,6 +100,10 @@ test "only a name of six characters may have a slip" {
 
 test "two letters aren't close just because a third is close to both" {
   expect found("\u{3bd}an", each("van", "Nan")).size == 1 and found("van", "nan").is_empty()
+}
+
+test "a name that's all signs may be close too" {
+  expect found("a ----- b", "------") == ["close -----"]
 }
 
 test "a spelling may lack the name's end signs, and has no others" {
