@@ -1,5 +1,6 @@
 // Puts a verdict of the check into plain words for the customer.
 import ./comparison { Comparison, Kind }
+import ./differences
 import ./document { Span }
 import ./explanation { quotation, spelled_out }
 import ./spellings { Spelling, Verdict }
@@ -40,13 +41,27 @@ fn compared(texts: Texts, name: Place, spelling: Spelling) -> Comparison {
 
 // The opening quotes neither name, since a hidden character is quoted as its code.
 pub fn paragraph(texts: Texts, name: Place, spelling: Spelling) -> Text {
+  spec sent = Place { field: :message, span: spelling.span }
+
+  // Each character that differs is cited, in both spellings, and all the rest is the same in both.
+  claim if spelling.verdict != :same {
+    (mine, ours) = (texts.chars(sent), texts.chars(name))
+    stretches = compared(texts, name, spelling).differences
+    differences.is_complete(mine, ours, stretches, mine.size, ours.size)
+      and every each in stretches {
+        differences.is_real(mine, ours, each)
+          and explanation.cites(result, texts, sent, each.own)
+          and explanation.cites(result, texts, name, each.other)
+      }
+  }
+
   place = Place { field: :message, span: spelling.span }
   (own, on_file) = (quotation(texts, place), quotation(texts, name))
   if spelling.verdict is :same { return "{own} {relation(:same)} {on_file}.\n" }
 
-  Comparison { differences, kinds } = compared(texts, name, spelling)
+  Comparison { differences: found, kinds } = compared(texts, name, spelling)
   "The name that you sent {relation(spelling.verdict)} the one on your account, and differs from it by {listed(kinds)}.\n"
     + "Here is {own}, against {on_file}:\n"
-    + explanation.itemized(texts, place, name, differences)
+    + explanation.itemized(texts, place, name, found)
     + closing(texts, name)
 }

@@ -419,20 +419,45 @@ pub fn App.confirm_cleaning(edit self) {
   @notice = "Made {count.with_noun("change", "changes")}. Ctrl-Z undoes that."
 }
 
-pub fn App.open_check(edit self) { (@check, @highlighted) = (Check.new(@texts), 0) }
+pub fn App.open_check(edit self) {
+  claim identical(self, App { ..old self, check: Check.new(old @texts), highlighted: 0 })
+
+  (@check, @highlighted) = (Check.new(@texts), 0)
+}
 
 pub fn App.toggle_row(edit self) {
+  claim identical(self, App { ..old self, check: @check })
+
   if edit @check is some(open) { open.toggle(@highlighted) }
 }
 
 pub fn App.tick_all_rows(edit self, is_ticked: Bool) {
+  claim identical(self, App { ..old self, check: @check })
+
   if edit @check is some(open) { open.tick_all(is_ticked) }
 }
 
-pub fn App.close_check(edit self) { @check = none }
+pub fn App.close_check(edit self) {
+  claim identical(self, App { ..old self, check: none })
+
+  @check = none
+}
 
 // Adds a paragraph for each ticked row at the reply's caret, as one undo step.
 pub fn App.answer_check(edit self) {
+  spec before = old @texts
+  claim @texts.message == before.message and @texts.account == before.account
+  claim @cleaned == old @cleaned and @current == old @current and @check is none
+  claim if old @check is some(open) and open.paragraphs().size > 0 {
+    (was, now) = (before.reply.document, @texts.reply.document)
+    (head, tail) = (was.chars[..was.caret], was.chars[was.caret..])
+    added = open.paragraphs().join("\n").char_list()
+    (now.chars == head + added + tail or now.chars == head + ['\n'] + added + tail)
+      and (now.chars == was.chars or now.undone() == was.chars)
+  } else {
+    @texts.reply == before.reply
+  }
+
   paragraphs = (@check.take() else return).paragraphs()
   if paragraphs.is_empty() {
     @notice = "Nothing was ticked, so nothing has changed."

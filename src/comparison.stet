@@ -158,6 +158,9 @@ fn close_lineup(own: [Char], name: [Char]) -> Lineup {
 
 // `inner` is the part of the spelling that looks like the name, or none if the spelling is close.
 pub fn compare(own: [Char], inner: Span?, name: [Char]) -> Comparison {
+  claim differences.is_complete(own, name, result.differences, own.size, name.size)
+  claim every difference in result.differences { differences.is_real(own, name, difference) }
+
   var lineup = if inner is some(span) {
     alike_lineup(own, span, name)
   } else {

@@ -18,9 +18,17 @@ pub table Verdict | title: Str {
 // `inner` is the part that stands for the name, which is all of it unless it's longer.
 pub data Spelling { span: Span, inner: Span, verdict: Verdict }
 
+// Whether the spelling is the name character for character, if it's called the same.
+pub spec fn is_truly_same(chars: [Char], name: [Char], spelling: Spelling) -> Bool {
+  spelling.verdict != :same
+    or (spelling.span.end <= chars.size
+      and chars[spelling.span.start..spelling.span.end] == name
+      and not padding.is_padded(name))
+}
+
 // What's worked out once for all the names.
 pub type Message {
-  chars: [Char],
+  pub readonly chars: [Char],
   pieces: List<Piece>,
   looks: List<u8> = [],             // The appearance of the whole message.
   look_starts: List<Size> = [0],    // Where each piece begins in that.
@@ -30,6 +38,8 @@ pub type Message {
 }
 
 pub fn Message.new(chars: [Char]) -> Message {
+  claim result.chars == chars
+
   var message = Message { chars, pieces: pieces.split(chars) }, places = Map<Char, Size>()
   for piece in message.pieces {
     written = chars[piece.span.start..piece.span.end]
@@ -61,6 +71,8 @@ fn Message.look_ends(self, first: Size, look: [u8]) -> Size? {
 
 // Returns each spelling that is the name, looks like it, or joins more to either.
 fn Message.likenesses(self, name: [Char]) -> List<Spelling> {
+  claim every spelling in result { is_truly_same(@chars, name, spelling) }
+
   (look, is_padded) = (lookalikes.appearance(padding.unpadded(name)), padding.is_padded(name))
   var found = List<Spelling>(), last_longer: Span? = none
   for first, piece in @pieces {
@@ -100,6 +112,8 @@ fn Message.has_own_signs(self, first: Size, last: Size, signs: (Text, Text)) -> 
 // Returns the spellings that are close to the name, which has no spaces at its ends. To save time,
 // it doesn't read what a better spelling has taken.
 fn Message.near_misses(self, name: [Char], is_taken: [Bool]) -> List<Spelling> {
+  claim every spelling in result { spelling.verdict is :close }
+
   signs = end_signs(name)
   var reader = Reader.new(Pattern.new(name), @alphabet), found = List<Spelling>()
   for first, piece in @pieces {
@@ -134,6 +148,8 @@ type Winners { found: List<Spelling> = [], is_taken: List<Bool> }
 
 // `candidates` are in order, and have one verdict, which comes after that of any added before.
 fn Winners.add(edit self, take candidates: List<Spelling>) {
+  claim every spelling in @found { (old @found).has(spelling) or (old candidates).has(spelling) }
+
   candidates.sort_by_int(each => -each.span.size())
   for spelling in candidates {
     edit stretch = @is_taken[spelling.span.start..spelling.span.end]
@@ -146,6 +162,8 @@ fn Winners.add(edit self, take candidates: List<Spelling>) {
 
 // Returns the spellings of a name, in order.
 pub fn Message.find(self, name: [Char]) -> List<Spelling> {
+  claim every spelling in result { is_truly_same(@chars, name, spelling) }
+
   var winners = Winners { is_taken: List.filled(@chars.size, false) }
   likenesses = @likenesses(name)
   winners.add(likenesses.filter(each => each.verdict is :same))

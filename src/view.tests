@@ -582,6 +582,11 @@ test "Ctrl-R gives a verdict on each name, though there's no finding" {
   ]
 }
 
+test "the check counts how often a spelling occurs" {
+  var desk = Desk.new("Hi\nibm ibm, ibm", "ibm")
+  expect dialog_lines(desk.press(check)) == ["ibm", "[ ] same, at 2:1, 3 times ibm"]
+}
+
 const three_ways = "See https://shop.com/cart, www.shop.com and shop.com\u{200b} now"
 
 test "the check shows hidden characters, and its rows are ticked as changes are" {
