@@ -74,7 +74,8 @@
 - A short word isn't listed or cleaned for looking like a mere part of a name. It still is for
   looking like a whole one, so "pay.со or co" has a finding, and "pay.co or со" has none.
 - An odd part of a name is never set against a short word. It's set against the best lookalike that
-  isn't short, or else it's just odd.
+  isn't short, or else it's just odd. That's only about a word, so a name with its signs, or one in
+  a sentence that has no spaces, is still compared with the account's.
 - A group is compared with its spelling on the account, or else with the one that has the fewest
   odd characters.
 - A word isn't listed by itself if a longer finding already shows it to differ from that one's twin.

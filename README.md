@@ -33,6 +33,7 @@ file is never changed. The reply is saved when the program ends, or printed if i
 | Ctrl-N, Ctrl-P | Select the next or the previous finding |
 | Ctrl-K | List the changes that would clean the selection. Space ticks one, and Enter makes them |
 | Ctrl-E | Add the explanation to the reply, even just after cleaning |
+| Ctrl-R | Give a verdict on every name on the account. Space ticks one, and Enter answers them |
 | Ctrl-Z, Ctrl-Y | Undo and redo in this box |
 | Ctrl-C | Copy the selection or the whole box, if the terminal allows it (OSC 52) |
 | Ctrl-S, Ctrl-Q | Save the reply, and quit |
@@ -44,6 +45,39 @@ adds a line break. A name is still quoted as it stands, and its characters are n
 positions may no longer be the customer's. Undo and redo bring back the counting with the text.
 
 The lookalikes are in src/lookalikes.txt. They're the common ones, and not all that Unicode knows.
+
+## Checking the names
+Ctrl-R lists each name on the account, and under it each spelling of it in the message as the
+customer sent it, before any cleaning. Enter adds a paragraph to the reply for each ticked row.
+
+```
+example.com
+  [x] close, at 1:5, twice            Example.com
+  [x] close, at 1:18, once            exmaple.com
+pay.net
+      not in the message
+```
+
+| Verdict | The spelling |
+|-|-|
+| same | is the name, whole and character for character |
+| looks alike | differs only by invisible characters, lookalikes, or a space at an end on file |
+| close | differs also by capitals, accents, a missing end sign or one slip |
+| longer | joins more to the name or its lookalike, as `www.shop.com` does |
+
+**The limits of "close".** "Not in the message" means only that nothing fits one of those verdicts.
+- A slip is one character added, dropped or changed, or two neighbors swapped. A spelling with two
+  slips isn't listed, and a slip can't be a line feed.
+- Only a name of six or more characters may have one. That count includes its signs and inner
+  spaces, but not its accents, invisible characters or spaces at its ends.
+- An accent is a mark that Unicode can take off a letter and that no one script owns. So ö is o with
+  an accent, but ø for o is a slip, and so is a different Thai or Hindi vowel sign.
+- Capitals are as Unicode has them, and combine with lookalikes. So 0 is close to o, i to l, and ß
+  to ss, even in a short name.
+- A slip is in the name's own letters. Changing or swapping half of an "rn" that stands for its m
+  isn't one slip.
+- A close spelling that's joined to more isn't listed, so `www.Shop.com` isn't for `shop.com`.
+- A different word can be close by chance, as `better` is to `butter`. Read a row before sending it.
 
 ## What's proved
 The proofs are about calls that return. They take three things as the code finds them: where a word
@@ -61,6 +95,21 @@ only tested, and so is which key calls what.
   the message and account alone.
 - Only tested: that the stretches hold nothing that's the same in both, that the rest of the wording
   is true and has no hidden character, how a code is written, and the explanation of a cleaning.
+
+**The check**
+- It judges the account as it stands, and the message as it was before any cleaning, with that
+  message's lines and columns.
+- A spelling is called the same only if it's the name character for character, and that name has no
+  space at an end.
+- Any other paragraph gives the number and code of each character in the stretches where the two
+  differ, and in the message its line and column. All the rest is the same in both.
+- Opening, ticking and closing the check change no text, selection or finding. Enter adds the
+  paragraphs of just the ticked rows, in order, at the reply's caret. It takes nothing out, leaves
+  the message and account alone, and one undo takes it back.
+- Only tested, against a slow model: that every name and every whole spelling is found, the same
+  ones included, that each is whole, the other verdicts, overlaps, counts and first ticks.
+- Also only tested: that the stretches hold nothing that's the same in both, a paragraph's opening
+  and ending, and what the dialog shows.
 
 **Positions**
 - After typing, pasting or deleting has changed a text, its lines and columns are what counting
@@ -122,6 +171,8 @@ only tested, and so is which key calls what.
   printed is the whole reply, that a signal leaves time to save, and that a customer's text can't
   control the terminal from the screen.
 
-The built program is also tested doing the whole job on a message of a megabyte.
+The built program is also tested doing the whole job on a message of a megabyte, and opening the
+check within three seconds on such messages with twenty names. A paragraph has a line for each
+character that differs, so answering a spelling with very many of them takes far longer.
 
 Indexes that aren't proved are checked as the program runs. If one failed, that key would be undone.
