@@ -261,7 +261,7 @@ pub fn App.propose_cleaning(edit self) {
   claim same_texts(@texts, old @texts)
 
   // She presses Enter next without looking, so there has to be a dialog to take it.
-  claim @has_dialog()
+  claim @has_dialog() and (@proposal is not none or @refusal is not none)
 
   // What's offered is for what's selected on the screen, and her own selection is never altered.
   claim if old @proposal is none and @proposal is some(offer) {
