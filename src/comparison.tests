@@ -4,6 +4,8 @@ import ./spellings { Message }
 fn compared(spelling: Str, name: Str) -> Text {
   (own, other) = (spelling.char_list(), name.char_list())
   [found] = Message.new(own).find(other) else return "not found"
+  if found.span.size() < own.size { return "only partly found" }
+
   comparison = compare(own, if found.verdict is :close { none } else { found.inner }, other)
   sides = comparison.differences.map(each => {
     mine = Text.from_chars(own[each.own.start..each.own.end])
