@@ -1,13 +1,8 @@
 # Notes
 
 ## Open questions about the spec
-- Does "an odd part of a name is never set against a short word" cover a short word that's Latin, or
-  on the account? Here it does. So with "мой.ру" on file, the mixed "рy" of "твой.рy" is only odd,
-  and cleaning makes it Latin.
-- Does a sign that's the name's own join it to a further word? Here it does, so "bob@ann" is longer
-  than "@ann", unless that word's alphabet has no spaces, as with "サーバー" in "サーバーです".
-- Which kind of difference is a missing end sign, as in "ann" for "@ann"? The ticket lists none for
-  it. Here it's called a slip.
+- Should Ctrl-D read an encoded name as the customer sent it, as Ctrl-R does? Here it reads the name
+  at the caret as it stands, so cleaning can join or alter one. Its line and column are still hers.
 
 ## Rules that must always hold
 1. Nothing is cleaned or replaced unless I choose it, and cleaning touches only what I selected.
@@ -26,6 +21,9 @@
     it's on file, however much I've cleaned her message.
 11. A paragraph of the check gives the exact position and code of every character that differs.
 12. The check changes nothing but the reply, and only adds the ticked rows to that.
+13. I'm told the name that an xn-- name's Punycode really stands for, or else that it can't be
+    decoded.
+14. Ctrl-D changes no text but the reply, and only adds to that.
 
 ## Other rules
 - A wholly foreign word is listed if it looks like a whole other word, since the reason is the
@@ -76,6 +74,8 @@
 - An odd part of a name is never set against a short word. It's set against the best lookalike that
   isn't short, or else it's just odd. That's only about a word, so a name with its signs, or one in
   a sentence that has no spaces, is still compared with the account's.
+- That covers a short word that's Latin, or on the account. So with "мой.ру" on file, the mixed "рy"
+  of "твой.рy" is only odd, and cleaning makes it Latin.
 - A group is compared with its spelling on the account, or else with the one that has the fewest
   odd characters.
 - A word isn't listed by itself if a longer finding already shows it to differ from that one's twin.
@@ -101,6 +101,9 @@
 - A spelling is on one line, and begins and ends where a name can. It takes in invisible characters
   at its ends, but never a space, and a sign only if the name has it there. No single dot, hyphen,
   underscore or @, or lookalike of one, joins it to a further word.
+- A sign that's the name's own joins it too, so "bob@ann" is longer than "@ann", unless that word's
+  alphabet has no spaces, as with "サーバー" in "サーバーです".
+- A missing end sign, as in "ann" for "@ann", is called a slip in a paragraph's opening.
 - Where two spellings of a name overlap, the earlier verdict wins, then the longer, then the first.
   If the winner is the same as another name, neither is listed.
 - A row is about the first place where its spelling occurs, and so is its paragraph.
@@ -113,6 +116,12 @@
 - Enter closes the check, and goes to the reply if it added anything.
 - While the check is open, Ctrl-K says to close it first, and the next Enter closes only that
   message. That keeps rule 8.
+- Punycode that gives a surrogate or a code above U+10FFFF isn't valid, and nor is one whose only
+  hyphen comes first, as in "xn---ls8h". Nothing else that a browser would refuse is refused, and
+  what's decoded is neither normalized nor put in small letters.
+- What an encoded name stands for comes last on the status line, drawn as it would be in a box. In
+  the paragraph, its hidden characters are spelled out as codes, and each still counts as one.
+- Ctrl-D goes to the reply if it added anything, and leaves Ctrl-E's explanation on offer.
 - An existing reply file is opened as a draft. It can't be the message's file, a pipe or a device.
 - A reply that's printed has its control characters spelled out as codes. One that's saved or copied
   is exact.
