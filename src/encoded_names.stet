@@ -1,0 +1,73 @@
+// Finds the domain name at the caret if it's written with xn--, and reads what it stands for.
+import ./document { Span }
+import ./punycode
+
+const max_part_size = 63  // This counts its xn--.
+
+// `decoded` is none if the name can't be decoded. It's shared, as the App is copied at each key.
+pub data EncodedName { span: Span, decoded: Frozen<List<Char>>? }
+
+fn is_name_char(char: Char) -> Bool { char is 'a'..='z' | 'A'..='Z' | '0'..='9' | '-' | '.' }
+
+// Returns the whole run of letters, digits, hyphens and dots that `caret` is in or just after.
+fn run_around(chars: [Char], caret: Size) -> Span {
+  require caret <= chars.size
+
+  var start = caret, end = caret
+  while start > 0 and is_name_char(chars[start - 1]) { start -= 1 }
+  while end < chars.size and is_name_char(chars[end]) { end += 1 }
+  Span { start, end }
+}
+
+fn is_encoded(part: [Char]) -> Bool { part is ['x' | 'X', 'n' | 'N', '-', '-', ..] }
+
+// Returns what a part between dots stands for.
+fn decode_part(part: [Char]) -> List<Char>? {
+  if not is_encoded(part) { return copy part }
+  if part.size > max_part_size { return none }
+
+  decoded = try punycode.decode(part["xn--".size..].map(char => char.lower_ascii()))
+  if decoded.all(char => char < '\u{80}') { none } else { decoded }
+}
+
+fn decode_parts(parts: [[Char]]) -> List<Char>? {
+  var decoded = List<Char>()
+  for at, part in parts {
+    if at > 0 { decoded.push('.') }
+    decoded.append(try decode_part(part))
+  }
+
+  decoded
+}
+
+// Returns the encoded name that a whole run makes, if it makes one.
+fn name_in(chars: [Char], run: Span) -> EncodedName? {
+  require run.end <= chars.size
+
+  var start = run.start, end = run.end
+  while start < end and chars[start] == '.' { start += 1 }
+  while start < end and chars[end - 1] == '.' { end -= 1 }
+
+  parts = chars[start..end].split_where(char => char == '.')
+  if not parts.any(is_encoded) { return none }
+  EncodedName {
+    span: Span { start, end },
+    decoded: decode_parts(parts).map(name => Frozen.of(name)),
+  }
+}
+
+// A whole run, and the encoded name in it.
+pub data Run { span: Span, name: EncodedName? }
+
+pub fn Run.around(chars: [Char], caret: Size) -> Run {
+  require caret <= chars.size
+
+  span = run_around(chars, caret)
+  Run { span, name: name_in(chars, span) }
+}
+
+// Returns the name if `caret` is in it or just after it, and not among the dots at the run's ends.
+pub fn Run.name_at(self, caret: Size) -> EncodedName? {
+  name = try @name
+  if name.span.start <= caret <= name.span.end { name } else { none }
+}
