@@ -2,6 +2,7 @@
 import ./check { Check }
 import ./cleaning { Change, Proposal }
 import ./document { Document, Span }
+import ./encoded_names { EncodedName }
 import ./explanation
 import ./field { Field }
 import ./findings { Finding, Report }
@@ -253,6 +254,11 @@ fn App.add_to_reply(edit self, text: Str) {
   lines = if starts_line { text } else { "\n{text}" }
   @texts.reply.add(lines.char_list())
   @focus = :reply
+}
+
+// Returns the encoded name at the caret. One in the reply doesn't count.
+pub fn App.encoded_name(self) -> EncodedName? {
+  if @focus is :reply { none } else { @texts.pane(@focus).encoded_name() }
 }
 
 // Offers to clean the selection. With nothing selected, this selects the current finding.

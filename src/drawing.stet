@@ -16,8 +16,8 @@ pub const hidden_style = Style { color: :magenta, bold: true }
 pub const stray_style = Style { color: :red, bold: true, underline: true }
 pub const differing_style = Style { color: :yellow, underline: true }
 
-// No screen has room for more of a name in a list.
-const max_listed_chars = 500
+// No screen has room for more of a name in a list, or on the status line.
+pub const max_listed_chars = 500
 
 fn style_of(char: Char, oddity: Oddity?, differs: Bool) -> Style {
   match oddity {

@@ -66,6 +66,11 @@ pub fn Run.around(chars: [Char], caret: Size) -> Run {
   Run { span, name: name_in(chars, span) }
 }
 
+// Becomes the run around a caret that has moved. `chars` has to be the same text as before.
+pub fn Run.follow(edit self, chars: [Char], caret: Size) {
+  if not (@span.start <= caret <= @span.end) { self = Run.around(chars, caret) }
+}
+
 // Returns the name if `caret` is in it or just after it, and not among the dots at the run's ends.
 pub fn Run.name_at(self, caret: Size) -> EncodedName? {
   name = try @name

@@ -1,6 +1,7 @@
 // A document in a box on the screen: its rows, how far it's scrolled, and what editing keys do.
 import ./counting { Shifts }
 import ./document { Document, Span }
+import ./encoded_names { EncodedName, Run }
 import ./layout
 import ./lines { Lines, Position }
 import ./oddities { Oddity }
@@ -33,6 +34,7 @@ pub type Pane {
   pub readonly holds_names: Bool,        // Whether each line is a name, as on the account.
   pub readonly oddities: List<Oddity?>,  // One for each character.
   lines: Lines,
+  run: Run,  // The one at the caret. It's kept, since it may be as long as the text.
   pub readonly rows: List<Span>,
   pub readonly top_row: Int = 0,
   columns: Int = default_columns,
@@ -55,6 +57,7 @@ pub fn Pane.new(text: Str, holds_names: Bool = false) -> Pane {
     holds_names,
     oddities: oddities.find_in(document.chars, holds_names),
     lines: Lines.new(document.chars),
+    run: Run.around(document.chars, document.caret),
     rows,
     document,
   }
@@ -82,6 +85,9 @@ pub fn Pane.position(self, at: Size) -> Position {
 
   if @document.counting is some(counting) { counting.position(at) } else { @lines.position(at) }
 }
+
+// Returns the encoded name that the caret is in, or just after.
+pub fn Pane.encoded_name(self) -> EncodedName? { @run.name_at(@document.caret) }
 
 pub fn Pane.caret_row(self) -> Int {
   @rows.partition_point(row => row.start <= @document.caret) - 1
@@ -138,8 +144,8 @@ pub fn Pane.move(edit self, motion: Motion, selects: Bool) {
   column = @goal_column else @caret_column()
   @goal_column = if motion is :up | :down | :page_up | :page_down { column } else { none }
   target = match motion {
-    :left => return @document.step_left(selects)
-    :right => return @document.step_right(selects)
+    :left => max(@document.caret - 1, 0)
+    :right => min(@document.caret + 1, @document.chars.size)
     :word_left => previous_word(@document.chars, @document.caret)
     :word_right => next_word(@document.chars, @document.caret)
     :up => @stop_at(row - 1, column)
@@ -153,12 +159,14 @@ pub fn Pane.move(edit self, motion: Motion, selects: Bool) {
   }
 
   @document.move_to(target, selects)
+  @run.follow(@document.chars, @document.caret)
 }
 
 pub fn Pane.select(edit self, span: Span) {
   claim @document.chars == old @document.chars
 
   @document.select(span)
+  @run.follow(@document.chars, @document.caret)
   @goal_column = none
 }
 
@@ -200,6 +208,7 @@ pub fn Pane.change(edit self, change: Edit) {
 
   @oddities = oddities.find_in(@document.chars, @holds_names)
   @lines = Lines.new(@document.chars)
+  @run = Run.around(@document.chars, @document.caret)
   @rows = layout.wrap(@document.chars, @columns)
   @goal_column = none
 }

@@ -9,6 +9,7 @@ import ./field { Field }
 import ./help
 import ./hidden
 import ./keys
+import ./layout
 import ./naming
 import ./texts { Place }
 
@@ -42,7 +43,7 @@ pub fn show(edit app: App) {
   })
 
   if app.notice.is_empty() {
-    ui.label(caret_status(app))
+    ui.label(caret_status(app) + name_status(app))
   } else {
     ui.label(app.notice, style: Style { bold: true })
   }
@@ -84,6 +85,15 @@ fn caret_status(app: App) -> Text {
   place = "Line {position.line}, column {position.column}"
   char = pane.document.chars.get(pane.document.caret) else return "{place}: end of the text"
   "{place}: {hidden.code(char)} {naming.describe(char)}"
+}
+
+// Says what the encoded name at the caret stands for. That may have hidden characters in it.
+fn name_status(app: App) -> Text {
+  name = app.encoded_name() else return ""
+  decoded = name.decoded else return "; name can't be decoded"
+  chars = decoded.value
+  glyphs = List.filled_by(min(chars.size, drawing.max_listed_chars), at => layout.glyph(chars, at))
+  "; stands for {glyphs.join("")}{if glyphs.size < chars.size { "…" } else { "" }}"
 }
 
 fn editor(edit app: App, field: Field, height: ui.Length) {

@@ -1,5 +1,6 @@
 // A Session runs the view with no terminal.
 import extra/tui { Frame }
+import ./encoded_names
 import ./explanation
 import ./texts { Texts }
 
@@ -742,4 +743,77 @@ test "each of 200 names can be reached on a small screen, and the last one answe
   expect desk.press(" ").text().contains("[x] close, at 1:1, once")
   desk.press("\r")
   expect desk.text(:reply).ends_with("\"n399x\".\n") and desk.text(:reply).count("Please") == 1
+}
+
+const text_end = "\x1b[1;5F"
+
+fn status_line(frame: Frame) -> Text {
+  frame.text().lines().first_where(row => row.starts_with("Line ")) else panic("it has no status")
+}
+
+test "the status line says what the name at the caret stands for" {
+  var desk = Desk.new("See xn--mnchen-3ya.de.")
+  for column in 1..=23 {
+    expect status_line(desk.press("")).ends_with("; stands for münchen.de") == (5 <= column <= 22)
+    desk.press(right)
+  }
+
+  expect desk.app.report.findings.is_empty()
+}
+
+test "it does so on the account too, but not in the reply" {
+  var desk = Desk.new()
+  expect status_line(desk.press("\tann@xn--e1afmkfd.xn--p1ai"))
+    == "Line 1, column 26: end of the text; stands for пример.рф"
+  expect status_line(desk.press("\txn--p1ai")) == "Line 1, column 9: end of the text"
+}
+
+test "the status line follows a name as it's edited, and says if it can't be decoded" {
+  var desk = Desk.new("xn--mnchen-3y")
+  desk.session.resize((80, 24))
+  expect status_line(desk.press(""))
+    == "Line 1, column 1: U+0078 Latin small letter x; name can't be decoded"
+  expect status_line(desk.press("{text_end}a")).ends_with("; stands for münchen")
+  expect status_line(desk.press(undo)).ends_with("; name can't be decoded")
+}
+
+test "the status line shows a name's hidden characters and accents" {
+  (name, shown) = each(
+    ("xn--paypal-df0c.com", "pay‹ZWSP›pal.com"),
+    ("xn--ab-g4t.com", "a‹RLO›b.com"),
+    ("xn--2j-lca", "‹U+009B›2j"),
+    ("xn--munchen-gie.de", "mu◌\u{308}nchen.de"),
+  )
+  var desk = Desk.new(name)
+  expect status_line(desk.press("")).ends_with("; stands for {shown}")
+}
+
+test "a long name is cut off, but a bad part is noticed however far away it is" {
+  var desk = Desk.new("xn--tda.".repeat(1000))
+  desk.session.resize((each(80, 700), 24))
+  line = status_line(desk.press(""))
+  expect line.contains("; stands for ü.ü.ü.") and line.ends_with("…")
+  expect status_line(desk.press("{text_end}xn--zz\x1b[1;5H")).ends_with("can't be decoded")
+}
+
+const name_pieces = ["xn--tda", "xn--p1ai.", "xn--", ".", "a", " ", "\n", "\u{200b}", "\u{430}"]
+
+fn with_names(choices: [u8]) -> Text {
+  choices.first_items(12).map(choice => name_pieces[choice % name_pieces.size]).join("")
+}
+
+test "whatever is pressed, each box knows the name that's at its caret now" (
+  message: List<u8>,
+  presses: List<u8>,
+) {
+  var desk = Desk.new(with_names(message), "xn--tda a.xn--p1ai")
+  all_keys = looking_keys[..] + changing_keys[..]
+  for press in presses.first_items(20) {
+    desk.press(all_keys[press % all_keys.size])
+    for field in Field.all {
+      pane = desk.app.texts.pane(field)
+      (chars, caret) = (pane.document.chars, pane.document.caret)
+      expect pane.encoded_name() == encoded_names.Run.around(chars, caret).name_at(caret)
+    }
+  }
 }
