@@ -261,6 +261,23 @@ pub fn App.encoded_name(self) -> EncodedName? {
   if @focus is :reply { none } else { @texts.pane(@focus).encoded_name() }
 }
 
+// Adds a paragraph on what that name stands for at the reply's caret, as one undo step.
+pub fn App.insert_decoding(edit self) {
+  name = @encoded_name() else {
+    @notice = "Put the caret in an xn-- name in the message or on the account first."
+    return
+  }
+
+  decoded = name.decoded else {
+    @notice = "This name can't be decoded, so nothing was added."
+    return
+  }
+
+  place = Place { field: @focus, span: name.span }
+  @add_to_reply(explanation.decoding(@texts, place, decoded.value))
+  @notice = "The decoded name is in the reply."
+}
+
 // Offers to clean the selection. With nothing selected, this selects the current finding.
 pub fn App.propose_cleaning(edit self) {
   spec selected = (old @texts).pane(old @focus).document.selection()

@@ -167,3 +167,16 @@ pub fn explain(texts: Texts, finding: Finding) -> Text {
     none => oddness(texts, finding.place)
   }
 }
+
+// Returns a line that says what an encoded name stands for, and then one for each character of that
+// which is outside ASCII.
+pub fn decoding(texts: Texts, place: Place, decoded: [Char]) -> Text {
+  var text = "{quotation(texts, place)} stands for \"{spelled_out(decoded)}\":\n"
+  for offset, char in decoded {
+    if char >= '\u{80}' {
+      text.add("- Character {offset + 1} of that is {identity(char)}.\n")
+    }
+  }
+
+  text
+}

@@ -3,13 +3,14 @@ import extra/term_ui as ui
 import extra/tui { Run, Style }
 import ./drawing
 
-const keys: [(Str, Str); 12] = [
+const keys: [(Str, Str); 13] = [
   ("Tab, Shift-Tab", "go between the message, account and reply"),
   ("Arrows, Home, End", "move, with Shift to select, Ctrl to go further"),
   ("Ctrl-A", "select everything in the box"),
   ("Ctrl-N, Ctrl-P", "select the next or the previous finding"),
   ("Ctrl-K", "clean the selection, after asking"),
   ("Ctrl-E", "add the explanation to the reply"),
+  ("Ctrl-D", "add what an xn-- name stands for to the reply"),
   ("Ctrl-R", "check every name on the account, and answer"),
   ("Ctrl-Z, Ctrl-Y", "undo and redo in this box"),
   ("Ctrl-C", "copy the selection, or the whole box"),

@@ -74,6 +74,7 @@ fn commands(edit app: App) {
   if ui.is_pressed(:char('p'), mods: :ctrl) { app.visit_finding(-1) }
   if ui.is_pressed(:char('k'), mods: :ctrl, help: "clean") { app.propose_cleaning() }
   if ui.is_pressed(:char('e'), mods: :ctrl, help: "explain") { app.insert_explanation() }
+  if ui.is_pressed(:char('d'), mods: :ctrl) { app.insert_decoding() }
   if ui.is_pressed(:char('r'), mods: :ctrl, help: "check") { app.open_check() }
   if ui.is_pressed(:char('q'), mods: :ctrl, help: "quit") { ui.quit() }
 }

@@ -13,6 +13,7 @@ const next = "\x0e"
 const previous = "\x10"
 const explain = "\x05"
 const clean = "\x0b"
+const decode = "\x04"
 const check = "\x12"
 const down = "\x1b[B"
 const escape = "\x1b"
@@ -502,7 +503,7 @@ const looking_keys = [
   "\x1bOP",
 ]
 
-const changing_keys = ["a", " ", "\u{200b}", "\r", "\x7f", delete, explain, undo, redo]
+const changing_keys = ["a", " ", "\u{200b}", "\r", "\x7f", delete, explain, decode, undo, redo]
 
 fn sample(choices: [u8]) -> Text { choices.map(choice => pieces[choice % pieces.size]).join("") }
 
@@ -816,4 +817,120 @@ test "whatever is pressed, each box knows the name that's at its caret now" (
       expect pane.encoded_name() == encoded_names.Run.around(chars, caret).name_at(caret)
     }
   }
+}
+
+const munich = """
+  "xn--mnchen-3ya.de" in your message (line 1, column 5) stands for "münchen.de":
+  - Character 2 of that is U+00FC, Latin small letter ü.
+
+  """
+
+test "Ctrl-D adds what the name stands for to the reply, and one undo takes it out" {
+  var desk = Desk.new("See xn--mnchen-3ya.de.")
+  desk.press(right.repeat(each(5, 21, 22) - 1) + decode)
+  expect Field.all.map(field => desk.text(field)) == ["See xn--mnchen-3ya.de.", "", munich]
+  expect desk.app.focus == :reply and desk.app.report.findings.is_empty()
+  desk.press(undo)
+  expect desk.text(:reply) == ""
+}
+
+test "that paragraph goes at the reply's caret, on lines of its own" {
+  var desk = Desk.new("See xn--mnchen-3ya.de.")
+  desk.press("{shift_tab}Hello!Bye{"\x1b[D".repeat(3)}\t{text_end}\x1b[D{decode}")
+  expect desk.text(:reply) == "Hello!\n{munich}Bye"
+  desk.press(undo)
+  expect desk.text(:reply) == "Hello!Bye"
+}
+
+test "an encoded lookalike is spelled out, and the check still doesn't find it" {
+  var desk = Desk.new("https://www.xn--pypal-4ve.com/login", "paypal.com")
+  desk.press(right.repeat(8) + decode)
+  expect desk.text(:reply).lines() == [
+    "\"www.xn--pypal-4ve.com\" in your message (line 1, column 9) stands for \"www.p\u{430}ypal.com\":",
+    "- Character 6 of that is U+0430, Cyrillic small letter a.",
+  ]
+
+  expect dialog_lines(desk.press(check)) == ["paypal.com", "not in the message"]
+}
+
+test "a name on the account is decoded with no line or column" {
+  var desk = Desk.new("", "ann@xn--e1afmkfd.xn--p1ai")
+  desk.press("\t{text_end}{decode}")
+  reply = desk.text(:reply)
+  lines = reply.lines()
+  expect lines[0] == `"xn--e1afmkfd.xn--p1ai" on your account stands for "пример.рф":`
+  expect lines[1..].map(line => line.words().get(2)?.to_int()) == [1, 2, 3, 4, 5, 6, 8, 9]
+  expect lines[1].contains(" is U+043F, ") and lines[8].contains(" is U+0444, ")
+}
+
+test "a decoded character counts as one, and a hidden one isn't passed on" {
+  var desk = Desk.new("xn--ls8h.la xn--ls8h.xn--paypal-df0c")
+  desk.press("{decode}\t{text_end}{decode}")
+  expect desk.text(:reply).lines() == [
+    "\"xn--ls8h.la\" in your message (line 1, column 1) stands for \"\u{1f4a9}.la\":",
+    "- Character 1 of that is U+1F4A9, symbol \u{1f4a9}.",
+    "\"xn--ls8h.xn--paypal-df0c\" in your message (line 1, column 13) stands for \"\u{1f4a9}.pay[U+200B]pal\":",
+    "- Character 1 of that is U+1F4A9, symbol \u{1f4a9}.",
+    "- Character 6 of that is U+200B, zero width space, which is invisible.",
+  ]
+}
+
+test "Ctrl-D adds nothing for a name that can't be decoded, and says so" {
+  name = each(
+    "xn--.com",
+    "xn--abc-.com",
+    "xn--mnchen-3y.de",
+    "xn--99999999999a.com",
+    "xn--mnchen-3ya.xn--zz",
+  )
+  var desk = Desk.new(name)
+  expect desk.press(decode).text().contains("This name can't be decoded, so nothing was added.")
+  expect Field.all.map(field => desk.text(field)) == [name, "", ""] and desk.app.focus == :message
+}
+
+test "Ctrl-D adds nothing outside a name, and says why" {
+  (message, column) = each(
+    ("See xn--mnchen-3ya.de.", 4),
+    ("See xn--mnchen-3ya.de.", 23),
+    ("axn--mnchen-3ya.de", 2),
+    ("", 1),
+  )
+  var desk = Desk.new(message)
+  expect desk.press(right.repeat(column - 1) + decode).text().contains("Put the caret in an xn--")
+  expect Field.all.map(field => desk.text(field)) == [message, "", ""]
+}
+
+test "Ctrl-D does nothing in the reply, and never replaces what's selected there" {
+  var desk = Desk.new("xn--bcher-kva.de")
+  screen = desk.press("{shift_tab}xn--mnchen-3ya.de{select_all}{decode}").text()
+  expect screen.contains("in the message or on the account first")
+  expect Field.all.map(field => desk.text(field)) == ["xn--bcher-kva.de", "", "xn--mnchen-3ya.de"]
+  desk.press("\t{decode}")
+  expect desk.text(:reply).lines() == [
+    `"xn--bcher-kva.de" in your message (line 1, column 1) stands for "bücher.de":`,
+    "- Character 2 of that is U+00FC, Latin small letter ü.",
+    "xn--mnchen-3ya.de",
+  ]
+}
+
+test "after a cleaning, a name has the customer's position, and Ctrl-E still explains that" {
+  var desk = Desk.new("a\u{2028}\u{200b} xn--mnchen\u{200b}-3ya.de")
+  desk.press("{select_all}{clean}\r{decode}")
+  expect desk.text(:message) == "a\n xn--mnchen-3ya.de" and desk.text(:reply) == munich
+  desk.press(explain)
+  expect desk.text(:reply).contains("(line 1, column 15) is U+200B")
+}
+
+test "Ctrl-D does nothing while a dialog is open" {
+  var desk = Desk.new("xn--tda p\u{430}y", "pay")
+  desk.press(each("\x1bOP", check, select_all + clean, shift_right + clean) + decode)
+  expect desk.app.has_dialog() and desk.text(:reply) == ""
+}
+
+test "all of the help fits on a small screen, with Ctrl-D" {
+  var desk = Desk.new()
+  desk.session.resize((80, 24))
+  screen = desk.press("\x1bOP").text()
+  expect screen.contains("Ctrl-D             add what an xn-- name stands for to the reply")
+  expect screen.contains("where two lookalike words differ")
 }
