@@ -1,5 +1,6 @@
 // Decodes Punycode, which spells any text in ASCII letters, digits and hyphens. The names and
 // numbers here are those of RFC 3492.
+import ./punycode_rules as rules
 
 const base = 36
 const min_threshold = 1
@@ -19,8 +20,19 @@ table digit_value(char: Char) -> Int? {
 // Returns the number that starts at `start`, and where it ends. Returns none if it's cut short,
 // has something that isn't a digit, or is over `limit`, which is what keeps it from overflowing.
 fn read_number(digits: [Char], start: Size, bias: Int, limit: Int) -> (Size, Size)? {
+  spec whole = rules.number_at(digits, start, 36, bias)
+  claim if result is some(found) { whole == found }
+  claim if result is none and whole is some((value, _)) { value > limit }
+
   var number = 0, weight = 1
   for at in start..digits.size {
+    invariant number >= 0 and weight >= 1
+    invariant if rules.number_at(digits, at, 36 * (at - start + 1), bias) is some((rest, end)) {
+      whole == (number + weight * rest, end)
+    } else {
+      whole is none
+    }
+
     digit = try digit_value(digits[at])
     number += digit * weight
     if number > limit { return none }
@@ -35,9 +47,13 @@ fn read_number(digits: [Char], start: Size, bias: Int, limit: Int) -> (Size, Siz
 
 // Returns the bias for the next number, after `delta` has brought the text to `size` characters.
 fn adapt(delta: Size, size: Size, is_first: Bool) -> Int {
+  claim result == rules.adapted(delta, size, is_first)
+
   var scaled = delta / if is_first { damp } else { 2 }, bias = 0
   scaled += scaled / size
   while scaled > (base - min_threshold) * max_threshold / 2 {
+    invariant scaled >= 0 and bias + rules.bias_for(scaled) == rules.adapted(delta, size, is_first)
+
     scaled /= base - min_threshold
     bias += base
   }
@@ -47,6 +63,8 @@ fn adapt(delta: Size, size: Size, is_first: Bool) -> Int {
 
 // Returns none if `encoded` isn't valid. It has to be in ASCII, with its letters small.
 pub fn decode(encoded: [Char]) -> List<Char>? {
+  claim result == rules.meaning(encoded)
+
   // What's before the last hyphen stands for itself. If that's nothing, the hyphen is a bad digit.
   plain_size = encoded.find_last_where(char => char == '-') else 0
   var decoded = copy encoded[..plain_size]
@@ -55,6 +73,10 @@ pub fn decode(encoded: [Char]) -> List<Char>? {
 
   // Each number steps through the places in the text, and on to the next code after the last one.
   while at < encoded.size {
+    invariant code >= initial_code and place >= 0 and decoded.size >= plain_size
+    invariant (place == 0) == (decoded.size == plain_size)
+    invariant rules.inserted(encoded, at, decoded, code, place, bias) == rules.meaning(encoded)
+
     places = decoded.size + 1
     (delta, end) = try read_number(encoded, at, bias, limit: (max_code + 1) * places)
     bias = adapt(delta, places, is_first: decoded.size == plain_size)
