@@ -248,7 +248,17 @@ pub fn App.insert_explanation(edit self) {
   @notice = "The explanation is in the reply."
 }
 
+// Whether `after` is `before` with just `added` at its caret, after a line feed at most, and one
+// undo takes that out.
+spec fn has_added(before: Document, after: Document, added: [Char]) -> Bool {
+  (head, tail) = (before.chars[..before.caret], before.chars[before.caret..])
+  (after.chars == head + added + tail or after.chars == head + ['\n'] + added + tail)
+    and (after.chars == before.chars or after.undone() == before.chars)
+}
+
 fn App.add_to_reply(edit self, text: Str) {
+  claim has_added((old @texts).reply.document, @texts.reply.document, text.char_list())
+
   reply = @texts.reply.document
   starts_line = reply.chars.get(reply.caret - 1) is none | some('\n')
   lines = if starts_line { text } else { "\n{text}" }
@@ -263,6 +273,19 @@ pub fn App.encoded_name(self) -> EncodedName? {
 
 // Adds a paragraph on what that name stands for at the reply's caret, as one undo step.
 pub fn App.insert_decoding(edit self) {
+  spec before = old @texts
+  claim @texts.message == before.message and @texts.account == before.account
+  claim @cleaned == old @cleaned and @current == old @current
+  claim if old @focus != :reply
+      and before.pane(old @focus).encoded_name() is some(name)
+      and name.decoded is some(decoded) {
+    place = Place { field: old @focus, span: name.span }
+    added = explanation.decoding(before, place, decoded.value).char_list()
+    has_added(before.reply.document, @texts.reply.document, added)
+  } else {
+    @texts.reply == before.reply and not @notice.is_empty()
+  }
+
   name = @encoded_name() else {
     @notice = "Put the caret in an xn-- name in the message or on the account first."
     return
@@ -472,11 +495,8 @@ pub fn App.answer_check(edit self) {
   claim @texts.message == before.message and @texts.account == before.account
   claim @cleaned == old @cleaned and @current == old @current and @check is none
   claim if old @check is some(open) and open.paragraphs().size > 0 {
-    (was, now) = (before.reply.document, @texts.reply.document)
-    (head, tail) = (was.chars[..was.caret], was.chars[was.caret..])
     added = open.paragraphs().join("\n").char_list()
-    (now.chars == head + added + tail or now.chars == head + ['\n'] + added + tail)
-      and (now.chars == was.chars or now.undone() == was.chars)
+    has_added(before.reply.document, @texts.reply.document, added)
   } else {
     @texts.reply == before.reply
   }

@@ -1,5 +1,6 @@
 // Finds the domain name at the caret if it's written with xn--, and reads what it stands for.
 import ./document { Span }
+import ./encoded_name_rules as rules
 import ./punycode
 
 const max_part_size = 63  // This counts its xn--.
@@ -7,11 +8,19 @@ const max_part_size = 63  // This counts its xn--.
 // `decoded` is none if the name can't be decoded. It's shared, as the App is copied at each key.
 pub data EncodedName { span: Span, decoded: Frozen<List<Char>>? }
 
+// Whether it's the name that this run makes, and `decoded` is what it stands for.
+pub spec fn EncodedName.is_true_of(self, chars: [Char], run: Span) -> Bool {
+  rules.is_name(chars, run, @span)
+    and @decoded.map(shared_chars => shared_chars.value[..])
+      == rules.meaning(chars[@span.start..@span.end])
+}
+
 fn is_name_char(char: Char) -> Bool { char is 'a'..='z' | 'A'..='Z' | '0'..='9' | '-' | '.' }
 
 // Returns the whole run of letters, digits, hyphens and dots that `caret` is in or just after.
 fn run_around(chars: [Char], caret: Size) -> Span {
   require caret <= chars.size
+  claim rules.is_run(chars, result) and result.start <= caret <= result.end
 
   var start = caret, end = caret
   while start > 0 and is_name_char(chars[start - 1]) { start -= 1 }
@@ -23,6 +32,8 @@ fn is_encoded(part: [Char]) -> Bool { part is ['x' | 'X', 'n' | 'N', '-', '-', .
 
 // Returns what a part between dots stands for.
 fn decode_part(part: [Char]) -> List<Char>? {
+  claim result == rules.part_meaning(part)
+
   if not is_encoded(part) { return copy part }
   if part.size > max_part_size { return none }
 
@@ -31,8 +42,12 @@ fn decode_part(part: [Char]) -> List<Char>? {
 }
 
 fn decode_parts(parts: [[Char]]) -> List<Char>? {
+  claim result == rules.joined_meaning(parts)
+
   var decoded = List<Char>()
   for at, part in parts {
+    invariant rules.joined_meaning(parts[..at]) == decoded
+
     if at > 0 { decoded.push('.') }
     decoded.append(try decode_part(part))
   }
@@ -42,7 +57,12 @@ fn decode_parts(parts: [[Char]]) -> List<Char>? {
 
 // Returns the encoded name that a whole run makes, if it makes one.
 fn name_in(chars: [Char], run: Span) -> EncodedName? {
-  require run.end <= chars.size
+  proved require rules.is_run(chars, run)
+  claim if result is some(name) {
+    name.is_true_of(chars, run)
+  } else {
+    every span: Span { not rules.is_name(chars, run, span) }
+  }
 
   var start = run.start, end = run.end
   while start < end and chars[start] == '.' { start += 1 }
@@ -59,8 +79,18 @@ fn name_in(chars: [Char], run: Span) -> EncodedName? {
 // A whole run, and the encoded name in it.
 pub data Run { span: Span, name: EncodedName? }
 
+pub spec fn Run.is_true_of(self, chars: [Char]) -> Bool {
+  rules.is_run(chars, @span)
+    and if @name is some(name) {
+      name.is_true_of(chars, @span)
+    } else {
+      every span: Span { not rules.is_name(chars, @span, span) }
+    }
+}
+
 pub fn Run.around(chars: [Char], caret: Size) -> Run {
   require caret <= chars.size
+  claim result.is_true_of(chars) and result.span.start <= caret <= result.span.end
 
   span = run_around(chars, caret)
   Run { span, name: name_in(chars, span) }
@@ -68,6 +98,9 @@ pub fn Run.around(chars: [Char], caret: Size) -> Run {
 
 // Becomes the run around a caret that has moved. `chars` has to be the same text as before.
 pub fn Run.follow(edit self, chars: [Char], caret: Size) {
+  claim if (old self).is_true_of(chars) { @is_true_of(chars) }
+  claim @span.start <= caret <= @span.end
+
   if not (@span.start <= caret <= @span.end) { self = Run.around(chars, caret) }
 }
 

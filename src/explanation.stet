@@ -168,14 +168,31 @@ pub fn explain(texts: Texts, finding: Finding) -> Text {
   }
 }
 
+// How the line for the character that's `offset` into a decoded name has to begin.
+spec fn decoded_citation(offset: Int, char: Char) -> [u8] {
+  opaque
+  "- Character " + signed_decimal(offset + 1) + " of that is " + hidden.code(char) + ","
+}
+
+fn decoded_line(offset: Size, char: Char) -> Text {
+  claim result.starts_with(decoded_citation(offset, char))
+
+  "- Character {offset + 1} of that is {identity(char)}.\n"
+}
+
 // Returns a line that says what an encoded name stands for, and then one for each character of that
 // which is outside ASCII.
 pub fn decoding(texts: Texts, place: Place, decoded: [Char]) -> Text {
+  claim result.starts_with(
+    quotation(texts, place) + " stands for \"" + spelled_out(decoded) + "\":\n"
+  )
+  claim every offset, char in decoded {
+    if Int(char) > 127 { result.contains(decoded_citation(offset, char)) }
+  }
+
   var text = "{quotation(texts, place)} stands for \"{spelled_out(decoded)}\":\n"
   for offset, char in decoded {
-    if char >= '\u{80}' {
-      text.add("- Character {offset + 1} of that is {identity(char)}.\n")
-    }
+    if char >= '\u{80}' { text.add(decoded_line(offset, char)) }
   }
 
   text

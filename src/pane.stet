@@ -1,6 +1,7 @@
 // A document in a box on the screen: its rows, how far it's scrolled, and what editing keys do.
 import ./counting { Shifts }
 import ./document { Document, Span }
+import ./encoded_name_rules
 import ./encoded_names { EncodedName, Run }
 import ./layout
 import ./lines { Lines, Position }
@@ -41,10 +42,11 @@ pub type Pane {
   height: Int = 1,
   goal_column: Int? = none,  // Where Up and Down aim, so that a short row doesn't lose the column.
 }
-  // No edit leaves the positions or the oddities out of date.
+  // No edit leaves the positions, the oddities or the name at the caret out of date.
   claim @lines.chars == @document.chars
   claim @oddities.size == @document.chars.size
   claim @oddities == oddities.find_in(@document.chars, @holds_names)
+  claim @run.is_true_of(@document.chars) and @run.span.start <= @document.caret <= @run.span.end
   claim every method { @document.as_opened() == (old @document).as_opened() }
 
 // The width until the pane is first drawn.
@@ -87,7 +89,21 @@ pub fn Pane.position(self, at: Size) -> Position {
 }
 
 // Returns the encoded name that the caret is in, or just after.
-pub fn Pane.encoded_name(self) -> EncodedName? { @run.name_at(@document.caret) }
+pub fn Pane.encoded_name(self) -> EncodedName? {
+  spec chars = @document.chars
+  claim if result is some(name) {
+    name.is_true_of(chars, @run.span) and name.span.start <= @document.caret <= name.span.end
+  }
+
+  // None is missed.
+  claim every run: Span, span: Span {
+    if encoded_name_rules.is_name(chars, run, span) and span.start <= @document.caret <= span.end {
+      result?.span == span
+    }
+  }
+
+  @run.name_at(@document.caret)
+}
 
 pub fn Pane.caret_row(self) -> Int {
   @rows.partition_point(row => row.start <= @document.caret) - 1
