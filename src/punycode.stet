@@ -26,7 +26,6 @@ fn read_number(digits: [Char], start: Size, bias: Int, limit: Int) -> (Size, Siz
 
   var number = 0, weight = 1
   for at in start..digits.size {
-    invariant number >= 0 and weight >= 1
     invariant if rules.number_at(digits, at, 36 * (at - start + 1), bias) is some((rest, end)) {
       whole == (number + weight * rest, end)
     } else {
