@@ -33,6 +33,7 @@ file is never changed. The reply is saved when the program ends, or printed if i
 | Ctrl-N, Ctrl-P | Select the next or the previous finding |
 | Ctrl-K | List the changes that would clean the selection. Space ticks one, and Enter makes them |
 | Ctrl-E | Add the explanation to the reply, even just after cleaning |
+| Ctrl-D | Add what the xn-- name at the caret stands for to the reply |
 | Ctrl-R | Give a verdict on every name on the account. Space ticks one, and Enter answers them |
 | Ctrl-Z, Ctrl-Y | Undo and redo in this box |
 | Ctrl-C | Copy the selection or the whole box, if the terminal allows it (OSC 52) |
@@ -79,6 +80,25 @@ pay.net
 - A close spelling that's joined to more isn't listed, so `www.Shop.com` isn't for `shop.com`.
 - A different word can be close by chance, as `better` is to `butter`. Read a row before sending it.
 
+## Encoded names
+Browsers show foreign and lookalike domains encoded, as in `xn--mnchen-3ya.de`. While the caret is
+in such a name or just after it, in the message or on the account, the status line says what it
+stands for, as far as there's room. Ctrl-D then adds a paragraph to the reply, as one undo step:
+
+    "xn--mnchen-3ya.de" in your message (line 1, column 5) stands for "münchen.de":
+    - Character 2 of that is U+00FC, Latin small letter ü.
+
+There's such a line for each decoded character outside ASCII, in order.
+- An encoded name is a whole run of ASCII letters, digits, hyphens and dots, less any dots at its
+  ends, in which some part between dots begins with `xn--`, in either case. So any other character
+  ends it, even an invisible one.
+- The rest of each such part is Punycode (RFC 3492), read as small letters. The other parts stay as
+  they are.
+- A name can't be decoded if an encoded part has over 63 characters with its `xn--`, isn't valid
+  Punycode, or gives nothing outside ASCII. Then, and anywhere else, Ctrl-D adds nothing and says
+  why.
+- The findings, cleaning, Ctrl-E and Ctrl-R go by the name as it's written, and don't decode it.
+
 ## What's proved
 The proofs are about calls that return. They take three things as the code finds them: where a word
 ends, which alphabet a character is in, and which characters are hidden or look alike. Those are
@@ -110,6 +130,19 @@ only tested, and so is which key calls what.
   ones included, that each is whole, the other verdicts, overlaps, counts and first ticks.
 - Also only tested: that the stretches hold nothing that's the same in both, a paragraph's opening
   and ending, and what the dialog shows.
+
+**Encoded names**
+- After any move or edit, the name that's found at the caret is just the encoded name that the caret
+  is in or just after, and none is missed.
+- It's decoded to just what the rules above and RFC 3492's decoding procedure give in exact
+  arithmetic, and it counts as one that can't be decoded just when they give nothing.
+- For a name in the message or on the account that can be decoded, Ctrl-D adds its paragraph at the
+  reply's caret, takes nothing out, and one undo takes it back. Otherwise it leaves the reply alone.
+  It never changes the message or the account.
+- That paragraph gives the number and code of each decoded character outside ASCII.
+- Only tested: that the procedure was copied rightly from the RFC, which is checked against an
+  encoder and against Python. So are the paragraph's quotations and position, the order and the rest
+  of its lines, and what the status line shows.
 
 **Positions**
 - After typing, pasting or deleting has changed a text, its lines and columns are what counting
@@ -173,6 +206,7 @@ only tested, and so is which key calls what.
 
 The built program is also tested doing the whole job on a message of a megabyte, and opening the
 check within three seconds on such messages with twenty names. A paragraph has a line for each
-character that differs, so answering a spelling with very many of them takes far longer.
+character that differs, so answering a spelling with very many of them takes far longer. Ctrl-D
+is tested on an encoded name of a megabyte.
 
 Indexes that aren't proved are checked as the program runs. If one failed, that key would be undone.
