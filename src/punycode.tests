@@ -84,7 +84,10 @@ test "whatever is encoded is decoded to the same text" (pieces: List<Piece>) {
   expect decode(encode(text)) == text
 }
 
-test "whatever is decoded is the text that has just that encoding" (choices: List<u8>) {
+// Each prefix is tried, so this is bounded. The program decodes at most 59 characters at once.
+type Choices = List<u8> where it.size <= 100
+
+test "whatever is decoded is the text that has just that encoding" (choices: Choices) {
   encoded = choices.map(choice => alphabet[choice % alphabet.size])
   for end in 0..=encoded.size {
     if decode(encoded[..end]) is some(text) { expect encode(text) == encoded[..end] }
