@@ -100,49 +100,55 @@ There's such a line for each decoded character outside ASCII, in order.
 - The findings, cleaning, Ctrl-E and Ctrl-R go by the name as it's written, and don't decode it.
 
 ## What's proved
-The proofs are about calls that return. They take three things as the code finds them: where a word
-ends, which alphabet a character is in, and which characters are hidden or look alike. Those are
-only tested, and so is which key calls what.
+These limits apply to all the rules below:
+- The proofs say what a key does if it finishes. They don't rule out a failure or a long wait.
+- Only tested: where a word ends, which alphabet a character is in, and which characters are hidden
+  or look alike. So are which key does what, how a code is written, and what the screen and its
+  dialogs show.
+- "One undo takes it back" is proved for an undo that comes straight after the change.
+- Ctrl-E and Ctrl-D read the message as it stands. After a cleaning, they can tell the customer that
+  her message has a character that the cleaning put there. Only Ctrl-R reads it as she sent it.
 
 **Explanations**
 - Comparing two spellings finds every place where they differ, and each stretch that it reports
   does differ.
 - A finding's explanation gives each character of those stretches, in both spellings, with its
   number in the name and its code, and in the message with its line and column. With no other
-  spelling, it gives those for each odd character. Lines and columns are counted as the next
-  part says.
+  spelling, it gives those for each odd character. Lines and columns are counted as "Positions"
+  says.
 - Adding an explanation puts in the one that's on offer, takes nothing out of the reply, and leaves
   the message and account alone.
 - Only tested: that the stretches hold nothing that's the same in both, that the rest of the wording
-  is true and has no hidden character, how a code is written, and the explanation of a cleaning.
+  is true and has no hidden character, and the explanation of a cleaning.
 
 **The check**
 - It judges the account as it stands, and the message as it was before any cleaning, with that
   message's lines and columns.
 - A spelling is called the same only if it's the name character for character, and that name has no
-  space at an end.
-- Any other paragraph gives the number and code of each character in the stretches where the two
-  differ, and in the message its line and column. All the rest is the same in both.
+  space at an end. It may still be part of something longer, as `shop.com` is of `my--shop.com`.
+- For any other verdict, the paragraph gives the number and code of each character in the stretches
+  where the two differ, and in the message its line and column. All the rest is the same in both.
 - Opening, ticking and closing the check change no text, selection or finding. Enter adds the
   paragraphs of just the ticked rows, in order, at the reply's caret. It takes nothing out, leaves
   the message and account alone, and one undo takes it back.
-- Only tested, against a slow model: that every name and every whole spelling is found, the same
-  ones included, that each is whole, the other verdicts, overlaps, counts and first ticks.
-- Also only tested: that the stretches hold nothing that's the same in both, a paragraph's opening
-  and ending, and what the dialog shows.
+- Only tested, against a slow model: that no name or spelling is missed, even an exact one, and
+  where a spelling begins and ends. So are the other verdicts, which of two overlapping spellings
+  wins, the counts, and which rows start ticked.
+- Also only tested: that the stretches hold nothing that's the same in both, and a paragraph's
+  opening and ending.
 
 **Encoded names**
-- After any move or edit, the name that's found at the caret is just the encoded name that the caret
-  is in or just after, and none is missed.
-- It's decoded to just what the rules above and RFC 3492's decoding procedure give in exact
-  arithmetic, and it counts as one that can't be decoded just when they give nothing.
+- After any move or edit, an encoded name is found whenever the caret is in it or just after it, and
+  at no other time.
+- It's decoded exactly as the rules above and RFC 3492's procedure say, and refused only if they
+  refuse it.
 - For a name in the message or on the account that can be decoded, Ctrl-D adds its paragraph at the
   reply's caret, takes nothing out, and one undo takes it back. Otherwise it leaves the reply alone.
   It never changes the message or the account.
 - That paragraph gives the number and code of each decoded character outside ASCII.
 - Only tested: that the procedure was copied rightly from the RFC, which is checked against an
-  encoder and against Python. So are the paragraph's quotations and position, the order and the rest
-  of its lines, and what the status line shows.
+  encoder and against Python. So is the rest of the paragraph: the two names that it quotes, the
+  line and column, the characters' names and the order of its lines.
 
 **Positions**
 - After typing, pasting or deleting has changed a text, its lines and columns are what counting
@@ -151,25 +157,25 @@ only tested, and so is which key calls what.
   and column that it had. Moving, explaining, editing another box and an edit that changes nothing
   leave them all alone.
 - Undoing a cleaning, a paste or a deletion brings back the counting from before it.
-- Only tested: the position of a character that cleaning puts in, the counting after redo or after
-  undoing what was typed, and that the findings, the dialog and the status line show these
-  positions.
+- Only tested: the position of a character that cleaning puts in, and the counting after redo or
+  after undoing what was typed.
 
 **Findings**
 - A character is flagged only if it's hidden, is in a word that mixes alphabets, is a styled letter
-  in a word with ordinary letters or digits, is a space on the account, or imitates a sign. Such a
-  sign has on each side, past any hidden characters, an ordinary letter or digit, a letter of a
-  mixed word or one of those styled letters.
-- Every finding has a flagged character, or looks like a spelling that differs from it, where spaces
-  at the ends of the account's name needn't look alike. So no word is listed merely for being
+  such as ｐ in a word with ASCII letters or digits, is a space on the account, or imitates a sign
+  such as a dot.
+- Such a sign is flagged only between ASCII letters or digits, mixed words or those styled letters,
+  leaving aside any hidden characters.
+- Every finding has a flagged character, or looks like a spelling that differs from it. Spaces at
+  the ends of the account's name don't spoil a likeness. So no word is listed merely for being
   foreign.
 - Every word that mixes alphabets has a flagged character, and every flagged character of the
   message and the account is in a finding. All of this holds after every edit.
 - After a move, if the character at the caret is in a finding, the current finding has it.
 - Only tested: that no pair of lookalikes is missed, that a short word isn't listed for looking like
   a part of a name, which spelling a finding is compared with, just which signs and spaces are
-  flagged, that every flagged character gets explained unless it's as the account has it, which
-  hidden characters count as ordinary writing, and the colors.
+  flagged, that every flagged character gets explained unless it's as the account has it, and which
+  hidden characters count as ordinary writing.
 
 **Cleaning**
 - Moving, selecting, going to a finding, and opening, ticking or canceling a cleaning change no
@@ -197,16 +203,19 @@ only tested, and so is which key calls what.
 **Undo and the reply**
 - One undo takes back a cleaning, a paste or a deletion, and undoing everything gives each text as
   it was opened.
-- When the editing ends, by Ctrl-Q, a signal or a failure, a reply that has changed is saved
-  exactly, or else passed on to be printed. What's printed has no control character but tabs and
-  line feeds.
-- Only tested: redo, that only opening or saving makes a reply count as unchanged, that what's
-  printed is the whole reply, that a signal leaves time to save, and that a customer's text can't
-  control the terminal from the screen.
+- When the editing ends, by Ctrl-Q, a signal or a failure, a reply that has changed since it was
+  opened or last saved is saved exactly, or else passed on to be printed. What's printed has no
+  control character but tabs and line feeds.
+- That doesn't rule out losing a reply. The program doesn't notice if something else changes or
+  removes the file, and it can't print to a terminal that has closed.
+- Only tested: redo, that only opening or saving makes a reply count as unchanged, that it's saved
+  to the `--reply` file, that what's printed is the whole reply, that a signal leaves time to save,
+  and that a customer's text can't control the terminal from the screen.
 
 The built program is also tested doing the whole job on a message of a megabyte, and opening the
 check within three seconds on such messages with twenty names. A paragraph has a line for each
 character that differs, so answering a spelling with very many of them takes far longer. Ctrl-D
 is tested on an encoded name of a megabyte.
 
-Indexes that aren't proved are checked as the program runs. If one failed, that key would be undone.
+A read past the end of a text or a list isn't always ruled out by proof, but it's caught as the
+program runs. If one happened, that key would be undone.
