@@ -6,9 +6,10 @@
 ### What I tried
 - The built program on a terminal: encoded names, dialogs, tiny screens, signals, large and slow
   pastes, links and pipes, and a reply file that changed while it was open.
-- Eighteen kinds of large or repetitive message, of up to about a megabyte. No key took 3 s.
+- Eighteen kinds of large or repetitive message, of up to about a megabyte. No key took 3 s. A paste
+  of 44 MB came through exactly but took 141 s, which I don't count, as no message is that long.
 - Through a caller that isn't committed: ordinary text in many scripts, and about 200,000 random
-  misspellings of names. None panicked or got a wrong position, and none of the nearly 60,000 that
+  misspellings of names. None panicked or got a wrong position, and none of the 46,000 that
   were made from lookalikes and invisible characters was missed.
 
 I found no wrong decoding. There are two bugs.
