@@ -1,4 +1,5 @@
 // These tests run windows of the real main beside each other, on one simulated disk.
+import sim
 import extra/tui
 import server/scenarios { HostProcess, read_file, remove_file, start_command, write_file }
 import ./main
@@ -90,5 +91,109 @@ test "the second of two windows to quit leaves the first one's reply" with scena
     expect close(first) == (0, none)
     expect close(second) == if is_typed_in { (1, "BBB") } else { (0, none) }
     expect read_file("reply.txt") == "AAA"
+  })
+}
+
+// What's known of a window: its reply, and what it opened or last saved.
+data Agent { reply: Text, seen: Text, has_had_text: Bool }
+
+// Saves as the ticket says, and returns whether the reply is then in the file.
+fn Agent.save(edit self, edit file: Text?) -> Bool {
+  if file is some(held) and held != @reply and held != @seen { return false }
+
+  (file, @seen) = (@reply, @reply)
+  @has_had_text = @has_had_text or not @reply.is_empty()
+  true
+}
+
+type Side = Int where 0 <= it < 2
+type Contents = missing | empty | draft | other
+
+// The last two are another program's doing.
+type Step = type_in(Side) | erase(Side) | save_in(Side) | set_file(Contents) | copy_to_file(Side)
+type Steps = List<Step> where it.size <= 6
+
+fn set_file(contents: Contents) -> Text? {
+  if contents is :missing {
+    if read_file("reply.txt") is not none { remove_file("reply.txt") }
+  } else {
+    write_file("reply.txt", if contents is :empty { "" } else { contents.name })
+  }
+
+  read_file("reply.txt")
+}
+
+test "whatever happens to the file, each reply ends in it or printed, and no other text is lost" (
+  at_first: Contents,
+  steps: Steps,
+  is_stopped: [Bool; 2],
+) with scenarios {
+  set_time_limit(120s)
+  scenarios.run(main.main, autostart: false, () => {
+    var file = set_file(at_first)
+    opened = file else ""
+    windows = [start_window(), start_window()]
+    var agents =
+      List.filled(2, Agent { reply: opened, seen: opened, has_had_text: not opened.is_empty() })
+    for step in steps {
+      match step {
+        :type_in(side) => {
+          press(windows[side], "{side}")
+          agents[side].reply.add("{side}")
+        }
+        :erase(side) => {
+          press(windows[side], "\x01\x7f")
+          agents[side].reply.clear()
+        }
+        :save_in(side) => {
+          press(windows[side], save)
+          expect status_line(windows[side]).starts_with("Saved") == agents[side].save(edit file)
+        }
+        :set_file(contents) => file = set_file(contents)
+        :copy_to_file(side) => {
+          write_file("reply.txt", agents[side].reply)
+          file = copy agents[side].reply
+        }
+      }
+
+      expect read_file("reply.txt") == file
+    }
+
+    for side, window in windows {
+      edit agent = agents[side]
+      is_kept = (agent.reply.is_empty() and not agent.has_had_text) or agent.save(edit file)
+      if is_stopped[side] {
+        window.signal(:term)
+        expect window.wait_for_exit(1s) == 143
+      } else {
+        expect close(window).0 == if is_kept { 0 } else { 1 }
+      }
+
+      expect printed(window) == if is_kept { none } else { agent.reply }
+      expect read_file("reply.txt") == file
+    }
+  })
+}
+
+// Ending takes fewer file operations than this.
+const last_operation = 40
+
+test "of two windows that end at the same instant, one saves and the other prints" with scenarios {
+  scenarios.run(main.main, autostart: false, () => {
+    _ = set_file(each(Contents.missing, :empty))
+    (first, second) = (start_window(), start_window())
+    press(first, "AAA")
+    press(second, "BBB")
+
+    // The first is held up before each of its file operations in turn, while the second quits.
+    operation = each(1..=last_operation)
+    (_, meanwhile) =
+      sim.pause_at_file_operation(operation, 1m, () => close(first), _ => close(second))
+    if operation == last_operation { expect meanwhile is none }
+    if meanwhile is none { _ = close(second) }
+
+    expect [first, second].map(window => window.wait_for_exit(1m)).count(code => code == 0) == 1
+    kept = [read_file("reply.txt"), printed(first) else printed(second)]
+    expect kept == ["AAA", "BBB"] or kept == ["BBB", "AAA"]
   })
 }
