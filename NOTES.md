@@ -12,7 +12,8 @@
 4. Words that look alike but differ underneath are shown together, unless one is a short word and
    the other is a mere part of a name.
 5. An explanation gives the exact position and code of each character that differs.
-6. I can undo any change, and quitting doesn't lose my reply.
+6. I can undo any change. When the program ends, my reply is in its file or printed, and it hasn't
+   overwritten text that it never read.
 7. A customer's text can't control my terminal, or slip a hidden character into an explanation.
 8. Ctrl-K and then Enter never changes anything but the ticked characters.
 9. However much I've cleaned, and in whatever order, each line and column that I send for one of the
@@ -123,5 +124,8 @@
   the paragraph, its hidden characters are spelled out as codes, and each still counts as one.
 - Ctrl-D goes to the reply if it added anything, and leaves Ctrl-E's explanation on offer.
 - An existing reply file is opened as a draft. It can't be the message's file, a pipe or a device.
+- Once the reply has been saved, the draft that was opened counts as other text if it comes back.
+- A reply counts as empty and never changed if it's empty now, and so was all that was opened or
+  saved. Ctrl-S still writes an empty file for it, if there's none.
 - A reply that's printed has its control characters spelled out as codes. One that's saved or copied
   is exact.

@@ -47,6 +47,18 @@ positions may no longer be the customer's. Undo and redo bring back the counting
 
 The lookalikes are in src/lookalikes.txt. They're the common ones, and not all that Unicode knows.
 
+## Saving the reply
+Ctrl-S and ending both write the reply's file, even if it has gone missing. If it holds neither the
+reply nor what was opened or last saved, it's left alone, and the save fails. Ctrl-S then says why,
+and ending prints the reply and exits with 1, or by the signal that stopped it. Ending with an empty
+reply that was never changed writes and prints nothing.
+
+**The limit for two saves at the same instant.** Windows of this program on one machine take turns,
+so one saves and the other fails. A save also fails if it has waited five seconds for its turn.
+Another program doesn't take turns, and a window on another machine may not. What it writes in the
+instant between the last look at the file and the replacing of it is lost. Nor is a change noticed
+once the program has ended.
+
 ## Checking the names
 Ctrl-R lists each name on the account, and under it each spelling of it in the message as the
 customer sent it, before any cleaning. Enter adds a paragraph to the reply for each ticked row.
@@ -203,13 +215,15 @@ These limits apply to all the rules below:
 **Undo and the reply**
 - One undo takes back a cleaning, a paste or a deletion, and undoing everything gives each text as
   it was opened.
-- When the editing ends, by Ctrl-Q, a signal or a failure, a reply that has changed since it was
-  opened or last saved is saved exactly, or else passed on to be printed. What's printed has no
-  control character but tabs and line feeds.
-- That doesn't rule out losing a reply. The program doesn't notice if something else changes or
-  removes the file, and it can't print to a terminal that has closed.
-- Only tested: redo, that only opening or saving makes a reply count as unchanged, that it's saved
-  to the `--reply` file, that what's printed is the whole reply, that a signal leaves time to save,
+- When the editing ends, by Ctrl-Q, a signal or a failure, the reply is found in its file, saved
+  exactly or passed on to be printed, unless it's empty and counts as never changed. What's printed
+  has no control character but tabs and line feeds.
+- The rule for saving allows just a file that's missing, or holds the reply or what was opened or
+  last saved.
+- That doesn't rule out losing a reply, since it can't be printed to a terminal that has closed.
+- Only tested, against a model of two windows and another program: that a save applies that rule to
+  what the `--reply` file holds, that windows take turns, and when a reply counts as never changed.
+- Also only tested: redo, that what's printed is the whole reply, that a signal leaves time to save,
   and that a customer's text can't control the terminal from the screen.
 
 The built program is also tested doing the whole job on a message of a megabyte, and opening the

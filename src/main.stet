@@ -27,10 +27,16 @@ Options is cli.Cli {
 // How long the program has to finish after a signal such as SIGTERM.
 const time_to_stop = 5s
 
+// How long a save waits for another window's, so that one that's stuck can't keep the reply back.
+const time_for_turn = 5s
+
 type Failure { message: LogLine }
 
-// `saved` is what the reply's file holds.
-type State { app: App, saved: Text }
+type State {
+  app: App,
+  saved: Text,         // What was opened or last saved, which the file may no longer hold.
+  has_had_text: Bool,  // Whether anything but an empty reply has been opened or saved.
+}
 
 // This doesn't drop a byte order mark or mend bad bytes, since either may be the very fault.
 fn read_exactly(path: Path) -> Text {
@@ -62,20 +68,42 @@ fn load(options: Options) -> State {
 
   var texts = Texts.new(message, account, saved)
   texts.reply.move(:text_end, selects: false)
-  State { app: App.new(texts), saved }
+  State { app: App.new(texts), has_had_text: not saved.is_empty(), saved }
+}
+
+// Returns what to write over `held`, which is none if the file is missing.
+fn replacement(held: [u8]?, saved: Str, reply: Str) -> List<u8> {
+  claim succeeds == (held is none or held == saved.bytes or held == reply.bytes)
+  claim if succeeds { result == reply.bytes }
+
+  if held is some(text) and text != saved.bytes and text != reply.bytes {
+    fail Failure { message: "something else has changed its file, so that's left alone" }
+  }
+
+  copy reply.bytes
 }
 
 fn save_reply(edit state: State, path: Path) {
   // `saved` changes only once the file has the very same text.
+  claim never uses files except [io.update]
   claim if succeeds {
     state.saved == (old state).app.texts.reply.document.text()
-      and any io.save(to, bytes, _) returned _ { to == path and bytes == state.saved }
+      and any io.update(to, _, _, _) returned _ { to == path }
+      and any replacement(_, _, _) returned bytes { bytes == state.saved }
   }
 
   claim if fails { state.saved == old state.saved }
 
   reply = state.app.texts.reply.document.text()
-  io.save(path, reply)
+  io.update(
+    path,
+    wait: time_for_turn,
+    held => replacement(held, state.saved, reply),
+  ) catch io.Error(e) {
+    fail Failure { message: "{e}" }
+  }
+
+  state.has_had_text = state.has_had_text or not reply.is_empty()
   state.saved = reply
 }
 
@@ -101,7 +129,7 @@ fn outside_commands(edit state: State, reply_file: Path?) {
     }
 
     state.app.notice = "Saved the reply."
-    save_reply(edit state, path) catch e { state.app.notice = "Not saved: {e}" }
+    save_reply(edit state, path) catch e { state.app.notice = "Not saved: {e.message}" }
   }
 }
 
@@ -138,19 +166,34 @@ fn print_reply(reply: Str) {
   Console.print(safe)
 }
 
-// Saves the reply if it has changed, or prints it if it has no file or can't be saved.
+// A file that can't be read isn't known to hold anything.
+fn is_in_file(reply: Str, path: Path) -> Bool {
+  claim if result {
+    any io.read(from, _) returned held { from == path and held == reply.bytes }
+  }
+
+  (io.stat(path)?.kind == :file and io.read(path) == reply.bytes) catch _ { false }
+}
+
+// Saves the reply unless its file still has it, or prints it if it has no file or can't be saved.
 fn keep_reply(edit state: State, reply_file: Path?) {
   spec written = (old state).app.texts.reply.document.text()
-  claim state.saved == written or any print_reply(text) returned _ { text == written }
-  claim state.saved == old state.saved or save_reply returned _
+  claim (written.is_empty() and not old state.has_had_text)
+    or any is_in_file(text, _) returned true { text == written }
+    or (save_reply returned _ and state.saved == written)
+    or any print_reply(text) returned _ { text == written }
 
   reply = state.app.texts.reply.document.text()
-  if reply == state.saved { return }
+  if reply.is_empty() and not state.has_had_text { return }
 
   path = reply_file else return print_reply(reply)
+
+  // Only reading is needed then, so a draft in a folder that can't be written to is no failure.
+  if reply == state.saved and is_in_file(reply, path) { return }
+
   save_reply(edit state, path) catch e {
     print_reply(reply)
-    fail Failure { message: "can't save the reply, so it's printed above: {e}" }
+    fail Failure { message: "can't save the reply, so it's printed above: {e.message}" }
   }
 }
 

@@ -10,7 +10,7 @@ import termios
 program = os.environ["PROGRAM"]
 
 
-def run(reply_file):
+def run(reply_file, once_open=lambda: None):
     """Types a reply and quits, if the editor opens. Returns the exit code and the output."""
     child, terminal = pty.fork()
     if child == 0:
@@ -28,6 +28,7 @@ def run(reply_file):
             return os.waitstatus_to_exitcode(os.waitpid(child, 0)[1]), seen
         seen += output
         if b"Message" in seen and not has_typed:
+            once_open()
             os.write(terminal, b"\x1b[ZHello\x11")  # Shift-Tab, a word and Ctrl-Q
             has_typed = True
 
@@ -46,3 +47,14 @@ pathlib.Path("draft.txt").write_text("")
 os.symlink("target.txt", "link")
 for name in ["new.txt", "draft.txt", "link"]:
     assert run(name)[0] == 0 and pathlib.Path(name).read_text() == "Hello", name
+
+# Whatever takes the file's place while the editor is open is left alone.
+for name, make in {
+    "new-pipe": os.mkfifo,
+    "new-folder": os.mkdir,
+    "not-utf8": lambda name: pathlib.Path(name).write_bytes(b"\xff"),
+}.items():
+    code, output = run(name, lambda: make(name))
+    assert code == 1 and b"Hello\r\ninspect: can't save" in output, (name, output)
+
+assert pathlib.Path("new-pipe").is_fifo() and pathlib.Path("not-utf8").read_bytes() == b"\xff"
