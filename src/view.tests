@@ -334,6 +334,42 @@ test "a name that's partly cleaned is quoted and numbered as it stands" {
   expect desk.cites("Character 3 (line 1, column 5) is U+043E")
 }
 
+test "once one of two copies is cleaned, the other is still explained by itself" {
+  (name, cited) = each(
+    ("sh\u{43e}p.com", ["column 11) is U+043E", "column 24) is U+043E"]),
+    ("sh\u{200b}op.com", ["column 11) is U+200B", "column 25) is U+200B"]),
+  )
+  message: Text = "I typed {name} and {name} again"
+  var desk = Desk.new(message), uncleaned = Desk.new(message)
+  expect not desk.press("{clean}\r{explain}{next}").text().contains("differ")
+  desk.press(explain)
+  uncleaned.press("{next}{explain}{next}{explain}")
+  expect desk.text(:reply) == uncleaned.text(:reply)
+  expect cited.all(citation => desk.text(:reply).contains(citation))
+}
+
+test "a name that's cleaned in two goes is explained as she sent it" {
+  var desk = Desk.new("It is p\u{430}yp\u{430}l\u{200b}.com", "paypal.com")
+  desk.press("{clean} \r{next}")
+  expect desk.text(:message) == "It is p\u{430}ypal.com"
+  desk.press(each("", "{clean}\r") + explain)
+  expect desk.text(:reply).lines() == [
+    "\"p\u{430}yp\u{430}l[U+200B].com\" in your message (line 1, column 7) looks like \"paypal.com\" on your account, but they differ:",
+    "- In your message, character 2 (line 1, column 8) is U+0430, Cyrillic small letter a. On your account, character 2 is U+0061, Latin small letter a.",
+    "- In your message, character 5 (line 1, column 11) is U+0430, Cyrillic small letter a. On your account, character 5 is U+0061, Latin small letter a.",
+    "- In your message, character 7 (line 1, column 13) is U+200B, zero width space, which is invisible. On your account, nothing is there.",
+  ]
+}
+
+test "Ctrl-E adds nothing for two plain names that differ only through cleaning, and says why" {
+  var desk = Desk.new("rnail rnail", "mail")
+  desk.press("{clean}a\r\t{select_all}{delete}{next}")
+  expect desk.text(:message) == "mail rnail" and desk.app.report.findings.size == 1
+  screen = desk.press(each("", "{clean}a\r") + explain).text()
+  expect screen.contains("As she sent them, the two names were the same and had nothing odd.")
+  expect desk.text(:reply) == "" and desk.app.focus == :message
+}
+
 test "the explanation of a cleaning is on offer until she turns to something else" {
   var desk = Desk.new("sh\u{43e}p c\u{430}rt")
   desk.press("{clean}\r")
