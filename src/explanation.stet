@@ -20,11 +20,12 @@ spec fn location(texts: Texts, field: Field, at: Int) -> [u8] {
 }
 
 // What has to follow the word "character" for the one that's `offset` into a place: its number
-// there, its line and column unless it's on the account, and its code.
+// there, its line and column unless it's on the account, and the code that was sent there.
 spec fn citation(texts: Texts, place: Place, offset: Int) -> [u8] {
   opaque
   at = place.span.start + offset
-  char = texts.pane(place.field).document.chars.get(at) else return ""
+  document = texts.pane(place.field).document
+  char = document.as_sent().get(document.origin(at)) else return ""
   " "
     + signed_decimal(offset + 1)
     + location(texts, place.field, at)

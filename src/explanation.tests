@@ -1,3 +1,4 @@
+import ./app { App }
 import ./check { Check }
 import ./lookalikes
 import ./padding
@@ -356,6 +357,102 @@ test "no explanation blames a letter that's as the account has it" (
 
   names = explanations(message, account).flat_map(read_back)
   expect Set.of(names.flat_map(quoted => quoted.numbers())) == wrong
+}
+
+// A word has a way of writing each of these, in order. Cleaning shortens or lengthens some.
+const word_parts: [[Str; 3]; 7] = [
+  ["", "\u{200b}", "\u{e000}"],
+  ["m", "rn", "\u{ff4d}"],
+  ["", "\u{200b}", "\u{e000}"],
+  ["x", "x", "x"],
+  ["o", "\u{43e}", "\u{3bf}"],
+  ["fi", "\u{fb01}", "f\u{456}"],
+  ["", "\u{200b}", "\u{e000}"],
+]
+
+// Each word is a copy of the first, but for the part and the way that it has here.
+type Copies = List<(u8, Way)> where it.size <= 2
+
+// She cleans the current finding or everything, and the bits of `ticks` say which changes she
+// makes.
+data Round { is_all: Bool, ticks: u8, empties_account: Bool }
+type Rounds = List<Round> where it.size <= 3
+
+fn App.play(edit self, round: Round) {
+  @set_focus(:message)
+  @move(:text_start, selects: false)
+  if round.is_all { @select_all() }
+  @propose_cleaning()
+  @choose_all_changes(true)
+  for at in 0..(@proposal?.changes.size else 0) {
+    @highlighted = at
+    if (round.ticks >> (at % 8)) & 1 == 1 { @toggle_change() }
+  }
+
+  @confirm_cleaning()
+  @cancel_cleaning()
+}
+
+// Presses Ctrl-E, and reads back each explanation that this adds to an empty reply.
+fn App.told(edit self) -> List<List<Quoted>> {
+  @insert_explanation()
+  reply = @texts.reply.document.text()
+  if reply.is_empty() { return [] }
+
+  @change(:undo)
+  reply[1..].split_text("\n\"").map(part => read_back("\"{part}".trim_end()))
+}
+
+test "however much is cleaned, Ctrl-E tells her of whole words just as she sent them" (
+  first: [Way; 7],
+  copies: Copies,
+  on_file: u8,
+  rounds: Rounds,
+) {
+  sent = ([(u8(0), first[0])] + copies).map(((changed, way)) => {
+    List
+      .filled_by(7, at => word_parts[at][if at == changed % 7 { way } else { first[at] }])
+      .join("")
+  })
+
+  message = sent.join(" ")
+  var app = App.new(Texts.new(message, ["", "mxofi", "rnx\u{43e}\u{fb01}", "mxofi "][on_file % 4]))
+  for round in rounds {
+    account = app.texts.account.document.text()
+    app.play(round)
+    for names in if app.cleaned is none { [] } else { app.told() } {
+      expect names.all(quoted => quoted.is_true(message, account))
+    }
+
+    if round.empties_account {
+      app.set_focus(:account)
+      app.select_all()
+      app.change(:delete)
+    }
+
+    for _ in 0..app.report.findings.size {
+      app.visit_finding(1)
+      finding = app.current_finding() else panic("she has gone to one")
+      [names] = app.told() else {
+        // Only a word that had nothing odd may go unexplained.
+        before = app.texts.message.document.chars[..finding.place.span.start]
+        expect finding.twin is not none and sent[before.count(char => char == ' ')].is_ascii()
+        continue
+      }
+
+      for quoted in names {
+        expect quoted.is_true(message, app.texts.account.document.text())
+        expect quoted.field is :account or sent.has(Text.from_chars(quoted.name))
+        expect quoted.uncited().has('x')
+      }
+
+      if names is [own, other] {
+        expect own.name != other.name and own.uncited() == other.uncited()
+      } else if names[0].field is :message {
+        expect Text.from_chars(names[0].uncited()).is_ascii() and names[0].cited.size > 0
+      }
+    }
+  }
 }
 
 // The check's paragraphs cite characters in the same words, so they're read back here too.
