@@ -3,6 +3,9 @@
 ## Open questions about the spec
 - Should Ctrl-D read an encoded name as the customer sent it, as Ctrl-R does? Here it reads the name
   at the caret as it stands, so cleaning can join or alter one. Its line and column are still hers.
+- Should Ctrl-E also name an odd character that two names share? Once the first of `shоp.com` and
+  `shоp<U+200B>.com` is cleaned, the second is only set against it as sent. That gives the U+200B,
+  and not the Cyrillic о that both had.
 
 ## Rules that must always hold
 1. Nothing is cleaned or replaced unless I choose it, and cleaning touches only what I selected.
@@ -25,6 +28,8 @@
 13. I'm told the name that an xn-- name's Punycode really stands for, or else that it can't be
     decoded.
 14. Ctrl-D changes no text but the reply, and only adds to that.
+15. However much I've cleaned, whatever an explanation says that she sent, or didn't, is true of her
+    message as she sent it.
 
 ## Other rules
 - A wholly foreign word is listed if it looks like a whole other word, since the reason is the
@@ -95,6 +100,10 @@
   as odd either.
 - Cleaning leaves a name that's just as the account has it, unless it has an odd character. It's
   still listed if it looks like another name there.
+- Ctrl-E quotes a name with what cleaning took out at its ends too, unless that was the tail of the
+  emoji or letter before it. An odd space or sign between names is quoted by itself.
+- A finding with no twin is explained with each character that was odd as she sent it, and each that
+  she sent and that's flagged now, unless only cleaning made it a stray. With none, nothing is added.
 - The explanation of a cleaning stays on offer until the agent goes to a finding, edits the message
   or the account, or cleans again.
 - The check lists each line of the account on which something can be seen, a repeated one once. It

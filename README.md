@@ -41,7 +41,9 @@ file is never changed. The reply is saved when the program ends, or printed if i
 | F1 | Show the keys, and what the colors mean |
 
 Lines and columns are those of the customer's message, and cleaning never changes them, even if it
-adds a line break. A name is still quoted as it stands, and its characters are numbered as quoted.
+adds a line break. Ctrl-E quotes, numbers and compares each name as she sent it, with whatever
+cleaning took out of it. If two names were the same as sent, it explains the name's odd characters
+by themselves, and if there were none it adds nothing.
 **Any other edit that changes the message makes it a new one, counted as it then stands,** so its
 positions may no longer be the customer's. Undo and redo bring back the counting with the text.
 
@@ -118,20 +120,21 @@ These limits apply to all the rules below:
   or look alike. So are which key does what, how a code is written, and what the screen and its
   dialogs show.
 - "One undo takes it back" is proved for an undo that comes straight after the change.
-- Ctrl-E and Ctrl-D read the message as it stands. After a cleaning, they can tell the customer that
-  her message has a character that the cleaning put there. Only Ctrl-R reads it as she sent it.
+- Ctrl-D reads the message as it stands. After a cleaning, it can tell the customer that her message
+  has a character that the cleaning put there.
 
 **Explanations**
 - Comparing two spellings finds every place where they differ, and each stretch that it reports
   does differ.
-- A finding's explanation gives each character of those stretches, in both spellings, with its
-  number in the name and its code, and in the message with its line and column. With no other
-  spelling, it gives those for each odd character. Lines and columns are counted as "Positions"
-  says.
+- A finding's explanation compares the names as they were before any cleaning of the message. It
+  gives each character of those stretches, in both spellings, with its number in the name and its
+  code, and in the message with the line and column where she sent that code. With no other
+  spelling, or one that was the same, it gives those for each character that was odd as sent.
 - Adding an explanation puts in the one that's on offer, takes nothing out of the reply, and leaves
   the message and account alone.
-- Only tested: that the stretches hold nothing that's the same in both, that the rest of the wording
-  is true and has no hidden character, and the explanation of a cleaning.
+- Only tested: just where a cleaned name began and ended as sent, that the stretches hold nothing
+  that's the same in both, and that the rest of the wording is true and has no hidden character. So
+  are the explanation of a cleaning, and that of a character that's flagged only since a cleaning.
 
 **The check**
 - It judges the account as it stands, and the message as it was before any cleaning, with that

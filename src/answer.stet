@@ -3,8 +3,9 @@ import ./comparison { Comparison, Kind }
 import ./differences
 import ./document { Span }
 import ./explanation { quotation, spelled_out }
+import ./quotes { Quote }
 import ./spellings { Spelling, Verdict }
-import ./texts { Place, Texts }
+import ./texts { Texts }
 
 table relation(verdict: Verdict) -> Str {
   :same   => "matches"
@@ -20,15 +21,15 @@ fn listed(kinds: [Kind]) -> Text {
   if phrases.size == 1 { last } else { "{phrases[..phrases.size - 1].join(", ")} and {last}" }
 }
 
-fn closing(texts: Texts, name: Place) -> Text {
-  if texts.has_oddity(name) {
+fn closing(texts: Texts, name: Quote) -> Text {
+  if name.oddities(texts).any(oddity => oddity is not none) {
     "The name that we have on file has an odd character, so ours needs correcting.\n"
   } else {
-    "Please type the name by hand, just as it is on your account: \"{spelled_out(texts.chars(name))}\".\n"
+    "Please type the name by hand, just as it is on your account: \"{spelled_out(name.chars(texts))}\".\n"
   }
 }
 
-fn compared(texts: Texts, name: Place, spelling: Spelling) -> Comparison {
+fn compared(texts: Texts, name: Quote, spelling: Spelling) -> Comparison {
   Spelling { span, inner, verdict } = spelling
   likeness: Span? = if verdict is :close {
     none
@@ -36,16 +37,16 @@ fn compared(texts: Texts, name: Place, spelling: Spelling) -> Comparison {
     Span { start: inner.start - span.start, end: inner.end - span.start }
   }
 
-  comparison.compare(texts.chars(Place { field: :message, span }), likeness, texts.chars(name))
+  comparison.compare(Quote { field: :message, span }.chars(texts), likeness, name.chars(texts))
 }
 
 // The opening quotes neither name, since a hidden character is quoted as its code.
-pub fn paragraph(texts: Texts, name: Place, spelling: Spelling) -> Text {
-  spec sent = Place { field: :message, span: spelling.span }
+pub fn paragraph(texts: Texts, name: Quote, spelling: Spelling) -> Text {
+  spec sent = Quote { field: :message, span: spelling.span }
 
   // Each character that differs is cited, in both spellings, and all the rest is the same in both.
   claim if spelling.verdict != :same {
-    (mine, ours) = (texts.chars(sent), texts.chars(name))
+    (mine, ours) = (sent.chars(texts), name.chars(texts))
     stretches = compared(texts, name, spelling).differences
     differences.is_complete(mine, ours, stretches, mine.size, ours.size)
       and every each in stretches {
@@ -55,13 +56,13 @@ pub fn paragraph(texts: Texts, name: Place, spelling: Spelling) -> Text {
       }
   }
 
-  place = Place { field: :message, span: spelling.span }
-  (own, on_file) = (quotation(texts, place), quotation(texts, name))
+  quote = Quote { field: :message, span: spelling.span }
+  (own, on_file) = (quotation(texts, quote), quotation(texts, name))
   if spelling.verdict is :same { return "{own} {relation(:same)} {on_file}.\n" }
 
   Comparison { differences: found, kinds } = compared(texts, name, spelling)
   "The name that you sent {relation(spelling.verdict)} the one on your account, and differs from it by {listed(kinds)}.\n"
     + "Here is {own}, against {on_file}:\n"
-    + explanation.itemized(texts, place, name, found)
+    + explanation.itemized(texts, quote, name, found)
     + closing(texts, name)
 }

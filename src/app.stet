@@ -9,6 +9,9 @@ import ./findings { Finding, Report }
 import ./pane { Edit, Motion }
 import ./texts { Place, Texts, same_texts }
 
+pub const nothing_to_tell =
+  "There's nothing to explain: as she sent it, this didn't differ and wasn't odd."
+
 pub type App {
   pub readonly texts: Texts,
   pub readonly focus: Field = :message,
@@ -206,7 +209,7 @@ pub fn App.visit_finding(edit self, steps: Int) {
   @texts.pane(place.field).select(place.span)
 }
 
-// Returns the explanation that's on offer for the reply.
+// Returns the explanation that's on offer for the reply. It's empty if there's nothing to tell her.
 pub fn App.explanation(self) -> Text? {
   claim if @cleaned is none and @current_finding() is some(finding) {
     result == explanation.explain(@texts, finding)
@@ -241,6 +244,11 @@ pub fn App.insert_explanation(edit self) {
 
   text = @explanation() else {
     @notice = "There's nothing to explain."
+    return
+  }
+
+  if text.is_empty() {
+    @notice = nothing_to_tell
     return
   }
 
@@ -382,7 +390,13 @@ fn App.explain_chosen(self, proposal: Proposal) -> Text? {
 
   if touched.is_empty() { return none }
 
-  touched.map(finding => explanation.explain(@texts, finding)).join("\n")
+  // A name whose twin was the same as sent is explained by itself, as another finding may do.
+  var paragraphs = Set<(Place, Text)>()
+  for finding in touched {
+    paragraphs.add((finding.place, explanation.explain(@texts, finding)))
+  }
+
+  paragraphs.keys().map(each => each.1).filter(text => not text.is_empty()).join("\n")
 }
 
 // Whether the proposal's selection is all that differs, and holds what its chosen changes give.

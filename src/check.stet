@@ -2,8 +2,9 @@
 import ./answer
 import ./document { Span }
 import ./padding
+import ./quotes { Quote }
 import ./spellings { Message, Spelling }
-import ./texts { Place, Texts }
+import ./texts { Texts }
 
 // One spelling of a name, where it first occurs, and how often. A name that isn't in the message
 // has one row, with no spelling.
@@ -99,19 +100,19 @@ spec fn Check.ticked(self, end: Int) -> [(Span, Spelling)] {
 pub fn Check.paragraphs(self) -> List<Text> {
   claim result.size == @ticked(@ticks.size).size
   claim every at, (name, spelling) in @ticked(@ticks.size) {
-    result[at] == answer.paragraph(@texts.value, Place { field: :account, span: name }, spelling)
+    result[at] == answer.paragraph(@texts.value, Quote { field: :account, span: name }, spelling)
   }
 
   var found = List<Text>()
   for at, row in @rows.value {
     invariant found.size == @ticked(at).size
     invariant every done, (name, spelling) in @ticked(at) {
-      found[done] == answer.paragraph(@texts.value, Place { field: :account, span: name }, spelling)
+      found[done] == answer.paragraph(@texts.value, Quote { field: :account, span: name }, spelling)
     }
 
     if @ticks[at] and row.spelling is some(spelling) {
       found.push(
-        answer.paragraph(@texts.value, Place { field: :account, span: row.name }, spelling)
+        answer.paragraph(@texts.value, Quote { field: :account, span: row.name }, spelling)
       )
     }
   }

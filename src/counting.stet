@@ -1,6 +1,7 @@
-// Keeps the lines and columns of the customer's message while it's being cleaned.
+// Keeps the customer's message, with its lines and columns, while it's being cleaned.
 import ./document { Span }
 import ./lines { Lines, Position }
+import ./oddities { Oddity }
 
 // One change of a cleaning: the characters at `before` became those at `after`.
 pub data Shift { before: Span, after: Span }
@@ -49,14 +50,16 @@ spec fn origin_of(cleanings: [Frozen<Shifts>], at: Int) -> Int {
   origin_of(cleanings[..cleanings.size - 1], source_of(last.list, at))
 }
 
-// The message and its lines before it was cleaned, and each cleaning since. The undo history has a
-// copy for each step, so the large parts are shared.
+// The message, its lines and its odd characters before it was cleaned, and each cleaning since. The
+// undo history has a copy for each step, so the large parts are shared.
 pub type Counting {
   pub readonly chars: Frozen<List<Char>>,
-  lines: Frozen<Lines>,
+  pub readonly lines: Frozen<Lines>,
+  pub readonly oddities: Frozen<List<Oddity?>>,
   cleanings: List<Frozen<Shifts>> = [],
 }
   claim @chars.value == @lines.chars
+  claim @oddities.value == oddities.find_in(@chars.value, holds_names: false)
 
 // The text before any cleaning.
 pub spec fn Counting.as_sent(self) -> [Char] { @lines.chars }
@@ -67,7 +70,11 @@ pub spec fn Counting.origin(self, at: Int) -> Int { origin_of(@cleanings, at) }
 pub fn Counting.new(chars: [Char]) -> Counting {
   claim result.as_sent() == chars and every at: Int { result.origin(at) == at }
 
-  Counting { chars: Frozen.of(copy chars), lines: Frozen.of(Lines.new(chars)) }
+  Counting {
+    chars: Frozen.of(copy chars),
+    lines: Frozen.of(Lines.new(chars)),
+    oddities: Frozen.of(oddities.find_in(chars, holds_names: false)),
+  }
 }
 
 pub fn Counting.add_cleaning(edit self, shifts: Shifts) {
@@ -77,9 +84,8 @@ pub fn Counting.add_cleaning(edit self, shifts: Shifts) {
   @cleanings.push(Frozen.of(shifts))
 }
 
-pub fn Counting.position(self, at: Size) -> Position {
-  claim result.line == lines.line_of(@as_sent(), @origin(at))
-  claim result.column == lines.column_of(@as_sent(), @origin(at))
+pub fn Counting.source(self, at: Size) -> Size {
+  claim result == @origin(at)
 
   var origin = at
   for left, shifts in reverse @cleanings {
@@ -88,5 +94,12 @@ pub fn Counting.position(self, at: Size) -> Position {
     origin = shifts.value.source(origin)
   }
 
-  @lines.value.position(origin)
+  origin
+}
+
+pub fn Counting.position(self, at: Size) -> Position {
+  claim result.line == lines.line_of(@as_sent(), @origin(at))
+  claim result.column == lines.column_of(@as_sent(), @origin(at))
+
+  @lines.value.position(@source(at))
 }

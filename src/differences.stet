@@ -1,5 +1,6 @@
 // Lines up two spellings, and finds exactly where they differ.
 import ./document { Span }
+import ./hidden
 import ./lookalikes
 import ./padding
 
@@ -133,6 +134,29 @@ pub fn between(own: [Char], other: [Char]) -> List<Difference> {
   claim if own != other { result.size > 0 }
 
   lined_up(own, other, widths(own), widths(other))
+}
+
+fn printed_widths(chars: [Char]) -> List<Size> {
+  var found = widths(chars)
+  for at, char in chars {
+    if hidden.kind(char) == :unprintable { found[at] = 0 }
+  }
+
+  found
+}
+
+// Like `between`, but the two may only look alike without the unprintable characters that cleaning
+// takes out.
+pub fn as_sent(own: [Char], other: [Char]) -> List<Difference> {
+  claim is_complete(own, other, result, own.size, other.size)
+  claim every difference in result { is_real(own, other, difference) }
+
+  if lookalikes.appearance(padding.unpadded(own))
+      == lookalikes.appearance(padding.unpadded(other)) {
+    between(own, other)
+  } else {
+    lined_up(own, other, printed_widths(own), printed_widths(other))
+  }
 }
 
 // Compares any two spellings, given a width for each character that makes them line up.

@@ -7,35 +7,35 @@ import ./hidden
 import ./lines { Position }
 import ./naming
 import ./oddities { Oddity }
+import ./quotes { Quote }
 import ./texts { Place, Texts }
 
 spec fn location(texts: Texts, field: Field, at: Int) -> [u8] {
-  if field is :account { return "" }
-  document = texts.pane(field).document
+  if field != :message { return "" }
+  sent = texts.message.document.as_sent()
   " (line "
-    + signed_decimal(lines.line_of(document.as_sent(), document.origin(at)))
+    + signed_decimal(lines.line_of(sent, at))
     + ", column "
-    + signed_decimal(lines.column_of(document.as_sent(), document.origin(at)))
+    + signed_decimal(lines.column_of(sent, at))
     + ")"
 }
 
-// What has to follow the word "character" for the one that's `offset` into a place: its number
+// What has to follow the word "character" for the one that's `offset` into a quote: its number
 // there, its line and column unless it's on the account, and the code that was sent there.
-spec fn citation(texts: Texts, place: Place, offset: Int) -> [u8] {
+spec fn citation(texts: Texts, quote: Quote, offset: Int) -> [u8] {
   opaque
-  at = place.span.start + offset
-  document = texts.pane(place.field).document
-  char = document.as_sent().get(document.origin(at)) else return ""
+  at = quote.span.start + offset
+  char = quotes.source(texts, quote.field).get(at) else return ""
   " "
     + signed_decimal(offset + 1)
-    + location(texts, place.field, at)
+    + location(texts, quote.field, at)
     + " is "
     + hidden.code(char)
     + ","
 }
 
-pub spec fn cites(text: [u8], texts: Texts, place: Place, offsets: Span) -> Bool {
-  every offset in offsets.start..offsets.end { text.contains(citation(texts, place, offset)) }
+pub spec fn cites(text: [u8], texts: Texts, quote: Quote, offsets: Span) -> Bool {
+  every offset in offsets.start..offsets.end { text.contains(citation(texts, quote, offset)) }
 }
 
 // Returns the characters with each hidden one spelled out, so that the reply doesn't pass it on.
@@ -48,18 +48,16 @@ pub fn spelled_out(chars: [Char]) -> Text {
 fn capitalized(phrase: Str) -> Text { phrase[..1].upper_ascii() + phrase[1..] }
 
 // The customer never sees the Account box, so its lines and columns would mean nothing to her.
-fn located(texts: Texts, place: Place, offset: Size) -> Text {
-  claim if place.span.start + offset <= texts.pane(place.field).document.chars.size {
-    result == location(texts, place.field, place.span.start + offset)
-  }
+fn located(texts: Texts, quote: Quote, offset: Size) -> Text {
+  claim result == location(texts, quote.field, quote.span.start + offset)
 
-  if place.field is :account { return "" }
-  Position { line, column } = texts.position(place, offset)
+  if quote.field != :message { return "" }
+  Position { line, column } = quote.position(texts, offset)
   " (line {line}, column {column})"
 }
 
-pub fn quotation(texts: Texts, place: Place) -> Text {
-  "\"{spelled_out(texts.chars(place))}\" {place.field.whereabouts}{located(texts, place, 0)}"
+pub fn quotation(texts: Texts, quote: Quote) -> Text {
+  "\"{spelled_out(quote.chars(texts))}\" {quote.field.whereabouts}{located(texts, quote, 0)}"
 }
 
 fn identity(char: Char) -> Text {
@@ -70,49 +68,49 @@ fn identity(char: Char) -> Text {
 }
 
 // Returns a clause such as "character 2 (line 1, column 7) is U+0430, Cyrillic small letter a".
-fn character_at(texts: Texts, place: Place, offset: Size) -> Text {
-  claim result.starts_with("character" + citation(texts, place, offset))
+fn character_at(texts: Texts, quote: Quote, offset: Size) -> Text {
+  claim result.starts_with("character" + citation(texts, quote, offset))
 
-  "character {offset + 1}{located(texts, place, offset)} is {identity(texts.chars(place)[offset])}"
+  "character {offset + 1}{located(texts, quote, offset)} is {identity(quote.chars(texts)[offset])}"
 }
 
 // Returns a sentence about what one of two spellings has at `offsets`.
-fn side(texts: Texts, label: Str, place: Place, offsets: Span) -> Text {
-  claim cites(result, texts, place, offsets)
+fn side(texts: Texts, label: Str, quote: Quote, offsets: Span) -> Text {
+  claim cites(result, texts, quote, offsets)
 
   if offsets.is_empty() { return "{label}, nothing is there." }
-  clauses = List.filled_by(offsets.size(), step => character_at(texts, place, offsets.start + step))
+  clauses = List.filled_by(offsets.size(), step => character_at(texts, quote, offsets.start + step))
   "{label}, {clauses.join(", and ")}."
 }
 
 // Returns a line for each difference between two spellings.
-pub fn itemized(texts: Texts, place: Place, twin: Place, found: [Difference]) -> Text {
+pub fn itemized(texts: Texts, quote: Quote, twin: Quote, found: [Difference]) -> Text {
   claim every difference in found {
-    cites(result, texts, place, difference.own) and cites(result, texts, twin, difference.other)
+    cites(result, texts, quote, difference.own) and cites(result, texts, twin, difference.other)
   }
 
-  (own_label, twin_label): (Text, Text) = if place.field == twin.field {
+  (own_label, twin_label): (Text, Text) = if quote.field == twin.field {
     ("In the first", "In the second")
   } else {
-    (capitalized(place.field.whereabouts), capitalized(twin.field.whereabouts))
+    (capitalized(quote.field.whereabouts), capitalized(twin.field.whereabouts))
   }
 
   var text = ""
   for difference in found {
-    text.add("- {side(texts, own_label, place, difference.own)}")
+    text.add("- {side(texts, own_label, quote, difference.own)}")
     text.add(" {side(texts, twin_label, twin, difference.other)}\n")
   }
 
   text
 }
 
-fn likeness(texts: Texts, place: Place, twin: Place) -> Text {
-  claim every difference in differences.between(texts.chars(place), texts.chars(twin)) {
-    cites(result, texts, place, difference.own) and cites(result, texts, twin, difference.other)
+fn likeness(texts: Texts, quote: Quote, twin: Quote) -> Text {
+  claim every difference in differences.as_sent(quote.chars(texts), twin.chars(texts)) {
+    cites(result, texts, quote, difference.own) and cites(result, texts, twin, difference.other)
   }
 
-  "{quotation(texts, place)} looks like {quotation(texts, twin)}, but they differ:\n"
-    + itemized(texts, place, twin, differences.between(texts.chars(place), texts.chars(twin)))
+  "{quotation(texts, quote)} looks like {quotation(texts, twin)}, but they differ:\n"
+    + itemized(texts, quote, twin, differences.as_sent(quote.chars(texts), twin.chars(texts)))
 }
 
 fn why_odd(oddity: Oddity, char: Char) -> Text {
@@ -129,44 +127,68 @@ fn why_odd(oddity: Oddity, char: Char) -> Text {
   "{company} It looks like {plain.char_list().map(identity).join(", and then ")}."
 }
 
-fn oddness(texts: Texts, place: Place) -> Text {
-  claim every offset, oddity in texts.oddities(place) {
-    if oddity is not none { result.contains(citation(texts, place, offset)) }
+// `found` says what's odd about each of the quote's characters.
+fn oddness(texts: Texts, quote: Quote, found: [Oddity?]) -> Text {
+  claim every offset, oddity in found {
+    if oddity is not none { result.contains(citation(texts, quote, offset)) }
   }
 
-  var text = "{quotation(texts, place)} isn't quite what it seems:\n"
-  for offset, oddity in texts.oddities(place) {
+  if found.all(oddity => oddity is none) { return "" }
+
+  var text = "{quotation(texts, quote)} isn't quite what it seems:\n"
+  for offset, oddity in found {
     odd = oddity else continue
-    clause = capitalized(character_at(texts, place, offset))
-    prove appears_at(clause, citation(texts, place, offset), "Character".size)
-    text.add("- {clause}{why_odd(odd, texts.chars(place)[offset])}\n")
+    clause = capitalized(character_at(texts, quote, offset))
+    prove appears_at(clause, citation(texts, quote, offset), "Character".size)
+    text.add("- {clause}{why_odd(odd, quote.chars(texts)[offset])}\n")
   }
 
   text
 }
 
-// Returns an opening line, and then a line for each difference or odd character.
+// Returns what's odd about each character of a finding as it was sent. That includes one that's
+// flagged only since a cleaning, but not as a stray, since that's about letters she never sent.
+fn all_oddities(texts: Texts, place: Place, quote: Quote) -> List<Oddity?> {
+  claim result.size == quote.oddities(texts).size
+  claim every offset, oddity in quote.oddities(texts) { oddity is none or result[offset] == oddity }
+
+  var found = copy quote.oddities(texts)
+  for step, oddity in texts.oddities(place) {
+    if oddity is not some(:hidden(_) | :imitation) { continue }
+
+    offset = quotes.origin(texts, place.field, place.span.start + step) - quote.span.start
+    if found[offset] is none and quote.chars(texts)[offset] == texts.chars(place)[step] {
+      found[offset] = oddity
+    }
+  }
+
+  found
+}
+
+// Returns an opening line, and then a line for each difference or odd character. It's empty if
+// there was neither as she sent it.
 pub fn explain(texts: Texts, finding: Finding) -> Text {
-  spec place = finding.place
+  spec own = Quote.of(texts, finding.place)
 
-  // Each character that differs is cited, in both spellings.
-  claim if finding.twin is some(twin) {
-    every difference in differences.between(texts.chars(place), texts.chars(twin)) {
-      cites(result, texts, place, difference.own) and cites(result, texts, twin, difference.other)
+  // Each character that differs as sent is cited, in both spellings.
+  claim if finding.twin is some(twin) and own.chars(texts) != Quote.of(texts, twin).chars(texts) {
+    other = Quote.of(texts, twin)
+    every difference in differences.as_sent(own.chars(texts), other.chars(texts)) {
+      cites(result, texts, own, difference.own) and cites(result, texts, other, difference.other)
+    }
+  } else {
+    // With no other spelling, each odd character is.
+    every offset, oddity in own.oddities(texts) {
+      if oddity is not none { result.contains(citation(texts, own, offset)) }
     }
   }
 
-  // With no twin, each odd character is.
-  claim if finding.twin is none {
-    every offset, oddity in texts.oddities(place) {
-      if oddity is not none { result.contains(citation(texts, place, offset)) }
-    }
-  }
+  quote = Quote.of(texts, finding.place)
+  twin = finding.twin.map(place => Quote.of(texts, place))
+    else return oddness(texts, quote, all_oddities(texts, finding.place, quote))
 
-  match finding.twin {
-    some(twin) => likeness(texts, finding.place, twin)
-    none => oddness(texts, finding.place)
-  }
+  if quote.chars(texts) != twin.chars(texts) { return likeness(texts, quote, twin) }
+  oddness(texts, quote, quote.oddities(texts))
 }
 
 // How the line for the character that's `offset` into a decoded name has to begin.
@@ -181,17 +203,25 @@ fn decoded_line(offset: Size, char: Char) -> Text {
   "- Character {offset + 1} of that is {identity(char)}.\n"
 }
 
+// Unlike a quotation, this gives the name as it stands.
+fn encoded_quotation(texts: Texts, place: Place) -> Text {
+  Place { field, span } = place
+  start = quotes.origin(texts, field, span.start)
+  position = located(texts, Quote { field, span: Span { start, end: start } }, 0)
+  "\"{spelled_out(texts.chars(place))}\" {field.whereabouts}{position}"
+}
+
 // Returns a line that says what an encoded name stands for, and then one for each character of that
 // which is outside ASCII.
 pub fn decoding(texts: Texts, place: Place, decoded: [Char]) -> Text {
   claim result.starts_with(
-    quotation(texts, place) + " stands for \"" + spelled_out(decoded) + "\":\n"
+    encoded_quotation(texts, place) + " stands for \"" + spelled_out(decoded) + "\":\n"
   )
   claim every offset, char in decoded {
     if Int(char) > 127 { result.contains(decoded_citation(offset, char)) }
   }
 
-  var text = "{quotation(texts, place)} stands for \"{spelled_out(decoded)}\":\n"
+  var text = "{encoded_quotation(texts, place)} stands for \"{spelled_out(decoded)}\":\n"
   for offset, char in decoded {
     if char >= '\u{80}' { text.add(decoded_line(offset, char)) }
   }

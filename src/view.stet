@@ -1,7 +1,7 @@
 // What the screen shows, and what each command key does.
 import extra/term_ui as ui
 import extra/tui { Event, Run, Style }
-import ./app { App }
+import ./app { App, nothing_to_tell }
 import ./check_dialog
 import ./cleaning_dialog
 import ./drawing { muted }
@@ -154,6 +154,8 @@ fn place_row(app: App, prefix: Str, place: Place) {
 fn explanation_panel(app: App) {
   title = if app.cleaned is none { "Explanation" } else { "Explanation of what was cleaned" }
   ui.panel(title, height: :weighted(3), () => {
-    if app.explanation() is some(text) { ui.text(text.first_bytes(max_preview_bytes).trim_end()) }
+    text = app.explanation() else return
+    if text.is_empty() { return ui.text(nothing_to_tell, style: muted) }
+    ui.text(text.first_bytes(max_preview_bytes).trim_end())
   })
 }

@@ -327,11 +327,41 @@ test "a line break that cleaning adds isn't counted until the message is edited"
   expect desk.cites("(line 2, column 6) is U+0430")
 }
 
-test "a name that's partly cleaned is quoted and numbered as it stands" {
+test "a name that's partly cleaned is quoted and numbered as she sent it" {
   var desk = Desk.new("\u{200b}sh\u{200b}\u{43e}p")
   desk.press("{shift_right.repeat(4)}{clean}\r")
-  expect desk.cites("\"sh\u{43e}p\" in your message (line 1, column 2)")
-  expect desk.cites("Character 3 (line 1, column 5) is U+043E")
+  expect desk.cites("\"[U+200B]sh[U+200B]\u{43e}p\" in your message (line 1, column 1)")
+  expect desk.cites("Character 5 (line 1, column 5) is U+043E")
+}
+
+test "what was cleaned off a word or an emoji isn't quoted with what comes next" {
+  (message, account, quoted) = each(
+    ("ok\u{200b}\u{a0}", "", "\"[U+00A0]\" in your message (line 1, column 4)"),
+    ("ok❤\u{fe0f}山\u{30ed}", "ok❤\n山口", "\"山\u{30ed}\" in your message (line 1, column 5)"),
+  )
+  var desk = Desk.new(message, account)
+  desk.press("{shift_right.repeat(message.char_count() - 1)}{clean}n \r")
+  expect desk.text(:message).char_count() == message.char_count() - 1 and desk.cites(quoted)
+}
+
+test "a letter that's flagged only after a cleaning is explained with the one that was cleaned" {
+  var desk = Desk.new("\u{ff53}\u{ff48}\u{43e}\u{ff50}")
+  desk.press("{clean}\r{next}{explain}")
+  for column, code in ["FF53", "FF48", "043E", "FF50"] {
+    expect desk.text(:reply).contains("column {column + 1}) is U+{code}")
+  }
+}
+
+test "a letter isn't called a stray among letters that cleaning put there" {
+  var desk = Desk.new("\u{441}\u{43e}\u{440}", "cop")
+  desk.press("{clean}n \r\t{select_all}{delete}{next}{explain}")
+  expect desk.text(:message) == "c\u{43e}\u{440}" and desk.text(:reply) == ""
+}
+
+test "the explanation of a cleaning doesn't give a name's odd characters twice" {
+  var desk = Desk.new("sh\u{200b}\u{43e}p sh\u{200b}\u{43e}p")
+  desk.press("{select_all}{clean}n \r{select_all}{clean}\r{explain}")
+  expect desk.text(:reply).count("isn't quite") == 2 and desk.text(:reply).count("U+043E") == 2
 }
 
 test "once one of two copies is cleaned, the other is still explained by itself" {
@@ -366,7 +396,9 @@ test "Ctrl-E adds nothing for two plain names that differ only through cleaning,
   desk.press("{clean}a\r\t{select_all}{delete}{next}")
   expect desk.text(:message) == "mail rnail" and desk.app.report.findings.size == 1
   screen = desk.press(each("", "{clean}a\r") + explain).text()
-  expect screen.contains("As she sent them, the two names were the same and had nothing odd.")
+  expect screen.contains(
+    "There's nothing to explain: as she sent it, this didn't differ and wasn't odd."
+  )
   expect desk.text(:reply) == "" and desk.app.focus == :message
 }
 
