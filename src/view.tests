@@ -989,6 +989,20 @@ test "after a cleaning, a name has the customer's position, and Ctrl-E still exp
   expect desk.text(:reply).contains("(line 1, column 15) is U+200B")
 }
 
+test "Ctrl-D doesn't call a name hers that cleaning has altered" {
+  var desk = Desk.new("xn--mnchen-3y\u{430}.de")
+  desk.press("{clean}\r\x1b[H{decode}")
+  expect desk.text(:reply).lines()[0]
+    == `"xn--mnchen-3ya.de" in your message, as we cleaned it (line 1, column 1) stands for "münchen.de":`
+}
+
+test "it still does if only another name was cleaned" {
+  var desk = Desk.new("sh\u{43e}p.com or xn--mnchen-3ya.de")
+  desk.press("{clean}\r{text_end}{decode}")
+  expect desk.text(:message) == "shop.com or xn--mnchen-3ya.de"
+  expect desk.text(:reply) == munich.replace("column 5", "column 13")
+}
+
 test "Ctrl-D does nothing while a dialog is open" {
   var desk = Desk.new("xn--tda p\u{430}y", "pay")
   desk.press(each("\x1bOP", check, select_all + clean, shift_right + clean) + decode)
