@@ -205,6 +205,18 @@ fn decoded_line(offset: Size, char: Char) -> Text {
 
 // Unlike a quotation, this gives the name as it stands.
 fn encoded_quotation(texts: Texts, place: Place) -> Text {
+  spec sent = quotes.source(texts, place.field)
+  spec at = quotes.origin(texts, place.field, place.span.start)
+
+  // The name is called hers just if she sent those very characters at the position that's given.
+  claim result
+    == "\""
+      + spelled_out(texts.chars(place))
+      + "\" "
+      + place.field.whereabouts
+      + (if sent[at..].starts_with(texts.chars(place)) { "" } else { ", as we cleaned it" })
+      + location(texts, place.field, at)
+
   Place { field, span } = place
   start = quotes.origin(texts, field, span.start)
   position = located(texts, Quote { field, span: Span { start, end: start } }, 0)

@@ -1003,6 +1003,26 @@ test "it still does if only another name was cleaned" {
   expect desk.text(:reply) == munich.replace("column 5", "column 13")
 }
 
+test "whatever was cleaned, Ctrl-D calls a name hers just if she sent it at that column" (
+  extras: [u8; 4],
+) {
+  [before, inside, after_dot, after] = extras[..].map(
+    at => ["", "", "\u{200b}", "\u{430}", "\u{fb01}", "\u{a0}"][at % 6]
+  ) else panic("there are four")
+  message: Text = "{before} {before}a.xn--td{inside}a.{after_dot}de{after}"
+  var desk = Desk.new(message)
+  desk.press("{select_all}{clean}\r\x1b[H")
+  while desk.app.encoded_name() is none { desk.press(right) }
+  desk.press(decode)
+
+  reply = desk.text(:reply)
+  name = reply.split('"').get(1) else return
+  column = reply.split_text(", column ").get(1)?.cut(')').0.to_int() else panic("it has a column")
+  is_hers = message.char_list()[column - 1..].starts_with(name.char_list())
+  expect reply.contains("in your message (") == is_hers
+  expect reply.contains("in your message, as we cleaned it (") == not is_hers
+}
+
 test "Ctrl-D does nothing while a dialog is open" {
   var desk = Desk.new("xn--tda p\u{430}y", "pay")
   desk.press(each("\x1bOP", check, select_all + clean, shift_right + clean) + decode)
