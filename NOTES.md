@@ -1,8 +1,6 @@
 # Notes
 
 ## Open questions about the spec
-- Should Ctrl-D read an encoded name as the customer sent it, as Ctrl-R does? Here it reads the name
-  at the caret as it stands, so cleaning can join or alter one. Its line and column are still hers.
 - Should Ctrl-E also name an odd character that two names share? Once the first of `shоp.com` and
   `shоp<U+200B>.com` is cleaned, the second is only set against it as sent. That gives the U+200B,
   and not the Cyrillic о that both had.
@@ -131,6 +129,8 @@
   what's decoded is neither normalized nor put in small letters.
 - What an encoded name stands for comes last on the status line, drawn as it would be in a box. In
   the paragraph, its hidden characters are spelled out as codes, and each still counts as one.
+- An invisible character that was cleaned off beside an encoded name was never part of it, so Ctrl-D
+  still calls that name hers.
 - Ctrl-D goes to the reply if it added anything, and leaves Ctrl-E's explanation on offer.
 - An existing reply file is opened as a draft. It can't be the message's file, a pipe or a device.
 - Once the reply has been saved, the draft that was opened counts as other text if it comes back.

@@ -102,7 +102,8 @@ stands for, as far as there's room. Ctrl-D then adds a paragraph to the reply, a
     "xn--mnchen-3ya.de" in your message (line 1, column 5) stands for "münchen.de":
     - Character 2 of that is U+00FC, Latin small letter ü.
 
-There's such a line for each decoded character outside ASCII, in order.
+There's such a line for each decoded character outside ASCII, in order. The name is decoded as it
+stands. Where she didn't send just those characters, it's "in your message, as we cleaned it".
 - An encoded name is a whole run of ASCII letters, digits, hyphens and dots, less any dots at its
   ends, in which some part between dots begins with `xn--`, in either case. So any other character
   ends it, even an invisible one.
@@ -120,8 +121,6 @@ These limits apply to all the rules below:
   or look alike. So are which key does what, how a code is written, and what the screen and its
   dialogs show.
 - "One undo takes it back" is proved for an undo that comes straight after the change.
-- Ctrl-D reads the message as it stands. After a cleaning, it can tell the customer that her message
-  has a character that the cleaning put there.
 
 **Explanations**
 - Comparing two spellings finds every place where they differ, and each stretch that it reports
@@ -160,10 +159,11 @@ These limits apply to all the rules below:
 - For a name in the message or on the account that can be decoded, Ctrl-D adds its paragraph at the
   reply's caret, takes nothing out, and one undo takes it back. Otherwise it leaves the reply alone.
   It never changes the message or the account.
-- That paragraph gives the number and code of each decoded character outside ASCII.
+- That paragraph gives the number and code of each decoded character outside ASCII. It says "as we
+  cleaned it" just if she didn't send the name's characters at the line and column that it gives.
 - Only tested: that the procedure was copied rightly from the RFC, which is checked against an
-  encoder and against Python. So is the rest of the paragraph: the two names that it quotes, the
-  line and column, the characters' names and the order of its lines.
+  encoder and against Python. So is the rest of the paragraph: how the two names are spelled out,
+  the characters' names and the order of its lines.
 
 **Positions**
 - After typing, pasting or deleting has changed a text, its lines and columns are what counting

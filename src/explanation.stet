@@ -217,10 +217,9 @@ fn encoded_quotation(texts: Texts, place: Place) -> Text {
       + (if sent[at..].starts_with(texts.chars(place)) { "" } else { ", as we cleaned it" })
       + location(texts, place.field, at)
 
-  Place { field, span } = place
-  start = quotes.origin(texts, field, span.start)
-  position = located(texts, Quote { field, span: Span { start, end: start } }, 0)
-  "\"{spelled_out(texts.chars(place))}\" {field.whereabouts}{position}"
+  (name, rest) = (texts.chars(place), Quote.onward(texts, place))
+  remark = if rest.chars(texts).starts_with(name) { "" } else { ", as we cleaned it" }
+  "\"{spelled_out(name)}\" {place.field.whereabouts}{remark}{located(texts, rest, 0)}"
 }
 
 // Returns a line that says what an encoded name stands for, and then one for each character of that

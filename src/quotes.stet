@@ -60,6 +60,16 @@ pub fn origin(texts: Texts, field: Field, at: Size) -> Size {
   if uncleaned(texts, field) is some(sent) { sent.source(at) } else { at }
 }
 
+// Returns all that was sent from where a place starts.
+pub fn Quote.onward(texts: Texts, place: Place) -> Quote {
+  end = uncleaned(texts, place.field)?.chars.value.size
+    else texts.pane(place.field).document.chars.size
+  Quote {
+    field: place.field,
+    span: Span { start: origin(texts, place.field, place.span.start), end },
+  }
+}
+
 // Whether the character at `at` is one that a word after it would take in.
 fn leads_word(chars: [Char], at: Size) -> Bool {
   hidden.kind(chars[at]) is some(:invisible | :unprintable) and not alphabets.is_expected(chars, at)

@@ -984,7 +984,8 @@ test "Ctrl-D does nothing in the reply, and never replaces what's selected there
 test "after a cleaning, a name has the customer's position, and Ctrl-E still explains that" {
   var desk = Desk.new("a\u{2028}\u{200b} xn--mnchen\u{200b}-3ya.de")
   desk.press("{select_all}{clean}\r{decode}")
-  expect desk.text(:message) == "a\n xn--mnchen-3ya.de" and desk.text(:reply) == munich
+  expect desk.text(:message) == "a\n xn--mnchen-3ya.de"
+  expect desk.text(:reply) == munich.replace("your message", "your message, as we cleaned it")
   desk.press(explain)
   expect desk.text(:reply).contains("(line 1, column 15) is U+200B")
 }
