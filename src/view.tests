@@ -755,6 +755,29 @@ test "a longer lookalike is answered with both kinds of difference" {
   }
 }
 
+test "an invisible character at a name's end is answered, though a word touches it" {
+  (message, account, cited) = each(
+    ("I am 山田\u{200b}san", "山田", "character 3 (line 1, column 8) is U+200B"),
+    ("san\u{200b}山田 here", "山田", "character 1 (line 1, column 4) is U+200B"),
+    ("高辻\u{e0100}090-1234-5678", "高辻", "character 3 (line 1, column 3) is U+E0100"),
+  )
+  var desk = Desk.new(message, account)
+  expect dialog_lines(desk.press(check))[1].starts_with("[x] looks alike")
+  desk.press(each("\r", "n\r{explain}"))
+  expect desk.text(:reply).contains("In your message, {cited},")
+}
+
+test "one that's on file too isn't said to be missing" {
+  (message, account) = each(
+    ("My name is Anna❤\u{fe0f}and it fails", "Anna❤\u{fe0f}"),
+    ("san\u{200b}山田 here", "\u{200b}山田"),
+  )
+  var desk = Desk.new(message, account)
+  expect dialog_lines(desk.press(check))[1].starts_with("[ ] same")
+  expect desk.app.report.findings.all(finding => finding.twin is none)
+  expect desk.app.report.findings.is_empty() == account.starts_with("Anna")
+}
+
 test "a name that was cleaned is answered as she sent it, and Ctrl-E still explains the cleaning" {
   var desk = Desk.new("Use p\u{430}y.net", "pay.net")
   desk.press("{clean}\r{check}\r")
