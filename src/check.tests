@@ -1,3 +1,5 @@
+import ./findings
+
 // Returns each row as its name, and then its tick, verdict, spelling, start and count.
 fn listed(message: Str, account: Str) -> List<Text> {
   check = Check.new(Texts.new(message, account))
@@ -50,6 +52,40 @@ test "only a row that has a spelling can be ticked" {
   expect check.ticks == [false, false]
   check.tick_all(true)
   expect check.ticks == [true, false]
+}
+
+// Each row has a name, and what may touch it on either side without making it longer.
+const neighbors: [(Str, Str); 6] = [
+  ("山田", "san"),
+  ("高辻", "090"),
+  ("shop.com", "山田"),
+  ("(Anna)", "and"),
+  ("#Anna❤", "1"),
+  ("สม", "x"),
+]
+
+const leads = ["", "\u{200b}", "\u{feff}\u{2060}"]
+const tails = ["", "\u{200b}", "\u{fe0f}", "\u{e0100}", "\u{ad}\u{200d}"]
+
+test "whatever touches a name, it's the same just if its invisible ends are as on file" (
+  row: u8,
+  sent_ends: (u8, u8),
+  filed_ends: (u8, u8),
+) {
+  (core, word) = neighbors[row % neighbors.size]
+  [sent, filed] = [sent_ends, filed_ends].map(
+    ((lead, tail)) => "{leads[lead % leads.size]}{core}{tails[tail % tails.size]}"
+  ) else panic("there are two")
+  (before, after) = (each(" ", word), each(" ", word))
+  message = before + sent + after
+  verdict = if sent == filed { "[ ] same" } else { "[x] alike" }
+  expect listed(message, filed) == ["{filed}: {verdict} {sent} @{before.char_count()} *1"]
+
+  // The findings agree with the check.
+  texts = Texts.new(message, filed)
+  first = findings.inspect(texts).findings.first_where(finding => finding.twin is not none)
+  expect first.map(finding => Text.from_chars(texts.chars(finding.place)))
+    == if sent == filed { none } else { sent }
 }
 
 // The rest of this file is a slow model, written from the ticket. It has its own small alphabet.
@@ -155,14 +191,11 @@ fn whole_end(seen: [Char], end: Int) -> Int {
 }
 
 // Returns the span in the message of what's seen from `start` to `end`, with the invisible
-// characters at its ends unless those touch another word.
+// characters at its ends.
 fn taken_in(message: [Char], start: Int, end: Int) -> Span {
   places = List.filled_by(message.size, at => at).filter(at => message[at] != '\u{200b}')
   (before, after) = (places.get(start - 1) else -1, places.get(end) else message.size)
-  Span {
-    start: if is_letter(message.get(before)) { places[start] } else { before + 1 },
-    end: if is_letter(message.get(after)) { places[end - 1] + 1 } else { after },
-  }
+  Span { start: before + 1, end: after }
 }
 
 const verdicts = ["same", "alike", "close", "longer"]
