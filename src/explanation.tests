@@ -417,9 +417,13 @@ test "however much is cleaned, Ctrl-E tells her of whole words just as she sent 
 
   message = sent.join(" ")
   var app = App.new(Texts.new(message, ["", "mxofi", "rnx\u{43e}\u{fb01}", "mxofi "][on_file % 4]))
+
+  // The explanation of a cleaning is about the account as it was before that.
+  var account = ""
   for round in rounds {
-    account = app.texts.account.document.text()
+    (on_offer, uncleaned_account) = (app.cleaned, app.texts.account.document.text())
     app.play(round)
+    if app.cleaned != on_offer { account = uncleaned_account }
     for names in if app.cleaned is none { [] } else { app.told() } {
       expect names.all(quoted => quoted.is_true(message, account))
     }
