@@ -109,6 +109,8 @@
 - A spelling is on one line, and begins and ends where a name can. It takes in invisible characters
   at its ends, but never a space, and a sign only if the name has it there. No single dot, hyphen,
   underscore or @, or lookalike of one, joins it to a further word.
+- A spelling takes those invisible characters in whatever touches them, in the findings too. But
+  one that's the ordinary tail of the emoji or letter before it stays with that, as a heart's does.
 - A sign that's the name's own joins it too, so "bob@ann" is longer than "@ann", unless that word's
   alphabet has no spaces, as with "サーバー" in "サーバーです".
 - A missing end sign, as in "ann" for "@ann", is called a slip in a paragraph's opening.

@@ -81,9 +81,9 @@ test "whatever touches a name, it's the same just if its invisible ends are as o
   verdict = if sent == filed { "[ ] same" } else { "[x] alike" }
   expect listed(message, filed) == ["{filed}: {verdict} {sent} @{before.char_count()} *1"]
 
-  // The findings agree with the check.
+  // The findings agree with the check. The words beside the name may have one of their own.
   texts = Texts.new(message, filed)
-  first = findings.inspect(texts).findings.first_where(finding => finding.twin is not none)
+  first = findings.inspect(texts).findings.first_where(finding => finding.twin?.field == :account)
   expect first.map(finding => Text.from_chars(texts.chars(finding.place)))
     == if sent == filed { none } else { sent }
 }

@@ -217,6 +217,17 @@ fn as_shown(texts: Texts, place: Place) -> Place {
   if line.span.size() == place.span.size() + spaces { line } else { place }
 }
 
+// An invisible character between words of two alphabets is counted with the first. The second may
+// still be spelled just as a name that begins with it.
+fn is_spelled_as(texts: Texts, place: Place, twin: Place) -> Bool {
+  texts.chars(place) == texts.chars(twin)
+    or texts.chars(widened(texts, place)) == texts.chars(widened(texts, twin))
+}
+
+fn widened(texts: Texts, place: Place) -> Place {
+  Place { ..place, span: phrases.widened(texts.pane(place.field).document.chars, place.span) }
+}
+
 fn Report.add_group(edit self, texts: Texts, parts: Parts, group: [Place]) {
   proved require is_group(texts, group)
   claim if all_have_reasons(texts, old @findings) { all_have_reasons(texts, @findings) }
@@ -229,9 +240,7 @@ fn Report.add_group(edit self, texts: Texts, parts: Parts, group: [Place]) {
 
     // Otherwise most messages would have a group for "I" and "1".
     is_lone_letter = place.span.size() == 1 and twin.span.size() == 1 and twin.field != :account
-    if is_lone_letter or texts.chars(place) == texts.chars(twin) or @accounts_for(place) {
-      continue
-    }
+    if is_lone_letter or is_spelled_as(texts, place, twin) or @accounts_for(place) { continue }
 
     (shown, shown_twin) = (as_shown(texts, place), as_shown(texts, twin))
     may_be_chance = choices.may_be_chance(texts, place, twin)

@@ -40,12 +40,8 @@ pub fn pieces(chars: [Char]) -> List<Span> {
   found
 }
 
-fn is_in_spaced_word(chars: [Char], at: Int) -> Bool {
-  chars.get(at) is some(char) and words.is_spelling(char) and not is_unspaced(char)
-}
-
-// Adds the invisible characters that touch the span, unless they belong to an emoji or a word
-// that's next to it.
+// Adds the invisible characters that touch the span, but for any that end the emoji or the letter
+// before it. So two neighbors may both take in what lies between them.
 pub fn widened(chars: [Char], span: Span) -> Span {
   var start = span.start, end = span.end
   while start > 0
@@ -56,10 +52,7 @@ pub fn widened(chars: [Char], span: Span) -> Span {
 
   while end < chars.size and is_invisible(chars[end]) { end += 1 }
 
-  Span {
-    start: if is_in_spaced_word(chars, start - 1) { span.start } else { start },
-    end: if is_in_spaced_word(chars, end) { span.end } else { end },
-  }
+  Span { start, end }
 }
 
 // The account's names as a tree, with a step for each byte of their appearance. Node 0 is the root.
@@ -135,7 +128,7 @@ test "a name is found without the signs at its ends too, but not in part of a wo
   ).is_empty()
 }
 
-test "an invisible character beside a name's sign is left to the word that it touches" {
+test "an invisible character beside a name's sign is taken in, though it touches a word" {
   expect found_in("x\u{200b}-a-\u{200b}x \u{200b}-a-\u{200b}", "-a-")
-    == ["-a-", "a", "\u{200b}-a-\u{200b}", "a"]
+    == ["\u{200b}-a-\u{200b}", "a", "\u{200b}-a-\u{200b}", "a"]
 }
