@@ -40,6 +40,23 @@ test "nor is a spelling that such a one has won over" {
   expect listed("@ann", "@Ann\n@ann") == ["@Ann: none", "@ann: [ ] same @ann @0 *1"]
 }
 
+test "a plus or an apostrophe joins an address to the word before it" {
+  message = each("ann+bob@shop.com", "o'bob@shop.com", "o\u{2019}bob@shop.com")
+  expect listed(message, "bob@shop.com") == ["bob@shop.com: [ ] longer {message} @0 *1"]
+}
+
+test "but not to nothing or to what follows, and it doesn't join another kind of name" {
+  (message, name, start) = each(
+    ("'bob@shop.com'", "bob@shop.com", 1),
+    ("bob@shop.com's", "bob@shop.com", 0),
+    ("shop.com's page", "shop.com", 0),
+    ("shop.com\r\n", "shop.com", 0),
+    ("l'shop.com", "shop.com", 2),
+    ("bob+@ann", "@ann", 4),
+  )
+  expect listed(message, name) == ["{name}: [ ] same {name} @{start} *1"]
+}
+
 test "blank lines and line ends aren't names" {
   expect listed("", "\r\n \u{200b}\t\na\r\nb\u{2028}a\n") == ["a: none", "b: none"]
 }
