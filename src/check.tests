@@ -106,7 +106,7 @@ test "whatever touches a name, it's the same just if its invisible ends are as o
 }
 
 // The rest of this file is a slow model, written from the ticket. It has its own small alphabet.
-const alphabet = "aA\u{430}ämMrnoO0il..\u{2024}@-# \u{200b}\n".char_list()
+const alphabet = "aA\u{430}ämMrnoO0il..\u{2024}@-#+'\u{2019} \u{200b}\n".char_list()
 
 // How a character looks, and how it may look once its case is changed or its accent is lost.
 table looks_of(char: Char) -> (Text, List<Text>) {
@@ -121,6 +121,7 @@ table looks_of(char: Char) -> (Text, List<Text>) {
   'i'              => ("i", ["i", "l"])
   'l'              => ("l", ["l", "L"])
   '\u{2024}'       => (".", ["."])
+  '\u{2019}'       => ("'", ["'"])
   '\u{200b}'       => ("", [""])
   else             => ("{char}", ["{char}"])
 }
@@ -129,7 +130,12 @@ fn look(chars: [Char]) -> Text { chars.map(char => looks_of(char).0).join("") }
 
 fn is_letter(char: Char?) -> Bool { char is some(it) and "aA\u{430}ämMrnoO0il".chars.has(it) }
 
-fn is_joiner(char: Char?) -> Bool { char is some('.' | '\u{2024}' | '@' | '-') }
+const usual_joiners = ".\u{2024}@-"
+
+// Returns the signs that join this name to a word before it.
+fn joiners_before(name: [Char]) -> Str {
+  if name[1..].has('@') { ".\u{2024}@-+'\u{2019}" } else { usual_joiners }
+}
 
 fn visible(chars: [Char]) -> List<Char> { chars.filter(char => char != '\u{200b}') }
 
@@ -192,18 +198,19 @@ fn can_end(last: Char, beyond: [Char]) -> Bool {
   last != ' ' and not (is_letter(last) and is_letter(beyond.first()))
 }
 
-fn is_joined(last: Char, beyond: [Char]) -> Bool {
-  (is_joiner(last) and is_letter(beyond.first()))
-    or (is_joiner(beyond.first()) and is_letter(beyond.get(1)))
+fn is_joined(last: Char, beyond: [Char], joiners: Str) -> Bool {
+  (joiners.chars.has(last) and is_letter(beyond.first()))
+    or (is_letter(beyond.get(1)) and joiners.chars.has(beyond[0]))
 }
 
 // Returns how far a spelling that reaches `end` has to go on to be whole.
-fn whole_end(seen: [Char], end: Int) -> Int {
-  if not is_joined(seen[end - 1], seen[end..]) { return end }
+fn whole_end(seen: [Char], end: Int, joiners: Str) -> Int {
+  if not is_joined(seen[end - 1], seen[end..], joiners) { return end }
 
   whole_end(
     seen,
     end + 1 + (seen[end + 1..].find_where(char => not is_letter(char)) else seen.size - end - 1),
+    joiners,
   )
 }
 
@@ -229,7 +236,10 @@ fn model_spellings(message: [Char], name: [Char]) -> List<(Int, Span)> {
       own = seen[start..end]
       if own.has('\n') or not can_end(seen[end - 1], seen[end..]) { continue }
 
-      whole = (seen.size - whole_end(seen.reversed(), seen.size - start), whole_end(seen, end))
+      whole = (
+        seen.size - whole_end(seen.reversed(), seen.size - start, joiners_before(core)),
+        whole_end(seen, end, usual_joiners),
+      )
       span = taken_in(message, whole.0, whole.1)
       if whole != (start, end) {
         if look(own) == look(core) { candidates.push((3, span)) }
@@ -288,6 +298,9 @@ const samples = [
   " marlin",
   "om\u{200b}ar",
   "-.-",
+  "ann@mail",
+  "+a@o",
+  "o'a@m",
 ]
 
 // One of the samples, with characters put in, taken out, changed or swapped, and one after it.
@@ -313,7 +326,7 @@ fn garble(sample: Str, edits: Edits) -> List<Char> {
 test "the rows are those of the model" (choice: u8, sent: Garbles, on_file: Garbles) {
   sample = samples[choice % samples.size]
   message =
-    sent.flat_map(each => garble(sample, each.edits) + [" \n.@#a ,".char_list()[each.after % 8]])
+    sent.flat_map(each => garble(sample, each.edits) + [" \n.@#a ,+'".char_list()[each.after % 10]])
   account = sample.char_list() + on_file.flat_map(each => ['\n'] + garble(sample, each.edits))
   expect listed(Text.from_chars(message), Text.from_chars(account)) == model(message, account)
 }
