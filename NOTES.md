@@ -4,6 +4,8 @@
 - Should Ctrl-E also name an odd character that two names share? Once the first of `shоp.com` and
   `shоp<U+200B>.com` is cleaned, the second is only set against it as sent. That gives the U+200B,
   and not the Cyrillic о that both had.
+- Should a quotation mark join an address to a word of an alphabet that has no spaces? Here it does,
+  as a dot would, so `メールは'bob@shop.com'です` is longer than `bob@shop.com`.
 
 ## Rules that must always hold
 1. Nothing is cleaned or replaced unless I choose it, and cleaning touches only what I selected.
@@ -113,6 +115,8 @@
   one that's the ordinary tail of the emoji or letter before it stays with that, as a heart's does.
 - A sign that's the name's own joins it too, so "bob@ann" is longer than "@ann", unless that word's
   alphabet has no spaces, as with "サーバー" in "サーバーです".
+- For a name with an @ after its first character that can be seen, a plus or an apostrophe, or a
+  lookalike of one, does all that a dot does at the spelling's start, and nothing at its end.
 - A missing end sign, as in "ann" for "@ann", is called a slip in a paragraph's opening.
 - Where two spellings of a name overlap, the earlier verdict wins, then the longer, then the first.
   If the winner is the same as another name, neither is listed.

@@ -80,6 +80,10 @@ pay.net
 | close | differs also by capitals, accents, a missing end sign or one slip |
 | longer | joins more to the name or its lookalike, as `www.shop.com` does |
 
+A spelling takes in the invisible characters at its ends. A dot, hyphen, underscore or @ joins it to
+a further word. For a name with an @ after its first character, so does a plus or an apostrophe just
+before it, so `ann+bob@shop.com` is longer than `bob@shop.com`.
+
 **The limits of "close".** "Not in the message" means only that nothing fits one of those verdicts.
 - A slip is one character added, dropped or changed, or two neighbors swapped. A spelling with two
   slips isn't listed, and a slip can't be a line feed.

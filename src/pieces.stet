@@ -5,20 +5,29 @@ import ./lookalikes
 import ./phrases
 import ./words
 
-pub table Kind | is_written: Bool | can_be_end: Bool {
-  word         | true             | true
-  unspaced     | true             | true  // One letter of an alphabet that has no spaces.
-  joiner       | false            | true  // A dot, hyphen, underscore or @, or a lookalike of one.
-  sign         | false            | true
-  space        | false            | false
-  line_end     | false            | false
+pub table Kind   | is_written: Bool | can_be_end: Bool {
+  word           | true             | true
+  unspaced       | true             | true  // One letter of an alphabet that has no spaces.
+  joiner         | false            | true  // A dot, hyphen, underscore or @, or its lookalike.
+  address_joiner | false            | true  // A plus or an apostrophe, or its lookalike.
+  sign           | false            | true
+  space          | false            | false
+  line_end       | false            | false
 }
 
 pub data Piece {
   span: Span,  // It includes the invisible characters that a spelling would take in.
   kind: Kind,
   joined_before: Size,  // How many pieces are joined to a spelling that begins with this one.
-  joined_after: Size,   // And to one that ends with it.
+  joined_before_address: Size,  // The same if it spells an address, which more signs join.
+  joined_after: Size,  // How many are joined to a spelling that ends with this one.
+}
+
+// Whether a name has an @ after its first character. It has no spaces at its ends.
+pub fn is_address(name: [Char]) -> Bool { lookalikes.appearance(name).bytes[1..].has('@') }
+
+pub fn Piece.joined_to_start(self, of_address: Bool) -> Size {
+  if of_address { @joined_before_address } else { @joined_before }
 }
 
 fn kind_of(char: Char) -> Kind {
@@ -29,7 +38,11 @@ fn kind_of(char: Char) -> Kind {
   }
 
   plain = if lookalikes.is_ascii(char) { [char] } else { lookalikes.plain(char).char_list() }
-  if plain is ['.' | '-' | '_' | '@'] { :joiner } else { :sign }
+  match plain {
+    ['.' | '-' | '_' | '@'] => :joiner
+    ['+' | '\''] => :address_joiner
+    else => :sign
+  }
 }
 
 // Returns how many of the pieces before each one are joined to it.
@@ -64,10 +77,13 @@ pub fn split(chars: [Char]) -> List<Piece> {
   spans = phrases.pieces(chars)
   kinds = spans.map(span => kind_of(chars[span.start]))
   (before, after) = (joined_counts(kinds), joined_counts(kinds.reversed()).reversed())
+  before_address =
+    joined_counts(kinds.map(kind => if kind is :address_joiner { :joiner } else { kind }))
   List.filled_by(spans.size, at => Piece {
     span: with_invisibles(chars, spans[at]),
     kind: kinds[at],
     joined_before: before[at],
+    joined_before_address: before_address[at],
     joined_after: after[at],
   })
 }

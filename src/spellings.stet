@@ -74,11 +74,12 @@ fn Message.likenesses(self, name: [Char]) -> List<Spelling> {
   claim every spelling in result { is_truly_same(@chars, name, spelling) }
 
   (look, is_padded) = (lookalikes.appearance(padding.unpadded(name)), padding.is_padded(name))
+  is_address = pieces.is_address(padding.unpadded(name))
   var found = List<Spelling>(), last_longer: Span? = none
   for first, piece in @pieces {
     last = @look_ends(first, look) else continue
     inner = @span(first, last)
-    (before, after) = (piece.joined_before, @pieces[last].joined_after)
+    (before, after) = (piece.joined_to_start(is_address), @pieces[last].joined_after)
     if before == 0 and after == 0 {
       is_same = @chars[inner.start..inner.end] == name and not is_padded
       found.push(Spelling { span: inner, inner, verdict: if is_same { :same } else { :alike } })
@@ -114,10 +115,10 @@ fn Message.has_own_signs(self, first: Size, last: Size, signs: (Text, Text)) -> 
 fn Message.near_misses(self, name: [Char], is_taken: [Bool]) -> List<Spelling> {
   claim every spelling in result { spelling.verdict is :close }
 
-  signs = end_signs(name)
+  (signs, is_address) = (end_signs(name), pieces.is_address(name))
   var reader = Reader.new(Pattern.new(name), @alphabet), found = List<Spelling>()
   for first, piece in @pieces {
-    if not piece.kind.can_be_end or piece.joined_before > 0 { continue }
+    if not piece.kind.can_be_end or piece.joined_to_start(is_address) > 0 { continue }
 
     var state: Size = closeness.ready
     for last in first..@pieces.size {
