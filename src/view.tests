@@ -692,6 +692,22 @@ test "the check judges the account as it stands" {
     == ["shop.com", "[ ] same, at 1:1, once shop.com"]
 }
 
+test "cleaning doesn't turn one good name on the account into another" {
+  (first, second) = each(("Yildiz", "Y\u{131}ld\u{131}z"), ("cop.ru", "\u{441}\u{43e}\u{440}.ru"))
+  var desk = Desk.new("I am {second}", "{first}\n{second}")
+  expect desk.press(clean).text().contains("Nothing in the selection can be cleaned")
+  desk.press("\r")
+  expect Field.all.map(field => desk.text(field)) == ["I am {second}", "{first}\n{second}", ""]
+  expect desk.app.report.findings.any(finding => finding.place.field is :account)
+  expect dialog_lines(desk.press(check))[2..] == [second, "[ ] same, at 1:6, once {second}"]
+}
+
+test "an odd name beside those is still cleaned" {
+  var desk = Desk.new("", "Yildiz\nY\u{131}ld\u{131}z\nsh\u{43e}p.com")
+  expect desk.press("\t{select_all}{clean}").text().contains("[x] 3:3 U+043E")
+  expect desk.app.proposal?.changes.size == 1
+}
+
 test "with no names the check says so, and takes the keys" {
   var desk = Desk.new("Hi")
   screen = desk.press("{shift_tab}Hello{select_all}{check}").text()
