@@ -241,3 +241,28 @@ test "spaces round the account's names are cleaned off, and change nothing else 
   expect offer(message, padded, :account).apply(padded.char_list())
     == offer(message, bare, :account).apply(bare.char_list())
 }
+
+// Each has a plain name, whether an odd character or a space follows it, and how its line ends.
+type Filed = List<([u8; 4], u8, u8)> where it.size <= 4
+
+test "on the account, only a name's odd character is a reason to change it" (
+  filed: Filed,
+  in_message: Names,
+) {
+  var account = "", plain = List<Span>()
+  for (name, after, end) in filed {
+    (start, extra) = (account.char_count(), ["", "", " ", "\u{200b}"][after % 4])
+    account.add(spelled(name))
+    if extra != "\u{200b}" { plain.push(Span { start, end: account.char_count() }) }
+    account.add(extra + ["\n", "\r\n", "\u{2028}"][end % 3])
+  }
+
+  changes = offer(in_message.map(spelled).join(" "), account, :account).changes
+  for name in plain {
+    expect changes.all(change => change.span.end <= name.start or name.end <= change.span.start)
+  }
+
+  for at, char in account.char_list() {
+    if char is ' ' | '\u{200b}' { expect changes.any(change => change.span.start == at) }
+  }
+}
