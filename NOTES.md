@@ -98,8 +98,9 @@
 - Cleaning leaves a character in which a name already agrees with its lookalike, unless that one has
   an odd character. If the lookalike is on the account, such a character isn't colored or explained
   as odd either.
-- Cleaning leaves a name that's just as the account has it, unless it has an odd character. It's
-  still listed if it looks like another name there.
+- Cleaning leaves a name that's on the account, or is just as the account has it, unless it has an
+  odd character. It's still listed if it looks like another name there. If a space at an end is all
+  that's odd, only that is offered.
 - Ctrl-E quotes a name with what cleaning took out at its ends too, unless that was the tail of the
   emoji or letter before it. An odd space or sign between names is quoted by itself.
 - A finding with no twin is explained with each character that was odd as she sent it, and each that

@@ -5,6 +5,7 @@ import ./document { Span }
 import ./findings { Report }
 import ./hidden
 import ./lookalikes
+import ./padding
 import ./phrases { Phrases }
 import ./texts { Place, Texts }
 
@@ -49,12 +50,28 @@ fn in_matching_names(texts: Texts) -> Set<Int> {
   found
 }
 
+// Returns the positions on the account of each name that has no odd character, but for any spaces
+// at its ends.
+fn in_plain_names(texts: Texts) -> Set<Int> {
+  var found = Set<Int>()
+  for span in padding.names(texts.account.document.chars) {
+    name = texts.unpadded(Place { field: :account, span })
+    if not texts.has_oddity(name) { found.extend(positions(name.span)) }
+  }
+
+  found
+}
+
 // Returns every change that would help, in order. Where two start together, the one toward a twin
 // is first, since it's the one that makes the names match.
 fn candidates(texts: Texts, report: Report, selection: Place) -> List<Change> {
   // Once a name on the account has decided a character, no other likeness may change it. Whole
   // names come first among the findings.
-  var decided = if selection.field is :message { in_matching_names(texts) } else { Set<Int>() }
+  var decided = match selection.field {
+    :message => in_matching_names(texts)
+    :account => in_plain_names(texts)
+    :reply => Set<Int>()
+  }
 
   // A character that's as a plain twin has it is right, even if a wrong one makes it look odd.
   var found = List<Change>(), agreeing = copy decided
