@@ -56,6 +56,32 @@ test "the caret stops on each invisible character" {
   for column in [2, 8, 14, 15] { expect desk.press(right).cursor == (column, 1) }
 }
 
+// Returns what's drawn in the caret's row, from the box's edge up to the caret.
+fn left_of_caret(frame: Frame) -> Text {
+  (column, row) = frame.cursor else panic("the caret is shown")
+  var cut = Frame.new((column + 1, frame.rows))
+  cut.put_frame(0, 0, frame)
+  cut.put(column, row, "|", Style {})
+  cut.text().lines()[row].trim_prefix("│").trim_suffix("|")
+}
+
+test "after an emoji with a skin tone, the caret is drawn on what Delete takes" {
+  (field, count) = (each(Field.all), each(1, 2))
+  emoji = "\u{1f44d}\u{1f3fd}".repeat(count)
+  var desk = Desk.new()
+  desk.press("\t".repeat(Int(field)) + paste("{emoji} shop.com") + "\x1b[H")
+  expect left_of_caret(desk.press(right.repeat(2 * count + 1))) == "{emoji} "
+  desk.press(delete)
+  expect desk.text(field) == "{emoji} hop.com"
+}
+
+test "the tone keeps its own caret stop" {
+  var desk = Desk.new("\u{1f44d}\u{1f3fd} shop.com")
+  expect desk.press(right).text().contains("Line 1, column 2: U+1F3FD")
+  desk.press(delete)
+  expect desk.text(:message) == "\u{1f44d} shop.com"
+}
+
 test "an invisible character can be selected, deleted and brought back" {
   var desk = Desk.new("a\u{200b}b")
   expect ui.highlighted_text(desk.press(right + shift_right)).contains("‹ZWSP›")
