@@ -68,6 +68,18 @@ test "every code point is shown at the start of a line, after a space and in its
   }
 }
 
+// The screen joins some characters into one picture, which a sum of their own widths would miss.
+test "beside any other character, an emoji or a tone takes the room that the screen gives it" {
+  set_time_limit(120s)
+  for number in 0..0x20000 {
+    char = Char.of(u32(number)) else continue
+    for chars in [['\u{1f44d}', char], ['\u{261d}', char], [char, '\u{1f3fd}']] {
+      expect span_width(chars, Span { start: 0, end: 2 })
+        == tui.display_width(glyph(chars, 0) + glyph(chars, 1))
+    }
+  }
+}
+
 test "the rows hold every character once, and fit" (text: Text, columns: u8) {
   chars = text.char_list()
   var next = 0

@@ -75,6 +75,39 @@ test "after an emoji with a skin tone, the caret is drawn on what Delete takes" 
   expect desk.text(field) == "{emoji} hop.com"
 }
 
+// Each row has characters that are drawn as one, and what's drawn for them.
+const cells: [(Str, Str); 12] = [
+  ("a", "a"),
+  ("語", "語"),
+  ("\u{1f44d}\u{1f3fd}", "\u{1f44d}\u{1f3fd}"),
+  ("\u{270c}\u{1f3fb}", "\u{270c}\u{1f3fb}"),  // This emoji is narrow without its tone.
+  ("1\u{1f3ff}", "1\u{1f3ff}"),
+  ("\u{1f3fd}", "\u{1f3fd}"),
+  ("ก\u{e34}\u{e48}", "ก\u{e34}\u{e48}"),
+  ("ב\u{5b8}", "ב\u{5b8}"),
+  ("\u{301}", "◌\u{301}"),
+  ("\u{200d}", "‹ZWJ›"),
+  ("\u{fe0f}", "‹VS16›"),
+  ("\u{1fae0}\u{1f3fc}", "\u{1fae0}\u{1f3fc}"),
+]
+
+test "at every stop, the caret is drawn on the cell that has its character" (choices: List<u8>) {
+  row = choices.first_items(8).map(choice => cells[choice % cells.size])
+  var desk = Desk.new(row.map(cell => cell.0).join("")), before = ""
+  key = each(right, shift_right)
+  var frame = desk.press("")
+  for (chars, drawn) in row {
+    for _ in chars.chars {
+      expect left_of_caret(frame) == before
+      frame = desk.press(key)
+    }
+
+    before.add(drawn)
+  }
+
+  expect left_of_caret(frame) == before
+}
+
 test "the tone keeps its own caret stop" {
   var desk = Desk.new("\u{1f44d}\u{1f3fd} shop.com")
   expect desk.press(right).text().contains("Line 1, column 2: U+1F3FD")
