@@ -59,6 +59,8 @@
 - An accent that's a character of its own is drawn on a dotted circle, and a space at the end of a
   line as a dot. A mark of its letter's own script shares that letter's cell, unless it's a repeat,
   comes after four others or has no shape. The cell is colored or selected if any of it is.
+- A skin tone shares its emoji's cell in the same way. The caret on such a mark or tone is drawn on
+  that cell, and the status line says which character it's at.
 - Capital and small letters don't look alike. But 1, I and l do, as do 0 and O, rn and m, vv and w.
 - A line of the account is looked for both with the signs at its ends, as in "@ann", and without
   them. It may begin or end inside a word only where the alphabet has no spaces, as in Japanese.

@@ -212,9 +212,9 @@ These limits apply to all the rules below:
 
 **The screen**
 - Left and Right move the caret by exactly one code point, so it stops on every invisible one.
-- A hidden character is laid out as a badge that takes room, wherever it stands. Only a line feed
-  or a mark takes none.
-- Only tested: what's drawn. Every code point is tried after "a". Every assigned one, except those
+- A hidden character is laid out as a badge that takes room, wherever it stands. Only a line feed,
+  a mark or a skin tone takes none.
+- Only tested: what's drawn, and that the caret is drawn on its character's cell. Every code point is tried after "a". Every assigned one, except those
   for private use, is also tried at the start of a line, after a space, after a letter of its own
   script and after itself. A mark that shares its letter's cell is only as visible as the font
   makes it.

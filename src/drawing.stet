@@ -61,7 +61,7 @@ fn styled_runs(pane: Pane, span: Span, selection: Span, style_at: fn(Size) -> St
     style = style_at(at)
     is_selected = selection.start <= at < selection.end
 
-    // A mark that takes no room has to be drawn together with its letter, in one style for both.
+    // A mark or a tone that takes no room has to be drawn with what it's on, in one style for both.
     if layout.width(chars, at) > 0 or drawn.is_empty() {
       drawn.push(Run { text, style: Style { ..style, reverse: is_selected } })
     } else if not text.is_empty() {

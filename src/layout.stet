@@ -9,6 +9,8 @@ type Shape =
   | badge
   | lone_mark      // An accent, which is drawn on a dotted circle so that it can't pass for é.
   | attached_mark  // A vowel sign or the like, which shares the cell of its letter.
+  | toned_emoji    // An emoji that a skin tone follows. The two are drawn as one wide picture.
+  | attached_tone
   | line_end
   | trailing_space
 
@@ -40,6 +42,17 @@ fn can_attach(chars: [Char], at: Size) -> Bool {
   false
 }
 
+fn is_tone(char: Char) -> Bool { char is '\u{1f3fb}'..='\u{1f3ff}' }
+
+// Whether there's a skin tone at `at`, which the screen joins to the character before it.
+fn has_attached_tone(chars: [Char], at: Size) -> Bool {
+  if not (0 < at < chars.size and is_tone(chars[at])) { return false }
+
+  (base, tone) = (chars[at - 1], chars[at])
+  not hidden.is_hidden(base)
+    and unicode.display_width("{base}{tone}") < unicode.char_width(base) + unicode.char_width(tone)
+}
+
 fn shape(chars: [Char], at: Size) -> Shape {
   require at < chars.size
 
@@ -47,6 +60,8 @@ fn shape(chars: [Char], at: Size) -> Shape {
   if hidden.is_hidden(char) { return :badge }
   if char == '\n' { return :line_end }
   if char == ' ' and chars.get(at + 1) is some('\n') | none { return :trailing_space }
+  if has_attached_tone(chars, at) { return :attached_tone }
+  if has_attached_tone(chars, at + 1) { return :toned_emoji }
   if char is ' '..='~' or unicode.char_width(char) > 0 { return :itself }
   if not alphabets.is_mark(char) { return :badge }
   if can_attach(chars, at) { :attached_mark } else { :lone_mark }
@@ -59,7 +74,7 @@ pub fn glyph(chars: [Char], at: Size) -> Text {
 
   char = chars[at]
   match shape(chars, at) {
-    :itself | :attached_mark => "{char}"
+    :itself | :attached_mark | :toned_emoji | :attached_tone => "{char}"
     :badge => hidden.badge(char)
     :lone_mark => "◌{char}"
     :line_end => ""
@@ -71,16 +86,27 @@ pub fn glyph(chars: [Char], at: Size) -> Text {
 pub fn width(chars: [Char], at: Size) -> Int {
   require at < chars.size
 
-  // Wherever it stands, a hidden character takes room, and only a line feed or a mark takes none.
+  // Wherever it stands, a hidden character takes room. Only a line feed, a mark or a tone takes
+  // none.
   claim if hidden.is_hidden(chars[at]) { result > 0 }
-  claim result > 0 or chars[at] == '\n' or (at > 0 and alphabets.is_mark(chars[at]))
+  claim result > 0
+    or chars[at] == '\n'
+    or (at > 0 and (alphabets.is_mark(chars[at]) or is_tone(chars[at])))
 
   match shape(chars, at) {
     :itself => unicode.char_width(chars[at])
     :badge => hidden.badge(chars[at]).char_count()
     :lone_mark | :trailing_space => 1
-    :attached_mark | :line_end => 0
+    :toned_emoji => 2
+    :attached_mark | :attached_tone | :line_end => 0
   }
+}
+
+// Returns the first of the characters that are drawn in one cell with the one at `at`.
+pub fn cell_start(chars: [Char], at: Size) -> Size {
+  var start = at
+  while start < chars.size and shape(chars, start) is :attached_mark | :attached_tone { start -= 1 }
+  start
 }
 
 // Returns the columns that the characters in `span` take.

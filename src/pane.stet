@@ -112,7 +112,7 @@ pub fn Pane.caret_row(self) -> Int {
 pub fn Pane.caret_column(self) -> Int {
   layout.span_width(@document.chars, Span {
     start: @rows[@caret_row()].start,
-    end: @document.caret,
+    end: layout.cell_start(@document.chars, @document.caret),
   })
 }
 
