@@ -404,11 +404,12 @@ fn App.told(edit self) -> List<List<Quoted>> {
 }
 
 test "however much is cleaned, Ctrl-E tells her of whole words just as she sent them" (
-  first: [Way; 7],
+  ways: [Way; 7],
   copies: Copies,
   on_file: u8,
   rounds: Rounds,
 ) {
+  first: [Way; 7] = each(ways, [0, 1, 0, 0, 0, 0, 0])  // The second is a word with nothing odd.
   sent = ([(u8(0), first[0])] + copies).map(((changed, way)) => {
     List
       .filled_by(7, at => word_parts[at][if at == changed % 7 { way } else { first[at] }])
