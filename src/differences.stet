@@ -136,10 +136,12 @@ pub fn between(own: [Char], other: [Char]) -> List<Difference> {
   lined_up(own, other, widths(own), widths(other))
 }
 
+fn is_unprintable(char: Char) -> Bool { hidden.kind(char) == :unprintable }
+
 fn printed_widths(chars: [Char]) -> List<Size> {
   var found = widths(chars)
   for at, char in chars {
-    if hidden.kind(char) == :unprintable { found[at] = 0 }
+    if is_unprintable(char) { found[at] = 0 }
   }
 
   found
@@ -151,12 +153,12 @@ pub fn as_sent(own: [Char], other: [Char]) -> List<Difference> {
   claim is_complete(own, other, result, own.size, other.size)
   claim every difference in result { is_real(own, other, difference) }
 
-  if lookalikes.appearance(padding.unpadded(own))
-      == lookalikes.appearance(padding.unpadded(other)) {
-    between(own, other)
-  } else {
-    lined_up(own, other, printed_widths(own), printed_widths(other))
-  }
+  is_unlike = (own.any(is_unprintable) or other.any(is_unprintable))
+    and lookalikes.appearance(padding.unpadded(own))
+      != lookalikes.appearance(padding.unpadded(other))
+  if not is_unlike { return between(own, other) }
+
+  lined_up(own, other, printed_widths(own), printed_widths(other))
 }
 
 // Compares any two spellings, given a width for each character that makes them line up.
