@@ -59,10 +59,10 @@ test "the caret stops on each invisible character" {
 // Returns what's drawn in the caret's row, from the box's edge up to the caret.
 fn left_of_caret(frame: Frame) -> Text {
   (column, row) = frame.cursor else panic("the caret is shown")
-  var cut = Frame.new((column + 1, frame.rows))
-  cut.put_frame(0, 0, frame)
-  cut.put(column, row, "|", Style {})
-  cut.text().lines()[row].trim_prefix("│").trim_suffix("|")
+  chars = frame.text().lines()[row].char_list()
+  starts = List.filled_by(chars.size, size => Text.from_chars(chars[..size]))
+  left = starts.last_where(start => tui.display_width(start) == column)
+  (left else panic("the caret is inside a picture")).trim_prefix("│")
 }
 
 test "after an emoji with a skin tone, the caret is drawn on what Delete takes" {
@@ -106,6 +106,11 @@ test "at every stop, the caret is drawn on the cell that has its character" (cho
   }
 
   expect left_of_caret(frame) == before
+}
+
+test "a tone that follows no emoji has a cell of its own" {
+  var desk = Desk.new("a\u{1f3fd}b")
+  for left in ["a", "a\u{1f3fd}"] { expect left_of_caret(desk.press(right)) == left }
 }
 
 test "the tone keeps its own caret stop" {
