@@ -106,7 +106,8 @@
 - Ctrl-E quotes a name with what cleaning took out at its ends too, unless that was the tail of the
   emoji or letter before it. An odd space or sign between names is quoted by itself.
 - A finding with no twin is explained with each character that was odd as she sent it, and each that
-  she sent and that's flagged now, unless only cleaning made it a stray. With none, nothing is added.
+  she sent and that's flagged now, unless only cleaning made it a stray. With none, Ctrl-E adds
+  nothing.
 - The explanation of a cleaning stays on offer until the agent goes to a finding, edits the message
   or the account, or cleans again.
 - The check lists each line of the account on which something can be seen, a repeated one once. It
@@ -114,8 +115,8 @@
 - A spelling is on one line, and begins and ends where a name can. It takes in invisible characters
   at its ends, but never a space, and a sign only if the name has it there. No single dot, hyphen,
   underscore or @, or lookalike of one, joins it to a further word.
-- A spelling takes those invisible characters in whatever touches them, in the findings too. But
-  one that's the ordinary tail of the emoji or letter before it stays with that, as a heart's does.
+- An invisible character just before a name isn't taken in if it's the ordinary tail of the emoji
+  or letter before it, as a heart's U+FE0F is. That goes for the findings too.
 - A sign that's the name's own joins it too, so "bob@ann" is longer than "@ann", unless that word's
   alphabet has no spaces, as with "サーバー" in "サーバーです".
 - For a name with an @ after its first character that can be seen, a plus or an apostrophe, or a

@@ -193,8 +193,8 @@ These limits apply to all the rules below:
 - After a move, if the character at the caret is in a finding, the current finding has it.
 - Only tested: that no pair of lookalikes is missed, that a short word isn't listed for looking like
   a part of a name, which spelling a finding is compared with, just which signs and spaces are
-  flagged, that every flagged character gets explained unless it's as the account has it, and which
-  hidden characters count as ordinary writing.
+  flagged, that every flagged character of an uncleaned message gets explained unless it's as the
+  account has it, and which hidden characters count as ordinary writing.
 
 **Cleaning**
 - Moving, selecting, going to a finding, and opening, ticking or canceling a cleaning change no
@@ -214,9 +214,10 @@ These limits apply to all the rules below:
 - Left and Right move the caret by exactly one code point, so it stops on every invisible one.
 - A hidden character is laid out as a badge that takes room, wherever it stands. Only a line feed,
   a mark or a skin tone takes none.
-- Only tested: what's drawn, and that the caret is drawn on its character's cell. Every code point is tried after "a". Every assigned one, except those
-  for private use, is also tried at the start of a line, after a space, after a letter of its own
-  script and after itself. A mark that shares its letter's cell is only as visible as the font
+- Only tested: that the caret is drawn on its character's cell.
+- Also only tested: what's drawn. Every code point is tried after "a". Every assigned one, except
+  those for private use, is also tried at the start of a line, after a space, after a letter of its
+  own script and after itself. A mark that shares its letter's cell is only as visible as the font
   makes it.
 
 **Undo and the reply**
