@@ -118,6 +118,32 @@ stands. Where she didn't send just those characters, it's "in your message, as w
   why.
 - The findings, cleaning, Ctrl-E and Ctrl-R go by the name as it's written, and don't decode it.
 
+## Limits that you could meet
+- **"Same" doesn't rule out a longer name.** Ctrl-R says it of `paypal.com` in `secure--paypal.com`,
+  `@ann` in `@ann_`, `田中一` in `田中一郎` and `shop.net` in `shop.net。evil。org`. It also overlooks
+  a no-break space after the name.
+- **Japanese text can make a name "longer".** An apostrophe joins it to an address, as in
+  `メールは'bob@shop.com'です`, and so does the long vowel in `マネージャー田中`.
+- **Cleaning the account doesn't change the real record,** yet she's then told that her name matches.
+- **Pasting the cleaned text over the message doesn't make it a new one,** so it's still judged as
+  she first sent it. A stray key does make it a new one, even if you then press Backspace.
+- **A second cleaning drops the first one's explanation,** so press Ctrl-E in between.
+- **Ctrl-E can leave out an odd letter that two names shared.** Once the first is cleaned, it gives
+  only how the second differed from that one as she sent it.
+- **Cleaning can guess wrong.** It takes the mixed `Cпacибo` for Latin and makes `Cпacи6o`, and it
+  makes a mixed word of `5µm`. Of two lookalike names on file, it may go toward the less close one.
+- **A paragraph of the check can end badly.** It may ask her to type a Persian name with `[U+200C]`
+  in it, or say that `μTorrent` on file needs correcting.
+- **Two kinds of lookalike get no finding.** One is a foreign letter among digits, as in `1О5`,
+  unless `105` is there too. The other is the lookalike of a name that only a hidden line break, such
+  as U+2028, parts from another name on the account. Ctrl-R does find that one.
+- **Ctrl-D decodes just a piece of a name that an invisible character cuts,** so clean it first.
+- **A paste through tmux can double the line numbers,** since each CR LF arrives as two line breaks.
+- **A reply with no `--reply` file is lost if the terminal closes.**
+- **A short window can hide a dialog's last rows,** and Enter still acts on those that are ticked.
+- **Answering the check fails on one rare spelling.** It's a Korean syllable with an accent inside
+  it, where the name on file has that accent after it. The program reports a bug, and adds nothing.
+
 ## What's proved
 These limits apply to all the rules below:
 - The proofs say what a key does if it finishes. They don't rule out a failure or a long wait.
