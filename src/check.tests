@@ -57,6 +57,13 @@ test "but not to nothing or to what follows, and it doesn't join another kind of
   expect listed(message, name) == ["{name}: [ ] same {name} @{start} *1"]
 }
 
+test "an apostrophe joins an address to Japanese text, and a corner bracket doesn't" {
+  expect listed("メールは'bob@shop.com'です", "bob@shop.com")
+    == ["bob@shop.com: [ ] longer メールは'bob@shop.com @0 *1"]
+  expect listed("メールは「bob@shop.com」です", "bob@shop.com")
+    == ["bob@shop.com: [ ] same bob@shop.com @5 *1"]
+}
+
 test "blank lines and line ends aren't names" {
   expect listed("", "\r\n \u{200b}\t\na\r\nb\u{2028}a\n") == ["a: none", "b: none"]
 }

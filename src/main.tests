@@ -131,6 +131,16 @@ test "Ctrl-C copies the selection or else the whole text, exactly" {
   expect Stdout.out.contains(tui.copy_to_clipboard("b"))
 }
 
+test "Ctrl-C and Ctrl-S say what they did, or why they did nothing" {
+  (keys, notice) = each(
+    ("\x03", "There's nothing to copy here. Ctrl-Q quits."),
+    ("a\u{200b}b\x03", "Sent 3 characters to the terminal's clipboard."),
+    (save, "There's no --reply file, so the reply will be printed when you quit."),
+  )
+  Stdin.after(2s, quit)
+  expect run_with("", keys) == 0 and Stdout.out.contains(notice)
+}
+
 test "the end of the input isn't a success" {
   Stdin.stays_open = false
   expect main() == 130

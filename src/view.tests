@@ -151,6 +151,12 @@ test "each key moves the caret as the help says" {
   expect desk.app.texts.message.document.caret == caret
 }
 
+test "Ctrl-H is Backspace, and Ctrl-J is Enter" {
+  var desk = Desk.new("hi there")
+  desk.press("\x1b[F\x08\nx")
+  expect desk.text(:message) == "hi ther\nx"
+}
+
 test "Tab goes round the fields" {
   var desk = Desk.new()
   desk.press("m\ta\tr\t{shift_tab}{select_all}R")
@@ -210,6 +216,11 @@ test "Ctrl-N and Ctrl-P select each finding in turn" {
   expect ui.highlighted_text(desk.press(next)).trim() == "sh\u{43e}p"
   expect ui.highlighted_text(desk.press(next)).trim() == "c\u{430}rt"
   expect ui.highlighted_text(desk.press(next + previous)).trim() == "c\u{430}rt"
+}
+
+test "Ctrl-N says so if there are no findings" {
+  var desk = Desk.new("hi")
+  expect desk.press(next).text().contains("There are no findings.")
 }
 
 test "the finding at the caret is the current one" {
@@ -306,6 +317,17 @@ test "only the ticked changes are made, and one undo takes them back" {
   expect desk.text(:message) == message
   desk.press("{select_all}{clean}n\r")
   expect desk.text(:message) == message
+}
+
+test "Enter says how many changes it made, and the preview is then about those" {
+  var desk = Desk.new("sh\u{43e}p")
+  unchanged = desk.press("{clean}n\r").text()
+  expect unchanged.contains("Nothing was ticked, so nothing has changed.")
+  expect not unchanged.contains("Explanation of what was cleaned")
+
+  changed = desk.press("{clean}\r").text()
+  expect changed.contains("Made 1 change. Ctrl-Z undoes that.")
+  expect changed.contains("Explanation of what was cleaned")
 }
 
 test "the marks in the dialog follow the keys, and Enter does as they say" (presses: List<u8>) {
@@ -440,6 +462,25 @@ test "once one of two copies is cleaned, the other is still explained by itself"
   uncleaned.press("{next}{explain}{next}{explain}")
   expect desk.text(:reply) == uncleaned.text(:reply)
   expect cited.all(citation => desk.text(:reply).contains(citation))
+}
+
+test "against a name that was cleaned, only how the two differed as sent is given" {
+  var desk = Desk.new("sh\u{43e}p.com and sh\u{43e}p\u{200b}.com")
+  desk.press("{shift_right.repeat(8)}{clean}\r{next}{explain}")
+  expect desk.text(:reply).lines() == [
+    "\"sh\u{43e}p[U+200B].com\" in your message (line 1, column 14) looks like \"sh\u{43e}p.com\" in your message (line 1, column 1), but they differ:",
+    "- In the first, character 5 (line 1, column 18) is U+200B, zero width space, which is invisible. In the second, nothing is there.",
+  ]
+}
+
+test "an unprintable character that was cleaned out is set against nothing" {
+  var desk = Desk.new("sh\u{e000}\u{43e}p.com", "shop.com")
+  desk.press("{clean}{down} \r{next}{explain}")
+  expect desk.text(:reply).lines() == [
+    "\"sh[U+E000]\u{43e}p.com\" in your message (line 1, column 1) looks like \"shop.com\" on your account, but they differ:",
+    "- In your message, character 3 (line 1, column 3) is U+E000, private-use character, which has no standard appearance. On your account, nothing is there.",
+    "- In your message, character 4 (line 1, column 4) is U+043E, Cyrillic small letter o. On your account, character 3 is U+006F, Latin small letter o.",
+  ]
 }
 
 test "a name that's cleaned in two goes is explained as she sent it" {
@@ -810,6 +851,11 @@ test "Enter adds a paragraph for each ticked row, and one undo takes them all ou
   expect desk.text(:reply) == "Hello!"
 }
 
+test "Enter says how many paragraphs it added" {
+  var desk = Desk.new("Shop.com SHOP.com", "shop.com")
+  expect desk.press("{check}\r").text().contains("Added 2 paragraphs to the reply.")
+}
+
 test "a longer spelling is answered only if it's ticked, with each extra character" {
   var desk = Desk.new(three_ways, "shop.com")
   desk.press("{check}\r")
@@ -893,6 +939,13 @@ test "Ctrl-K and Enter add no paragraph, though the check is open" {
   expect Field.all.map(field => desk.text(field)) == ["Sh\u{43e}p.com shop.c0m", "shop.com", ""]
   desk.press(" \r")
   expect desk.text(:reply).count("Please type") == 2
+}
+
+test "the keys that close any dialog close both that refusal and the check" {
+  var desk = Desk.new("Shop.com", "shop.com")
+  desk.press(check + clean)
+  desk.press(each(escape, "\x1bOP", "\x03", undo))
+  expect not desk.app.has_dialog() and desk.text(:reply) == ""
 }
 
 test "a paragraph doesn't replace what's selected in the reply" {
@@ -1105,6 +1158,12 @@ test "it still does if only another name was cleaned" {
   desk.press("{clean}\r{text_end}{decode}")
   expect desk.text(:message) == "shop.com or xn--mnchen-3ya.de"
   expect desk.text(:reply) == munich.replace("column 5", "column 13")
+}
+
+test "or only an invisible character beside it" {
+  var desk = Desk.new("\u{200b}xn--mnchen-3ya.de")
+  desk.press("{clean}\r\x1b[H{decode}")
+  expect desk.text(:reply) == munich.replace("column 5", "column 2")
 }
 
 test "whatever was cleaned, Ctrl-D calls a name hers just if she sent it at that column" (
