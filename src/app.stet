@@ -45,7 +45,7 @@ pub type App {
 
   // Only an edit or a cleaning has any bearing on the message's positions.
   claim every method except [change, confirm_cleaning] {
-    @texts.message.document.counting == (old @texts).message.document.counting
+    @texts.message.document.original == (old @texts).message.document.original
   }
 
 pub fn App.new(take texts: Texts) -> App {
@@ -143,18 +143,18 @@ pub fn App.change(edit self, change: Edit) {
   }
 
   claim @focus is :message
-    or @texts.message.document.counting == (old @texts).message.document.counting
+    or @texts.message.document.original == (old @texts).message.document.original
 
-  // One undo takes back a paste or a deletion, and brings back the counting.
+  // One undo takes back a paste or a deletion, and brings back the positions.
   claim if change is :undo {
     after = @texts.pane(@focus).document
-    after.chars == edited.undone() and after.counting == edited.undone_counting()
+    after.chars == edited.undone() and after.original == edited.undone_original()
   }
 
   claim if change is :insert(_) | :clean(_, _) | :backspace | :delete {
     after = @texts.pane(@focus).document
     after.chars == edited.chars
-      or (after.undone() == edited.chars and after.undone_counting() == edited.counting)
+      or (after.undone() == edited.chars and after.undone_original() == edited.original)
   }
 
   // The explanation of a cleaning is withdrawn just when the message or the account changes.
@@ -436,7 +436,7 @@ pub fn App.confirm_cleaning(edit self) {
       and asked.changes.any(change => change.is_chosen) {
     keeps_positions(asked.changes, (old @texts).message.document, @texts.message.document)
   } else {
-    @texts.message.document.counting == (old @texts).message.document.counting
+    @texts.message.document.original == (old @texts).message.document.original
   }
 
   claim every field: Field {
@@ -449,7 +449,7 @@ pub fn App.confirm_cleaning(edit self) {
   claim every field: Field {
     (before, after) = ((old @texts).pane(field).document, @texts.pane(field).document)
     after.chars == before.chars
-      or (after.undone() == before.chars and after.undone_counting() == before.counting)
+      or (after.undone() == before.chars and after.undone_original() == before.original)
   }
 
   proposal = @proposal.take() else return

@@ -54,7 +54,7 @@ fn rows_of(texts: Texts, message: Message, name: Span, on_file: Set<List<Char>>)
 pub fn Check.new(current: Texts) -> Check {
   // The message is judged and counted as she sent it, and the account as it stands.
   claim result.texts.value.message.document.chars == current.message.document.as_sent()
-  claim result.texts.value.message.document.counting is none
+  claim result.texts.value.message.document.original is none
   claim result.texts.value.account == current.account
 
   texts = current.as_sent()

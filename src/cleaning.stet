@@ -1,5 +1,5 @@
 // Proposes changes to a selection, and makes those that the agent has chosen.
-import ./counting { Shift, Shifts }
+import ./original { Shift, Shifts }
 import ./differences
 import ./document { Span }
 import ./findings { Report }
@@ -254,7 +254,9 @@ pub proof fn kept_characters_are_moved(chars: [Char], changes: [Change], start: 
 // Returns where each chosen change is in the text, before the cleaning and after it.
 pub fn Proposal.shifts(self) -> Shifts {
   claim every at: Int {
-    if is_kept(@changes, at) { counting.source_of(result.list, moved(@changes, at)) == at }
+    if is_kept(@changes, at) {
+      original.before_shifts(result.list, moved(@changes, at)) == at
+    }
   }
 
   var shifts = List<Shift>(), growth = 0
@@ -265,7 +267,7 @@ pub fn Proposal.shifts(self) -> Shifts {
     invariant every at: Int {
       to = moved(@changes[..done], at)
       if is_kept(@changes[..done], at) {
-        counting.source_of(shifts, to) == at
+        original.before_shifts(shifts, to) == at
           and if at >= end { to == at + growth } else { to < end + growth }
       }
     }

@@ -149,7 +149,7 @@ fn printed_widths(chars: [Char]) -> List<Size> {
 
 // Like `between`, but the two may only look alike without the unprintable characters that cleaning
 // takes out.
-pub fn as_sent(own: [Char], other: [Char]) -> List<Difference> {
+pub fn despite_unprintables(own: [Char], other: [Char]) -> List<Difference> {
   claim is_complete(own, other, result, own.size, other.size)
   claim every difference in result { is_real(own, other, difference) }
 

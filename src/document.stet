@@ -1,6 +1,6 @@
 // Text that's being edited, with its caret, its selection and its undo history. It's a list of code
 // points and not of graphemes, so the caret stops on each one, however invisible it is.
-import ./counting { Counting, Shifts }
+import ./original { Original, Shifts }
 
 // The characters from `start` up to, but not including, `end`.
 pub data Span { start: Size, end: Size } where start <= end
@@ -9,9 +9,9 @@ pub fn Span.size(self) -> Size { @end - @start }
 
 pub fn Span.is_empty(self) -> Bool { @start == @end }
 
-// One step of the history: putting `chars` in place of `span` reverses an edit. `counting` goes
+// One step of the history: putting `chars` in place of `span` reverses an edit. `original` goes
 // with the text that this gives.
-data Reversal { span: Span, chars: List<Char>, counting: Counting? }
+data Reversal { span: Span, chars: List<Char>, original: Original? }
 
 // The text after one step of the history.
 spec fn after_step(chars: [Char], step: Reversal) -> [Char] {
@@ -29,7 +29,7 @@ spec fn rewound(chars: [Char], steps: [Reversal]) -> [Char] {
 
 pub type Document {
   pub readonly chars: List<Char>,
-  pub readonly counting: Counting? = none,  // With none, the text is counted as it stands.
+  pub readonly original: Original? = none,  // With none, the text is counted as it stands.
   pub readonly caret: Size = 0,
   anchor: Size = 0,  // The selection is between this and the caret.
   undos: List<Reversal> = [],
@@ -51,38 +51,38 @@ pub spec fn Document.undone(self) -> [Char] {
   after_step(@chars, step)
 }
 
-// The counting after one undo.
-pub spec fn Document.undone_counting(self) -> Counting? {
-  step = @undos.last() else return @counting
-  step.counting
+// The original after one undo.
+pub spec fn Document.undone_original(self) -> Original? {
+  step = @undos.last() else return @original
+  step.original
 }
 
 // The text in which lines and columns are counted, which is this one before it was cleaned.
 pub spec fn Document.as_sent(self) -> [Char] {
-  counting = @counting else return @chars
-  counting.as_sent()
+  kept = @original else return @chars
+  kept.as_sent()
 }
 
 // Where the character at `at` stands in that text.
 pub spec fn Document.origin(self, at: Int) -> Int {
-  counting = @counting else return at
-  counting.origin(at)
+  kept = @original else return at
+  kept.origin(at)
 }
 
-// Whether an edit by hand has left the right counting. A text that has changed is counted as it
+// Whether an edit by hand has left the right original. A text that has changed is counted as it
 // stands, and one that hasn't as it was.
 pub spec fn is_recounted(before: Document, after: Document) -> Bool {
   if after.chars == before.chars {
-    after.counting == before.counting
+    after.original == before.original
   } else {
-    after.counting is none
+    after.original is none
   }
 }
 
 // Whether each character has the position of the one that it comes from, going by `shifts`.
 pub spec fn is_shifted(before: Document, after: Document, shifts: Shifts) -> Bool {
   after.as_sent() == before.as_sent() and every at: Int {
-    after.origin(at) == before.origin(counting.source_of(shifts.list, at))
+    after.origin(at) == before.origin(original.before_shifts(shifts.list, at))
   }
 }
 
@@ -98,7 +98,7 @@ pub fn Document.text(self) -> Text { Text.from_chars(@chars) }
 pub fn Document.uncleaned(self) -> Text {
   claim result.char_list() == @as_sent()
 
-  if @counting is some(kept) { Text.from_chars(kept.chars.value) } else { @text() }
+  if @original is some(kept) { Text.from_chars(kept.chars.value) } else { @text() }
 }
 
 pub fn Document.selection(self) -> Span {
@@ -137,7 +137,7 @@ pub fn Document.step_right(edit self, selects: Bool = false) {
 }
 
 // Puts `chars` in place of `span`, and returns the step that reverses that.
-fn Document.splice(edit self, span: Span, chars: [Char], take counting: Counting?) -> Reversal {
+fn Document.splice(edit self, span: Span, chars: [Char], take kept: Original?) -> Reversal {
   require span.end <= @chars.size
 
   removed = copy @chars[span.start..span.end]
@@ -147,7 +147,7 @@ fn Document.splice(edit self, span: Span, chars: [Char], take counting: Counting
   Reversal {
     span: Span { start: span.start, end },
     chars: removed,
-    counting: replace(edit @counting, counting),
+    original: replace(edit @original, kept),
   }
 }
 
@@ -156,7 +156,7 @@ pub fn Document.replace_selection(edit self, chars: [Char]) {
   spec span = old @selection()
   claim @chars == (old @chars)[..span.start] + chars + (old @chars)[span.end..]
   claim if @chars != old @chars {
-    @undone() == old @chars and @undone_counting() == old @counting
+    @undone() == old @chars and @undone_original() == old @original
   }
 
   claim is_recounted(old self, self)
@@ -165,7 +165,7 @@ pub fn Document.replace_selection(edit self, chars: [Char]) {
   if chars.is_empty() and selection.is_empty() { return }
 
   is_same = chars == @chars[selection.start..selection.end]
-  reversal = @splice(selection, chars, if is_same { @counting } else { none })
+  reversal = @splice(selection, chars, if is_same { @original } else { none })
   @undos.push(reversal)
   @redos.clear()
 }
@@ -174,10 +174,10 @@ pub fn Document.replace_selection(edit self, chars: [Char]) {
 pub fn Document.clean_selection(edit self, chars: [Char], shifts: Shifts) {
   spec span = old @selection()
   claim @chars == (old @chars)[..span.start] + chars + (old @chars)[span.end..]
-  claim @undone() == old @chars and @undone_counting() == old @counting
+  claim @undone() == old @chars and @undone_original() == old @original
   claim is_shifted(old self, self, shifts)
 
-  var kept = @counting else Counting.new(@chars)
+  var kept = @original else Original.new(@chars)
   kept.add_cleaning(shifts)
   reversal = @splice(@selection(), chars, kept)
   @undos.push(reversal)
@@ -202,7 +202,7 @@ pub fn Document.type_char(edit self, char: Char) {
 // Deletes the selection, or else the one character before the caret.
 pub fn Document.delete_backward(edit self) {
   claim if @chars != old @chars {
-    @undone() == old @chars and @undone_counting() == old @counting
+    @undone() == old @chars and @undone_original() == old @original
   }
 
   claim is_recounted(old self, self)
@@ -214,7 +214,7 @@ pub fn Document.delete_backward(edit self) {
 // Deletes the selection, or else the one character at the caret.
 pub fn Document.delete_forward(edit self) {
   claim if @chars != old @chars {
-    @undone() == old @chars and @undone_counting() == old @counting
+    @undone() == old @chars and @undone_original() == old @original
   }
 
   claim is_recounted(old self, self)
@@ -228,12 +228,12 @@ pub fn Document.undo(edit self) {
 
   @is_typing = false
   step = @undos.pop() else return
-  reversal = @splice(step.span, step.chars, step.counting)
+  reversal = @splice(step.span, step.chars, step.original)
   @redos.push(reversal)
 }
 
 pub fn Document.redo(edit self) {
   step = @redos.pop() else return
-  reversal = @splice(step.span, step.chars, step.counting)
+  reversal = @splice(step.span, step.chars, step.original)
   @undos.push(reversal)
 }

@@ -25,7 +25,7 @@ spec fn location(texts: Texts, field: Field, at: Int) -> [u8] {
 spec fn citation(texts: Texts, quote: Quote, offset: Int) -> [u8] {
   opaque
   at = quote.span.start + offset
-  char = quotes.source(texts, quote.field).get(at) else return ""
+  char = quotes.sent_chars(texts, quote.field).get(at) else return ""
   " "
     + signed_decimal(offset + 1)
     + location(texts, quote.field, at)
@@ -105,12 +105,19 @@ pub fn itemized(texts: Texts, quote: Quote, twin: Quote, found: [Difference]) ->
 }
 
 fn likeness(texts: Texts, quote: Quote, twin: Quote) -> Text {
-  claim every difference in differences.as_sent(quote.chars(texts), twin.chars(texts)) {
+  claim every difference in differences.despite_unprintables(
+    quote.chars(texts),
+    twin.chars(texts),
+  ) {
     cites(result, texts, quote, difference.own) and cites(result, texts, twin, difference.other)
   }
 
-  "{quotation(texts, quote)} looks like {quotation(texts, twin)}, but they differ:\n"
-    + itemized(texts, quote, twin, differences.as_sent(quote.chars(texts), twin.chars(texts)))
+  "{quotation(texts, quote)} looks like {quotation(texts, twin)}, but they differ:\n" + itemized(
+    texts,
+    quote,
+    twin,
+    differences.despite_unprintables(quote.chars(texts), twin.chars(texts)),
+  )
 }
 
 fn why_odd(oddity: Oddity, char: Char) -> Text {
@@ -173,7 +180,7 @@ pub fn explain(texts: Texts, finding: Finding) -> Text {
   // Each character that differs as sent is cited, in both spellings.
   claim if finding.twin is some(twin) and own.chars(texts) != Quote.of(texts, twin).chars(texts) {
     other = Quote.of(texts, twin)
-    every difference in differences.as_sent(own.chars(texts), other.chars(texts)) {
+    every difference in differences.despite_unprintables(own.chars(texts), other.chars(texts)) {
       cites(result, texts, own, difference.own) and cites(result, texts, other, difference.other)
     }
   } else {
@@ -205,7 +212,7 @@ fn decoded_line(offset: Size, char: Char) -> Text {
 
 // Unlike a quotation, this gives the name as it stands.
 fn encoded_quotation(texts: Texts, place: Place) -> Text {
-  spec sent = quotes.source(texts, place.field)
+  spec sent = quotes.sent_chars(texts, place.field)
   spec at = quotes.origin(texts, place.field, place.span.start)
 
   // The name is called hers just if she sent those very characters at the position that's given.

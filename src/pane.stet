@@ -1,5 +1,5 @@
 // A document in a box on the screen: its rows, how far it's scrolled, and what editing keys do.
-import ./counting { Shifts }
+import ./original { Shifts }
 import ./document { Document, Span }
 import ./encoded_name_rules
 import ./encoded_names { EncodedName, Run }
@@ -85,7 +85,7 @@ pub fn Pane.position(self, at: Size) -> Position {
   claim result.line == lines.line_of(@document.as_sent(), @document.origin(at))
   claim result.column == lines.column_of(@document.as_sent(), @document.origin(at))
 
-  if @document.counting is some(counting) { counting.position(at) } else { @lines.position(at) }
+  if @document.original is some(kept) { kept.position(at) } else { @lines.position(at) }
 }
 
 // Returns the encoded name that the caret is in, or just after.
@@ -198,12 +198,12 @@ pub fn Pane.add(edit self, chars: [Char]) {
 pub fn Pane.change(edit self, change: Edit) {
   spec before = old @document
   claim if change is :undo {
-    @document.chars == before.undone() and @document.counting == before.undone_counting()
+    @document.chars == before.undone() and @document.original == before.undone_original()
   }
 
   claim if change is :insert(_) | :clean(_, _) | :backspace | :delete
       and @document.chars != before.chars {
-    @document.undone() == before.chars and @document.undone_counting() == before.counting
+    @document.undone() == before.chars and @document.undone_original() == before.original
   }
 
   claim if change is :type_char(_) | :insert(_) | :backspace | :delete {

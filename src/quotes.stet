@@ -1,7 +1,7 @@
 // The names that an explanation quotes. The customer only knows her message as she sent it, so a
 // quote is a stretch of that, however much has been cleaned.
 import ./alphabets
-import ./counting { Counting }
+import ./original { Original }
 import ./document { Span }
 import ./field { Field }
 import ./hidden
@@ -14,20 +14,20 @@ import ./words
 pub data Quote { field: Field, span: Span }
 
 // The text that a quote from this field is a stretch of.
-pub spec fn source(texts: Texts, field: Field) -> [Char] {
+pub spec fn sent_chars(texts: Texts, field: Field) -> [Char] {
   document = texts.pane(field).document
   if field is :message { document.as_sent() } else { document.chars }
 }
 
 // Returns what's kept of the text from before its cleaning, if it's the message and has had one.
-fn uncleaned(texts: Texts, field: Field) -> read Counting? {
+fn uncleaned(texts: Texts, field: Field) -> read Original? {
   if field != :message { return none }
-  texts.message.document.counting
+  texts.message.document.original
 }
 
 pub fn Quote.chars(self, texts: Texts) -> [Char] {
-  claim @span.end <= source(texts, @field).size
-    and result == source(texts, @field)[@span.start..@span.end]
+  claim @span.end <= sent_chars(texts, @field).size
+    and result == sent_chars(texts, @field)[@span.start..@span.end]
 
   sent = uncleaned(texts, @field) else return texts.chars(Place { field: @field, span: @span })
   sent.chars.value[@span.start..@span.end]
@@ -36,7 +36,7 @@ pub fn Quote.chars(self, texts: Texts) -> [Char] {
 // Returns what was odd about each character before any cleaning.
 pub fn Quote.oddities(self, texts: Texts) -> [Oddity?] {
   claim if not texts.message.holds_names {
-    found = oddities.find_in(source(texts, @field), texts.pane(@field).holds_names)
+    found = oddities.find_in(sent_chars(texts, @field), texts.pane(@field).holds_names)
     @span.end <= found.size and result == found[@span.start..@span.end]
   }
 
@@ -46,8 +46,8 @@ pub fn Quote.oddities(self, texts: Texts) -> [Oddity?] {
 
 // Returns the line and column of the character that's `offset` into a quote from the message.
 pub fn Quote.position(self, texts: Texts, offset: Size) -> Position {
-  claim result.line == lines.line_of(source(texts, :message), @span.start + offset)
-  claim result.column == lines.column_of(source(texts, :message), @span.start + offset)
+  claim result.line == lines.line_of(sent_chars(texts, :message), @span.start + offset)
+  claim result.column == lines.column_of(sent_chars(texts, :message), @span.start + offset)
 
   sent = uncleaned(texts, :message) else return texts.message.position(@span.start + offset)
   sent.lines.value.position(@span.start + offset)
@@ -57,7 +57,7 @@ pub fn Quote.position(self, texts: Texts, offset: Size) -> Position {
 pub fn origin(texts: Texts, field: Field, at: Size) -> Size {
   claim result == if field is :message { texts.message.document.origin(at) } else { at }
 
-  if uncleaned(texts, field) is some(sent) { sent.source(at) } else { at }
+  if uncleaned(texts, field) is some(sent) { sent.trace_back(at) } else { at }
 }
 
 // Returns all that was sent from where a place starts.
@@ -79,7 +79,7 @@ fn leads_word(chars: [Char], at: Size) -> Bool {
 // isn't empty.
 pub fn Quote.of(texts: Texts, place: Place) -> Quote {
   claim result.field == place.field
-  claim if place.field is :message and texts.message.document.counting is not none {
+  claim if place.field is :message and texts.message.document.original is not none {
     document = texts.message.document
     result.span.start <= document.origin(place.span.start)
       and document.origin(place.span.end - 1) < result.span.end
@@ -89,13 +89,13 @@ pub fn Quote.of(texts: Texts, place: Place) -> Quote {
 
   Place { field, span } = place
   sent = uncleaned(texts, field) else return Quote { field, span }
-  var start = sent.source(span.start), end = sent.source(span.end - 1) + 1
+  var start = sent.trace_back(span.start), end = sent.trace_back(span.end - 1) + 1
 
   // What was taken out beside an odd space or sign was a word's.
   if not words.words(texts.chars(place)).is_empty() {
-    first_removed = if span.start == 0 { 0 } else { sent.source(span.start - 1) + 1 }
+    first_removed = if span.start == 0 { 0 } else { sent.trace_back(span.start - 1) + 1 }
     while start > first_removed and leads_word(sent.chars.value, start - 1) { start -= 1 }
-    end = max(end, sent.source(span.end))
+    end = max(end, sent.trace_back(span.end))
   }
 
   Quote { field, span: Span { start, end } }

@@ -1,4 +1,5 @@
-// Keeps the customer's message, with its lines and columns, while it's being cleaned.
+// Keeps the customer's message as she sent it while it's being cleaned, and traces each character
+// back to that.
 import ./document { Span }
 import ./lines { Lines, Position }
 import ./oddities { Oddity }
@@ -8,14 +9,14 @@ pub data Shift { before: Span, after: Span }
 
 // Where the character at `at` was before a cleaning. One that was put in takes the place of the one
 // that it replaced, or else of the next.
-pub spec fn source_of(shifts: [Shift], at: Int) -> Int {
+pub spec fn before_shifts(shifts: [Shift], at: Int) -> Int {
   Shift { before, after } = shifts.last() else return at
   if at >= after.end { return before.end + at - after.end }
   if at >= after.start {
     return max(before.start, min(before.start + at - after.start, before.end - 1))
   }
 
-  source_of(shifts[..shifts.size - 1], at)
+  before_shifts(shifts[..shifts.size - 1], at)
 }
 
 pub spec fn are_in_order(shifts: [Shift]) -> Bool {
@@ -35,8 +36,8 @@ pub fn Shifts.new(take list: List<Shift>) -> Shifts {
   Shifts { list }
 }
 
-fn Shifts.source(self, at: Size) -> Size {
-  claim result == source_of(@list, at)
+fn Shifts.trace_back(self, at: Size) -> Size {
+  claim result == before_shifts(@list, at)
 
   count = @list.partition_point(shift => shift.after.start <= at)
   Shift { before, after } = @list.get(count - 1) else return at
@@ -47,12 +48,12 @@ fn Shifts.source(self, at: Size) -> Size {
 // Where the character at `at` was before all of these cleanings.
 spec fn origin_of(cleanings: [Frozen<Shifts>], at: Int) -> Int {
   last = cleanings.last() else return at
-  origin_of(cleanings[..cleanings.size - 1], source_of(last.list, at))
+  origin_of(cleanings[..cleanings.size - 1], before_shifts(last.list, at))
 }
 
 // The message, its lines and its odd characters before it was cleaned, and each cleaning since. The
 // undo history has a copy for each step, so the large parts are shared.
-pub type Counting {
+pub type Original {
   pub readonly chars: Frozen<List<Char>>,
   pub readonly lines: Frozen<Lines>,
   pub readonly oddities: Frozen<List<Oddity?>>,
@@ -62,44 +63,46 @@ pub type Counting {
   claim @oddities.value == oddities.find_in(@chars.value, holds_names: false)
 
 // The text before any cleaning.
-pub spec fn Counting.as_sent(self) -> [Char] { @lines.chars }
+pub spec fn Original.as_sent(self) -> [Char] { @lines.chars }
 
 // Where the character at `at` stands in that text.
-pub spec fn Counting.origin(self, at: Int) -> Int { origin_of(@cleanings, at) }
+pub spec fn Original.origin(self, at: Int) -> Int { origin_of(@cleanings, at) }
 
-pub fn Counting.new(chars: [Char]) -> Counting {
+pub fn Original.new(chars: [Char]) -> Original {
   claim result.as_sent() == chars and every at: Int { result.origin(at) == at }
 
-  Counting {
+  Original {
     chars: Frozen.of(copy chars),
     lines: Frozen.of(Lines.new(chars)),
     oddities: Frozen.of(oddities.find_in(chars, holds_names: false)),
   }
 }
 
-pub fn Counting.add_cleaning(edit self, shifts: Shifts) {
+pub fn Original.add_cleaning(edit self, shifts: Shifts) {
   claim @as_sent() == (old self).as_sent()
-  claim every at: Int { @origin(at) == (old self).origin(source_of(shifts.list, at)) }
+  claim every at: Int {
+    @origin(at) == (old self).origin(before_shifts(shifts.list, at))
+  }
 
   @cleanings.push(Frozen.of(shifts))
 }
 
-pub fn Counting.source(self, at: Size) -> Size {
+pub fn Original.trace_back(self, at: Size) -> Size {
   claim result == @origin(at)
 
   var origin = at
   for left, shifts in reverse @cleanings {
     invariant origin_of(@cleanings[..left], origin) == @origin(at)
 
-    origin = shifts.value.source(origin)
+    origin = shifts.value.trace_back(origin)
   }
 
   origin
 }
 
-pub fn Counting.position(self, at: Size) -> Position {
+pub fn Original.position(self, at: Size) -> Position {
   claim result.line == lines.line_of(@as_sent(), @origin(at))
   claim result.column == lines.column_of(@as_sent(), @origin(at))
 
-  @lines.value.position(@source(at))
+  @lines.value.position(@trace_back(at))
 }
