@@ -164,12 +164,12 @@ pub fn App.change(edit self, change: Edit) {
     @cleaned is none
   }
 
-  before = copy @texts.pane(@focus).document.chars
+  before = copy @texts.pane(@focus).snapshot
   @texts.pane(@focus).change(change)
   if @focus is :reply { return }
 
   @report = findings.inspect(@texts)
-  if @texts.pane(@focus).document.chars != before {
+  if @texts.pane(@focus).document.chars != before.chars {
     (@current, @cleaned) = (0, none)
     @follow_caret()
   }

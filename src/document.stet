@@ -98,7 +98,13 @@ pub fn Document.text(self) -> Text { Text.from_chars(@chars) }
 pub fn Document.uncleaned(self) -> Text {
   claim result.char_list() == @as_sent()
 
-  if @original is some(kept) { Text.from_chars(kept.chars.value) } else { @text() }
+  if @original is some(kept) { Text.from_chars(kept.sent.chars) } else { @text() }
+}
+
+pub fn Document.trace_back(self, at: Size) -> Size {
+  claim result == @origin(at)
+
+  if @original is some(kept) { kept.trace_back(at) } else { at }
 }
 
 pub fn Document.selection(self) -> Span {

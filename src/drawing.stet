@@ -39,7 +39,7 @@ const no_selection = Span { start: 0, end: 0 }
 pub fn runs(app: App, place: Place, selection: Span = no_selection) -> List<Run> {
   pane = app.texts.pane(place.field)
   styled_runs(pane, place.span, selection, at => {
-    oddity = if app.report.clears((place.field, at)) { none } else { pane.oddities[at] }
+    oddity = if app.report.clears((place.field, at)) { none } else { pane.snapshot.oddities[at] }
     style_of(pane.document.chars[at], oddity, app.report.differs_at((place.field, at)))
   })
 }
@@ -48,7 +48,7 @@ pub fn runs(app: App, place: Place, selection: Span = no_selection) -> List<Run>
 pub fn listed(texts: Texts, place: Place) -> List<Run> {
   pane = texts.pane(place.field)
   styled_runs(pane, shortened(place).span, no_selection, at => {
-    style_of(pane.document.chars[at], pane.oddities[at], differs: false)
+    style_of(pane.document.chars[at], pane.snapshot.oddities[at], differs: false)
   })
 }
 
@@ -56,7 +56,7 @@ fn styled_runs(pane: Pane, span: Span, selection: Span, style_at: fn(Size) -> St
   chars = pane.document.chars
   var drawn = List<Run>()
   for at in span.start..span.end {
-    is_padding = chars[at] == ' ' and pane.oddities[at] == :padding
+    is_padding = chars[at] == ' ' and pane.snapshot.oddities[at] == :padding
     text = if is_padding { layout.space_dot } else { layout.glyph(chars, at) }
     style = style_at(at)
     is_selected = selection.start <= at < selection.end

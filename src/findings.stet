@@ -52,7 +52,7 @@ pub spec fn is_listed(findings: [Finding], field: Field, at: Int) -> Bool {
 
 // Whether each odd character of this field is part of a finding.
 pub spec fn lists_oddities(texts: Texts, findings: [Finding], field: Field) -> Bool {
-  every at, oddity in texts.pane(field).oddities {
+  every at, oddity in texts.pane(field).snapshot.oddities {
     if oddity is not none { is_listed(findings, field, at) }
   }
 }
@@ -107,7 +107,7 @@ proof fn padding_keeps_likeness(
 }
 
 spec fn is_odd(texts: Texts, field: Field, at: Int) -> Bool {
-  texts.pane(field).oddities.get(at) is some(some(_))
+  texts.pane(field).snapshot.oddities.get(at) is some(some(_))
 }
 
 spec fn has_oddity(texts: Texts, field: Field, span: Span) -> Bool {
@@ -312,7 +312,7 @@ fn Report.add_oddities(edit self, texts: Texts, field: Field) {
   names = words.names(pane.document.chars)
   padded = if pane.holds_names { padding.padded_names(pane.document.chars) } else { List<Span>() }
   var spans = List<Span>(), run_end: Size? = none
-  for at, oddity in pane.oddities {
+  for at, oddity in pane.snapshot.oddities {
     invariant every span in spans { has_oddity(texts, field, span) }
     invariant if run_end is some(end) { end < at or (end == at and spans.last()?.end == at) }
     invariant every done in 0..at {

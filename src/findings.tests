@@ -204,7 +204,7 @@ test "no pair of lookalike words and no odd character is missed" (
       all_words.push(Place { field, span })
     }
 
-    for at, oddity in texts.pane(field).oddities {
+    for at, oddity in texts.pane(field).snapshot.oddities {
       if oddity is not none {
         expect findings.any(finding => holds(finding.place, field, at))
       }

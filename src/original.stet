@@ -1,8 +1,8 @@
 // Keeps the customer's message as she sent it while it's being cleaned, and traces each character
 // back to that.
 import ./document { Span }
-import ./lines { Lines, Position }
-import ./oddities { Oddity }
+import ./oddities
+import ./snapshot { Snapshot }
 
 // One change of a cleaning: the characters at `before` became those at `after`.
 pub data Shift { before: Span, after: Span }
@@ -51,19 +51,12 @@ spec fn origin_of(cleanings: [Frozen<Shifts>], at: Int) -> Int {
   origin_of(cleanings[..cleanings.size - 1], before_shifts(last.list, at))
 }
 
-// The message, its lines and its odd characters before it was cleaned, and each cleaning since. The
-// undo history has a copy for each step, so the large parts are shared.
-pub type Original {
-  pub readonly chars: Frozen<List<Char>>,
-  pub readonly lines: Frozen<Lines>,
-  pub readonly oddities: Frozen<List<Oddity?>>,
-  cleanings: List<Frozen<Shifts>> = [],
-}
-  claim @chars.value == @lines.chars
-  claim @oddities.value == oddities.find_in(@chars.value, holds_names: false)
+// The message before it was cleaned, and each cleaning since.
+pub type Original { pub readonly sent: Frozen<Snapshot>, cleanings: List<Frozen<Shifts>> = [] }
+  claim @sent.oddities == oddities.find_in(@sent.chars, holds_names: false)
 
 // The text before any cleaning.
-pub spec fn Original.as_sent(self) -> [Char] { @lines.chars }
+pub spec fn Original.as_sent(self) -> [Char] { @sent.chars }
 
 // Where the character at `at` stands in that text.
 pub spec fn Original.origin(self, at: Int) -> Int { origin_of(@cleanings, at) }
@@ -71,11 +64,7 @@ pub spec fn Original.origin(self, at: Int) -> Int { origin_of(@cleanings, at) }
 pub fn Original.new(chars: [Char]) -> Original {
   claim result.as_sent() == chars and every at: Int { result.origin(at) == at }
 
-  Original {
-    chars: Frozen.of(copy chars),
-    lines: Frozen.of(Lines.new(chars)),
-    oddities: Frozen.of(oddities.find_in(chars, holds_names: false)),
-  }
+  Original { sent: Snapshot.of(chars, holds_names: false) }
 }
 
 pub fn Original.add_cleaning(edit self, shifts: Shifts) {
@@ -98,11 +87,4 @@ pub fn Original.trace_back(self, at: Size) -> Size {
   }
 
   origin
-}
-
-pub fn Original.position(self, at: Size) -> Position {
-  claim result.line == lines.line_of(@as_sent(), @origin(at))
-  claim result.column == lines.column_of(@as_sent(), @origin(at))
-
-  @lines.value.position(@trace_back(at))
 }

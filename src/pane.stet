@@ -4,8 +4,9 @@ import ./document { Document, Span }
 import ./encoded_name_rules
 import ./encoded_names { EncodedName, Run }
 import ./layout
-import ./lines { Lines, Position }
-import ./oddities { Oddity }
+import ./lines { Position }
+import ./oddities
+import ./snapshot { Snapshot }
 
 pub type Motion =
   | left
@@ -32,9 +33,8 @@ pub type Edit =
 
 pub type Pane {
   pub readonly document: Document,
-  pub readonly holds_names: Bool,        // Whether each line is a name, as on the account.
-  pub readonly oddities: List<Oddity?>,  // One for each character.
-  lines: Lines,
+  pub readonly holds_names: Bool,  // Whether each line is a name, as on the account.
+  pub readonly snapshot: Frozen<Snapshot>,  // The text as it stands.
   run: Run,  // The one at the caret. It's kept, since it may be as long as the text.
   pub readonly rows: List<Span>,
   pub readonly top_row: Int = 0,
@@ -43,9 +43,8 @@ pub type Pane {
   goal_column: Int? = none,  // Where Up and Down aim, so that a short row doesn't lose the column.
 }
   // No edit leaves the positions, the oddities or the name at the caret out of date.
-  claim @lines.chars == @document.chars
-  claim @oddities.size == @document.chars.size
-  claim @oddities == oddities.find_in(@document.chars, @holds_names)
+  claim @snapshot.chars == @document.chars
+  claim @snapshot.oddities == oddities.find_in(@document.chars, @holds_names)
   claim @run.is_true_of(@document.chars) and @run.span.start <= @document.caret <= @run.span.end
   claim every method { @document.as_opened() == (old @document).as_opened() }
 
@@ -57,8 +56,7 @@ pub fn Pane.new(text: Str, holds_names: Bool = false) -> Pane {
   rows = layout.wrap(document.chars, default_columns)
   Pane {
     holds_names,
-    oddities: oddities.find_in(document.chars, holds_names),
-    lines: Lines.new(document.chars),
+    snapshot: Snapshot.of(document.chars, holds_names),
     run: Run.around(document.chars, document.caret),
     rows,
     document,
@@ -80,12 +78,22 @@ pub fn Pane.fit(edit self, columns: Size, height: Size) {
   @top_row = min(@top_row, max(@rows.size - @height, 0)).clamp(row - @height + 1, row)
 }
 
+// Returns the text as it was before any cleaning since the last other edit.
+pub fn Pane.as_sent(self) -> Frozen<Snapshot> {
+  claim result.chars == @document.as_sent()
+  claim if not @holds_names {
+    result.oddities == oddities.find_in(result.chars, @holds_names)
+  }
+
+  if @document.original is some(kept) { kept.sent } else { @snapshot }
+}
+
 // Returns the line and column that are given for the character at `at`.
 pub fn Pane.position(self, at: Size) -> Position {
   claim result.line == lines.line_of(@document.as_sent(), @document.origin(at))
   claim result.column == lines.column_of(@document.as_sent(), @document.origin(at))
 
-  if @document.original is some(kept) { kept.position(at) } else { @lines.position(at) }
+  @as_sent().lines.position(@document.trace_back(at))
 }
 
 // Returns the encoded name that the caret is in, or just after.
@@ -222,8 +230,7 @@ pub fn Pane.change(edit self, change: Edit) {
     :redo => @document.redo()
   }
 
-  @oddities = oddities.find_in(@document.chars, @holds_names)
-  @lines = Lines.new(@document.chars)
+  @snapshot = Snapshot.of(@document.chars, @holds_names)
   @run = Run.around(@document.chars, @document.caret)
   @rows = layout.wrap(@document.chars, @columns)
   @goal_column = none

@@ -30,7 +30,7 @@ pub fn Quote.chars(self, texts: Texts) -> [Char] {
     and result == sent_chars(texts, @field)[@span.start..@span.end]
 
   sent = uncleaned(texts, @field) else return texts.chars(Place { field: @field, span: @span })
-  sent.chars.value[@span.start..@span.end]
+  sent.sent.chars[@span.start..@span.end]
 }
 
 // Returns what was odd about each character before any cleaning.
@@ -41,7 +41,7 @@ pub fn Quote.oddities(self, texts: Texts) -> [Oddity?] {
   }
 
   sent = uncleaned(texts, @field) else return texts.oddities(Place { field: @field, span: @span })
-  sent.oddities.value[@span.start..@span.end]
+  sent.sent.oddities[@span.start..@span.end]
 }
 
 // Returns the line and column of the character that's `offset` into a quote from the message.
@@ -50,7 +50,7 @@ pub fn Quote.position(self, texts: Texts, offset: Size) -> Position {
   claim result.column == lines.column_of(sent_chars(texts, :message), @span.start + offset)
 
   sent = uncleaned(texts, :message) else return texts.message.position(@span.start + offset)
-  sent.lines.value.position(@span.start + offset)
+  sent.sent.lines.position(@span.start + offset)
 }
 
 // Returns where the character at `at` of a text as it stands is in the text that's quoted.
@@ -62,7 +62,7 @@ pub fn origin(texts: Texts, field: Field, at: Size) -> Size {
 
 // Returns all that was sent from where a place starts.
 pub fn Quote.onward(texts: Texts, place: Place) -> Quote {
-  end = uncleaned(texts, place.field)?.chars.value.size
+  end = uncleaned(texts, place.field)?.sent.chars.size
     else texts.pane(place.field).document.chars.size
   Quote {
     field: place.field,
@@ -94,7 +94,7 @@ pub fn Quote.of(texts: Texts, place: Place) -> Quote {
   // What was taken out beside an odd space or sign was a word's.
   if not words.words(texts.chars(place)).is_empty() {
     first_removed = if span.start == 0 { 0 } else { sent.trace_back(span.start - 1) + 1 }
-    while start > first_removed and leads_word(sent.chars.value, start - 1) { start -= 1 }
+    while start > first_removed and leads_word(sent.sent.chars, start - 1) { start -= 1 }
     end = max(end, sent.trace_back(span.end))
   }
 

@@ -39,7 +39,7 @@ pub fn Texts.chars(self, place: Place) -> [Char] {
 }
 
 pub fn Texts.oddities(self, place: Place) -> [Oddity?] {
-  @pane(place.field).oddities[place.span.start..place.span.end]
+  @pane(place.field).snapshot.oddities[place.span.start..place.span.end]
 }
 
 pub fn Texts.has_oddity(self, place: Place) -> Bool {
