@@ -4,8 +4,8 @@ import ./differences
 import ./document { Span }
 import ./explanation { quotation, spelled_out }
 import ./quotes { Quote }
+import ./snapshot { Snapshot }
 import ./spellings { Spelling, Verdict }
-import ./texts { Texts }
 
 table relation(verdict: Verdict) -> Str {
   :same   => "matches"
@@ -21,15 +21,15 @@ fn listed(kinds: [Kind]) -> Text {
   if phrases.size == 1 { last } else { "{phrases[..phrases.size - 1].join(", ")} and {last}" }
 }
 
-fn closing(texts: Texts, name: Quote) -> Text {
-  if name.oddities(texts).any(oddity => oddity is not none) {
+fn closing(name: Quote) -> Text {
+  if name.oddities().any(oddity => oddity is not none) {
     "The name that we have on file has an odd character, so ours needs correcting.\n"
   } else {
-    "Please type the name by hand, just as it is on your account: \"{spelled_out(name.chars(texts))}\".\n"
+    "Please type the name by hand, just as it is on your account: \"{spelled_out(name.chars())}\".\n"
   }
 }
 
-fn compared(texts: Texts, name: Quote, spelling: Spelling) -> Comparison {
+fn compared(sent: Quote, name: Quote, spelling: Spelling) -> Comparison {
   Spelling { span, inner, verdict } = spelling
   likeness: Span? = if verdict is :close {
     none
@@ -37,32 +37,32 @@ fn compared(texts: Texts, name: Quote, spelling: Spelling) -> Comparison {
     Span { start: inner.start - span.start, end: inner.end - span.start }
   }
 
-  comparison.compare(Quote { field: :message, span }.chars(texts), likeness, name.chars(texts))
+  comparison.compare(sent.chars(), likeness, name.chars())
 }
 
 // The opening quotes neither name, since a hidden character is quoted as its code.
-pub fn paragraph(texts: Texts, name: Quote, spelling: Spelling) -> Text {
-  spec sent = Quote { field: :message, span: spelling.span }
+pub fn paragraph(message: Frozen<Snapshot>, name: Quote, spelling: Spelling) -> Text {
+  spec sent = Quote { field: :message, text: message, span: spelling.span }
 
   // Each character that differs is cited, in both spellings, and all the rest is the same in both.
   claim if spelling.verdict != :same {
-    (mine, ours) = (sent.chars(texts), name.chars(texts))
-    stretches = compared(texts, name, spelling).differences
+    (mine, ours) = (sent.chars(), name.chars())
+    stretches = compared(sent, name, spelling).differences
     differences.is_complete(mine, ours, stretches, mine.size, ours.size)
       and every each in stretches {
         differences.is_real(mine, ours, each)
-          and explanation.cites(result, texts, sent, each.own)
-          and explanation.cites(result, texts, name, each.other)
+          and explanation.cites(result, sent, each.own)
+          and explanation.cites(result, name, each.other)
       }
   }
 
-  quote = Quote { field: :message, span: spelling.span }
-  (own, on_file) = (quotation(texts, quote), quotation(texts, name))
+  quote = Quote { field: :message, text: message, span: spelling.span }
+  (own, on_file) = (quotation(quote), quotation(name))
   if spelling.verdict is :same { return "{own} {relation(:same)} {on_file}.\n" }
 
-  Comparison { differences: found, kinds } = compared(texts, name, spelling)
+  Comparison { differences: found, kinds } = compared(quote, name, spelling)
   "The name that you sent {relation(spelling.verdict)} the one on your account, and differs from it by {listed(kinds)}.\n"
     + "Here is {own}, against {on_file}:\n"
-    + explanation.itemized(texts, quote, name, found)
-    + closing(texts, name)
+    + explanation.itemized(quote, name, found)
+    + closing(name)
 }

@@ -138,7 +138,7 @@ fn App.tagged(self) -> Tagged {
     span: Span { start: at, end: at },
   }))
 
-  Tagged { chars, positions, sent: @texts.pane(@focus).document.uncleaned().char_list() }
+  Tagged { chars, positions, sent: @texts.pane(@focus).as_sent().chars }
 }
 
 test "however the message is cleaned, edited and undone, each character keeps its position" (

@@ -3,6 +3,7 @@ import ./answer
 import ./document { Span }
 import ./padding
 import ./quotes { Quote }
+import ./snapshot { Snapshot }
 import ./spellings { Message, Spelling }
 import ./texts { Texts }
 
@@ -11,8 +12,7 @@ import ./texts { Texts }
 pub data Row { name: Span, spelling: Spelling?, count: Size }
 
 // Whether a row that says "same" is about the very characters that the account has.
-spec fn is_sound(texts: Texts, row: Row) -> Bool {
-  (sent, account) = (texts.message.document.chars, texts.account.document.chars)
+spec fn is_sound(sent: [Char], account: [Char], row: Row) -> Bool {
   spelling = row.spelling else return true
   row.name.end <= account.size
     and spellings.is_truly_same(sent, account[row.name.start..row.name.end], spelling)
@@ -20,26 +20,27 @@ spec fn is_sound(texts: Texts, row: Row) -> Bool {
 
 // The App is copied at each key, so the large parts are shared.
 pub type Check {
-  pub readonly texts: Frozen<Texts>,  // What was judged, which the rows' spans refer to.
+  // What was judged, which the rows' spans refer to.
+  pub readonly message: Frozen<Snapshot>,
+  pub readonly account: Frozen<Snapshot>,
   pub readonly rows: Frozen<List<Row>>,
   pub readonly ticks: List<Bool>,
 }
   claim @ticks.size == @rows.value.size
-  claim every row in @rows.value { is_sound(@texts.value, row) }
+  claim every row in @rows.value { is_sound(@message.chars, @account.chars, row) }
 
   // Ticking alters nothing else.
-  claim every method { identical(@texts, old @texts) and @rows == old @rows }
-
-// Returns a row for each different spelling of a name, but for those that are another name.
-fn rows_of(texts: Texts, message: Message, name: Span, on_file: Set<List<Char>>) -> List<Row> {
-  claim if message.chars == texts.message.document.chars {
-    every row in result { is_sound(texts, row) }
+  claim every method {
+    identical(@message, old @message) and identical(@account, old @account) and @rows == old @rows
   }
 
-  (sent, account) = (texts.message.document.chars, texts.account.document.chars)
+// Returns a row for each different spelling of a name, but for those that are another name.
+fn rows_of(message: Message, account: [Char], name: Span, on_file: Set<List<Char>>) -> List<Row> {
+  claim every row in result { is_sound(message.chars, account, row) }
+
   var rows = List<Row>(), places = Map<List<Char>, Size>()
   for spelling in message.find(account[name.start..name.end]) {
-    written = sent[spelling.span.start..spelling.span.end]
+    written = message.chars[spelling.span.start..spelling.span.end]
     if places.get(written) is some(known) {
       rows[known].count += 1
     } else if spelling.verdict is :same or not on_file.has(written) {
@@ -51,24 +52,32 @@ fn rows_of(texts: Texts, message: Message, name: Span, on_file: Set<List<Char>>)
   if rows.is_empty() { [Row { name, spelling: none, count: 0 }] } else { rows }
 }
 
-pub fn Check.new(current: Texts) -> Check {
+pub fn Check.new(texts: Texts) -> Check {
   // The message is judged and counted as she sent it, and the account as it stands.
-  claim result.texts.value.message.document.chars == current.message.document.as_sent()
-  claim result.texts.value.message.document.original is none
-  claim result.texts.value.account == current.account
+  claim result.message.chars == texts.message.document.as_sent()
+  claim result.account == texts.account.snapshot
 
-  texts = current.as_sent()
-  account = texts.account.document.chars
+  (sent, account) = (texts.message.as_sent(), texts.account.snapshot.chars)
   var names = List<Span>(), on_file = Set<List<Char>>()
   for name in padding.names(account) {
     if on_file.add(account[name.start..name.end]) { names.push(name) }
   }
 
   // No spelling has a space at an end, so none is taken for a name that has one.
-  message = Message.new(texts.message.document.chars)
-  rows = names.flat_map(name => rows_of(texts, message, name, on_file))
+  message = Message.new(sent.chars)
+  rows = names.flat_map(name => rows_of(message, account, name, on_file))
   ticks = rows.map(row => row.spelling?.verdict is some(:alike | :close))
-  Check { rows: Frozen.of(rows), ticks, texts: Frozen.of(texts) }
+  Check { message: sent, account: texts.account.snapshot, rows: Frozen.of(rows), ticks }
+}
+
+pub fn Check.quote_name(self, name: Span) -> Quote {
+  claim result == Quote { field: :account, text: @account, span: name }
+
+  Quote { field: :account, text: @account, span: name }
+}
+
+pub fn Check.quote_spelling(self, spelling: Spelling) -> Quote {
+  Quote { field: :message, text: @message, span: spelling.span }
 }
 
 // A row with no spelling can't be ticked.
@@ -100,20 +109,18 @@ spec fn Check.ticked(self, end: Int) -> [(Span, Spelling)] {
 pub fn Check.paragraphs(self) -> List<Text> {
   claim result.size == @ticked(@ticks.size).size
   claim every at, (name, spelling) in @ticked(@ticks.size) {
-    result[at] == answer.paragraph(@texts.value, Quote { field: :account, span: name }, spelling)
+    result[at] == answer.paragraph(@message, @quote_name(name), spelling)
   }
 
   var found = List<Text>()
   for at, row in @rows.value {
     invariant found.size == @ticked(at).size
     invariant every done, (name, spelling) in @ticked(at) {
-      found[done] == answer.paragraph(@texts.value, Quote { field: :account, span: name }, spelling)
+      found[done] == answer.paragraph(@message, @quote_name(name), spelling)
     }
 
     if @ticks[at] and row.spelling is some(spelling) {
-      found.push(
-        answer.paragraph(@texts.value, Quote { field: :account, span: row.name }, spelling)
-      )
+      found.push(answer.paragraph(@message, @quote_name(row.name), spelling))
     }
   }
 

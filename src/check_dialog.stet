@@ -4,7 +4,6 @@ import extra/tui { Run }
 import ./app { App }
 import ./check { Check }
 import ./drawing { muted }
-import ./texts { Place }
 
 // More lines than this scroll.
 const max_lines = 16
@@ -28,19 +27,19 @@ fn height(check: Check) -> ui.Length {
 // Draws a row, below its name if it's the first. The spelling comes last, since a narrow screen
 // cuts off the end of the row.
 fn show_row(check: Check, at: Size) {
-  (texts, row) = (check.texts.value, check.rows.value[at])
+  row = check.rows.value[at]
   if begins_name(check, at) {
-    ui.styled_text(drawing.listed(texts, Place { field: :account, span: row.name }), wraps: false)
+    ui.styled_text(drawing.listed(check.quote_name(row.name)), wraps: false)
   }
 
   spelling = row.spelling else return ui.label("      not in the message", style: muted)
-  place = Place { field: :message, span: spelling.span }
-  position = texts.position(place)
+  quote = check.quote_spelling(spelling)
+  position = quote.position()
   mark = if check.ticks[at] { "x" } else { " " }
   facts: Text =
     "{spelling.verdict.title}, at {position.line}:{position.column}, {how_often(row.count)}"
   ui.styled_text(
-    [Run { text: "  [{mark}] {facts.pad_end(30)}  " }] + drawing.listed(texts, place),
+    [Run { text: "  [{mark}] {facts.pad_end(30)}  " }] + drawing.listed(quote),
     wraps: false,
   )
 }

@@ -94,13 +94,6 @@ pub fn Document.new(text: Str) -> Document {
 
 pub fn Document.text(self) -> Text { Text.from_chars(@chars) }
 
-// Returns the text as it was before any cleaning since the last other edit.
-pub fn Document.uncleaned(self) -> Text {
-  claim result.char_list() == @as_sent()
-
-  if @original is some(kept) { Text.from_chars(kept.sent.chars) } else { @text() }
-}
-
 pub fn Document.trace_back(self, at: Size) -> Size {
   claim result == @origin(at)
 

@@ -6,8 +6,9 @@ import ./field { Field }
 import ./hidden
 import ./layout
 import ./oddities { Oddity }
-import ./pane { Pane }
-import ./texts { Place, Texts }
+import ./quotes { Quote }
+import ./snapshot { Snapshot }
+import ./texts { Place }
 
 pub const muted = Style { dim: true }
 
@@ -28,35 +29,38 @@ fn style_of(char: Char, oddity: Oddity?, differs: Bool) -> Style {
   }
 }
 
-pub fn shortened(place: Place) -> Place {
-  end = min(place.span.end, place.span.start + max_listed_chars)
-  Place { ..place, span: Span { ..place.span, end } }
+pub fn shortened(span: Span) -> Span {
+  Span { ..span, end: min(span.end, span.start + max_listed_chars) }
 }
 
 const no_selection = Span { start: 0, end: 0 }
 
 // Returns a run for each character of a place, with those in `selection` in reverse video.
 pub fn runs(app: App, place: Place, selection: Span = no_selection) -> List<Run> {
-  pane = app.texts.pane(place.field)
-  styled_runs(pane, place.span, selection, at => {
-    oddity = if app.report.clears((place.field, at)) { none } else { pane.snapshot.oddities[at] }
-    style_of(pane.document.chars[at], oddity, app.report.differs_at((place.field, at)))
+  text = app.texts.pane(place.field).snapshot.value
+  styled_runs(text, place.span, selection, at => {
+    oddity = if app.report.clears((place.field, at)) { none } else { text.oddities[at] }
+    style_of(text.chars[at], oddity, app.report.differs_at((place.field, at)))
   })
 }
 
 // Like `runs`, for a name in a list that isn't about the findings.
-pub fn listed(texts: Texts, place: Place) -> List<Run> {
-  pane = texts.pane(place.field)
-  styled_runs(pane, shortened(place).span, no_selection, at => {
-    style_of(pane.document.chars[at], pane.snapshot.oddities[at], differs: false)
+pub fn listed(quote: Quote) -> List<Run> {
+  styled_runs(quote.text.value, shortened(quote.span), no_selection, at => {
+    style_of(quote.text.chars[at], quote.text.oddities[at], differs: false)
   })
 }
 
-fn styled_runs(pane: Pane, span: Span, selection: Span, style_at: fn(Size) -> Style) -> List<Run> {
-  chars = pane.document.chars
+fn styled_runs(
+  whole: Snapshot,
+  span: Span,
+  selection: Span,
+  style_at: fn(Size) -> Style,
+) -> List<Run> {
+  chars = whole.chars
   var drawn = List<Run>()
   for at in span.start..span.end {
-    is_padding = chars[at] == ' ' and pane.snapshot.oddities[at] == :padding
+    is_padding = chars[at] == ' ' and whole.oddities[at] == :padding
     text = if is_padding { layout.space_dot } else { layout.glyph(chars, at) }
     style = style_at(at)
     is_selected = selection.start <= at < selection.end

@@ -8,11 +8,11 @@ import ./lines { Position }
 import ./naming
 import ./oddities { Oddity }
 import ./quotes { Quote }
+import ./snapshot { Snapshot }
 import ./texts { Place, Texts }
 
-spec fn location(texts: Texts, field: Field, at: Int) -> [u8] {
+spec fn location(field: Field, sent: [Char], at: Int) -> [u8] {
   if field != :message { return "" }
-  sent = texts.message.document.as_sent()
   " (line "
     + signed_decimal(lines.line_of(sent, at))
     + ", column "
@@ -22,20 +22,20 @@ spec fn location(texts: Texts, field: Field, at: Int) -> [u8] {
 
 // What has to follow the word "character" for the one that's `offset` into a quote: its number
 // there, its line and column unless it's on the account, and the code that was sent there.
-spec fn citation(texts: Texts, quote: Quote, offset: Int) -> [u8] {
+spec fn citation(quote: Quote, offset: Int) -> [u8] {
   opaque
   at = quote.span.start + offset
-  char = quotes.sent_chars(texts, quote.field).get(at) else return ""
+  char = quote.text.chars.get(at) else return ""
   " "
     + signed_decimal(offset + 1)
-    + location(texts, quote.field, at)
+    + location(quote.field, quote.text.chars, at)
     + " is "
     + hidden.code(char)
     + ","
 }
 
-pub spec fn cites(text: [u8], texts: Texts, quote: Quote, offsets: Span) -> Bool {
-  every offset in offsets.start..offsets.end { text.contains(citation(texts, quote, offset)) }
+pub spec fn cites(text: [u8], quote: Quote, offsets: Span) -> Bool {
+  every offset in offsets.start..offsets.end { text.contains(citation(quote, offset)) }
 }
 
 // Returns the characters with each hidden one spelled out, so that the reply doesn't pass it on.
@@ -48,16 +48,17 @@ pub fn spelled_out(chars: [Char]) -> Text {
 fn capitalized(phrase: Str) -> Text { phrase[..1].upper_ascii() + phrase[1..] }
 
 // The customer never sees the Account box, so its lines and columns would mean nothing to her.
-fn located(texts: Texts, quote: Quote, offset: Size) -> Text {
-  claim result == location(texts, quote.field, quote.span.start + offset)
+fn located(field: Field, text: Snapshot, at: Size) -> Text {
+  claim result == location(field, text.chars, at)
 
-  if quote.field != :message { return "" }
-  Position { line, column } = quote.position(texts, offset)
+  if field != :message { return "" }
+  Position { line, column } = text.lines.position(at)
   " (line {line}, column {column})"
 }
 
-pub fn quotation(texts: Texts, quote: Quote) -> Text {
-  "\"{spelled_out(quote.chars(texts))}\" {quote.field.whereabouts}{located(texts, quote, 0)}"
+pub fn quotation(quote: Quote) -> Text {
+  position = located(quote.field, quote.text.value, quote.span.start)
+  "\"{spelled_out(quote.chars())}\" {quote.field.whereabouts}{position}"
 }
 
 fn identity(char: Char) -> Text {
@@ -68,25 +69,26 @@ fn identity(char: Char) -> Text {
 }
 
 // Returns a clause such as "character 2 (line 1, column 7) is U+0430, Cyrillic small letter a".
-fn character_at(texts: Texts, quote: Quote, offset: Size) -> Text {
-  claim result.starts_with("character" + citation(texts, quote, offset))
+fn character_at(quote: Quote, offset: Size) -> Text {
+  claim result.starts_with("character" + citation(quote, offset))
 
-  "character {offset + 1}{located(texts, quote, offset)} is {identity(quote.chars(texts)[offset])}"
+  position = located(quote.field, quote.text.value, quote.span.start + offset)
+  "character {offset + 1}{position} is {identity(quote.chars()[offset])}"
 }
 
 // Returns a sentence about what one of two spellings has at `offsets`.
-fn side(texts: Texts, label: Str, quote: Quote, offsets: Span) -> Text {
-  claim cites(result, texts, quote, offsets)
+fn side(label: Str, quote: Quote, offsets: Span) -> Text {
+  claim cites(result, quote, offsets)
 
   if offsets.is_empty() { return "{label}, nothing is there." }
-  clauses = List.filled_by(offsets.size(), step => character_at(texts, quote, offsets.start + step))
+  clauses = List.filled_by(offsets.size(), step => character_at(quote, offsets.start + step))
   "{label}, {clauses.join(", and ")}."
 }
 
 // Returns a line for each difference between two spellings.
-pub fn itemized(texts: Texts, quote: Quote, twin: Quote, found: [Difference]) -> Text {
+pub fn itemized(quote: Quote, twin: Quote, found: [Difference]) -> Text {
   claim every difference in found {
-    cites(result, texts, quote, difference.own) and cites(result, texts, twin, difference.other)
+    cites(result, quote, difference.own) and cites(result, twin, difference.other)
   }
 
   (own_label, twin_label): (Text, Text) = if quote.field == twin.field {
@@ -97,27 +99,20 @@ pub fn itemized(texts: Texts, quote: Quote, twin: Quote, found: [Difference]) ->
 
   var text = ""
   for difference in found {
-    text.add("- {side(texts, own_label, quote, difference.own)}")
-    text.add(" {side(texts, twin_label, twin, difference.other)}\n")
+    text.add("- {side(own_label, quote, difference.own)}")
+    text.add(" {side(twin_label, twin, difference.other)}\n")
   }
 
   text
 }
 
-fn likeness(texts: Texts, quote: Quote, twin: Quote) -> Text {
-  claim every difference in differences.despite_unprintables(
-    quote.chars(texts),
-    twin.chars(texts),
-  ) {
-    cites(result, texts, quote, difference.own) and cites(result, texts, twin, difference.other)
+fn likeness(quote: Quote, twin: Quote) -> Text {
+  claim every difference in differences.despite_unprintables(quote.chars(), twin.chars()) {
+    cites(result, quote, difference.own) and cites(result, twin, difference.other)
   }
 
-  "{quotation(texts, quote)} looks like {quotation(texts, twin)}, but they differ:\n" + itemized(
-    texts,
-    quote,
-    twin,
-    differences.despite_unprintables(quote.chars(texts), twin.chars(texts)),
-  )
+  "{quotation(quote)} looks like {quotation(twin)}, but they differ:\n"
+    + itemized(quote, twin, differences.despite_unprintables(quote.chars(), twin.chars()))
 }
 
 fn why_odd(oddity: Oddity, char: Char) -> Text {
@@ -135,19 +130,19 @@ fn why_odd(oddity: Oddity, char: Char) -> Text {
 }
 
 // `found` says what's odd about each of the quote's characters.
-fn oddness(texts: Texts, quote: Quote, found: [Oddity?]) -> Text {
+fn oddness(quote: Quote, found: [Oddity?]) -> Text {
   claim every offset, oddity in found {
-    if oddity is not none { result.contains(citation(texts, quote, offset)) }
+    if oddity is not none { result.contains(citation(quote, offset)) }
   }
 
   if found.all(oddity => oddity is none) { return "" }
 
-  var text = "{quotation(texts, quote)} isn't quite what it seems:\n"
+  var text = "{quotation(quote)} isn't quite what it seems:\n"
   for offset, oddity in found {
     odd = oddity else continue
-    clause = capitalized(character_at(texts, quote, offset))
-    prove appears_at(clause, citation(texts, quote, offset), "Character".size)
-    text.add("- {clause}{why_odd(odd, quote.chars(texts)[offset])}\n")
+    clause = capitalized(character_at(quote, offset))
+    prove appears_at(clause, citation(quote, offset), "Character".size)
+    text.add("- {clause}{why_odd(odd, quote.chars()[offset])}\n")
   }
 
   text
@@ -156,15 +151,15 @@ fn oddness(texts: Texts, quote: Quote, found: [Oddity?]) -> Text {
 // Returns what's odd about each character of a finding as it was sent. That includes one that's
 // flagged only since a cleaning, but not as a stray, since that's about letters she never sent.
 fn all_oddities(texts: Texts, place: Place, quote: Quote) -> List<Oddity?> {
-  claim result.size == quote.oddities(texts).size
-  claim every offset, oddity in quote.oddities(texts) { oddity is none or result[offset] == oddity }
+  claim result.size == quote.oddities().size
+  claim every offset, oddity in quote.oddities() { oddity is none or result[offset] == oddity }
 
-  var found = copy quote.oddities(texts)
+  var found = copy quote.oddities()
   for step, oddity in texts.oddities(place) {
     if oddity is not some(:hidden(_) | :imitation) { continue }
 
     offset = quotes.origin(texts, place.field, place.span.start + step) - quote.span.start
-    if found[offset] is none and quote.chars(texts)[offset] == texts.chars(place)[step] {
+    if found[offset] is none and quote.chars()[offset] == texts.chars(place)[step] {
       found[offset] = oddity
     }
   }
@@ -178,24 +173,24 @@ pub fn explain(texts: Texts, finding: Finding) -> Text {
   spec own = Quote.of(texts, finding.place)
 
   // Each character that differs as sent is cited, in both spellings.
-  claim if finding.twin is some(twin) and own.chars(texts) != Quote.of(texts, twin).chars(texts) {
+  claim if finding.twin is some(twin) and own.chars() != Quote.of(texts, twin).chars() {
     other = Quote.of(texts, twin)
-    every difference in differences.despite_unprintables(own.chars(texts), other.chars(texts)) {
-      cites(result, texts, own, difference.own) and cites(result, texts, other, difference.other)
+    every difference in differences.despite_unprintables(own.chars(), other.chars()) {
+      cites(result, own, difference.own) and cites(result, other, difference.other)
     }
   } else {
     // With no other spelling, each odd character is.
-    every offset, oddity in own.oddities(texts) {
-      if oddity is not none { result.contains(citation(texts, own, offset)) }
+    every offset, oddity in own.oddities() {
+      if oddity is not none { result.contains(citation(own, offset)) }
     }
   }
 
   quote = Quote.of(texts, finding.place)
   twin = finding.twin.map(place => Quote.of(texts, place))
-    else return oddness(texts, quote, all_oddities(texts, finding.place, quote))
+    else return oddness(quote, all_oddities(texts, finding.place, quote))
 
-  if quote.chars(texts) != twin.chars(texts) { return likeness(texts, quote, twin) }
-  oddness(texts, quote, quote.oddities(texts))
+  if quote.chars() != twin.chars() { return likeness(quote, twin) }
+  oddness(quote, quote.oddities())
 }
 
 // How the line for the character that's `offset` into a decoded name has to begin.
@@ -212,7 +207,7 @@ fn decoded_line(offset: Size, char: Char) -> Text {
 
 // Unlike a quotation, this gives the name as it stands.
 fn encoded_quotation(texts: Texts, place: Place) -> Text {
-  spec sent = quotes.sent_chars(texts, place.field)
+  spec sent = quotes.quoted_chars(texts, place.field)
   spec at = quotes.origin(texts, place.field, place.span.start)
 
   // The name is called hers just if she sent those very characters at the position that's given.
@@ -222,11 +217,13 @@ fn encoded_quotation(texts: Texts, place: Place) -> Text {
       + "\" "
       + place.field.whereabouts
       + (if sent[at..].starts_with(texts.chars(place)) { "" } else { ", as we cleaned it" })
-      + location(texts, place.field, at)
+      + location(place.field, sent, at)
 
-  (name, rest) = (texts.chars(place), Quote.onward(texts, place))
-  remark = if rest.chars(texts).starts_with(name) { "" } else { ", as we cleaned it" }
-  "\"{spelled_out(name)}\" {place.field.whereabouts}{remark}{located(texts, rest, 0)}"
+  (name, text) = (texts.chars(place), quotes.quoted_text(texts, place.field))
+  start = quotes.origin(texts, place.field, place.span.start)
+  remark = if text.chars[start..].starts_with(name) { "" } else { ", as we cleaned it" }
+  position = located(place.field, text.value, start)
+  "\"{spelled_out(name)}\" {place.field.whereabouts}{remark}{position}"
 }
 
 // Returns a line that says what an encoded name stands for, and then one for each character of that

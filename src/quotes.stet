@@ -1,73 +1,62 @@
-// The names that an explanation quotes. The customer only knows her message as she sent it, so a
-// quote is a stretch of that, however much has been cleaned.
+// The names that the reply quotes. The customer only knows her message as she sent it, so a quote
+// from the message is a part of that, however much has been cleaned.
 import ./alphabets
-import ./original { Original }
 import ./document { Span }
 import ./field { Field }
 import ./hidden
 import ./lines { Position }
 import ./oddities { Oddity }
+import ./snapshot { Snapshot }
 import ./texts { Place, Texts }
 import ./words
 
-// Unlike a Place's, its span in the message is counted before any cleaning.
-pub data Quote { field: Field, span: Span }
+// The characters at `span` of `text`, which is the whole of what's quoted from that field.
+pub data Quote { field: Field, text: Frozen<Snapshot>, span: Span }
 
-// The text that a quote from this field is a stretch of.
-pub spec fn sent_chars(texts: Texts, field: Field) -> [Char] {
+pub fn Quote.chars(self) -> [Char] {
+  claim @span.end <= @text.chars.size and result == @text.chars[@span.start..@span.end]
+
+  @text.chars[@span.start..@span.end]
+}
+
+pub fn Quote.oddities(self) -> [Oddity?] {
+  claim @span.end <= @text.oddities.size and result == @text.oddities[@span.start..@span.end]
+
+  @text.oddities[@span.start..@span.end]
+}
+
+// Returns the line and column at which the quote begins.
+pub fn Quote.position(self) -> Position {
+  claim result.line == lines.line_of(@text.chars, @span.start)
+  claim result.column == lines.column_of(@text.chars, @span.start)
+
+  @text.lines.position(@span.start)
+}
+
+// The message as she sent it, or another text as it stands.
+pub spec fn quoted_chars(texts: Texts, field: Field) -> [Char] {
   document = texts.pane(field).document
   if field is :message { document.as_sent() } else { document.chars }
 }
 
-// Returns what's kept of the text from before its cleaning, if it's the message and has had one.
-fn uncleaned(texts: Texts, field: Field) -> read Original? {
-  if field != :message { return none }
-  texts.message.document.original
+// Whether `text` has those characters, and says what's odd about each of them.
+spec fn is_quoted_text(texts: Texts, field: Field, text: Snapshot) -> Bool {
+  text.chars == quoted_chars(texts, field)
+    and (texts.message.holds_names
+      or text.oddities == oddities.find_in(text.chars, texts.pane(field).holds_names))
 }
 
-pub fn Quote.chars(self, texts: Texts) -> [Char] {
-  claim @span.end <= sent_chars(texts, @field).size
-    and result == sent_chars(texts, @field)[@span.start..@span.end]
+pub fn quoted_text(texts: Texts, field: Field) -> Frozen<Snapshot> {
+  claim is_quoted_text(texts, field, result.value)
 
-  sent = uncleaned(texts, @field) else return texts.chars(Place { field: @field, span: @span })
-  sent.sent.chars[@span.start..@span.end]
-}
-
-// Returns what was odd about each character before any cleaning.
-pub fn Quote.oddities(self, texts: Texts) -> [Oddity?] {
-  claim if not texts.message.holds_names {
-    found = oddities.find_in(sent_chars(texts, @field), texts.pane(@field).holds_names)
-    @span.end <= found.size and result == found[@span.start..@span.end]
-  }
-
-  sent = uncleaned(texts, @field) else return texts.oddities(Place { field: @field, span: @span })
-  sent.sent.oddities[@span.start..@span.end]
-}
-
-// Returns the line and column of the character that's `offset` into a quote from the message.
-pub fn Quote.position(self, texts: Texts, offset: Size) -> Position {
-  claim result.line == lines.line_of(sent_chars(texts, :message), @span.start + offset)
-  claim result.column == lines.column_of(sent_chars(texts, :message), @span.start + offset)
-
-  sent = uncleaned(texts, :message) else return texts.message.position(@span.start + offset)
-  sent.sent.lines.position(@span.start + offset)
+  if field is :message { texts.message.as_sent() } else { texts.pane(field).snapshot }
 }
 
 // Returns where the character at `at` of a text as it stands is in the text that's quoted.
 pub fn origin(texts: Texts, field: Field, at: Size) -> Size {
   claim result == if field is :message { texts.message.document.origin(at) } else { at }
 
-  if uncleaned(texts, field) is some(sent) { sent.trace_back(at) } else { at }
-}
-
-// Returns all that was sent from where a place starts.
-pub fn Quote.onward(texts: Texts, place: Place) -> Quote {
-  end = uncleaned(texts, place.field)?.sent.chars.size
-    else texts.pane(place.field).document.chars.size
-  Quote {
-    field: place.field,
-    span: Span { start: origin(texts, place.field, place.span.start), end },
-  }
+  if field is :message { texts.message.document.trace_back(at) } else { at }
 }
 
 // Whether the character at `at` is one that a word after it would take in.
@@ -78,7 +67,7 @@ fn leads_word(chars: [Char], at: Size) -> Bool {
 // Returns a place as it was sent, with whatever cleaning took out of it, even at its ends. `place`
 // isn't empty.
 pub fn Quote.of(texts: Texts, place: Place) -> Quote {
-  claim result.field == place.field
+  claim result.field == place.field and is_quoted_text(texts, place.field, result.text.value)
   claim if place.field is :message and texts.message.document.original is not none {
     document = texts.message.document
     result.span.start <= document.origin(place.span.start)
@@ -88,15 +77,15 @@ pub fn Quote.of(texts: Texts, place: Place) -> Quote {
   }
 
   Place { field, span } = place
-  sent = uncleaned(texts, field) else return Quote { field, span }
-  var start = sent.trace_back(span.start), end = sent.trace_back(span.end - 1) + 1
+  text = quoted_text(texts, field)
+  var start = origin(texts, field, span.start), end = origin(texts, field, span.end - 1) + 1
 
   // What was taken out beside an odd space or sign was a word's.
-  if not words.words(texts.chars(place)).is_empty() {
-    first_removed = if span.start == 0 { 0 } else { sent.trace_back(span.start - 1) + 1 }
-    while start > first_removed and leads_word(sent.sent.chars, start - 1) { start -= 1 }
-    end = max(end, sent.trace_back(span.end))
+  if words.has_word(texts.chars(place)) {
+    first_removed = if span.start == 0 { 0 } else { origin(texts, field, span.start - 1) + 1 }
+    while start > first_removed and leads_word(text.chars, start - 1) { start -= 1 }
+    end = max(end, origin(texts, field, span.end))
   }
 
-  Quote { field, span: Span { start, end } }
+  Quote { field, text, span: Span { start, end } }
 }

@@ -18,14 +18,6 @@ pub fn Texts.new(message: Str = "", account: Str = "", reply: Str = "") -> Texts
   }
 }
 
-// Returns the message as the customer sent it and the account as it stands, with no reply.
-pub fn Texts.as_sent(self) -> Texts {
-  claim result.message.document.chars == @message.document.as_sent()
-  claim result.message.document.original is none and result.account == @account
-
-  Texts { message: Pane.new(@message.document.uncleaned()), account: @account, reply: Pane.new("") }
-}
-
 pub fn Texts.pane(self, field: Field) -> edit Pane {
   match field {
     :message => @message

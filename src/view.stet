@@ -146,7 +146,7 @@ fn place_row(app: App, prefix: Str, place: Place) {
   }
 
   var row: List<Run> = [Run { text: prefix }]
-  row.append(drawing.runs(app, drawing.shortened(place)))
+  row.append(drawing.runs(app, Place { ..place, span: drawing.shortened(place.span) }))
   row.push(Run { text: " ({location})", style: muted })
   ui.styled_text(row, wraps: false)
 }

@@ -34,6 +34,15 @@ fn is_in_word(chars: [Char], at: Size, follows_word: Bool) -> Bool {
   follows_word or not alphabets.is_expected(chars, at)
 }
 
+// Whether `words` would find any.
+pub fn has_word(chars: [Char]) -> Bool {
+  for at in 0..chars.size {
+    if is_in_word(chars, at, follows_word: false) { return true }
+  }
+
+  false
+}
+
 fn is_word_break(before: Script, after: Script) -> Bool {
   before != after and (alphabets.is_unspaced(before) or alphabets.is_unspaced(after))
 }
