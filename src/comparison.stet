@@ -3,10 +3,10 @@ import unicode
 import ./closeness { Pattern, Progress, Slip }
 import ./differences { Difference }
 import ./document { Span }
+import ./hidden { is_invisible }
 import ./letters
 import ./lookalikes { appearance }
 import ./padding
-import ./phrases { is_invisible }
 
 pub table Kind | phrase: Str {
   invisible    | "an invisible character"

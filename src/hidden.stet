@@ -31,6 +31,8 @@ pub fn kind(char: Char) -> Kind? {
 
 pub fn is_hidden(char: Char) -> Bool { kind(char) is not none }
 
+pub fn is_invisible(char: Char) -> Bool { kind(char) == :invisible }
+
 // Returns the code as Unicode writes it, such as U+200B.
 pub fn code(char: Char) -> Text { "U+{Int(char).hex(4).upper_ascii()}" }
 

@@ -3,8 +3,8 @@
 import unicode
 import ./alphabets
 import ./document { Span }
+import ./hidden
 import ./lookalikes
-import ./phrases
 import ./words
 
 // A mark that belongs to one script, such as a Thai vowel, is a letter and not an accent.
@@ -16,7 +16,7 @@ pub fn is_accent(char: Char) -> Bool {
 pub fn split(chars: [Char]) -> List<Span> {
   var found = List<Span>()
   for at, char in chars {
-    if phrases.is_invisible(char) { continue }
+    if hidden.is_invisible(char) { continue }
 
     if is_accent(char) and found.last() is some(last) and words.is_spelling(chars[last.start]) {
       found[found.size - 1] = Span { start: last.start, end: at + 1 }

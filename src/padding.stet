@@ -5,7 +5,7 @@ import ./hidden
 // Whether this is a tab or any kind of space.
 pub fn is_space(char: Char) -> Bool { char == ' ' or hidden.kind(char) == :blank }
 
-fn is_unseen(char: Char) -> Bool {
+fn is_space_or_invisible(char: Char) -> Bool {
   char == ' ' or hidden.kind(char) is some(:blank | :invisible)
 }
 
@@ -15,8 +15,10 @@ fn ends_line(char: Char) -> Bool { char == '\n' or hidden.kind(char) == :line_br
 pub fn core(name: [Char]) -> Span {
   claim result.end <= name.size
 
-  first = name.find_where(char => not is_unseen(char)) else return Span { start: 0, end: name.size }
-  last = name.find_last_where(char => not is_unseen(char)) else panic("something is seen")
+  first = name.find_where(char => not is_space_or_invisible(char))
+    else return Span { start: 0, end: name.size }
+  last =
+    name.find_last_where(char => not is_space_or_invisible(char)) else panic("something is seen")
   Span {
     start: name[..first].find_last_where(is_space).map(space => space + 1) else 0,
     end: name[last..].find_where(is_space).map(space => last + space) else name.size,
@@ -37,7 +39,7 @@ pub fn names(account: [Char]) -> List<Span> {
   var found = List<Span>(), start = 0
   while start < account.size {
     size = account[start..].find_where(ends_line) else (account.size - start)
-    if not account[start..start + size].all(is_unseen) {
+    if not account[start..start + size].all(is_space_or_invisible) {
       found.push(Span { start, end: start + size })
     }
 
@@ -60,8 +62,9 @@ pub fn line_around(chars: [Char], span: Span) -> Span? {
     line.start <= span.start and span.end <= line.end <= chars.size
   }
 
-  before = chars[..span.start].find_last_where(char => not is_unseen(char))
-  after = chars[span.end..].find_where(char => not is_unseen(char)).map(gap => span.end + gap)
+  before = chars[..span.start].find_last_where(char => not is_space_or_invisible(char))
+  after =
+    chars[span.end..].find_where(char => not is_space_or_invisible(char)).map(gap => span.end + gap)
   if [before, after].any(edge => edge is some(at) and not ends_line(chars[at])) { return none }
 
   Span { start: before.map(at => at + 1) else 0, end: after else chars.size }

@@ -1,7 +1,7 @@
 // Tells a whole name from a mere part of a longer one, such as the "co" of "pay.co" or "Acme co".
 import ./document { Span }
 import ./field { Field }
-import ./hidden
+import ./hidden { is_invisible }
 import ./texts { Place, Texts }
 import ./words
 
@@ -34,17 +34,17 @@ pub fn Parts.has(self, texts: Texts, place: Place) -> Bool {
   carries_on[span.start] or carries_on[span.end]
 }
 
-fn is_seen(char: Char) -> Bool { hidden.kind(char) != :invisible }
-
 // Like `has`, but only for a word. That leaves out a name that has signs, and one that's inside a
 // longer word, as it is in a Japanese sentence.
 pub fn Parts.has_word(self, texts: Texts, place: Place) -> Bool {
   span = spelled_span(texts, place) else return false
-  if texts.chars(place).any(char => is_seen(char) and not words.is_spelling(char)) { return false }
+  if texts.chars(place).any(char => not (is_invisible(char) or words.is_spelling(char))) {
+    return false
+  }
 
   chars = texts.pane(place.field).document.chars
-  (before, after) =
-    (chars[..span.start].last_where(is_seen), chars[span.end..].first_where(is_seen))
+  before = chars[..span.start].last_where(char => not is_invisible(char))
+  after = chars[span.end..].first_where(char => not is_invisible(char))
   carries_on = @carries_on[Int(place.field)]
   (carries_on[span.start] and before is some(left) and not words.is_spelling(left))
     or (carries_on[span.end] and after is some(right) and not words.is_spelling(right))

@@ -1,44 +1,11 @@
 // Finds what looks like a name on the account, such as "Ann Lee", "shop.com" or "@ann", inside a
 // longer text.
-import unicode
 import ./alphabets
 import ./document { Span }
-import ./hidden
+import ./hidden { is_invisible }
 import ./lookalikes { appearance }
+import ./segments
 import ./words
-
-pub fn is_invisible(char: Char) -> Bool { hidden.kind(char) == :invisible }
-
-pub fn is_unspaced(char: Char) -> Bool {
-  alphabets.alphabet(char) is some(script) and alphabets.is_unspaced(script)
-}
-
-// Whether a name can't end between these two.
-fn are_joined(before: Char, after: Char) -> Bool {
-  if not (words.is_spelling(before) and words.is_spelling(after)) { return false }
-
-  // The vowel or the last consonant of a Korean syllable may be a character with no width.
-  alphabets.is_mark(after)
-    or unicode.char_width(after) == 0
-    or not (is_unspaced(before) or is_unspaced(after))
-}
-
-// Returns what names are made of: each word, sign and space, and each letter of an alphabet that
-// has no spaces. Only invisible characters lie between them.
-pub fn pieces(chars: [Char]) -> List<Span> {
-  var found = List<Span>()
-  for at, char in chars {
-    if is_invisible(char) { continue }
-
-    if found.last() is some(last) and are_joined(chars[last.end - 1], char) {
-      found[found.size - 1] = Span { start: last.start, end: at + 1 }
-    } else {
-      found.push(Span { start: at, end: at + 1 })
-    }
-  }
-
-  found
-}
 
 // Adds the invisible characters that touch the span, but for any that end the emoji or the letter
 // before it. So two neighbors may both take in what lies between them.
@@ -92,8 +59,8 @@ pub fn Phrases.find(self, chars: [Char]) -> List<Span> {
   if @ends.is_empty() { return [] }
 
   var found = List<Span>()
-  spans = pieces(chars)
-  keys = spans.map(piece => appearance(chars[piece.start..piece.end]))
+  spans = segments.split(chars)
+  keys = spans.map(span => appearance(chars[span.start..span.end]))
   for first in reverse 0..spans.size {
     var node = 0
     for last in first..spans.size {

@@ -1,15 +1,17 @@
-// Cuts a message where a spelling of a name can begin or end, and says what's joined on there.
+// A piece is a segment of the message, with what the check has to know of it: its kind, and how
+// much is joined to a spelling that begins or ends there.
 import ./document { Span }
 import ./hidden
 import ./lookalikes
 import ./phrases
+import ./segments
 import ./words
 
 pub table Kind   | is_written: Bool | can_be_end: Bool {
   word           | true             | true
   unspaced       | true             | true  // One letter of an alphabet that has no spaces.
-  joiner         | false            | true  // A dot, hyphen, underscore or @, or its lookalike.
-  address_joiner | false            | true  // A plus or an apostrophe, or its lookalike.
+  joiner         | false            | true  // A connector that joins any name to more.
+  address_joiner | false            | true  // One that only joins an address to what's before it.
   sign           | false            | true
   space          | false            | false
   line_end       | false            | false
@@ -34,14 +36,13 @@ fn kind_of(char: Char) -> Kind {
   if char == '\n' { return :line_end }
   if char == ' ' or hidden.kind(char) is some(:blank | :line_break) { return :space }
   if words.is_spelling(char) {
-    return if phrases.is_unspaced(char) { :unspaced } else { :word }
+    return if segments.is_unspaced(char) { :unspaced } else { :word }
   }
 
-  plain = if lookalikes.is_ascii(char) { [char] } else { lookalikes.plain(char).char_list() }
-  match plain {
-    ['.' | '-' | '_' | '@'] => :joiner
-    ['+' | '\''] => :address_joiner
-    else => :sign
+  match words.connector(char) {
+    some(:of_any_name) => :joiner
+    some(:of_address) => :address_joiner
+    none => :sign
   }
 }
 
@@ -74,7 +75,7 @@ fn with_invisibles(chars: [Char], span: Span) -> Span {
 }
 
 pub fn split(chars: [Char]) -> List<Piece> {
-  spans = phrases.pieces(chars)
+  spans = segments.split(chars)
   kinds = spans.map(span => kind_of(chars[span.start]))
   (before, after) = (joined_counts(kinds), joined_counts(kinds.reversed()).reversed())
   before_address =

@@ -5,11 +5,23 @@ import ./document { Span }
 import ./hidden
 import ./lookalikes
 
-// Whether this is, or passes for, a sign that joins the words of a domain, an address or a name.
-pub fn is_connector(char: Char) -> Bool {
-  if lookalikes.is_ascii(char) { return char is '.' | '-' | '_' | '@' | '+' | '\'' }
-  lookalikes.plain(char).char_list() is [plain] and plain is '.' | '-' | '_' | '@' | '+' | '\''
+// A sign that joins the words of a domain, an address or a name. The findings treat both kinds
+// alike, but the check only lets the second join an address to the word before it.
+pub type Connector = of_any_name | of_address
+
+table ascii_connector(char: Char) -> Connector? {
+  '.' or '-' or '_' or '@' => :of_any_name
+  '+' or '\''              => :of_address
+  else                     => none
 }
+
+// Returns the kind of connector that this is, or passes for.
+pub fn connector(char: Char) -> Connector? {
+  if lookalikes.is_ascii(char) { return ascii_connector(char) }
+  if lookalikes.plain(char).char_list() is [plain] { ascii_connector(plain) } else { none }
+}
+
+fn is_connector(char: Char) -> Bool { connector(char) is not none }
 
 // Whether this is a letter, a digit or an accent, or has no standard appearance and so may be one.
 pub fn is_spelling(char: Char) -> Bool {
@@ -28,7 +40,7 @@ pub fn letter_count(word: [Char]) -> Size {
 }
 
 fn is_in_word(chars: [Char], at: Size, follows_word: Bool) -> Bool {
-  if hidden.kind(chars[at]) != :invisible { return is_spelling(chars[at]) }
+  if not hidden.is_invisible(chars[at]) { return is_spelling(chars[at]) }
 
   // An invisible character sticks to a word even at its edge, unless it's the tail of an emoji.
   follows_word or not alphabets.is_expected(chars, at)
