@@ -66,6 +66,9 @@ fn joins_emoji(before: Char, after: Char) -> Bool {
   ends_emoji and is_pictograph(after)
 }
 
+// Whether this is one of the Arabic signs that come before a number, which count as invisible.
+pub fn is_number_sign(char: Char) -> Bool { char is '\u{600}'..='\u{605}' | '\u{6dd}' }
+
 // Whether the hidden character at `at` belongs where it is, like the non-joiner in a Persian word,
 // the joiner in an emoji or the tab that indents a line. Those are shown, but aren't flagged.
 pub fn is_expected(chars: [Char], at: Size) -> Bool {
@@ -83,8 +86,8 @@ pub fn is_expected(chars: [Char], at: Size) -> Bool {
     '\u{fe0e}' | '\u{fe0f}' => is_pictograph(before) or after == '\u{20e3}'
     '\u{fe00}'..='\u{fe0d}' | '\u{e0100}'..='\u{e01ef}' => alphabet(before) == :han
     '\u{180b}'..='\u{180f}' => alphabet(before) == :mongolian
-    '\u{600}'..='\u{605}' | '\u{6dd}' => alphabet(after) == :arabic
     '\u{e0020}'..='\u{e007f}' => is_in_tagged_flag(chars, at)
+    char if is_number_sign(char) => alphabet(after) == :arabic
     else => false
   }
 }

@@ -2,6 +2,7 @@
 // one, and words that have an odd character.
 import ./differences
 import ./document { Span }
+import ./ends
 import ./field { Field }
 import ./lookalikes
 import ./padding
@@ -217,15 +218,9 @@ fn as_shown(texts: Texts, place: Place) -> Place {
   if line.span.size() == place.span.size() + spaces { line } else { place }
 }
 
-// An invisible character between words of two alphabets is counted with the first. The second may
-// still be spelled just as a name that begins with it.
 fn is_spelled_as(texts: Texts, place: Place, twin: Place) -> Bool {
-  texts.chars(place) == texts.chars(twin)
-    or texts.chars(widened(texts, place)) == texts.chars(widened(texts, twin))
-}
-
-fn widened(texts: Texts, place: Place) -> Place {
-  Place { ..place, span: phrases.widened(texts.pane(place.field).document.chars, place.span) }
+  (own, other) = (texts.pane(place.field).document, texts.pane(twin.field).document)
+  ends.are_same(own.chars, place.span, other.chars, twin.span)
 }
 
 fn Report.add_group(edit self, texts: Texts, parts: Parts, group: [Place]) {

@@ -1,26 +1,10 @@
 // Finds what looks like a name on the account, such as "Ann Lee", "shop.com" or "@ann", inside a
 // longer text.
-import ./alphabets
 import ./document { Span }
-import ./hidden { is_invisible }
+import ./ends
 import ./lookalikes { appearance }
 import ./segments
 import ./words
-
-// Adds the invisible characters that touch the span, but for any that end the emoji or the letter
-// before it. So two neighbors may both take in what lies between them.
-pub fn widened(chars: [Char], span: Span) -> Span {
-  var start = span.start, end = span.end
-  while start > 0
-      and is_invisible(chars[start - 1])
-      and not alphabets.is_expected(chars, start - 1) {
-    start -= 1
-  }
-
-  while end < chars.size and is_invisible(chars[end]) { end += 1 }
-
-  Span { start, end }
-}
 
 // The account's names as a tree, with a step for each byte of their appearance. Node 0 is the root.
 pub type Phrases { steps: Map<(Int, u8), Int>, ends: Set<Int> }
@@ -67,7 +51,7 @@ pub fn Phrases.find(self, chars: [Char]) -> List<Span> {
       if chars[spans[last].start] == '\n' { break }
       node = @follow(node, keys[last]) else break
       if @ends.has(node) {
-        found.push(widened(chars, Span { start: spans[first].start, end: spans[last].end }))
+        found.push(ends.around(chars, Span { start: spans[first].start, end: spans[last].end }))
       }
     }
   }

@@ -1,9 +1,9 @@
 // A piece is a segment of the message, with what the check has to know of it: its kind, and how
 // much is joined to a spelling that begins or ends there.
 import ./document { Span }
+import ./ends
 import ./hidden
 import ./lookalikes
-import ./phrases
 import ./segments
 import ./words
 
@@ -67,13 +67,6 @@ fn joined_counts(kinds: [Kind]) -> List<Size> {
   joined
 }
 
-// An Arabic number sign counts as invisible, and belongs to what follows it.
-fn with_invisibles(chars: [Char], span: Span) -> Span {
-  Span { start, end } = phrases.widened(chars, span)
-  signs = chars[..start].find_last_where(char => char is not '\u{600}'..='\u{605}' | '\u{6dd}')
-  Span { start: signs.map(before => before + 1) else 0, end }
-}
-
 pub fn split(chars: [Char]) -> List<Piece> {
   spans = segments.split(chars)
   kinds = spans.map(span => kind_of(chars[span.start]))
@@ -81,7 +74,7 @@ pub fn split(chars: [Char]) -> List<Piece> {
   before_address =
     joined_counts(kinds.map(kind => if kind is :address_joiner { :joiner } else { kind }))
   List.filled_by(spans.size, at => Piece {
-    span: with_invisibles(chars, spans[at]),
+    span: ends.around_spelling(chars, spans[at]),
     kind: kinds[at],
     joined_before: before[at],
     joined_before_address: before_address[at],

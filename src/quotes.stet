@@ -1,9 +1,8 @@
 // The names that the reply quotes. The customer only knows her message as she sent it, so a quote
 // from the message is a part of that, however much has been cleaned.
-import ./alphabets
 import ./document { Span }
+import ./ends
 import ./field { Field }
-import ./hidden
 import ./lines { Position }
 import ./oddities { Oddity }
 import ./snapshot { Snapshot }
@@ -59,11 +58,6 @@ pub fn origin(texts: Texts, field: Field, at: Size) -> Size {
   if field is :message { texts.message.document.trace_back(at) } else { at }
 }
 
-// Whether the character at `at` is one that a word after it would take in.
-fn leads_word(chars: [Char], at: Size) -> Bool {
-  hidden.kind(chars[at]) is some(:invisible | :unprintable) and not alphabets.is_expected(chars, at)
-}
-
 // Returns a place as it was sent, with whatever cleaning took out of it, even at its ends. `place`
 // isn't empty.
 pub fn Quote.of(texts: Texts, place: Place) -> Quote {
@@ -78,14 +72,15 @@ pub fn Quote.of(texts: Texts, place: Place) -> Quote {
 
   Place { field, span } = place
   text = quoted_text(texts, field)
-  var start = origin(texts, field, span.start), end = origin(texts, field, span.end - 1) + 1
-
-  // What was taken out beside an odd space or sign was a word's.
-  if words.has_word(texts.chars(place)) {
-    first_removed = if span.start == 0 { 0 } else { origin(texts, field, span.start - 1) + 1 }
-    while start > first_removed and leads_word(text.chars, start - 1) { start -= 1 }
-    end = max(end, origin(texts, field, span.end))
+  kept = Span {
+    start: origin(texts, field, span.start),
+    end: origin(texts, field, span.end - 1) + 1,
   }
 
-  Quote { field, text, span: Span { start, end } }
+  // What was taken out beside an odd space or sign was a word's.
+  if not words.has_word(texts.chars(place)) { return Quote { field, text, span: kept } }
+
+  first = if span.start == 0 { 0 } else { origin(texts, field, span.start - 1) + 1 }
+  end = origin(texts, field, span.end)
+  Quote { field, text, span: ends.around_cleaned(text.chars, kept, first, end) }
 }

@@ -2,6 +2,7 @@
 import unicode { Script }
 import ./alphabets
 import ./document { Span }
+import ./ends
 import ./hidden
 import ./lookalikes
 
@@ -41,9 +42,7 @@ pub fn letter_count(word: [Char]) -> Size {
 
 fn is_in_word(chars: [Char], at: Size, follows_word: Bool) -> Bool {
   if not hidden.is_invisible(chars[at]) { return is_spelling(chars[at]) }
-
-  // An invisible character sticks to a word even at its edge, unless it's the tail of an emoji.
-  follows_word or not alphabets.is_expected(chars, at)
+  ends.is_in_word(chars, at, follows_word)
 }
 
 // Whether `words` would find any.
