@@ -12,20 +12,26 @@ import ./texts { Place, Texts, same_texts }
 pub const nothing_to_tell =
   "There's nothing to explain: as she sent it, this didn't differ and wasn't odd."
 
+// What can be open over the texts. The only two that are ever open together are the check and a
+// refusal on top of it.
+pub type Dialog =
+  | help
+  | cleaning(Proposal)         // A cleaning that's waiting for the agent's answer.
+  | refusal(Text)              // Why there's nothing to clean.
+  | check(Check)               // The verdicts that she's reading.
+  | refusal_over_check(Check)  // She has asked to clean while reading those.
+
 pub type App {
   pub readonly texts: Texts,
   pub readonly focus: Field = :message,
   pub readonly report: Report,
   pub readonly current: Size = 0,  // The position of the finding that the agent is looking at.
-  pub readonly proposal: Proposal? = none,  // The cleaning that's waiting for her answer.
-  pub readonly check: Check? = none,  // The verdicts that she's reading.
+  pub readonly dialog: Dialog? = none,  // While one is open, no key reaches the texts.
   pub highlighted: Size = 0,  // The position of the change or the verdict that she's looking at.
-  pub readonly refusal: Text? = none,  // Why there's nothing to clean, until she has read that.
 
   // Cleaning makes findings go away, so their explanation is kept until she turns to something
   // else.
   pub readonly cleaned: Text? = none,
-  pub shows_help: Bool = false,
   pub notice: Text = "",  // What the last key did, if that isn't plain to see.
 }
   // The findings are true of the texts as they stand.
@@ -54,9 +60,47 @@ pub fn App.new(take texts: Texts) -> App {
   App { report: findings.inspect(texts), texts }
 }
 
-// While a dialog is open, no key reaches the texts.
-pub fn App.has_dialog(self) -> Bool {
-  @proposal is not none or @refusal is not none or @check is not none or @shows_help
+pub fn App.has_dialog(self) -> Bool { @dialog is not none }
+
+pub fn App.proposal(self) -> read Proposal? {
+  some(:cleaning(proposal)) = @dialog else return none
+  proposal
+}
+
+// Returns the check, even if it's under a refusal.
+pub fn App.check(self) -> read Check? {
+  some(:check(open) | :refusal_over_check(open)) = @dialog else return none
+  open
+}
+
+pub fn App.refusal(self) -> Text? {
+  match @dialog {
+    some(:refusal(reason)) => reason
+    some(:refusal_over_check(_)) => "Close the check first."
+    else => none
+  }
+}
+
+pub fn App.open_help(edit self) {
+  claim identical(self, App { ..old self, dialog: :help })
+
+  @dialog = :help
+}
+
+// Closes all that's open, and leaves any cleaning or check unanswered.
+pub fn App.close_dialogs(edit self) {
+  claim identical(self, App { ..old self, dialog: none })
+
+  @dialog = none
+}
+
+// Closes a refusal, which brings back the check if that's under it.
+pub fn App.close_refusal(edit self) {
+  claim identical(self, App { ..old self, dialog: @dialog }) and @refusal() is none
+  claim identical(@check(), (old self).check())
+
+  if @dialog is some(:refusal(_)) { @dialog = none }
+  if @dialog is some(:refusal_over_check(open)) { @dialog = :check(open) }
 }
 
 pub fn App.fit(edit self, field: Field, columns: Size, height: Size) {
@@ -315,10 +359,10 @@ pub fn App.propose_cleaning(edit self) {
   claim same_texts(@texts, old @texts)
 
   // She presses Enter next without looking, so there has to be a dialog to take it.
-  claim @has_dialog() and (@proposal is not none or @refusal is not none)
+  claim @dialog is some(:cleaning(_) | :refusal(_) | :refusal_over_check(_))
 
   // What's offered is for what's selected on the screen, and her own selection is never altered.
-  claim if old @proposal is none and @proposal is some(offer) {
+  claim if @proposal() is some(offer) {
     offer.selection == Place { field: @focus, span: @texts.pane(@focus).document.selection() }
   }
 
@@ -327,14 +371,14 @@ pub fn App.propose_cleaning(edit self) {
   }
 
   // Otherwise that Enter would add the check's paragraphs.
-  if @check is not none {
-    @refusal = "Close the check first."
+  if @check() is some(open) {
+    @dialog = :refusal_over_check(open)
     return
   }
 
   if @texts.pane(@focus).document.selection().is_empty() {
     finding = @current_finding() else {
-      @refusal = "Select the text to clean first."
+      @dialog = :refusal("Select the text to clean first.")
       return
     }
 
@@ -345,36 +389,44 @@ pub fn App.propose_cleaning(edit self) {
   selection = Place { field: @focus, span: @texts.pane(@focus).document.selection() }
   proposal = cleaning.propose(@texts, @report, selection)
   if proposal.changes.is_empty() {
-    @refusal = "Nothing in the selection can be cleaned automatically."
+    @dialog = :refusal("Nothing in the selection can be cleaned automatically.")
   } else {
-    (@proposal, @highlighted) = (proposal, 0)
+    (@dialog, @highlighted) = (:cleaning(proposal), 0)
   }
 }
 
-pub fn App.toggle_change(edit self) {
-  claim same_texts(@texts, old @texts) and @highlighted == old @highlighted
-  claim if old @proposal is some(before) {
-    @proposal is some(after) and cleaning.is_toggled(before, after, @highlighted)
+// Flips the tick of the highlighted change, or of the check's highlighted row.
+pub fn App.toggle_tick(edit self) {
+  claim identical(self, App { ..old self, dialog: @dialog })
+  claim match old @dialog {
+    some(:cleaning(before)) =>
+      @dialog is some(:cleaning(after)) and cleaning.is_toggled(before, after, @highlighted)
+    some(:check(_)) => @dialog is some(:check(_))
+    else => identical(@dialog, old @dialog)
   }
 
-  if edit @proposal is some(proposal) { proposal.toggle(@highlighted) }
+  match edit @dialog {
+    some(:cleaning(proposal)) => proposal.toggle(@highlighted)
+    some(:check(open)) => open.toggle(@highlighted)
+    else => {}
+  }
 }
 
-pub fn App.choose_all_changes(edit self, is_chosen: Bool) {
-  claim same_texts(@texts, old @texts)
-  claim if old @proposal is some(before) {
-    @proposal is some(after)
+pub fn App.tick_all(edit self, is_ticked: Bool) {
+  claim identical(self, App { ..old self, dialog: @dialog })
+  claim match old @dialog {
+    some(:cleaning(before)) => @dialog is some(:cleaning(after))
       and cleaning.same_offer(before, after)
-      and every change in after.changes { change.is_chosen == is_chosen }
+      and every change in after.changes { change.is_chosen == is_ticked }
+    some(:check(_)) => @dialog is some(:check(_))
+    else => identical(@dialog, old @dialog)
   }
 
-  if edit @proposal is some(proposal) { proposal.choose_all(is_chosen) }
-}
-
-pub fn App.cancel_cleaning(edit self) {
-  claim same_texts(@texts, old @texts) and @proposal is none and @refusal is none
-
-  (@proposal, @refusal) = (none, none)
+  match edit @dialog {
+    some(:cleaning(proposal)) => proposal.choose_all(is_ticked)
+    some(:check(open)) => open.tick_all(is_ticked)
+    else => {}
+  }
 }
 
 // Returns the explanations of the findings that the chosen changes touch.
@@ -425,13 +477,13 @@ spec fn keeps_positions(changes: [Change], before: Document, after: Document) ->
 
 // Makes the changes that the agent has chosen, as one undo step.
 pub fn App.confirm_cleaning(edit self) {
-  claim if old @proposal is some(asked) and asked.changes.any(change => change.is_chosen) {
+  claim if old @dialog is some(:cleaning(asked)) and asked.changes.any(change => change.is_chosen) {
     is_carried_out(asked, old @texts, @texts)
   } else {
     same_texts(@texts, old @texts)
   }
 
-  claim if old @proposal is some(asked)
+  claim if old @dialog is some(:cleaning(asked))
       and asked.selection.field is :message
       and asked.changes.any(change => change.is_chosen) {
     keeps_positions(asked.changes, (old @texts).message.document, @texts.message.document)
@@ -452,7 +504,8 @@ pub fn App.confirm_cleaning(edit self) {
       or (after.undone() == before.chars and after.undone_original() == before.original)
   }
 
-  proposal = @proposal.take() else return
+  proposal = copy @proposal() else return
+  @dialog = none
   count = proposal.changes.count(change => change.is_chosen)
   if count == 0 {
     @notice = "Nothing was ticked, so nothing has changed."
@@ -480,42 +533,25 @@ pub fn App.confirm_cleaning(edit self) {
 }
 
 pub fn App.open_check(edit self) {
-  claim identical(self, App { ..old self, check: Check.new(old @texts), highlighted: 0 })
+  claim identical(self, App { ..old self, dialog: :check(Check.new(old @texts)), highlighted: 0 })
 
-  (@check, @highlighted) = (Check.new(@texts), 0)
-}
-
-pub fn App.toggle_row(edit self) {
-  claim identical(self, App { ..old self, check: @check })
-
-  if edit @check is some(open) { open.toggle(@highlighted) }
-}
-
-pub fn App.tick_all_rows(edit self, is_ticked: Bool) {
-  claim identical(self, App { ..old self, check: @check })
-
-  if edit @check is some(open) { open.tick_all(is_ticked) }
-}
-
-pub fn App.close_check(edit self) {
-  claim identical(self, App { ..old self, check: none })
-
-  @check = none
+  (@dialog, @highlighted) = (:check(Check.new(@texts)), 0)
 }
 
 // Adds a paragraph for each ticked row at the reply's caret, as one undo step.
 pub fn App.answer_check(edit self) {
   spec before = old @texts
   claim @texts.message == before.message and @texts.account == before.account
-  claim @cleaned == old @cleaned and @current == old @current and @check is none
-  claim if old @check is some(open) and open.paragraphs().size > 0 {
+  claim @cleaned == old @cleaned and @current == old @current and @check() is none
+  claim if (old self).check() is some(open) and open.paragraphs().size > 0 {
     added = open.paragraphs().join("\n").char_list()
     has_added(before.reply.document, @texts.reply.document, added)
   } else {
     @texts.reply == before.reply
   }
 
-  paragraphs = (@check.take() else return).paragraphs()
+  paragraphs = (@check() else return).paragraphs()
+  @dialog = none
   if paragraphs.is_empty() {
     @notice = "Nothing was ticked, so nothing has changed."
     return

@@ -88,15 +88,15 @@ fn App.clean(edit self, ticks: u8) -> List<cleaning.Change> {
   if @texts.pane(@focus).document.selection().is_empty() { return [] }
 
   @propose_cleaning()
-  @choose_all_changes(true)
-  for at in 0..(@proposal?.changes.size else 0) {
+  @tick_all(true)
+  for at in 0..(@proposal()?.changes.size else 0) {
     @highlighted = at
-    if (ticks >> (at % 8)) & 1 == 1 { @toggle_change() }
+    if (ticks >> (at % 8)) & 1 == 1 { @toggle_tick() }
   }
 
-  chosen = @proposal.map(offer => offer.chosen()) else []
+  chosen = @proposal().map(offer => offer.chosen()) else []
   @confirm_cleaning()
-  @cancel_cleaning()
+  @close_dialogs()
   chosen
 }
 

@@ -45,23 +45,23 @@ fn show_row(check: Check, at: Size) {
 }
 
 pub fn show(edit app: App) {
-  (count, rows_height) = app.check.map(check => (check.ticks.size, height(check))) else return
+  (count, rows_height) = app.check().map(check => (check.ticks.size, height(check))) else return
   ui.dialog("check", "The names on the account (Escape closes this)", width: :percent(96), () => {
     if count == 0 {
       ui.text("There are no names on the account.")
-      if ui.is_pressed(:enter) { app.close_check() }
+      if ui.is_pressed(:enter) { app.close_dialogs() }
       return
     }
 
     app.highlighted = ui.list("rows", count, app.highlighted, height: rows_height, at => {
-      if app.check is some(check) { show_row(check, at) }
+      if app.check() is some(check) { show_row(check, at) }
     })
 
     ui.separator()
 
-    if ui.is_pressed(:char(' '), help: "tick") { app.toggle_row() }
-    if ui.is_pressed(:char('a'), help: "all") { app.tick_all_rows(true) }
-    if ui.is_pressed(:char('n'), help: "none") { app.tick_all_rows(false) }
+    if ui.is_pressed(:char(' '), help: "tick") { app.toggle_tick() }
+    if ui.is_pressed(:char('a'), help: "all") { app.tick_all(true) }
+    if ui.is_pressed(:char('n'), help: "none") { app.tick_all(false) }
     if ui.is_pressed(:enter, help: "add the ticked rows to the reply") { app.answer_check() }
     if ui.is_pressed(:char('k'), mods: :ctrl) { app.propose_cleaning() }
     ui.key_help()

@@ -30,27 +30,27 @@ fn change_row(app: App, selection: Place, change: Change) -> Text {
 fn show_refusal(edit app: App, reason: Str) {
   ui.dialog("refusal", "Nothing to clean (Enter or Escape closes this)", width: :fixed(60), () => {
     ui.text(reason)
-    if ui.is_pressed(:enter) { app.cancel_cleaning() }
+    if ui.is_pressed(:enter) { app.close_refusal() }
   })
 }
 
 pub fn show(edit app: App) {
-  if app.refusal is some(reason) { return show_refusal(edit app, reason) }
+  if app.refusal() is some(reason) { return show_refusal(edit app, reason) }
 
-  count = app.proposal?.changes.size else return
+  count = app.proposal()?.changes.size else return
   ui.dialog("clean", "Clean the selection? (Escape cancels)", width: :percent(96), () => {
     height: ui.Length = :fixed(min(count, max_rows))
     app.highlighted = ui.list("changes", count, app.highlighted, height: height, at => {
-      if app.proposal is some(proposal) {
+      if app.proposal() is some(proposal) {
         ui.label(change_row(app, proposal.selection, proposal.changes[at]))
       }
     })
 
     ui.separator()
 
-    if ui.is_pressed(:char(' '), help: "tick") { app.toggle_change() }
-    if ui.is_pressed(:char('a'), help: "all") { app.choose_all_changes(true) }
-    if ui.is_pressed(:char('n'), help: "none") { app.choose_all_changes(false) }
+    if ui.is_pressed(:char(' '), help: "tick") { app.toggle_tick() }
+    if ui.is_pressed(:char('a'), help: "all") { app.tick_all(true) }
+    if ui.is_pressed(:char('n'), help: "none") { app.tick_all(false) }
     if ui.is_pressed(:enter, help: "make the ticked changes") { app.confirm_cleaning() }
     ui.key_help()
   })

@@ -383,14 +383,14 @@ fn App.play(edit self, round: Round) {
   @move(:text_start, selects: false)
   if round.is_all { @select_all() }
   @propose_cleaning()
-  @choose_all_changes(true)
-  for at in 0..(@proposal?.changes.size else 0) {
+  @tick_all(true)
+  for at in 0..(@proposal()?.changes.size else 0) {
     @highlighted = at
-    if (round.ticks >> (at % 8)) & 1 == 1 { @toggle_change() }
+    if (round.ticks >> (at % 8)) & 1 == 1 { @toggle_tick() }
   }
 
   @confirm_cleaning()
-  @cancel_cleaning()
+  @close_dialogs()
 }
 
 // Presses Ctrl-E, and reads back each explanation that this adds to an empty reply.

@@ -52,7 +52,7 @@ pub fn show(edit app: App) {
   ui.key_help()
   check_dialog.show(edit app)
   cleaning_dialog.show(edit app)
-  if app.shows_help { help.show() }
+  if app.dialog is some(:help) { help.show() }
 }
 
 // Ctrl-C and Ctrl-Z close a dialog too. If nothing took them, they would end or suspend the
@@ -60,14 +60,12 @@ pub fn show(edit app: App) {
 fn dismiss_dialog(edit app: App, event: Event) -> Bool {
   if event is not :key(:escape | :function(1), _) | :key(:char('c' | 'z'), :ctrl) { return false }
 
-  app.cancel_cleaning()
-  app.close_check()
-  app.shows_help = false
+  app.close_dialogs()
   true
 }
 
 fn commands(edit app: App) {
-  if ui.is_pressed(:function(1), help: "help") { app.shows_help = true }
+  if ui.is_pressed(:function(1), help: "help") { app.open_help() }
   if ui.is_pressed(:tab, help: "box") { app.set_focus(app.focus.step(1)) }
   if ui.is_pressed(:tab, mods: :shift) { app.set_focus(app.focus.step(-1)) }
   if ui.is_pressed(:char('n'), mods: :ctrl, help: "next") { app.visit_finding(1) }

@@ -269,7 +269,7 @@ test "cleaning asks first, and Escape changes nothing" {
   expect screen.contains("[x] 1:2 U+0430 → U+0061: Cyrillic small letter a → Latin small letter a")
   expect screen.contains("[x] 1:4 remove U+200B zero width space")
   desk.press("xyz{delete}{paste("more")}{escape}")
-  expect desk.text(:message) == message and desk.app.proposal is none
+  expect desk.text(:message) == message and desk.app.proposal() is none
 }
 
 // Returns the dialog's first row for this message, on a screen of 80 columns.
@@ -300,12 +300,12 @@ test "both codes of a change fit in the dialog, for each lookalike in the table"
 test "no key in the dialog but Enter changes a text, or the selection that's on offer" {
   var desk = Desk.new("ok p\u{430}y")
   desk.press(clean)
-  offered = desk.app.proposal?.selection
+  offered = desk.app.proposal()?.selection
   desk.press(
     each(explain, next, select_all, redo, "\t", "\x7f", delete, "x", paste("x\r"), shift_right)
   )
   expect Field.all.map(field => desk.text(field)) == ["ok p\u{430}y", "", ""]
-  expect desk.app.proposal?.selection == offered and offered is not none
+  expect desk.app.proposal()?.selection == offered and offered is not none
 }
 
 test "only the ticked changes are made, and one undo takes them back" {
@@ -525,7 +525,7 @@ test "each character that's cleaned is explained, where it stood before" (choice
   message = sample(choices.first_items(40))
   var desk = Desk.new(message, "am.a")
   desk.press("{select_all}{clean}")
-  changes = copy desk.app.proposal?.changes else return
+  changes = copy desk.app.proposal()?.changes else return
   desk.press("a\r{explain}")
 
   chars = message.char_list()
@@ -576,7 +576,7 @@ test "the dialog leaves short Russian words out, and doesn't tick a longer one" 
   greeting = "Здравствуйте, а что со счётом? Мой адрес"
   var desk = Desk.new("{greeting} a.smith@p\u{430}y.co", "a.smith@pay.co")
   screen = desk.press(select_all + clean).text()
-  expect screen.contains("[x] 1:51 U+0430") and desk.app.proposal?.changes.size == 1
+  expect screen.contains("[x] 1:51 U+0430") and desk.app.proposal()?.changes.size == 1
 
   (ending, mark) = each(("", "[ ]"), (".com", "[x]"))
   desk = Desk.new("I wrote \u{430}\u{440}\u{440}\u{4cf}\u{435}{ending} there", "apple.com")
@@ -701,7 +701,7 @@ test "whatever went before, Ctrl-K and Enter change just the ticked characters" 
 
   var expected = Field.all.map(field => desk.text(field).char_list())
   desk.press(clean)
-  if desk.app.proposal is some(offer) {
+  if desk.app.proposal() is some(offer) {
     edit chars = expected[Int(offer.selection.field)]
     for change in reverse offer.chosen() {
       chars.replace_range(change.span.start, change.span.end, change.replacement)
@@ -810,7 +810,7 @@ test "cleaning doesn't turn one good name on the account into another" {
 test "an odd name beside those is still cleaned" {
   var desk = Desk.new("", "Yildiz\nY\u{131}ld\u{131}z\nsh\u{43e}p.com")
   expect desk.press("\t{select_all}{clean}").text().contains("[x] 3:3 U+043E")
-  expect desk.app.proposal?.changes.size == 1
+  expect desk.app.proposal()?.changes.size == 1
 }
 
 test "with no names the check says so, and takes the keys" {
