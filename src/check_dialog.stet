@@ -4,6 +4,7 @@ import extra/tui { Run }
 import ./app { App }
 import ./check { Check }
 import ./drawing { muted }
+import ./tick_list
 
 // More lines than this scroll.
 const max_lines = 16
@@ -18,15 +19,16 @@ fn begins_name(check: Check, at: Size) -> Bool {
   at == 0 or check.rows.value[at - 1].name != check.rows.value[at].name
 }
 
-fn height(check: Check) -> ui.Length {
+fn line_count(check: Check) -> Size {
   shown = min(check.ticks.size, max_lines)
   names = List.filled_by(shown, at => begins_name(check, at)).count(begins => begins)
-  :fixed(min(shown + names, max_lines))
+  min(shown + names, max_lines)
 }
 
 // Draws a row, below its name if it's the first. The spelling comes last, since a narrow screen
 // cuts off the end of the row.
-fn show_row(check: Check, at: Size) {
+fn show_row(app: App, at: Size) {
+  check = app.check() else return
   row = check.rows.value[at]
   if begins_name(check, at) {
     ui.styled_text(drawing.listed(check.quote_name(row.name)), wraps: false)
@@ -35,17 +37,17 @@ fn show_row(check: Check, at: Size) {
   spelling = row.spelling else return ui.label("      not in the message", style: muted)
   quote = check.quote_spelling(spelling)
   position = quote.position()
-  mark = if check.ticks[at] { "x" } else { " " }
+  mark = tick_list.mark(check.ticks[at])
   facts: Text =
     "{spelling.verdict.title}, at {position.line}:{position.column}, {how_often(row.count)}"
   ui.styled_text(
-    [Run { text: "  [{mark}] {facts.pad_end(30)}  " }] + drawing.listed(quote),
+    [Run { text: "  {mark} {facts.pad_end(30)}  " }] + drawing.listed(quote),
     wraps: false,
   )
 }
 
 pub fn show(edit app: App) {
-  (count, rows_height) = app.check().map(check => (check.ticks.size, height(check))) else return
+  (count, lines) = app.check().map(check => (check.ticks.size, line_count(check))) else return
   ui.dialog("check", "The names on the account (Escape closes this)", width: :percent(96), () => {
     if count == 0 {
       ui.text("There are no names on the account.")
@@ -53,17 +55,10 @@ pub fn show(edit app: App) {
       return
     }
 
-    app.highlighted = ui.list("rows", count, app.highlighted, height: rows_height, at => {
-      if app.check() is some(check) { show_row(check, at) }
-    })
+    if tick_list.show(edit app, count, lines, "add the ticked rows to the reply", show_row) {
+      app.answer_check()
+    }
 
-    ui.separator()
-
-    if ui.is_pressed(:char(' '), help: "tick") { app.toggle_tick() }
-    if ui.is_pressed(:char('a'), help: "all") { app.tick_all(true) }
-    if ui.is_pressed(:char('n'), help: "none") { app.tick_all(false) }
-    if ui.is_pressed(:enter, help: "add the ticked rows to the reply") { app.answer_check() }
     if ui.is_pressed(:char('k'), mods: :ctrl) { app.propose_cleaning() }
-    ui.key_help()
   })
 }

@@ -1,10 +1,10 @@
 // The dialog in which the agent chooses what cleaning will change.
 import extra/term_ui as ui
 import ./app { App }
-import ./cleaning { Change }
 import ./hidden
 import ./naming
 import ./texts { Place }
+import ./tick_list
 
 // More changes than this scroll.
 const max_rows = 12
@@ -14,8 +14,10 @@ fn codes(chars: [Char]) -> Text { chars.map(hidden.code).join(" ") }
 fn names(chars: [Char]) -> Text { chars.map(naming.describe).join(" + ") }
 
 // The codes come first, since a narrow screen cuts off the end of the row.
-fn change_row(app: App, selection: Place, change: Change) -> Text {
-  place = Place { ..selection, span: change.span }
+fn show_row(app: App, at: Size) {
+  proposal = app.proposal() else return
+  change = proposal.changes[at]
+  place = Place { ..proposal.selection, span: change.span }
   position = app.texts.position(place)
   (before, after) = (app.texts.chars(place), change.replacement[..])
   action: Text = if after.is_empty() {
@@ -24,7 +26,7 @@ fn change_row(app: App, selection: Place, change: Change) -> Text {
     "{codes(before)} → {codes(after)}: {names(before)} → {names(after)}"
   }
 
-  "[{if change.is_chosen { "x" } else { " " }}] {position.line}:{position.column} {action}"
+  ui.label("{tick_list.mark(change.is_chosen)} {position.line}:{position.column} {action}")
 }
 
 fn show_refusal(edit app: App, reason: Str) {
@@ -39,19 +41,8 @@ pub fn show(edit app: App) {
 
   count = app.proposal()?.changes.size else return
   ui.dialog("clean", "Clean the selection? (Escape cancels)", width: :percent(96), () => {
-    height: ui.Length = :fixed(min(count, max_rows))
-    app.highlighted = ui.list("changes", count, app.highlighted, height: height, at => {
-      if app.proposal() is some(proposal) {
-        ui.label(change_row(app, proposal.selection, proposal.changes[at]))
-      }
-    })
-
-    ui.separator()
-
-    if ui.is_pressed(:char(' '), help: "tick") { app.toggle_tick() }
-    if ui.is_pressed(:char('a'), help: "all") { app.tick_all(true) }
-    if ui.is_pressed(:char('n'), help: "none") { app.tick_all(false) }
-    if ui.is_pressed(:enter, help: "make the ticked changes") { app.confirm_cleaning() }
-    ui.key_help()
+    if tick_list.show(edit app, count, min(count, max_rows), "make the ticked changes", show_row) {
+      app.confirm_cleaning()
+    }
   })
 }
