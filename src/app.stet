@@ -21,6 +21,18 @@ pub type Dialog =
   | check(Check)               // The verdicts that she's reading.
   | refusal_over_check(Check)  // She has asked to clean while reading those.
 
+// What Ctrl-E would add to the reply, or why there's nothing to add.
+pub type Explanation =
+  | ready(Text)
+  | no_finding
+  | nothing_as_sent  // As the customer sent it, the name didn't differ and wasn't odd.
+
+fn Explanation.of(take text: Text) -> Explanation {
+  claim if (old text).is_empty() { result is :nothing_as_sent } else { result == :ready(old text) }
+
+  if text.is_empty() { :nothing_as_sent } else { :ready(text) }
+}
+
 pub type App {
   pub readonly texts: Texts,
   pub readonly focus: Field = :message,
@@ -31,7 +43,7 @@ pub type App {
 
   // Cleaning makes findings go away, so their explanation is kept until she turns to something
   // else.
-  pub readonly cleaned: Text? = none,
+  pub readonly cleaning_explanation: Explanation? = none,
   pub notice: Text = "",  // What the last key did, if that isn't plain to see.
 }
   // The findings are true of the texts as they stand.
@@ -203,9 +215,9 @@ pub fn App.change(edit self, change: Edit) {
 
   // The explanation of a cleaning is withdrawn just when the message or the account changes.
   claim if @focus is :reply or same_texts(@texts, old @texts) {
-    @cleaned == old @cleaned
+    @cleaning_explanation == old @cleaning_explanation
   } else {
-    @cleaned is none
+    @cleaning_explanation is none
   }
 
   before = copy @texts.pane(@focus).snapshot
@@ -214,7 +226,7 @@ pub fn App.change(edit self, change: Edit) {
 
   @report = findings.inspect(@texts)
   if @texts.pane(@focus).document.chars != before.chars {
-    (@current, @cleaned) = (0, none)
+    (@current, @cleaning_explanation) = (0, none)
     @follow_caret()
   }
 }
@@ -229,7 +241,7 @@ fn App.follow_caret(edit self) {
   before = @report.findings.find_where(
     finding => finding.place.field == @focus and finding.place.span.end == caret
   )
-  if (under else before) is some(found) { (@current, @cleaned) = (found, none) }
+  if (under else before) is some(found) { (@current, @cleaning_explanation) = (found, none) }
 }
 
 pub fn App.current_finding(self) -> Finding? { @report.findings.get(@current) }
@@ -249,55 +261,19 @@ pub fn App.visit_finding(edit self, steps: Int) {
   }
 
   place = @report.findings[@current].place
-  (@focus, @cleaned) = (place.field, none)
+  (@focus, @cleaning_explanation) = (place.field, none)
   @texts.pane(place.field).select(place.span)
 }
 
-// Returns the explanation that's on offer for the reply. It's empty if there's nothing to tell her.
-pub fn App.explanation(self) -> Text? {
-  claim if @cleaned is none and @current_finding() is some(finding) {
-    result == explanation.explain(@texts, finding)
+// Returns the explanation that's on offer for the reply.
+pub fn App.explanation(self) -> Explanation {
+  claim if @cleaning_explanation is none and @current_finding() is some(finding) {
+    result == Explanation.of(explanation.explain(@texts, finding))
   }
 
-  if @cleaned is not none { return @cleaned }
-  explanation.explain(@texts, try @current_finding())
-}
-
-// Whether `after` is `before` with something put in at `at`, and nothing taken out.
-spec fn only_adds(before: [Char], after: [Char], at: Int) -> Bool {
-  0 <= at <= before.size <= after.size
-    and after[..at] == before[..at]
-    and after[after.size - (before.size - at)..] == before[at..]
-}
-
-// Adds the explanation at the reply's caret, on lines of its own.
-pub fn App.insert_explanation(edit self) {
-  spec before = old @texts
-  claim @texts.message == before.message and @texts.account == before.account
-  claim only_adds(
-    before.reply.document.chars, @texts.reply.document.chars, before.reply.document.caret,
-  )
-
-  // What's added is the explanation that was on offer, after a line feed at most.
-  claim if (old self).explanation() is some(text) {
-    caret = before.reply.document.caret
-    (head, tail) = (before.reply.document.chars[..caret], before.reply.document.chars[caret..])
-    @texts.reply.document.chars == head + text.char_list() + tail
-      or @texts.reply.document.chars == head + ['\n'] + text.char_list() + tail
-  }
-
-  text = @explanation() else {
-    @notice = "There's nothing to explain."
-    return
-  }
-
-  if text.is_empty() {
-    @notice = nothing_to_tell
-    return
-  }
-
-  @add_to_reply(text)
-  @notice = "The explanation is in the reply."
+  if @cleaning_explanation is some(kept) { return kept }
+  finding = @current_finding() else return :no_finding
+  Explanation.of(explanation.explain(@texts, finding))
 }
 
 // Whether `after` is `before` with just `added` at its caret, after a line feed at most, and one
@@ -308,6 +284,7 @@ spec fn has_added(before: Document, after: Document, added: [Char]) -> Bool {
     and (after.chars == before.chars or after.undone() == before.chars)
 }
 
+// Adds the text at the reply's caret, on lines of its own.
 fn App.add_to_reply(edit self, text: Str) {
   claim has_added((old @texts).reply.document, @texts.reply.document, text.char_list())
 
@@ -316,6 +293,26 @@ fn App.add_to_reply(edit self, text: Str) {
   lines = if starts_line { text } else { "\n{text}" }
   @texts.reply.add(lines.char_list())
   @focus = :reply
+}
+
+// Adds the explanation that's on offer at the reply's caret, as one undo step.
+pub fn App.insert_explanation(edit self) {
+  spec before = old @texts
+  claim @texts.message == before.message and @texts.account == before.account
+  claim if (old self).explanation() is :ready(text) {
+    has_added(before.reply.document, @texts.reply.document, text.char_list())
+  } else {
+    @texts.reply == before.reply
+  }
+
+  match @explanation() {
+    :ready(text) => {
+      @add_to_reply(text)
+      @notice = "The explanation is in the reply."
+    }
+    :no_finding => @notice = "There's nothing to explain."
+    :nothing_as_sent => @notice = nothing_to_tell
+  }
 }
 
 // Returns the encoded name at the caret. One in the reply doesn't count.
@@ -327,7 +324,7 @@ pub fn App.encoded_name(self) -> EncodedName? {
 pub fn App.insert_decoding(edit self) {
   spec before = old @texts
   claim @texts.message == before.message and @texts.account == before.account
-  claim @cleaned == old @cleaned and @current == old @current
+  claim @cleaning_explanation == old @cleaning_explanation and @current == old @current
   claim if old @focus != :reply
       and before.pane(old @focus).encoded_name() is some(name)
       and name.decoded is some(decoded) {
@@ -429,8 +426,8 @@ pub fn App.tick_all(edit self, is_ticked: Bool) {
   }
 }
 
-// Returns the explanations of the findings that the chosen changes touch.
-fn App.explain_chosen(self, proposal: Proposal) -> Text? {
+// Returns the explanations of the findings that the chosen changes touch, if they touch any.
+fn App.explain_chosen(self, proposal: Proposal) -> Explanation? {
   chosen = proposal.chosen()
   touched = @report.findings.filter(finding => {
     span = finding.place.span
@@ -448,7 +445,9 @@ fn App.explain_chosen(self, proposal: Proposal) -> Text? {
     paragraphs.add((finding.place, explanation.explain(@texts, finding)))
   }
 
-  paragraphs.keys().map(each => each.1).filter(text => not text.is_empty()).join("\n")
+  Explanation.of(
+    paragraphs.keys().map(each => each.1).filter(text => not text.is_empty()).join("\n")
+  )
 }
 
 // Whether the proposal's selection is all that differs, and holds what its chosen changes give.
@@ -512,7 +511,7 @@ pub fn App.confirm_cleaning(edit self) {
     return
   }
 
-  cleaned = @explain_chosen(proposal)
+  explained = @explain_chosen(proposal)
   @focus = proposal.selection.field
   @texts.pane(@focus).select(proposal.selection.span)
   chars = proposal.apply(@texts.pane(@focus).document.chars)
@@ -528,7 +527,7 @@ pub fn App.confirm_cleaning(edit self) {
     @change(:insert(chars))
   }
 
-  @cleaned = cleaned
+  @cleaning_explanation = explained
   @notice = "Made {count.with_noun("change", "changes")}. Ctrl-Z undoes that."
 }
 
@@ -542,7 +541,9 @@ pub fn App.open_check(edit self) {
 pub fn App.answer_check(edit self) {
   spec before = old @texts
   claim @texts.message == before.message and @texts.account == before.account
-  claim @cleaned == old @cleaned and @current == old @current and @check() is none
+  claim @cleaning_explanation == old @cleaning_explanation
+    and @current == old @current
+    and @check() is none
   claim if (old self).check() is some(open) and open.paragraphs().size > 0 {
     added = open.paragraphs().join("\n").char_list()
     has_added(before.reply.document, @texts.reply.document, added)

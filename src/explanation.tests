@@ -422,10 +422,10 @@ test "however much is cleaned, Ctrl-E tells her of whole words just as she sent 
   // The explanation of a cleaning is about the account as it was before that.
   var account = ""
   for round in rounds {
-    (on_offer, uncleaned_account) = (app.cleaned, app.texts.account.document.text())
+    (on_offer, uncleaned_account) = (app.cleaning_explanation, app.texts.account.document.text())
     app.play(round)
-    if app.cleaned != on_offer { account = uncleaned_account }
-    for names in if app.cleaned is none { [] } else { app.told() } {
+    if app.cleaning_explanation != on_offer { account = uncleaned_account }
+    for names in if app.cleaning_explanation is none { [] } else { app.told() } {
       expect names.all(quoted => quoted.is_true(message, account))
     }
 

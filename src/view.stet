@@ -150,10 +150,17 @@ fn place_row(app: App, prefix: Str, place: Place) {
 }
 
 fn explanation_panel(app: App) {
-  title = if app.cleaned is none { "Explanation" } else { "Explanation of what was cleaned" }
+  title = if app.cleaning_explanation is none {
+    "Explanation"
+  } else {
+    "Explanation of what was cleaned"
+  }
+
   ui.panel(title, height: :weighted(3), () => {
-    text = app.explanation() else return
-    if text.is_empty() { return ui.text(nothing_to_tell, style: muted) }
-    ui.text(text.first_bytes(max_preview_bytes).trim_end())
+    match app.explanation() {
+      :ready(text) => ui.text(text.first_bytes(max_preview_bytes).trim_end())
+      :no_finding => {}
+      :nothing_as_sent => ui.text(nothing_to_tell, style: muted)
+    }
   })
 }

@@ -907,7 +907,8 @@ test "one that's on file too isn't said to be missing" {
 test "a name that was cleaned is answered as she sent it, and Ctrl-E still explains the cleaning" {
   var desk = Desk.new("Use p\u{430}y.net", "pay.net")
   desk.press("{clean}\r{check}\r")
-  expect desk.text(:reply).contains("(line 1, column 6) is U+0430") and desk.app.cleaned is not none
+  expect desk.text(:reply).contains("(line 1, column 6) is U+0430")
+    and desk.app.cleaning_explanation is not none
 
   desk.press("{undo}\t\x1b[F!{check} \r")
   expect desk.text(:reply)
