@@ -92,7 +92,9 @@ fn candidates(texts: Texts, report: Report, selection: Place) -> List<Change> {
       if not positions(change.span).any(at => decided.has(at)) { found.push(change) }
     }
 
-    agreeing.extend(positions(place.span).filter(at => not report.differs_at((place.field, at))))
+    agreeing.extend(
+      positions(place.span).filter(at => not report.blame.differs_at((place.field, at)))
+    )
     if model.field is :account { decided.extend(positions(place.span)) }
   }
 

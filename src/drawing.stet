@@ -39,8 +39,8 @@ const no_selection = Span { start: 0, end: 0 }
 pub fn runs(app: App, place: Place, selection: Span = no_selection) -> List<Run> {
   text = app.texts.pane(place.field).snapshot.value
   styled_runs(text, place.span, selection, at => {
-    oddity = if app.report.clears((place.field, at)) { none } else { text.oddities[at] }
-    style_of(text.chars[at], oddity, app.report.differs_at((place.field, at)))
+    oddity = if app.report.blame.is_right((place.field, at)) { none } else { text.oddities[at] }
+    style_of(text.chars[at], oddity, app.report.blame.differs_at((place.field, at)))
   })
 }
 

@@ -58,7 +58,7 @@ test "every character that differs or is selected is drawn so" (choices: Cells) 
   unselected = drawn_styles(app, Span { start: 0, end: 0 })
   expect unselected.size == message.char_count()
   for at, style in unselected {
-    if app.report.differs_at((:message, at)) { expect style != Style {} }
+    if app.report.blame.differs_at((:message, at)) { expect style != Style {} }
     expect drawn_styles(app, Span { start: at, end: at + 1 })[at]
       == Style { ..style, reverse: true }
   }

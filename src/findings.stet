@@ -1,6 +1,6 @@
 // What the agent should look at in the message and the account: spellings that look like another
 // one, and words that have an odd character.
-import ./differences
+import ./blame { Blame, Spot }
 import ./document { Span }
 import ./ends
 import ./field { Field }
@@ -20,21 +20,13 @@ pub data Finding {
   may_be_chance: Bool = false,  // Whether it's a plain word that only looks like a part of a name.
 }
 
-// One character of one text.
-pub type Spot = (Field, Size)
-
 pub type Report {
   pub readonly findings: List<Finding> = [],
-  differing: Set<Spot> = Set(),    // Where a finding differs from its twin.
-  contrasting: Set<Spot> = Set(),  // What the twin has there.
-  gaps: Set<Spot> = Set(),         // Where a finding lacks what its twin has.
-  covered: Set<Spot> = Set(),      // All the characters of the findings that have a twin.
-  settled: Set<Spot> = Set(),      // The same, if the twin is on the account and has nothing odd.
-  unmatched: Set<Spot> = Set(),    // Where a padded name differs from its lookalike in the message.
+  pub readonly blame: Blame = Blame.new(),
 }
-  claim every spot in @differing { is_listed(@findings, spot.0, spot.1) }
-  claim every spot in @settled { is_listed(@findings, spot.0, spot.1) }
-  claim every spot in @unmatched { is_listed(@findings, spot.0, spot.1) }
+  claim every spot: Spot {
+    if @blame.is_judged(spot) { is_listed(@findings, spot.0, spot.1) }
+  }
 
 // The reply isn't inspected, since explanations quote the very words that were found.
 const inspected: [Field; 2] = [:account, :message]
@@ -120,48 +112,6 @@ pub spec fn all_have_reasons(texts: Texts, findings: [Finding]) -> Bool {
   every finding in findings { has_reason(texts, finding) }
 }
 
-// Whether this character is part of the difference between two spellings that look alike.
-pub fn Report.differs_at(self, spot: Spot) -> Bool {
-  @differing.has(spot) or @contrasting.has(spot)
-}
-
-// Whether this character is as the account has it, so that only a wrong one can make it look odd.
-pub fn Report.clears(self, spot: Spot) -> Bool { @settled.has(spot) and not @differing.has(spot) }
-
-// Whether a finding with a twin says all that there is to say of this character.
-fn Report.explains(self, spot: Spot) -> Bool {
-  @differing.has(spot) or @settled.has(spot) or @unmatched.has(spot)
-}
-
-fn Report.covers(self, place: Place) -> Bool {
-  for at in place.span.start..place.span.end {
-    if not @covered.has((place.field, at)) { return false }
-  }
-
-  true
-}
-
-// Whether a finding around this place already sets it against another spelling.
-fn Report.accounts_for(self, place: Place) -> Bool {
-  if not @covers(place) { return false }
-
-  for at in place.span.start..place.span.end {
-    if @differing.has((place.field, at)) or @gaps.has((place.field, at)) { return true }
-  }
-
-  @gaps.has((place.field, place.span.end))
-}
-
-// Adds the characters that are at `offsets` within a place.
-fn add_spots(edit spots: Set<Spot>, place: Place, offsets: Span) {
-  claim every spot in spots {
-    (old spots).has(spot)
-      or (spot.0 == place.field and is_within(offsets, spot.1 - place.span.start))
-  }
-
-  for offset in offsets.start..offsets.end { spots.add((place.field, place.span.start + offset)) }
-}
-
 spec fn all_look_like(texts: Texts, group: [Place], appearance: [u8]) -> Bool {
   every place in group {
     is_inside(texts, place) and lookalikes.appearance(texts.chars(place)) == appearance
@@ -197,8 +147,9 @@ fn by_appearance(texts: Texts, split: fn([Char]) -> List<Span>) -> List<List<Pla
 fn Report.choose_twin(self, texts: Texts, group: [Place]) -> Place {
   claim group.has(result)
 
-  twin =
-    group.min_by(place => (place.field != :account, @covers(place), twins.plainness(texts, place)))
+  twin = group.min_by(
+    place => (place.field != :account, @blame.is_compared(place), twins.plainness(texts, place))
+  )
   twin else panic("a group has a place")
 }
 
@@ -223,6 +174,7 @@ fn is_spelled_as(texts: Texts, place: Place, twin: Place) -> Bool {
   ends.are_same(own.chars, place.span, other.chars, twin.span)
 }
 
+// Adds a finding for each spelling of the group that's set against another.
 fn Report.add_group(edit self, texts: Texts, parts: Parts, group: [Place]) {
   proved require is_group(texts, group)
   claim if all_have_reasons(texts, old @findings) { all_have_reasons(texts, @findings) }
@@ -235,27 +187,17 @@ fn Report.add_group(edit self, texts: Texts, parts: Parts, group: [Place]) {
 
     // Otherwise most messages would have a group for "I" and "1".
     is_lone_letter = place.span.size() == 1 and twin.span.size() == 1 and twin.field != :account
-    if is_lone_letter or is_spelled_as(texts, place, twin) or @accounts_for(place) { continue }
+    if is_lone_letter or is_spelled_as(texts, place, twin) { continue }
+
+    // A longer finding already shows what's the matter with it.
+    if @blame.is_compared(place) and @blame.has_fault_in(place) { continue }
 
     (shown, shown_twin) = (as_shown(texts, place), as_shown(texts, twin))
     may_be_chance = choices.may_be_chance(texts, place, twin)
     proof padding_keeps_likeness(texts, place, twin, shown, shown_twin)
     prove has_reason(texts, Finding { place: shown, twin: shown_twin, may_be_chance })
     @findings.push(Finding { place: shown, twin: shown_twin, may_be_chance })
-
-    whole = Span { start: 0, end: place.span.size() }
-    add_spots(edit @covered, place, whole)
-    if twin.field is :account and not texts.has_oddity(twin) {
-      add_spots(edit @settled, place, whole)
-    }
-
-    for difference in differences.between(texts.chars(place), texts.chars(twin)) {
-      add_spots(edit @differing, place, difference.own)
-      add_spots(edit @contrasting, twin, difference.other)
-      if difference.own.is_empty() {
-        @gaps.add((place.field, place.span.start + difference.own.start))
-      }
-    }
+    @blame.compare(texts, place, twin)
   }
 }
 
@@ -282,9 +224,7 @@ fn Report.add_padded_names(edit self, texts: Texts, parts: Parts, group: [Place]
     proof padding_keeps_likeness(texts, core, twin, place, twin)
     prove has_reason(texts, Finding { place, twin })
     @findings.push(Finding { place, twin })
-    for difference in differences.between(texts.chars(place), texts.chars(twin)) {
-      add_spots(edit @unmatched, place, difference.own)
-    }
+    @blame.compare_padded(texts, place, twin)
   }
 }
 
@@ -311,12 +251,12 @@ fn Report.add_oddities(edit self, texts: Texts, field: Field) {
     invariant every span in spans { has_oddity(texts, field, span) }
     invariant if run_end is some(end) { end < at or (end == at and spans.last()?.end == at) }
     invariant every done in 0..at {
-      if is_odd(texts, field, done) and not @explains((field, done)) {
+      if is_odd(texts, field, done) and not @blame.is_judged((field, done)) {
         any span in spans { is_within(span, done) }
       }
     }
 
-    if oddity is none or @explains((field, at)) { continue }
+    if oddity is none or @blame.is_judged((field, at)) { continue }
 
     if (span_at(padded, at) else span_at(names, at)) is some(name) {
       if spans.last() != name { spans.push(name) }
