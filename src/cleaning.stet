@@ -1,114 +1,12 @@
 // Proposes changes to a selection, and makes those that the agent has chosen.
-import ./original { Shift, Shifts }
-import ./differences
+import ./candidates
 import ./document { Span }
 import ./findings { Report }
 import ./hidden
-import ./lookalikes
-import ./padding
-import ./phrases { Phrases }
+import ./original { Shift, Shifts }
 import ./texts { Place, Texts }
 
 pub data Change { span: Span, replacement: List<Char>, is_chosen: Bool }
-
-// Returns the changes that would spell `place` as its twin is spelled. One that might alter a real
-// word, such as "modern" beside "modem", is offered but starts unchosen.
-fn toward_twin(texts: Texts, place: Place, twin: Place, may_be_chance: Bool) -> List<Change> {
-  is_odd = texts.has_oddity(place)
-  differences.between(texts.chars(place), texts.chars(twin)).map(difference => {
-    replacement = copy texts.chars(twin)[difference.other.start..difference.other.end]
-    start = place.span.start + difference.own.start
-    replaced = Place { ..place, span: Span { start, end: start + difference.own.size() } }
-    is_unlikely = not texts.chars(replaced).all(lookalikes.is_ascii)
-      or (is_odd and not replacement.all(lookalikes.is_ascii))
-    is_chosen =
-      texts.has_oddity(replaced) or (twin.field is :account and is_unlikely and not may_be_chance)
-    Change { span: replaced.span, replacement, is_chosen }
-  })
-}
-
-fn positions(span: Span) -> List<Int> { List.filled_by(span.size(), step => span.start + step) }
-
-// Returns the positions in the message of each name that's spelled just as a plain one on the
-// account.
-fn in_matching_names(texts: Texts) -> Set<Int> {
-  (account, message) = (texts.account.document.chars, texts.message.document.chars)
-  phrases = Phrases.new(account)
-  var on_account = Set<Text>(), found = Set<Int>()
-  for span in phrases.find(account) {
-    if not texts.has_oddity(Place { field: :account, span }) {
-      on_account.add(Text.from_chars(account[span.start..span.end]))
-    }
-  }
-
-  for span in phrases.find(message) {
-    if on_account.has(Text.from_chars(message[span.start..span.end])) {
-      found.extend(positions(span))
-    }
-  }
-
-  found
-}
-
-// Returns the positions on the account of each name that has no odd character, but for any spaces
-// at its ends.
-fn in_plain_names(texts: Texts) -> Set<Int> {
-  var found = Set<Int>()
-  for span in padding.names(texts.account.document.chars) {
-    name = texts.unpadded(Place { field: :account, span })
-    if not texts.has_oddity(name) { found.extend(positions(name.span)) }
-  }
-
-  found
-}
-
-// Returns every change that would help, in order. Where two start together, the one toward a twin
-// is first, since it's the one that makes the names match.
-fn candidates(texts: Texts, report: Report, selection: Place) -> List<Change> {
-  // Once a name on the account has decided a character, no other likeness may change it. Whole
-  // names come first among the findings.
-  var decided = match selection.field {
-    :message => in_matching_names(texts)
-    :account => in_plain_names(texts)
-    :reply => Set<Int>()
-  }
-
-  // A character that's as a plain twin has it is right, even if a wrong one makes it look odd.
-  var found = List<Change>(), agreeing = copy decided
-  for finding in report.findings {
-    twin = finding.twin else continue
-
-    // The account is never changed to match the message.
-    if finding.place.field != selection.field
-        or (twin.field is :message and selection.field is :account) {
-      continue
-    }
-
-    // A space at an end of the account's name isn't copied, and doesn't make the rest of it odd.
-    (place, model) = (texts.unpadded(finding.place), texts.unpadded(twin))
-    if texts.has_oddity(model) { continue }
-
-    for change in toward_twin(texts, place, model, finding.may_be_chance) {
-      if not positions(change.span).any(at => decided.has(at)) { found.push(change) }
-    }
-
-    agreeing.extend(
-      positions(place.span).filter(at => not report.blame.differs_at((place.field, at)))
-    )
-    if model.field is :account { decided.extend(positions(place.span)) }
-  }
-
-  for offset, oddity in texts.oddities(selection) {
-    replacement = oddity?.replacement(texts.chars(selection)[offset]) else continue
-    start = selection.span.start + offset
-    if agreeing.has(start) { continue }
-
-    span = Span { start, end: start + 1 }
-    found.push(Change { span, replacement: replacement.char_list(), is_chosen: true })
-  }
-
-  found.sorted_by(change => change.span.start)
-}
 
 // Whether the changes are inside `selection`, in order, and don't overlap.
 spec fn all_fit(changes: [Change], selection: Span) -> Bool {
@@ -128,7 +26,7 @@ pub fn propose(texts: Texts, report: Report, selection: Place) -> Proposal {
   claim result.selection == selection
 
   var changes = List<Change>()
-  for change in candidates(texts, report, selection) {
+  for change in candidates.find(texts, report, selection) {
     if change.replacement.any(hidden.is_hidden) { continue }
 
     free_from = changes.last()?.span.end else selection.span.start

@@ -1,4 +1,5 @@
 import ./field { Field }
+import ./lookalikes
 
 // Returns the message after the proposed changes to `span`, or to all of it.
 fn cleaned(message: Str, account: Str = "", span: Span? = none, chooses_all: Bool = false) -> Text {

@@ -1,11 +1,11 @@
 // A document in a box on the screen: its rows, how far it's scrolled, and what editing keys do.
-import ./original { Shifts }
 import ./document { Document, Span }
 import ./encoded_name_rules
 import ./encoded_names { EncodedName, Run }
 import ./layout
 import ./lines { Position }
 import ./oddities
+import ./original { Shifts }
 import ./snapshot { Snapshot }
 
 pub type Motion =
