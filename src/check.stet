@@ -71,8 +71,6 @@ pub fn Check.new(texts: Texts) -> Check {
 }
 
 pub fn Check.quote_name(self, name: Span) -> Quote {
-  claim result == Quote { field: :account, text: @account, span: name }
-
   Quote { field: :account, text: @account, span: name }
 }
 
@@ -109,14 +107,19 @@ spec fn Check.ticked(self, end: Int) -> [(Span, Spelling)] {
 pub fn Check.paragraphs(self) -> List<Text> {
   claim result.size == @ticked(@ticks.size).size
   claim every at, (name, spelling) in @ticked(@ticks.size) {
-    result[at] == answer.paragraph(@message, @quote_name(name), spelling)
+    result[at]
+      == answer.paragraph(@message, Quote { field: :account, text: @account, span: name }, spelling)
   }
 
   var found = List<Text>()
   for at, row in @rows.value {
     invariant found.size == @ticked(at).size
     invariant every done, (name, spelling) in @ticked(at) {
-      found[done] == answer.paragraph(@message, @quote_name(name), spelling)
+      found[done] == answer.paragraph(
+        @message,
+        Quote { field: :account, text: @account, span: name },
+        spelling,
+      )
     }
 
     if @ticks[at] and row.spelling is some(spelling) {
