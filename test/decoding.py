@@ -1,17 +1,14 @@
 #!/usr/bin/env python3
 """Checks Ctrl-D in the built program against Python's Punycode, and on a name of a megabyte."""
-import os
 import pathlib
-import pty
 import random
 import re
 import signal
-import termios
-import threading
 import time
 
+from terminal import DECODE, DOWN, QUIT, RIGHT, TAB, Terminal
+
 signal.alarm(120)
-RIGHT, DOWN, DECODE, QUIT = b"\x1b[C", b"\x1b[B", b"\x04", b"\x11"
 
 
 def run(message, keys):
@@ -19,26 +16,11 @@ def run(message, keys):
     pathlib.Path("message.txt").write_text(message, "utf-8")
     reply = pathlib.Path("reply.txt")
     reply.write_text("")
-    program = os.environ["PROGRAM"]
-    child, terminal = pty.fork()
-    if child == 0:
-        termios.tcsetwinsize(0, (24, 160))
-        os.execv(program, [program, "message.txt", "--reply", "reply.txt"])
-
-    seen = b""
-    while b"quit" not in seen:
-        seen += os.read(terminal, 65536)
-
+    terminal = Terminal("message.txt", "--reply", "reply.txt", columns=160)
+    terminal.wait_for(b"quit")
     start = time.monotonic()
-    threading.Thread(target=os.write, args=(terminal, keys + QUIT)).start()
-    try:
-        while os.read(terminal, 65536):
-            pass
-    except OSError:  # The program has closed its terminal.
-        pass
-
-    assert os.waitpid(child, 0)[1] == 0, "it didn't end cleanly"
-    os.close(terminal)
+    terminal.press(keys + QUIT)
+    assert terminal.wait_for_exit() == 0, "it didn't end cleanly"
     return reply.read_bytes().decode(), time.monotonic() - start
 
 
@@ -67,7 +49,7 @@ for _ in range(200):
     parts.append("".join(random.choices("abcdkxyz0189-", k=random.randint(1, 12))))
 
 # Ctrl-D goes to the reply if it adds anything, and Tab comes back.
-keys = b"".join(DECODE + (b"\t" if meaning(part) else b"") + DOWN for part in parts)
+keys = b"".join(DECODE + (TAB if meaning(part) else b"") + DOWN for part in parts)
 reply, _ = run("".join(f"xn--{part}\n" for part in parts), keys)
 paragraphs = re.findall(r'^"(.+)" in your message \(line (\d+), column 1\) stands for "(.+)":\n((?:- .+\n)+)', reply, re.M)
 expected = [(line, part, meaning(part)) for line, part in enumerate(parts, 1) if meaning(part)]

@@ -2,38 +2,18 @@
 """Checks that whatever --reply names, the program either keeps the reply there or says why not."""
 import os
 import pathlib
-import pty
-import select
-import signal
-import termios
 
-program = os.environ["PROGRAM"]
+from terminal import QUIT, SHIFT_TAB, Terminal
 
 
 def run(reply_file, once_open=lambda: None):
     """Types a reply and quits, if the editor opens. Returns the exit code and the output."""
-    child, terminal = pty.fork()
-    if child == 0:
-        termios.tcsetwinsize(0, (24, 80))
-        os.execv(program, [program, "--reply", reply_file])
+    terminal = Terminal("--reply", reply_file, patience=20)
+    if terminal.shows(b"Message"):
+        once_open()
+        terminal.press(SHIFT_TAB + b"Hello" + QUIT)
 
-    seen, has_typed = b"", False
-    while select.select([terminal], [], [], 20)[0]:
-        try:
-            output = os.read(terminal, 65536)
-        except OSError:  # Linux says this way that the program has ended.
-            output = b""
-        if not output:
-            os.close(terminal)
-            return os.waitstatus_to_exitcode(os.waitpid(child, 0)[1]), seen
-        seen += output
-        if b"Message" in seen and not has_typed:
-            once_open()
-            os.write(terminal, b"\x1b[ZHello\x11")  # Shift-Tab, a word and Ctrl-Q
-            has_typed = True
-
-    os.kill(child, signal.SIGKILL)
-    raise AssertionError(f"it hung with --reply {reply_file}")
+    return terminal.wait_for_exit(), terminal.output
 
 
 os.mkfifo("pipe")
