@@ -2,6 +2,10 @@
 import sockets { FakeSignals }
 import system { FakeDisk, FakeEnv, FakeLog, FakeStdin, FakeStdout }
 import unix { FakeTerminal }
+import ./keyboard {
+  backspace, clean, ctrl_c, enter, explain, next, paste, quit, save, select_all, shift_left,
+  shift_tab,
+}
 
 with Env = FakeEnv.new(),
   Fs, Disk, FileInfo, FileControl = FakeDisk.new(),
@@ -10,10 +14,6 @@ with Env = FakeEnv.new(),
   Stdin = FakeStdin { input: [], stays_open: true },
   Stdout, Console = FakeStdout.new(),
   Terminal = FakeTerminal.new()
-
-const to_reply = "\x1b[Z"
-const save = "\x13"
-const quit = "\x11"
 
 // Runs the program with these arguments, and types the keys a second later.
 fn run_with(arguments: Str, keys: Str) -> u8 {
@@ -26,33 +26,33 @@ fn run_with(arguments: Str, keys: Str) -> u8 {
 fn was_logged(words: Str) -> Bool { Log.lines.any(line => line.contains(words)) }
 
 test "Ctrl-Q quits, puts the terminal back and prints the reply" {
-  expect run_with("", "{to_reply}Hello{quit}") == 0 and Terminal.mode is :normal
+  expect run_with("", "{shift_tab}Hello{quit}") == 0 and Terminal.mode is :normal
   expect Stdout.out.ends_with("Hello\n")
 }
 
 test "a message is cleaned and explained, and only the reply's file is written" {
   message = "\u{feff}sh\u{43e}p.com"
   io.save("message.txt", message)
-  expect run_with("message.txt -a shop.com -r reply.txt", "\x0b\r\x05{quit}") == 0
+  expect run_with("message.txt -a shop.com -r reply.txt", "{clean}{enter}{explain}{quit}") == 0
   expect read_exactly("message.txt") == message
   expect read_exactly("reply.txt").contains("character 1 (line 1, column 1) is U+FEFF")
 }
 
 test "a draft is carried on exactly as it was" {
   io.save("reply.txt", "\u{feff}Dear\u{a0}Ann,\r\n")
-  expect run_with("-r reply.txt", "{to_reply}Hello{quit}") == 0
+  expect run_with("-r reply.txt", "{shift_tab}Hello{quit}") == 0
   expect read_exactly("reply.txt") == "\u{feff}Dear\u{a0}Ann,\r\nHello"
 }
 
 test "Ctrl-K and Enter leave a reply that has nothing to clean" {
   io.save("message.txt", "Hello")
   io.save("reply.txt", "Dear Ann, thanks.")
-  expect run_with("message.txt -r reply.txt", "{to_reply}\x01\x0bx\r{quit}") == 0
+  expect run_with("message.txt -r reply.txt", "{shift_tab}{select_all}{clean}x{enter}{quit}") == 0
   expect read_exactly("reply.txt") == "Dear Ann, thanks."
 }
 
 test "Ctrl-S saves, and what's typed later is saved at the end" {
-  Stdin.after(1s, "{to_reply}one{save}")
+  Stdin.after(1s, "{shift_tab}one{save}")
   Stdin.after(2s, " two{quit}")
   expect run_with("-r reply.txt", "") == 0 and Stdout.out.contains("Saved the reply.")
   expect read_exactly("reply.txt") == "one two"
@@ -61,7 +61,7 @@ test "Ctrl-S saves, and what's typed later is saved at the end" {
 test "the reply is saved and the terminal is put back after a signal" {
   signal = each(unix.SignalKind.term, :hup)
   Signals.after(2s, signal)
-  _ = run_with("-r reply.txt", "{to_reply}Hello")
+  _ = run_with("-r reply.txt", "{shift_tab}Hello")
   expect Terminal.mode is :normal and Signals.exit_signal == signal
   expect read_exactly("reply.txt") == "Hello"
 }
@@ -69,40 +69,43 @@ test "the reply is saved and the terminal is put back after a signal" {
 test "the reply is saved when the input ends" {
   run_as_written()
   Env.arguments = ["-r", "reply.txt"]
-  (Stdin.input, Stdin.stays_open) = (copy "{to_reply}Hello".bytes, false)
+  (Stdin.input, Stdin.stays_open) = (copy "{shift_tab}Hello".bytes, false)
   expect main() == 130 and read_exactly("reply.txt") == "Hello"
 }
 
 test "the reply is saved even if the terminal can't be put back" {
   Terminal.set_input_mode.answer_next(:done(:normal))
   Terminal.set_input_mode.answer_next(:failed(:other))
-  _ = run_with("-r reply.txt", "{to_reply}Hello{quit}")
+  _ = run_with("-r reply.txt", "{shift_tab}Hello{quit}")
   expect read_exactly("reply.txt") == "Hello"
 }
 
 test "a draft that's been deleted is saved as empty" {
   io.save("reply.txt", "Hello")
-  expect run_with("-r reply.txt", "{to_reply}\x01\x7f{quit}") == 0
+  expect run_with("-r reply.txt", "{shift_tab}{select_all}{backspace}{quit}") == 0
   expect read_exactly("reply.txt") == ""
 }
 
 test "a reply that can't be saved is printed" {
   Fs.free_bytes = 0
-  Stdin.after(1s, "{to_reply}Hello{save}")
+  Stdin.after(1s, "{shift_tab}Hello{save}")
   Stdin.after(2s, quit)
   expect run_with("-r reply.txt", "") == 1 and was_logged("can't save the reply")
   expect Stdout.out.contains("Not saved") and Stdout.out.ends_with("Hello\n")
 }
 
 test "a pasted escape sequence never reaches the terminal" {
-  expect run_with("", "{to_reply}\x1b[200~\x1b]0;owned\x07\u{202e}\x1b[201~{quit}") == 0
+  expect run_with("", "{shift_tab}{paste("\x1b]0;owned\x07\u{202e}")}{quit}") == 0
   expect Stdout.out.ends_with("[U+001B]]0;owned[U+0007][U+202E]\n")
   expect not Stdout.out.contains("\x1b]0;owned")
 }
 
 test "nor does one in the message, on the account or in the explanation" {
   io.save("message.txt", "sh\x1b]0;owned\x07op \u{9b}31m \u{202e}sh\u{43e}p")
-  expect run_with("message.txt -a shop\x1b]0;owned\x07", "\x0e\x05\x0e\x05\x0b\r{quit}") == 0
+  expect run_with(
+    "message.txt -a shop\x1b]0;owned\x07",
+    "{next}{explain}{next}{explain}{clean}{enter}{quit}",
+  ) == 0
   expect Stdout.out.contains("U+001B")
   expect ["\x1b]0;owned", "\x07", "\u{9b}", "\u{202e}"].all(bad => not Stdout.out.contains(bad))
 }
@@ -121,20 +124,19 @@ test "it refuses a name on the account that isn't UTF-8" {
 }
 
 test "it refuses a device as the reply's file" {
-  expect run_with("-r /dev/null", "{to_reply}Hello{quit}") == 1 and was_logged("ordinary file")
+  expect run_with("-r /dev/null", "{shift_tab}Hello{quit}") == 1 and was_logged("ordinary file")
 }
 
 test "Ctrl-C copies the selection or else the whole text, exactly" {
-  shift_left = "\x1b[1;2D"
-  expect run_with("", "a\u{200b}b\x03{shift_left}\x03{quit}") == 0
+  expect run_with("", "a\u{200b}b{ctrl_c}{shift_left}{ctrl_c}{quit}") == 0
   expect Stdout.out.contains(tui.copy_to_clipboard("a\u{200b}b"))
   expect Stdout.out.contains(tui.copy_to_clipboard("b"))
 }
 
 test "Ctrl-C and Ctrl-S say what they did, or why they did nothing" {
   (keys, notice) = each(
-    ("\x03", "There's nothing to copy here. Ctrl-Q quits."),
-    ("a\u{200b}b\x03", "Sent 3 characters to the terminal's clipboard."),
+    (ctrl_c, "There's nothing to copy here. Ctrl-Q quits."),
+    ("a\u{200b}b{ctrl_c}", "Sent 3 characters to the terminal's clipboard."),
     (save, "There's no --reply file, so the reply will be printed when you quit."),
   )
   Stdin.after(2s, quit)

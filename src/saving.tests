@@ -2,15 +2,12 @@
 import sim
 import extra/tui
 import server/scenarios { HostProcess, read_file, remove_file, start_command, write_file }
+import ./keyboard { backspace, quit, save, select_all, shift_tab }
 import ./main
-
-const to_reply = "\x1b[Z"
-const save = "\x13"
-const quit = "\x11"
 
 fn start_window() -> HostProcess {
   window = start_command("--reply reply.txt", has_terminal: true)
-  press(window, to_reply)
+  press(window, shift_tab)
   window
 }
 
@@ -142,7 +139,7 @@ test "whatever happens to the file, each reply ends in it or printed, and no oth
           agents[side].reply.add("{side}")
         }
         :erase(side) => {
-          press(windows[side], "\x01\x7f")
+          press(windows[side], "{select_all}{backspace}")
           agents[side].reply.clear()
         }
         :save_in(side) => {

@@ -2,25 +2,12 @@
 import extra/tui { Frame }
 import ./encoded_names
 import ./explanation
+import ./keyboard {
+  backspace, check, clean, ctrl_c, ctrl_h, ctrl_j, decode, delete, down, end, enter, escape,
+  explain, f1, home, left, next, page_down, page_up, paste, previous, quit, redo, right, select_all,
+  shift_right, shift_tab, tab, text_end, text_start, undo, up, word_left, word_right,
+}
 import ./texts { Texts }
-
-const right = "\x1b[C"
-const shift_right = "\x1b[1;2C"
-const shift_tab = "\x1b[Z"
-const delete = "\x1b[3~"
-const select_all = "\x01"
-const next = "\x0e"
-const previous = "\x10"
-const explain = "\x05"
-const clean = "\x0b"
-const decode = "\x04"
-const check = "\x12"
-const down = "\x1b[B"
-const escape = "\x1b"
-const undo = "\x1a"
-const redo = "\x19"
-
-fn paste(text: Str) -> Text { "\x1b[200~{text}\x1b[201~" }
 
 // The program on a screen of its own.
 type Desk { app: App, session: ui.Session }
@@ -61,15 +48,15 @@ fn left_of_caret(frame: Frame) -> Text {
   (column, row) = frame.cursor else panic("the caret is shown")
   chars = frame.text().lines()[row].char_list()
   starts = List.filled_by(chars.size, size => Text.from_chars(chars[..size]))
-  left = starts.last_where(start => tui.display_width(start) == column)
-  (left else panic("the caret is inside a picture")).trim_prefix("│")
+  found = starts.last_where(start => tui.display_width(start) == column)
+  (found else panic("the caret is inside a picture")).trim_prefix("│")
 }
 
 test "after an emoji with a skin tone, the caret is drawn on what Delete takes" {
   (field, count) = (each(Field.all), each(1, 2))
   emoji = "\u{1f44d}\u{1f3fd}".repeat(count)
   var desk = Desk.new()
-  desk.press("\t".repeat(Int(field)) + paste("{emoji} shop.com") + "\x1b[H")
+  desk.press(tab.repeat(Int(field)) + paste("{emoji} shop.com") + home)
   expect left_of_caret(desk.press(right.repeat(2 * count + 1))) == "{emoji} "
   desk.press(delete)
   expect desk.text(field) == "{emoji} hop.com"
@@ -110,7 +97,7 @@ test "at every stop, the caret is drawn on the cell that has its character" (cho
 
 test "a tone that follows no emoji has a cell of its own" {
   var desk = Desk.new("a\u{1f3fd}b")
-  for left in ["a", "a\u{1f3fd}"] { expect left_of_caret(desk.press(right)) == left }
+  for before in ["a", "a\u{1f3fd}"] { expect left_of_caret(desk.press(right)) == before }
 }
 
 test "the tone keeps its own caret stop" {
@@ -134,18 +121,18 @@ test "an invisible character can be selected, deleted and brought back" {
 test "each key moves the caret as the help says" {
   var desk = Desk.new("one two\nthree four\nfive")
   (key, caret) = each(
-    ("\x1b[D", 9),
+    (left, 9),
     (right, 11),
-    ("\x1b[A", 2),
+    (up, 2),
     (down, 21),
-    ("\x1b[1;5D", 8),
-    ("\x1b[1;5C", 14),
-    ("\x1b[H", 8),
-    ("\x1b[F", 18),
-    ("\x1b[1;5H", 0),
-    ("\x1b[1;5F", 23),
-    ("\x1b[5~", 0),
-    ("\x1b[6~", 23),
+    (word_left, 8),
+    (word_right, 14),
+    (home, 8),
+    (end, 18),
+    (text_start, 0),
+    (text_end, 23),
+    (page_up, 0),
+    (page_down, 23),
   )
   desk.press(right.repeat(10) + key)
   expect desk.app.texts.message.document.caret == caret
@@ -153,13 +140,13 @@ test "each key moves the caret as the help says" {
 
 test "Ctrl-H is Backspace, and Ctrl-J is Enter" {
   var desk = Desk.new("hi there")
-  desk.press("\x1b[F\x08\nx")
+  desk.press("{end}{ctrl_h}{ctrl_j}x")
   expect desk.text(:message) == "hi ther\nx"
 }
 
 test "Tab goes round the fields" {
   var desk = Desk.new()
-  desk.press("m\ta\tr\t{shift_tab}{select_all}R")
+  desk.press("m{tab}a{tab}r{tab}{shift_tab}{select_all}R")
   expect Field.all.map(field => desk.text(field)) == ["m", "a", "R"]
 }
 
@@ -186,7 +173,7 @@ test "the status line names the character under the caret" {
 
 test "lookalikes are listed under the name that they pass for" {
   var desk = Desk.new("p\u{430}ypal.com or\npaypa1.com\u{a0}")
-  screen = desk.press("\tpaypal.com").text()
+  screen = desk.press("{tab}paypal.com").text()
   rows = screen.lines().filter_map(line => line.split_text("││").get(1)?.trim_suffix("│").trim())
   expect rows[..3]
     == ["Looks like paypal.com (account)", "> p\u{430}ypal.com (1:1)", "paypa1.com (2:1)"]
@@ -230,7 +217,7 @@ test "the finding at the caret is the current one" {
 
 test "a finding under the caret comes before one that ends there" {
   var desk = Desk.new("sh\u{43e}p\u{a0}x")
-  desk.press("{right.repeat(4)}{clean}\r")
+  desk.press("{right.repeat(4)}{clean}{enter}")
   expect desk.text(:message) == "sh\u{43e}p x"
 }
 
@@ -302,7 +289,7 @@ test "no key in the dialog but Enter changes a text, or the selection that's on 
   desk.press(clean)
   offered = desk.app.proposal()?.selection
   desk.press(
-    each(explain, next, select_all, redo, "\t", "\x7f", delete, "x", paste("x\r"), shift_right)
+    each(explain, next, select_all, redo, tab, backspace, delete, "x", paste("x\r"), shift_right)
   )
   expect Field.all.map(field => desk.text(field)) == ["ok p\u{430}y", "", ""]
   expect desk.app.proposal()?.selection == offered and offered is not none
@@ -311,21 +298,21 @@ test "no key in the dialog but Enter changes a text, or the selection that's on 
 test "only the ticked changes are made, and one undo takes them back" {
   message = "p\u{430}y\u{200b}p\u{430}l"
   var desk = Desk.new(message)
-  desk.press("{select_all}{clean}{down} \r")
+  desk.press("{select_all}{clean}{down} {enter}")
   expect desk.text(:message) == "pay\u{200b}pal"
   desk.press(undo)
   expect desk.text(:message) == message
-  desk.press("{select_all}{clean}n\r")
+  desk.press("{select_all}{clean}n{enter}")
   expect desk.text(:message) == message
 }
 
 test "Enter says how many changes it made, and the preview is then about those" {
   var desk = Desk.new("sh\u{43e}p")
-  unchanged = desk.press("{clean}n\r").text()
+  unchanged = desk.press("{clean}n{enter}").text()
   expect unchanged.contains("Nothing was ticked, so nothing has changed.")
   expect not unchanged.contains("Explanation of what was cleaned")
 
-  changed = desk.press("{clean}\r").text()
+  changed = desk.press("{clean}{enter}").text()
   expect changed.contains("Made 1 change. Ctrl-Z undoes that.")
   expect changed.contains("Explanation of what was cleaned")
 }
@@ -334,7 +321,7 @@ test "the marks in the dialog follow the keys, and Enter does as they say" (pres
   var desk = Desk.new("p\u{430}y\u{200b}p\u{430}l"), ticks = [true, true, true], highlighted = 0
   var screen = desk.press(select_all + clean).text()
   for press in presses.first_items(12) {
-    key = [down, "\x1b[A", " ", " ", "a", "n"][press % 6]
+    key = [down, up, " ", " ", "a", "n"][press % 6]
     screen = desk.press(key).text()
     match press % 6 {
       0 => highlighted = min(highlighted + 1, 2)
@@ -350,19 +337,19 @@ test "the marks in the dialog follow the keys, and Enter does as they say" (pres
     expected.add(if ticks[at] { plain } else { odd })
   }
 
-  desk.press("\r")
+  desk.press(enter)
   expect desk.text(:message) == "{expected}l"
 }
 
 test "with nothing selected, only the current finding is offered" {
   var desk = Desk.new("sh\u{43e}p c\u{430}rt")
-  desk.press("{clean}\r")
+  desk.press("{clean}{enter}")
   expect desk.text(:message) == "shop c\u{430}rt"
 }
 
 test "what was cleaned can still be explained, with the positions that it had" {
   var desk = Desk.new("\u{200b}sh\u{43e}p.com, c\u{430}rt", "shop.com")
-  desk.press("{next}{clean}\r{shift_tab}Hello!{explain}")
+  desk.press("{next}{clean}{enter}{shift_tab}Hello!{explain}")
   expect desk.text(:message) == "shop.com, c\u{430}rt"
   expect desk.text(:reply).contains("character 4 (line 1, column 4) is U+043E")
   expect not desk.text(:reply).contains("U+0430")
@@ -370,22 +357,22 @@ test "what was cleaned can still be explained, with the positions that it had" {
 
 test "a finding next to what was cleaned isn't explained with it" {
   var desk = Desk.new("\u{a0}sh\u{43e}\u{a0}")
-  desk.press("{right}{shift_right.repeat(3)}{clean}\r{explain}")
+  desk.press("{right}{shift_right.repeat(3)}{clean}{enter}{explain}")
   expect desk.text(:reply).contains("U+043E") and not desk.text(:reply).contains("U+00A0")
 }
 
 test "positions follow the message as it's edited" {
   var desk = Desk.new("sh\u{43e}p")
-  desk.press("Hi\rmy {explain}")
+  desk.press("Hi{enter}my {explain}")
   expect desk.text(:reply).contains("Character 3 (line 2, column 6) is U+043E")
 }
 
 test "a second name is placed where the customer has it, though the first has been cleaned" {
   var desk = Desk.new("Both sh\u{200b}\u{200b}op.com and p\u{430}y.net fail", "shop.com\npay.net")
-  expect desk.press("{clean}\r{explain}").text().contains("> p\u{430}y.net (1:21)")
+  expect desk.press("{clean}{enter}{explain}").text().contains("> p\u{430}y.net (1:21)")
   expect desk.press(next).text().contains("Line 1, column 21: U+0070")
   expect desk.press(clean).text().contains("[x] 1:22 U+0430")
-  desk.press("\r{explain}")
+  desk.press("{enter}{explain}")
   for cited in [
     "character 3 (line 1, column 8) is U+200B",
     "character 4 (line 1, column 9) is U+200B",
@@ -402,10 +389,10 @@ fn Desk.cites(self, citation: Str) -> Bool {
 
 test "a line break that cleaning adds isn't counted until the message is edited" {
   var desk = Desk.new("one\u{2028}two p\u{430}y.net", "pay.net")
-  desk.press("{right.repeat(3)}{shift_right}{clean}\r")
+  desk.press("{right.repeat(3)}{shift_right}{clean}{enter}")
   expect desk.text(:message) == "one\ntwo p\u{430}y.net"
   expect desk.cites("(line 1, column 10) is U+0430")
-  desk.press("\x1b[1;5F{each("!", "!!")}")
+  desk.press("{text_end}{each("!", "!!")}")
   expect desk.cites("(line 2, column 6) is U+0430")
   desk.press(undo)
   expect desk.cites("(line 1, column 10) is U+0430")
@@ -415,7 +402,7 @@ test "a line break that cleaning adds isn't counted until the message is edited"
 
 test "a name that's partly cleaned is quoted and numbered as she sent it" {
   var desk = Desk.new("\u{200b}sh\u{200b}\u{43e}p")
-  desk.press("{shift_right.repeat(4)}{clean}\r")
+  desk.press("{shift_right.repeat(4)}{clean}{enter}")
   expect desk.cites("\"[U+200B]sh[U+200B]\u{43e}p\" in your message (line 1, column 1)")
   expect desk.cites("Character 5 (line 1, column 5) is U+043E")
 }
@@ -426,13 +413,13 @@ test "what was cleaned off a word or an emoji isn't quoted with what comes next"
     ("ok❤\u{fe0f}山\u{30ed}", "ok❤\n山口", "\"山\u{30ed}\" in your message (line 1, column 5)"),
   )
   var desk = Desk.new(message, account)
-  desk.press("{shift_right.repeat(message.char_count() - 1)}{clean}n \r")
+  desk.press("{shift_right.repeat(message.char_count() - 1)}{clean}n {enter}")
   expect desk.text(:message).char_count() == message.char_count() - 1 and desk.cites(quoted)
 }
 
 test "a letter that's flagged only after a cleaning is explained with the one that was cleaned" {
   var desk = Desk.new("\u{ff53}\u{ff48}\u{43e}\u{ff50}")
-  desk.press("{clean}\r{next}{explain}")
+  desk.press("{clean}{enter}{next}{explain}")
   for column, code in ["FF53", "FF48", "043E", "FF50"] {
     expect desk.text(:reply).contains("column {column + 1}) is U+{code}")
   }
@@ -440,13 +427,13 @@ test "a letter that's flagged only after a cleaning is explained with the one th
 
 test "a letter isn't called a stray among letters that cleaning put there" {
   var desk = Desk.new("\u{441}\u{43e}\u{440}", "cop")
-  desk.press("{clean}n \r\t{select_all}{delete}{next}{explain}")
+  desk.press("{clean}n {enter}{tab}{select_all}{delete}{next}{explain}")
   expect desk.text(:message) == "c\u{43e}\u{440}" and desk.text(:reply) == ""
 }
 
 test "the explanation of a cleaning doesn't give a name's odd characters twice" {
   var desk = Desk.new("sh\u{200b}\u{43e}p sh\u{200b}\u{43e}p")
-  desk.press("{select_all}{clean}n \r{select_all}{clean}\r{explain}")
+  desk.press("{select_all}{clean}n {enter}{select_all}{clean}{enter}{explain}")
   expect desk.text(:reply).count("isn't quite") == 2 and desk.text(:reply).count("U+043E") == 2
 }
 
@@ -457,7 +444,7 @@ test "once one of two copies is cleaned, the other is still explained by itself"
   )
   message: Text = "I typed {name} and {name} again"
   var desk = Desk.new(message), uncleaned = Desk.new(message)
-  expect not desk.press("{clean}\r{explain}{next}").text().contains("differ")
+  expect not desk.press("{clean}{enter}{explain}{next}").text().contains("differ")
   desk.press(explain)
   uncleaned.press("{next}{explain}{next}{explain}")
   expect desk.text(:reply) == uncleaned.text(:reply)
@@ -466,7 +453,7 @@ test "once one of two copies is cleaned, the other is still explained by itself"
 
 test "against a name that was cleaned, only how the two differed as sent is given" {
   var desk = Desk.new("sh\u{43e}p.com and sh\u{43e}p\u{200b}.com")
-  desk.press("{shift_right.repeat(8)}{clean}\r{next}{explain}")
+  desk.press("{shift_right.repeat(8)}{clean}{enter}{next}{explain}")
   expect desk.text(:reply).lines() == [
     "\"sh\u{43e}p[U+200B].com\" in your message (line 1, column 14) looks like \"sh\u{43e}p.com\" in your message (line 1, column 1), but they differ:",
     "- In the first, character 5 (line 1, column 18) is U+200B, zero width space, which is invisible. In the second, nothing is there.",
@@ -475,7 +462,7 @@ test "against a name that was cleaned, only how the two differed as sent is give
 
 test "an unprintable character that was cleaned out is set against nothing" {
   var desk = Desk.new("sh\u{e000}\u{43e}p.com", "shop.com")
-  desk.press("{clean}{down} \r{next}{explain}")
+  desk.press("{clean}{down} {enter}{next}{explain}")
   expect desk.text(:reply).lines() == [
     "\"sh[U+E000]\u{43e}p.com\" in your message (line 1, column 1) looks like \"shop.com\" on your account, but they differ:",
     "- In your message, character 3 (line 1, column 3) is U+E000, private-use character, which has no standard appearance. On your account, nothing is there.",
@@ -485,9 +472,9 @@ test "an unprintable character that was cleaned out is set against nothing" {
 
 test "a name that's cleaned in two goes is explained as she sent it" {
   var desk = Desk.new("It is p\u{430}yp\u{430}l\u{200b}.com", "paypal.com")
-  desk.press("{clean} \r{next}")
+  desk.press("{clean} {enter}{next}")
   expect desk.text(:message) == "It is p\u{430}ypal.com"
-  desk.press(each("", "{clean}\r") + explain)
+  desk.press(each("", "{clean}{enter}") + explain)
   expect desk.text(:reply).lines() == [
     "\"p\u{430}yp\u{430}l[U+200B].com\" in your message (line 1, column 7) looks like \"paypal.com\" on your account, but they differ:",
     "- In your message, character 2 (line 1, column 8) is U+0430, Cyrillic small letter a. On your account, character 2 is U+0061, Latin small letter a.",
@@ -498,9 +485,9 @@ test "a name that's cleaned in two goes is explained as she sent it" {
 
 test "Ctrl-E adds nothing for two plain names that differ only through cleaning, and says why" {
   var desk = Desk.new("rnail rnail", "mail")
-  desk.press("{clean}a\r\t{select_all}{delete}{next}")
+  desk.press("{clean}a{enter}{tab}{select_all}{delete}{next}")
   expect desk.text(:message) == "mail rnail" and desk.app.report.findings.size == 1
-  screen = desk.press(each("", "{clean}a\r") + explain).text()
+  screen = desk.press(each("", "{clean}a{enter}") + explain).text()
   expect screen.contains(
     "There's nothing to explain: as she sent it, this didn't differ and wasn't odd."
   )
@@ -509,15 +496,15 @@ test "Ctrl-E adds nothing for two plain names that differ only through cleaning,
 
 test "the explanation of a cleaning is on offer until she turns to something else" {
   var desk = Desk.new("sh\u{43e}p c\u{430}rt")
-  desk.press("{clean}\r")
-  desk.press(each(next, right, "!{undo}", "\tx", "{select_all}{clean}\r") + explain)
+  desk.press("{clean}{enter}")
+  desk.press(each(next, right, "!{undo}", "{tab}x", "{select_all}{clean}{enter}") + explain)
   expect desk.text(:reply).contains("U+0430") and not desk.text(:reply).contains("U+043E")
 }
 
 test "a key that changes nothing leaves it on offer" {
   var desk = Desk.new("sh\u{43e}p")
-  desk.press("{clean}\r")
-  desk.press(each(redo, delete, "\t\x7f") + explain)
+  desk.press("{clean}{enter}")
+  desk.press(each(redo, delete, "{tab}{backspace}") + explain)
   expect desk.text(:reply).contains("U+043E")
 }
 
@@ -526,7 +513,7 @@ test "each character that's cleaned is explained, where it stood before" (choice
   var desk = Desk.new(message, "am.a")
   desk.press("{select_all}{clean}")
   changes = copy desk.app.proposal()?.changes else return
-  desk.press("a\r{explain}")
+  desk.press("a{enter}{explain}")
 
   chars = message.char_list()
   for change in changes {
@@ -547,9 +534,9 @@ test "a space at an end of a name on the account is explained, and cleaned from 
   expect desk.text(:reply).contains("On your account, character {number} is U+{code},")
   expect desk.text(:reply).contains("In your message, nothing is there.")
 
-  desk.press("\t{select_all}{clean}\r")
+  desk.press("{tab}{select_all}{clean}{enter}")
   expect desk.text(:message) == "My domain is shop.com"
-  desk.press("\t{select_all}{clean}\r")
+  desk.press("{tab}{select_all}{clean}{enter}")
   expect desk.text(:account) == "shop.com" and desk.app.report.findings.is_empty()
 }
 
@@ -563,7 +550,7 @@ test "spaces at the ends of the account's name are drawn as dots, and stand out"
 
 test "one explanation has both a stray letter in the message and a space on the account" {
   var desk = Desk.new("sh\u{43e}p.com", "shop.com ")
-  desk.press("{select_all}{clean}\r{explain}")
+  desk.press("{select_all}{clean}{enter}{explain}")
   expect desk.text(:message) == "shop.com"
   expect desk.text(:reply).lines() == [
     "\"sh\u{43e}p.com\" in your message (line 1, column 1) looks like \"shop.com \" on your account, but they differ:",
@@ -586,7 +573,7 @@ test "the dialog leaves short Russian words out, and doesn't tick a longer one" 
 test "an odd part of a name is made Latin, though a Russian word looks like it" {
   var desk = Desk.new("\u{441}\u{43e} pay.c\u{43e}")
   expect desk.app.report.findings.size == 1 and desk.cites("(line 1, column 9) is U+043E")
-  desk.press("{select_all}{clean}\r")
+  desk.press("{select_all}{clean}{enter}")
   expect desk.text(:message) == "\u{441}\u{43e} pay.co"
 }
 
@@ -597,30 +584,30 @@ test "a fake dot beside another odd character is explained and cleaned with it" 
   )
   var desk = Desk.new(message)
   expect cited.all(citation => desk.cites(citation))
-  desk.press("{clean}\r")
+  desk.press("{clean}{enter}")
   expect desk.text(:message) == "shop.com"
 }
 
 test "the reply's odd characters can be cleaned, but aren't findings" {
   var desk = Desk.new()
   expect desk.press("{shift_tab}sh\u{43e}p\u{200b}").text().contains("No hidden marks")
-  desk.press("{select_all}{clean}\r")
+  desk.press("{select_all}{clean}{enter}")
   expect desk.text(:reply) == "shop"
 }
 
 test "it says so if there's nothing to clean" {
   var desk = Desk.new("привет")
   expect desk.press(clean).text().contains("Select the text to clean first.")
-  desk.press("\r")
+  desk.press(enter)
   expect desk.press(select_all + clean).text().contains("Nothing in the selection can be cleaned")
 }
 
 test "Enter or Escape closes that dialog, and only the next Enter adds a line" {
   var desk = Desk.new("Hello")
   desk.press(clean)
-  expect not desk.press(each("\r", escape)).text().contains("Select the text to clean first.")
+  expect not desk.press(each(enter, escape)).text().contains("Select the text to clean first.")
   expect desk.text(:message) == "Hello"
-  desk.press("\r")
+  desk.press(enter)
   expect desk.text(:message) == "\nHello"
 }
 
@@ -628,16 +615,16 @@ test "no key changes a text while that dialog is open" {
   var desk = Desk.new("ok p\u{430}y")
   desk.press("{shift_tab}Hello{select_all}{clean}")
   keys =
-    each("x", " ", "\x7f", delete, "\n", paste("x\r"), explain, redo, clean, next, "\t", "\x11")
+    each("x", " ", backspace, delete, ctrl_j, paste("x\r"), explain, redo, clean, next, tab, quit)
   expect desk.press(keys).text().contains("Nothing to clean") and not desk.session.has_quit()
-  desk.press("\r")
+  desk.press(enter)
   expect Field.all.map(field => desk.text(field)) == ["ok p\u{430}y", "", "Hello"]
   expect desk.app.focus == :reply and not desk.app.has_dialog()
 }
 
 test "F1 shows the help, and keys don't reach the text behind it" {
   var desk = Desk.new("hello")
-  expect desk.press("\x1bOPxyz").text().contains("undo and redo")
+  expect desk.press("{f1}xyz").text().contains("undo and redo")
   expect not desk.press(escape).text().contains("undo and redo")
   expect desk.text(:message) == "hello"
 }
@@ -662,21 +649,21 @@ const looking_keys = [
   right,
   shift_right,
   down,
-  "\x1b[A",
-  "\x1b[1;5D",
-  "\x1b[F",
-  "\x1b[6~",
-  "\t",
+  up,
+  word_left,
+  end,
+  page_down,
+  tab,
   select_all,
   next,
   previous,
   clean,
   check,
   escape,
-  "\x1bOP",
+  f1,
 ]
 
-const changing_keys = ["a", " ", "\u{200b}", "\r", "\x7f", delete, explain, decode, undo, redo]
+const changing_keys = ["a", " ", "\u{200b}", enter, backspace, delete, explain, decode, undo, redo]
 
 fn sample(choices: [u8]) -> Text { choices.map(choice => pieces[choice % pieces.size]).join("") }
 
@@ -708,7 +695,7 @@ test "whatever went before, Ctrl-K and Enter change just the ticked characters" 
     }
   }
 
-  desk.press("\r")
+  desk.press(enter)
   expect Field.all.map(field => desk.text(field).char_list()) == expected
 }
 
@@ -724,14 +711,14 @@ test "whatever is pressed, on a screen of any size, undo brings the texts back" 
   for press in pressed { desk.press(all_keys[press % all_keys.size]) }
 
   desk.press(escape)
-  desk.press("{undo.repeat(pressed.size)}\t".repeat(3))
+  desk.press("{undo.repeat(pressed.size)}{tab}".repeat(3))
   expect Field.all.map(field => desk.text(field)) == [sample(message), "am.a", ""]
 }
 
 test "Ctrl-C and Ctrl-Z close a dialog, and the program carries on" {
   var desk = Desk.new("a\u{200b}")
-  desk.press(each("\x1bOP", clean, check))
-  desk.press(each("\x03", undo))
+  desk.press(each(f1, clean, check))
+  desk.press(each(ctrl_c, undo))
   desk.press("{select_all}b")
   expect desk.text(:message) == "b" and not desk.session.has_quit()
 }
@@ -781,10 +768,10 @@ test "the check shows hidden characters, and its rows are ticked as changes are"
 test "the check judges the message as she sent it, until it's edited" {
   var desk = Desk.new("Use p\u{430}y.net", "pay.net")
   alike: List<Text> = ["pay.net", "[x] looks alike, at 1:5, once p\u{430}y.net"]
-  expect dialog_lines(desk.press("{clean}\r{check}")) == alike
+  expect dialog_lines(desk.press("{clean}{enter}{check}")) == alike
   expect desk.text(:message) == "Use pay.net"
   desk.press(escape)
-  expect dialog_lines(desk.press("\x1b[F!{check}"))[1] == "[ ] same, at 1:5, once pay.net"
+  expect dialog_lines(desk.press("{end}!{check}"))[1] == "[ ] same, at 1:5, once pay.net"
   desk.press(escape)
   expect dialog_lines(desk.press(undo + check)) == alike
 }
@@ -793,7 +780,7 @@ test "the check judges the account as it stands" {
   var desk = Desk.new("shop.com is mine", "shop.com ")
   expect dialog_lines(desk.press(check)) == ["shop.com·", "[x] looks alike, at 1:1, once shop.com"]
   desk.press(escape)
-  expect dialog_lines(desk.press("\t{select_all}{clean}\r{check}"))
+  expect dialog_lines(desk.press("{tab}{select_all}{clean}{enter}{check}"))
     == ["shop.com", "[ ] same, at 1:1, once shop.com"]
 }
 
@@ -801,7 +788,7 @@ test "cleaning doesn't turn one good name on the account into another" {
   (first, second) = each(("Yildiz", "Y\u{131}ld\u{131}z"), ("cop.ru", "\u{441}\u{43e}\u{440}.ru"))
   var desk = Desk.new("I am {second}", "{first}\n{second}")
   expect desk.press(clean).text().contains("Nothing in the selection can be cleaned")
-  desk.press("\r")
+  desk.press(enter)
   expect Field.all.map(field => desk.text(field)) == ["I am {second}", "{first}\n{second}", ""]
   expect desk.app.report.findings.any(finding => finding.place.field is :account)
   expect dialog_lines(desk.press(check))[2..] == [second, "[ ] same, at 1:6, once {second}"]
@@ -809,7 +796,7 @@ test "cleaning doesn't turn one good name on the account into another" {
 
 test "an odd name beside those is still cleaned" {
   var desk = Desk.new("", "Yildiz\nY\u{131}ld\u{131}z\nsh\u{43e}p.com")
-  expect desk.press("\t{select_all}{clean}").text().contains("[x] 3:3 U+043E")
+  expect desk.press("{tab}{select_all}{clean}").text().contains("[x] 3:3 U+043E")
   expect desk.app.proposal()?.changes.size == 1
 }
 
@@ -817,7 +804,7 @@ test "with no names the check says so, and takes the keys" {
   var desk = Desk.new("Hi")
   screen = desk.press("{shift_tab}Hello{select_all}{check}").text()
   expect screen.contains("There are no names on the account.")
-  desk.press("x\r")
+  desk.press("x{enter}")
   expect Field.all.map(field => desk.text(field)) == ["Hi", "", "Hello"]
   expect not desk.app.has_dialog()
 }
@@ -828,12 +815,12 @@ test "the help, the line of keys and the empty list of findings show Ctrl-R" {
   rows = desk.press("").text().lines().map(line => "{line}")
   expect rows[22].ends_with("ctrl+r check") and rows[23] == "ctrl+q quit"
   expect rows[..8].any(row => row.contains("Ctrl-R"))
-  expect desk.press("\x1bOP").text().contains("check every name on the account, and answer")
+  expect desk.press(f1).text().contains("check every name on the account, and answer")
 }
 
 test "Enter adds a paragraph for each ticked row, and one undo takes them all out" {
   var desk = Desk.new("Try Example.com, exmaple.com or Example.com.", "example.com\npay.net")
-  desk.press("{shift_tab}Hello!\t{check}\r")
+  desk.press("{shift_tab}Hello!{tab}{check}{enter}")
   expect desk.text(:reply).lines() == [
     "Hello!",
     "The name that you sent is close to the one on your account, and differs from it by capitals.",
@@ -853,19 +840,19 @@ test "Enter adds a paragraph for each ticked row, and one undo takes them all ou
 
 test "Enter says how many paragraphs it added" {
   var desk = Desk.new("Shop.com SHOP.com", "shop.com")
-  expect desk.press("{check}\r").text().contains("Added 2 paragraphs to the reply.")
+  expect desk.press("{check}{enter}").text().contains("Added 2 paragraphs to the reply.")
 }
 
 test "a longer spelling is answered only if it's ticked, with each extra character" {
   var desk = Desk.new(three_ways, "shop.com")
-  desk.press("{check}\r")
+  desk.press("{check}{enter}")
   expect desk.text(:reply).starts_with(
     "The name that you sent looks like the one on your account, and differs from it by an invisible character.\n"
   )
   expect desk.text(:reply).contains("column 53) is U+200B")
     and desk.text(:reply).count(") is U+") == 1
 
-  desk.press("{undo}{check}n{down} \r")
+  desk.press("{undo}{check}n{down} {enter}")
   for column in 28..=31 { expect desk.text(:reply).contains("column {column}) is U+") }
   expect desk.text(:reply).count(" is U+") == 4 and not desk.text(:reply).contains("look")
 }
@@ -874,7 +861,7 @@ test "a longer lookalike is answered with both kinds of difference" {
   var desk = Desk.new("my-sh\u{43e}p.com", "shop.com")
   expect dialog_lines(desk.press(check))
     == ["shop.com", "[ ] longer, at 1:1, once my-sh\u{43e}p.com"]
-  desk.press(" \r")
+  desk.press(" {enter}")
   expect desk.text(:reply).lines()[0].ends_with("by a lookalike character and extra text.")
   for cited in ["1) is U+006D", "2) is U+0079", "3) is U+002D", "6) is U+043E"] {
     expect desk.text(:reply).contains("(line 1, column {cited},")
@@ -889,7 +876,7 @@ test "an invisible character at a name's end is answered, though a word touches 
   )
   var desk = Desk.new(message, account)
   expect dialog_lines(desk.press(check))[1].starts_with("[x] looks alike")
-  desk.press(each("\r", "n\r{explain}"))
+  desk.press(each(enter, "n{enter}{explain}"))
   expect desk.text(:reply).contains("In your message, {cited},")
 }
 
@@ -906,11 +893,11 @@ test "one that's on file too isn't said to be missing" {
 
 test "a name that was cleaned is answered as she sent it, and Ctrl-E still explains the cleaning" {
   var desk = Desk.new("Use p\u{430}y.net", "pay.net")
-  desk.press("{clean}\r{check}\r")
+  desk.press("{clean}{enter}{check}{enter}")
   expect desk.text(:reply).contains("(line 1, column 6) is U+0430")
     and desk.app.cleaning_explanation is not none
 
-  desk.press("{undo}\t\x1b[F!{check} \r")
+  desk.press("{undo}{tab}{end}!{check} {enter}")
   expect desk.text(:reply)
     == "\"pay.net\" in your message (line 1, column 5) matches \"pay.net\" on your account.\n"
 }
@@ -918,7 +905,7 @@ test "a name that was cleaned is answered as she sent it, and Ctrl-E still expla
 test "she isn't asked to type a name that has an odd character on file" {
   (account, cited) = each(("shop.com ", "9 is U+0020"), ("sh\u{43e}p.com", "3 is U+043E"))
   var desk = Desk.new("shop.com is mine", account)
-  desk.press("{check}\r")
+  desk.press("{check}{enter}")
   expect desk.text(:reply).contains("On your account, character {cited},")
   expect desk.text(:reply).ends_with("ours needs correcting.\n")
   expect not desk.text(:reply).contains("type")
@@ -927,8 +914,8 @@ test "she isn't asked to type a name that has an odd character on file" {
 test "the check adds nothing if it's closed or nothing is ticked, and keeps keys from the texts" {
   var desk = Desk.new("Shop.com", "shop.com")
   desk.press("{shift_tab}Hello{select_all}{check}")
-  desk.press(each("x", "\x7f", paste("x\r"), explain, check, "\t", "\x11"))
-  desk.press(each(escape, "\x03", undo, "n\r", " \r"))
+  desk.press(each("x", backspace, paste("x\r"), explain, check, tab, quit))
+  desk.press(each(escape, ctrl_c, undo, "n{enter}", " {enter}"))
   expect Field.all.map(field => desk.text(field)) == ["Shop.com", "shop.com", "Hello"]
   expect not desk.app.has_dialog() and not desk.session.has_quit()
 }
@@ -936,22 +923,22 @@ test "the check adds nothing if it's closed or nothing is ticked, and keeps keys
 test "Ctrl-K and Enter add no paragraph, though the check is open" {
   var desk = Desk.new("Sh\u{43e}p.com shop.c0m", "shop.com")
   expect desk.press("{check}{down} {clean}").text().contains("Close the check first.")
-  desk.press("\r")
+  desk.press(enter)
   expect Field.all.map(field => desk.text(field)) == ["Sh\u{43e}p.com shop.c0m", "shop.com", ""]
-  desk.press(" \r")
+  desk.press(" {enter}")
   expect desk.text(:reply).count("Please type") == 2
 }
 
 test "the keys that close any dialog close both that refusal and the check" {
   var desk = Desk.new("Shop.com", "shop.com")
   desk.press(check + clean)
-  desk.press(each(escape, "\x1bOP", "\x03", undo))
+  desk.press(each(escape, f1, ctrl_c, undo))
   expect not desk.app.has_dialog() and desk.text(:reply) == ""
 }
 
 test "a paragraph doesn't replace what's selected in the reply" {
   var desk = Desk.new("Shop.com", "shop.com")
-  desk.press("{shift_tab}Hello!{select_all}{check}\r")
+  desk.press("{shift_tab}Hello!{select_all}{check}{enter}")
   expect desk.text(:reply).ends_with("\"shop.com\".\nHello!")
 }
 
@@ -967,11 +954,9 @@ test "each of 200 names can be reached on a small screen, and the last one answe
   }
 
   expect desk.press(" ").text().contains("[x] close, at 1:1, once")
-  desk.press("\r")
+  desk.press(enter)
   expect desk.text(:reply).ends_with("\"n399x\".\n") and desk.text(:reply).count("Please") == 1
 }
-
-const text_end = "\x1b[1;5F"
 
 fn status_line(frame: Frame) -> Text {
   frame.text().lines().first_where(row => row.starts_with("Line ")) else panic("it has no status")
@@ -989,9 +974,9 @@ test "the status line says what the name at the caret stands for" {
 
 test "it does so on the account too, but not in the reply" {
   var desk = Desk.new()
-  expect status_line(desk.press("\tann@xn--e1afmkfd.xn--p1ai"))
+  expect status_line(desk.press("{tab}ann@xn--e1afmkfd.xn--p1ai"))
     == "Line 1, column 26: end of the text; stands for пример.рф"
-  expect status_line(desk.press("\txn--p1ai")) == "Line 1, column 9: end of the text"
+  expect status_line(desk.press("{tab}xn--p1ai")) == "Line 1, column 9: end of the text"
 }
 
 test "the status line follows a name as it's edited, and says if it can't be decoded" {
@@ -1019,7 +1004,7 @@ test "a long name is cut off, but a bad part is noticed however far away it is" 
   desk.session.resize((each(80, 700), 24))
   line = status_line(desk.press(""))
   expect line.contains("; stands for ü.ü.ü.") and line.ends_with("…")
-  expect status_line(desk.press("{text_end}xn--zz\x1b[1;5H")).ends_with("can't be decoded")
+  expect status_line(desk.press("{text_end}xn--zz{text_start}")).ends_with("can't be decoded")
 }
 
 const name_pieces = ["xn--tda", "xn--p1ai.", "xn--", ".", "a", " ", "\n", "\u{200b}", "\u{430}"]
@@ -1061,7 +1046,7 @@ test "Ctrl-D adds what the name stands for to the reply, and one undo takes it o
 
 test "that paragraph goes at the reply's caret, on lines of its own" {
   var desk = Desk.new("See xn--mnchen-3ya.de.")
-  desk.press("{shift_tab}Hello!Bye{"\x1b[D".repeat(3)}\t{text_end}\x1b[D{decode}")
+  desk.press("{shift_tab}Hello!Bye{left.repeat(3)}{tab}{text_end}{left}{decode}")
   expect desk.text(:reply) == "Hello!\n{munich}Bye"
   desk.press(undo)
   expect desk.text(:reply) == "Hello!Bye"
@@ -1080,7 +1065,7 @@ test "an encoded lookalike is spelled out, and the check still doesn't find it" 
 
 test "a name on the account is decoded with no line or column" {
   var desk = Desk.new("", "ann@xn--e1afmkfd.xn--p1ai")
-  desk.press("\t{text_end}{decode}")
+  desk.press("{tab}{text_end}{decode}")
   reply = desk.text(:reply)
   lines = reply.lines()
   expect lines[0] == `"xn--e1afmkfd.xn--p1ai" on your account stands for "пример.рф":`
@@ -1090,7 +1075,7 @@ test "a name on the account is decoded with no line or column" {
 
 test "a decoded character counts as one, and a hidden one isn't passed on" {
   var desk = Desk.new("xn--ls8h.la xn--ls8h.xn--paypal-df0c")
-  desk.press("{decode}\t{text_end}{decode}")
+  desk.press("{decode}{tab}{text_end}{decode}")
   expect desk.text(:reply).lines() == [
     "\"xn--ls8h.la\" in your message (line 1, column 1) stands for \"\u{1f4a9}.la\":",
     "- Character 1 of that is U+1F4A9, symbol \u{1f4a9}.",
@@ -1130,7 +1115,7 @@ test "Ctrl-D does nothing in the reply, and never replaces what's selected there
   screen = desk.press("{shift_tab}xn--mnchen-3ya.de{select_all}{decode}").text()
   expect screen.contains("in the message or on the account first")
   expect Field.all.map(field => desk.text(field)) == ["xn--bcher-kva.de", "", "xn--mnchen-3ya.de"]
-  desk.press("\t{decode}")
+  desk.press("{tab}{decode}")
   expect desk.text(:reply).lines() == [
     `"xn--bcher-kva.de" in your message (line 1, column 1) stands for "bücher.de":`,
     "- Character 2 of that is U+00FC, Latin small letter ü.",
@@ -1140,7 +1125,7 @@ test "Ctrl-D does nothing in the reply, and never replaces what's selected there
 
 test "after a cleaning, a name has the customer's position, and Ctrl-E still explains that" {
   var desk = Desk.new("a\u{2028}\u{200b} xn--mnchen\u{200b}-3ya.de")
-  desk.press("{select_all}{clean}\r{decode}")
+  desk.press("{select_all}{clean}{enter}{decode}")
   expect desk.text(:message) == "a\n xn--mnchen-3ya.de"
   expect desk.text(:reply) == munich.replace("your message", "your message, as we cleaned it")
   desk.press(explain)
@@ -1149,21 +1134,21 @@ test "after a cleaning, a name has the customer's position, and Ctrl-E still exp
 
 test "Ctrl-D doesn't call a name hers that cleaning has altered" {
   var desk = Desk.new("xn--mnchen-3y\u{430}.de")
-  desk.press("{clean}\r\x1b[H{decode}")
+  desk.press("{clean}{enter}{home}{decode}")
   expect desk.text(:reply).lines()[0]
     == `"xn--mnchen-3ya.de" in your message, as we cleaned it (line 1, column 1) stands for "münchen.de":`
 }
 
 test "it still does if only another name was cleaned" {
   var desk = Desk.new("sh\u{43e}p.com or xn--mnchen-3ya.de")
-  desk.press("{clean}\r{text_end}{decode}")
+  desk.press("{clean}{enter}{text_end}{decode}")
   expect desk.text(:message) == "shop.com or xn--mnchen-3ya.de"
   expect desk.text(:reply) == munich.replace("column 5", "column 13")
 }
 
 test "or only an invisible character beside it" {
   var desk = Desk.new("\u{200b}xn--mnchen-3ya.de")
-  desk.press("{clean}\r\x1b[H{decode}")
+  desk.press("{clean}{enter}{home}{decode}")
   expect desk.text(:reply) == munich.replace("column 5", "column 2")
 }
 
@@ -1175,7 +1160,7 @@ test "whatever was cleaned, Ctrl-D calls a name hers just if she sent it at that
   ) else panic("there are four")
   message: Text = "{before} {before}a.xn--td{inside}a.{after_dot}de{after}"
   var desk = Desk.new(message)
-  desk.press("{select_all}{clean}\r\x1b[H")
+  desk.press("{select_all}{clean}{enter}{home}")
   while desk.app.encoded_name() is none { desk.press(right) }
   desk.press(decode)
 
@@ -1189,14 +1174,14 @@ test "whatever was cleaned, Ctrl-D calls a name hers just if she sent it at that
 
 test "Ctrl-D does nothing while a dialog is open" {
   var desk = Desk.new("xn--tda p\u{430}y", "pay")
-  desk.press(each("\x1bOP", check, select_all + clean, shift_right + clean) + decode)
+  desk.press(each(f1, check, select_all + clean, shift_right + clean) + decode)
   expect desk.app.has_dialog() and desk.text(:reply) == ""
 }
 
 test "all of the help fits on a small screen, with Ctrl-D" {
   var desk = Desk.new()
   desk.session.resize((80, 24))
-  screen = desk.press("\x1bOP").text()
+  screen = desk.press(f1).text()
   expect screen.contains("Ctrl-D             add what an xn-- name stands for to the reply")
   expect screen.contains("where two lookalike words differ")
 }
