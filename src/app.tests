@@ -1,4 +1,5 @@
 // Compares the App with a slow model, in which each character carries its own line and column.
+import ./helpers { clean_some, sample }
 import ./lines { Position }
 
 // `positions` has one more than `chars`, for the end of the text. `sent` is the text uncleaned.
@@ -66,10 +67,15 @@ const pieces = [
 
 type Choices = List<u8> where it.size <= 16
 
-fn sample(choices: [u8]) -> Text { choices.map(choice => pieces[choice % pieces.size]).join("") }
-
-// The bits of `ticks` say which changes she ticks. `retype` puts back the very same characters.
-type Action = clean(ticks: u8) | clean_all(ticks: u8) | paste(u8) | type_word | retype | undo | redo
+// `retype` puts back the very same characters.
+type Action =
+  | clean(unticked: u8)
+  | clean_all(unticked: u8)
+  | paste(u8)
+  | type_word
+  | retype
+  | undo
+  | redo
 
 // She selects `size` characters from `start`, and then acts.
 data Step { start: u8, size: u8, action: Action }
@@ -83,32 +89,17 @@ fn App.select_for(edit self, step: Step) -> Span {
   @texts.pane(@focus).document.selection()
 }
 
-// Cleans the selection, and returns the changes that were made.
-fn App.clean(edit self, ticks: u8) -> List<cleaning.Change> {
-  if @texts.pane(@focus).document.selection().is_empty() { return [] }
-
-  @propose_cleaning()
-  @tick_all(true)
-  for at in 0..(@proposal()?.changes.size else 0) {
-    @highlighted = at
-    if (ticks >> (at % 8)) & 1 == 1 { @toggle_tick() }
-  }
-
-  chosen = @proposal().map(offer => offer.chosen()) else []
-  @confirm_cleaning()
-  @close_dialogs()
-  chosen
-}
-
 fn follow(edit app: App, edit model: Model, step: Step) {
   span = app.select_for(step)
   match step.action {
-    :clean(ticks) | :clean_all(ticks) => {
-      made = app.clean(ticks)
+    :clean(unticked) | :clean_all(unticked) => {
+      if span.is_empty() { return }
+
+      made = clean_some(edit app, unticked)
       if not made.is_empty() { model.advance(model.now.cleaned(made)) }
     }
     :paste(choice) => {
-      pasted = sample([choice]).char_list()
+      pasted = sample([choice], pieces).char_list()
       app.change(:insert(pasted))
       model.advance(model.now.edited(span, pasted))
     }
@@ -145,18 +136,18 @@ test "however the message is cleaned, edited and undone, each character keeps it
   message: Choices,
   steps: Steps,
 ) {
-  var app = App.new(Texts.new(sample(message), "mail\nmodern\nvw"))
-  var model = Model { now: Tagged.new(sample(message).char_list()) }
+  var app = App.new(Texts.new(sample(message, pieces), "mail\nmodern\nvw"))
+  var model = Model { now: Tagged.new(sample(message, pieces).char_list()) }
   for step in steps {
     follow(edit app, edit model, step)
     expect app.tagged() == model.now
   }
 }
 
-test "the account and the reply are counted as they stand" (text: Choices, ticks: u8) {
-  var app = App.new(Texts.new("", sample(text), sample(text)))
+test "the account and the reply are counted as they stand" (text: Choices, unticked: u8) {
+  var app = App.new(Texts.new("", sample(text, pieces), sample(text, pieces)))
   app.set_focus(each(Field.account, :reply))
   app.select_all()
-  _ = app.clean(ticks)
+  _ = clean_some(edit app, unticked)
   expect app.tagged() == Tagged.new(app.tagged().chars)
 }

@@ -112,7 +112,8 @@ test "whatever touches a name, it's the same just if its invisible ends are as o
     == if sent == filed { none } else { sent }
 }
 
-// The rest of this file is a slow model, written from the ticket. It has its own small alphabet.
+// The rest of this file is a slow model of the verdicts that README.md and NOTES.md give. It has
+// its own small alphabet.
 const alphabet = "aA\u{430}ämMrnoO0il..\u{2024}@-#+'\u{2019} \u{200b}\n".char_list()
 
 // How a character looks, and how it may look once its case is changed or its accent is lost.

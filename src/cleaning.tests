@@ -1,4 +1,5 @@
 import ./field { Field }
+import ./helpers { sample }
 import ./lookalikes
 
 // Returns the message after the proposed changes to `span`, or to all of it.
@@ -213,10 +214,6 @@ type Few = List<u8> where it.size <= 3
 data Line { before: Few, parts: Few, after: Few, has_cr: Bool }
 type Lines = List<Line> where it.size <= 3
 
-fn pick(choices: [u8], from: [Str]) -> Text {
-  choices.map(choice => from[choice % from.size]).join("")
-}
-
 fn offer(message: Str, account: Str, field: Field) -> Proposal {
   texts = Texts.new(message, account)
   span = Span { start: 0, end: texts.pane(field).document.chars.size }
@@ -230,13 +227,13 @@ test "spaces round the account's names are cleaned off, and change nothing else 
   var padded = "\t \n", bare = "\t \n"
   for line in lines {
     if line.parts.is_empty() { continue }
-    (name, end) = (pick(line.parts, name_parts), if line.has_cr { "\r\n" } else { "\n" })
-    padded.add(pick(line.before, spaces) + name + pick(line.after, spaces) + end)
+    (name, end) = (sample(line.parts, name_parts), if line.has_cr { "\r\n" } else { "\n" })
+    padded.add(sample(line.before, spaces) + name + sample(line.after, spaces) + end)
     bare.add(name + end)
   }
 
   message = (in_message + lines)
-    .map(line => pick(line.parts, name_parts) + pick(line.after, spaces))
+    .map(line => sample(line.parts, name_parts) + sample(line.after, spaces))
     .join(", ")
   expect offer(message, padded, :message).changes == offer(message, bare, :message).changes
   expect offer(message, padded, :account).apply(padded.char_list())

@@ -1,3 +1,5 @@
+import ./helpers { sample }
+
 // Where a name is, and what it stands for.
 data Found { start: Int, end: Int, decoded: Text? }
 
@@ -113,6 +115,6 @@ const pieces = [
 ]
 
 test "names are found and decoded as a slow model says" (choices: List<u8>) {
-  text = choices.first_items(12).map(choice => pieces[choice % pieces.size]).join("")
+  text = sample(choices.first_items(12), pieces)
   for caret in 0..=text.char_count() { expect found_at(text, caret) == model(text, caret) }
 }

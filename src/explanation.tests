@@ -1,5 +1,6 @@
 import ./app { App }
 import ./check { Check }
+import ./helpers { clean_some, sample }
 import ./lookalikes
 import ./padding
 
@@ -46,8 +47,6 @@ const pieces = [
   "\u{a0}",
   "\n",
 ]
-
-fn sample(choices: [u8]) -> Text { choices.map(choice => pieces[choice % pieces.size]).join("") }
 
 // What an explanation says of one character. `position` is its line and column, if those are given.
 data Citation { number: Int, position: (Int, Int)?, code: Int }
@@ -166,7 +165,7 @@ test "all that's said is true, and every differing or odd character is cited" (
   choices: List<u8>,
   account_choices: List<u8>,
 ) {
-  (message, account) = (sample(choices), sample(account_choices))
+  (message, account) = (sample(choices, pieces), sample(account_choices, pieces))
   var positions = List<(Int, Int)?>(), account_codes = List<Int>()
   for explanation in explanations(message, account) {
     expect explanation.chars.all(char => not hidden.is_hidden(char))
@@ -373,24 +372,15 @@ const word_parts: [[Str; 3]; 7] = [
 // Each word is a copy of the first, but for the part and the way that it has here.
 type Copies = List<(u8, Way)> where it.size <= 2
 
-// She cleans the current finding or everything, and the bits of `ticks` say which changes she
-// makes.
-data Round { is_all: Bool, ticks: u8, empties_account: Bool }
+// She cleans the current finding or everything, and may leave some changes out.
+data Round { is_all: Bool, unticked: u8, empties_account: Bool }
 type Rounds = List<Round> where it.size <= 3
 
 fn App.play(edit self, round: Round) {
   @set_focus(:message)
   @move(:text_start, selects: false)
   if round.is_all { @select_all() }
-  @propose_cleaning()
-  @tick_all(true)
-  for at in 0..(@proposal()?.changes.size else 0) {
-    @highlighted = at
-    if (round.ticks >> (at % 8)) & 1 == 1 { @toggle_tick() }
-  }
-
-  @confirm_cleaning()
-  @close_dialogs()
+  _ = clean_some(edit self, round.unticked)
 }
 
 // Presses Ctrl-E, and reads back each explanation that this adds to an empty reply.

@@ -1,4 +1,5 @@
 import unicode
+import ./helpers { sample }
 
 // Returns each finding as its text, followed by its twin's if it has one.
 fn found(message: Str, account: Str = "") -> List<Text> {
@@ -149,8 +150,6 @@ test "ordinary text has no findings" {
 
 const pieces = ["a", "\u{430}", "m", "rn", "\u{200b}", ".", "\u{2024}", " ", " ", "\u{a0}", "\n"]
 
-fn sample(choices: [u8]) -> Text { choices.map(choice => pieces[choice % pieces.size]).join("") }
-
 // The plain words of one or two letters, and the words that are in a name with another word.
 type Chances { short: Set<Place> = Set(), parts: Set<Place> = Set() }
 
@@ -185,7 +184,7 @@ test "no pair of lookalike words and no odd character is missed" (
   message: List<u8>,
   account: List<u8>,
 ) {
-  texts = Texts.new(sample(message), sample(account))
+  texts = Texts.new(sample(message, pieces), sample(account, pieces))
   findings = inspect(texts).findings
   for finding in findings {
     twin = finding.twin else continue

@@ -94,7 +94,7 @@ test "the second of two windows to quit leaves the first one's reply" with scena
 // What's known of a window: its reply, and what it opened or last saved.
 data Agent { reply: Text, seen: Text, has_had_text: Bool }
 
-// Saves as the ticket says, and returns whether the reply is then in the file.
+// Saves by README.md's rule, and returns whether the reply is then in the file.
 fn Agent.save(edit self, edit file: Text?) -> Bool {
   if file is some(held) and held != @reply and held != @seen { return false }
 

@@ -2,6 +2,7 @@
 import extra/tui { Frame }
 import ./encoded_names
 import ./explanation
+import ./helpers { sample }
 import ./keyboard {
   backspace, check, clean, ctrl_c, ctrl_h, ctrl_j, decode, delete, down, end, enter, escape,
   explain, f1, home, left, next, page_down, page_up, paste, previous, quit, redo, right, select_all,
@@ -509,7 +510,7 @@ test "a key that changes nothing leaves it on offer" {
 }
 
 test "each character that's cleaned is explained, where it stood before" (choices: List<u8>) {
-  message = sample(choices.first_items(40))
+  message = sample(choices.first_items(40), pieces)
   var desk = Desk.new(message, "am.a")
   desk.press("{select_all}{clean}")
   changes = copy desk.app.proposal()?.changes else return
@@ -665,15 +666,13 @@ const looking_keys = [
 
 const changing_keys = ["a", " ", "\u{200b}", enter, backspace, delete, explain, decode, undo, redo]
 
-fn sample(choices: [u8]) -> Text { choices.map(choice => pieces[choice % pieces.size]).join("") }
-
 test "looking around, and opening the cleaning dialog, changes no text" (
   message: List<u8>,
   presses: List<u8>,
 ) {
-  var desk = Desk.new(sample(message), "am.a")
+  var desk = Desk.new(sample(message, pieces), "am.a")
   for press in presses.first_items(40) { desk.press(looking_keys[press % looking_keys.size]) }
-  expect Field.all.map(field => desk.text(field)) == [sample(message), "am.a", ""]
+  expect Field.all.map(field => desk.text(field)) == [sample(message, pieces), "am.a", ""]
 }
 
 test "whatever went before, Ctrl-K and Enter change just the ticked characters" (
@@ -681,7 +680,7 @@ test "whatever went before, Ctrl-K and Enter change just the ticked characters" 
   presses: List<u8>,
   size: (u8, u8),
 ) {
-  var desk = Desk.new(sample(message), "am.a")
+  var desk = Desk.new(sample(message, pieces), "am.a")
   desk.session.resize((size.0 % 100, size.1 % 30))
   all_keys = looking_keys[..] + changing_keys[..]
   for press in presses.first_items(20) { desk.press(all_keys[press % all_keys.size]) }
@@ -704,7 +703,7 @@ test "whatever is pressed, on a screen of any size, undo brings the texts back" 
   presses: List<u8>,
   size: (u8, u8),
 ) {
-  var desk = Desk.new(sample(message), "am.a")
+  var desk = Desk.new(sample(message, pieces), "am.a")
   desk.session.resize((size.0 % 100, size.1 % 30))
   all_keys = looking_keys[..] + changing_keys[..]
   pressed = presses.first_items(40)
@@ -712,7 +711,7 @@ test "whatever is pressed, on a screen of any size, undo brings the texts back" 
 
   desk.press(escape)
   desk.press("{undo.repeat(pressed.size)}{tab}".repeat(3))
-  expect Field.all.map(field => desk.text(field)) == [sample(message), "am.a", ""]
+  expect Field.all.map(field => desk.text(field)) == [sample(message, pieces), "am.a", ""]
 }
 
 test "Ctrl-C and Ctrl-Z close a dialog, and the program carries on" {
@@ -1009,15 +1008,11 @@ test "a long name is cut off, but a bad part is noticed however far away it is" 
 
 const name_pieces = ["xn--tda", "xn--p1ai.", "xn--", ".", "a", " ", "\n", "\u{200b}", "\u{430}"]
 
-fn with_names(choices: [u8]) -> Text {
-  choices.first_items(12).map(choice => name_pieces[choice % name_pieces.size]).join("")
-}
-
 test "whatever is pressed, each box knows the name that's at its caret now" (
   message: List<u8>,
   presses: List<u8>,
 ) {
-  var desk = Desk.new(with_names(message), "xn--tda a.xn--p1ai")
+  var desk = Desk.new(sample(message.first_items(12), name_pieces), "xn--tda a.xn--p1ai")
   all_keys = looking_keys[..] + changing_keys[..]
   for press in presses.first_items(20) {
     desk.press(all_keys[press % all_keys.size])
