@@ -1,154 +1,11 @@
-// A Session runs the view with no terminal.
 import extra/tui { Frame }
-import ./encoded_names
-import ./explanation
+import ./desk { Desk, dialog_lines, message_pieces }
+import ./drawing
 import ./helpers { sample }
 import ./keyboard {
-  backspace, check, clean, ctrl_c, ctrl_h, ctrl_j, decode, delete, down, end, enter, escape,
-  explain, f1, home, left, next, page_down, page_up, paste, previous, quit, redo, right, select_all,
-  shift_right, shift_tab, tab, text_end, text_start, undo, up, word_left, word_right,
-}
-import ./texts { Texts }
-
-// The program on a screen of its own.
-type Desk { app: App, session: ui.Session }
-
-fn Desk.new(message: Str = "", account: Str = "") -> Desk {
-  Desk { app: App.new(Texts.new(message, account)), session: ui.Session.new((100, 30)) }
-}
-
-// Types these keys, and returns the screen.
-fn Desk.press(edit self, typed: Str) -> ignorable Frame {
-  @session.send_keys(typed)
-  edit app = @app
-  @session.render((edit provider) => with ui.View = edit provider { show(edit app) })
-}
-
-fn Desk.text(self, field: Field) -> Text { @app.texts.pane(field).document.text() }
-
-test "pasted text is kept as it came, and its hidden characters are shown" {
-  var desk = Desk.new()
-  screen = desk.press(paste("pay\u{200b}pal\u{202e}\x1b[2J\rnext\r\n\tlast")).text()
-  expect desk.text(:message) == "pay\u{200b}pal\u{202e}\x1b[2J\nnext\r\n\tlast"
-  expect screen.contains("pay‹ZWSP›pal‹RLO›‹ESC›[2J") and screen.contains("‹TAB›last")
-}
-
-test "hidden characters survive a terminal that sends a paste as keys" {
-  var desk = Desk.new()
-  desk.press("a\u{200b}\u{feff}\u{a0}\u{202e}b")
-  expect desk.text(:message) == "a\u{200b}\u{feff}\u{a0}\u{202e}b"
-}
-
-test "the caret stops on each invisible character" {
-  var desk = Desk.new("a\u{200b}\u{200b}b")
-  for column in [2, 8, 14, 15] { expect desk.press(right).cursor == (column, 1) }
-}
-
-// Returns what's drawn in the caret's row, from the box's edge up to the caret.
-fn left_of_caret(frame: Frame) -> Text {
-  (column, row) = frame.cursor else panic("the caret is shown")
-  chars = frame.text().lines()[row].char_list()
-  starts = List.filled_by(chars.size, size => Text.from_chars(chars[..size]))
-  found = starts.last_where(start => tui.display_width(start) == column)
-  (found else panic("the caret is inside a picture")).trim_prefix("│")
-}
-
-test "after an emoji with a skin tone, the caret is drawn on what Delete takes" {
-  (field, count) = (each(Field.all), each(1, 2))
-  emoji = "\u{1f44d}\u{1f3fd}".repeat(count)
-  var desk = Desk.new()
-  desk.press(tab.repeat(Int(field)) + paste("{emoji} shop.com") + home)
-  expect left_of_caret(desk.press(right.repeat(2 * count + 1))) == "{emoji} "
-  desk.press(delete)
-  expect desk.text(field) == "{emoji} hop.com"
-}
-
-// Each row has characters that are drawn as one, and what's drawn for them.
-const cells: [(Str, Str); 12] = [
-  ("a", "a"),
-  ("語", "語"),
-  ("\u{1f44d}\u{1f3fd}", "\u{1f44d}\u{1f3fd}"),
-  ("\u{270c}\u{1f3fb}", "\u{270c}\u{1f3fb}"),  // This emoji is narrow without its tone.
-  ("1\u{1f3ff}", "1\u{1f3ff}"),
-  ("\u{1f3fd}", "\u{1f3fd}"),
-  ("ก\u{e34}\u{e48}", "ก\u{e34}\u{e48}"),
-  ("ב\u{5b8}", "ב\u{5b8}"),
-  ("\u{301}", "◌\u{301}"),
-  ("\u{200d}", "‹ZWJ›"),
-  ("\u{fe0f}", "‹VS16›"),
-  ("\u{1fae0}\u{1f3fc}", "\u{1fae0}\u{1f3fc}"),
-]
-
-test "at every stop, the caret is drawn on the cell that has its character" (choices: List<u8>) {
-  row = choices.first_items(8).map(choice => cells[choice % cells.size])
-  var desk = Desk.new(row.map(cell => cell.0).join("")), before = ""
-  key = each(right, shift_right)
-  var frame = desk.press("")
-  for (chars, drawn) in row {
-    for _ in chars.chars {
-      expect left_of_caret(frame) == before
-      frame = desk.press(key)
-    }
-
-    before.add(drawn)
-  }
-
-  expect left_of_caret(frame) == before
-}
-
-test "a tone that follows no emoji has a cell of its own" {
-  var desk = Desk.new("a\u{1f3fd}b")
-  for before in ["a", "a\u{1f3fd}"] { expect left_of_caret(desk.press(right)) == before }
-}
-
-test "the tone keeps its own caret stop" {
-  var desk = Desk.new("\u{1f44d}\u{1f3fd} shop.com")
-  expect desk.press(right).text().contains("Line 1, column 2: U+1F3FD")
-  desk.press(delete)
-  expect desk.text(:message) == "\u{1f44d} shop.com"
-}
-
-test "an invisible character can be selected, deleted and brought back" {
-  var desk = Desk.new("a\u{200b}b")
-  expect ui.highlighted_text(desk.press(right + shift_right)).contains("‹ZWSP›")
-  desk.press(delete)
-  expect desk.text(:message) == "ab"
-  desk.press(undo)
-  expect desk.text(:message) == "a\u{200b}b"
-  desk.press(redo)
-  expect desk.text(:message) == "ab"
-}
-
-test "each key moves the caret as the help says" {
-  var desk = Desk.new("one two\nthree four\nfive")
-  (key, caret) = each(
-    (left, 9),
-    (right, 11),
-    (up, 2),
-    (down, 21),
-    (word_left, 8),
-    (word_right, 14),
-    (home, 8),
-    (end, 18),
-    (text_start, 0),
-    (text_end, 23),
-    (page_up, 0),
-    (page_down, 23),
-  )
-  desk.press(right.repeat(10) + key)
-  expect desk.app.texts.message.document.caret == caret
-}
-
-test "Ctrl-H is Backspace, and Ctrl-J is Enter" {
-  var desk = Desk.new("hi there")
-  desk.press("{end}{ctrl_h}{ctrl_j}x")
-  expect desk.text(:message) == "hi ther\nx"
-}
-
-test "Tab goes round the fields" {
-  var desk = Desk.new()
-  desk.press("m{tab}a{tab}r{tab}{shift_tab}{select_all}R")
-  expect Field.all.map(field => desk.text(field)) == ["m", "a", "R"]
+  backspace, check, clean, ctrl_c, ctrl_j, decode, delete, down, end, enter, escape, explain, f1,
+  home, left, next, paste, previous, quit, redo, right, select_all, shift_right, shift_tab, tab,
+  text_end, text_start, undo, up,
 }
 
 // Returns what's in this style on the message's first row.
@@ -384,10 +241,6 @@ test "a second name is placed where the customer has it, though the first has be
   }
 }
 
-fn Desk.cites(self, citation: Str) -> Bool {
-  @app.report.findings.any(finding => explanation.explain(@app.texts, finding).contains(citation))
-}
-
 test "a line break that cleaning adds isn't counted until the message is edited" {
   var desk = Desk.new("one\u{2028}two p\u{430}y.net", "pay.net")
   desk.press("{right.repeat(3)}{shift_right}{clean}{enter}")
@@ -510,7 +363,7 @@ test "a key that changes nothing leaves it on offer" {
 }
 
 test "each character that's cleaned is explained, where it stood before" (choices: List<u8>) {
-  message = sample(choices.first_items(40), pieces)
+  message = sample(choices.first_items(40), message_pieces)
   var desk = Desk.new(message, "am.a")
   desk.press("{select_all}{clean}")
   changes = copy desk.app.proposal()?.changes else return
@@ -628,107 +481,6 @@ test "F1 shows the help, and keys don't reach the text behind it" {
   expect desk.press("{f1}xyz").text().contains("undo and redo")
   expect not desk.press(escape).text().contains("undo and redo")
   expect desk.text(:message) == "hello"
-}
-
-const pieces = [
-  "a",
-  "\u{430}",
-  "m",
-  "rn",
-  "\u{200b}",
-  "\u{301}",
-  "\u{94d}",
-  "क",
-  "語",
-  ".",
-  " ",
-  "\u{a0}",
-  "\n",
-]
-
-const looking_keys = [
-  right,
-  shift_right,
-  down,
-  up,
-  word_left,
-  end,
-  page_down,
-  tab,
-  select_all,
-  next,
-  previous,
-  clean,
-  check,
-  escape,
-  f1,
-]
-
-const changing_keys = ["a", " ", "\u{200b}", enter, backspace, delete, explain, decode, undo, redo]
-
-test "looking around, and opening the cleaning dialog, changes no text" (
-  message: List<u8>,
-  presses: List<u8>,
-) {
-  var desk = Desk.new(sample(message, pieces), "am.a")
-  for press in presses.first_items(40) { desk.press(looking_keys[press % looking_keys.size]) }
-  expect Field.all.map(field => desk.text(field)) == [sample(message, pieces), "am.a", ""]
-}
-
-test "whatever went before, Ctrl-K and Enter change just the ticked characters" (
-  message: List<u8>,
-  presses: List<u8>,
-  size: (u8, u8),
-) {
-  var desk = Desk.new(sample(message, pieces), "am.a")
-  desk.session.resize((size.0 % 100, size.1 % 30))
-  all_keys = looking_keys[..] + changing_keys[..]
-  for press in presses.first_items(20) { desk.press(all_keys[press % all_keys.size]) }
-
-  var expected = Field.all.map(field => desk.text(field).char_list())
-  desk.press(clean)
-  if desk.app.proposal() is some(offer) {
-    edit chars = expected[Int(offer.selection.field)]
-    for change in reverse offer.chosen() {
-      chars.replace_range(change.span.start, change.span.end, change.replacement)
-    }
-  }
-
-  desk.press(enter)
-  expect Field.all.map(field => desk.text(field).char_list()) == expected
-}
-
-test "whatever is pressed, on a screen of any size, undo brings the texts back" (
-  message: List<u8>,
-  presses: List<u8>,
-  size: (u8, u8),
-) {
-  var desk = Desk.new(sample(message, pieces), "am.a")
-  desk.session.resize((size.0 % 100, size.1 % 30))
-  all_keys = looking_keys[..] + changing_keys[..]
-  pressed = presses.first_items(40)
-  for press in pressed { desk.press(all_keys[press % all_keys.size]) }
-
-  desk.press(escape)
-  desk.press("{undo.repeat(pressed.size)}{tab}".repeat(3))
-  expect Field.all.map(field => desk.text(field)) == [sample(message, pieces), "am.a", ""]
-}
-
-test "Ctrl-C and Ctrl-Z close a dialog, and the program carries on" {
-  var desk = Desk.new("a\u{200b}")
-  desk.press(each(f1, clean, check))
-  desk.press(each(ctrl_c, undo))
-  desk.press("{select_all}b")
-  expect desk.text(:message) == "b" and not desk.session.has_quit()
-}
-
-// Returns the lines of the open dialog, with each run of spaces as one.
-fn dialog_lines(frame: Frame) -> List<Text> {
-  rows = frame.text().lines().map(line => "{line}")
-  top = rows.find_where(row => row.contains("The names on the account")) else panic("it isn't open")
-  rows[top + 1..]
-    .split_where(row => row.contains("──────────"))[0]
-    .map(row => row.char_list()[3..97].map(char => "{char}").join("").words().list().join(" "))
 }
 
 test "Ctrl-R gives a verdict on each name, though there's no finding" {
@@ -1004,24 +756,6 @@ test "a long name is cut off, but a bad part is noticed however far away it is" 
   line = status_line(desk.press(""))
   expect line.contains("; stands for ü.ü.ü.") and line.ends_with("…")
   expect status_line(desk.press("{text_end}xn--zz{text_start}")).ends_with("can't be decoded")
-}
-
-const name_pieces = ["xn--tda", "xn--p1ai.", "xn--", ".", "a", " ", "\n", "\u{200b}", "\u{430}"]
-
-test "whatever is pressed, each box knows the name that's at its caret now" (
-  message: List<u8>,
-  presses: List<u8>,
-) {
-  var desk = Desk.new(sample(message.first_items(12), name_pieces), "xn--tda a.xn--p1ai")
-  all_keys = looking_keys[..] + changing_keys[..]
-  for press in presses.first_items(20) {
-    desk.press(all_keys[press % all_keys.size])
-    for field in Field.all {
-      pane = desk.app.texts.pane(field)
-      (chars, caret) = (pane.document.chars, pane.document.caret)
-      expect pane.encoded_name() == encoded_names.Run.around(chars, caret).name_at(caret)
-    }
-  }
 }
 
 const munich = """
