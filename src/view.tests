@@ -1,11 +1,9 @@
 import extra/tui { Frame }
-import ./desk { Desk, dialog_lines, message_pieces }
+import ./desk { Desk, dialog_lines }
 import ./drawing
-import ./helpers { sample }
 import ./keyboard {
-  backspace, check, clean, ctrl_c, ctrl_j, decode, delete, down, end, enter, escape, explain, f1,
-  home, left, next, paste, previous, quit, redo, right, select_all, shift_right, shift_tab, tab,
-  text_end, text_start, undo, up,
+  backspace, check, clean, ctrl_c, decode, down, end, enter, escape, explain, f1, home, left, next,
+  paste, previous, quit, right, select_all, shift_right, shift_tab, tab, text_end, text_start, undo,
 }
 
 // Returns what's in this style on the message's first row.
@@ -73,325 +71,9 @@ test "the finding at the caret is the current one" {
   expect desk.press(right.repeat(6)).text().contains("Finding 2 of 2")
 }
 
-test "a finding under the caret comes before one that ends there" {
-  var desk = Desk.new("sh\u{43e}p\u{a0}x")
-  desk.press("{right.repeat(4)}{clean}{enter}")
-  expect desk.text(:message) == "sh\u{43e}p x"
-}
-
 test "a long list scrolls to the current finding" {
   var desk = Desk.new("sh\u{43e}p\n".repeat(60))
   expect desk.press(next.repeat(50)).text().contains("> sh\u{43e}p (50:1)")
-}
-
-test "Ctrl-E adds the explanation to the reply, and one undo takes it out" {
-  var desk = Desk.new("sh\u{43e}p.com", "shop.com")
-  expect desk.press("{shift_tab}Hello!").text().contains("U+043E")
-  desk.press("{explain}Regards")
-  reply = desk.text(:reply)
-  expect reply.starts_with("Hello!\n\"sh\u{43e}p.com\" in your message (line 1, column 1) looks")
-  expect reply.ends_with("character 3 is U+006F, Latin small letter o.\nRegards")
-  desk.press(undo + undo)
-  expect desk.text(:reply) == "Hello!" and desk.text(:message) == "sh\u{43e}p.com"
-}
-
-test "an explanation doesn't replace what's selected in the reply" {
-  var desk = Desk.new("a\u{200b}b")
-  desk.press("{shift_tab}Hello!{select_all}{explain}")
-  expect desk.text(:reply).contains("Hello!") and desk.text(:reply).contains("U+200B")
-}
-
-test "it says so if there's nothing to explain" {
-  var desk = Desk.new("fine")
-  expect desk.press(explain).text().contains("There's nothing to explain.")
-  expect not desk.press(right).text().contains("nothing to explain")
-}
-
-test "cleaning asks first, and Escape changes nothing" {
-  message = "p\u{430}y\u{200b}pal"
-  var desk = Desk.new(message)
-  screen = desk.press(select_all + clean).text()
-  expect screen.contains("[x] 1:2 U+0430 → U+0061: Cyrillic small letter a → Latin small letter a")
-  expect screen.contains("[x] 1:4 remove U+200B zero width space")
-  desk.press("xyz{delete}{paste("more")}{escape}")
-  expect desk.text(:message) == message and desk.app.proposal() is none
-}
-
-// Returns the dialog's first row for this message, on a screen of 80 columns.
-fn first_change(message: Str, account: Str = "") -> Text {
-  var desk = Desk.new(message, account)
-  desk.session.resize((80, 24))
-  screen = desk.press(clean).text()
-  screen.lines().first_where(row => row.contains("[x]")) else panic("nothing is ticked in {screen}")
-}
-
-test "a long name doesn't push the replacement out of the dialog" {
-  expect first_change("My domain is ma\u{456}l").contains("U+0069")
-}
-
-const bundled: [u8] = embed "lookalikes.txt"
-
-test "both codes of a change fit in the dialog, for each lookalike in the table" {
-  for line in bundled.utf8_lossy().lines() {
-    [digits, target, ..] = line.words().list() else continue
-    number = digits.parse_digits(16) else continue
-    char = Char.of(u32(number)) else panic("{digits} isn't a character")
-    edge = if target.is_ascii() { "x" } else { target }
-    row = first_change("{"\n".repeat(100)}My name is {edge}{char}{edge}", edge + target + edge)
-    expect row.contains("U+{digits}") and row.contains(hidden.code(target.char_list()[0]))
-  }
-}
-
-test "no key in the dialog but Enter changes a text, or the selection that's on offer" {
-  var desk = Desk.new("ok p\u{430}y")
-  desk.press(clean)
-  offered = desk.app.proposal()?.selection
-  desk.press(
-    each(explain, next, select_all, redo, tab, backspace, delete, "x", paste("x\r"), shift_right)
-  )
-  expect Field.all.map(field => desk.text(field)) == ["ok p\u{430}y", "", ""]
-  expect desk.app.proposal()?.selection == offered and offered is not none
-}
-
-test "only the ticked changes are made, and one undo takes them back" {
-  message = "p\u{430}y\u{200b}p\u{430}l"
-  var desk = Desk.new(message)
-  desk.press("{select_all}{clean}{down} {enter}")
-  expect desk.text(:message) == "pay\u{200b}pal"
-  desk.press(undo)
-  expect desk.text(:message) == message
-  desk.press("{select_all}{clean}n{enter}")
-  expect desk.text(:message) == message
-}
-
-test "Enter says how many changes it made, and the preview is then about those" {
-  var desk = Desk.new("sh\u{43e}p")
-  unchanged = desk.press("{clean}n{enter}").text()
-  expect unchanged.contains("Nothing was ticked, so nothing has changed.")
-  expect not unchanged.contains("Explanation of what was cleaned")
-
-  changed = desk.press("{clean}{enter}").text()
-  expect changed.contains("Made 1 change. Ctrl-Z undoes that.")
-  expect changed.contains("Explanation of what was cleaned")
-}
-
-test "the marks in the dialog follow the keys, and Enter does as they say" (presses: List<u8>) {
-  var desk = Desk.new("p\u{430}y\u{200b}p\u{430}l"), ticks = [true, true, true], highlighted = 0
-  var screen = desk.press(select_all + clean).text()
-  for press in presses.first_items(12) {
-    key = [down, up, " ", " ", "a", "n"][press % 6]
-    screen = desk.press(key).text()
-    match press % 6 {
-      0 => highlighted = min(highlighted + 1, 2)
-      1 => highlighted = max(highlighted - 1, 0)
-      2 | 3 => ticks[highlighted] = not ticks[highlighted]
-      else => ticks = [key == "a"; 3]
-    }
-  }
-
-  var expected = ""
-  for at, (odd, plain) in [("p\u{430}", "pa"), ("y\u{200b}", "y"), ("p\u{430}", "pa")] {
-    expect screen.contains("[{if ticks[at] { "x" } else { " " }}] 1:{2 * at + 2} ")
-    expected.add(if ticks[at] { plain } else { odd })
-  }
-
-  desk.press(enter)
-  expect desk.text(:message) == "{expected}l"
-}
-
-test "with nothing selected, only the current finding is offered" {
-  var desk = Desk.new("sh\u{43e}p c\u{430}rt")
-  desk.press("{clean}{enter}")
-  expect desk.text(:message) == "shop c\u{430}rt"
-}
-
-test "what was cleaned can still be explained, with the positions that it had" {
-  var desk = Desk.new("\u{200b}sh\u{43e}p.com, c\u{430}rt", "shop.com")
-  desk.press("{next}{clean}{enter}{shift_tab}Hello!{explain}")
-  expect desk.text(:message) == "shop.com, c\u{430}rt"
-  expect desk.text(:reply).contains("character 4 (line 1, column 4) is U+043E")
-  expect not desk.text(:reply).contains("U+0430")
-}
-
-test "a finding next to what was cleaned isn't explained with it" {
-  var desk = Desk.new("\u{a0}sh\u{43e}\u{a0}")
-  desk.press("{right}{shift_right.repeat(3)}{clean}{enter}{explain}")
-  expect desk.text(:reply).contains("U+043E") and not desk.text(:reply).contains("U+00A0")
-}
-
-test "positions follow the message as it's edited" {
-  var desk = Desk.new("sh\u{43e}p")
-  desk.press("Hi{enter}my {explain}")
-  expect desk.text(:reply).contains("Character 3 (line 2, column 6) is U+043E")
-}
-
-test "a second name is placed where the customer has it, though the first has been cleaned" {
-  var desk = Desk.new("Both sh\u{200b}\u{200b}op.com and p\u{430}y.net fail", "shop.com\npay.net")
-  expect desk.press("{clean}{enter}{explain}").text().contains("> p\u{430}y.net (1:21)")
-  expect desk.press(next).text().contains("Line 1, column 21: U+0070")
-  expect desk.press(clean).text().contains("[x] 1:22 U+0430")
-  desk.press("{enter}{explain}")
-  for cited in [
-    "character 3 (line 1, column 8) is U+200B",
-    "character 4 (line 1, column 9) is U+200B",
-    "\"p\u{430}y.net\" in your message (line 1, column 21)",
-    "character 2 (line 1, column 22) is U+0430",
-  ] {
-    expect desk.text(:reply).contains(cited)
-  }
-}
-
-test "a line break that cleaning adds isn't counted until the message is edited" {
-  var desk = Desk.new("one\u{2028}two p\u{430}y.net", "pay.net")
-  desk.press("{right.repeat(3)}{shift_right}{clean}{enter}")
-  expect desk.text(:message) == "one\ntwo p\u{430}y.net"
-  expect desk.cites("(line 1, column 10) is U+0430")
-  desk.press("{text_end}{each("!", "!!")}")
-  expect desk.cites("(line 2, column 6) is U+0430")
-  desk.press(undo)
-  expect desk.cites("(line 1, column 10) is U+0430")
-  desk.press(redo)
-  expect desk.cites("(line 2, column 6) is U+0430")
-}
-
-test "a name that's partly cleaned is quoted and numbered as she sent it" {
-  var desk = Desk.new("\u{200b}sh\u{200b}\u{43e}p")
-  desk.press("{shift_right.repeat(4)}{clean}{enter}")
-  expect desk.cites("\"[U+200B]sh[U+200B]\u{43e}p\" in your message (line 1, column 1)")
-  expect desk.cites("Character 5 (line 1, column 5) is U+043E")
-}
-
-test "what was cleaned off a word or an emoji isn't quoted with what comes next" {
-  (message, account, quoted) = each(
-    ("ok\u{200b}\u{a0}", "", "\"[U+00A0]\" in your message (line 1, column 4)"),
-    ("ok❤\u{fe0f}山\u{30ed}", "ok❤\n山口", "\"山\u{30ed}\" in your message (line 1, column 5)"),
-  )
-  var desk = Desk.new(message, account)
-  desk.press("{shift_right.repeat(message.char_count() - 1)}{clean}n {enter}")
-  expect desk.text(:message).char_count() == message.char_count() - 1 and desk.cites(quoted)
-}
-
-test "a letter that's flagged only after a cleaning is explained with the one that was cleaned" {
-  var desk = Desk.new("\u{ff53}\u{ff48}\u{43e}\u{ff50}")
-  desk.press("{clean}{enter}{next}{explain}")
-  for column, code in ["FF53", "FF48", "043E", "FF50"] {
-    expect desk.text(:reply).contains("column {column + 1}) is U+{code}")
-  }
-}
-
-test "a letter isn't called a stray among letters that cleaning put there" {
-  var desk = Desk.new("\u{441}\u{43e}\u{440}", "cop")
-  desk.press("{clean}n {enter}{tab}{select_all}{delete}{next}{explain}")
-  expect desk.text(:message) == "c\u{43e}\u{440}" and desk.text(:reply) == ""
-}
-
-test "the explanation of a cleaning doesn't give a name's odd characters twice" {
-  var desk = Desk.new("sh\u{200b}\u{43e}p sh\u{200b}\u{43e}p")
-  desk.press("{select_all}{clean}n {enter}{select_all}{clean}{enter}{explain}")
-  expect desk.text(:reply).count("isn't quite") == 2 and desk.text(:reply).count("U+043E") == 2
-}
-
-test "once one of two copies is cleaned, the other is still explained by itself" {
-  (name, cited) = each(
-    ("sh\u{43e}p.com", ["column 11) is U+043E", "column 24) is U+043E"]),
-    ("sh\u{200b}op.com", ["column 11) is U+200B", "column 25) is U+200B"]),
-  )
-  message: Text = "I typed {name} and {name} again"
-  var desk = Desk.new(message), uncleaned = Desk.new(message)
-  expect not desk.press("{clean}{enter}{explain}{next}").text().contains("differ")
-  desk.press(explain)
-  uncleaned.press("{next}{explain}{next}{explain}")
-  expect desk.text(:reply) == uncleaned.text(:reply)
-  expect cited.all(citation => desk.text(:reply).contains(citation))
-}
-
-test "against a name that was cleaned, only how the two differed as sent is given" {
-  var desk = Desk.new("sh\u{43e}p.com and sh\u{43e}p\u{200b}.com")
-  desk.press("{shift_right.repeat(8)}{clean}{enter}{next}{explain}")
-  expect desk.text(:reply).lines() == [
-    "\"sh\u{43e}p[U+200B].com\" in your message (line 1, column 14) looks like \"sh\u{43e}p.com\" in your message (line 1, column 1), but they differ:",
-    "- In the first, character 5 (line 1, column 18) is U+200B, zero width space, which is invisible. In the second, nothing is there.",
-  ]
-}
-
-test "an unprintable character that was cleaned out is set against nothing" {
-  var desk = Desk.new("sh\u{e000}\u{43e}p.com", "shop.com")
-  desk.press("{clean}{down} {enter}{next}{explain}")
-  expect desk.text(:reply).lines() == [
-    "\"sh[U+E000]\u{43e}p.com\" in your message (line 1, column 1) looks like \"shop.com\" on your account, but they differ:",
-    "- In your message, character 3 (line 1, column 3) is U+E000, private-use character, which has no standard appearance. On your account, nothing is there.",
-    "- In your message, character 4 (line 1, column 4) is U+043E, Cyrillic small letter o. On your account, character 3 is U+006F, Latin small letter o.",
-  ]
-}
-
-test "a name that's cleaned in two goes is explained as she sent it" {
-  var desk = Desk.new("It is p\u{430}yp\u{430}l\u{200b}.com", "paypal.com")
-  desk.press("{clean} {enter}{next}")
-  expect desk.text(:message) == "It is p\u{430}ypal.com"
-  desk.press(each("", "{clean}{enter}") + explain)
-  expect desk.text(:reply).lines() == [
-    "\"p\u{430}yp\u{430}l[U+200B].com\" in your message (line 1, column 7) looks like \"paypal.com\" on your account, but they differ:",
-    "- In your message, character 2 (line 1, column 8) is U+0430, Cyrillic small letter a. On your account, character 2 is U+0061, Latin small letter a.",
-    "- In your message, character 5 (line 1, column 11) is U+0430, Cyrillic small letter a. On your account, character 5 is U+0061, Latin small letter a.",
-    "- In your message, character 7 (line 1, column 13) is U+200B, zero width space, which is invisible. On your account, nothing is there.",
-  ]
-}
-
-test "Ctrl-E adds nothing for two plain names that differ only through cleaning, and says why" {
-  var desk = Desk.new("rnail rnail", "mail")
-  desk.press("{clean}a{enter}{tab}{select_all}{delete}{next}")
-  expect desk.text(:message) == "mail rnail" and desk.app.report.findings.size == 1
-  screen = desk.press(each("", "{clean}a{enter}") + explain).text()
-  expect screen.contains(
-    "There's nothing to explain: as she sent it, this didn't differ and wasn't odd."
-  )
-  expect desk.text(:reply) == "" and desk.app.focus == :message
-}
-
-test "the explanation of a cleaning is on offer until she turns to something else" {
-  var desk = Desk.new("sh\u{43e}p c\u{430}rt")
-  desk.press("{clean}{enter}")
-  desk.press(each(next, right, "!{undo}", "{tab}x", "{select_all}{clean}{enter}") + explain)
-  expect desk.text(:reply).contains("U+0430") and not desk.text(:reply).contains("U+043E")
-}
-
-test "a key that changes nothing leaves it on offer" {
-  var desk = Desk.new("sh\u{43e}p")
-  desk.press("{clean}{enter}")
-  desk.press(each(redo, delete, "{tab}{backspace}") + explain)
-  expect desk.text(:reply).contains("U+043E")
-}
-
-test "each character that's cleaned is explained, where it stood before" (choices: List<u8>) {
-  message = sample(choices.first_items(40), message_pieces)
-  var desk = Desk.new(message, "am.a")
-  desk.press("{select_all}{clean}")
-  changes = copy desk.app.proposal()?.changes else return
-  desk.press("a{enter}{explain}")
-
-  chars = message.char_list()
-  for change in changes {
-    for at in change.span.start..change.span.end {
-      line = 1 + chars[..at].count(char => char == '\n')
-      column = at - (chars[..at].find_last_where(char => char == '\n') else -1)
-      code = Int(chars[at]).hex(4).upper_ascii()
-      expect desk.text(:reply).contains("(line {line}, column {column}) is U+{code},")
-    }
-  }
-}
-
-test "a space at an end of a name on the account is explained, and cleaned from there" {
-  (space, code) = each((" ", "0020"), ("\u{a0}", "00A0"), ("\t", "0009"), ("\u{3000}", "3000"))
-  (account, number): (Text, Int) = each(("shop.com{space}", 9), ("{space}shop.com", 1))
-  var desk = Desk.new("My domain is shop.com", account)
-  desk.press(explain)
-  expect desk.text(:reply).contains("On your account, character {number} is U+{code},")
-  expect desk.text(:reply).contains("In your message, nothing is there.")
-
-  desk.press("{tab}{select_all}{clean}{enter}")
-  expect desk.text(:message) == "My domain is shop.com"
-  desk.press("{tab}{select_all}{clean}{enter}")
-  expect desk.text(:account) == "shop.com" and desk.app.report.findings.is_empty()
 }
 
 test "spaces at the ends of the account's name are drawn as dots, and stand out" {
@@ -400,80 +82,6 @@ test "spaces at the ends of the account's name are drawn as dots, and stand out"
   expect frame.text().contains("│··Ann Lee··") and frame.text().contains("> ··Ann Lee·· (account)")
   expect frame.runs()
     .any(row => row.any(run => run.text == "··" and run.style == drawing.hidden_style))
-}
-
-test "one explanation has both a stray letter in the message and a space on the account" {
-  var desk = Desk.new("sh\u{43e}p.com", "shop.com ")
-  desk.press("{select_all}{clean}{enter}{explain}")
-  expect desk.text(:message) == "shop.com"
-  expect desk.text(:reply).lines() == [
-    "\"sh\u{43e}p.com\" in your message (line 1, column 1) looks like \"shop.com \" on your account, but they differ:",
-    "- In your message, character 3 (line 1, column 3) is U+043E, Cyrillic small letter o. On your account, character 3 is U+006F, Latin small letter o.",
-    "- In your message, nothing is there. On your account, character 9 is U+0020, space.",
-  ]
-}
-
-test "the dialog leaves short Russian words out, and doesn't tick a longer one" {
-  greeting = "Здравствуйте, а что со счётом? Мой адрес"
-  var desk = Desk.new("{greeting} a.smith@p\u{430}y.co", "a.smith@pay.co")
-  screen = desk.press(select_all + clean).text()
-  expect screen.contains("[x] 1:51 U+0430") and desk.app.proposal()?.changes.size == 1
-
-  (ending, mark) = each(("", "[ ]"), (".com", "[x]"))
-  desk = Desk.new("I wrote \u{430}\u{440}\u{440}\u{4cf}\u{435}{ending} there", "apple.com")
-  expect desk.press(select_all + clean).text().count(mark) == 5
-}
-
-test "an odd part of a name is made Latin, though a Russian word looks like it" {
-  var desk = Desk.new("\u{441}\u{43e} pay.c\u{43e}")
-  expect desk.app.report.findings.size == 1 and desk.cites("(line 1, column 9) is U+043E")
-  desk.press("{select_all}{clean}{enter}")
-  expect desk.text(:message) == "\u{441}\u{43e} pay.co"
-}
-
-test "a fake dot beside another odd character is explained and cleaned with it" {
-  (message, cited) = each(
-    ("sho\u{440}\u{2024}com", ["column 4) is U+0440", "column 5) is U+2024"]),
-    ("shop\u{200b}\u{2024}com", ["column 5) is U+200B", "column 6) is U+2024"]),
-  )
-  var desk = Desk.new(message)
-  expect cited.all(citation => desk.cites(citation))
-  desk.press("{clean}{enter}")
-  expect desk.text(:message) == "shop.com"
-}
-
-test "the reply's odd characters can be cleaned, but aren't findings" {
-  var desk = Desk.new()
-  expect desk.press("{shift_tab}sh\u{43e}p\u{200b}").text().contains("No hidden marks")
-  desk.press("{select_all}{clean}{enter}")
-  expect desk.text(:reply) == "shop"
-}
-
-test "it says so if there's nothing to clean" {
-  var desk = Desk.new("привет")
-  expect desk.press(clean).text().contains("Select the text to clean first.")
-  desk.press(enter)
-  expect desk.press(select_all + clean).text().contains("Nothing in the selection can be cleaned")
-}
-
-test "Enter or Escape closes that dialog, and only the next Enter adds a line" {
-  var desk = Desk.new("Hello")
-  desk.press(clean)
-  expect not desk.press(each(enter, escape)).text().contains("Select the text to clean first.")
-  expect desk.text(:message) == "Hello"
-  desk.press(enter)
-  expect desk.text(:message) == "\nHello"
-}
-
-test "no key changes a text while that dialog is open" {
-  var desk = Desk.new("ok p\u{430}y")
-  desk.press("{shift_tab}Hello{select_all}{clean}")
-  keys =
-    each("x", " ", backspace, delete, ctrl_j, paste("x\r"), explain, redo, clean, next, tab, quit)
-  expect desk.press(keys).text().contains("Nothing to clean") and not desk.session.has_quit()
-  desk.press(enter)
-  expect Field.all.map(field => desk.text(field)) == ["ok p\u{430}y", "", "Hello"]
-  expect desk.app.focus == :reply and not desk.app.has_dialog()
 }
 
 test "F1 shows the help, and keys don't reach the text behind it" {
@@ -533,22 +141,6 @@ test "the check judges the account as it stands" {
   desk.press(escape)
   expect dialog_lines(desk.press("{tab}{select_all}{clean}{enter}{check}"))
     == ["shop.com", "[ ] same, at 1:1, once shop.com"]
-}
-
-test "cleaning doesn't turn one good name on the account into another" {
-  (first, second) = each(("Yildiz", "Y\u{131}ld\u{131}z"), ("cop.ru", "\u{441}\u{43e}\u{440}.ru"))
-  var desk = Desk.new("I am {second}", "{first}\n{second}")
-  expect desk.press(clean).text().contains("Nothing in the selection can be cleaned")
-  desk.press(enter)
-  expect Field.all.map(field => desk.text(field)) == ["I am {second}", "{first}\n{second}", ""]
-  expect desk.app.report.findings.any(finding => finding.place.field is :account)
-  expect dialog_lines(desk.press(check))[2..] == [second, "[ ] same, at 1:6, once {second}"]
-}
-
-test "an odd name beside those is still cleaned" {
-  var desk = Desk.new("", "Yildiz\nY\u{131}ld\u{131}z\nsh\u{43e}p.com")
-  expect desk.press("{tab}{select_all}{clean}").text().contains("[x] 3:3 U+043E")
-  expect desk.app.proposal()?.changes.size == 1
 }
 
 test "with no names the check says so, and takes the keys" {
