@@ -1,8 +1,7 @@
 import ./app { App }
-import ./check { Check }
 import ./helpers { clean_some, sample }
-import ./lookalikes
 import ./padding
+import ./reading_back { Expected, Quoted, read_back }
 
 fn explained(message: Str, account: Str = "") -> List<Text> {
   texts = Texts.new(message, account)
@@ -47,114 +46,6 @@ const pieces = [
   "\u{a0}",
   "\n",
 ]
-
-// What an explanation says of one character. `position` is its line and column, if those are given.
-data Citation { number: Int, position: (Int, Int)?, code: Int }
-
-// One of the names that an explanation quotes, and all that it goes on to say about that name.
-data Quoted { name: List<Char>, field: Field, position: (Int, Int)?, cited: List<Citation> = [] }
-
-fn read_code(text: Str) -> Int? { Int(try text.parse_digits(16)) }
-
-fn read_position(text: Str) -> (Int, Int)? {
-  (line, some(rest)) = (try text.strip_prefix(" (line ")).cut_text(", column ") else return none
-  (try line.to_int(), try rest.cut(')').0.to_int())
-}
-
-// Reads `ab[U+200B]" in your message (line 1, column 2)`, which follows an opening quote.
-fn read_quotation(text: Str) -> Quoted? {
-  (written, some(rest)) = text.cut('"') else return none
-  var name = List<Char>()
-  for at, part in written.split_text("[U+").list() {
-    if at == 0 {
-      name.append(part.char_list())
-    } else {
-      (digits, some(tail)) = part.cut(']') else return none
-      name.push(try Char.of(u32(try read_code(digits))))
-      name.append(tail.char_list())
-    }
-  }
-
-  if rest.strip_prefix(" on your account") is some(tail) {
-    return Quoted { name, field: :account, position: read_position(tail) }
-  }
-
-  Quoted {
-    name,
-    field: :message,
-    position: read_position(try rest.strip_prefix(" in your message")),
-  }
-}
-
-// Reads each "character N (line L, column C) is U+X" in a sentence.
-fn read_citations(sentence: Str) -> List<Citation> {
-  sentence.split_text("haracter ").filter_map(part => {
-    (head, some(tail)) = part.cut_text(" is U+") else return none
-    digits = head.cut(' ').0
-    number = try digits.to_int()
-    Citation {
-      number,
-      position: read_position(head[digits.size..]),
-      code: try read_code(tail.cut(',').0),
-    }
-  })
-}
-
-// Reads an explanation as the customer would, with nothing but its words to go on.
-fn read_back(explanation: Str) -> List<Quoted> {
-  rows = explanation.lines()
-  var names = rows[0][1..].split_text(" looks like \"")
-    .map(part => read_quotation(part) else panic("can't read {rows[0]}"))
-  if names.size == 1 {
-    for row in rows[1..] { names[0].cited.append(read_citations(row)) }
-    return names
-  }
-
-  (first, second) = match (names[0].field, names[1].field) {
-    (:message, :account) => ("- In your message, ", " On your account, ")
-    (:account, :message) => ("- On your account, ", " In your message, ")
-    else => ("- In the first, ", " In the second, ")
-  }
-
-  for row in rows[1..] {
-    (own, some(other)) = row.cut_text(second) else panic("{row} doesn't have two sides")
-    if not own.starts_with(first) { panic("{row} begins with the wrong side") }
-    names[0].cited.append(read_citations(own))
-    names[1].cited.append(read_citations(other))
-  }
-
-  names
-}
-
-// Whether the name is where it's said to be, and has each code at the position given for that.
-fn Quoted.is_true(self, message: Str, account: Str) -> Bool {
-  if not @cited.all(cited => @name.get(cited.number - 1).map(char => Int(char)) == cited.code) {
-    return false
-  }
-
-  if @field is :account {
-    return account.contains(Text.from_chars(@name))
-      and @position is none
-      and @cited.all(cited => cited.position is none)
-  }
-
-  (line, column) = @position else return false
-  row = message.split('\n').list()[line - 1].char_list()
-  row[column - 1..].first_items(@name.size) == @name
-    and @cited.all(cited => cited.position == (line, column + cited.number - 1))
-}
-
-fn Quoted.numbers(self) -> List<Int> { @cited.map(cited => cited.number) }
-
-// Returns the name without the characters that are cited.
-fn Quoted.uncited(self) -> List<Char> {
-  var rest = List<Char>()
-  for at, char in @name {
-    if not @numbers().has(at + 1) { rest.push(char) }
-  }
-
-  rest
-}
 
 fn explanations(message: Str, account: Str) -> List<Text> {
   texts = Texts.new(message, account)
@@ -234,18 +125,8 @@ type Way = Int where 0 <= it < 3
 data Step { letter: u8, sign: Way, ways: [(Way, Way); 3] }
 type Steps = List<Step> where it.size <= 12
 
-// A name, and the numbers of the characters in which it differs from the other one.
-data Spelling { text: Text = "x", differing: List<Int> = [] }
-
-fn Spelling.add(edit self, part: Str, differs: Bool) {
-  for char in part.chars {
-    @text.push_char(char)
-    if differs { @differing.push(@text.char_count()) }
-  }
-}
-
-fn spell_twice(steps: Steps) -> (Spelling, Spelling) {
-  var one = Spelling {}, other = Spelling {}
+fn spell_twice(steps: Steps) -> (Expected, Expected) {
+  var one = Expected {}, other = Expected {}
   for step in steps {
     for at, row in [letters[step.letter % letters.size], gaps, signs[step.sign]] {
       (a, b) = (row[step.ways[at].0], row[step.ways[at].1])
@@ -291,7 +172,7 @@ test "whatever is round a name on the account is cited with the rest, against th
     else panic("there are two")
   if head.is_empty() and tail.is_empty() { return }
 
-  var padded = Spelling { text: "" }
+  var padded = Expected { text: "" }
   padded.add(head, true)
   for at, char in other.text.char_list() { padded.add("{char}", other.differing.has(at + 1)) }
   padded.add(tail, true)
@@ -447,129 +328,5 @@ test "however much is cleaned, Ctrl-E tells her of whole words just as she sent 
         expect Text.from_chars(names[0].uncited()).is_ascii() and names[0].cited.size > 0
       }
     }
-  }
-}
-
-// The check's paragraphs cite characters in the same words, so they're read back here too.
-fn paragraphs(message: Str, account: Str) -> List<Text> {
-  var check = Check.new(Texts.new(message, account))
-  check.tick_all(true)
-  check.paragraphs()
-}
-
-fn read_paragraph(paragraph: Str) -> List<Quoted> {
-  rows = paragraph.lines()
-  heading = rows[1].trim_prefix("Here is ").replace(", against \"", " looks like \"")
-  read_back("{heading}\n{rows[2..rows.size - 1].join("\n")}")
-}
-
-// Each row has a letter of a name, another way to write it, and the kinds of difference between
-// them.
-const rewritings: [(Str, Str, Str); 12] = [
-  ("b", "B", "capitals"),
-  ("D", "d", "capitals"),
-  ("a", "\u{430}", "lookalike"),
-  ("m", "rn", "lookalike"),
-  ("vv", "w", "lookalike"),
-  ("o", "0", "lookalike"),
-  ("p", "\u{420}", "lookalike capitals"),
-  ("e", "é", "accents"),
-  ("ü", "u", "accents"),
-  ("s", "S\u{30c}", "capitals accents"),
-  ("k", "k\u{200b}", "invisible"),
-  ("t\u{200c}", "T\u{200c}", "capitals"),
-]
-
-// What the message and the account have for a slip, in letters that the rows above don't use.
-const slips: [(Str, Str); 5] = [("", ""), ("z", ""), ("", "z"), ("z", "q"), ("zq", "qz")]
-
-type Rewritten = List<(u8, Bool)> where it.size <= 4
-
-test "a paragraph names just the kinds of difference that are there, and cites just those characters" (
-  head: Rewritten,
-  slip: u8,
-  tail: Rewritten,
-  is_padded: Bool,
-) {
-  var own = Spelling {}, name = Spelling {}, kinds = Set<Text>()
-  for part, rows in [head, tail] {
-    for (row, is_rewritten) in rows {
-      (plain, other, named) = rewritings[row % rewritings.size]
-      sent = if is_rewritten { other } else { plain }
-      for char in sent.chars { own.add("{char}", not plain.chars.has(char)) }
-      for char in plain.chars { name.add("{char}", not sent.chars.has(char)) }
-      if is_rewritten { kinds.extend(named.words().map(word => "{word}")) }
-    }
-
-    (a, b) = if part == 0 { slips[slip % slips.size] } else { (".fghj", ".fghj") }
-    own.add(a, a != b)
-    name.add(b, a != b)
-    if a != b { kinds.add("slip") }
-  }
-
-  if is_padded {
-    name.add(" ", true)
-    kinds.add("space")
-  }
-
-  if kinds.is_empty() { return }
-
-  message: Text = "Hi 😀\r\n語 {own.text}!"
-  [paragraph] = paragraphs(message, name.text) else panic("{own.text} isn't listed once")
-  opening = paragraph.lines()[0]
-  for kind in ["invisible", "lookalike", "capitals", "accents", "slip", "space", "extra", "U+"] {
-    expect opening.contains(kind) == kinds.has(kind)
-  }
-
-  names = read_paragraph(paragraph)
-  expect names.all(quoted => quoted.is_true(message, name.text))
-  expect names.map(quoted => quoted.numbers()) == [own.differing, name.differing]
-}
-
-const scraps = [
-  "A",
-  "a",
-  "\u{430}",
-  "\u{301}",
-  "m",
-  "RN",
-  "n",
-  "ß",
-  "김",
-  "\u{fb01}",
-  "\u{202e}",
-  "\u{1b}",
-  ".",
-  "@",
-  " ",
-  "\u{a0}",
-]
-
-// Each has what the account has, what the message may have in its place, and whether it does.
-type Scraps = List<(u8, u8, u8)> where it.size <= 10
-
-test "whatever is sent, each paragraph is true and leaves out no character that differs" (
-  choices: Scraps,
-  around: (u8, u8),
-) {
-  account = choices.map(each => scraps[each.0 % scraps.size]).join("")
-  sent = choices.map(((kept, other, fate)) => match fate % 8 {
-    1 => ""
-    2 => "{scraps[other % scraps.size]}"
-    3 => scraps[other % scraps.size] + scraps[kept % scraps.size]
-    else => "{scraps[kept % scraps.size]}"
-  })
-
-  message = ["", "a.", "\n"][around.0 % 3] + sent.join("") + ["", "-a", " "][around.1 % 3]
-  for paragraph in paragraphs(message, account) {
-    expect paragraph.chars.all(char => not hidden.is_hidden(char))
-    if paragraph.contains(" matches ") { continue }
-
-    [own, name] = read_paragraph(paragraph) else panic("{paragraph} doesn't quote two names")
-    expect own.is_true(message, account) and name.is_true(message, account)
-    expect own.uncited() == name.uncited() and own.name != name.name
-
-    looks = [own, name].map(quoted => lookalikes.appearance(quoted.name))
-    expect paragraph.lines()[0].contains("looks like") == (looks[0] == looks[1].trim())
   }
 }
