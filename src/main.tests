@@ -3,8 +3,7 @@ import sockets { FakeSignals }
 import system { FakeDisk, FakeEnv, FakeLog, FakeStdin, FakeStdout }
 import unix { FakeTerminal }
 import ./keyboard {
-  backspace, clean, ctrl_c, enter, explain, next, paste, quit, save, select_all, shift_left,
-  shift_tab,
+  clean, ctrl_c, enter, explain, next, paste, quit, save, select_all, shift_left, shift_tab,
 }
 
 with Env = FakeEnv.new(),
@@ -38,12 +37,6 @@ test "a message is cleaned and explained, and only the reply's file is written" 
   expect read_exactly("reply.txt").contains("character 1 (line 1, column 1) is U+FEFF")
 }
 
-test "a draft is carried on exactly as it was" {
-  io.save("reply.txt", "\u{feff}Dear\u{a0}Ann,\r\n")
-  expect run_with("-r reply.txt", "{shift_tab}Hello{quit}") == 0
-  expect read_exactly("reply.txt") == "\u{feff}Dear\u{a0}Ann,\r\nHello"
-}
-
 test "Ctrl-K and Enter leave a reply that has nothing to clean" {
   io.save("message.txt", "Hello")
   io.save("reply.txt", "Dear Ann, thanks.")
@@ -51,47 +44,19 @@ test "Ctrl-K and Enter leave a reply that has nothing to clean" {
   expect read_exactly("reply.txt") == "Dear Ann, thanks."
 }
 
-test "Ctrl-S saves, and what's typed later is saved at the end" {
-  Stdin.after(1s, "{shift_tab}one{save}")
-  Stdin.after(2s, " two{quit}")
-  expect run_with("-r reply.txt", "") == 0 and Stdout.out.contains("Saved the reply.")
-  expect read_exactly("reply.txt") == "one two"
-}
-
-test "the reply is saved and the terminal is put back after a signal" {
+test "the terminal is put back after a signal, and the program ends by that signal" {
   signal = each(unix.SignalKind.term, :hup)
   Signals.after(2s, signal)
   _ = run_with("-r reply.txt", "{shift_tab}Hello")
   expect Terminal.mode is :normal and Signals.exit_signal == signal
-  expect read_exactly("reply.txt") == "Hello"
 }
 
-test "the reply is saved when the input ends" {
-  run_as_written()
-  Env.arguments = ["-r", "reply.txt"]
-  (Stdin.input, Stdin.stays_open) = (copy "{shift_tab}Hello".bytes, false)
-  expect main() == 130 and read_exactly("reply.txt") == "Hello"
-}
-
+// Saving is tested in saving.tests, but a terminal there can't be made to fail.
 test "the reply is saved even if the terminal can't be put back" {
   Terminal.set_input_mode.answer_next(:done(:normal))
   Terminal.set_input_mode.answer_next(:failed(:other))
   _ = run_with("-r reply.txt", "{shift_tab}Hello{quit}")
   expect read_exactly("reply.txt") == "Hello"
-}
-
-test "a draft that's been deleted is saved as empty" {
-  io.save("reply.txt", "Hello")
-  expect run_with("-r reply.txt", "{shift_tab}{select_all}{backspace}{quit}") == 0
-  expect read_exactly("reply.txt") == ""
-}
-
-test "a reply that can't be saved is printed" {
-  Fs.free_bytes = 0
-  Stdin.after(1s, "{shift_tab}Hello{save}")
-  Stdin.after(2s, quit)
-  expect run_with("-r reply.txt", "") == 1 and was_logged("can't save the reply")
-  expect Stdout.out.contains("Not saved") and Stdout.out.ends_with("Hello\n")
 }
 
 test "a pasted escape sequence never reaches the terminal" {

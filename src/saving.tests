@@ -1,5 +1,6 @@
-// These tests run windows of the real main beside each other, on one simulated disk.
+// These tests run the real main in one window or in several, on one simulated disk.
 import sim
+import unix
 import extra/tui
 import server/scenarios { HostProcess, read_file, remove_file, start_command, write_file }
 import ./keyboard { backspace, quit, save, select_all, shift_tab }
@@ -32,6 +33,64 @@ fn printed(window: HostProcess) -> Text? {
 fn close(window: HostProcess) -> (Int?, Text?) {
   press(window, quit)
   (window.exit_code(), printed(window))
+}
+
+test "a draft is carried on exactly as it was" with scenarios {
+  scenarios.run(main.main, autostart: false, () => {
+    write_file("reply.txt", "\u{feff}Dear\u{a0}Ann,\r\n")
+    window = start_window()
+    press(window, "Hello")
+    expect close(window) == (0, none)
+    expect read_file("reply.txt") == "\u{feff}Dear\u{a0}Ann,\r\nHello"
+  })
+}
+
+test "a draft that's been deleted is saved as empty" with scenarios {
+  scenarios.run(main.main, autostart: false, () => {
+    write_file("reply.txt", "Hello")
+    window = start_window()
+    press(window, select_all + backspace)
+    expect close(window) == (0, none) and read_file("reply.txt") == ""
+  })
+}
+
+test "Ctrl-S saves, and what's typed later is saved at the end" with scenarios {
+  scenarios.run(main.main, autostart: false, () => {
+    window = start_window()
+    press(window, "one{save}")
+    expect status_line(window) == "Saved the reply." and read_file("reply.txt") == "one"
+    press(window, " two")
+    expect close(window) == (0, none) and read_file("reply.txt") == "one two"
+  })
+}
+
+test "the reply is saved after a signal" with scenarios {
+  scenarios.run(main.main, autostart: false, () => {
+    window = start_window()
+    press(window, "Hello")
+    window.signal(each(unix.SignalKind.term, :hup))
+    expect window.wait_for_exit(1s) is not none and read_file("reply.txt") == "Hello"
+  })
+}
+
+test "the reply is saved when the input ends" with scenarios {
+  scenarios.run(main.main, autostart: false, () => {
+    window = start_window()
+    press(window, "Hello")
+    window.close_input()
+    expect window.wait_for_exit(1s) == 130 and read_file("reply.txt") == "Hello"
+  })
+}
+
+test "a reply that can't be saved is printed" with scenarios {
+  scenarios.run(main.main, autostart: false, () => {
+    window = start_window()
+    scenarios.set_disk_fault(:full)
+    press(window, "Hello{save}")
+    expect status_line(window).starts_with("Not saved")
+    expect close(window) == (1, "Hello")
+    expect window.terminal_output().contains("can't save the reply")
+  })
 }
 
 test "a saved reply whose file has gone is written again" with scenarios {
