@@ -1,7 +1,12 @@
 # Invisible Character Inspector
 
-A support reply editor for the terminal. It exposes hidden marks and lookalike letters in pasted
-text, and explains why two names that look the same don't match.
+This is an editor for support replies that runs in the terminal. It's for when a customer insists
+that the name she sent is right, yet it never matches her account. It shows the hidden characters
+and lookalike letters in her message, cleans them if you choose, and adds a plain explanation to
+your reply.
+
+The screen has a box each for her message, the names on her account and your reply. Beside them are
+the *findings*: names that look like another spelling, or that have an odd character.
 
 ```
 ╭ Message ─────────────────────────────────╮╭ Finding 1 of 1 ──────────────────╮
@@ -10,6 +15,7 @@ text, and explains why two names that look the same don't match.
 ```
 
 ## Running it
+From the project's folder, build the program and open a message that has two faults in one name:
 
     stet build
     printf 'My domain is p\320\260ypal\342\200\213.com\n' > tmp/message.txt
@@ -45,7 +51,8 @@ adds a line break. Ctrl-E quotes, numbers and compares each name as she sent it,
 cleaning took out of it. If two names were the same as sent, it explains the name's odd characters
 by themselves, and if there were none it adds nothing.
 **Any other edit that changes the message makes it a new one, counted as it then stands,** so its
-positions may no longer be the customer's. Undo and redo bring back the counting with the text.
+positions may no longer be the customer's. Undo and redo bring back a text's lines and columns
+along with it.
 
 The lookalikes are in src/lookalikes.txt. They're the common ones, and not all that Unicode knows.
 
@@ -124,7 +131,8 @@ stands. Where she didn't send just those characters, it's "in your message, as w
   a no-break space after the name.
 - **Japanese text can make a name "longer".** An apostrophe joins it to an address, as in
   `メールは'bob@shop.com'です`, and so does the long vowel in `マネージャー田中`.
-- **Cleaning the account doesn't change the real record,** yet she's then told that her name matches.
+- **Cleaning the account doesn't change the real record,** yet she's then told that her name
+  matches.
 - **Pasting the cleaned text over the message doesn't make it a new one,** so it's still judged as
   she first sent it. A stray key does make it a new one, even if you then press Backspace.
 - **A second cleaning drops the first one's explanation,** so press Ctrl-E in between.
@@ -135,8 +143,8 @@ stands. Where she didn't send just those characters, it's "in your message, as w
 - **A paragraph of the check can end badly.** It may ask her to type a Persian name with `[U+200C]`
   in it, or say that `μTorrent` on file needs correcting.
 - **Two kinds of lookalike get no finding.** One is a foreign letter among digits, as in `1О5`,
-  unless `105` is there too. The other is the lookalike of a name that only a hidden line break, such
-  as U+2028, parts from another name on the account. Ctrl-R does find that one.
+  unless `105` is there too. The other is the lookalike of a name that only a hidden line break,
+  such as U+2028, parts from another name on the account. Ctrl-R does find that one.
 - **Ctrl-D decodes just a piece of a name that an invisible character cuts,** so clean it first.
 - **A paste through tmux can double the line numbers,** since each CR LF arrives as two line breaks.
 - **A reply with no `--reply` file is lost if the terminal closes.**
@@ -144,126 +152,146 @@ stands. Where she didn't send just those characters, it's "in your message, as w
 - **Answering the check fails on one rare spelling.** It's a Korean syllable with an accent inside
   it, where the name on file has that accent after it. The program reports a bug, and adds nothing.
 
-## What's proved
-These limits apply to all the rules below:
-- The proofs say what a key does if it finishes. They don't rule out a failure or a long wait.
-- Only tested: where a word ends, which alphabet a character is in, and which characters are hidden
-  or look alike. So are which key does what, how a code is written, and what the screen and its
-  dialogs show.
-- "One undo takes it back" is proved for an undo that comes straight after the change.
+## What's proved, and what's only tested
+What's proved holds for every input, and what's only tested has been tried on many. `stet prove`
+checks the first, and `stet test --scripts` the second. Three cautions apply throughout:
 
-**Explanations**
-- Comparing two spellings finds every place where they differ, and each stretch that it reports
-  does differ.
-- A finding's explanation compares the names as they were before any cleaning of the message. It
-  gives each character of those stretches, in both spellings, with its number in the name and its
-  code, and in the message with the line and column where she sent that code. With no other
-  spelling, or one that was the same, it gives those for each character that was odd as sent.
-- Adding an explanation puts in the one that's on offer, takes nothing out of the reply, and leaves
-  the message and account alone.
-- Only tested: just where a cleaned name began and ended as sent, that the stretches hold nothing
-  that's the same in both, and that the rest of the wording is true and has no hidden character. So
-  are the explanation of a cleaning, and that of a character that's flagged only since a cleaning.
+- A proof says what a key does if it finishes. It doesn't rule out a long wait or a failure, such as
+  a read past the end of a list. Such a read is caught as the program runs, and the key is undone.
+- The proofs take some basics as the program has them, and those are only tested. They are where a
+  word ends, which alphabet a character is in, which characters are hidden or look alike, and how a
+  code is written. Which key does what, and what the screen shows, are only tested too.
+- "One undo takes it back" means an undo that comes straight after the change.
 
-**The check**
-- It judges the account as it stands, and the message as it was before any cleaning, with that
-  message's lines and columns.
+Below, "as sent" means before any cleaning. A *difference* is one place where two spellings differ,
+such as the "rn" of `rnail` against the m of `mail`. A *flagged* character is one that's found odd.
+
+### Findings
+Proved, after every edit:
+- No word is listed merely for being foreign. Every finding has a flagged character, or looks like a
+  different spelling, leaving aside any spaces at the ends of a name on the account.
+- A character is flagged only if it's hidden, is in a word that mixes alphabets, is a space on the
+  account, is a styled letter such as ｐ in a word with ASCII letters or digits, or imitates a sign.
+- Such a sign is flagged only between ASCII letters or digits, mixed words or those styled letters,
+  leaving aside any hidden characters.
+- Every word that mixes alphabets has a flagged character, and every flagged character of the
+  message and the account is in a finding.
+- If you move the caret onto a finding's character, the current finding has that character.
+
+Only tested:
+- No pair of lookalikes is missed, and each finding is compared with the right spelling.
+- A short word isn't listed for looking like a part of a name.
+- Just the right signs and spaces are flagged, and hidden characters in ordinary writing aren't.
+
+### Editing and cleaning
+Proved:
+- Moving, selecting and going to a finding change no text. Nor does opening, ticking or canceling a
+  cleaning.
+- Typing or pasting puts just those characters in place of the selection, and no edit touches
+  another box.
+- Asking to clean always opens a dialog, and any cleaning that it offers is for what's selected.
+- Ticking flips just the highlighted change, and no way of ticking alters what's offered.
+- A confirmed cleaning makes exactly the ticked changes, all inside that selection, and changes
+  nothing else in any box. No hidden character occurs more often after it.
+- One undo takes back a cleaning, a paste or a deletion. Undoing everything gives each text as it
+  was opened.
+
+Only tested:
+- The right changes are offered, and the right ones start ticked.
+- A dialog keeps keys from the texts.
+- A paste is passed on as it came, apart from its line ends.
+- Redo brings back what was undone.
+
+### Lines and columns
+Proved:
+- Once typing, pasting or deleting has changed a text, its lines and columns are counted afresh.
+- Cleaning the message leaves each character that it doesn't replace with the line and column that
+  it had. Moving, explaining, editing another box and an edit that changes nothing leave them all.
+- Undoing a cleaning, a paste or a deletion brings back the lines and columns from before it.
+
+Only tested:
+- A character that cleaning puts in gets the right line and column.
+- They're also right after a redo, or after undoing what was typed.
+
+### Explanations (Ctrl-E)
+Proved:
+- Comparing two spellings finds every difference, and the two sides of each do differ.
+- A finding's explanation compares the names with the message as sent. For each character of each
+  difference, it gives the number in the name and the code. For one in the message, it also gives
+  the line and column where she sent that code.
+- If there's no other spelling, or it was the same as sent, those are given for each character that
+  was odd as sent.
+- Ctrl-E adds the explanation that's on offer at the reply's caret, and one undo takes it back. It
+  takes nothing out, and leaves the message and the account alone.
+- An edit withdraws the explanation of a cleaning just when it changes the message or the account.
+
+Only tested:
+- A cleaned name is quoted from just where it began to just where it ended, as sent.
+- A difference has no character that's the same in both spellings.
+- The rest of the wording is true, and has no hidden character.
+- The explanation of a cleaning is right, and so is that of a character flagged only since one.
+- Every flagged character of an uncleaned message is explained, unless it's as the account has it.
+
+### The check (Ctrl-R)
+Proved:
+- It judges the account as it stands, and the message as sent, with her lines and columns.
 - A spelling is called the same only if it's the name character for character, and that name has no
-  space at an end. It may still be part of something longer, as `shop.com` is of `my--shop.com`.
-- For any other verdict, the paragraph gives the number and code of each character in the stretches
-  where the two differ, and in the message its line and column. All the rest is the same in both.
-- Opening, ticking and closing the check change no text, selection or finding. Enter adds the
-  paragraphs of just the ticked rows, in order, at the reply's caret. It takes nothing out, leaves
-  the message and account alone, and one undo takes it back.
-- Only tested, against a slow model: that no name or spelling is missed, even an exact one, and
-  where a spelling begins and ends. So are the other verdicts, which of two overlapping spellings
-  wins, the counts, and which rows start ticked.
-- Also only tested: that the stretches hold nothing that's the same in both, and a paragraph's
-  opening and ending.
+  space at an end. It may still be a part of something longer.
+- For any other verdict, the paragraph gives the number and code of each character of each
+  difference, and in the message its line and column. All the rest is the same in both spellings.
+- Opening, ticking and closing the check change no text, selection or finding.
+- Enter adds the paragraphs of just the ticked rows, in order, at the reply's caret, and one undo
+  takes them back. It takes nothing out, and leaves the message and the account alone.
 
-**Encoded names**
-- After any move or edit, an encoded name is found whenever the caret is in it or just after it, and
-  at no other time.
-- It's decoded exactly as the rules above and RFC 3492's procedure say, and refused only if they
-  refuse it.
+Only tested, mostly against a slow and simple version of the same rules:
+- No name or spelling is missed, even an exact one, and each begins and ends where it should.
+- The other verdicts are right, and so is the winner of two spellings that overlap.
+- The counts are right, and the right rows start ticked.
+- A difference has no character that's the same in both, and a paragraph opens and ends rightly.
+
+### Encoded names (Ctrl-D)
+Proved:
+- After any move or edit, an encoded name is found just when the caret is in it or just after it.
+- It's decoded exactly as the rules above and RFC 3492 say, and refused only if they refuse it.
 - For a name in the message or on the account that can be decoded, Ctrl-D adds its paragraph at the
   reply's caret, takes nothing out, and one undo takes it back. Otherwise it leaves the reply alone.
   It never changes the message or the account.
-- That paragraph gives the number and code of each decoded character outside ASCII. It says "as we
+- The paragraph gives the number and code of each decoded character outside ASCII. It says "as we
   cleaned it" just if she didn't send the name's characters at the line and column that it gives.
-- Only tested: that the procedure was copied rightly from the RFC, which is checked against an
-  encoder and against Python. So is the rest of the paragraph: how the two names are spelled out,
-  the characters' names and the order of its lines.
 
-**Positions**
-- After typing, pasting or deleting has changed a text, its lines and columns are what counting
-  gives in it as it stands.
-- A confirmed cleaning of the message leaves each character that it doesn't replace with the line
-  and column that it had. Moving, explaining, editing another box and an edit that changes nothing
-  leave them all alone.
-- Undoing a cleaning, a paste or a deletion brings back the counting from before it.
-- Only tested: the position of a character that cleaning puts in, and the counting after redo or
-  after undoing what was typed.
+Only tested:
+- The RFC's procedure was copied rightly. That's checked against an encoder and against Python.
+- The paragraph spells out both names and names the characters rightly, with its lines in order.
 
-**Findings**
-- A character is flagged only if it's hidden, is in a word that mixes alphabets, is a styled letter
-  such as ｐ in a word with ASCII letters or digits, is a space on the account, or imitates a sign
-  such as a dot.
-- Such a sign is flagged only between ASCII letters or digits, mixed words or those styled letters,
-  leaving aside any hidden characters.
-- Every finding has a flagged character, or looks like a spelling that differs from it. Spaces at
-  the ends of the account's name don't spoil a likeness. So no word is listed merely for being
-  foreign.
-- Every word that mixes alphabets has a flagged character, and every flagged character of the
-  message and the account is in a finding. All of this holds after every edit.
-- After a move, if the character at the caret is in a finding, the current finding has it.
-- Only tested: that no pair of lookalikes is missed, that a short word isn't listed for looking like
-  a part of a name, which spelling a finding is compared with, just which signs and spaces are
-  flagged, that every flagged character of an uncleaned message gets explained unless it's as the
-  account has it, and which hidden characters count as ordinary writing.
-
-**Cleaning**
-- Moving, selecting, going to a finding, and opening, ticking or canceling a cleaning change no
-  text.
-- Typing or pasting puts just the characters that it's given in place of the selection, and no edit
-  touches another box.
-- Asking to clean always opens a dialog, even if there's nothing to offer.
-- Any cleaning that's offered is for what's selected. Ticking flips the highlighted change and no
-  other, and neither that nor ticking all or none alters what's offered.
-- A confirmed cleaning makes exactly the ticked changes, all inside the selection that it was
-  offered for, and changes nothing else in any box. No hidden character occurs more often after it.
-- An edit withdraws the explanation of a cleaning just when it changes the message or the account.
-- Only tested: which changes are offered, which of them start ticked, that a dialog keeps keys from
-  the texts, and that a paste is passed on as it came, apart from its line ends.
-
-**The screen**
+### The screen
+Proved:
 - Left and Right move the caret by exactly one code point, so it stops on every invisible one.
-- A hidden character is laid out as a badge that takes room, wherever it stands. Only a line feed,
-  a mark or a skin tone takes none.
-- Only tested: that the caret is drawn on its character's cell.
-- Also only tested: what's drawn. Every code point is tried after "a". Every assigned one, except
-  those for private use, is also tried at the start of a line, after a space, after a letter of its
-  own script and after itself. A mark that shares its letter's cell is only as visible as the font
-  makes it.
+- A hidden character is laid out as a badge that takes room, wherever it stands. Only a line feed, a
+  mark or a skin tone takes none.
 
-**Undo and the reply**
-- One undo takes back a cleaning, a paste or a deletion, and undoing everything gives each text as
-  it was opened.
+Only tested:
+- The caret is drawn on its character's cell.
+- Every code point is drawn after "a". Every assigned one, except those for private use, is also
+  drawn at the start of a line, after a space, after a letter of its own script and after itself. A
+  mark that shares its letter's cell is only as visible as the font makes it.
+- A customer's text can't control the terminal from the screen.
+
+### Keeping the reply
+Proved:
 - When the editing ends, by Ctrl-Q, a signal or a failure, the reply is found in its file, saved
-  exactly or passed on to be printed, unless it's empty and counts as never changed. What's printed
-  has no control character but tabs and line feeds.
+  exactly or passed on to be printed, unless it's empty and counts as never changed. It can still be
+  lost, since it can't be printed to a terminal that has closed.
+- What's printed has no control character but tabs and line feeds.
 - The rule for saving allows just a file that's missing, or holds the reply or what was opened or
   last saved.
-- That doesn't rule out losing a reply, since it can't be printed to a terminal that has closed.
-- Only tested, against a model of two windows and another program: that a save applies that rule to
-  what the `--reply` file holds, that windows take turns, and when a reply counts as never changed.
-- Also only tested: redo, that what's printed is the whole reply, that a signal leaves time to save,
-  and that a customer's text can't control the terminal from the screen.
 
-The built program is also tested doing the whole job on a message of a megabyte, and opening the
-check within three seconds on such messages with twenty names. A paragraph has a line for each
-character that differs, so answering a spelling with very many of them takes far longer. Ctrl-D
-is tested on an encoded name of a megabyte.
+Only tested:
+- A save applies that rule to what the `--reply` file holds, and windows take turns. That's tried
+  against a model of two windows and another program, as is when a reply counts as never changed.
+- What's printed is the whole reply, and a signal leaves time to save.
 
-A read past the end of a text or a list isn't always ruled out by proof, but it's caught as the
-program runs. If one happened, that key would be undone.
+### Speed
+Speed is only tested. The built program does the whole job on a message of a megabyte, and opens the
+check on such a message with twenty names within three seconds. Ctrl-D is tried on an encoded name
+of a megabyte. A paragraph has a line for each character that differs, so answering a spelling with
+very many of them takes far longer.
